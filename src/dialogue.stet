@@ -1,0 +1,24 @@
+// Where a caller is in the dialogue, and what the server asks there. A connection remembers nothing
+// else, so a caller who is cut off loses no answer that was confirmed.
+import ./values { Name }
+
+pub type Place = lobby | block(Name)
+
+// What the server says to a line that it accepts, and where the caller goes if they move on.
+pub data Reply { summary: Text, details: List<Text> = [], next: Place? = none }
+
+// Details are indented, so that they can't be taken for a reply's first or last line.
+pub fn Reply.lines(self) -> Text {
+  var text = "OK {@summary}\n"
+  for detail in @details { text.add("  {detail}\n") }
+  text
+}
+
+// The line that ends every reply. Its second word names the question, for callers that are
+// programs.
+pub fn prompt(place: Place) -> Text {
+  match place {
+    :lobby => "? start Which block? (new NAME, use NAME, blocks, help)\n"
+    :block(name) => "? block What next in {name}?\n"
+  }
+}

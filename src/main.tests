@@ -1,0 +1,67 @@
+// These tests run the real main on a simulated network, disk and clock.
+import tasks
+import server/scenarios { checkpoint, power_loss, send_sigterm, start, wait, write_bytes }
+
+with scenarios
+
+fn with_server(scenario: fn()) {
+  scenarios.run(main, settings: ["--listen", "127.0.0.1:8090"], scenario)
+}
+
+// Sends text on the named connection, which stays open, and returns what comes back.
+fn send(caller: Str, text: Str) -> Text { write_bytes(caller, text, 10s).bytes().utf8_lossy() }
+
+// Connects, and has each of these lines accepted.
+fn call(caller: Str, lines: [Str]) {
+  expect send(caller, "").starts_with("OK Wildlife flight count debrief.\n? start ")
+  for line in lines { expect send(caller, "{line}\n").starts_with("OK ") }
+}
+
+test "a block is shared by callers, and survives a power failure" {
+  with_server(() => {
+    call("asha", ["NEW  Seronera\r"])
+    power_loss()
+    start([])
+    call("juma", ["use seronera"])
+    expect send("juma", "blocks\n").starts_with("OK 1 block.\n  seronera open\n? block ")
+    expect send("juma", "use mara\n").starts_with("ERR missing There's no block mara.\n? block ")
+    expect send("juma", "quit\n") == "BYE Safe flying.\n"
+  })
+}
+
+test "a stranger's first line ends the call, but a caller's typing slip doesn't" {
+  with_server(() => {
+    reply = write_bytes("stranger", "EHLO there\nnew seronera\n", 1s)
+    expect reply.bytes().ends_with("BYE Begin with new NAME, use NAME, blocks or help.\n")
+    expect reply.is_closed()
+
+    call("asha", ["help"])
+    expect send("asha", "blokcs\n").starts_with("ERR unknown ")
+    expect send("asha", "\n").starts_with("? start ")
+    expect send("asha", "blocks\n").starts_with("OK 0 blocks.\n")
+    expect send("asha", "x".repeat(5_000)) == "BYE That line is too long.\n"
+  })
+}
+
+test "of two callers who start the same block at once, one is refused" {
+  with_server(() => {
+    for i in 0..2 { call("caller-{i}", []) }
+    replies = simulate(only: [], () => tasks.map_index(2, i => send("caller-{i}", "new mara\n")))
+    expect replies.count(reply => reply.starts_with("OK ")) == 1
+    expect replies.count(reply => reply.starts_with("ERR conflict ")) == 1
+  })
+}
+
+test "a caller may pause for a long time, and doesn't hold up a shutdown" {
+  with_server(() => {
+    call("asha", ["new seronera"])
+    wait(20m, jumps: 10)
+    expect send("asha", "blocks\n").starts_with("OK 1 block.\n")
+
+    since = checkpoint()
+    send_sigterm()
+    expect since.exit_codes() == [0]
+    expect checkpoint().at - since.at < 1000
+    expect send("asha", "") == "BYE The server is stopping. What was confirmed is saved.\n"
+  })
+}

@@ -1,0 +1,86 @@
+// Handles one connection. A line that changes anything is confirmed only once it's on disk.
+import cores
+import error
+import net
+import server/listener
+import server/rules
+import ./commands
+import ./dialogue { Place, Reply }
+import ./protocol { Query }
+import ./queries
+import ./refusal { Refusal }
+import ./state { database }
+
+const max_line_size = 4_096
+
+pub const options: listener.Options = listener.Options {
+  idle_timeout: 30m,  // Callers stop to replay a recording or to count a photograph.
+  request_read_timeout: 5m,
+  shutdown_timeout: 4s,
+  files_per_connection: 0,
+}
+
+pub fn handle_connection(edit connection: listener.Connection) {
+  var place = Place.lobby, has_sent_command = false
+  connection.send("OK Wildlife flight count debrief.\n")
+  loop {
+    connection.send(dialogue.prompt(place))
+    connection.mark_idle()  // A shutdown doesn't wait for a connection that is between requests.
+    line = connection.read_line(max_line_size)
+    if line.trim().is_empty() { continue }
+
+    reply = (respond(place, line) else return connection.send("BYE Safe flying.\n")) catch e {
+      match e {
+        // A stranger may be speaking another protocol, so its later lines mustn't run as commands.
+        Refusal(refused) if refused.kind is :unknown and not has_sent_command =>
+          return connection.send("BYE Begin with new NAME, use NAME, blocks or help.\n")
+        Refusal(refused) => connection.send("ERR {refused.kind.name} {refused.explanation}\n")
+        // Lines that were sent ahead mustn't run as if this one had been saved.
+        error.Error(failure) => {
+          Log.line("can't save a change: {failure}")
+          return connection.send("BYE {describe_failed_save(failure)}\n")
+        }
+        listener.EndReason(reason) => fail reason
+      }
+
+      continue
+    }
+
+    has_sent_command = true
+    connection.send(reply.lines())
+    if reply.next is some(next) { place = next }
+  }
+}
+
+// Returns none if the caller has quit.
+fn respond(place: Place, line: [u8]) -> Reply? {
+  match protocol.parse(place, line) {
+    :quit => none
+    :query(query) => answer(query)
+    :command(command) =>
+      database.change(rules.no_caller(), (state, _) => commands.run(edit state, command))
+  }
+}
+
+// Other callers are served while a long answer is worked out.
+fn answer(query: Query) -> Reply {
+  state = database.state()
+  cores.compute(() => queries.run(state, query)) else fail listener.EndReason.aborted
+}
+
+fn describe_failed_save(failure: error.Error) -> Str {
+  if failure.had_no_effect() { return "That line couldn't be saved. Call again later." }
+  "That line may not have been saved. Call again, and check before you repeat it."
+}
+
+pub fn send_goodbye(socket: net.Conn, reason: listener.EndReason) {
+  message = match reason {
+    :full => "The server is busy. Call again later."
+    :idle => "You've been silent for too long. What was confirmed is saved."
+    :draining => "The server is stopping. What was confirmed is saved."
+    :too_long => "That line is too long."
+    :stopped(_) | :closed | :aborted => return
+  }
+
+  _ = Net.write(socket, "BYE {message}\n")
+}
