@@ -1,7 +1,69 @@
-// A survey block, apart from its strips.
+// A survey block, apart from its strips: the zones that it's divided into, and the flights over it.
+import ./refusal { Refusal }
+import ./values { Area, Feet, Name, Width }
 
-pub data Block { is_closed: Bool = false }
+const max_zones = 50
+const max_flights = 200
+
+// An observer, and the width of ground between their markers at the flight's calibration height.
+pub data Seat { observer: Name, width: Width }
+
+pub data Flight { calibration_height: Feet, left: Seat, right: Seat }
+
+pub data Block {
+  is_closed: Bool = false,
+  zones: Map<Name, Area> = Map(),
+  flights: Map<Name, Flight> = Map(),
+}
+
+// Replacing something takes a different command from adding it. Otherwise a name that's used again
+// by mistake would change the strips that have been entered under it.
+pub type Intent = add | fix
 
 pub fn Block.status(self) -> Str {
   if @is_closed { "closed" } else { "open" }
+}
+
+pub fn Block.zone_area(self, name: Name) -> Area {
+  @zones.get(name) else fail Refusal(:missing, "There's no zone {name}.")
+}
+
+pub fn Block.flight(self, name: Name) -> Flight {
+  @flights.get(name) else fail Refusal(:missing, "There's no flight {name}.")
+}
+
+pub fn Block.set_zone(edit self, intent: Intent, name: Name, area: Area) {
+  match intent {
+    :add => check_addition("zone", name, @zones.has(name), @zones.size, max_zones)
+    :fix => _ = @zone_area(name)
+  }
+
+  @zones[name] = area
+}
+
+pub fn Block.remove_zone(edit self, name: Name) {
+  _ = @zone_area(name)
+  @zones.retain((zone, _) => zone != name)
+}
+
+pub fn Block.set_flight(edit self, intent: Intent, name: Name, flight: Flight) {
+  match intent {
+    :add => check_addition("flight", name, @flights.has(name), @flights.size, max_flights)
+    :fix => _ = @flight(name)
+  }
+
+  @flights[name] = flight
+}
+
+fn check_addition(noun: Str, name: Name, exists: Bool, count: Int, limit: Int) {
+  if exists {
+    fail Refusal(:conflict, "There's a {noun} {name} already. To change it: fix {noun} {name}")
+  }
+
+  if count >= limit { fail Refusal(:full, "A block holds {limit} {noun}s.") }
+}
+
+pub fn Flight.describe(self) -> Text {
+  "at {@calibration_height} ft, {@left.observer} sees {@left.width} m on the left"
+    + " and {@right.observer} {@right.width} m on the right"
 }

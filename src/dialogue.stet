@@ -1,5 +1,8 @@
 // Where a caller is in the dialogue, and what the server asks there. A connection remembers nothing
 // else, so a caller who is cut off loses no answer that was confirmed.
+import ./block { Block }
+import ./protocol
+import ./state { State }
 import ./values { Name }
 
 pub type Place = lobby | block(Name)
@@ -16,9 +19,19 @@ pub fn Reply.lines(self) -> Text {
 
 // The line that ends every reply. Its second word names the question, for callers that are
 // programs.
-pub fn prompt(place: Place) -> Text {
+pub fn prompt(state: State, place: Place) -> Text {
   match place {
     :lobby => "? start Which block? (new NAME, use NAME, blocks, help)\n"
-    :block(name) => "? block What next in {name}?\n"
+    :block(name) =>
+      "? {block_question(name, state.blocks.get(name) else panic("blocks aren't removed"))}\n"
   }
+}
+
+fn block_question(name: Name, block: Block) -> Text {
+  if block.zones.is_empty() {
+    return "zone What zones make up {name}? ({protocol.zone_form})"
+  }
+
+  if block.flights.is_empty() { return "flight Who flew? ({protocol.flight_form})" }
+  "block What next in {name}? (zone, flight, show, help)"
 }

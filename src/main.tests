@@ -23,8 +23,8 @@ test "a block is shared by callers, and survives a power failure" {
     power_loss()
     start([])
     call("juma", ["use seronera"])
-    expect send("juma", "blocks\n").starts_with("OK 1 block.\n  seronera open\n? block ")
-    expect send("juma", "use mara\n").starts_with("ERR missing There's no block mara.\n? block ")
+    expect send("juma", "blocks\n").starts_with("OK 1 block.\n  seronera open\n? zone ")
+    expect send("juma", "use mara\n").starts_with("ERR missing There's no block mara.\n? zone ")
     expect send("juma", "quit\n") == "BYE Safe flying.\n"
   })
 }

@@ -33,3 +33,9 @@ pub fn State.add_block(edit self, name: Name) {
   if @blocks.size() >= max_blocks { fail Refusal(:full, "The server holds {max_blocks} blocks.") }
   @blocks.insert(name, Block {})
 }
+
+pub fn State.edit_block(edit self, name: Name, make_edit: fn(edit Block) fails Refusal) {
+  var block = @block(name)
+  make_edit(edit block)
+  @blocks.put(name, block)
+}

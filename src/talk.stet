@@ -24,7 +24,7 @@ pub fn handle_connection(edit connection: listener.Connection) {
   var place = Place.lobby, has_sent_command = false
   connection.send("OK Wildlife flight count debrief.\n")
   loop {
-    connection.send(dialogue.prompt(place))
+    connection.send(dialogue.prompt(database.state(), place))
     connection.mark_idle()  // A shutdown doesn't wait for a connection that is between requests.
     line = connection.read_line(max_line_size)
     if line.trim().is_empty() { continue }

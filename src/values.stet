@@ -1,8 +1,14 @@
 // The values that callers enter. Each one's range is part of its type, and is checked where it's
-// read.
+// read. The ranges are far wider than any real survey needs.
 import ./refusal { Refusal }
 
 pub type Name = Text where is_name(it)
+pub type Feet = Int where 10 <= it <= 10_000                // A height above the ground.
+pub type Width = Int where 1 <= it <= 5_000                 // In meters.
+pub type Area = Int where 1_000 <= it <= 1_000_000_000_000  // In square meters.
+
+// Kilometers and square kilometers are entered and shown to three places.
+type Thousandths = Decimal(3)
 
 fn is_name(text: Str) -> Bool {
   1 <= text.size <= 40 and text.bytes.all(c => c is 'a'..='z' | '0'..='9' | '-' | '_' | '.')
@@ -10,4 +16,28 @@ fn is_name(text: Str) -> Bool {
 
 pub fn read_name(word: Str) -> Name {
   Name.of(word) else fail Refusal(:invalid, "A name is 1 to 40 of a-z, 0-9, '-', '_' and '.'.")
+}
+
+pub fn read_feet(word: Str) -> Feet {
+  if word.parse_digits(10) is some(n) and Feet.of(n) is some(feet) { return feet }
+  fail Refusal(:invalid, "A height is a whole number of feet, from 10 to 10000.")
+}
+
+pub fn read_width(word: Str) -> Width {
+  if word.parse_digits(10) is some(n) and Width.of(n) is some(width) { return width }
+  fail Refusal(:invalid, "A width is a whole number of meters, from 1 to 5000.")
+}
+
+pub fn read_area(word: Str) -> Area {
+  if Thousandths.read(word) is some(km2)
+      and km2.units.checked_mul(1_000) is some(square_meters)
+      and Area.of(square_meters) is some(area) {
+    return area
+  }
+
+  fail Refusal(:invalid, "An area is in km2, from 0.001 to 1000000, with up to three decimals.")
+}
+
+pub fn show_area(square_meters: Int) -> Text {
+  "{Thousandths.units(square_meters).div(1_000, :half_up).text().without_trailing_zeros()} km2"
 }

@@ -1,0 +1,64 @@
+import ./helpers { Caller, in_block }
+
+// ## Zones and flights
+
+test "a new block asks for a zone and then a flight" {
+  var caller = Caller {}
+  expect caller.question() == "start"
+  expect caller.refusal("zone plains 800") == "unknown"
+  caller.enter(["new seronera"])
+  expect caller.question() == "zone"
+  expect caller.send("zone plains 812.5") == "OK Zone plains is 812.5 km2."
+  expect caller.question() == "flight"
+  caller.enter(["flight am 300 Asha 150 Juma 160"])
+  expect caller.question() == "block"
+  expect caller.send("show") == """
+    OK Block seronera is open.
+      zone plains: 812.5 km2
+      flight am: at 300 ft, asha sees 150 m on the left and juma 160 m on the right
+    """
+}
+
+test "a zone or a flight is replaced only on purpose" {
+  var caller = in_block()
+  expect caller.refusal("zone plains 5") == "conflict"
+  expect caller.refusal("flight am 350 neema 100 juma 100") == "conflict"
+  expect caller.refusal("fix zone hills 5") == "missing"
+  expect caller.refusal("fix flight pm 350 neema 100 juma 100") == "missing"
+  expect caller.refusal("drop zone hills") == "missing"
+
+  caller.enter(["zone hills 5", "fix zone hills 50", "drop zone plains"])
+  caller.enter(["fix flight am 350 neema 100 juma 110"])
+  expect caller.send("show") == """
+    OK Block seronera is open.
+      zone hills: 50 km2
+      flight am: at 350 ft, neema sees 100 m on the left and juma 110 m on the right
+    """
+}
+
+test "a malformed zone or flight is refused" {
+  var caller = in_block()
+  line = each(
+    "zone hills",
+    "zone hills 0",
+    "zone hills -5",
+    "zone hills 1.2345",
+    "zone hills 1000000.001",
+    "zone hills 9223372036854775",
+    "zone h/lls 5",
+    "flight pm 300 asha 150",
+    "flight pm 0 asha 150 juma 150",
+    "flight pm 300 asha 0 juma 150",
+    "flight pm 300 asha 150 juma 5001",
+  )
+  expect caller.refusal(line) == "invalid"
+}
+
+test "a block holds 50 zones and 200 flights, which can still be fixed" {
+  var caller = in_block()
+  for i in 1..50 { caller.enter(["zone z{i} 1"]) }
+  for i in 1..200 { caller.enter(["flight f{i} 300 a 1 b 1"]) }
+  expect caller.refusal("zone more 1") == "full"
+  expect caller.refusal("flight more 300 a 1 b 1") == "full"
+  caller.enter(["fix zone plains 1", "fix flight am 300 a 1 b 1"])
+}

@@ -1,0 +1,52 @@
+// A caller with a State of its own, who is answered as talk.stet would answer, but with no network
+// and no disk.
+import ./commands
+import ./dialogue { Place, Reply }
+import ./protocol
+import ./queries
+import ./state { State }
+
+pub data Caller { state: State = State.new(), place: Place = :lobby }
+
+// Returns the reply, without its prompt or its last line ending.
+pub fn Caller.send(edit self, line: Str) -> Text {
+  var draft = copy @state
+  reply = respond(edit draft, @place, line) catch e { return "ERR {e.kind.name} {e.explanation}" }
+  @state = draft
+  if reply.next is some(next) { @place = next }
+  reply.lines().trim_end()
+}
+
+fn respond(edit state: State, place: Place, line: Str) -> Reply {
+  match protocol.parse(place, line) {
+    :quit => panic("only a connection can quit")
+    :query(query) => queries.run(state, query)
+    :command(command) => commands.run(edit state, command)
+  }
+}
+
+// Sends lines that all have to be accepted.
+pub fn Caller.enter(edit self, lines: [Str]) {
+  for line in lines {
+    reply = @send(line)
+    if not reply.starts_with("OK ") { panic("{line} got {reply}") }
+  }
+}
+
+// Returns the kind of refusal that a line gets, or none if it's accepted.
+pub fn Caller.refusal(edit self, line: Str) -> Text? {
+  reply = @send(line)
+  try (try reply.strip_prefix("ERR ")).words().first()
+}
+
+// The name of the question that the caller is being asked.
+pub fn Caller.question(self) -> Text {
+  dialogue.prompt(@state, @place).words().get(1) else panic("every question has a name")
+}
+
+// A caller in a block with one zone and one flight. At 300 ft, each km flown searches 0.4 km2.
+pub fn in_block() -> Caller {
+  var caller = Caller {}
+  caller.enter(["new seronera", "zone plains 800", "flight am 300 asha 200 juma 200"])
+  caller
+}
