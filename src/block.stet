@@ -1,6 +1,6 @@
 // A survey block, apart from its strips: the zones that it's divided into, and the flights over it.
 import ./refusal { Refusal }
-import ./values { Area, Feet, Name, Width }
+import ./values { Area, Feet, Name, Side, Width }
 
 const max_zones = 50
 const max_flights = 200
@@ -61,6 +61,13 @@ fn check_addition(noun: Str, name: Name, exists: Bool, count: Int, limit: Int) {
   }
 
   if count >= limit { fail Refusal(:full, "A block holds {limit} {noun}s.") }
+}
+
+pub fn Flight.seat(self, side: Side) -> Seat {
+  match side {
+    :left => @left
+    :right => @right
+  }
 }
 
 pub fn Flight.describe(self) -> Text {

@@ -6,6 +6,10 @@ pub type Name = Text where is_name(it)
 pub type Feet = Int where 10 <= it <= 10_000                // A height above the ground.
 pub type Width = Int where 1 <= it <= 5_000                 // In meters.
 pub type Area = Int where 1_000 <= it <= 1_000_000_000_000  // In square meters.
+pub type Length = Int where 1 <= it <= 1_000_000            // In meters.
+pub type Time = Int where 0 <= it <= 6 * 60 * 60            // In seconds since the strip began.
+
+pub type Side = left | right
 
 // Kilometers and square kilometers are entered and shown to three places.
 type Thousandths = Decimal(3)
