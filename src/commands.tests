@@ -62,3 +62,61 @@ test "a block holds 50 zones and 200 flights, which can still be fixed" {
   expect caller.refusal("flight more 300 a 1 b 1") == "full"
   caller.enter(["fix zone plains 1", "fix flight am 300 a 1 b 1"])
 }
+
+// ## Tracks and heights
+
+test "a strip is entered a question at a time" {
+  var caller = in_block()
+  caller.enter(["strip 1"])
+  expect caller.question() == "track"
+  expect caller.send("plains am 24 8:00")
+    == "OK Noted zone plains, flight am, 24 km in 8:00 (180 km/h)."
+  expect caller.question() == "heights"
+  expect caller.refusal("done") == "missing"
+  expect caller.refusal("300 0") == "invalid"
+  expect caller.send("300 360") == "OK Finished strip 1: zone plains, 10.56 km2 searched."
+  expect caller.question() == "block"
+  expect caller.refusal("strip 1") == "conflict"
+}
+
+test "a bad track is refused, and asked for again" {
+  var caller = in_block()
+  caller.enter(["strip 1"])
+  (line, kind) = each(
+    ("done", "invalid"),
+    ("plains am 24", "invalid"),
+    ("plains am 0 8:00", "invalid"),
+    ("plains am 1000.001 8:00", "invalid"),
+    ("plains am 24 0:00", "invalid"),
+    ("plains am 24 8:60", "invalid"),
+    ("plains am 24 8:5", "invalid"),
+    ("plains am 24 360:01", "invalid"),
+    ("plains am 24 999999999999999999:00", "invalid"),
+    ("hills am 24 8:00", "missing"),
+    ("plains pm 24 8:00", "missing"),
+  )
+  expect caller.refusal(line) == "{kind}"
+  expect caller.question() == "track"
+}
+
+test "a strip that was left can be finished, and follows a fix to its flight" {
+  var caller = in_block()
+  caller.enter(["strip 1", "plains am 10 3:20", "leave"])
+  expect caller.send("show").ends_with("strip 1: zone plains, unfinished")
+
+  caller.enter(["fix strip 1", "done", "300", "fix flight am 300 asha 100 juma 200"])
+  expect caller.send("show 1") == """
+    OK Here is strip 1: zone plains, 3 km2 searched.
+      zone plains, flight am, 10 km in 3:20 (180 km/h)
+      heights 300 ft
+    """
+}
+
+test "a zone can't be dropped while it has strips" {
+  var caller = in_block()
+  caller.enter(["strip 1", "plains am 10 3:20", "leave"])
+  expect caller.refusal("drop zone plains") == "conflict"
+  caller.enter(["drop strip 1", "drop zone plains"])
+  expect caller.refusal("drop strip 1") == "missing"
+  expect caller.refusal("strip 1") == "missing"
+}

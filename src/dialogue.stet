@@ -2,10 +2,19 @@
 // else, so a caller who is cut off loses no answer that was confirmed.
 import ./block { Block }
 import ./protocol
-import ./state { State }
+import ./state { State, StripKey }
 import ./values { Name }
 
-pub type Place = lobby | block(Name)
+pub type Place = lobby | block(Name) | strip(StripKey, Step)
+
+// The questions about a strip. `new_track` is for one that isn't saved yet.
+pub type Step = new_track | track | heights
+
+// Returns none after the last question.
+pub table step_after(step: Step) -> Step? {
+  :new_track or :track => :heights
+  :heights             => none
+}
 
 // What the server says to a line that it accepts, and where the caller goes if they move on.
 pub data Reply { summary: Text, details: List<Text> = [], next: Place? = none }
@@ -24,6 +33,15 @@ pub fn prompt(state: State, place: Place) -> Text {
     :lobby => "? start Which block? (new NAME, use NAME, blocks, help)\n"
     :block(name) =>
       "? {block_question(name, state.blocks.get(name) else panic("blocks aren't removed"))}\n"
+    :strip((_, name), step) => "? {strip_question(name, step)}\n"
+  }
+}
+
+fn strip_question(name: Name, step: Step) -> Text {
+  match step {
+    :new_track => "track Where was strip {name} flown? ({protocol.track_form})"
+    :track => "track Where was strip {name} flown? ({protocol.track_form}, or done to keep it)"
+    :heights => "heights What did the altimeter read, at even intervals? (FEET FEET ...)"
   }
 }
 
@@ -33,5 +51,5 @@ fn block_question(name: Name, block: Block) -> Text {
   }
 
   if block.flights.is_empty() { return "flight Who flew? ({protocol.flight_form})" }
-  "block What next in {name}? (zone, flight, show, help)"
+  "block What next in {name}? (strip NAME, show, help)"
 }

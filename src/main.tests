@@ -65,3 +65,14 @@ test "a caller may pause for a long time, and doesn't hold up a shutdown" {
     expect send("asha", "") == "BYE The server is stopping. What was confirmed is saved.\n"
   })
 }
+
+test "of two callers who begin the same strip at once, one is refused" {
+  with_server(() => {
+    call("chief", ["new mara", "zone plains 800", "flight am 300 asha 200 juma 200"])
+    for i in 0..2 { call("caller-{i}", ["use mara", "strip 1"]) }
+    replies =
+      simulate(only: [], () => tasks.map_index(2, i => send("caller-{i}", "plains am 10 3:20\n")))
+    expect replies.count(reply => reply.starts_with("OK ")) == 1
+    expect replies.count(reply => reply.starts_with("ERR conflict ")) == 1
+  })
+}

@@ -1,20 +1,38 @@
 // Parses a line into a request. What a line may be depends on where the caller is in the dialogue.
 import ./block { Flight, Intent, Seat }
-import ./dialogue { Place }
+import ./dialogue { Place, Step }
 import ./refusal { Refusal }
-import ./values { Area, Name, read_area, read_feet, read_name, read_width }
+import ./state { StripKey }
+import ./strip { Track }
+import ./values {
+  Area, Feet, Name, read_area, read_feet, read_length, read_name, read_time, read_width,
+}
 
 pub type Request = quit | query(Query) | command(Command)
 
-pub type Query = help | blocks | use_block(Name) | show_block(Name)
+pub type Query =
+  | help
+  | blocks
+  | use_block(Name)
+  | show_block(Name)
+  | show_strip(StripKey)
+  | begin_strip(StripKey)
+  | fix_strip(StripKey)
 
-pub type Command = new_block(Name) | in_block(block: Name, BlockCommand)
+pub type Command =
+  | new_block(Name)
+  | in_block(block: Name, BlockCommand)
+  | answer(StripKey, Step, Answer)
 
 pub type BlockCommand =
   | zone(Intent, name: Name, area: Area)
   | drop_zone(Name)
   | flight(Intent, name: Name, flight: Flight)
+  | drop_strip(Name)
 
+pub type Answer = new_track(Track) | track(Track) | heights(List<Feet>) | done
+
+pub const track_form = "ZONE FLIGHT KM M:SS"
 pub const zone_form = "zone NAME KM2"
 pub const flight_form = "flight NAME FEET LEFT-OBSERVER METERS RIGHT-OBSERVER METERS"
 
@@ -23,9 +41,12 @@ pub const help = """
   {zone_form}                 add a part of the block, with its area
   {flight_form}
                                 add a crew, and the width that each sees from that height
-  fix zone ..., fix flight ...  correct one
-  drop zone NAME                remove one
-  show                          list what the block holds
+  strip NAME                    go through a new strip, a question at a time
+    done, leave                 move to the next question, or back to the block
+  fix strip NAME                go through a strip again, to correct or finish it
+  fix zone ..., fix flight ...  correct a zone or a flight
+  drop zone NAME, drop strip NAME
+  show, show STRIP              list what has been entered
   help, quit
   """
 
@@ -37,10 +58,16 @@ pub fn parse(place: Place, line: [u8]) -> Request {
     (_, ["quit"]) => :quit
     (_, ["help"]) => :query(:help)
     (_, ["blocks"]) => :query(:blocks)
+    (:strip(key, _), ["show"]) => :query(:show_strip(key))
+    (:strip(key, _), ["leave"]) => :query(:use_block(key.0))
+    (:strip(key, step), _) => :command(:answer(key, step, parse_answer(step, words)))
     (_, ["new", name]) => :command(:new_block(read_name(name)))
     (_, ["use", name]) => :query(:use_block(read_name(name)))
     (:lobby, _) => fail unknown_command()
     (:block(block), ["show"]) => :query(:show_block(block))
+    (:block(block), ["show", name]) => :query(:show_strip((block, read_name(name))))
+    (:block(block), ["strip", name]) => :query(:begin_strip((block, read_name(name))))
+    (:block(block), ["fix", "strip", name]) => :query(:fix_strip((block, read_name(name))))
     (:block(block), _) => :command(:in_block(block, parse_block_command(words)))
   }
 }
@@ -52,6 +79,7 @@ fn parse_block_command(words: [Str]) -> BlockCommand {
     ["fix", "zone", ..] => parse_zone(:fix, words[2..])
     ["fix", "flight", ..] => parse_flight(:fix, words[2..])
     ["drop", "zone", name] => :drop_zone(read_name(name))
+    ["drop", "strip", name] => :drop_strip(read_name(name))
     else => fail unknown_command()
   }
 }
@@ -68,6 +96,22 @@ fn parse_flight(intent: Intent, words: [Str]) -> BlockCommand {
     left: Seat { observer: read_name(left), width: read_width(left_width) },
     right: Seat { observer: read_name(right), width: read_width(right_width) },
   })
+}
+
+fn parse_answer(step: Step, words: [Str]) -> Answer {
+  match (step, words) {
+    (:new_track, _) => :new_track(parse_track(words))
+    (_, ["done"]) => :done
+    (:track, _) => :track(parse_track(words))
+    (:heights, _) => :heights(words.map(word => read_feet(word)))
+  }
+}
+
+fn parse_track(words: [Str]) -> Track {
+  [zone, flight, length, time] = words else fail expected(track_form)
+  duration = read_time(time)
+  if duration == 0 { fail Refusal(:invalid, "A strip takes at least a second.") }
+  Track { zone: read_name(zone), flight: read_name(flight), length: read_length(length), duration }
 }
 
 fn expected(form: Str) -> Refusal { Refusal(:invalid, "Expected: {form}") }

@@ -1,7 +1,8 @@
 // The requests that only read.
 import ./dialogue { Reply }
+import ./listing
 import ./protocol { Query }
-import ./state { State }
+import ./state { State, StripKey }
 import ./values { Name, show_area }
 
 pub fn run(state: State, query: Query) -> Reply {
@@ -9,6 +10,12 @@ pub fn run(state: State, query: Query) -> Reply {
     :help => Reply { summary: "Commands:", details: protocol.help.lines().map(line => "{line}") }
     :blocks => list_blocks(state)
     :show_block(name) => show_block(state, name)
+    :show_strip(key) => show_strip(state, key)
+    :begin_strip(key) => {
+      state.check_can_add_strip(key)
+      Reply { summary: "Starting strip {key.1}.", next: :strip(key, :new_track) }
+    }
+    :fix_strip(key) => Reply { ..show_strip(state, key), next: :strip(key, :track) }
     :use_block(name) => Reply {
       summary: "Block {name} is {state.block(name).status()}.",
       next: :block(name),
@@ -30,5 +37,17 @@ fn show_block(state: State, name: Name) -> Reply {
     details.push("flight {flight_name}: {flight.describe()}")
   }
 
+  for (strip_name, strip) in state.strips_of(name) {
+    details.push(listing.strip_summary(strip_name, strip, block))
+  }
+
   Reply { summary: "Block {name} is {block.status()}.", details }
+}
+
+fn show_strip(state: State, key: StripKey) -> Reply {
+  strip = state.strip(key)
+  Reply {
+    summary: "Here is {listing.strip_summary(key.1, strip, state.block(key.0))}.",
+    details: listing.strip_details(strip),
+  }
 }

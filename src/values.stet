@@ -42,6 +42,28 @@ pub fn read_area(word: Str) -> Area {
   fail Refusal(:invalid, "An area is in km2, from 0.001 to 1000000, with up to three decimals.")
 }
 
+pub fn read_length(word: Str) -> Length {
+  if Thousandths.read(word) is some(km) and Length.of(km.units) is some(length) { return length }
+  fail Refusal(:invalid, "A length is in km, from 0.001 to 1000, with up to three decimals.")
+}
+
+pub fn read_time(word: Str) -> Time {
+  parse_time(word) else fail Refusal(:invalid, "A time is minutes:seconds, from 0:00 to 360:00.")
+}
+
+fn parse_time(word: Str) -> Time? {
+  [minutes, seconds] = word.split(':').list()[..] else return none
+  (m, s) = (try minutes.parse_digits(10), try seconds.parse_digits(10))
+  if minutes.size > 3 or seconds.size != 2 or s >= 60 { return none }
+  Time.of(m * 60 + s)
+}
+
+pub fn show_time(time: Time) -> Text { "{time / 60}:{(time % 60).zero_pad(2)}" }
+
+pub fn show_length(length: Length) -> Text {
+  "{Thousandths.units(length).text().without_trailing_zeros()} km"
+}
+
 pub fn show_area(square_meters: Int) -> Text {
   "{Thousandths.units(square_meters).div(1_000, :half_up).text().without_trailing_zeros()} km2"
 }

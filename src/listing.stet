@@ -1,0 +1,26 @@
+// Describes what has been entered, so that a caller can check it against their notes.
+import ./block { Block }
+import ./strip { Strip }
+import ./values { Name, show_area, show_length, show_time }
+
+// The speed is there to expose a slip in the length or the time.
+pub fn track(strip: Strip) -> Text {
+  pass = strip.pass
+  km_per_hour = F64(pass.length) / F64(pass.duration) * 3.6
+  "zone {strip.zone}, flight {strip.flight}, {show_length(pass.length)}"
+    + " in {show_time(pass.duration)} ({km_per_hour.to_fixed(0)} km/h)"
+}
+
+pub fn strip_summary(name: Name, strip: Strip, block: Block) -> Text {
+  if not strip.is_finished { return "strip {name}: zone {strip.zone}, unfinished" }
+  "strip {name}: zone {strip.zone}, {show_area(strip.searched(block.flight(strip.flight)))} searched"
+}
+
+pub fn strip_details(strip: Strip) -> List<Text> {
+  var lines: List<Text> = [track(strip)]
+  if not strip.pass.heights.is_empty() {
+    lines.push("heights {strip.pass.heights.map(feet => "{feet}").join(" ")} ft")
+  }
+
+  lines
+}
