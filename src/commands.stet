@@ -52,6 +52,14 @@ fn take_answer(edit state: State, key: StripKey, step: Step, answer: Answer) -> 
       state.edit_strip(key, strip => strip.set_heights(heights))
       move_on(edit state, key, step, "Noted {heights.size.with_noun("height", "heights")}.")
     }
+    :blind(period) => {
+      state.edit_strip(key, strip => strip.add_blind_period(period))
+      Reply { summary: "Noted {listing.blind_period(period)}." }
+    }
+    :remove_blind(period) => {
+      state.edit_strip(key, strip => strip.remove_blind_period(period))
+      Reply { summary: "Removed {listing.blind_period(period)}." }
+    }
     :done => {
       if step is :heights { state.strip(key).check_has_heights() }
       move_on(edit state, key, step, "Next question.")

@@ -74,7 +74,9 @@ test "a strip is entered a question at a time" {
   expect caller.question() == "heights"
   expect caller.refusal("done") == "missing"
   expect caller.refusal("300 0") == "invalid"
-  expect caller.send("300 360") == "OK Finished strip 1: zone plains, 10.56 km2 searched."
+  expect caller.send("300 360") == "OK Noted 2 heights."
+  expect caller.question() == "blind"
+  expect caller.send("done") == "OK Finished strip 1: zone plains, 10.56 km2 searched."
   expect caller.question() == "block"
   expect caller.refusal("strip 1") == "conflict"
 }
@@ -104,7 +106,7 @@ test "a strip that was left can be finished, and follows a fix to its flight" {
   caller.enter(["strip 1", "plains am 10 3:20", "leave"])
   expect caller.send("show").ends_with("strip 1: zone plains, unfinished")
 
-  caller.enter(["fix strip 1", "done", "300", "fix flight am 300 asha 100 juma 200"])
+  caller.enter(["fix strip 1", "done", "300", "done", "fix flight am 300 asha 100 juma 200"])
   expect caller.send("show 1") == """
     OK Here is strip 1: zone plains, 3 km2 searched.
       zone plains, flight am, 10 km in 3:20 (180 km/h)
@@ -119,4 +121,39 @@ test "a zone can't be dropped while it has strips" {
   caller.enter(["drop strip 1", "drop zone plains"])
   expect caller.refusal("drop strip 1") == "missing"
   expect caller.refusal("strip 1") == "missing"
+}
+
+// ## Blind periods
+
+// A caller who is being asked for the blind periods of a strip of 4 km2, flown in 3:20.
+fn at_blind_periods() -> Caller {
+  var caller = in_block()
+  caller.enter(["strip 1", "plains am 10 3:20", "300"])
+  caller
+}
+
+test "blind periods add no ground, and can be taken back" {
+  var caller = at_blind_periods()
+  expect caller.send("left 0:00 1:40") == "OK Noted left blind from 0:00 to 1:40."
+  caller.enter(["left 0:00 1:40", "right 0:00 3:20", "remove right 0:00 3:20", "right 2:30 3:20"])
+  caller.enter(["done"])
+  expect caller.send("show 1") == """
+    OK Here is strip 1: zone plains, 2.5 km2 searched.
+      zone plains, flight am, 10 km in 3:20 (180 km/h)
+      heights 300 ft
+      left blind from 0:00 to 1:40
+      right blind from 2:30 to 3:20
+    """
+}
+
+test "a blind period has to lie within its strip" {
+  var caller = at_blind_periods()
+  expect caller.refusal("left 3:00 3:21") == "conflict"
+  expect caller.refusal("left 1:00 1:00") == "invalid"
+  expect caller.refusal("left 2:00 1:00") == "invalid"
+  expect caller.refusal("port 1:00 2:00") == "invalid"
+  expect caller.refusal("remove left 1:00 2:00") == "missing"
+
+  caller.enter(["left 3:00 3:20", "leave", "fix strip 1"])
+  expect caller.refusal("plains am 10 3:19") == "conflict"
 }

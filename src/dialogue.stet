@@ -8,12 +8,13 @@ import ./values { Name }
 pub type Place = lobby | block(Name) | strip(StripKey, Step)
 
 // The questions about a strip. `new_track` is for one that isn't saved yet.
-pub type Step = new_track | track | heights
+pub type Step = new_track | track | heights | blind
 
 // Returns none after the last question.
 pub table step_after(step: Step) -> Step? {
   :new_track or :track => :heights
-  :heights             => none
+  :heights             => :blind
+  :blind               => none
 }
 
 // What the server says to a line that it accepts, and where the caller goes if they move on.
@@ -42,6 +43,7 @@ fn strip_question(name: Name, step: Step) -> Text {
     :new_track => "track Where was strip {name} flown? ({protocol.track_form})"
     :track => "track Where was strip {name} flown? ({protocol.track_form}, or done to keep it)"
     :heights => "heights What did the altimeter read, at even intervals? (FEET FEET ...)"
+    :blind => "blind When couldn't an observer see? ({protocol.blind_form}, or done)"
   }
 }
 

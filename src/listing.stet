@@ -1,5 +1,6 @@
 // Describes what has been entered, so that a caller can check it against their notes.
 import ./block { Block }
+import ./ground { BlindPeriod }
 import ./strip { Strip }
 import ./values { Name, show_area, show_length, show_time }
 
@@ -9,6 +10,10 @@ pub fn track(strip: Strip) -> Text {
   km_per_hour = F64(pass.length) / F64(pass.duration) * 3.6
   "zone {strip.zone}, flight {strip.flight}, {show_length(pass.length)}"
     + " in {show_time(pass.duration)} ({km_per_hour.to_fixed(0)} km/h)"
+}
+
+pub fn blind_period(period: BlindPeriod) -> Text {
+  "{period.side.name} blind from {show_time(period.from)} to {show_time(period.to)}"
 }
 
 pub fn strip_summary(name: Name, strip: Strip, block: Block) -> Text {
@@ -22,5 +27,6 @@ pub fn strip_details(strip: Strip) -> List<Text> {
     lines.push("heights {strip.pass.heights.map(feet => "{feet}").join(" ")} ft")
   }
 
+  for period in strip.pass.blind { lines.push(blind_period(period)) }
   lines
 }

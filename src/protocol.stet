@@ -1,11 +1,12 @@
 // Parses a line into a request. What a line may be depends on where the caller is in the dialogue.
 import ./block { Flight, Intent, Seat }
 import ./dialogue { Place, Step }
+import ./ground { BlindPeriod }
 import ./refusal { Refusal }
 import ./state { StripKey }
 import ./strip { Track }
 import ./values {
-  Area, Feet, Name, read_area, read_feet, read_length, read_name, read_time, read_width,
+  Area, Feet, Name, read_area, read_feet, read_length, read_name, read_side, read_time, read_width,
 }
 
 pub type Request = quit | query(Query) | command(Command)
@@ -30,9 +31,16 @@ pub type BlockCommand =
   | flight(Intent, name: Name, flight: Flight)
   | drop_strip(Name)
 
-pub type Answer = new_track(Track) | track(Track) | heights(List<Feet>) | done
+pub type Answer =
+  | new_track(Track)
+  | track(Track)
+  | heights(List<Feet>)
+  | blind(BlindPeriod)
+  | remove_blind(BlindPeriod)
+  | done
 
 pub const track_form = "ZONE FLIGHT KM M:SS"
+pub const blind_form = "left|right M:SS M:SS"
 pub const zone_form = "zone NAME KM2"
 pub const flight_form = "flight NAME FEET LEFT-OBSERVER METERS RIGHT-OBSERVER METERS"
 
@@ -43,6 +51,7 @@ pub const help = """
                                 add a crew, and the width that each sees from that height
   strip NAME                    go through a new strip, a question at a time
     done, leave                 move to the next question, or back to the block
+    remove SIDE M:SS M:SS       take back a blind period
   fix strip NAME                go through a strip again, to correct or finish it
   fix zone ..., fix flight ...  correct a zone or a flight
   drop zone NAME, drop strip NAME
@@ -104,6 +113,8 @@ fn parse_answer(step: Step, words: [Str]) -> Answer {
     (_, ["done"]) => :done
     (:track, _) => :track(parse_track(words))
     (:heights, _) => :heights(words.map(word => read_feet(word)))
+    (:blind, ["remove", ..]) => :remove_blind(parse_blind_period(words[1..]))
+    (:blind, _) => :blind(parse_blind_period(words))
   }
 }
 
@@ -112,6 +123,16 @@ fn parse_track(words: [Str]) -> Track {
   duration = read_time(time)
   if duration == 0 { fail Refusal(:invalid, "A strip takes at least a second.") }
   Track { zone: read_name(zone), flight: read_name(flight), length: read_length(length), duration }
+}
+
+fn parse_blind_period(words: [Str]) -> BlindPeriod {
+  [side, start, end] = words else fail expected("{blind_form}, or done")
+  (from, to) = (read_time(start), read_time(end))
+  if to <= from {
+    fail Refusal(:invalid, "A blind period has to end after it begins.")
+  }
+
+  BlindPeriod { side: read_side(side), from, to }
 }
 
 fn expected(form: Str) -> Refusal { Refusal(:invalid, "Expected: {form}") }

@@ -1,9 +1,11 @@
 // One strip, and the rules for entering it. Other modules can't write its fields.
 import server/store
 import ./block { Flight }
-import ./ground { Pass }
+import ./ground { BlindPeriod, Pass }
 import ./refusal { Refusal }
-import ./values { Feet, Length, Name, Time }
+import ./values { Feet, Length, Name, Time, show_time }
+
+const max_blind_periods = 100
 
 pub data Track { zone: Name, flight: Name, length: Length, duration: Time } where duration > 0
 
@@ -58,4 +60,29 @@ pub fn Strip.searched(self, flight: Flight) -> Int {
   require @is_finished
 
   ground.searched(@pass, flight, :left) + ground.searched(@pass, flight, :right)
+}
+
+fn Strip.check_time(self, time: Time) {
+  if time > @pass.duration {
+    fail Refusal(:conflict, "The strip ends at {show_time(@pass.duration)}.")
+  }
+}
+
+// ## Blind periods
+
+pub fn Strip.add_blind_period(edit self, period: BlindPeriod) {
+  @check_time(period.to)
+  if @pass.blind.has(period) { return }
+  if @pass.blind.size >= max_blind_periods {
+    fail Refusal(:full, "A strip holds {max_blind_periods} blind periods.")
+  }
+
+  @is_finished = false
+  @pass = Pass { ..@pass, blind: @pass.blind + [period] }
+}
+
+pub fn Strip.remove_blind_period(edit self, period: BlindPeriod) {
+  if not @pass.blind.has(period) { fail Refusal(:missing, "There's no such blind period.") }
+  @is_finished = false
+  @pass = Pass { ..@pass, blind: @pass.blind.filter(other => other != period) }
 }

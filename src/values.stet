@@ -22,6 +22,10 @@ pub fn read_name(word: Str) -> Name {
   Name.of(word) else fail Refusal(:invalid, "A name is 1 to 40 of a-z, 0-9, '-', '_' and '.'.")
 }
 
+pub fn read_side(word: Str) -> Side {
+  Side.from_name(word) else fail Refusal(:invalid, "A side is left or right.")
+}
+
 pub fn read_feet(word: Str) -> Feet {
   if word.parse_digits(10) is some(n) and Feet.of(n) is some(feet) { return feet }
   fail Refusal(:invalid, "A height is a whole number of feet, from 10 to 10000.")
