@@ -4,6 +4,7 @@ import ./values { Area, Feet, Name, Side, Width }
 
 const max_zones = 50
 const max_flights = 200
+const max_species = 200
 
 // An observer, and the width of ground between their markers at the flight's calibration height.
 pub data Seat { observer: Name, width: Width }
@@ -14,6 +15,7 @@ pub data Block {
   is_closed: Bool = false,
   zones: Map<Name, Area> = Map(),
   flights: Map<Name, Flight> = Map(),
+  species: Set<Name> = Set(),  // Every name that has been entered, even if it was then removed.
 }
 
 // Replacing something takes a different command from adding it. Otherwise a name that's used again
@@ -53,6 +55,11 @@ pub fn Block.set_flight(edit self, intent: Intent, name: Name, flight: Flight) {
   }
 
   @flights[name] = flight
+}
+
+pub fn Block.add_species(edit self, name: Name) {
+  if @species.size >= max_species { fail Refusal(:full, "A block holds {max_species} species.") }
+  @species.add(name)
 }
 
 fn check_addition(noun: Str, name: Name, exists: Bool, count: Int, limit: Int) {

@@ -3,7 +3,7 @@ import ./dialogue { Reply, Step }
 import ./listing
 import ./protocol { Answer, BlockCommand, Command }
 import ./state { State, StripKey }
-import ./strip { Strip }
+import ./strip { Sighting, Strip }
 import ./values { Name, show_area }
 
 pub fn run(edit state: State, command: Command) -> Reply {
@@ -35,6 +35,12 @@ fn run_in_block(edit state: State, block: Name, command: BlockCommand) -> Reply 
       state.remove_strip((block, name))
       Reply { summary: "Dropped strip {name}." }
     }
+    :photo(name, number, count) => {
+      state.edit_strip((block, name), strip => strip.set_photo(number, count))
+      Reply {
+        summary: "Noted {listing.sighting(number, state.strip((block, name)).sighting(number))}.",
+      }
+    }
   }
 }
 
@@ -60,11 +66,30 @@ fn take_answer(edit state: State, key: StripKey, step: Step, answer: Answer) -> 
       state.edit_strip(key, strip => strip.remove_blind_period(period))
       Reply { summary: "Removed {listing.blind_period(period)}." }
     }
+    :sighting(sighting) => add_sighting(edit state, key, sighting)
+    :remove_sighting(number) => {
+      sighting = state.strip(key).sighting(number)
+      state.edit_strip(key, strip => strip.remove_sighting(number))
+      Reply { summary: "Removed {listing.sighting(number, sighting)}." }
+    }
     :done => {
       if step is :heights { state.strip(key).check_has_heights() }
       move_on(edit state, key, step, "Next question.")
     }
   }
+}
+
+fn add_sighting(edit state: State, key: StripKey, sighting: Sighting) -> Reply {
+  var number = 0, details = List<Text>()
+  state.edit_strip(key, strip => { number = strip.add_sighting(sighting) })
+
+  // A misspelled species would be estimated apart from the rest of its kind.
+  if not state.block(key.0).species.has(sighting.species) {
+    state.edit_block(key.0, block => block.add_species(sighting.species))
+    details.push("That's the first {sighting.species} in this block.")
+  }
+
+  Reply { summary: "Noted {listing.sighting(number, sighting)}.", details }
 }
 
 // Goes to the next question, or finishes the strip if that was the last.

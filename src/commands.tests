@@ -76,7 +76,9 @@ test "a strip is entered a question at a time" {
   expect caller.refusal("300 0") == "invalid"
   expect caller.send("300 360") == "OK Noted 2 heights."
   expect caller.question() == "blind"
-  expect caller.send("done") == "OK Finished strip 1: zone plains, 10.56 km2 searched."
+  caller.enter(["done"])
+  expect caller.question() == "sighting"
+  expect caller.send("done") == "OK Finished strip 1: zone plains, 10.56 km2 searched, 0 sightings."
   expect caller.question() == "block"
   expect caller.refusal("strip 1") == "conflict"
 }
@@ -106,9 +108,16 @@ test "a strip that was left can be finished, and follows a fix to its flight" {
   caller.enter(["strip 1", "plains am 10 3:20", "leave"])
   expect caller.send("show").ends_with("strip 1: zone plains, unfinished")
 
-  caller.enter(["fix strip 1", "done", "300", "done", "fix flight am 300 asha 100 juma 200"])
+  caller.enter([
+    "fix strip 1",
+    "done",
+    "300",
+    "done",
+    "done",
+    "fix flight am 300 asha 100 juma 200",
+  ])
   expect caller.send("show 1") == """
-    OK Here is strip 1: zone plains, 3 km2 searched.
+    OK Here is strip 1: zone plains, 3 km2 searched, 0 sightings.
       zone plains, flight am, 10 km in 3:20 (180 km/h)
       heights 300 ft
     """
@@ -136,9 +145,9 @@ test "blind periods add no ground, and can be taken back" {
   var caller = at_blind_periods()
   expect caller.send("left 0:00 1:40") == "OK Noted left blind from 0:00 to 1:40."
   caller.enter(["left 0:00 1:40", "right 0:00 3:20", "remove right 0:00 3:20", "right 2:30 3:20"])
-  caller.enter(["done"])
+  caller.enter(["done", "done"])
   expect caller.send("show 1") == """
-    OK Here is strip 1: zone plains, 2.5 km2 searched.
+    OK Here is strip 1: zone plains, 2.5 km2 searched, 0 sightings.
       zone plains, flight am, 10 km in 3:20 (180 km/h)
       heights 300 ft
       left blind from 0:00 to 1:40
@@ -156,4 +165,74 @@ test "a blind period has to lie within its strip" {
 
   caller.enter(["left 3:00 3:20", "leave", "fix strip 1"])
   expect caller.refusal("plains am 10 3:19") == "conflict"
+}
+
+// ## Sightings and photographs
+
+test "a photograph can come with its sighting or later, and a recount replaces it" {
+  var caller = at_blind_periods()
+  caller.enter(["done"])
+  expect caller.send("left 0:10 Zebra 40") == """
+    OK Noted sighting 1: left at 0:10, 40 zebra.
+      That's the first zebra in this block.
+    """
+  caller.enter(["right 0:20 zebra 30 photo 36", "left 3:20 zebra 12 photo 0", "done"])
+  caller.enter(["photo 1 1 50", "photo 1 2 none"])
+  expect caller.send("photo 1 1 52")
+    == "OK Noted sighting 1: left at 0:10, 52 zebra by photograph, in place of 40."
+  expect caller.send("show 1") == """
+    OK Here is strip 1: zone plains, 4 km2 searched, 3 sightings.
+      zone plains, flight am, 10 km in 3:20 (180 km/h)
+      heights 300 ft
+      sighting 1: left at 0:10, 52 zebra by photograph, in place of 40
+      sighting 2: right at 0:20, 30 zebra
+      sighting 3: left at 3:20, 0 zebra by photograph, in place of 12
+    """
+}
+
+test "nothing is seen while blind, whichever is entered first" {
+  var caller = at_blind_periods()
+  caller.enter(["left 1:00 2:00", "left 3:00 3:20", "done"])
+  for time in ["1:00", "1:59", "3:20", "3:21"] {
+    expect caller.refusal("left {time} topi 1") == "conflict"
+  }
+
+  caller.enter(["left 0:59 topi 1", "left 2:00 topi 1", "right 1:30 topi 1", "right 3:20 topi 1"])
+  caller.enter(["done", "fix strip 1", "plains am 10 4:00", "done"])
+  expect caller.send("right 1:30 1:31") == "ERR conflict That would rule out sighting 3, at 1:30."
+  caller.enter(["right 0:00 1:30", "remove left 3:00 3:20", "leave", "fix strip 1"])
+  expect caller.send("plains am 10 3:19") == "ERR conflict That would rule out sighting 4, at 3:20."
+}
+
+test "a removed sighting's number isn't used again" {
+  var caller = at_blind_periods()
+  caller.enter(["done", "left 0:10 topi 1", "left 0:10 topi 1", "remove 2"])
+  expect caller.refusal("remove 2") == "missing"
+  expect caller.send("left 0:30 topi 3") == "OK Noted sighting 3: left at 0:30, 3 topi."
+  caller.enter(["done"])
+  expect caller.refusal("photo 1 2 5") == "missing"
+  expect caller.refusal("photo 2 1 5") == "missing"
+}
+
+test "a malformed sighting is refused" {
+  var caller = at_blind_periods()
+  caller.enter(["done"])
+  line = each(
+    "left 0:10 zebra",
+    "left 0:10 zebra 0",
+    "left 0:10 zebra 1000001",
+    "left 0:10 14 zebra",
+    "left 0:10 zebra 14 17",
+    "left 0:10 zebra 14 photo -1",
+    "remove last",
+  )
+  expect caller.refusal(line) == "invalid"
+}
+
+test "a sighting of one species too many is refused whole" {
+  var caller = at_blind_periods()
+  caller.enter(["done"])
+  for i in 0..200 { caller.enter(["left 0:10 bird-{i} 1"]) }
+  expect caller.refusal("left 0:10 dodo 1") == "full"
+  expect caller.send("left 0:10 bird-0 1").starts_with("OK Noted sighting 201:")
 }

@@ -8,13 +8,14 @@ import ./values { Name }
 pub type Place = lobby | block(Name) | strip(StripKey, Step)
 
 // The questions about a strip. `new_track` is for one that isn't saved yet.
-pub type Step = new_track | track | heights | blind
+pub type Step = new_track | track | heights | blind | sightings
 
 // Returns none after the last question.
 pub table step_after(step: Step) -> Step? {
   :new_track or :track => :heights
   :heights             => :blind
-  :blind               => none
+  :blind               => :sightings
+  :sightings           => none
 }
 
 // What the server says to a line that it accepts, and where the caller goes if they move on.
@@ -44,6 +45,7 @@ fn strip_question(name: Name, step: Step) -> Text {
     :track => "track Where was strip {name} flown? ({protocol.track_form}, or done to keep it)"
     :heights => "heights What did the altimeter read, at even intervals? (FEET FEET ...)"
     :blind => "blind When couldn't an observer see? ({protocol.blind_form}, or done)"
+    :sightings => "sighting What was seen? ({protocol.sighting_form}, or done)"
   }
 }
 
@@ -53,5 +55,5 @@ fn block_question(name: Name, block: Block) -> Text {
   }
 
   if block.flights.is_empty() { return "flight Who flew? ({protocol.flight_form})" }
-  "block What next in {name}? (strip NAME, show, help)"
+  "block What next in {name}? (strip NAME, photo, show, help)"
 }

@@ -1,7 +1,7 @@
 // Describes what has been entered, so that a caller can check it against their notes.
 import ./block { Block }
 import ./ground { BlindPeriod }
-import ./strip { Strip }
+import ./strip { Sighting, Strip }
 import ./values { Name, show_area, show_length, show_time }
 
 // The speed is there to expose a slip in the length or the time.
@@ -16,9 +16,21 @@ pub fn blind_period(period: BlindPeriod) -> Text {
   "{period.side.name} blind from {show_time(period.from)} to {show_time(period.to)}"
 }
 
+pub fn sighting(number: Int, seen: Sighting) -> Text {
+  count: Text = if seen.photo is some(photo) {
+    "{photo} {seen.species} by photograph, in place of {seen.spoken}"
+  } else {
+    "{seen.spoken} {seen.species}"
+  }
+
+  "sighting {number}: {seen.side.name} at {show_time(seen.time)}, {count}"
+}
+
 pub fn strip_summary(name: Name, strip: Strip, block: Block) -> Text {
   if not strip.is_finished { return "strip {name}: zone {strip.zone}, unfinished" }
-  "strip {name}: zone {strip.zone}, {show_area(strip.searched(block.flight(strip.flight)))} searched"
+  searched = strip.searched(block.flight(strip.flight))
+  "strip {name}: zone {strip.zone}, {show_area(searched)} searched, "
+    + strip.sightings.size.with_noun("sighting", "sightings")
 }
 
 pub fn strip_details(strip: Strip) -> List<Text> {
@@ -28,5 +40,6 @@ pub fn strip_details(strip: Strip) -> List<Text> {
   }
 
   for period in strip.pass.blind { lines.push(blind_period(period)) }
+  for number, seen in strip.sightings { lines.push(sighting(number, seen)) }
   lines
 }

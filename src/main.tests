@@ -14,6 +14,10 @@ fn send(caller: Str, text: Str) -> Text { write_bytes(caller, text, 10s).bytes()
 // Connects, and has each of these lines accepted.
 fn call(caller: Str, lines: [Str]) {
   expect send(caller, "").starts_with("OK Wildlife flight count debrief.\n? start ")
+  send_all(caller, lines)
+}
+
+fn send_all(caller: Str, lines: [Str]) {
   for line in lines { expect send(caller, "{line}\n").starts_with("OK ") }
 }
 
@@ -74,5 +78,20 @@ test "of two callers who begin the same strip at once, one is refused" {
       simulate(only: [], () => tasks.map_index(2, i => send("caller-{i}", "plains am 10 3:20\n")))
     expect replies.count(reply => reply.starts_with("OK ")) == 1
     expect replies.count(reply => reply.starts_with("ERR conflict ")) == 1
+  })
+}
+
+test "two observers can enter their sides of one strip at once" {
+  with_server(() => {
+    call("left", ["new mara", "zone plains 800", "flight am 300 asha 200 juma 200"])
+    send_all("left", ["strip 1", "plains am 10 3:20", "300", "done"])
+    call("right", ["use mara", "fix strip 1", "done", "done", "done"])
+    replies = simulate(
+      only: [],
+      () => tasks.map(["left", "right"], side => send(side, "{side} 0:10 topi 3\n")),
+    )
+    expect replies.count(reply => reply.starts_with("OK Noted sighting 1: ")) == 1
+    expect replies.count(reply => reply.starts_with("OK Noted sighting 2: ")) == 1
+    expect send("left", "done\n").contains(" 2 sightings.")
   })
 }

@@ -4,10 +4,8 @@ import ./dialogue { Place, Step }
 import ./ground { BlindPeriod }
 import ./refusal { Refusal }
 import ./state { StripKey }
-import ./strip { Track }
-import ./values {
-  Area, Feet, Name, read_area, read_feet, read_length, read_name, read_side, read_time, read_width,
-}
+import ./strip { Sighting, Track }
+import ./values { Area, Feet, Name, Photographed, read_name, read_time }
 
 pub type Request = quit | query(Query) | command(Command)
 
@@ -30,6 +28,7 @@ pub type BlockCommand =
   | drop_zone(Name)
   | flight(Intent, name: Name, flight: Flight)
   | drop_strip(Name)
+  | photo(strip: Name, sighting: Int, count: Photographed?)
 
 pub type Answer =
   | new_track(Track)
@@ -37,10 +36,14 @@ pub type Answer =
   | heights(List<Feet>)
   | blind(BlindPeriod)
   | remove_blind(BlindPeriod)
+  | sighting(Sighting)
+  | remove_sighting(Int)
   | done
 
 pub const track_form = "ZONE FLIGHT KM M:SS"
 pub const blind_form = "left|right M:SS M:SS"
+pub const sighting_form = "left|right M:SS SPECIES COUNT [photo COUNT]"
+const photo_form = "photo STRIP SIGHTING COUNT"
 pub const zone_form = "zone NAME KM2"
 pub const flight_form = "flight NAME FEET LEFT-OBSERVER METERS RIGHT-OBSERVER METERS"
 
@@ -52,6 +55,8 @@ pub const help = """
   strip NAME                    go through a new strip, a question at a time
     done, leave                 move to the next question, or back to the block
     remove SIDE M:SS M:SS       take back a blind period
+    remove SIGHTING             take back a sighting, by its number
+  {photo_form}    give a herd's count from a photograph, or none to take it back
   fix strip NAME                go through a strip again, to correct or finish it
   fix zone ..., fix flight ...  correct a zone or a flight
   drop zone NAME, drop strip NAME
@@ -89,22 +94,29 @@ fn parse_block_command(words: [Str]) -> BlockCommand {
     ["fix", "flight", ..] => parse_flight(:fix, words[2..])
     ["drop", "zone", name] => :drop_zone(read_name(name))
     ["drop", "strip", name] => :drop_strip(read_name(name))
+    ["photo", ..] => parse_photo(words[1..])
     else => fail unknown_command()
   }
 }
 
 fn parse_zone(intent: Intent, words: [Str]) -> BlockCommand {
   [name, area] = words else fail expected(zone_form)
-  :zone(intent, read_name(name), read_area(area))
+  :zone(intent, read_name(name), values.read_area(area))
 }
 
 fn parse_flight(intent: Intent, words: [Str]) -> BlockCommand {
   [name, height, left, left_width, right, right_width] = words else fail expected(flight_form)
   :flight(intent, read_name(name), Flight {
-    calibration_height: read_feet(height),
-    left: Seat { observer: read_name(left), width: read_width(left_width) },
-    right: Seat { observer: read_name(right), width: read_width(right_width) },
+    calibration_height: values.read_feet(height),
+    left: Seat { observer: read_name(left), width: values.read_width(left_width) },
+    right: Seat { observer: read_name(right), width: values.read_width(right_width) },
   })
+}
+
+fn parse_photo(words: [Str]) -> BlockCommand {
+  [strip, number, count] = words else fail expected(photo_form)
+  photo: Photographed? = if count == "none" { none } else { values.read_photographed(count) }
+  :photo(read_name(strip), read_sighting_number(number), photo)
 }
 
 fn parse_answer(step: Step, words: [Str]) -> Answer {
@@ -112,9 +124,11 @@ fn parse_answer(step: Step, words: [Str]) -> Answer {
     (:new_track, _) => :new_track(parse_track(words))
     (_, ["done"]) => :done
     (:track, _) => :track(parse_track(words))
-    (:heights, _) => :heights(words.map(word => read_feet(word)))
+    (:heights, _) => :heights(words.map(word => values.read_feet(word)))
     (:blind, ["remove", ..]) => :remove_blind(parse_blind_period(words[1..]))
     (:blind, _) => :blind(parse_blind_period(words))
+    (:sightings, ["remove", number]) => :remove_sighting(read_sighting_number(number))
+    (:sightings, _) => :sighting(parse_sighting(words))
   }
 }
 
@@ -122,7 +136,12 @@ fn parse_track(words: [Str]) -> Track {
   [zone, flight, length, time] = words else fail expected(track_form)
   duration = read_time(time)
   if duration == 0 { fail Refusal(:invalid, "A strip takes at least a second.") }
-  Track { zone: read_name(zone), flight: read_name(flight), length: read_length(length), duration }
+  Track {
+    zone: read_name(zone),
+    flight: read_name(flight),
+    length: values.read_length(length),
+    duration,
+  }
 }
 
 fn parse_blind_period(words: [Str]) -> BlindPeriod {
@@ -132,7 +151,27 @@ fn parse_blind_period(words: [Str]) -> BlindPeriod {
     fail Refusal(:invalid, "A blind period has to end after it begins.")
   }
 
-  BlindPeriod { side: read_side(side), from, to }
+  BlindPeriod { side: values.read_side(side), from, to }
+}
+
+fn parse_sighting(words: [Str]) -> Sighting {
+  photo: Photographed? = match words {
+    [_, _, _, _] => none
+    [_, _, _, _, "photo", count] => values.read_photographed(count)
+    else => fail expected("{sighting_form}, or done")
+  }
+
+  Sighting {
+    side: values.read_side(words[0]),
+    time: read_time(words[1]),
+    species: read_name(words[2]),
+    spoken: values.read_spoken(words[3]),
+    photo,
+  }
+}
+
+fn read_sighting_number(word: Str) -> Int {
+  word.parse_digits(10) else fail Refusal(:invalid, "Name a sighting by its number.")
 }
 
 fn expected(form: Str) -> Refusal { Refusal(:invalid, "Expected: {form}") }

@@ -3,22 +3,44 @@ import server/store
 import ./block { Flight }
 import ./ground { BlindPeriod, Pass }
 import ./refusal { Refusal }
-import ./values { Feet, Length, Name, Time, show_time }
+import ./values { Feet, Length, Name, Photographed, Side, Spoken, Time, show_time }
 
 const max_blind_periods = 100
+const max_sightings = 1_000
 
 pub data Track { zone: Name, flight: Name, length: Length, duration: Time } where duration > 0
+
+pub data Sighting { side: Side, time: Time, species: Name, spoken: Spoken, photo: Photographed? }
 
 pub type Strip {
   pub readonly zone: Name,
   pub readonly flight: Name,
   pub readonly pass: Pass,
+  // By number. A number isn't used again, so a photograph can't be put on the wrong herd.
+  pub readonly sightings: Map<Int, Sighting> = Map(),
+  last_number: Int = 0,
   // The caller has said that there's no more to enter. Any edit but a photograph takes this back.
   pub readonly is_finished: Bool = false,
 }
   claim if @is_finished { not @pass.heights.is_empty() }
+  // No animals are counted from ground that wasn't searched.
+  claim every _, sighting in @sightings { could_see(@pass, sighting) }
+  claim every number, _ in @sightings { number <= @last_number }
 
 pub Strip is store.Row
+
+// A sighting at the strip's very end belongs to its last second.
+fn could_see(pass: Pass, sighting: Sighting) -> Bool {
+  claim result
+    == (sighting.time <= pass.duration
+      and not ground.is_blind(pass.blind, sighting.side, min(sighting.time, pass.duration - 1)))
+
+  second = min(sighting.time, pass.duration - 1)
+  sighting.time <= pass.duration
+    and not pass.blind.any(
+      period => period.side == sighting.side and period.from <= second < period.to
+    )
+}
 
 pub fn Strip.new(track: Track) -> Strip {
   Strip {
@@ -30,18 +52,28 @@ pub fn Strip.new(track: Track) -> Strip {
 
 pub fn Strip.set_track(edit self, track: Track) {
   if @pass.blind.any(period => period.to > track.duration) {
-    fail Refusal(:conflict, "The strip would end before something that's entered on it.")
+    fail Refusal(:conflict, "The strip would end before one of its blind periods.")
+  }
+
+  @set_pass(Pass { ..@pass, length: track.length, duration: track.duration })
+  @zone = track.zone
+  @flight = track.flight
+}
+
+pub fn Strip.set_heights(edit self, heights: List<Feet>) { @set_pass(Pass { ..@pass, heights }) }
+
+fn Strip.set_pass(edit self, pass: Pass) {
+  for number, sighting in @sightings {
+    if not could_see(pass, sighting) {
+      fail Refusal(
+        :conflict,
+        "That would rule out sighting {number}, at {show_time(sighting.time)}.",
+      )
+    }
   }
 
   @is_finished = false
-  @zone = track.zone
-  @flight = track.flight
-  @pass = Pass { ..@pass, length: track.length, duration: track.duration }
-}
-
-pub fn Strip.set_heights(edit self, heights: List<Feet>) {
-  @is_finished = false
-  @pass = Pass { ..@pass, heights }
+  @pass = pass
 }
 
 pub fn Strip.check_has_heights(self) {
@@ -77,12 +109,56 @@ pub fn Strip.add_blind_period(edit self, period: BlindPeriod) {
     fail Refusal(:full, "A strip holds {max_blind_periods} blind periods.")
   }
 
-  @is_finished = false
-  @pass = Pass { ..@pass, blind: @pass.blind + [period] }
+  @set_pass(Pass { ..@pass, blind: @pass.blind + [period] })
 }
 
 pub fn Strip.remove_blind_period(edit self, period: BlindPeriod) {
   if not @pass.blind.has(period) { fail Refusal(:missing, "There's no such blind period.") }
+  @set_pass(Pass { ..@pass, blind: @pass.blind.filter(other => other != period) })
+}
+
+// ## Sightings
+
+// Returns the sighting's number.
+pub fn Strip.add_sighting(edit self, sighting: Sighting) -> Int {
+  claim succeeds == (could_see(old @pass, sighting) and old @sightings.size < max_sightings)
+  claim if succeeds {
+    not (old @sightings).has(result) and @sightings.get(result) == some(sighting)
+  }
+
+  @check_time(sighting.time)
+  if not could_see(@pass, sighting) {
+    fail Refusal(
+      :conflict,
+      "The {sighting.side.name} observer was blind at {show_time(sighting.time)}.",
+    )
+  }
+
+  if @sightings.size >= max_sightings {
+    fail Refusal(:full, "A strip holds {max_sightings} sightings.")
+  }
+
   @is_finished = false
-  @pass = Pass { ..@pass, blind: @pass.blind.filter(other => other != period) }
+  @last_number += 1
+  @sightings[@last_number] = sighting
+  @last_number
+}
+
+pub fn Strip.sighting(self, number: Int) -> Sighting {
+  @sightings.get(number) else fail Refusal(:missing, "There's no sighting {number}.")
+}
+
+pub fn Strip.remove_sighting(edit self, number: Int) {
+  _ = @sighting(number)
+  @is_finished = false
+  @sightings.retain((other, _) => other != number)
+}
+
+// A recount replaces the earlier count, and none takes it back.
+pub fn Strip.set_photo(edit self, number: Int, photo: Photographed?) {
+  claim if succeeds {
+    @sightings.get(number) is some(sighting) and sighting.photo == photo
+  }
+
+  @sightings[number] = Sighting { ..@sighting(number), photo }
 }

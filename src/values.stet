@@ -3,11 +3,13 @@
 import ./refusal { Refusal }
 
 pub type Name = Text where is_name(it)
-pub type Feet = Int where 10 <= it <= 10_000                // A height above the ground.
-pub type Width = Int where 1 <= it <= 5_000                 // In meters.
+pub type Feet = Int where 10 <= it <= 10_000  // A height above the ground.
+pub type Width = Int where 1 <= it <= 5_000  // In meters.
 pub type Area = Int where 1_000 <= it <= 1_000_000_000_000  // In square meters.
-pub type Length = Int where 1 <= it <= 1_000_000            // In meters.
-pub type Time = Int where 0 <= it <= 6 * 60 * 60            // In seconds since the strip began.
+pub type Length = Int where 1 <= it <= 1_000_000  // In meters.
+pub type Time = Int where 0 <= it <= 6 * 60 * 60  // In seconds since the strip began.
+pub type Spoken = Int where 1 <= it <= 1_000_000  // The animals that an observer called out.
+pub type Photographed = Int where 0 <= it <= 1_000_000  // 0 if all were outside the markers.
 
 pub type Side = left | right
 
@@ -34,6 +36,16 @@ pub fn read_feet(word: Str) -> Feet {
 pub fn read_width(word: Str) -> Width {
   if word.parse_digits(10) is some(n) and Width.of(n) is some(width) { return width }
   fail Refusal(:invalid, "A width is a whole number of meters, from 1 to 5000.")
+}
+
+pub fn read_spoken(word: Str) -> Spoken {
+  if word.parse_digits(10) is some(n) and Spoken.of(n) is some(count) { return count }
+  fail Refusal(:invalid, "A spoken count is a whole number from 1 to 1000000.")
+}
+
+pub fn read_photographed(word: Str) -> Photographed {
+  if word.parse_digits(10) is some(n) and Photographed.of(n) is some(count) { return count }
+  fail Refusal(:invalid, "A photographed count is a whole number from 0 to 1000000.")
 }
 
 pub fn read_area(word: Str) -> Area {
