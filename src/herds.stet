@@ -1,0 +1,85 @@
+// How many animals a sighting stands for. Small groups are counted, and large herds are guessed.
+// Observers guess too low or too high in their own ways, so each one's guesses of a species are
+// scaled by how their photographed herds of that species turned out.
+import ./values { Name, Photographed, Spoken }
+
+pub const largest_counted_group = 10
+pub const min_photos = 3  // With fewer, one odd photograph would rescale every herd.
+
+pub data Herd { observer: Name, spoken: Spoken, photo: Photographed? }
+
+// A large herd that was both guessed and photographed.
+pub data Comparison { spoken: Spoken, photographed: Photographed }
+
+// Totals over an observer's comparisons. Guesses are scaled by photographed / spoken.
+pub data Correction { spoken: Int, photographed: Int } where spoken > 0 and photographed >= 0
+
+// What is known about one observer's guesses of one species.
+pub data Guesser {
+  comparisons: List<Comparison>,
+  correction: Correction?,
+  unphotographed: Int,  // The number of large herds that have only a guess.
+}
+
+// Its size is known only from a guess.
+pub fn Herd.is_guess(self) -> Bool { @photo is none and @spoken > largest_counted_group }
+
+pub fn Herd.animals(self, correction: Correction?) -> Int {
+  // A photographed count is the whole answer, whatever was guessed.
+  claim if @photo is some(count) { result == count }
+  claim if @photo is none and (@spoken <= 10 or correction is none) { result == @spoken }
+
+  // Any other guess is scaled, to the nearest animal.
+  claim if @photo is none and @spoken > 10 and correction is some(by) {
+    2 * (result * by.spoken - @spoken * by.photographed).abs() <= by.spoken
+  }
+
+  // An observer who guessed low never has animals taken away, nor one who guessed high any added.
+  claim if @photo is none and correction is some(by) {
+    (by.photographed < by.spoken or result >= @spoken)
+      and (by.photographed > by.spoken or result <= @spoken)
+  }
+
+  claim result >= 0
+
+  if @photo is some(count) { return count }
+  if @is_guess() and correction is some(by) {
+    return (2 * @spoken * by.photographed + by.spoken) / (2 * by.spoken)
+  }
+
+  @spoken
+}
+
+fn correction_from(comparisons: [Comparison]) -> Correction? {
+  claim (result is none) == (comparisons.size < 3)
+  claim if result is some(by) {
+    by.spoken == comparisons.sum(herd => herd.spoken)
+      and by.photographed == comparisons.sum(herd => herd.photographed)
+  }
+
+  if comparisons.size < min_photos { return none }
+  Correction {
+    spoken: comparisons.sum(herd => herd.spoken),
+    photographed: comparisons.sum(herd => herd.photographed),
+  }
+}
+
+// Takes all of a block's herds of one species, and returns an entry for each observer of them.
+pub fn guessers(herds: [Herd]) -> Map<Name, Guesser> {
+  var found = Map<Name, Guesser>()
+  for herd in herds {
+    edit guesser = found.get_or_insert(herd.observer, Guesser {
+      comparisons: [],
+      correction: none,
+      unphotographed: 0,
+    })
+
+    if herd.is_guess() { guesser.unphotographed += 1 }
+    if herd.spoken > largest_counted_group and herd.photo is some(photographed) {
+      guesser.comparisons.push(Comparison { spoken: herd.spoken, photographed })
+    }
+  }
+
+  for _, edit guesser in found { guesser.correction = correction_from(guesser.comparisons) }
+  found
+}
