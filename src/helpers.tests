@@ -6,7 +6,7 @@ import ./protocol
 import ./queries
 import ./state { State }
 
-pub data Caller { state: State = State.new(), place: Place = :lobby }
+pub data Caller { state: State = State.new(), place: Place = :lobby, strips_flown: Int = 0 }
 
 // Returns the reply, without its prompt or its last line ending.
 pub fn Caller.send(edit self, line: Str) -> Text {
@@ -49,4 +49,14 @@ pub fn in_block() -> Caller {
   var caller = Caller {}
   caller.enter(["new seronera", "zone plains 800", "flight am 300 asha 200 juma 200"])
   caller
+}
+
+// Enters a strip of 10 km at 300 ft. On flight am, it searches 4 km2 unless an observer was blind.
+pub fn Caller.fly(edit self, zone: Str, sightings: [Str], blind: [Str] = []) {
+  @strips_flown += 1
+  @enter(["strip {@strips_flown}", "{zone} am 10 3:20", "300"])
+  @enter(blind)
+  @enter(["done"])
+  @enter(sightings)
+  @enter(["done"])
 }
