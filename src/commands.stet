@@ -35,6 +35,10 @@ fn run_in_block(edit state: State, block: Name, command: BlockCommand) -> Reply 
       state.remove_strip((block, name))
       Reply { summary: "Dropped strip {name}." }
     }
+    :reopen => {
+      state.reopen_block(block)
+      Reply { summary: "Block {block} is open." }
+    }
     :photo(name, number, count) => {
       state.edit_strip((block, name), strip => strip.set_photo(number, count))
       Reply {

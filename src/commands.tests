@@ -236,3 +236,53 @@ test "a sighting of one species too many is refused whole" {
   expect caller.refusal("left 0:10 dodo 1") == "full"
   expect caller.send("left 0:10 bird-0 1").starts_with("OK Noted sighting 201:")
 }
+
+// ## Closing
+
+test "a block can't be closed while a strip is half entered" {
+  var caller = in_block()
+  caller.fly("plains", ["left 0:10 topi 8"])
+  caller.enter(["strip 2", "plains am 10 3:20", "300", "done", "leave"])
+  caller.enter(["fix strip 1", "done", "310", "leave"])
+  expect caller.send("close") == "ERR conflict Finish or drop these strips first: 1 2"
+  expect caller.refusal("report") == "open"
+
+  caller.enter(["drop strip 2", "fix strip 1", "done", "300", "done", "done"])
+  expect caller.send("close").contains("topi: about 1600")
+  expect caller.question() == "closed"
+}
+
+test "a closed block stays as it is until it's reopened" {
+  var caller = in_block()
+  caller.enter(["zone hills 5"])
+  caller.fly("plains", ["left 0:10 topi 80"])
+  report = caller.send("close")
+  for line in [
+    "zone woods 5",
+    "fix zone plains 5",
+    "drop zone hills",
+    "flight pm 300 asha 200 juma 200",
+    "fix flight am 300 asha 100 juma 100",
+    "strip 2",
+    "fix strip 1",
+    "drop strip 1",
+    "photo 1 1 90",
+  ] {
+    expect caller.refusal(line) == "closed"
+  }
+
+  expect caller.send("report") == report
+  expect caller.send("close") == report
+  caller.enter(["reopen", "photo 1 1 90"])
+  expect caller.send("close").contains("topi: about 18000")
+}
+
+test "blocks don't share strips, even if one's name begins another's" {
+  var caller = in_block()
+  caller.fly("plains", ["left 0:10 topi 8"])
+  caller.enter(["new sero", "zone plains 800", "flight am 300 asha 200 juma 200"])
+  caller.enter(["strip 1", "plains am 10 3:20", "leave", "use seronera"])
+  expect caller.send("close").contains("topi: about 1600")
+  caller.enter(["use sero", "drop strip 1"])
+  expect not caller.send("close").contains("topi")
+}

@@ -50,10 +50,14 @@ fn strip_question(name: Name, step: Step) -> Text {
 }
 
 fn block_question(name: Name, block: Block) -> Text {
+  if block.is_closed {
+    return "closed What next in {name}? (report, reopen, show, help)"
+  }
+
   if block.zones.is_empty() {
     return "zone What zones make up {name}? ({protocol.zone_form})"
   }
 
   if block.flights.is_empty() { return "flight Who flew? ({protocol.flight_form})" }
-  "block What next in {name}? (strip NAME, photo, show, help)"
+  "block What next in {name}? (strip NAME, photo, show, close, help)"
 }

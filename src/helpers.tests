@@ -22,6 +22,10 @@ fn respond(edit state: State, place: Place, line: Str) -> Reply {
     :quit => panic("only a connection can quit")
     :query(query) => queries.run(state, query)
     :command(command) => commands.run(edit state, command)
+    :close(block) => {
+      state.close_block(block)
+      queries.run(state, :report(block))
+    }
   }
 }
 

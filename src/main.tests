@@ -95,3 +95,18 @@ test "two observers can enter their sides of one strip at once" {
     expect send("left", "done\n").contains(" 2 sightings.")
   })
 }
+
+test "a sighting that races a close is either in the block or refused" {
+  with_server(() => {
+    call("chief", ["new mara", "zone plains 800", "flight am 300 asha 200 juma 200"])
+    send_all("chief", ["strip 1", "plains am 10 3:20", "300", "done", "done"])
+    call("asha", ["use mara", "fix strip 1", "done", "done", "done"])
+    (closing, sighting) = simulate(
+      only: [],
+      () => tasks.all(() => send("chief", "close\n"), () => send("asha", "left 0:10 topi 3\n")),
+    )
+    close_won = closing.contains("No animals were seen.") and sighting.starts_with("ERR closed ")
+    sighting_won = sighting.starts_with("OK ") and closing.starts_with("ERR conflict Finish ")
+    expect close_won or sighting_won
+  })
+}

@@ -7,7 +7,7 @@ import ./state { StripKey }
 import ./strip { Sighting, Track }
 import ./values { Area, Feet, Name, Photographed, read_name, read_time }
 
-pub type Request = quit | query(Query) | command(Command)
+pub type Request = quit | query(Query) | command(Command) | close(Name)
 
 pub type Query =
   | help
@@ -17,6 +17,7 @@ pub type Query =
   | show_strip(StripKey)
   | begin_strip(StripKey)
   | fix_strip(StripKey)
+  | report(Name)
 
 pub type Command =
   | new_block(Name)
@@ -29,6 +30,7 @@ pub type BlockCommand =
   | flight(Intent, name: Name, flight: Flight)
   | drop_strip(Name)
   | photo(strip: Name, sighting: Int, count: Photographed?)
+  | reopen
 
 pub type Answer =
   | new_track(Track)
@@ -61,6 +63,8 @@ pub const help = """
   fix zone ..., fix flight ...  correct a zone or a flight
   drop zone NAME, drop strip NAME
   show, show STRIP              list what has been entered
+  close, report                 close the block and get its report, or see that again
+  reopen                        add a flight to a closed block, or correct it
   help, quit
   """
 
@@ -82,6 +86,8 @@ pub fn parse(place: Place, line: [u8]) -> Request {
     (:block(block), ["show", name]) => :query(:show_strip((block, read_name(name))))
     (:block(block), ["strip", name]) => :query(:begin_strip((block, read_name(name))))
     (:block(block), ["fix", "strip", name]) => :query(:fix_strip((block, read_name(name))))
+    (:block(block), ["close"]) => :close(block)
+    (:block(block), ["report"]) => :query(:report(block))
     (:block(block), _) => :command(:in_block(block, parse_block_command(words)))
   }
 }
@@ -94,6 +100,7 @@ fn parse_block_command(words: [Str]) -> BlockCommand {
     ["fix", "flight", ..] => parse_flight(:fix, words[2..])
     ["drop", "zone", name] => :drop_zone(read_name(name))
     ["drop", "strip", name] => :drop_strip(read_name(name))
+    ["reopen"] => :reopen
     ["photo", ..] => parse_photo(words[1..])
     else => fail unknown_command()
   }

@@ -2,7 +2,10 @@
 import ./dialogue { Reply }
 import ./listing
 import ./protocol { Query }
+import ./refusal { Refusal }
+import ./report
 import ./state { State, StripKey }
+import ./survey { Survey }
 import ./values { Name, show_area }
 
 pub fn run(state: State, query: Query) -> Reply {
@@ -15,7 +18,11 @@ pub fn run(state: State, query: Query) -> Reply {
       state.check_can_add_strip(key)
       Reply { summary: "Starting strip {key.1}.", next: :strip(key, :new_track) }
     }
-    :fix_strip(key) => Reply { ..show_strip(state, key), next: :strip(key, :track) }
+    :fix_strip(key) => {
+      _ = state.open_block(key.0)
+      Reply { ..show_strip(state, key), next: :strip(key, :track) }
+    }
+    :report(name) => report_on(state, name)
     :use_block(name) => Reply {
       summary: "Block {name} is {state.block(name).status()}.",
       next: :block(name),
@@ -50,4 +57,14 @@ fn show_strip(state: State, key: StripKey) -> Reply {
     summary: "Here is {listing.strip_summary(key.1, strip, state.block(key.0))}.",
     details: listing.strip_details(strip),
   }
+}
+
+fn report_on(state: State, name: Name) -> Reply {
+  block = state.block(name)
+  if not block.is_closed {
+    fail Refusal(:open, "Block {name} is open. For its report: close")
+  }
+
+  strips = state.strips_of(name).map(((_, strip)) => strip)
+  Reply { summary: "Block {name} is closed.", details: report.lines(Survey(block, strips)) }
 }

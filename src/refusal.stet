@@ -5,6 +5,8 @@ pub type Kind =
   | invalid   // A value is malformed or out of range.
   | missing   // The line names something that isn't there.
   | conflict  // The line contradicts what has been entered.
+  | closed    // The block is closed, so it can't be changed.
+  | open      // The block is open, so it has no report.
   | full      // A quota has been reached.
 
 pub data Refusal { kind: Kind, explanation: Text }

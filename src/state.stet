@@ -12,10 +12,13 @@ const max_strips_per_block = 1_000
 // A block's name, and then a strip's.
 pub type StripKey = (Name, Name)
 
-data StripIndexes { zone: store.Index<(Name, Name)> }
+data StripIndexes { zone: store.Index<(Name, Name)>, unfinished: store.Index<Name> }
 
 StripIndexes is store.Indexes<StripKey, Strip> {
-  fn add_keys(edit self, key: StripKey, strip: Strip) { @zone.add((key.0, strip.zone)) }
+  fn add_keys(edit self, key: StripKey, strip: Strip) {
+    @zone.add((key.0, strip.zone))
+    if not strip.is_finished { @unfinished.add(key.0) }
+  }
 }
 
 pub type State {
@@ -30,13 +33,52 @@ pub const database = saved_state.Database<State>.new()
 pub fn State.new() -> State { State {} }
 
 pub State is saved_state.Stored {
-  fn rules(_before: State, _after: State, edit _tx: saved_state.Tx) {}
+  // This runs after every change, and nothing is saved if a rule is broken.
+  fn rules(before: State, after: State, edit tx: saved_state.Tx) {
+    strips_stay = after.strips.all_changes(
+      before.strips,
+      (key, _, _) => before.is_open(key.0) and after.is_open(key.0),
+    )
+    kept_strips_stay = tx.keeps_rule("only an open block's strips can change", strips_stay)
+    proved require kept_strips_stay
+
+    blocks_stay = after.blocks.all_changes(before.blocks, (_, earlier, later) => {
+      if earlier is some(block) and block.is_closed {
+        later == some(Block { ..block, is_closed: false })
+      } else {
+        true
+      }
+    })
+
+    kept_blocks_stay = tx.keeps_rule("a closed block can only be reopened", blocks_stay)
+    proved require kept_blocks_stay
+
+    all_finished = after.blocks.all_changes(
+      before.blocks,
+      (name, _, _) => after.is_open(name) or after.strips.count_by(it => it.unfinished, name) == 0,
+    )
+    kept_all_finished = tx.keeps_rule("a closed block has no unfinished strip", all_finished)
+    proved require kept_all_finished
+  }
+}
+
+fn State.is_open(self, name: Name) -> Bool {
+  @blocks.get(name) is some(block) and not block.is_closed
 }
 
 // ## Blocks
 
 pub fn State.block(self, name: Name) -> Block {
   @blocks.get(name) else fail Refusal(:missing, "There's no block {name}.")
+}
+
+pub fn State.open_block(self, name: Name) -> Block {
+  block = @block(name)
+  if block.is_closed {
+    fail Refusal(:closed, "Block {name} is closed. To change it: reopen")
+  }
+
+  block
 }
 
 pub fn State.add_block(edit self, name: Name) {
@@ -49,9 +91,26 @@ pub fn State.add_block(edit self, name: Name) {
 }
 
 pub fn State.edit_block(edit self, name: Name, make_edit: fn(edit Block) fails Refusal) {
-  var block = @block(name)
+  var block = @open_block(name)
   make_edit(edit block)
   @blocks.put(name, block)
+}
+
+// Closing a closed block changes nothing, so a caller who missed the reply can send it again.
+pub fn State.close_block(edit self, name: Name) {
+  block = @block(name)
+
+  // An unfinished strip would pass for an empty one.
+  if @strips.count_by(it => it.unfinished, name) > 0 {
+    unfinished = @strips.all_with_key(it => it.unfinished, name).keys().map(key => key.1)
+    fail Refusal(:conflict, "Finish or drop these strips first: {unfinished.join(" ")}")
+  }
+
+  @blocks.put(name, Block { ..block, is_closed: true })
+}
+
+pub fn State.reopen_block(edit self, name: Name) {
+  @blocks.put(name, Block { ..@block(name), is_closed: false })
 }
 
 pub fn State.remove_zone(edit self, block: Name, zone: Name) {
@@ -73,7 +132,7 @@ pub fn State.strips_of(self, block: Name) -> List<(Name, Strip)> {
 }
 
 pub fn State.check_can_add_strip(self, key: StripKey) {
-  block = @block(key.0)
+  block = @open_block(key.0)
   if block.zones.is_empty() or block.flights.is_empty() {
     fail Refusal(:missing, "A strip needs a zone and a flight, so add those first.")
   }
@@ -99,13 +158,14 @@ pub fn State.edit_strip(edit self, key: StripKey, make_edit: fn(edit Strip) fail
 }
 
 fn State.put_strip(edit self, key: StripKey, strip: Strip) {
-  block = @block(key.0)
+  block = @open_block(key.0)
   _ = block.zone_area(strip.zone)
   _ = block.flight(strip.flight)
   @strips.put(key, strip)
 }
 
 pub fn State.remove_strip(edit self, key: StripKey) {
+  _ = @open_block(key.0)
   _ = @strip(key)
   @strips.remove(key)
 }

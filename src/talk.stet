@@ -59,6 +59,11 @@ fn respond(place: Place, line: [u8]) -> Reply? {
     :query(query) => answer(query)
     :command(command) =>
       database.change(rules.no_caller(), (state, _) => commands.run(edit state, command))
+    // The report is worked out after the change, so that other writers don't wait for it.
+    :close(block) => {
+      database.change(rules.no_caller(), (state, _) => state.close_block(block))
+      answer(:report(block))
+    }
   }
 }
 

@@ -1,0 +1,40 @@
+// These tests break each rule in `State.rules` on purpose, which the commands never do.
+import ./helpers { in_block }
+import ./strip { Track }
+
+// Returns whether the rules allow this edit to a block that has one finished strip.
+fn is_allowed(is_closed: Bool, make_edit: fn(edit State) fails Refusal) -> Bool {
+  var caller = in_block()
+  caller.fly("plains", [])
+  if is_closed { caller.enter(["close"]) }
+
+  var after = copy caller.state, tx = saved_state.fake_tx("", Moment.epoch())
+  make_edit(edit after)
+  saved_state.run_rules(caller.state, after, edit tx)
+  tx.broken_rule is none
+}
+
+test "a closed block's strips and zones can't change" {
+  is_closed = each(true, false)
+  expect is_allowed(is_closed, state => state.strips.remove(("seronera", "1"))) != is_closed
+  expect is_allowed(is_closed, state => {
+    _ = state.blocks.update("seronera", block => block.remove_zone("plains"))
+  }) != is_closed
+
+  expect is_allowed(is_closed, state => state.reopen_block("seronera"))
+}
+
+test "a block can't be closed over an unfinished strip" {
+  var before = in_block().state
+  before.add_strip(("seronera", "1"), Strip(Track {
+    zone: "plains",
+    flight: "am",
+    length: 1,
+    duration: 1,
+  }))
+
+  var after = copy before, tx = saved_state.fake_tx("", Moment.epoch())
+  _ = after.blocks.update("seronera", block => { block.is_closed = true })
+  saved_state.run_rules(before, after, edit tx)
+  expect tx.broken_rule is not none
+}
