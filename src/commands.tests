@@ -7,6 +7,7 @@ test "a new block asks for a zone and then a flight" {
   expect caller.question() == "start"
   expect caller.refusal("zone plains 800") == "unknown"
   caller.enter(["new seronera"])
+  expect caller.refusal("close") == "missing"
   expect caller.question() == "zone"
   expect caller.send("zone plains 812.5") == "OK Zone plains is 812.5 km2."
   expect caller.question() == "flight"

@@ -11,6 +11,7 @@ pub data ZoneEstimate {
 
 pub data Estimate {
   species: Name,
+  sightings: Int,
   guessers: Map<Name, Guesser>,
   zones: List<ZoneEstimate>,  // In the order of the survey's zones.
 }
@@ -25,7 +26,7 @@ pub fn Estimate.new(survey: Survey, species: Name) -> Estimate {
   zones = survey.zones.map(
     zone => estimate_zone(zone, zone.samples.map(sample => count(sample, species, guessers)))
   )
-  Estimate { species, guessers, zones }
+  Estimate { species, sightings: all_herds.size, guessers, zones }
 }
 
 fn count(sample: Sample, species: Name, guessers: Map<Name, Guesser>) -> Int {

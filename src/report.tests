@@ -34,13 +34,16 @@ test "photographs replace their guesses, and correct that observer's others of t
 
   caller.enter(["photo 1 3 150"])
   expect report(caller).ends_with("""
-    elephant: about 2400
+    elephant: about 2400, no error range
       plains: about 2400, from 12 on the strips
-      asha: 1 large guess uncorrected, with 0 of the 3 photographs needed
-    zebra: about 118000
+      only 1 sighting, so there may be more than these figures show
+      asha: 1 large guess uncorrected (0 of 3 photographs), and no range covers that error
+    zebra: about 118000, no error range
       plains: about 118000, from 590 on the strips
+      only 5 sightings, so there may be more than these figures show
       asha: 1 large guess multiplied by 1.50, from 3 photographs
-      juma: 1 large guess uncorrected, with 0 of the 3 photographs needed
+      juma: 1 large guess uncorrected (0 of 3 photographs), and no range covers that error
+    Next flight: plains, which needs 4 more strips.
     """)
 }
 
@@ -61,7 +64,8 @@ test "each zone is scaled by its own ground, and one that wasn't searched is sai
   expect report(caller).contains("""
     No ground was searched in hills, so its animals are missing from the estimates.
     More ground was searched than kopje has. Unless it was flown again, check its area.
-    topi: about 300
+    No error ranges: it takes 5 strips in every zone to judge how much counts vary, and plains has 1, woods has 1, hills has 0, kopje has 1.
+    topi: about 300, no error range
       plains: about 200, from 1 on the strips
       woods: about 100, from 10 on the strips
       kopje: about 0, from 0 on the strips
@@ -72,4 +76,103 @@ test "seeing nothing isn't reported as there being nothing" {
   var caller = in_block()
   caller.fly("plains", [])
   expect report(caller).contains("No animals were seen. That doesn't show that there are none.")
+}
+
+// ## Error ranges
+
+test "the fifth strip with searched ground brings an error range" {
+  var caller = in_block()
+  for count in [2, 4, 6, 8] { caller.fly("plains", ["left 0:10 topi {count}"]) }
+  caller.fly("plains", [], blind: ["left 0:00 3:20", "right 0:00 3:20"])
+  expect report(caller).contains("""
+    No error ranges: it takes 5 strips in every zone to judge how much counts vary, and plains has 4.
+    topi: about 1000, no error range
+    """)
+
+  // The counts' variance is 10, so the estimate's is 40² × 5 × 10, and the stretch is
+  // exp(2.776 × sqrt(ln 1.125)) = 2.5927.
+  caller.fly("plains", [])
+  expect report(caller).contains("topi: about 800, 95% range 308 to 2075")
+  expect not report(caller).contains("No error ranges")
+
+  caller.enter(["zone woods 1"])
+  caller.fly("woods", [])
+  expect report(caller).contains("and woods has 1.\ntopi: about 800, no error range")
+}
+
+test "a species is no longer called scarce at twenty sightings" {
+  var caller = in_block()
+  caller.fly("plains", List.filled(19, "left 0:10 topi 1"))
+  expect report(caller).contains("only 19 sightings")
+  caller.fly("plains", ["left 0:10 topi 1"])
+  expect not report(caller).contains("only")
+}
+
+// ## The next flight
+
+// Flies a strip for each count.
+fn fly_counts(edit caller: Caller, zone: Str, species: Str, counts: [Int]) {
+  for count in counts {
+    caller.fly(zone, ["left 0:10 {species} {count} photo {count}"])
+  }
+}
+
+test "a zone with too few strips comes first, and the largest of those that weren't searched" {
+  var caller = in_block()
+  caller.enter(["zone kopje 10", "zone woods 50"])
+  fly_counts(edit caller, "plains", "topi", [1, 1, 1, 1, 900])
+  expect report(caller).ends_with("Next flight: woods, which needs 5 more strips.")
+  fly_counts(edit caller, "woods", "topi", [1, 1, 1, 1, 1])
+  fly_counts(edit caller, "kopje", "topi", [1, 1, 1, 1])
+  expect report(caller).ends_with("Next flight: kopje, which needs 1 more strip.")
+}
+
+test "the flight goes where counts vary, and not where there are most animals" {
+  var caller = in_block()
+  caller.enter(["zone woods 800"])
+  (steady, patchy) = each(("plains", "woods"), ("woods", "plains"))
+  fly_counts(edit caller, steady, "topi", [500, 510, 490, 505, 495])
+  fly_counts(edit caller, patchy, "topi", [1, 300, 2, 1, 50])
+  expect report(caller).contains("Next flight: {patchy}, where searching another 40 km2 should ")
+}
+
+test "a numerous species has no more say than any other" {
+  var caller = in_block()
+  caller.enter(["zone woods 800"])
+  fly_counts(edit caller, "plains", "wildebeest", [90_000, 100, 500, 40_000, 20])
+  fly_counts(edit caller, "woods", "elephant", [9, 1, 5, 4, 2])
+  fly_counts(edit caller, "woods", "giraffe", [9, 1, 5, 4, 2])
+  fly_counts(edit caller, "woods", "buffalo", [9, 1, 5, 4, 2])
+  caller.fly("plains", ["left 0:10 elephant 1", "left 0:10 giraffe 1", "left 0:10 buffalo 1"])
+  expect report(caller).contains("Next flight: woods, ")
+}
+
+test "the promised gain is about what flying the same strips again brings" {
+  var caller = in_block()
+  fly_counts(edit caller, "plains", "topi", [100, 140, 80, 120, 60])
+  expect report(caller).contains("95% range 13532 to 29559")
+  expect report(caller).ends_with("another 20 km2 should narrow the ranges by about 43%.")
+  fly_counts(edit caller, "plains", "topi", [100, 140, 80, 120, 60])
+  expect report(caller).contains("95% range 16166 to 24743")  // That's 46% narrower.
+}
+
+test "more ground promises little when the doubt is in the photographs" {
+  var caller = in_block()
+  for photo in [10, 20, 90, 40, 40] {
+    caller.fly("plains", ["left 0:10 topi 20 photo {photo}", "left 0:20 topi 9000"])
+  }
+
+  expect report(caller).ends_with("should narrow the ranges by less than 1%.")
+}
+
+test "if nothing was seen, the flight goes where least was searched" {
+  var caller = in_block()
+  caller.enter(["zone woods 900"])
+  for _ in 0..5 {
+    caller.fly("plains", [])
+    caller.fly("woods", [])
+  }
+
+  expect report(caller)
+    .ends_with("Next flight: woods, which has had the least of its ground searched.")
 }

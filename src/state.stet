@@ -100,6 +100,10 @@ pub fn State.edit_block(edit self, name: Name, make_edit: fn(edit Block) fails R
 pub fn State.close_block(edit self, name: Name) {
   block = @block(name)
 
+  if block.zones.is_empty() {
+    fail Refusal(:missing, "Block {name} has no zones to report on.")
+  }
+
   // An unfinished strip would pass for an empty one.
   if @strips.count_by(it => it.unfinished, name) > 0 {
     unfinished = @strips.all_with_key(it => it.unfinished, name).keys().map(key => key.1)

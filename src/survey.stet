@@ -13,6 +13,7 @@ pub data Zone { name: Name, area: Area, samples: List<Sample> }
 pub data Survey {
   zones: List<Zone>,
   species: List<Name>,  // Those that were seen, in alphabetical order.
+  flights: Int,         // The number that have strips.
 }
 
 // Every strip has to be finished.
@@ -29,7 +30,11 @@ pub fn Survey.new(block: Block, strips: [Strip]) -> Survey {
     zones.push(Zone { name, area, samples })
   }
 
-  Survey { zones, species: species.keys().sorted() }
+  Survey {
+    zones,
+    species: species.keys().sorted(),
+    flights: Set.of(strips.map(strip => strip.flight)).size,
+  }
 }
 
 fn sample(strip: Strip, flight: Flight) -> Sample {

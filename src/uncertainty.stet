@@ -1,0 +1,165 @@
+// The 95% range around an estimate. README.md gives the formulas.
+import ./estimate { Estimate }
+import ./herds { Guesser }
+import ./student { t95 }
+import ./survey { Survey, Zone }
+import ./values { Name }
+
+pub const min_strips = 5  // In each zone.
+
+// With fewer sightings of a species, its largest herds are often all missed, and made-up surveys
+// put the truth above the range about one time in ten.
+pub const ample_sightings = 20
+
+// If none were seen, up to this many groups could have been expected (the rule of three).
+const groups_missed = 3.0
+
+data Variance { size: F64, freedom: F64 }
+
+// What a zone's strips leave in doubt. `missed` is for a zone where none of the species was seen,
+// and is the number that it could hold all the same.
+data ZoneDoubt { sampling: Variance, missed: F64 }
+
+// The fields are private, so the only way to a range is through `assess`.
+pub type Uncertainty {
+  population: F64,
+  certain: F64,  // The animals that were counted or photographed, and not guessed.
+  zones: List<ZoneDoubt>,
+  corrections: List<Variance>,
+}
+
+pub data Range { low: F64, high: F64 }
+
+pub fn Range.width(self) -> F64 { @high - @low }
+
+pub fn has_too_few_strips(zone: Zone) -> Bool { zone.strip_count() < min_strips }
+
+pub fn assess(survey: Survey, estimate: Estimate) -> Uncertainty? {
+  // There's a range exactly when every zone has five strips with some searched ground.
+  claim (result is not none)
+    == every zone in survey.zones { zone.samples.count(sample => sample.searched > 0) >= 5 }
+
+  if survey.zones.any(zone => has_too_few_strips(zone)) { return none }
+
+  group_size = mean_group_size(estimate)
+  var population = 0.0, certain = 0.0, zones = List<ZoneDoubt>()
+  for i, zone in survey.zones {
+    counts = estimate.zones[i].counts
+    population += F64(counts.sum()) * expansion(zone)
+    certain += certain_animals(zone, estimate.species)
+    missed = if counts.sum() == 0 { groups_missed * group_size * expansion(zone) } else { 0.0 }
+    zones.push(ZoneDoubt { sampling: sampling_variance(zone, counts), missed })
+  }
+
+  Uncertainty { population, certain, zones, corrections: correction_variances(survey, estimate) }
+}
+
+// How many of the zone's animals each one on its strips stands for.
+fn expansion(zone: Zone) -> F64 { F64(zone.area) / F64(zone.searched()) }
+
+fn mean_group_size(estimate: Estimate) -> F64 {
+  animals = estimate.zones.sum(zone => zone.counts.sum())
+
+  // Photographs can bring a group down to nothing, but one that was missed has an animal in it.
+  if animals <= estimate.sightings { 1.0 } else { F64(animals) / F64(estimate.sightings) }
+}
+
+fn certain_animals(zone: Zone, species: Name) -> F64 {
+  seen = zone.samples.sum(sample => {
+    sample.herds_of(species).sum(herd => if herd.is_guess() { 0 } else { herd.animals(none) })
+  })
+
+  // Where ground was searched more than once, so were its animals.
+  F64(seen) * min(expansion(zone), 1.0)
+}
+
+// Jolly's variance, without his discount for the share of the zone that was searched. Animals move
+// between strips and flights can overlap, so even full coverage leaves doubt.
+fn sampling_variance(zone: Zone, counts: [Int]) -> Variance {
+  strips = F64(zone.strip_count())
+  seen = F64(counts.sum())
+  density = seen / F64(zone.searched())
+  var squares = 0.0
+  for i, sample in zone.samples {
+    squares += (F64(counts[i]) - density * F64(sample.searched)).powi(2)
+  }
+
+  // Strips can agree by luck, so they're taken to vary at least as much as randomly scattered
+  // animals would.
+  variance_of_seen = max(squares * strips / (strips - 1.0), seen)
+  Variance { size: variance_of_seen * expansion(zone).powi(2), freedom: strips - 1.0 }
+}
+
+// The guesses that one observer's correction was applied to, each times its zone's expansion.
+data Exposure { total: F64 = 0.0, squares: F64 = 0.0 }
+
+fn correction_variances(survey: Survey, estimate: Estimate) -> List<Variance> {
+  var exposures = Map<Name, Exposure>()
+  for zone in survey.zones {
+    weight = expansion(zone)
+    for sample in zone.samples {
+      for herd in sample.herds_of(estimate.species) {
+        if not herd.is_guess() { continue }
+        edit exposure = exposures.get_or_insert(herd.observer, Exposure {})
+        exposure.total += weight * F64(herd.spoken)
+        exposure.squares += (weight * F64(herd.spoken)).powi(2)
+      }
+    }
+  }
+
+  estimate.guessers.filter_map(
+    (observer, guesser) => correction_variance(guesser, try exposures.get(observer))
+  )
+}
+
+// A guess is taken to be off by a random share of its size. That makes the factor uncertain, which
+// affects all of the guesses together, and leaves each corrected herd with an error of its own.
+fn correction_variance(guesser: Guesser, exposure: Exposure) -> Variance? {
+  correction = try guesser.correction
+  factor = F64(correction.photographed) / F64(correction.spoken)
+  freedom = F64(guesser.comparisons.size - 1)
+  var scatter = 0.0, concentration = 0.0
+  for herd in guesser.comparisons {
+    scatter += (F64(herd.photographed) / F64(herd.spoken) - factor).powi(2) / freedom
+    concentration += (F64(herd.spoken) / F64(correction.spoken)).powi(2)
+  }
+
+  Variance { size: scatter * (concentration * exposure.total.powi(2) + exposure.squares), freedom }
+}
+
+// Herds make counts lopsided, since a missed herd costs more than a lucky one gains. So the range
+// is log-normal, and reaches further up than down.
+pub fn Uncertainty.range(self) -> Range {
+  // Each part has its own t (Banerjee's method), so a poorly known one isn't hidden by the others.
+  var variance = 0.0, weighted = 0.0, missed_squares = 0.0
+  for part in @zones.map(zone => zone.sampling) + @corrections {
+    variance += part.size
+    weighted += part.size * t95(part.freedom).powi(2)
+  }
+
+  for zone in @zones { missed_squares += zone.missed.powi(2) }
+
+  stretch = if variance == 0.0 {
+    1.0
+  } else {
+    (weighted / variance * (1.0 + variance / @population.powi(2)).ln()).sqrt().exp()
+  }
+
+  above = ((@population * (stretch - 1.0)).powi(2) + missed_squares).sqrt()
+  Range { low: max(@population / stretch, @certain), high: @population + above }
+}
+
+// What to expect if one zone had `growth` times as many strips, and they were like those so far.
+pub fn Uncertainty.with_more_ground(self, zone: Size, growth: F64) -> Uncertainty {
+  ZoneDoubt { sampling, missed } = @zones[zone]
+  var after = copy self
+  after.zones[zone] = ZoneDoubt {
+    sampling: Variance {
+      size: sampling.size / growth,
+      freedom: (sampling.freedom + 1.0) * growth - 1.0,
+    },
+    missed: missed / growth,
+  }
+
+  after
+}
