@@ -1,3 +1,4 @@
+import random
 import ./helpers { Caller, in_block }
 
 // ## Zones and flights
@@ -286,4 +287,62 @@ test "blocks don't share strips, even if one's name begins another's" {
   expect caller.send("close").contains("topi: about 1600")
   caller.enter(["use sero", "drop strip 1"])
   expect not caller.send("close").contains("topi")
+}
+
+// ## Any order of lines
+
+// Few enough that random ones meet each other.
+const likely_lines: List<Text> = [
+  "done",
+  "done",
+  "done",
+  "leave",
+  "show",
+  "show 1",
+  "close",
+  "report",
+  "reopen",
+  "strip 1",
+  "strip 2",
+  "fix strip 1",
+  "fix strip 2",
+  "drop strip 1",
+  "zone woods 1",
+  "drop zone woods",
+  "drop zone plains",
+  "fix flight am 10 asha 1 juma 5000",
+  "plains am 10 3:20",
+  "woods am 0.001 0:01",
+  "300",
+  "10 10000",
+  "left 0:00 3:20",
+  "right 0:00 0:01",
+  "remove left 0:00 3:20",
+  "remove 1",
+  "left 0:00 topi 1",
+  "right 3:20 topi 1000000",
+  "right 0:01 topi 11 photo 0",
+  "photo 1 1 7",
+]
+
+test "two callers can't get the server into a state that it can't show or report on" (seed: u64) {
+  var rng = random.new(seed), caller = in_block(), other_place = copy caller.place
+  for _ in 0..300 {
+    if rng.below(8) == 0 { swap(edit caller.place, edit other_place) }
+    _ = caller.send(likely_lines[rng.below(likely_lines.size)])
+    expect not caller.question().is_empty()
+  }
+
+  caller.place = :block("seronera")
+  caller.enter(["show"])
+  for (name, _) in caller.state.strips_of("seronera") { caller.enter(["show {name}"]) }
+}
+
+test "no line makes the server panic" (words: List<Text>) {
+  var caller = in_block()
+  for next in ["strip 1", "plains am 10 3:20", "300", "done", "done"] {
+    var trial = copy caller
+    _ = trial.send(words.join(" "))
+    caller.enter([next])
+  }
 }

@@ -19,7 +19,7 @@ pub fn Caller.send(edit self, line: Str) -> Text {
 
 fn respond(edit state: State, place: Place, line: Str) -> Reply {
   match protocol.parse(place, line) {
-    :quit => panic("only a connection can quit")
+    :quit => Reply { summary: "Only a connection can quit." }
     :query(query) => queries.run(state, query)
     :command(command) => commands.run(edit state, command)
     :close(block) => {

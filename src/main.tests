@@ -1,6 +1,8 @@
 // These tests run the real main on a simulated network, disk and clock.
 import tasks
-import server/scenarios { checkpoint, power_loss, send_sigterm, start, wait, write_bytes }
+import server/scenarios {
+  checkpoint, power_loss, send_sigterm, set_disk_fault, start, wait, write_bytes,
+}
 
 with scenarios
 
@@ -108,5 +110,63 @@ test "a sighting that races a close is either in the block or refused" {
     close_won = closing.contains("No animals were seen.") and sighting.starts_with("ERR closed ")
     sighting_won = sighting.starts_with("OK ") and closing.starts_with("ERR conflict Finish ")
     expect close_won or sighting_won
+  })
+}
+
+// ## Failures
+
+// Takes a caller as far as the sightings of a new block's first strip.
+fn call_to_sightings(caller: Str) {
+  call(caller, ["new mara", "zone plains 800", "flight am 300 asha 200 juma 200"])
+  send_all(caller, ["strip 1", "plains am 10 3:20", "300", "left 1:00 2:40", "done"])
+}
+
+test "a strip that was cut off keeps its answers, and holds up the close until it's finished" {
+  with_server(() => {
+    call_to_sightings("before")
+    send_all("before", ["left 0:10 zebra 40 photo 45"])
+    power_loss()
+    start([])
+
+    call("after", ["use mara"])
+    expect send("after", "close\n")
+      .starts_with("ERR conflict Finish or drop these strips first: 1\n")
+    send_all("after", ["fix strip 1", "done", "done", "done", "done"])
+    report = send("after", "close\n")
+    expect report.contains("zebra: about 12000, no error range")
+
+    power_loss()
+    start([])
+    call("later", ["use mara"])
+    expect send("later", "report\n") == report
+  })
+}
+
+test "a sighting that can't be saved ends the call, so the strip isn't finished without it" {
+  with_server(() => {
+    call_to_sightings("asha")
+    set_disk_fault(:full)
+    reply = write_bytes("asha", "left 0:10 zebra 40\ndone\n", 10s)
+    expect reply.bytes().starts_with("BYE That line ") and reply.is_closed()
+
+    set_disk_fault(:ok)
+    call("juma", ["use mara"])
+    listing = send("juma", "show 1\n")
+    expect listing.contains("unfinished") and not listing.contains("zebra")
+  })
+}
+
+// This runs many times, each with a different fault inside `simulate`.
+test "whatever fails, a confirmed sighting is kept, and none is saved twice or in part" {
+  with_server(() => {
+    call_to_sightings("asha")
+    reply = simulate(() => send("asha", "left 0:10 zebra 40 photo 45\n"))
+
+    call("juma", ["use mara"])
+    listing = send("juma", "show 1\n")
+    was_saved =
+      listing.count("zebra") == 1 and listing.contains("45 zebra by photograph, in place of 40")
+    was_dropped = listing.count("zebra") == 0
+    expect was_saved or (was_dropped and not reply.starts_with("OK "))
   })
 }
