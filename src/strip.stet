@@ -114,6 +114,8 @@ pub fn Strip.add_blind_period(edit self, period: BlindPeriod) {
 
 pub fn Strip.remove_blind_period(edit self, period: BlindPeriod) {
   if not @pass.blind.has(period) { fail Refusal(:missing, "There's no such blind period.") }
+
+  // allow(slow-guard): it checks at most 100 periods.
   @set_pass(Pass { ..@pass, blind: @pass.blind.filter(other => other != period) })
 }
 
@@ -156,6 +158,7 @@ pub fn Strip.remove_sighting(edit self, number: Int) {
 
 // A recount replaces the earlier count, and none takes it back.
 pub fn Strip.set_photo(edit self, number: Int, photo: Photographed?) {
+  claim succeeds == (old @sightings).has(number)
   claim if succeeds {
     @sightings.get(number) is some(sighting) and sighting.photo == photo
   }

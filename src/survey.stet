@@ -18,16 +18,14 @@ pub data Survey {
 
 // Every strip has to be finished.
 pub fn Survey.new(block: Block, strips: [Strip]) -> Survey {
-  var zones = List<Zone>(), species = Set<Name>()
-  for name, area in block.zones {
-    var samples = List<Sample>()
-    for strip in strips {
-      if strip.zone != name { continue }
-      samples.push(sample(strip, block.flight(strip.flight)))
-      for _, sighting in strip.sightings { species.add(sighting.species) }
-    }
+  var species = Set<Name>()
+  for strip in strips {
+    for _, sighting in strip.sightings { species.add(sighting.species) }
+  }
 
-    zones.push(Zone { name, area, samples })
+  var zones = List<Zone>()
+  for name, area in block.zones {
+    zones.push(Zone { name, area, samples: samples_in(name, block, strips) })
   }
 
   Survey {
@@ -35,6 +33,19 @@ pub fn Survey.new(block: Block, strips: [Strip]) -> Survey {
     species: species.keys().sorted(),
     flights: Set.of(strips.map(strip => strip.flight)).size,
   }
+}
+
+fn samples_in(zone: Name, block: Block, strips: [Strip]) -> List<Sample> {
+  // No strip is left out, however little was seen on it.
+  claim succeeds == every strip in strips { strip.zone != zone or block.flights.has(strip.flight) }
+  claim if succeeds { result.size == strips.count(strip => strip.zone == zone) }
+
+  var samples = List<Sample>()
+  for strip in strips {
+    if strip.zone == zone { samples.push(sample(strip, block.flight(strip.flight))) }
+  }
+
+  samples
 }
 
 fn sample(strip: Strip, flight: Flight) -> Sample {
