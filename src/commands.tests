@@ -125,6 +125,14 @@ test "a strip that was left can be finished, and follows a fix to its flight" {
     """
 }
 
+test "the offer to keep a strip's heights is made only if it has some" {
+  var caller = in_block()
+  caller.enter(["strip 1", "plains am 10 3:20"])
+  expect not dialogue.prompt(caller.state, caller.place).contains("done")
+  caller.enter(["300", "leave", "fix strip 1", "done"])
+  expect dialogue.prompt(caller.state, caller.place).contains("or done to keep them")
+}
+
 test "a zone can't be dropped while it has strips" {
   var caller = in_block()
   caller.enter(["strip 1", "plains am 10 3:20", "leave"])

@@ -35,14 +35,16 @@ pub fn prompt(state: State, place: Place) -> Text {
     :lobby => "? start Which block? (new NAME, use NAME, blocks, help)\n"
     :block(name) =>
       "? {block_question(name, state.blocks.get(name) else panic("blocks aren't removed"))}\n"
-    :strip((_, name), step) => "? {strip_question(name, step)}\n"
+    :strip(key, step) => "? {strip_question(key.1, step, state.has_heights(key))}\n"
   }
 }
 
-fn strip_question(name: Name, step: Step) -> Text {
+fn strip_question(name: Name, step: Step, has_heights: Bool) -> Text {
   match step {
     :new_track => "track Where was strip {name} flown? ({protocol.track_form})"
     :track => "track Where was strip {name} flown? ({protocol.track_form}, or done to keep it)"
+    :heights if has_heights =>
+      "heights What did the altimeter read? (FEET FEET ..., or done to keep them)"
     :heights => "heights What did the altimeter read, at even intervals? (FEET FEET ...)"
     :blind => "blind When couldn't an observer see? ({protocol.blind_form}, or done)"
     :sightings => "sighting What was seen? ({protocol.sighting_form}, or done)"

@@ -130,6 +130,10 @@ pub fn State.strip(self, key: StripKey) -> Strip {
   @strips.get(key) else fail Refusal(:missing, "There's no strip {key.1}.")
 }
 
+pub fn State.has_heights(self, key: StripKey) -> Bool {
+  @strips.get(key) is some(strip) and not strip.pass.heights.is_empty()
+}
+
 // In the order of their names.
 pub fn State.strips_of(self, block: Name) -> List<(Name, Strip)> {
   @strips.all().under(block).to_list().map(((key, strip)) => (key.1, strip))
