@@ -19,3 +19,23 @@ SPEC.md is a brief, so these were decided here. The owner may want them otherwis
 6. A half-entered strip never gets into an estimate, and a closed block stays as it is until
    someone reopens it.
 7. Nothing that the server has confirmed is lost.
+
+## Other rules that a caller would notice
+- Capitals and extra spaces make no difference. A name is 1 to 40 of a-z, 0-9, `-`, `_` and `.`.
+- A height is 10 to 10,000 ft, a width up to 5,000 m, a strip up to 1,000 km and 360:00, a zone up to
+  1,000,000 km2, and a herd up to 1,000,000. A photograph may show 0 inside the markers.
+- The server holds 10,000 blocks, and never removes one. A block holds 50 zones, 200 flights, 1,000
+  strips and 200 species, counting those whose sightings were removed. A strip holds 100 blind
+  periods and 1,000 sightings.
+- A blind period includes its first second and not its end. A sighting at the strip's very end is in
+  its last second. Whichever of a clashing sighting and blind period comes second is refused.
+- Any change to a strip but a photograph makes it unfinished, until `done` after its sightings.
+- A sighting's number is never used again on its strip.
+- A zone that has strips can't be dropped, and a block with no zones can't be closed.
+- A strip with both sides blind throughout doesn't count toward its zone's five.
+- A zone with no searched ground is left out of the estimates, and the report says so.
+- A zone may have more ground searched than it has, as when it's flown again. The report points it out.
+- Among zones with too few strips, the next flight goes to the one with the least share of its ground
+  searched, and then to the largest. So it does among all zones if nothing was seen.
+- The server hangs up if a call begins with something that isn't a command, on a line of over 4,096
+  bytes, after 30 minutes of silence, and when it can't save a line.

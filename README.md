@@ -1,6 +1,131 @@
 # Wildlife flight count debrief
-A TCP dialogue that takes aerial observers through their survey strips, corrects herd guesses from
-photographs, and estimates animal numbers.
+A TCP dialogue that takes aerial observers through their survey strips. It works out the ground that
+they searched, corrects their herd guesses from photographs, and estimates each species with a 95%
+range. It also says where another flight would help most.
 
     stet build
     tmp/main --listen 127.0.0.1:7070 --data data
+
+Call it with any line client, such as `nc 127.0.0.1 7070`. There's no sign-in and no encryption, so
+listen only where you trust everyone who can connect.
+
+## A debrief
+A *block* is divided into *zones*, each with an area. A *flight* names the two observers, and the
+width of ground between each one's markers at a known height. A *strip* is one straight run over a
+zone, and its times count from its start. Here the caller's lines are marked with `>`.
+
+    OK Wildlife flight count debrief.
+    ? start Which block? (new NAME, use NAME, blocks, help)
+    > new seronera
+    OK Started block seronera.
+    ? zone What zones make up seronera? (zone NAME KM2)
+    > zone plains 800
+    OK Zone plains is 800 km2.
+    ? flight Who flew? (flight NAME FEET LEFT-OBSERVER METERS RIGHT-OBSERVER METERS)
+    > flight am 300 asha 150 juma 150
+    OK Flight am: at 300 ft, asha sees 150 m on the left and juma 150 m on the right.
+    ? block What next in seronera? (strip NAME, photo, show, close, help)
+    > strip 1
+    OK Starting strip 1.
+    ? track Where was strip 1 flown? (ZONE FLIGHT KM M:SS)
+    > plains am 24 8:00
+    OK Noted zone plains, flight am, 24 km in 8:00 (180 km/h).
+    ? heights What did the altimeter read, at even intervals? (FEET FEET ...)
+    > 300 320 310 290
+    OK Noted 4 heights.
+    ? blind When couldn't an observer see? (left|right M:SS M:SS, or done)
+    > left 2:00 2:45
+    OK Noted left blind from 2:00 to 2:45.
+    ? blind When couldn't an observer see? (left|right M:SS M:SS, or done)
+    > done
+    OK Next question.
+    ? sighting What was seen? (left|right M:SS SPECIES COUNT [photo COUNT], or done)
+    > left 0:40 zebra 40 photo 52
+    OK Noted sighting 1: left at 0:40, 52 zebra by photograph, in place of 40.
+      That's the first zebra in this block.
+    ? sighting What was seen? (left|right M:SS SPECIES COUNT [photo COUNT], or done)
+    > done
+    OK Finished strip 1: zone plains, 6.96 km2 searched, 1 sighting.
+    ? block What next in seronera? (strip NAME, photo, show, close, help)
+    > close
+    OK Block seronera is closed.
+      zone plains: 1 strip searched 6.96 km2 of 800 km2 (0.9%)
+      No error ranges: it takes 5 strips in every zone to judge how much counts vary, and plains has 1.
+      zebra: about 5977, no error range
+        plains: about 5977, from 52 on the strips
+        only 1 sighting, so there may be more than these figures show
+      Next flight: plains, which needs 4 more strips.
+    ? closed What next in seronera? (report, reopen, show, help)
+
+Once every zone has five strips, each species gets a line such as
+`zebra: about 6242, 95% range 2098 to 18566`.
+
+## The protocol
+A reply is a line that begins with `OK`, or with `ERR` and a kind (src/refusal.stet), then any
+indented details, and then the next question, which begins with `?` and its name. A line that begins
+with `BYE` ends the call. `OK` means that any change is on disk, and `ERR` that nothing was changed.
+
+| Where | Line | What it does |
+|-|-|-|
+| Anywhere | `help`, `blocks`, `quit` | |
+| Outside a strip | `new BLOCK`, `use BLOCK` | Starts a block, or goes on with one |
+| In a block | `zone …`, `flight …`, `strip NAME` | Adds one |
+| | `fix zone …`, `fix flight …` | Corrects one, for all of its strips |
+| | `fix strip NAME` | Shows a strip and asks its questions again, to correct or finish it |
+| | `drop zone NAME`, `drop strip NAME` | Removes one |
+| | `photo STRIP SIGHTING COUNT` | Gives a photograph's count later. `none` takes it back |
+| | `show`, `show STRIP` | Lists what has been entered |
+| | `close`, `report`, `reopen` | Closes the block and reports, reports again, or opens it again |
+| In a strip | `done` | Moves on, keeping what's there. After the sightings, finishes the strip |
+| | `remove SIDE M:SS M:SS`, `remove SIGHTING` | Takes back a blind period or a sighting, at that question |
+| | `show`, `leave` | Lists the strip, or goes back to the block |
+
+If you're cut off, call again and send `use BLOCK` and `fix strip NAME`. Check the listing before you
+repeat a sighting, since one that's sent twice is two herds.
+
+## How it estimates
+- **Ground.** For each second in which an observer could see: the distance flown, times their width,
+  times the height over the calibration height. The speed is taken as steady, and each height
+  reading stands for an equal share of the time.
+- **Herds.** A photographed count replaces what was spoken. Any other herd of more than 10 is
+  multiplied by k = Σ photographed / Σ guessed, over that observer's photographed large herds of that
+  species in the block, if there are at least three.
+- **Population.** Jolly's ratio method. In each zone, the animals on its n strips (Σy) are multiplied
+  by e = area / Σz, where z is a strip's ground. The zones add up to Y.
+- **A zone's variance** is e² × max(n / (n − 1) × Σ(y − z Σy / Σz)², Σy), with n − 1 degrees of freedom.
+- **A correction's variance,** from m photographs p of guesses g, applied to guesses u, is
+  c × ((Σeu)² Σg² / (Σg)² + Σ(eu)²), where c = Σ(p / g − k)² / (m − 1), with m − 1 degrees of freedom.
+- **The range** is Y / C to Y × C, where C = exp(t √ln(1 + V / Y²)). V is the sum of those variances,
+  and t² is the mean of their Student's t², weighted by variance. The bottom is at least the animals
+  that were counted or photographed (times e, if that's under 1). Each zone where the species wasn't
+  seen raises the top by 3 × e × the mean group size, added in quadrature.
+- **The next flight** goes to a zone with too few strips, if there is one. Otherwise it goes where an
+  average flight's ground would narrow the ranges most, with each species having an equal say.
+
+A range doesn't cover animals that observers overlooked, guesses that couldn't be corrected, or strips
+that weren't placed fairly across their zone.
+
+## What's proved
+- A side's ground is exactly the formula above, rounded up to a square meter. Blind seconds add none,
+  even where periods overlap, and sightings make no difference to it.
+- Every strip of a zone becomes one of its samples, empty or not. A zone's estimate is its samples'
+  animals times its area over all of their ground, to the nearest animal.
+- No strip ever holds a sighting from a time when that side was blind.
+- A photographed herd counts as exactly its photograph. A small group is never corrected, and a large
+  guess is scaled by the correction that it's given. Sorting herds by observer and species, and
+  adding them up, are only tested.
+- A range is worked out exactly when every zone has five strips with searched ground. Exactly when
+  one hasn't, a reason is worked out, and the next flight goes to such a zone. Printing those is only
+  tested.
+- A closed block has no unfinished strip, and nothing in it changes until it's reopened. This relies
+  on the store's own claims, and is also checked at every change.
+
+## What's only tested
+- **The ranges.** They're compared with a separate plain version (test/reference.py). In made-up
+  surveys of a known population, they held the truth 95 to 98 times in 100. With only five or ten
+  sightings that fell to between 85 and 90, so the report warns of a species with fewer than 20.
+- The dialogue, the report's words, and the choice of flight among zones that have enough strips.
+- That confirmed lines survive crashes, power failures and a full disk, and that callers can work on
+  one block at once.
+- The quotas on a block (test/largest.py). One with a million sightings closed in 0.3 s, and the
+  server then held 380 MB.
