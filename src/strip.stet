@@ -109,13 +109,13 @@ pub fn Strip.add_blind_period(edit self, period: BlindPeriod) {
     fail Refusal(:full, "A strip holds {max_blind_periods} blind periods.")
   }
 
+  // allow(slow-guard): it checks at most 100 periods.
   @set_pass(Pass { ..@pass, blind: @pass.blind + [period] })
 }
 
 pub fn Strip.remove_blind_period(edit self, period: BlindPeriod) {
   if not @pass.blind.has(period) { fail Refusal(:missing, "There's no such blind period.") }
 
-  // allow(slow-guard): it checks at most 100 periods.
   @set_pass(Pass { ..@pass, blind: @pass.blind.filter(other => other != period) })
 }
 
