@@ -262,6 +262,37 @@ test "a block can't be closed while a strip is half entered" {
   expect caller.question() == "closed"
 }
 
+test "each change to a finished strip but a photograph holds up the close" {
+  var caller = in_block()
+  caller.fly("plains", ["left 0:10 topi 8"], blind: ["right 1:00 2:00"])
+  (questions_skipped, change) = each(
+    (0, "plains am 11 3:20"),
+    (1, "310"),
+    (2, "left 1:00 2:00"),
+    (2, "remove right 1:00 2:00"),
+    (3, "left 0:20 topi 1"),
+    (3, "remove 1"),
+  )
+  caller.enter(["fix strip 1"])
+  for _ in 0..questions_skipped { caller.enter(["done"]) }
+  caller.enter([change, "leave"])
+  expect caller.refusal("close") == "conflict"
+}
+
+test "a photograph changes one line of its strip, and doesn't finish it" {
+  var caller = in_block()
+  caller.fly("plains", ["left 0:10 topi 80", "left 0:10 topi 80"], blind: ["right 1:00 2:00"])
+  if each(true, false) { caller.enter(["fix strip 1", "done", "310", "leave"]) }
+  before = caller.send("show 1")
+  caller.enter(["photo 1 2 95"])
+  expect caller.send("show 1") == before.replace(
+    "2: left at 0:10, 80 topi",
+    "2: left at 0:10, 95 topi by photograph, in place of 80",
+  )
+  caller.enter(["photo 1 2 none"])
+  expect caller.send("show 1") == before
+}
+
 test "a closed block stays as it is until it's reopened" {
   var caller = in_block()
   caller.enter(["zone hills 5"])

@@ -26,8 +26,33 @@ pub type Strip {
   // No animals are counted from ground that wasn't searched.
   claim every _, sighting in @sightings { could_see(@pass, sighting) }
   claim every number, _ in @sightings { number <= @last_number }
+  // Any change but a photograph makes it unfinished, and only `finish` finishes it.
+  claim every method except [finish] {
+    if @is_finished {
+      (old self).is_finished and differs_only_in_photos(old self, self)
+    }
+  }
+  // A number never passes to another herd, even after its sighting is removed.
+  claim every method {
+    @last_number >= (old self).last_number and every number, sighting in @sightings {
+      number > (old self).last_number
+        or ((old self).sightings.get(number) is some(was) and is_same_herd(was, sighting))
+    }
+  }
 
 pub Strip is store.Row
+
+spec fn is_same_herd(a: Sighting, b: Sighting) -> Bool { Sighting { ..a, photo: b.photo } == b }
+
+spec fn differs_only_in_photos(before: Strip, after: Strip) -> Bool {
+  after.zone == before.zone
+    and after.flight == before.flight
+    and after.pass == before.pass
+    and after.sightings.keys() == before.sightings.keys()
+    and every number, was in before.sightings {
+      after.sightings.get(number) is some(now) and is_same_herd(was, now)
+    }
+}
 
 // A sighting at the strip's very end belongs to its last second.
 fn could_see(pass: Pass, sighting: Sighting) -> Bool {
@@ -43,6 +68,8 @@ fn could_see(pass: Pass, sighting: Sighting) -> Bool {
 }
 
 pub fn Strip.new(track: Track) -> Strip {
+  claim not result.is_finished and result.sightings.is_empty()
+
   Strip {
     zone: track.zone,
     flight: track.flight,
@@ -51,6 +78,15 @@ pub fn Strip.new(track: Track) -> Strip {
 }
 
 pub fn Strip.set_track(edit self, track: Track) {
+  claim identical(@sightings, old @sightings)
+  claim @pass.heights == old @pass.heights and @pass.blind == old @pass.blind
+  claim if succeeds {
+    @zone == track.zone
+      and @flight == track.flight
+      and @pass.length == track.length
+      and @pass.duration == track.duration
+  }
+
   if @pass.blind.any(period => period.to > track.duration) {
     fail Refusal(:conflict, "The strip would end before one of its blind periods.")
   }
@@ -60,9 +96,23 @@ pub fn Strip.set_track(edit self, track: Track) {
   @flight = track.flight
 }
 
-pub fn Strip.set_heights(edit self, heights: List<Feet>) { @set_pass(Pass { ..@pass, heights }) }
+pub fn Strip.set_heights(edit self, heights: List<Feet>) {
+  claim succeeds and identical(self, Strip {
+    ..old self,
+    pass: Pass { ..old @pass, heights },
+    is_finished: false,
+  })
+
+  @set_pass(Pass { ..@pass, heights })
+}
 
 fn Strip.set_pass(edit self, pass: Pass) {
+  claim succeeds == every _, sighting in old @sightings { could_see(pass, sighting) }
+  claim identical(
+    self,
+    if succeeds { Strip { ..old self, pass, is_finished: false } } else { old self },
+  )
+
   for number, sighting in @sightings {
     if not could_see(pass, sighting) {
       fail Refusal(
@@ -83,6 +133,9 @@ pub fn Strip.check_has_heights(self) {
 }
 
 pub fn Strip.finish(edit self) {
+  claim succeeds == not (old @pass).heights.is_empty()
+  claim identical(self, Strip { ..old self, is_finished: succeeds })
+
   @check_has_heights()
   @is_finished = true
 }
@@ -103,6 +156,13 @@ fn Strip.check_time(self, time: Time) {
 // ## Blind periods
 
 pub fn Strip.add_blind_period(edit self, period: BlindPeriod) {
+  claim identical(@sightings, old @sightings)
+  claim if succeeds {
+    every other: BlindPeriod {
+      @pass.blind.has(other) == (other == period or (old @pass).blind.has(other))
+    }
+  }
+
   @check_time(period.to)
   if @pass.blind.has(period) { return }
   if @pass.blind.size >= max_blind_periods {
@@ -114,6 +174,13 @@ pub fn Strip.add_blind_period(edit self, period: BlindPeriod) {
 }
 
 pub fn Strip.remove_blind_period(edit self, period: BlindPeriod) {
+  claim identical(@sightings, old @sightings)
+  claim if succeeds {
+    every other: BlindPeriod {
+      @pass.blind.has(other) == (other != period and (old @pass).blind.has(other))
+    }
+  }
+
   if not @pass.blind.has(period) { fail Refusal(:missing, "There's no such blind period.") }
 
   @set_pass(Pass { ..@pass, blind: @pass.blind.filter(other => other != period) })
@@ -127,6 +194,13 @@ pub fn Strip.add_sighting(edit self, sighting: Sighting) -> Int {
   claim if succeeds {
     not (old @sightings).has(result) and @sightings.get(result) == some(sighting)
   }
+
+  // It's added once, and the others stay as they were.
+  claim if succeeds {
+    @sightings.values() == (old @sightings).values() + [sighting]
+  }
+
+  claim @pass == old @pass
 
   @check_time(sighting.time)
   if not could_see(@pass, sighting) {
@@ -151,6 +225,12 @@ pub fn Strip.sighting(self, number: Int) -> Sighting {
 }
 
 pub fn Strip.remove_sighting(edit self, number: Int) {
+  claim succeeds == (old @sightings).has(number)
+  claim not @sightings.has(number) and @pass == old @pass
+  claim every other: Int {
+    other == number or @sightings.get(other) == (old @sightings).get(other)
+  }
+
   _ = @sighting(number)
   @is_finished = false
   @sightings.retain((other, _) => other != number)
@@ -161,6 +241,12 @@ pub fn Strip.set_photo(edit self, number: Int, photo: Photographed?) {
   claim succeeds == (old @sightings).has(number)
   claim if succeeds {
     @sightings.get(number) is some(sighting) and sighting.photo == photo
+  }
+
+  // Nothing else changes: not the guess, another herd's photograph, or whether it's finished.
+  claim differs_only_in_photos(old self, self) and @is_finished == old @is_finished
+  claim every other: Int {
+    other == number or @sightings.get(other) == (old @sightings).get(other)
   }
 
   @sightings[number] = Sighting { ..@sighting(number), photo }
