@@ -59,7 +59,37 @@ pub State is saved_state.Stored {
     )
     kept_all_finished = tx.keeps_rule("a closed block has no unfinished strip", all_finished)
     proved require kept_all_finished
+
+    // A report goes through the block's zones, so it would miss a strip that's in none of them.
+    strips_placed = after.strips.all_changes(before.strips, (key, _, later) => {
+      if later is some(strip) {
+        after.blocks.get(key.0) is some(block) and has_place(block, strip)
+      } else {
+        true
+      }
+    })
+
+    kept_strips_placed = tx.keeps_rule("a strip's zone and flight are in its block", strips_placed)
+    proved require kept_strips_placed
+
+    places_stay = after.blocks.all_changes(before.blocks, (name, earlier, later) => {
+      was = earlier else return true
+      now = later else return false
+      was.flights.all((flight, _) => now.flights.has(flight))
+        and was.zones.all(
+          (zone, _) => now.zones.has(zone)
+            or after.strips.count_by(it => it.zone, (name, zone)) == 0
+        )
+    })
+
+    kept_places_stay =
+      tx.keeps_rule("a block, a flight and a zone with strips are never removed", places_stay)
+    proved require kept_places_stay
   }
+}
+
+fn has_place(block: Block, strip: Strip) -> Bool {
+  block.zones.has(strip.zone) and block.flights.has(strip.flight)
 }
 
 fn State.is_open(self, name: Name) -> Bool {
@@ -136,6 +166,19 @@ pub fn State.has_heights(self, key: StripKey) -> Bool {
 
 // In the order of their names.
 pub fn State.strips_of(self, block: Name) -> List<(Name, Strip)> {
+  // Each of the block's strips is there once, and no other block's is.
+  claim every (name, strip) in result {
+    @strips.row((block, name)) is some(row) and identical(row, strip)
+  }
+
+  claim every name: Name {
+    if @strips.row((block, name)) is not none { result.any(((other, _)) => other == name) }
+  }
+
+  claim every j in 0..result.size {
+    every i in 0..j { result[i].0 != result[j].0 }
+  }
+
   @strips.all().under(block).to_list().map(((key, strip)) => (key.1, strip))
 }
 

@@ -2,9 +2,11 @@
 import ./helpers { in_block }
 import ./strip { Track }
 
-// Returns whether the rules allow this edit to a block that has one finished strip.
+// Returns whether the rules allow this edit to a block that has one finished strip in plains,
+// and none in woods.
 fn is_allowed(is_closed: Bool, make_edit: fn(edit State) fails Refusal) -> Bool {
   var caller = in_block()
+  caller.enter(["zone woods 5"])
   caller.fly("plains", [])
   if is_closed { caller.enter(["close"]) }
 
@@ -18,7 +20,7 @@ test "a closed block's strips and zones can't change" {
   is_closed = each(true, false)
   expect is_allowed(is_closed, state => state.strips.remove(("seronera", "1"))) != is_closed
   expect is_allowed(is_closed, state => {
-    _ = state.blocks.update("seronera", block => block.remove_zone("plains"))
+    _ = state.blocks.update("seronera", block => block.remove_zone("woods"))
   }) != is_closed
 
   expect is_allowed(is_closed, state => state.reopen_block("seronera"))
@@ -37,4 +39,28 @@ test "a block can't be closed over an unfinished strip" {
   _ = after.blocks.update("seronera", block => { block.is_closed = true })
   saved_state.run_rules(before, after, edit tx)
   expect tx.broken_rule is not none
+}
+
+test "a strip can't be parted from its zone, its flight or its block" {
+  expect not is_allowed(false, state => state.blocks.remove("seronera"))
+  expect not is_allowed(
+    false,
+    state => state.edit_block("seronera", block => block.remove_zone("plains")),
+  )
+  expect not is_allowed(
+    false,
+    state => state.edit_block("seronera", block => block.flights.clear()),
+  )
+
+  (zone, flight) = (each("plains", "hills"), each("am", "pm"))
+  strip = Strip(Track { zone, flight, length: 1, duration: 1 })
+  expect is_allowed(false, state => state.strips.put(("seronera", "2"), strip))
+    == (zone == "plains" and flight == "am")
+}
+
+test "a zone can go with its last strip" {
+  expect is_allowed(false, state => {
+    state.remove_strip(("seronera", "1"))
+    state.remove_zone("seronera", "plains")
+  })
 }
