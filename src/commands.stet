@@ -7,6 +7,40 @@ import ./strip { Sighting, Strip }
 import ./values { Name, show_area }
 
 pub fn run(edit state: State, command: Command) -> Reply {
+  // A sighting that's accepted is added to its strip once, as it was given.
+  claim if succeeds and command is :answer(key, _, :sighting(sighting)) {
+    (old state).saved_strip(key) is some(was)
+      and state.saved_strip(key) is some(now)
+      and now.sightings.values() == was.sightings.values() + [sighting]
+  }
+
+  // A photograph goes to the sighting that it names, and leaves the rest of the strip as it was.
+  claim if succeeds and command is :in_block(block, :photo(name, number, count)) {
+    (old state).saved_strip((block, name)) is some(was)
+      and state.saved_strip((block, name)) is some(now)
+      and strip.differs_only_in_photos(was, now)
+      and now.is_finished == was.is_finished
+      and every other, sighting in now.sightings {
+        sighting.photo == if other == number { count } else { was.sightings.get(other)?.photo }
+      }
+  }
+
+  // A strip becomes finished only when a caller says `done` after its sightings. `parse` claims
+  // that every answer is in turn.
+  claim every key: StripKey {
+    if state.saved_strip(key)?.is_finished == true
+        and (old state).saved_strip(key)?.is_finished != true {
+      command is :answer(named, step, answer)
+        and named == key
+        and if protocol.is_in_turn(step, answer) { step is :sightings and answer is :done }
+    }
+  }
+
+  // No command touches a strip that it doesn't name.
+  claim every key: StripKey {
+    strip_named(command) == key or identical(state.saved_strip(key), (old state).saved_strip(key))
+  }
+
   match command {
     :new_block(name) => {
       state.add_block(name)
@@ -14,6 +48,14 @@ pub fn run(edit state: State, command: Command) -> Reply {
     }
     :in_block(block, block_command) => run_in_block(edit state, block, block_command)
     :answer(key, step, answer) => take_answer(edit state, key, step, answer)
+  }
+}
+
+spec fn strip_named(command: Command) -> StripKey? {
+  match command {
+    :answer(key, _, _) => key
+    :in_block(block, :drop_strip(name)) | :in_block(block, :photo(name, _, _)) => (block, name)
+    else => none
   }
 }
 

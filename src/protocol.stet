@@ -42,6 +42,18 @@ pub type Answer =
   | remove_sighting(Int)
   | done
 
+// The answer is one that its question takes.
+pub spec fn is_in_turn(step: Step, answer: Answer) -> Bool {
+  match answer {
+    :new_track(_) => step is :new_track
+    :track(_) => step is :track
+    :heights(_) => step is :heights
+    :blind(_) | :remove_blind(_) => step is :blind
+    :sighting(_) | :remove_sighting(_) => step is :sightings
+    :done => step is not :new_track
+  }
+}
+
 pub const track_form = "ZONE FLIGHT KM M:SS"
 pub const blind_form = "left|right M:SS M:SS"
 pub const sighting_form = "left|right M:SS SPECIES COUNT [photo COUNT]"
@@ -70,6 +82,10 @@ pub const help = """
 
 // Capitals and extra spaces make no difference.
 pub fn parse(place: Place, line: [u8]) -> Request {
+  claim if succeeds and result is :command(:answer(key, step, answer)) {
+    place == :strip(key, step) and is_in_turn(step, answer)
+  }
+
   text = line.utf8_lossy().lower_ascii()
   words = text.words().list()
   match (place, words[..]) {

@@ -156,6 +156,8 @@ pub fn State.remove_zone(edit self, block: Name, zone: Name) {
 
 // ## Strips
 
+pub spec fn State.saved_strip(self, key: StripKey) -> Strip? { @strips.row(key) }
+
 pub fn State.strip(self, key: StripKey) -> Strip {
   @strips.get(key) else fail Refusal(:missing, "There's no strip {key.1}.")
 }

@@ -44,7 +44,7 @@ pub Strip is store.Row
 
 spec fn is_same_herd(a: Sighting, b: Sighting) -> Bool { Sighting { ..a, photo: b.photo } == b }
 
-spec fn differs_only_in_photos(before: Strip, after: Strip) -> Bool {
+pub spec fn differs_only_in_photos(before: Strip, after: Strip) -> Bool {
   after.zone == before.zone
     and after.flight == before.flight
     and after.pass == before.pass

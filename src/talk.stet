@@ -4,6 +4,7 @@ import error
 import net
 import server/listener
 import server/rules
+import server/saved_state
 import ./commands
 import ./dialogue { Place, Reply }
 import ./protocol { Query }
@@ -54,6 +55,13 @@ pub fn handle_connection(edit connection: listener.Connection) {
 
 // Returns none if the caller has quit.
 fn respond(place: Place, line: [u8]) -> Reply? {
+  // A line that changes anything gets a reply only if the store has said that it's saved.
+  claim if succeeds
+      and protocol.parse(place, line) returns request
+      and request is :command(_) | :close(_) {
+    saved_state.Database.change returned _
+  }
+
   match protocol.parse(place, line) {
     :quit => none
     :query(query) => answer(query)
