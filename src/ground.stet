@@ -25,14 +25,17 @@ spec fn height_if_seeing(pass: Pass, side: Side, second: Int) -> Int {
 }
 
 // In square meters, rounded up.
+pub spec fn side_area(pass: Pass, flight: Flight, side: Side) -> Int {
+  opaque
+
+  foot_seconds = range_list(0, pass.duration).sum(second => height_if_seeing(pass, side, second))
+  width = if side is :left { flight.left.width } else { flight.right.width }
+  (foot_seconds * width * pass.length).ceil_div(flight.calibration_height * pass.duration)
+}
+
 pub fn searched(pass: Pass, flight: Flight, side: Side) -> Int {
   require not pass.heights.is_empty()
-  spec foot_seconds =
-    range_list(0, pass.duration).sum(second => height_if_seeing(pass, side, second))
-  spec width = if side is :left { flight.left.width } else { flight.right.width }
-
-  claim result
-    == (foot_seconds * width * pass.length).ceil_div(flight.calibration_height * pass.duration)
+  claim result == side_area(pass, flight, side)
 
   // An observer who never saw the ground searched none of it, and one who saw any searched some.
   claim (result == 0) == every second in 0..pass.duration { is_blind(pass.blind, side, second) }

@@ -1,7 +1,7 @@
 // A block's strips, reduced to what an estimate needs and sorted into their zones.
 import ./block { Block, Flight }
-import ./ground
 import ./herds { Herd }
+import ./method
 import ./strip { Strip }
 import ./values { Area, Name }
 
@@ -16,11 +16,37 @@ pub data Survey {
   flights: Int,         // The number that have strips.
 }
 
+pub spec fn is_sample_of(sample: Sample, strip: Strip, block: Block) -> Bool {
+  sample.searched == method.ground_of(strip, block) and every species: Name {
+    sample.herds_of(species) == method.herds_on(strip, block, species)
+  }
+}
+
+// Each strip is one sample, in the same order, however little was seen on it.
+pub spec fn are_samples_of(samples: [Sample], strips: [Strip], block: Block) -> Bool {
+  samples.size == strips.size
+    and every i in 0..strips.size { is_sample_of(samples[i], strips[i], block) }
+}
+
+// It has each of the block's zones, with its area and just its own strips.
+pub spec fn is_survey_of(survey: Survey, block: Block, strips: [Strip]) -> Bool {
+  survey.zones.size == block.zones.size and every i, entry in block.zones.entry_list() {
+    survey.zones[i].name == entry.key
+      and survey.zones[i].area == entry.value
+      and are_samples_of(survey.zones[i].samples, method.strips_in(entry.key, strips), block)
+  }
+}
+
 // Every strip has to be finished.
 pub fn Survey.new(block: Block, strips: [Strip]) -> Survey {
-  var species = Set<Name>()
-  for strip in strips {
-    for _, sighting in strip.sightings { species.add(sighting.species) }
+  claim if every strip in strips { block.flights.has(strip.flight) } { succeeds }
+  claim if succeeds { is_survey_of(result, block, strips) }
+
+  claim if succeeds {
+    every species: Name {
+      result.species.has(species) == method.was_seen(species, strips)
+        and result.species.count_of(species) <= 1
+    }
   }
 
   var zones = List<Zone>()
@@ -30,31 +56,52 @@ pub fn Survey.new(block: Block, strips: [Strip]) -> Survey {
 
   Survey {
     zones,
-    species: species.keys().sorted(),
+    species: species_seen(strips),
     flights: Set.of(strips.map(strip => strip.flight)).size,
   }
 }
 
+fn species_seen(strips: [Strip]) -> List<Name> {
+  claim every species: Name { result.has(species) == method.was_seen(species, strips) }
+  claim every species: Name { result.count_of(species) <= 1 }
+
+  var species = Set<Name>()
+  for at, strip in strips {
+    invariant every name: Name { species.has(name) == method.was_seen(name, strips[..at]) }
+
+    for _, sighting in strip.sightings { species.add(sighting.species) }
+  }
+
+  species.keys().sorted()
+}
+
 fn samples_in(zone: Name, block: Block, strips: [Strip]) -> List<Sample> {
-  // No strip is left out, however little was seen on it.
   claim succeeds == every strip in strips { strip.zone != zone or block.flights.has(strip.flight) }
-  claim if succeeds { result.size == strips.count(strip => strip.zone == zone) }
+  claim if succeeds {
+    are_samples_of(result, method.strips_in(zone, strips), block)
+  }
 
   var samples = List<Sample>()
   for strip in strips {
-    if strip.zone == zone { samples.push(sample(strip, block.flight(strip.flight))) }
+    if strip.zone == zone { samples.push(sample(strip, block)) }
   }
 
   samples
 }
 
-fn sample(strip: Strip, flight: Flight) -> Sample {
-  // The ground is that of both sides, whether or not anything was seen.
-  claim result.searched
-    == ground.searched(strip.pass, flight, :left) + ground.searched(strip.pass, flight, :right)
+fn sample(strip: Strip, block: Block) -> Sample {
+  claim succeeds == block.flights.has(strip.flight)
+  claim if succeeds { is_sample_of(result, strip, block) }
 
+  flight = block.flight(strip.flight)
   var by_species = Map<Name, List<Herd>>()
   for _, seen in strip.sightings {
+    spec done = strip.sightings.values()[..strip.sightings.size - _rest.size()]
+
+    invariant every species: Name {
+      (by_species.get(species) else []) == method.as_herds(done, flight, species)
+    }
+
     observer = flight.seat(seen.side).observer
     by_species.get_or_insert(seen.species, [])
       .push(Herd { observer, spoken: seen.spoken, photo: seen.photo })

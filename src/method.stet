@@ -1,0 +1,37 @@
+// README.md's formulas, written plainly over the strips as they were entered. Only claims use
+// these. They share no code with what they check, so that one slip can't change both.
+import ./block { Block, Flight }
+import ./ground
+import ./herds { Herd }
+import ./strip { Sighting, Strip }
+import ./values { Name }
+
+pub spec fn was_seen(species: Name, strips: [Strip]) -> Bool {
+  any strip in strips {
+    any _, seen in strip.sightings { seen.species == species }
+  }
+}
+
+pub spec fn strips_in(zone: Name, strips: [Strip]) -> [Strip] {
+  strips.filter(strip => strip.zone == zone)
+}
+
+// The ground on both sides, whether or not anything was seen.
+pub spec fn ground_of(strip: Strip, block: Block) -> Int {
+  flight = block.flights.get(strip.flight) else return 0
+  ground.side_area(strip.pass, flight, :left) + ground.side_area(strip.pass, flight, :right)
+}
+
+pub spec fn herds_on(strip: Strip, block: Block, species: Name) -> [Herd] {
+  flight = block.flights.get(strip.flight) else return []
+  as_herds(strip.sightings.values(), flight, species)
+}
+
+// Each sighting of the species is one herd, with its own photograph and its side's observer.
+pub spec fn as_herds(sightings: [Sighting], flight: Flight, species: Name) -> [Herd] {
+  sightings.filter(seen => seen.species == species).map(seen => Herd {
+    observer: if seen.side is :left { flight.left.observer } else { flight.right.observer },
+    spoken: seen.spoken,
+    photo: seen.photo,
+  })
+}
