@@ -1,6 +1,7 @@
 // Estimates the numbers of one species by the ratio method (Jolly's second): in each zone, the
 // animals per unit of ground searched, times the zone's area.
 import ./herds { Guesser, Herd }
+import ./method
 import ./survey { Sample, Survey, Zone }
 import ./values { Name }
 
@@ -16,7 +17,35 @@ pub data Estimate {
   zones: List<ZoneEstimate>,  // In the order of the survey's zones.
 }
 
+spec fn herds_in(zones: [Zone], species: Name) -> [Herd] {
+  zones.flat_map(zone => zone.samples.flat_map(sample => sample.herds_of(species)))
+}
+
+// Each of the sample's herds is added once.
+spec fn animals_on(sample: Sample, species: Name, all: [Herd]) -> Int {
+  sample.herds_of(species).sum(herd => method.animals(herd, all))
+}
+
+spec fn is_zone_estimate(estimate: ZoneEstimate, zone: Zone, species: Name, all: [Herd]) -> Bool {
+  ground = zone.samples.sum(sample => sample.searched)
+  estimate.counts.size == zone.samples.size
+    and (every i, sample in zone.samples { estimate.counts[i] == animals_on(sample, species, all) })
+    and (estimate.population is none) == (ground == 0)
+    and (estimate.population else 0) == method.nearest(estimate.counts.sum() * zone.area, ground)
+}
+
+pub spec fn is_estimate_of(estimate: Estimate, survey: Survey, species: Name) -> Bool {
+  all = herds_in(survey.zones, species)
+  estimate.species == species
+    and estimate.sightings == all.size
+    and herds.are_guessers_of(estimate.guessers, all)
+    and estimate.zones.size == survey.zones.size
+    and every i, zone in survey.zones { is_zone_estimate(estimate.zones[i], zone, species, all) }
+}
+
 pub fn Estimate.new(survey: Survey, species: Name) -> Estimate {
+  claim is_estimate_of(result, survey, species)
+
   var all_herds = List<Herd>()
   for zone in survey.zones {
     for sample in zone.samples { all_herds.extend(sample.herds_of(species)) }
@@ -30,6 +59,10 @@ pub fn Estimate.new(survey: Survey, species: Name) -> Estimate {
 }
 
 fn count(sample: Sample, species: Name, guessers: Map<Name, Guesser>) -> Int {
+  claim every all: List<Herd> {
+    if herds.are_guessers_of(guessers, all) { result == animals_on(sample, species, all) }
+  }
+
   sample.herds_of(species).sum(herd => herd.animals(guessers.get(herd.observer)?.correction))
 }
 
@@ -40,6 +73,8 @@ fn estimate_zone(zone: Zone, counts: List<Int>) -> ZoneEstimate {
   spec ground = zone.samples.sum(sample => sample.searched)
   spec seen = counts.sum()
 
+  claim result.counts == counts
+  claim (result.population else 0) == method.nearest(seen * zone.area, ground)
   claim (result.population is none) == (ground == 0)
   claim if result.population is some(population) {
     2 * (population * ground - seen * zone.area).abs() <= ground

@@ -1,6 +1,7 @@
 // How many animals a sighting stands for. Small groups are counted, and large herds are guessed.
 // Observers guess too low or too high in their own ways, so each one's guesses of a species are
 // scaled by how their photographed herds of that species turned out.
+import ./method
 import ./values { Name, Photographed, Spoken }
 
 pub const largest_counted_group = 10
@@ -50,12 +51,15 @@ pub fn Herd.animals(self, correction: Correction?) -> Int {
   @spoken
 }
 
+pub spec fn is_correction_from(correction: Correction?, comparisons: [Comparison]) -> Bool {
+  by = correction else return comparisons.size < 3
+  comparisons.size >= 3
+    and by.spoken == comparisons.sum(herd => herd.spoken)
+    and by.photographed == comparisons.sum(herd => herd.photographed)
+}
+
 fn correction_from(comparisons: [Comparison]) -> Correction? {
-  claim (result is none) == (comparisons.size < 3)
-  claim if result is some(by) {
-    by.spoken == comparisons.sum(herd => herd.spoken)
-      and by.photographed == comparisons.sum(herd => herd.photographed)
-  }
+  claim is_correction_from(result, comparisons)
 
   if comparisons.size < min_photos { return none }
   Correction {
@@ -64,10 +68,35 @@ fn correction_from(comparisons: [Comparison]) -> Correction? {
   }
 }
 
+// The guesser has what these herds show about that observer, and nothing of anyone else's.
+pub spec fn is_tally_of(guesser: Guesser, herds: [Herd], observer: Name) -> Bool {
+  guesser.comparisons == method.comparisons(herds, observer)
+    and guesser.unphotographed
+      == herds.count(herd => herd.observer == observer and herd.spoken > 10 and herd.photo is none)
+}
+
+pub spec fn are_guessers_of(known: Map<Name, Guesser>, herds: [Herd]) -> Bool {
+  (every herd in herds { known.has(herd.observer) }) and every observer, guesser in known {
+    is_tally_of(guesser, herds, observer)
+      and is_correction_from(guesser.correction, guesser.comparisons)
+  }
+}
+
 // Takes all of a block's herds of one species, and returns an entry for each observer of them.
 pub fn guessers(herds: [Herd]) -> Map<Name, Guesser> {
+  claim are_guessers_of(result, herds)
+
   var found = Map<Name, Guesser>()
-  for herd in herds {
+  for at, herd in herds {
+    invariant every earlier in herds[..at] { found.has(earlier.observer) }
+    invariant every observer: Name {
+      is_tally_of(
+        found.get(observer) else Guesser { comparisons: [], correction: none, unphotographed: 0 },
+        herds[..at],
+        observer,
+      )
+    }
+
     edit guesser = found.get_or_insert(herd.observer, Guesser {
       comparisons: [],
       correction: none,

@@ -2,7 +2,7 @@
 // these. They share no code with what they check, so that one slip can't change both.
 import ./block { Block, Flight }
 import ./ground
-import ./herds { Herd }
+import ./herds { Comparison, Herd }
 import ./strip { Sighting, Strip }
 import ./values { Name }
 
@@ -34,4 +34,26 @@ pub spec fn as_herds(sightings: [Sighting], flight: Flight, species: Name) -> [H
     spoken: seen.spoken,
     photo: seen.photo,
   })
+}
+
+// ## Corrections
+
+// The observer's large herds that were both guessed and photographed.
+pub spec fn comparisons(herds: [Herd], observer: Name) -> [Comparison] {
+  herds
+    .filter(herd => herd.observer == observer and herd.spoken > 10 and herd.photo is not none)
+    .map(herd => Comparison { spoken: herd.spoken, photographed: herd.photo else 0 })
+}
+
+// Halves are rounded up.
+pub spec fn nearest(top: Int, bottom: Int) -> Int {
+  if bottom <= 0 { 0 } else { (2 * top + bottom) / (2 * bottom) }
+}
+
+// What a herd counts as, where `all` is the block's herds of its species.
+pub spec fn animals(herd: Herd, all: [Herd]) -> Int {
+  if herd.photo is some(count) { return count }
+  known = comparisons(all, herd.observer)
+  if herd.spoken <= 10 or known.size < 3 { return herd.spoken }
+  nearest(herd.spoken * known.sum(other => other.photographed), known.sum(other => other.spoken))
 }
