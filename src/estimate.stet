@@ -1,8 +1,10 @@
 // Estimates the numbers of one species by the ratio method (Jolly's second): in each zone, the
 // animals per unit of ground searched, times the zone's area.
+import ./block { Block }
 import ./herds { Guesser, Herd }
 import ./method
-import ./survey { Sample, Survey, Zone }
+import ./strip { Strip }
+import ./survey { Sample, Survey, Zone, are_samples_of, is_survey_of }
 import ./values { Name }
 
 pub data ZoneEstimate {
@@ -91,3 +93,68 @@ fn estimate_zone(zone: Zone, counts: List<Int>) -> ZoneEstimate {
 
 // The animals in the zones that were searched.
 pub fn Estimate.population(self) -> i128 { @zones.sum(zone => zone.population else 0) }
+
+// ## From the strips to the figure
+
+// A survey and an estimate that are each right give the figure that the method does.
+pub proof fn follows_method(estimate: Estimate, survey: Survey, block: Block, strips: [Strip]) {
+  require is_survey_of(survey, block, strips), is_estimate_of(estimate, survey, estimate.species)
+  claim estimate.zones.sum(zone => zone.population else 0)
+    == method.population(block, strips, estimate.species)
+
+  species = estimate.species
+  zones = block.zones.entry_list()
+  same_herds(survey, block, strips, species)
+  prove every i in 0..zones.size {
+    (estimate.zones[i].population else 0) == method.nearest(
+      method.animals_in(zones[i].key, block, strips, species) * zones[i].value,
+      method.ground_in(zones[i].key, block, strips),
+    )
+  } by {
+    same_totals(estimate.zones[i], survey.zones[i], block, strips, species)
+  }
+}
+
+proof fn same_herds(survey: Survey, block: Block, strips: [Strip], species: Name) {
+  require is_survey_of(survey, block, strips)
+  claim herds_in(survey.zones, species) == method.all_herds(block, strips, species)
+
+  entries = block.zones.entry_list()
+  prove every i in 0..entries.size {
+    survey.zones[i].samples.flat_map(sample => sample.herds_of(species))
+      == method.herds_in(method.strips_in(entries[i].key, strips), block, species)
+  } by {
+    same_zone_herds(
+      survey.zones[i].samples,
+      method.strips_in(entries[i].key, strips),
+      block,
+      species,
+    )
+  }
+
+  flat_map_same(
+    survey.zones,
+    zone => zone.samples.flat_map(sample => sample.herds_of(species)),
+    entries,
+    zone => method.herds_in(method.strips_in(zone.key, strips), block, species),
+  )
+}
+
+proof fn same_zone_herds(samples: [Sample], strips: [Strip], block: Block, species: Name) {
+  require are_samples_of(samples, strips, block)
+  claim samples.flat_map(sample => sample.herds_of(species))
+    == method.herds_in(strips, block, species)
+}
+
+proof fn same_totals(
+  estimate: ZoneEstimate,
+  zone: Zone,
+  block: Block,
+  strips: [Strip],
+  species: Name,
+) {
+  require are_samples_of(zone.samples, method.strips_in(zone.name, strips), block)
+  require is_zone_estimate(estimate, zone, species, method.all_herds(block, strips, species))
+  claim estimate.counts.sum() == method.animals_in(zone.name, block, strips, species)
+  claim zone.samples.sum(sample => sample.searched) == method.ground_in(zone.name, block, strips)
+}

@@ -4,7 +4,7 @@ import ./block { Block, Flight }
 import ./ground
 import ./herds { Comparison, Herd }
 import ./strip { Sighting, Strip }
-import ./values { Name }
+import ./values { Area, Name }
 
 pub spec fn was_seen(species: Name, strips: [Strip]) -> Bool {
   any strip in strips {
@@ -56,4 +56,56 @@ pub spec fn animals(herd: Herd, all: [Herd]) -> Int {
   known = comparisons(all, herd.observer)
   if herd.spoken <= 10 or known.size < 3 { return herd.spoken }
   nearest(herd.spoken * known.sum(other => other.photographed), known.sum(other => other.spoken))
+}
+
+// ## Populations
+
+pub spec fn herds_in(strips: [Strip], block: Block, species: Name) -> [Herd] {
+  strips.flat_map(strip => herds_on(strip, block, species))
+}
+
+// The block's herds of a species, zone by zone.
+pub spec fn all_herds(block: Block, strips: [Strip], species: Name) -> [Herd] {
+  block.zones.entry_list().flat_map(zone => herds_in(strips_in(zone.key, strips), block, species))
+}
+
+pub spec fn animals_in(zone: Name, block: Block, strips: [Strip], species: Name) -> Int {
+  all = all_herds(block, strips, species)
+  strips_in(zone, strips)
+    .sum(strip => herds_on(strip, block, species).sum(herd => animals(herd, all)))
+}
+
+pub spec fn ground_in(zone: Name, block: Block, strips: [Strip]) -> Int {
+  strips_in(zone, strips).sum(strip => ground_of(strip, block))
+}
+
+// A zone with no searched ground adds nothing.
+pub spec fn population(block: Block, strips: [Strip], species: Name) -> Int {
+  block.zones.entry_list().sum(zone => {
+    nearest(
+      animals_in(zone.key, block, strips, species) * zone.value,
+      ground_in(zone.key, block, strips),
+    )
+  })
+}
+
+// Going zone by zone loses no sighting and repeats none, if every strip is in one of the zones.
+pub proof fn each_sighting_is_one_herd(block: Block, strips: [Strip], species: Name) {
+  require every strip in strips {
+    block.zones.has(strip.zone) and block.flights.has(strip.flight)
+  }
+
+  claim all_herds(block, strips, species).size
+    == strips.sum(strip => strip.sightings.values().count(seen => seen.species == species))
+
+  zones = block.zones.entry_list()
+  by_zones(zones, strips, block, species)
+  prove every strip in strips { zones.count(zone => zone.key == strip.zone) == 1 }
+}
+
+proof fn by_zones(zones: [MapEntry<Name, Area>], strips: [Strip], block: Block, species: Name) {
+  claim zones.flat_map(zone => herds_in(strips_in(zone.key, strips), block, species)).size
+    == strips.sum(
+      strip => zones.count(zone => zone.key == strip.zone) * herds_on(strip, block, species).size
+    )
 }
