@@ -23,6 +23,8 @@ pub data Reply { summary: Text, details: List<Text> = [], next: Place? = none }
 
 // Details are indented, so that they can't be taken for a reply's first or last line.
 pub fn Reply.lines(self) -> Text {
+  claim result.bytes == "OK {@summary}\n".bytes + @details.flat_map(detail => "  {detail}\n".bytes)
+
   var text = "OK {@summary}\n"
   for detail in @details { text.add("  {detail}\n") }
   text

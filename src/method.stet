@@ -79,6 +79,13 @@ pub spec fn ground_in(zone: Name, block: Block, strips: [Strip]) -> Int {
   strips_in(zone, strips).sum(strip => ground_of(strip, block))
 }
 
+// Every zone has five strips with some searched ground.
+pub spec fn has_enough_strips(block: Block, strips: [Strip]) -> Bool {
+  every zone, _ in block.zones {
+    strips_in(zone, strips).count(strip => ground_of(strip, block) > 0) >= 5
+  }
+}
+
 // A zone with no searched ground adds nothing.
 pub spec fn population(block: Block, strips: [Strip], species: Name) -> Int {
   block.zones.entry_list().sum(zone => {

@@ -5,10 +5,19 @@ import ./protocol { Query }
 import ./refusal { Refusal }
 import ./report
 import ./state { State, StripKey }
-import ./survey { Survey }
 import ./values { Name, show_area }
 
 pub fn run(state: State, query: Query) -> Reply {
+  // Only a closed block gets a report, and it's worked out from all of that block's strips.
+  claim if succeeds and query is :report(name) {
+    state.block(name).is_closed
+      and report.is_report_on(
+        result.details,
+        state.block(name),
+        state.strips_of(name).map(((_, strip)) => strip),
+      )
+  }
+
   match query {
     :help => Reply { summary: "Commands:", details: protocol.help.lines().map(line => "{line}") }
     :blocks => list_blocks(state)
@@ -66,5 +75,5 @@ fn report_on(state: State, name: Name) -> Reply {
   }
 
   strips = state.strips_of(name).map(((_, strip)) => strip)
-  Reply { summary: "Block {name} is closed.", details: report.lines(Survey(block, strips)) }
+  Reply { summary: "Block {name} is closed.", details: report.lines(block, strips) }
 }

@@ -1,12 +1,45 @@
 // The report on a closed block.
 import ./advice { Advice }
-import ./estimate { Estimate }
+import ./block { Block }
+import ./estimate { Estimate, follows_method }
 import ./herds { Guesser }
-import ./survey { Survey, Zone }
+import ./method
+import ./strip { Strip }
+import ./survey { Survey, Zone, same_strip_counts }
 import ./uncertainty { Uncertainty, has_too_few_strips, min_strips }
 import ./values { Name, show_area }
 
-pub fn lines(survey: Survey) -> List<Text> {
+// A species' first line, such as "zebra: about 6242, 95% range 2098 to 18566".
+spec fn is_headline(line: [u8], species: Name, population: Int, has_range: Bool) -> Bool {
+  figure = species.bytes + ": about ".bytes + signed_decimal(population)
+  if has_range {
+    line.starts_with(figure + ", 95% range ".bytes)
+  } else {
+    line == figure + ", no error range".bytes
+  }
+}
+
+pub spec fn is_report_on(report: [Text], block: Block, strips: [Strip]) -> Bool {
+  has_ranges = method.has_enough_strips(block, strips)
+  (has_ranges or any line in report { line.starts_with("No error ranges: ") })
+    and every species: Name {
+      if method.was_seen(species, strips) {
+        any line in report {
+          is_headline(line.bytes, species, method.population(block, strips, species), has_ranges)
+        }
+      }
+    }
+}
+
+pub fn lines(block: Block, strips: [Strip]) -> List<Text> {
+  // Each species that was seen gets the method's figure. It has a range exactly when the block has
+  // enough strips, and otherwise the report says why not.
+  claim if succeeds { is_report_on(result, block, strips) }
+  claim if every strip in strips { block.flights.has(strip.flight) } { succeeds }
+
+  survey = Survey(block, strips)
+  spec has_ranges = method.has_enough_strips(block, strips)
+  proof same_strip_counts(survey, block, strips)
   var report = survey.zones.map(zone => coverage(zone))
   for zone in survey.zones { report.append(cautions(zone)) }
   if why_no_ranges(survey) is some(reason) { report.push(reason) }
@@ -16,8 +49,16 @@ pub fn lines(survey: Survey) -> List<Text> {
   }
 
   var uncertainties = List<Uncertainty>()
-  for species in survey.species {
+  for at, species in survey.species {
+    invariant has_ranges or any line in report { line.starts_with("No error ranges: ") }
+    invariant every done in survey.species[..at] {
+      any line in report {
+        is_headline(line.bytes, done, method.population(block, strips, done), has_ranges)
+      }
+    }
+
     estimate = Estimate(survey, species)
+    proof follows_method(estimate, survey, block, strips)
     assessed = uncertainty.assess(survey, estimate)
     report.append(species_lines(survey, estimate, assessed))
     if assessed is some(found) { uncertainties.push(found) }
@@ -60,6 +101,7 @@ fn cautions(zone: Zone) -> List<Text> {
 fn why_no_ranges(survey: Survey) -> Text? {
   claim (result is none)
     == every zone in survey.zones { zone.samples.count(sample => sample.searched > 0) >= 5 }
+  claim if result is some(reason) { reason.starts_with("No error ranges: ") }
 
   short = survey.zones.filter_map(zone => {
     if has_too_few_strips(zone) { "{zone.name} has {zone.strip_count()}" } else { none }
@@ -75,6 +117,14 @@ fn range_text(assessed: Uncertainty?) -> Text {
 }
 
 fn species_lines(survey: Survey, estimate: Estimate, assessed: Uncertainty?) -> List<Text> {
+  claim result.size > 0
+    and is_headline(
+      result[0].bytes,
+      estimate.species,
+      estimate.zones.sum(zone => zone.population else 0),
+      assessed is not none,
+    )
+
   var found: List<Text> = [
     "{estimate.species}: about {estimate.population()}, {range_text(assessed)}",
   ]

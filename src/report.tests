@@ -3,7 +3,7 @@ import ./helpers { Caller, in_block }
 fn report(caller: Caller) -> Text {
   block = caller.state.block("seronera")
   strips = caller.state.strips_of("seronera").map(((_, strip)) => strip)
-  lines(Survey(block, strips)).join("\n")
+  lines(block, strips).join("\n")
 }
 
 test "an empty strip counts as ground, and a blind period doesn't" {

@@ -118,3 +118,22 @@ pub fn Zone.searched(self) -> Int { @samples.sum(each => each.searched) }
 
 // A strip that was blind throughout says nothing about the zone, so it isn't counted.
 pub fn Zone.strip_count(self) -> Int { @samples.count(each => each.searched > 0) }
+
+pub proof fn same_strip_counts(survey: Survey, block: Block, strips: [Strip]) {
+  require is_survey_of(survey, block, strips)
+  claim method.has_enough_strips(block, strips)
+    == every zone in survey.zones { zone.samples.count(sample => sample.searched > 0) >= 5 }
+
+  prove every zone in survey.zones {
+    zone.samples.count(sample => sample.searched > 0)
+      == method.strips_in(zone.name, strips).count(strip => method.ground_of(strip, block) > 0)
+  } by {
+    same_strip_count(zone.samples, method.strips_in(zone.name, strips), block)
+  }
+}
+
+proof fn same_strip_count(samples: [Sample], strips: [Strip], block: Block) {
+  require are_samples_of(samples, strips, block)
+  claim samples.count(sample => sample.searched > 0)
+    == strips.count(strip => method.ground_of(strip, block) > 0)
+}
