@@ -98,7 +98,8 @@ repeat a sighting, since one that's sent twice is two herds.
 - **The range** is Y / C to Y × C, where C = exp(t √ln(1 + V / Y²)). V is the sum of those variances,
   and t² is the mean of their Student's t², weighted by variance. The bottom is at least the animals
   that were counted or photographed (times e, if that's under 1). Each zone where the species wasn't
-  seen raises the top by 3 × e × the mean group size, added in quadrature.
+  seen raises the top by 3 × e × the mean group size, added in quadrature. Each zone's
+  estimate is rounded, and if their sum then falls outside the range, the range is widened to it.
 - **The next flight** goes to a zone with too few strips, if there is one. Otherwise it goes where an
   average flight's ground would narrow the ranges most, with each species having an equal say.
 

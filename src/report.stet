@@ -111,9 +111,10 @@ fn why_no_ranges(survey: Survey) -> Text? {
   "No error ranges: it takes {min_strips} strips in every zone to judge how much counts vary, and {short.join(", ")}."
 }
 
-fn range_text(assessed: Uncertainty?) -> Text {
-  range = (assessed else return "no error range").range()
-  "95% range {range.low.floor().to_fixed(0)} to {range.high.ceil().to_fixed(0)}"
+fn range_text(estimate: Estimate, assessed: Uncertainty?) -> Text {
+  exact = (assessed else return "no error range").range()
+  range = exact.rounded_around(F64(estimate.population()))
+  "95% range {range.low.to_fixed(0)} to {range.high.to_fixed(0)}"
 }
 
 fn species_lines(survey: Survey, estimate: Estimate, assessed: Uncertainty?) -> List<Text> {
@@ -126,7 +127,7 @@ fn species_lines(survey: Survey, estimate: Estimate, assessed: Uncertainty?) -> 
     )
 
   var found: List<Text> = [
-    "{estimate.species}: about {estimate.population()}, {range_text(assessed)}",
+    "{estimate.species}: about {estimate.population()}, {range_text(estimate, assessed)}",
   ]
   for i, zone in estimate.zones {
     if zone.population is some(population) {

@@ -100,6 +100,22 @@ test "the fifth strip with searched ground brings an error range" {
   expect report(caller).contains("and woods has 1.\ntopi: about 800, no error range")
 }
 
+test "a range holds its estimate, even where every zone's figure is rounded the same way" {
+  (zones, km2, headline) = each(
+    (3, 8, "topi: about 0, 95% range 0 to 6\n"),
+    (20, 10, "topi: about 20, 95% range 10 to 20\n"),
+  )
+  var caller = in_block()
+  caller.enter(["drop zone plains"])
+  for zone in 0..zones {
+    caller.enter(["zone z{zone} {km2}"])
+    caller.fly("z{zone}", ["left 0:10 topi 1"])
+    for _ in 0..4 { caller.fly("z{zone}", []) }
+  }
+
+  expect report(caller).contains(headline)
+}
+
 test "a species is no longer called scarce at twenty sightings" {
   var caller = in_block()
   caller.fly("plains", List.filled(19, "left 0:10 topi 1"))

@@ -32,6 +32,12 @@ pub data Range { low: F64, high: F64 }
 
 pub fn Range.width(self) -> F64 { @high - @low }
 
+// The range to print, in whole animals. The printed estimate is a sum of rounded figures, one for
+// each zone, so with only a few animals it can fall outside the exact range.
+pub fn Range.rounded_around(self, estimate: F64) -> Range {
+  Range { low: min(@low.floor(), estimate), high: max(@high.ceil(), estimate) }
+}
+
 pub fn has_too_few_strips(zone: Zone) -> Bool { zone.strip_count() < min_strips }
 
 pub fn assess(survey: Survey, estimate: Estimate) -> Uncertainty? {
