@@ -106,6 +106,28 @@ repeat a sighting, since one that's sent twice is two herds.
 A range doesn't cover animals that observers overlooked, guesses that couldn't be corrected, or strips
 that weren't placed fairly across their zone.
 
+## Where the 95 holds
+It holds if the strips are typical of their zones, and the photographed herds are typical of the
+guessed ones. Each row is 1,000 made-up surveys of a known population (src/coverage.tests), with two
+observers and 400 possible strips in a zone. Unless the row says otherwise, there's one zone of equal
+strips with four herds on each on average, herd sizes are log-normal with sigma 1, and a third of the
+large herds are photographed. The figures are in every 100 surveys, give or take 1 to 3.
+
+| Ground | Strips | The range held the truth | The species got a warning | It missed, with no warning |
+|-|-|-|-|-|
+| **It holds, or nearly** | | | | |
+| Even | 5, 10, 40 | 94, 96, 97 | 83, 25, 0 | 0, 2, 3 |
+| Strips of 2 to 30 km | 5, 10, 40 | 93, 96, 96 | 48, 4, 0 | 2, 4, 4 |
+| Three zones of unlike density | 5 + 10 + 15 | 98 | 0 | 3 |
+| Four zones, with strips of 2 to 30 km | 5 in each | 97 | 0 | 3 |
+| Bigger herds guessed lower | 40 | 95 | 0 | 5 |
+| **It doesn't hold** | | | | |
+| About ten sightings | 10 | 90 | 100 | 0 |
+| Some big herds (sigma 1.5) | 20 | 92 | 1 | 8 |
+| A few huge herds (sigma 2) | 20 | 84 | 2 | 16 |
+| 20 herds a strip, four fifths of them on a tenth of the strips | 10, 20, 30 | 63, 86, 94 | 6, 0, 0 | 32, 14, 6 |
+| Bigger herds guessed lower, and only those over 100 photographed | 40 | 79 | 38 | 18 |
+
 ## What's proved
 - A side's ground is exactly the formula above, rounded up to a square meter. Blind seconds add none,
   even where periods overlap, and sightings make no difference to it.
@@ -122,9 +144,8 @@ that weren't placed fairly across their zone.
   on the store's own claims, and is also checked at every change.
 
 ## What's only tested
-- **The ranges.** They're compared with a separate plain version (test/reference.py). In made-up
-  surveys of a known population, they held the truth 95 to 98 times in 100. With only five or ten
-  sightings that fell to between 85 and 90, so the report warns of a species with fewer than 20.
+- **The ranges.** They're compared with a separate plain version (test/reference.py).
+  How often they hold the truth is only measured, as above.
 - The dialogue, the report's words, and the choice of flight among zones that have enough strips.
 - That confirmed lines survive crashes, power failures and a full disk, and that callers can work on
   one block at once.

@@ -1,0 +1,189 @@
+// Measures how often the printed range holds the truth, in made-up surveys of known populations.
+// README.md gives these figures, so change the two together.
+import random { Rng }
+import ./block { Block, Flight, Seat }
+import ./report
+import ./strip { Sighting, Strip, Track }
+import ./values { Name, Photographed, Side }
+
+const surveys = 1_000
+const possible_strips = 400  // In each zone. Those that are flown are a fair sample of them.
+
+data Ground {
+  flown: Int,
+  herds: F64 = 4.0,               // On an average 10 km of strip.
+  sigma: F64 = 1.0,               // Herd sizes are log-normal around 20.
+  has_equal_strips: Bool = true,  // Each is 10 km, or else 2 to 30.
+  is_patchy: Bool = false,        // Four fifths of the herds are on a tenth of the strips.
+}
+
+// A large herd's guess is give or take a quarter, and juma's are half as high again as asha's.
+type Guessing =
+  | steady      // asha guesses 70% of any herd, and a third of them are photographed.
+  | sinking     // Bigger herds are guessed lower, and a third of them are photographed.
+  | only_large  // Bigger herds are guessed lower, and just those over 100 are photographed.
+
+const crew = Flight {
+  calibration_height: 300,
+  left: Seat { observer: "asha", width: 200 },
+  right: Seat { observer: "juma", width: 200 },
+}
+
+fn poisson(edit rng: Rng, mean: F64) -> Int {
+  var count = 0, left = mean + (1.0 - rng.float()).ln()
+  while left > 0.0 {
+    count += 1
+    left += (1.0 - rng.float()).ln()
+  }
+
+  count
+}
+
+fn sight(edit rng: Rng, size: Int, guessing: Guessing) -> Sighting {
+  side = Side.all[rng.below(2)]
+  if size <= 10 {
+    return Sighting { side, time: 0, species: "topi", spoken: size, photo: none }
+  }
+
+  share = if guessing is :steady { 0.7 } else { (F64(size) / 10.0).pow(-0.2) }
+  habit = if side is :left { 1.0 } else { 1.5 }
+  guess = F64(size) * share * habit * (0.25 * rng.normal()).exp()
+  has_photo = if guessing is :only_large { size > 100 } else { rng.below(3) == 0 }
+  photo: Photographed? = if has_photo { size } else { none }
+  Sighting { side, time: 0, species: "topi", spoken: guess.to_int_clamped(11, 1_000_000), photo }
+}
+
+// A block as it's entered, and the animals that are really in it.
+data World { block: Block, strips: List<Strip> = [], population: Int = 0 }
+
+fn World.add_zone(edit self, edit rng: Rng, ground: Ground, guessing: Guessing) {
+  zone: Name = "z{@block.zones.size}"
+  var crowding = List.filled_by(possible_strips, i => {
+    if not ground.is_patchy {
+      1.0
+    } else if i < possible_strips / 10 {
+      0.8 / 0.1
+    } else {
+      0.2 / 0.9
+    }
+  })
+
+  rng.shuffle(edit crowding)
+
+  var area = 0
+  for i, crowd in crowding {
+    length = if ground.has_equal_strips { 10_000 } else { rng.between(2_000, 30_000) }
+    var sizes = List<Int>()
+    for _ in 0..poisson(edit rng, ground.herds * crowd * F64(length) / 10_000.0) {
+      sizes.push((3.0 + ground.sigma * rng.normal()).exp().to_int_clamped(1, 1_000_000))
+    }
+
+    area += length * (crew.left.width + crew.right.width)
+    @population += sizes.sum()
+    if i >= ground.flown { continue }
+
+    var strip = Strip(Track { zone, flight: "am", length, duration: 1 })
+    strip.set_heights([crew.calibration_height])
+    for size in sizes { _ = strip.add_sighting(sight(edit rng, size, guessing)) }
+    strip.finish()
+    @strips.push(strip)
+  }
+
+  @block.set_zone(:add, zone, area)
+}
+
+// A report that saw no topi has no range for them, which counts as a miss.
+fn holds(lines: [Text], population: Int) -> Bool {
+  headline = lines.first_where(line => line.starts_with("topi: ")) else return false
+  [.., "range", low, "to", high] = headline.words().list()[..] else panic("no range: {headline}")
+  (low.to_int() else panic("a number")) <= population <= (high.to_int() else panic("a number"))
+}
+
+// Under a species, a warning says that the truth may be outside its range.
+fn has_warning(lines: [Text]) -> Bool {
+  lines.any(
+    line => line.starts_with("  ")
+      and (line.contains("may be more") or line.contains("no range covers"))
+  )
+}
+
+// In every 100 surveys: the ranges that held the truth, the reports that warned about the species,
+// and the ranges that missed with no such warning.
+data Outcome { held: Int, warned: Int, missed_unwarned: Int }
+
+fn measure(zones: [Ground], guessing: Guessing = :steady) -> Outcome {
+  var rng = random.new(1), held = 0, warned = 0, missed_unwarned = 0
+  for _ in 0..surveys {
+    var world = World { block: Block { flights: Map.of_pairs([("am", crew)]) } }
+    for ground in zones { world.add_zone(edit rng, ground, guessing) }
+    lines = report.lines(world.block, world.strips)
+    if holds(lines, world.population) {
+      held += 1
+    } else if not has_warning(lines) {
+      missed_unwarned += 1
+    }
+
+    if has_warning(lines) { warned += 1 }
+  }
+
+  Outcome {
+    held: percent(held),
+    warned: percent(warned),
+    missed_unwarned: percent(missed_unwarned),
+  }
+}
+
+fn percent(count: Int) -> Int { (100 * count + surveys / 2) / surveys }
+
+// The margin is for a new version of Stet, whose random numbers may differ in their last digits.
+fn Outcome.is_near(self, figures: (Int, Int, Int)) -> Bool {
+  (@held - figures.0).abs() <= 1
+    and (@warned - figures.1).abs() <= 1
+    and (@missed_unwarned - figures.2).abs() <= 1
+}
+
+// ## Where the 95 holds
+
+test "on even ground" {
+  (flown, figures) = each((5, (94, 83, 0)), (10, (96, 25, 2)), (40, (97, 0, 3)))
+  expect measure([Ground { flown }]).is_near(figures)
+}
+
+test "on unequal strips" {
+  (flown, figures) = each((5, (93, 48, 2)), (10, (96, 4, 4)), (40, (96, 0, 4)))
+  expect measure([Ground { flown, has_equal_strips: false }]).is_near(figures)
+}
+
+test "in several zones" {
+  unlike = [
+    Ground { flown: 5, herds: 8.0 },
+    Ground { flown: 10, has_equal_strips: false },
+    Ground { flown: 15, herds: 0.5 },
+  ]
+  expect measure(unlike).is_near((98, 0, 3))
+  expect measure(List.filled(4, Ground { flown: 5, has_equal_strips: false })).is_near((97, 0, 3))
+}
+
+test "where bigger herds are guessed lower, and herds of all sizes are photographed" {
+  expect measure([Ground { flown: 40 }], :sinking).is_near((95, 0, 5))
+}
+
+// ## Where it doesn't
+
+test "with few sightings" {
+  expect measure([Ground { flown: 10, herds: 1.0 }]).is_near((90, 100, 0))
+}
+
+test "with a few huge herds" {
+  (sigma, figures) = each((1.5, (92, 1, 8)), (2.0, (84, 2, 16)))
+  expect measure([Ground { flown: 20, sigma }]).is_near(figures)
+}
+
+test "where the herds have gathered, until there are strips enough to meet them" {
+  (flown, figures) = each((10, (63, 6, 32)), (20, (86, 0, 14)), (30, (94, 0, 6)))
+  expect measure([Ground { flown, herds: 20.0, is_patchy: true }]).is_near(figures)
+}
+
+test "where bigger herds are guessed lower, and only the biggest are photographed" {
+  expect measure([Ground { flown: 40 }], :only_large).is_near((79, 38, 18))
+}
