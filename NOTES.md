@@ -8,6 +8,9 @@ SPEC.md is a brief, so these were decided here. The owner may want them otherwis
 - **Whose photographs correct a guess?** The same observer's, of the same species, in the same
   block. With fewer than three, the guess stands and the report says so.
 - **What is "where" for another flight?** One of the zones that the caller divides the block into.
+- **Should a range be widened where it's known to fall short?** With a few huge herds, herds that have
+  gathered, or photographs of only the largest, it holds the truth 63 to 86 times in 100 (README.md).
+  The strips don't say by how much to widen it, so the report keeps the range and warns.
 - **Who may call?** Anyone who can reach the port. The brief has no accounts.
 
 ## What must always hold
@@ -15,7 +18,8 @@ SPEC.md is a brief, so these were decided here. The owner may want them otherwis
 2. Time when an observer couldn't see adds no ground on that side, and no animals either.
 3. A photographed count replaces my guess. It's never added to it, and never corrected again.
 4. A block with too few strips gets no error range, and the report tells me why.
-5. An error range doesn't claim more certainty than the strips and photographs give.
+5. An error range doesn't claim more certainty than the strips and photographs give. Where it's
+   likely to be too narrow, the report says so.
 6. A half-entered strip never gets into an estimate, and a closed block stays as it is until
    someone reopens it.
 7. Nothing that the server has confirmed is lost.

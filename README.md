@@ -116,17 +116,27 @@ large herds are photographed. The figures are in every 100 surveys, give or take
 | Ground | Strips | The range held the truth | The species got a warning | It missed, with no warning |
 |-|-|-|-|-|
 | **It holds, or nearly** | | | | |
-| Even | 5, 10, 40 | 94, 96, 97 | 83, 25, 0 | 0, 2, 3 |
-| Strips of 2 to 30 km | 5, 10, 40 | 93, 96, 96 | 48, 4, 0 | 2, 4, 4 |
-| Three zones of unlike density | 5 + 10 + 15 | 98 | 0 | 3 |
-| Four zones, with strips of 2 to 30 km | 5 in each | 97 | 0 | 3 |
+| Even | 5, 10, 40 | 94, 96, 97 | 89, 43, 1 | 0, 2, 3 |
+| Strips of 2 to 30 km | 5, 10, 40 | 93, 96, 96 | 63, 14, 1 | 2, 3, 4 |
+| Three zones of unlike density | 5 + 10 + 15 | 98 | 4 | 3 |
+| Four zones, with strips of 2 to 30 km | 5 in each | 97 | 2 | 3 |
 | Bigger herds guessed lower | 40 | 95 | 0 | 5 |
 | **It doesn't hold** | | | | |
 | About ten sightings | 10 | 90 | 100 | 0 |
-| Some big herds (sigma 1.5) | 20 | 92 | 1 | 8 |
-| A few huge herds (sigma 2) | 20 | 84 | 2 | 16 |
-| 20 herds a strip, four fifths of them on a tenth of the strips | 10, 20, 30 | 63, 86, 94 | 6, 0, 0 | 32, 14, 6 |
-| Bigger herds guessed lower, and only those over 100 photographed | 40 | 79 | 38 | 18 |
+| Some big herds (sigma 1.5) | 20 | 92 | 70 | 5 |
+| A few huge herds (sigma 2) | 20 | 84 | 97 | 2 |
+| 20 herds a strip, four fifths of them on a tenth of the strips | 10, 20, 30 | 63, 86, 94 | 11, 1, 0 | 26, 13, 6 |
+| Bigger herds guessed lower, and only those over 100 photographed | 40 | 79 | 100 | 0 |
+
+The report warns about a species, and leaves its range as it is, if:
+- it has fewer than 20 sightings;
+- the largest tenth of its herds hold more than half of its animals;
+- an observer has too few photographs for a correction; or
+- most of an observer's guesses are smaller than every herd that they photographed, or larger.
+
+A gathering that every strip missed leaves no sign, so the ranges come with a caution whenever a zone
+has under 30 strips. The table doesn't count that as a warning. Even 30 can miss a gathering on less
+than a tenth of the strips. If you know where the herds are, make that ground a zone of its own.
 
 ## What's proved
 - A side's ground is exactly the formula above, rounded up to a square meter. Blind seconds add none,

@@ -99,7 +99,8 @@ fn holds(lines: [Text], population: Int) -> Bool {
   (low.to_int() else panic("a number")) <= population <= (high.to_int() else panic("a number"))
 }
 
-// Under a species, a warning says that the truth may be outside its range.
+// Under a species, a warning says that the truth may be outside its range. The caution about
+// gatherings isn't counted, since it's the same whatever was seen.
 fn has_warning(lines: [Text]) -> Bool {
   lines.any(
     line => line.starts_with("  ")
@@ -145,12 +146,12 @@ fn Outcome.is_near(self, figures: (Int, Int, Int)) -> Bool {
 // ## Where the 95 holds
 
 test "on even ground" {
-  (flown, figures) = each((5, (94, 83, 0)), (10, (96, 25, 2)), (40, (97, 0, 3)))
+  (flown, figures) = each((5, (94, 89, 0)), (10, (96, 43, 2)), (40, (97, 1, 3)))
   expect measure([Ground { flown }]).is_near(figures)
 }
 
 test "on unequal strips" {
-  (flown, figures) = each((5, (93, 48, 2)), (10, (96, 4, 4)), (40, (96, 0, 4)))
+  (flown, figures) = each((5, (93, 63, 2)), (10, (96, 14, 3)), (40, (96, 1, 4)))
   expect measure([Ground { flown, has_equal_strips: false }]).is_near(figures)
 }
 
@@ -160,8 +161,8 @@ test "in several zones" {
     Ground { flown: 10, has_equal_strips: false },
     Ground { flown: 15, herds: 0.5 },
   ]
-  expect measure(unlike).is_near((98, 0, 3))
-  expect measure(List.filled(4, Ground { flown: 5, has_equal_strips: false })).is_near((97, 0, 3))
+  expect measure(unlike).is_near((98, 4, 3))
+  expect measure(List.filled(4, Ground { flown: 5, has_equal_strips: false })).is_near((97, 2, 3))
 }
 
 test "where bigger herds are guessed lower, and herds of all sizes are photographed" {
@@ -175,15 +176,15 @@ test "with few sightings" {
 }
 
 test "with a few huge herds" {
-  (sigma, figures) = each((1.5, (92, 1, 8)), (2.0, (84, 2, 16)))
+  (sigma, figures) = each((1.5, (92, 70, 5)), (2.0, (84, 97, 2)))
   expect measure([Ground { flown: 20, sigma }]).is_near(figures)
 }
 
 test "where the herds have gathered, until there are strips enough to meet them" {
-  (flown, figures) = each((10, (63, 6, 32)), (20, (86, 0, 14)), (30, (94, 0, 6)))
+  (flown, figures) = each((10, (63, 11, 26)), (20, (86, 1, 13)), (30, (94, 0, 6)))
   expect measure([Ground { flown, herds: 20.0, is_patchy: true }]).is_near(figures)
 }
 
 test "where bigger herds are guessed lower, and only the biggest are photographed" {
-  expect measure([Ground { flown: 40 }], :only_large).is_near((79, 38, 18))
+  expect measure([Ground { flown: 40 }], :only_large).is_near((79, 100, 0))
 }

@@ -19,7 +19,7 @@ pub data Correction { spoken: Int, photographed: Int } where spoken > 0 and phot
 pub data Guesser {
   comparisons: List<Comparison>,
   correction: Correction?,
-  unphotographed: Int,  // The number of large herds that have only a guess.
+  unphotographed: List<Spoken>,  // The large herds that have only a guess.
 }
 
 // Its size is known only from a guess.
@@ -72,7 +72,9 @@ fn correction_from(comparisons: [Comparison]) -> Correction? {
 pub spec fn is_tally_of(guesser: Guesser, herds: [Herd], observer: Name) -> Bool {
   guesser.comparisons == method.comparisons(herds, observer)
     and guesser.unphotographed
-      == herds.count(herd => herd.observer == observer and herd.spoken > 10 and herd.photo is none)
+      == herds
+        .filter(herd => herd.observer == observer and herd.spoken > 10 and herd.photo is none)
+        .map(herd => herd.spoken)
 }
 
 pub spec fn are_guessers_of(known: Map<Name, Guesser>, herds: [Herd]) -> Bool {
@@ -91,7 +93,7 @@ pub fn guessers(herds: [Herd]) -> Map<Name, Guesser> {
     invariant every earlier in herds[..at] { found.has(earlier.observer) }
     invariant every observer: Name {
       is_tally_of(
-        found.get(observer) else Guesser { comparisons: [], correction: none, unphotographed: 0 },
+        found.get(observer) else Guesser { comparisons: [], correction: none, unphotographed: [] },
         herds[..at],
         observer,
       )
@@ -100,10 +102,10 @@ pub fn guessers(herds: [Herd]) -> Map<Name, Guesser> {
     edit guesser = found.get_or_insert(herd.observer, Guesser {
       comparisons: [],
       correction: none,
-      unphotographed: 0,
+      unphotographed: [],
     })
 
-    if herd.is_guess() { guesser.unphotographed += 1 }
+    if herd.is_guess() { guesser.unphotographed.push(herd.spoken) }
     if herd.spoken > largest_counted_group and herd.photo is some(photographed) {
       guesser.comparisons.push(Comparison { spoken: herd.spoken, photographed })
     }

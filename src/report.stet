@@ -8,6 +8,7 @@ import ./strip { Strip }
 import ./survey { Survey, Zone, same_strip_counts }
 import ./uncertainty { Uncertainty, has_too_few_strips, min_strips }
 import ./values { Name, show_area }
+import ./warnings
 
 // A species' first line, such as "zebra: about 6242, 95% range 2098 to 18566".
 spec fn is_headline(line: [u8], species: Name, population: Int, has_range: Bool) -> Bool {
@@ -64,6 +65,10 @@ pub fn lines(block: Block, strips: [Strip]) -> List<Text> {
     if assessed is some(found) { uncertainties.push(found) }
   }
 
+  if not uncertainties.is_empty() and gathering_caution(survey) is some(caution) {
+    report.push(caution)
+  }
+
   report.push("Next flight: {advice_text(survey, advice.for_survey(survey, uncertainties))}")
   report
 }
@@ -111,6 +116,17 @@ fn why_no_ranges(survey: Survey) -> Text? {
   "No error ranges: it takes {min_strips} strips in every zone to judge how much counts vary, and {short.join(", ")}."
 }
 
+fn gathering_caution(survey: Survey) -> Text? {
+  thin = survey.zones.filter_map(zone => if warnings.could_miss_a_gathering(zone) {
+    zone.name
+  } else {
+    none
+  })
+
+  if thin.is_empty() { return none }
+  "No range covers a gathering that every strip missed. That's a real risk with under {warnings.ample_strips} strips, as in {thin.join(", ")}."
+}
+
 fn range_text(estimate: Estimate, assessed: Uncertainty?) -> Text {
   exact = (assessed else return "no error range").range()
   range = exact.rounded_around(F64(estimate.population()))
@@ -137,25 +153,31 @@ fn species_lines(survey: Survey, estimate: Estimate, assessed: Uncertainty?) -> 
     }
   }
 
-  if estimate.sightings < uncertainty.ample_sightings {
+  if warnings.is_scarce(estimate) {
     sightings = estimate.sightings.with_noun("sighting", "sightings")
     found.push("  only {sightings}, so there may be more than these figures show")
+  } else if warnings.dominant_herds(survey, estimate) is some(few) {
+    found.push(
+      "  {few} of {estimate.sightings} herds held most of the animals, so there may be more than these figures show"
+    )
   }
 
   for observer, guesser in estimate.guessers {
-    if guesser.unphotographed > 0 { found.push("  {guesses(observer, guesser)}") }
+    if not guesser.unphotographed.is_empty() { found.push("  {guesses(observer, guesser)}") }
   }
 
   found
 }
 
 fn guesses(observer: Name, guesser: Guesser) -> Text {
-  subject = "{observer}: {guesser.unphotographed.with_noun("large guess", "large guesses")}"
+  subject = "{observer}: {guesser.unphotographed.size.with_noun("large guess", "large guesses")}"
   photos = guesser.comparisons.size
   correction = guesser.correction
     else return "{subject} uncorrected ({photos} of {herds.min_photos} photographs), and no range covers that error"
   factor = F64(correction.photographed) / F64(correction.spoken)
-  "{subject} multiplied by {factor.to_fixed(2)}, from {photos} photographs"
+  corrected = "{subject} multiplied by {factor.to_fixed(2)}, from {photos} photographs"
+  mismatch = warnings.mismatch(guesser) else return corrected
+  "{corrected}, but mostly {mismatch.name} than any of those, and no range covers that error"
 }
 
 fn advice_text(survey: Survey, suggestion: Advice) -> Text {

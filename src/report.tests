@@ -41,7 +41,7 @@ test "photographs replace their guesses, and correct that observer's others of t
     zebra: about 118000, no error range
       plains: about 118000, from 590 on the strips
       only 5 sightings, so there may be more than these figures show
-      asha: 1 large guess multiplied by 1.50, from 3 photographs
+      asha: 1 large guess multiplied by 1.50, from 3 photographs, but mostly larger than any of those, and no range covers that error
       juma: 1 large guess uncorrected (0 of 3 photographs), and no range covers that error
     Next flight: plains, which needs 4 more strips.
     """)
@@ -116,12 +116,57 @@ test "a range holds its estimate, even where every zone's figure is rounded the 
   expect report(caller).contains(headline)
 }
 
+// ## Warnings
+
 test "a species is no longer called scarce at twenty sightings" {
   var caller = in_block()
   caller.fly("plains", List.filled(19, "left 0:10 topi 1"))
   expect report(caller).contains("only 19 sightings")
   caller.fly("plains", ["left 0:10 topi 1"])
   expect not report(caller).contains("only")
+}
+
+test "there's a warning if the largest tenth of the herds hold more than half of the animals" {
+  var caller = in_block()
+  caller.fly(
+    "plains",
+    List.filled(18, "left 0:10 topi 5") + List.filled(2, "left 0:20 topi 9 photo 45"),
+  )
+  expect not report(caller).contains("may be more")
+  caller.enter(["photo 1 20 46"])
+  expect report(caller)
+    .contains("\n  2 of 20 herds held most of the animals, so there may be more than ")
+}
+
+test "there's a warning if most guesses are smaller than every photographed herd, or larger" {
+  var caller = in_block()
+  caller.fly("plains", [
+    "left 0:10 topi 50 photo 100",
+    "left 0:10 topi 60 photo 120",
+    "left 0:10 topi 70 photo 140",
+  ])
+  (guesses, ending) = each(
+    ([49, 49, 60], ", but mostly smaller than any of those, and no range covers that error"),
+    ([71, 71, 60], ", but mostly larger than any of those, and no range covers that error"),
+    ([50, 50, 49], ""),
+    ([70, 70, 71], ""),
+    ([49, 60, 71], ""),
+  )
+  for guess in guesses { caller.fly("plains", ["left 0:10 topi {guess}"]) }
+  expect report(caller).contains("multiplied by 2.00, from 3 photographs{ending}\n")
+}
+
+test "ranges come with a caution about gatherings, until every zone has thirty strips" {
+  var caller = in_block()
+  caller.enter(["zone woods 800"])
+  for _ in 0..29 { caller.fly("plains", ["left 0:10 topi 1"]) }
+  expect not report(caller).contains("gathering")
+  for _ in 0..29 { caller.fly("woods", []) }
+  expect report(caller).contains("with under 30 strips, as in plains, woods.\nNext flight: ")
+  caller.fly("plains", [])
+  expect report(caller).contains("with under 30 strips, as in woods.\n")
+  caller.fly("woods", [])
+  expect not report(caller).contains("gathering")
 }
 
 // ## The next flight

@@ -7,10 +7,6 @@ import ./values { Name }
 
 pub const min_strips = 5  // In each zone.
 
-// With fewer sightings of a species, its largest herds are often all missed, and made-up surveys
-// put the truth above the range about one time in ten.
-pub const ample_sightings = 20
-
 // If none were seen, up to this many groups could have been expected (the rule of three).
 const groups_missed = 3.0
 

@@ -1,0 +1,47 @@
+// The signs that a range is too narrow. The formulas can only judge from what was seen, and
+// README.md says how far that falls short in each of these cases.
+import ./estimate { Estimate }
+import ./herds { Guesser }
+import ./survey { Survey, Zone }
+
+// With fewer sightings of a species, its largest herds are often all missed, and made-up surveys
+// put the truth above the range about one time in ten.
+const ample_sightings = 20
+
+// This many strips miss a given tenth of a zone less than one time in twenty.
+pub const ample_strips = 30
+
+pub fn is_scarce(estimate: Estimate) -> Bool { estimate.sightings < ample_sightings }
+
+// Nothing on the strips shows that this has happened, so it depends only on how many there are.
+pub fn could_miss_a_gathering(zone: Zone) -> Bool { zone.strip_count() < ample_strips }
+
+// The number of herds in the largest tenth, if they hold most of the animals. Where sizes are that
+// uneven, much of the population is in herds that are too rare to have been met.
+pub fn dominant_herds(survey: Survey, estimate: Estimate) -> Int? {
+  var sizes = List<Int>()
+  for zone in survey.zones {
+    for sample in zone.samples {
+      for herd in sample.herds_of(estimate.species) {
+        sizes.push(herd.animals(estimate.guessers.get(herd.observer)?.correction))
+      }
+    }
+  }
+
+  sizes.sort()
+  largest = sizes.last_items(sizes.size / 10)
+  if 2 * largest.sum() > sizes.sum() { largest.size } else { none }
+}
+
+pub type Mismatch = smaller | larger
+
+// How most of the guesses compare with every photographed herd, going by what was spoken. A
+// correction says little about herds of other sizes, since observers misjudge those differently.
+pub fn mismatch(guesser: Guesser) -> Mismatch? {
+  photographed = guesser.comparisons.map(herd => herd.spoken)
+  (smallest, largest) = (try photographed.min(), try photographed.max())
+  guesses = guesser.unphotographed
+  if 2 * guesses.count(guess => guess < smallest) > guesses.size { return :smaller }
+  if 2 * guesses.count(guess => guess > largest) > guesses.size { return :larger }
+  none
+}
