@@ -102,6 +102,8 @@ repeat a sighting, since one that's sent twice is two herds.
   estimate is rounded, and if their sum then falls outside the range, the range is widened to it.
 - **The next flight** goes to a zone with too few strips, if there is one. Otherwise it goes where an
   average flight's ground would narrow the ranges most, with each species having an equal say.
+  With g times the ground, a zone's variance and its allowance for an unseen species are divided by
+  g, and it has g times the strips.
 
 A range doesn't cover animals that observers overlooked, guesses that couldn't be corrected, or strips
 that weren't placed fairly across their zone.

@@ -1,16 +1,16 @@
 #!/usr/bin/env python3
-"""Enters random surveys into the built server, and compares each report with a plain version of
-the formulas in README.md. Then kills the server, and checks that the reports are the same."""
-import math
+"""Enters random surveys into the built server, and compares every line of each report with the
+plain version in plain.py. Then kills the server, and checks that the reports are the same."""
 import random
 import re
 import sys
-from fractions import Fraction
 from types import SimpleNamespace as Record
 
 sys.dont_write_bytecode = True
+import plain
 from caller import Caller, clock, server
 
+SURVEYS = int(sys.argv[1]) if len(sys.argv) > 1 else 120
 SIDES = ["left", "right"]
 SPECIES = ["elephant", "topi", "zebra"]
 FLIGHTS = {
@@ -18,137 +18,110 @@ FLIGHTS = {
     "pm": Record(feet=350, seats={"left": ("neema", 200), "right": ("asha", 140)}),
 }
 
-
-def t95(freedom):
-    """Integrates Student's density out from 0 until it holds 47.5%."""
-    scale = math.exp(math.lgamma((freedom + 1) / 2) - math.lgamma(freedom / 2))
-    scale /= math.sqrt(freedom * math.pi)
-    t, mass, step = 0, 0, 0.0002
-    while mass < 0.475:
-        mass += step * scale * (1 + (t + step / 2) ** 2 / freedom) ** (-(freedom + 1) / 2)
-        t += step
-    return t
+# The surveys have to bring out each of these, or agreeing on them would show nothing.
+PHRASES = [
+    "both sides blind", "No ground was searched", "More ground was searched", "No error ranges",
+    "No animals were seen", "95% range", " sightings, so there may", "held most of the animals",
+    "uncorrected", "photographs\n", "mostly smaller", "mostly larger", "a gathering",
+    "which needs", "has had the least", "narrow the ranges by about",
+]
 
 
-def nearest(fraction):
-    return math.floor(fraction + Fraction(1, 2))
+def flight_line(name, flight):
+    seats = " ".join(f"{observer} {width}" for observer, width in flight.seats.values())
+    return f"flight {name} {flight.feet} {seats}"
+
+
+def sight(rng, caller, strip, species):
+    """Enters a random sighting, unless the side that's drawn was blind throughout."""
+    side = rng.choice(SIDES)
+    if seconds := plain.seconds_seeing(strip, side):
+        spoken = rng.choice([1, 4, 10, 11, 30, 200] * 4 + [3000])
+        photo = round(spoken * rng.uniform(0.8, 1.8)) if rng.random() < 0.4 else None
+        line = f"{side} {clock(rng.choice(seconds))} {species} {spoken}"
+        reply = caller.enter(line if photo is None else f"{line} photo {photo}")
+        number = int(re.match(r"OK Noted sighting (\d+):", reply[0])[1])
+        strip.sightings[number] = Record(side=side, species=species, spoken=spoken, photo=photo)
 
 
 def fly(rng, caller, name, zone, species_here):
-    """Enters a random strip, and returns its ground in square meters and its herds."""
-    flight_name = rng.choice(list(FLIGHTS))
-    flight, km, seconds = FLIGHTS[flight_name], rng.randint(5, 40), rng.randint(100, 400)
-    heights = [rng.randint(250, 400) for _ in range(rng.randint(1, 9))]
-    caller.enter(f"strip {name}", f"{zone} {flight_name} {km} {clock(seconds)}")
-    caller.enter(" ".join(map(str, heights)))
+    """Enters a random strip, and returns it."""
+    strip = Record(
+        zone=zone, flight=rng.choice(list(FLIGHTS)), km=rng.randint(5, 40),
+        seconds=rng.randint(100, 400), blind=[], sightings={},
+        heights=[rng.randint(250, 400) for _ in range(rng.randint(1, 9))],
+    )
+    caller.enter(f"strip {name}", f"{zone} {strip.flight} {strip.km} {clock(strip.seconds)}")
+    caller.enter(" ".join(map(str, strip.heights)))
 
-    seeing = {side: set(range(seconds)) for side in SIDES}
     for _ in range(rng.randint(0, 3)):
-        side, start = rng.choice(SIDES), rng.randrange(seconds - 30)
-        end = start + rng.randint(1, 30)
-        caller.enter(f"{side} {clock(start)} {clock(end)}")
-        seeing[side] -= set(range(start, end))
+        start = rng.randrange(strip.seconds - 30)
+        strip.blind.append((rng.choice(SIDES), start, start + rng.randint(1, 30)))
+    strip.blind += [(side, 0, strip.seconds) for side in rng.choice([[]] * 18 + [["left"], SIDES])]
+    caller.enter(*(f"{side} {clock(start)} {clock(end)}" for side, start, end in strip.blind), "done")
+
+    for _ in range(rng.choice([0, 2, 6, 12]) if species_here else 0):
+        sight(rng, caller, strip, rng.choice(species_here))
     caller.enter("done")
-
-    herds = []
-    for _ in range(rng.choice([0, 2, 6, 12])):
-        side, species = rng.choice(SIDES), rng.choice(species_here)
-        spoken = rng.choice([1, 4, 10, 11, 30, 200])
-        photo = round(spoken * rng.uniform(0.8, 1.8)) if rng.random() < 0.4 else None
-        line = f"{side} {clock(rng.choice(sorted(seeing[side])))} {species} {spoken}"
-        caller.enter(line if photo is None else f"{line} photo {photo}")
-        observer = flight.seats[side][0]
-        herds.append(Record(species=species, observer=observer, spoken=spoken, photo=photo))
-    caller.enter("done")
-
-    ground = 0
-    for side in SIDES:
-        feet = sum(heights[second * len(heights) // seconds] for second in seeing[side])
-        ground += math.ceil(Fraction(flight.seats[side][1] * feet * km * 1000, flight.feet * seconds))
-    return Record(ground=ground, herds=herds)
+    return strip
 
 
-def expected(zones, species):
-    """Returns a species' estimate, and the ends of its range."""
-    def herds_on(strip):
-        return [herd for herd in strip.herds if herd.species == species]
+def enter_block(rng, caller, seed):
+    block = Record(zones={}, flights=dict(FLIGHTS), strips={})
+    caller.enter(f"new block-{seed}", *(flight_line(*entry) for entry in FLIGHTS.items()))
+    strip_counts = rng.choice([range(5, 16), range(5, 16), [0, 0, 1, 3, 4, 5, 6], [6, 29, 30, 33]])
+    species = [] if rng.random() < 0.1 else SPECIES
+    for z in range(1 + seed % 3):
+        km2 = rng.randint(1, 50) if rng.random() < 0.15 else rng.randint(500, 3000)
+        caller.enter(f"zone z{z} {km2}")
+        block.zones[f"z{z}"] = km2 * 10**6
+        for i in range(rng.choice(strip_counts)):
+            # The server takes strips in the order of their names.
+            block.strips[f"{z}-{i:02}"] = fly(rng, caller, f"{z}-{i:02}", f"z{z}", species[z:])
+    return block
 
-    def is_guess(herd):
-        return herd.photo is None and herd.spoken > 10
 
-    placed = [
-        (herd, Fraction(zone.area, sum(strip.ground for strip in zone.strips)))
-        for zone in zones for strip in zone.strips for herd in herds_on(strip)
-    ]
-    factors, parts = {}, []
-    for observer in {herd.observer for herd, _ in placed}:
-        own = [(herd, scale) for herd, scale in placed if herd.observer == observer]
-        pairs = [herd for herd, _ in own if herd.photo is not None and herd.spoken > 10]
-        if len(pairs) < 3:
-            continue
-        spoken = sum(herd.spoken for herd in pairs)
-        factor = factors[observer] = Fraction(sum(herd.photo for herd in pairs), spoken)
-        scatter = sum((herd.photo / herd.spoken - factor) ** 2 for herd in pairs) / (len(pairs) - 1)
-        guesses = [herd.spoken * scale for herd, scale in own if is_guess(herd)]
-        of_factor = scatter * sum(herd.spoken**2 for herd in pairs) / spoken**2
-        variance = of_factor * sum(guesses) ** 2 + scatter * sum(guess**2 for guess in guesses)
-        parts.append((variance, len(pairs) - 1))
+def agrees(line, want):
+    if isinstance(want, str):
+        return line == want
 
-    def animals(herd):
-        if is_guess(herd):
-            return nearest(herd.spoken * factors.get(herd.observer, 1))
-        return herd.spoken if herd.photo is None else herd.photo
+    # The server's t has three decimals, and it rounds the ends to whole animals.
+    if found := re.fullmatch(r"(.*)95% range (\d+) to (\d+)", line):
+        ends = [(int(found[2]), want.low), (int(found[3]), want.high)]
+        return found[1] == want.start and all(abs(got - end) <= 1 + end * 0.002 for got, end in ends)
 
-    totals, missed = [], 0
-    mean_group = max(1, sum(animals(herd) for herd, _ in placed) / len(placed))
-    for zone in zones:
-        y = [sum(map(animals, herds_on(strip))) for strip in zone.strips]
-        z = [strip.ground for strip in zone.strips]
-        n, scale, density = len(y), Fraction(zone.area, sum(z)), Fraction(sum(y), sum(z))
-        totals.append(sum(y) * scale)
-        spread = sum((a - density * b) ** 2 for a, b in zip(y, z)) * n / (n - 1)
-        parts.append((scale**2 * max(spread, sum(y)), n - 1))
-        missed += (3 * mean_group * scale) ** 2 if sum(y) == 0 else 0
+    found = re.fullmatch(
+        r"Next flight: (\w+), where searching another (.*) should narrow the ranges"
+        r" by (?:about (\d+)%|less than 1%)\.",
+        line,
+    )
+    if not found or found[2] != want.added:
+        return False
+    percent, best = 100 * want.gains[found[1]], 100 * max(want.gains.values())
+    is_right_gain = abs(int(found[3]) - percent) <= 0.6 if found[3] else percent <= 1.1
+    return is_right_gain and percent >= best - 0.1
 
-    total, variance = sum(totals), sum(size for size, _ in parts)
-    t = math.sqrt(sum(size * t95(freedom) ** 2 for size, freedom in parts) / variance)
-    stretch = math.exp(t * math.sqrt(math.log(1 + variance / total**2)))
-    certain = sum(animals(herd) for herd, _ in placed if not is_guess(herd))
-    high = total + math.sqrt((total * stretch - total) ** 2 + missed)
-    return sum(map(nearest, totals)), max(total / stretch, certain), high
+
+def close_and_compare(caller, block, seed):
+    report = caller.enter("close")
+    lines, wanted = [line.removeprefix("  ") for line in report[1:]], plain.report(block)
+    for line, want in zip(lines, wanted):
+        assert agrees(line, want), f"survey {seed} has\n{line}\nin place of\n{want}"
+    assert len(lines) == len(wanted), (seed, lines, wanted)
+    return report
 
 
 def check_survey(caller, seed):
     rng = random.Random(seed)
-    caller.enter(f"new block-{seed}")
-    for name, flight in FLIGHTS.items():
-        seats = " ".join(f"{observer} {width}" for observer, width in flight.seats.values())
-        caller.enter(f"flight {name} {flight.feet} {seats}")
-
-    zones = []
-    for z in range(1 + seed % 3):
-        km2 = rng.randint(500, 3000)
-        caller.enter(f"zone z{z} {km2}")
-        strips = [fly(rng, caller, f"{z}-{i}", f"z{z}", SPECIES[z:]) for i in range(rng.randint(5, 15))]
-        zones.append(Record(area=km2 * 10**6, strips=strips))
-
-    report = caller.enter("close")
-    found = re.findall(r"(\w+): about (\d+), 95% range (\d+) to (\d+)", "\n".join(report))
-    seen = {herd.species for zone in zones for strip in zone.strips for herd in strip.herds}
-    assert [row[0] for row in found] == sorted(seen), report
-    for species, *figures in found:
-        estimate, low, high = map(int, figures)
-        want = expected(zones, species)
-        assert estimate == want[0], (seed, species, figures, want)
-        # The server's t has three decimals, and it rounds the ends to whole animals.
-        for got, end in zip([low, high], want[1:]):
-            assert abs(got - end) <= 1 + end * 0.002, (seed, species, figures, want)
-    return report
+    return close_and_compare(caller, enter_block(rng, caller, seed), seed)
 
 
 with server():
     caller = Caller()
-    reports = [check_survey(caller, seed) for seed in range(9)]
+    reports = [check_survey(caller, seed) for seed in range(SURVEYS)]
+
+for phrase in PHRASES:
+    assert any(phrase in "\n".join(report) for report in reports), f"no report has {phrase!r}"
 
 with server() as process:
     caller = Caller()
