@@ -1,6 +1,7 @@
 #!/usr/bin/env python3
 """Enters random surveys into the built server, and compares every line of each report with the
-plain version in plain.py. Then kills the server, and checks that the reports are the same."""
+plain version in plain.py. Each is then reopened, corrected and compared again. Last, it kills the
+server, and checks that the reports are the same."""
 import random
 import re
 import sys
@@ -10,7 +11,7 @@ sys.dont_write_bytecode = True
 import plain
 from caller import Caller, clock, server
 
-SURVEYS = int(sys.argv[1]) if len(sys.argv) > 1 else 120
+SURVEYS = int(sys.argv[1]) if len(sys.argv) > 1 else 100
 SIDES = ["left", "right"]
 SPECIES = ["elephant", "topi", "zebra"]
 FLIGHTS = {
@@ -81,6 +82,56 @@ def enter_block(rng, caller, seed):
     return block
 
 
+def go_through_again(rng, caller, block, name):
+    """Changes each of a strip's answers, or keeps it."""
+    strip = block.strips[name]
+    caller.enter(f"fix strip {name}")
+    if rng.random() < 0.5:
+        strip.zone, strip.flight = rng.choice(list(block.zones)), rng.choice(list(block.flights))
+        strip.km, strip.seconds = rng.randint(5, 40), strip.seconds + rng.randint(0, 50)
+        caller.enter(f"{strip.zone} {strip.flight} {strip.km} {clock(strip.seconds)}")
+    else:
+        caller.enter("done")
+
+    if rng.random() < 0.5:
+        strip.heights = [rng.randint(250, 400) for _ in range(rng.randint(1, 9))]
+        caller.enter(" ".join(map(str, strip.heights)))
+    else:
+        caller.enter("done")
+
+    if strip.blind and rng.random() < 0.5:
+        side, start, end = removed = rng.choice(strip.blind)
+        strip.blind = [period for period in strip.blind if period != removed]
+        caller.enter(f"remove {side} {clock(start)} {clock(end)}")
+    caller.enter("done")
+
+    for number in list(strip.sightings):
+        if rng.random() < 0.3:
+            del strip.sightings[number]
+            caller.enter(f"remove {number}")
+    if rng.random() < 0.5:
+        sight(rng, caller, strip, rng.choice(SPECIES))
+    caller.enter("done")
+
+
+def make_corrections(rng, caller, block):
+    zone, km2 = rng.choice(list(block.zones)), rng.randint(500, 3000)
+    block.zones[zone] = km2 * 10**6
+    block.flights["am"] = Record(feet=320, seats={"left": ("juma", 160), "right": ("neema", 180)})
+    caller.enter("reopen", f"fix zone {zone} {km2}", "fix " + flight_line("am", block.flights["am"]))
+
+    for name, strip in list(block.strips.items()):
+        for number, seen in strip.sightings.items():
+            if rng.random() < 0.1:
+                seen.photo = rng.choice([None, 0, 2 * seen.spoken])
+                caller.enter(f"photo {name} {number} {'none' if seen.photo is None else seen.photo}")
+        if rng.random() < 0.05:
+            del block.strips[name]
+            caller.enter(f"drop strip {name}")
+        elif rng.random() < 0.2:
+            go_through_again(rng, caller, block, name)
+
+
 def agrees(line, want):
     if isinstance(want, str):
         return line == want
@@ -113,19 +164,23 @@ def close_and_compare(caller, block, seed):
 
 def check_survey(caller, seed):
     rng = random.Random(seed)
-    return close_and_compare(caller, enter_block(rng, caller, seed), seed)
+    block = enter_block(rng, caller, seed)
+    first = close_and_compare(caller, block, seed)
+    make_corrections(rng, caller, block)
+    return first, close_and_compare(caller, block, seed)
 
 
 with server():
     caller = Caller()
     reports = [check_survey(caller, seed) for seed in range(SURVEYS)]
 
+printed = "\n".join(line for pair in reports for report in pair for line in report)
 for phrase in PHRASES:
-    assert any(phrase in "\n".join(report) for report in reports), f"no report has {phrase!r}"
+    assert phrase in printed, f"no report has {phrase!r}"
 
 with server() as process:
     caller = Caller()
-    for seed, report in enumerate(reports):
+    for seed, (_, report) in enumerate(reports):
         assert caller.enter(f"use block-{seed}", "report") == report
     process.terminate()
     assert process.wait(timeout=20) == 0, "the server didn't stop cleanly"
