@@ -113,6 +113,19 @@ test "a sighting that races a close is either in the block or refused" {
   })
 }
 
+test "a close that races a reopen still gets its report" {
+  with_server(() => {
+    call("chief", ["new mara", "zone plains 800"])
+    call("asha", ["use mara"])
+    (closing, reopening) = simulate(
+      only: [],
+      () => tasks.all(() => send("chief", "close\n"), () => send("asha", "reopen\n")),
+    )
+    expect closing.starts_with("OK Block mara is closed.\n  zone plains: 0 strips ")
+    expect reopening.starts_with("OK Block mara is open.\n")
+  })
+}
+
 // ## Failures
 
 // Takes a caller as far as the sightings of a new block's first strip.
@@ -168,5 +181,30 @@ test "whatever fails, a confirmed sighting is kept, and none is saved twice or i
       listing.count("zebra") == 1 and listing.contains("45 zebra by photograph, in place of 40")
     was_dropped = listing.count("zebra") == 0
     expect was_saved or (was_dropped and not reply.starts_with("OK "))
+  })
+}
+
+test "whatever fails, a confirmed correction or close is kept, and any other is whole or absent" {
+  (line, query, before, after) = each(
+    (
+      "photo 1 1 45",
+      "show 1",
+      "0:10, 40 zebra\n",
+      "0:10, 45 zebra by photograph, in place of 40\n",
+    ),
+    ("fix zone plains 900", "show", "zone plains: 800 km2\n", "zone plains: 900 km2\n"),
+    ("drop strip 1", "show 1", "0:10, 40 zebra\n", "ERR missing "),
+    ("close", "report", "ERR open ", "zebra: about 10667, no error range\n"),
+  )
+  with_server(() => {
+    call_to_sightings("asha")
+    send_all("asha", ["left 0:10 zebra 40", "done"])
+    reply = simulate(() => send("asha", "{line}\n"))
+    power_loss()
+    start([])
+
+    call("juma", ["use mara"])
+    found = send("juma", "{query}\n")
+    expect found.contains(after) or (found.contains(before) and not reply.starts_with("OK "))
   })
 }

@@ -10,7 +10,7 @@ import ./dialogue { Place, Reply }
 import ./protocol { Query }
 import ./queries
 import ./refusal { Refusal }
-import ./state { database }
+import ./state { State, database }
 
 const max_line_size = 4_096
 
@@ -64,20 +64,24 @@ fn respond(place: Place, line: [u8]) -> Reply? {
 
   match protocol.parse(place, line) {
     :quit => none
-    :query(query) => answer(query)
+    :query(query) => answer(database.state(), query)
     :command(command) =>
       database.change(rules.no_caller(), (state, _) => commands.run(edit state, command))
-    // The report is worked out after the change, so that other writers don't wait for it.
+    // The report is worked out after the change, so that other writers don't wait for it. It's
+    // from the state that this change left, since another caller may have reopened the block since.
     :close(block) => {
-      database.change(rules.no_caller(), (state, _) => state.close_block(block))
-      answer(:report(block))
+      closed = database.change(rules.no_caller(), (state, _) => {
+        state.close_block(block)
+        copy state
+      })
+
+      answer(closed, :report(block))
     }
   }
 }
 
 // Other callers are served while a long answer is worked out.
-fn answer(query: Query) -> Reply {
-  state = database.state()
+fn answer(state: State, query: Query) -> Reply {
   cores.compute(() => queries.run(state, query)) else fail listener.EndReason.aborted
 }
 
