@@ -107,9 +107,12 @@ pub proof fn each_sighting_is_one_herd(block: Block, strips: [Strip], species: N
 
   zones = block.zones.entry_list()
   by_zones(zones, strips, block, species)
+
+  // No two zones have the same name, so each strip's herds come up once.
   prove every strip in strips { zones.count(zone => zone.key == strip.zone) == 1 }
 }
 
+// A strip's herds come up once for each zone that has its zone's name.
 proof fn by_zones(zones: [MapEntry<Name, Area>], strips: [Strip], block: Block, species: Name) {
   claim zones.flat_map(zone => herds_in(strips_in(zone.key, strips), block, species)).size
     == strips.sum(

@@ -127,13 +127,5 @@ pub proof fn same_strip_counts(survey: Survey, block: Block, strips: [Strip]) {
   prove every zone in survey.zones {
     zone.samples.count(sample => sample.searched > 0)
       == method.strips_in(zone.name, strips).count(strip => method.ground_of(strip, block) > 0)
-  } by {
-    same_strip_count(zone.samples, method.strips_in(zone.name, strips), block)
   }
-}
-
-proof fn same_strip_count(samples: [Sample], strips: [Strip], block: Block) {
-  require are_samples_of(samples, strips, block)
-  claim samples.count(sample => sample.searched > 0)
-    == strips.count(strip => method.ground_of(strip, block) > 0)
 }
