@@ -65,6 +65,13 @@ test "a block holds 50 zones and 200 flights, which can still be fixed" {
   caller.enter(["fix zone plains 1", "fix flight am 300 a 1 b 1"])
 }
 
+test "the server holds 10,000 blocks" {
+  var caller = Caller {}
+  for i in 1..10_000 { caller.state.add_block("b{i}") }
+  caller.enter(["new last"])
+  expect caller.refusal("new more") == "full"
+}
+
 // ## Tracks and heights
 
 test "a strip is entered a question at a time" {

@@ -72,6 +72,17 @@ test "a caller may pause for a long time, and doesn't hold up a shutdown" {
   })
 }
 
+test "a caller who is silent for 30 minutes is told so, and loses nothing" {
+  with_server(() => {
+    call("asha", ["new seronera"])
+    wait(29m, jumps: 10)
+    expect send("asha", "") == ""
+    wait(2m, jumps: 10)
+    expect send("asha", "") == "BYE You've been silent for too long. What was confirmed is saved.\n"
+    call("later", ["use seronera"])
+  })
+}
+
 test "of two callers who begin the same strip at once, one is refused" {
   with_server(() => {
     call("chief", ["new mara", "zone plains 800", "flight am 300 asha 200 juma 200"])

@@ -72,6 +72,14 @@ test "each zone is scaled by its own ground, and one that wasn't searched is sai
     """)
 }
 
+test "a zone that was searched exactly once over isn't queried" {
+  var caller = in_block()
+  caller.fly("plains", [])
+  (km2, is_queried) = each(("4", false), ("3.999", true))
+  caller.enter(["fix zone plains {km2}"])
+  expect report(caller).contains("More ground was searched") == is_queried
+}
+
 test "seeing nothing isn't reported as there being nothing" {
   var caller = in_block()
   caller.fly("plains", [])
@@ -215,6 +223,13 @@ test "the promised gain is about what flying the same strips again brings" {
   expect report(caller).ends_with("another 20 km2 should narrow the ranges by about 43%.")
   fly_counts(edit caller, "plains", "topi", [100, 140, 80, 120, 60])
   expect report(caller).contains("95% range 16166 to 24743")  // That's 46% narrower.
+}
+
+test "a flight with no strips doesn't count toward the average flight" {
+  var caller = in_block()
+  caller.enter(["flight pm 300 asha 200 juma 200"])
+  fly_counts(edit caller, "plains", "topi", [100, 140, 80, 120, 60])
+  expect report(caller).contains("where searching another 20 km2 should ")
 }
 
 test "more ground promises little when the doubt is in the photographs" {
