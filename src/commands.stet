@@ -25,14 +25,14 @@ pub fn run(edit state: State, command: Command) -> Reply {
       }
   }
 
-  // A strip becomes finished only when a caller says `done` after its sightings. `parse` claims
-  // that every answer is in turn.
+  // A strip that's finished afterward has changed only in its photographs, and if it wasn't
+  // finished before, the caller said `done` after its sightings. `parse` claims that every answer
+  // is in turn.
   claim every key: StripKey {
-    if state.saved_strip(key)?.is_finished == true
-        and (old state).saved_strip(key)?.is_finished != true {
-      command is :answer(named, step, answer)
-        and named == key
-        and if protocol.is_in_turn(step, answer) { step is :sightings and answer is :done }
+    if is_in_turn(command) and state.saved_strip(key) is some(now) and now.is_finished {
+      (old state).saved_strip(key) is some(was)
+        and strip.differs_only_in_photos(was, now)
+        and (was.is_finished or command == :answer(key, :sightings, :done))
     }
   }
 
@@ -49,6 +49,10 @@ pub fn run(edit state: State, command: Command) -> Reply {
     :in_block(block, block_command) => run_in_block(edit state, block, block_command)
     :answer(key, step, answer) => take_answer(edit state, key, step, answer)
   }
+}
+
+spec fn is_in_turn(command: Command) -> Bool {
+  if command is :answer(_, step, answer) { protocol.is_in_turn(step, answer) } else { true }
 }
 
 spec fn strip_named(command: Command) -> StripKey? {

@@ -128,6 +128,8 @@ pub fn State.edit_block(edit self, name: Name, make_edit: fn(edit Block) fails R
 
 // Closing a closed block changes nothing, so a caller who missed the reply can send it again.
 pub fn State.close_block(edit self, name: Name) {
+  claim identical(@strips, old @strips)
+
   block = @block(name)
 
   if block.zones.is_empty() {
