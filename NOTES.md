@@ -11,6 +11,8 @@ SPEC.md is a brief, so these were decided here. The owner may want them otherwis
 - **Should a range be widened where it's known to fall short?** With a few huge herds, herds that have
   gathered, or photographs of only the largest, it holds the truth 63 to 86 times in 100 (README.md).
   The strips don't say by how much to widen it, so the report keeps the range and warns.
+- **Who says that a strip is finished?** Any caller, by `done` after its sightings. If two observers
+  enter one strip at once and the block is closed between them, the later lines are refused.
 - **Who may call?** Anyone who can reach the port. The brief has no accounts.
 
 ## What must always hold

@@ -102,18 +102,20 @@ repeat a sighting, since one that's sent twice is two herds.
   estimate is rounded, and if their sum then falls outside the range, the range is widened to it.
 - **The next flight** goes to a zone with too few strips, if there is one. Otherwise it goes where an
   average flight's ground would narrow the ranges most, with each species having an equal say.
-  With g times the ground, a zone's variance and its allowance for an unseen species are divided by
-  g, and it has g times the strips.
+  With r times the ground, a zone's variance and its allowance for an unseen species are divided by
+  r, and it has r times the strips.
 
 A range doesn't cover animals that observers overlooked, guesses that couldn't be corrected, or strips
 that weren't placed fairly across their zone.
 
 ## Where the 95 holds
-It holds if the strips are typical of their zones, and the photographed herds are typical of the
-guessed ones. Each row is 1,000 made-up surveys of a known population (src/coverage.tests), with two
-observers and 400 possible strips in a zone. Unless the row says otherwise, there's one zone of equal
-strips with four herds on each on average, herd sizes are log-normal with sigma 1, and a third of the
-large herds are photographed. The figures are in every 100 surveys, give or take 1 to 3.
+It holds where there are enough sightings, the herds are spread over their zone, none is huge, and
+the photographed ones are like the guessed ones. Otherwise it can fall far short.
+
+Each row is 1,000 made-up surveys of a known population (src/coverage.tests), with two observers and
+400 possible strips in a zone. Unless the row says otherwise, there's one zone of equal strips with
+four herds on each on average, herd sizes are log-normal with sigma 1, and a third of the large
+herds are photographed. The figures are in every 100 surveys, give or take 1 to 3.
 
 | Ground | Strips | The range held the truth | The species got a warning | It missed, with no warning |
 |-|-|-|-|-|
@@ -141,25 +143,54 @@ has under 30 strips. The table doesn't count that as a warning. Even 30 can miss
 than a tenth of the strips. If you know where the herds are, make that ground a zone of its own.
 
 ## What's proved
-- A side's ground is exactly the formula above, rounded up to a square meter. Blind seconds add none,
-  even where periods overlap, and sightings make no difference to it.
-- Every strip of a zone becomes one of its samples, empty or not. A zone's estimate is its samples'
-  animals times its area over all of their ground, to the nearest animal.
-- No strip ever holds a sighting from a time when that side was blind.
+The proofs are about calls that return, so they don't rule out a panic. Those about saved data rely
+on the store's own claims.
+
+**From the strips to the figure.** src/method.stet has the formulas for ground, herds and population,
+written plainly over the strips as they were entered.
+- Each species that was seen gets a line in the report, whose estimate is exactly what those formulas
+  give for all of that block's strips. Only a closed block gets a report.
+- A side's ground is the formula above, rounded up to a square meter. Blind seconds add none, even
+  where periods overlap, and sightings make no difference to it.
+- Every strip is one sample of its own zone, empty or not. Every sighting is one herd, with its own
+  photograph and its side's observer, and is added once.
 - A photographed herd counts as exactly its photograph. A small group is never corrected, and a large
-  guess is scaled by the correction that it's given. Sorting herds by observer and species, and
-  adding them up, are only tested.
-- A range is worked out exactly when every zone has five strips with searched ground. Exactly when
-  one hasn't, a reason is worked out, and the next flight goes to such a zone. Printing those is only
-  tested.
-- A closed block has no unfinished strip, and nothing in it changes until it's reopened. This relies
-  on the store's own claims, and is also checked at every change.
+  guess is scaled only by the same observer's photographed large herds of that species.
+- A species' line has a range exactly when every zone has five strips with searched ground. If one
+  hasn't, the report has a line that begins `No error ranges:`.
+- If a zone has too few strips, such a zone is chosen for the next flight.
+
+That stops at the estimate. The ends of a range, the rest of the reason for having none, and all of
+the report's other lines are only tested, and so is sending it to the caller.
+
+**Entering a strip.** These start from a line that has been parsed. Reading its words and numbers is
+only tested.
+- No strip ever holds a sighting from a time when that side was blind.
+- A sighting that's accepted is added to its strip once, and its number never passes to another herd.
+- A photograph goes to the sighting that it names. The rest of the strip stays as it was, finished or
+  not.
+- Any other change to a strip makes it unfinished, and only `done` after its sightings finishes it.
+- No command changes a strip that it doesn't name.
+- A command that writes is answered with `OK` only after the store has said that it's saved. That the
+  store then keeps it is only tested.
+
+**Saved data.** No command can break these rules, and they're also checked at every change.
+- A closed block has no unfinished strip, and nothing in it changes until it's reopened.
+- A strip's zone and flight are in its block, and stay there, so no report can miss the strip.
+
+## What's checked as it runs
+- Working out the ground of an unfinished strip panics, which ends that call. So a half-entered strip
+  can't get into an estimate even from data that broke the rules above.
+- Each number and name is checked against its limits as it's read.
 
 ## What's only tested
-- **The ranges.** They're compared with a separate plain version (test/reference.py).
-  How often they hold the truth is only measured, as above.
-- The dialogue, the report's words, and the choice of flight among zones that have enough strips.
+- **The ranges.** Their arithmetic is compared with a separate plain version (test/plain.py). How
+  often they hold the truth is only measured, as above.
+- **The rest of the report,** including its warnings and the next flight. test/reference.py compares
+  every line with the plain version's, in 100 random blocks, before and after corrections. They
+  include zones with too few strips or none, blind strips, and blocks where nothing was seen.
+- The dialogue, and that a refused line changes nothing.
 - That confirmed lines survive crashes, power failures and a full disk, and that callers can work on
   one block at once.
-- The quotas on a block (test/largest.py). One with a million sightings closed in 0.3 s, and the
-  server then held 380 MB.
+- The quotas on a block (test/largest.py). Measured by hand, one with 900,000 sightings closed in
+  0.5 s, and the server then held 390 MB.
