@@ -108,6 +108,22 @@ test "the fifth strip with searched ground brings an error range" {
   expect report(caller).contains("and woods has 1.\ntopi: about 800, no error range")
 }
 
+// By chance alone, a count of 40 herds is give or take 30%, however evenly they're spread.
+test "four strips that were blind but for a second don't make the fifth one's count precise" {
+  var caller = in_block()
+  caller.fly("plains", List.filled(40, "left 0:10 topi 10"))
+  for _ in 0..4 {
+    caller.fly("plains", [], blind: ["left 0:01 3:20", "right 0:01 3:20"])
+  }
+
+  text = report(caller)
+  headline = text.lines()[1]
+  ["topi:", "about", "78431,", "95%", "range", low, "to", high] =
+    headline.words().list()[..] else panic("no range: {headline}")
+  expect (low.to_int() else panic("a number")) < 55_000
+  expect (high.to_int() else panic("a number")) > 102_000
+}
+
 test "a range holds its estimate, even where every zone's figure is rounded the same way" {
   (zones, km2, headline) = each(
     (3, 8, "topi: about 0, 95% range 0 to 6\n"),
