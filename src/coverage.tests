@@ -2,6 +2,7 @@
 // README.md gives these figures, so change the two together.
 import random { Rng }
 import ./block { Block, Flight, Seat }
+import ./helpers { poisson }
 import ./report
 import ./strip { Sighting, Strip, Track }
 import ./values { Name, Photographed, Side }
@@ -27,16 +28,6 @@ const crew = Flight {
   calibration_height: 300,
   left: Seat { observer: "asha", width: 200 },
   right: Seat { observer: "juma", width: 200 },
-}
-
-fn poisson(edit rng: Rng, mean: F64) -> Int {
-  var count = 0, left = mean + (1.0 - rng.float()).ln()
-  while left > 0.0 {
-    count += 1
-    left += (1.0 - rng.float()).ln()
-  }
-
-  count
 }
 
 fn sight(edit rng: Rng, size: Int, guessing: Guessing) -> Sighting {

@@ -1,5 +1,6 @@
 // A caller with a State of its own, who is answered as talk.stet would answer, but with no network
 // and no disk.
+import random { Rng }
 import ./commands
 import ./dialogue { Place, Reply }
 import ./protocol
@@ -63,4 +64,15 @@ pub fn Caller.fly(edit self, zone: Str, sightings: [Str], blind: [Str] = []) {
   @enter(["done"])
   @enter(sightings)
   @enter(["done"])
+}
+
+// How many herds happen to be on ground that has this many on average.
+pub fn poisson(edit rng: Rng, mean: F64) -> Int {
+  var count = 0, left = mean + (1.0 - rng.float()).ln()
+  while left > 0.0 {
+    count += 1
+    left += (1.0 - rng.float()).ln()
+  }
+
+  count
 }

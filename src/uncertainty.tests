@@ -1,4 +1,5 @@
 import random
+import ./helpers { poisson }
 import ./herds { Herd }
 import ./survey { Sample }
 import ./values { Area, Photographed, Spoken }
@@ -118,4 +119,34 @@ test "in made-up surveys with ample sightings, the range holds the truth 95 to 9
 
 test "with the few sightings that the report warns of, it still holds it 85 times in 100" {
   expect hits(strips_flown: each(5, 10), mean_herds: 1) >= 850
+}
+
+// A zone of 800 km2 with a herd of 1 to 10 on each km2 on average, and strips of this much ground.
+// It holds 4,400 animals.
+fn zone_with_ground(edit rng: random.Rng, ground: [Searched]) -> Zone {
+  samples = ground.map(searched => {
+    found =
+      List.filled_by(poisson(edit rng, F64(searched) / F64(km2)), _ => herd(rng.between(1, 10)))
+    Sample { searched, herds: Map.of_pairs([("topi", found)]) }
+  })
+
+  Zone { name: "plains", area: 800 * km2, samples }
+}
+
+// A few strips are whole. Fog or the zone's shape leaves each of the others as little as 1/400.
+test "however the ground is shared among the strips, the range holds the truth 92 times in 100" {
+  var rng = random.new(u64(each(0..40)))
+  (whole, shrinking) = (rng.between(1, 5), 6.0 * rng.float())
+  ground: List<Searched> = List.filled_by(rng.between(5, 20), i => {
+    share = if i < whole { 1.0 } else { (-shrinking * (0.5 + 0.5 * rng.float())).exp() }
+    (30.0 * F64(km2) * share).to_int_clamped(1, 30 * km2)
+  })
+
+  var held = 0
+  for _ in 0..1_000 {
+    range = range_of([zone_with_ground(edit rng, ground)])
+    if range.low <= 4_400.0 <= range.high { held += 1 }
+  }
+
+  expect held >= 920
 }
