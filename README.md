@@ -92,7 +92,10 @@ repeat a sighting, since one that's sent twice is two herds.
   species in the block, if there are at least three.
 - **Population.** Jolly's ratio method. In each zone, the animals on its n strips (Σy) are multiplied
   by e = area / Σz, where z is a strip's ground. The zones add up to Y.
-- **A zone's variance** is e² × max(n / (n − 1) × Σ(y − z Σy / Σz)², Σy), with n − 1 degrees of freedom.
+- **A zone's variance** is e² × max(Σ((y − h Σy)² / (1 − h)), Σy), where h = z / Σz. Its degrees of
+  freedom are 1 / (Σh² + (Σw)² − Σw²), rounded, where w = h² / (1 − h). For equal strips, that's
+  Jolly's variance with n − 1 degrees. If one or two strips have most of the ground, the range is
+  far wider.
 - **A correction's variance,** from m photographs p of guesses g, applied to guesses u, is
   c × ((Σeu)² Σg² / (Σg)² + Σ(eu)²), where c = Σ(p / g − k)² / (m − 1), with m − 1 degrees of freedom.
 - **The range** is Y / C to Y × C, where C = exp(t √ln(1 + V / Y²)). V is the sum of those variances,
@@ -103,7 +106,7 @@ repeat a sighting, since one that's sent twice is two herds.
 - **The next flight** goes to a zone with too few strips, if there is one. Otherwise it goes where an
   average flight's ground would narrow the ranges most, with each species having an equal say.
   With r times the ground, a zone's variance and its allowance for an unseen species are divided by
-  r, and it has r times the strips.
+  r, and its d degrees of freedom become r (d + 1) − 1.
 
 A range doesn't cover animals that observers overlooked, guesses that couldn't be corrected, or strips
 that weren't placed fairly across their zone.
@@ -121,9 +124,10 @@ herds are photographed. The figures are in every 100 surveys, give or take 1 to 
 |-|-|-|-|-|
 | **It holds, or nearly** | | | | |
 | Even | 5, 10, 40 | 94, 96, 97 | 89, 43, 1 | 0, 2, 3 |
-| Strips of 2 to 30 km | 5, 10, 40 | 93, 96, 96 | 63, 14, 1 | 2, 3, 4 |
-| Three zones of unlike density | 5 + 10 + 15 | 98 | 4 | 3 |
-| Four zones, with strips of 2 to 30 km | 5 in each | 97 | 2 | 3 |
+| Strips of 2 to 30 km | 5, 10, 40 | 95, 97, 96 | 63, 14, 1 | 2, 3, 4 |
+| 40 herds a strip, but fog hid 95% of all but one or two strips | 5 | 100, 100 | 31, 6 | 0, 0 |
+| Three zones of unlike density | 5 + 10 + 15 | 98 | 4 | 2 |
+| Four zones, with strips of 2 to 30 km | 5 in each | 98 | 2 | 2 |
 | Bigger herds guessed lower | 40 | 95 | 0 | 5 |
 | **It doesn't hold** | | | | |
 | About ten sightings | 10 | 90 | 100 | 0 |

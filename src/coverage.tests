@@ -2,6 +2,7 @@
 // README.md gives these figures, so change the two together.
 import random { Rng }
 import ./block { Block, Flight, Seat }
+import ./ground { BlindPeriod }
 import ./helpers { poisson }
 import ./report
 import ./strip { Sighting, Strip, Track }
@@ -16,6 +17,7 @@ data Ground {
   sigma: F64 = 1.0,               // Herd sizes are log-normal around 20.
   has_equal_strips: Bool = true,  // Each is 10 km, or else 2 to 30.
   is_patchy: Bool = false,        // Four fifths of the herds are on a tenth of the strips.
+  foggy: Int = 0,                 // This many of those flown are blind but for a twentieth.
 }
 
 // A large herd's guess is give or take a quarter, and juma's are half as high again as asha's.
@@ -73,8 +75,16 @@ fn World.add_zone(edit self, edit rng: Rng, ground: Ground, guessing: Guessing) 
     @population += sizes.sum()
     if i >= ground.flown { continue }
 
-    var strip = Strip(Track { zone, flight: "am", length, duration: 1 })
+    var strip = Strip(Track { zone, flight: "am", length, duration: 20 })
     strip.set_heights([crew.calibration_height])
+    if i < ground.foggy {
+      for side in Side.all {
+        strip.add_blind_period(BlindPeriod { side, from: 1, to: 20 })
+      }
+
+      sizes.retain(_ => rng.below(20) == 0)
+    }
+
     for size in sizes { _ = strip.add_sighting(sight(edit rng, size, guessing)) }
     strip.finish()
     @strips.push(strip)
@@ -142,8 +152,13 @@ test "on even ground" {
 }
 
 test "on unequal strips" {
-  (flown, figures) = each((5, (93, 63, 2)), (10, (96, 14, 3)), (40, (96, 1, 4)))
+  (flown, figures) = each((5, (95, 63, 2)), (10, (97, 14, 3)), (40, (96, 1, 4)))
   expect measure([Ground { flown, has_equal_strips: false }]).is_near(figures)
+}
+
+test "where fog hid nearly all of every strip but one or two" {
+  (foggy, figures) = each((4, (100, 31, 0)), (3, (100, 6, 0)))
+  expect measure([Ground { flown: 5, herds: 40.0, foggy }]).is_near(figures)
 }
 
 test "in several zones" {
@@ -152,8 +167,8 @@ test "in several zones" {
     Ground { flown: 10, has_equal_strips: false },
     Ground { flown: 15, herds: 0.5 },
   ]
-  expect measure(unlike).is_near((98, 4, 3))
-  expect measure(List.filled(4, Ground { flown: 5, has_equal_strips: false })).is_near((97, 2, 3))
+  expect measure(unlike).is_near((98, 4, 2))
+  expect measure(List.filled(4, Ground { flown: 5, has_equal_strips: false })).is_near((98, 2, 2))
 }
 
 test "where bigger herds are guessed lower, and herds of all sizes are photographed" {

@@ -77,19 +77,37 @@ fn certain_animals(zone: Zone, species: Name) -> F64 {
 
 // Jolly's variance, without his discount for the share of the zone that was searched. Animals move
 // between strips and flights can overlap, so even full coverage leaves doubt.
+//
+// A strip with most of the ground all but sets the density, and so agrees with it whatever was
+// seen. Each square is scaled up to allow for that (Bell and McCaffrey's method). For n equal
+// strips, that's Jolly's n / (n - 1).
 fn sampling_variance(zone: Zone, counts: [Int]) -> Variance {
-  strips = F64(zone.strip_count())
+  searched = zone.searched()
   seen = F64(counts.sum())
-  density = seen / F64(zone.searched())
+  density = seen / F64(searched)
   var squares = 0.0
   for i, sample in zone.samples {
-    squares += (F64(counts[i]) - density * F64(sample.searched)).powi(2)
+    others_share = F64(searched - sample.searched) / F64(searched)
+    squares += (F64(counts[i]) - density * F64(sample.searched)).powi(2) / others_share
   }
 
   // Strips can agree by luck, so they're taken to vary at least as much as randomly scattered
   // animals would.
-  variance_of_seen = max(squares * strips / (strips - 1.0), seen)
-  Variance { size: variance_of_seen * expansion(zone).powi(2), freedom: strips - 1.0 }
+  Variance { size: max(squares, seen) * expansion(zone).powi(2), freedom: sampling_freedom(zone) }
+}
+
+// It's n - 1 for n equal strips, and falls to 1 as one or two of them come to have all the ground.
+fn sampling_freedom(zone: Zone) -> F64 {
+  searched = zone.searched()
+  var spread = 0.0, earlier_weights = 0.0
+  for sample in zone.samples {
+    share = F64(sample.searched) / F64(searched)
+    weight = share * F64(sample.searched) / F64(searched - sample.searched)
+    spread += share.powi(2) + 2.0 * weight * earlier_weights
+    earlier_weights += weight
+  }
+
+  (1.0 / spread).round()
 }
 
 // The guesses that one observer's correction was applied to, each times its zone's expansion.

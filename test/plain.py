@@ -2,6 +2,7 @@
 
 A block has zones (name: square meters), flights and strips, as they were entered."""
 import functools
+import itertools
 import math
 from fractions import Fraction
 from types import SimpleNamespace as Record
@@ -104,6 +105,13 @@ def correct(observer, placed):
     return Record(factor=factor, parts=[(variance, len(pairs) - 1)], lines=[words] if guesses else [])
 
 
+@functools.cache
+def freedom_of(shares):
+    """A zone's degrees of freedom, from each strip's share of its searched ground."""
+    pairs = itertools.permutations([h**2 / (1 - h) for h in shares], 2)
+    return nearest(1 / (sum(h**2 for h in shares) + sum(a * b for a, b in pairs)))
+
+
 def estimate(zones, species):
     """Returns a species' figure, the lines under it, and a function that gives its range."""
     def herds_on(strip):
@@ -141,9 +149,10 @@ def estimate(zones, species):
         for zone in zones:
             growth = 1 + Fraction(added_ground, zone.ground) if zone is flown_again else 1
             y, z = counts[zone.name], [strip.ground for strip in zone.strips]
-            n, density = len(y), Fraction(sum(y), sum(z))
-            spread = sum((a - density * b) ** 2 for a, b in zip(y, z)) * n / (n - 1)
-            parts.append((zone.scale**2 * max(spread, sum(y)) / growth, math.floor(n * growth) - 1))
+            shares = tuple(each / sum(z) for each in z)
+            spread = sum((a - h * sum(y)) ** 2 / (1 - h) for a, h in zip(y, shares))
+            freedom = math.floor((freedom_of(shares) + 1) * growth) - 1
+            parts.append((zone.scale**2 * max(spread, sum(y)) / growth, freedom))
             if sum(y) == 0:
                 missed += (3 * max(1, sum(sizes) / len(sizes)) * zone.scale / growth) ** 2
 
