@@ -180,6 +180,17 @@ test "there's a warning if most guesses are smaller than every photographed herd
   expect report(caller).contains("multiplied by 2.00, from 3 photographs{ending}\n")
 }
 
+test "many small guesses don't hide that the big ones are unlike every photographed herd" {
+  var caller = in_block()
+  for spoken in [12, 15, 19] {
+    caller.fly("plains", ["left 0:10 topi {spoken} photo {spoken + 1}"])
+  }
+
+  caller.fly("plains", List.filled(12, "left 0:10 topi 15"))
+  caller.fly("plains", List.filled(10, "left 0:10 topi 2000"))
+  expect report(caller).contains("but mostly larger than any of those, and no range covers")
+}
+
 test "ranges come with a caution about gatherings, until every zone has thirty strips" {
   var caller = in_block()
   caller.enter(["zone woods 800"])
