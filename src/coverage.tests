@@ -22,9 +22,10 @@ data Ground {
 
 // A large herd's guess is give or take a quarter, and juma's are half as high again as asha's.
 type Guessing =
-  | steady      // asha guesses 70% of any herd, and a third of them are photographed.
-  | sinking     // Bigger herds are guessed lower, and a third of them are photographed.
-  | only_large  // Bigger herds are guessed lower, and just those over 100 are photographed.
+  | steady           // asha guesses 70% of any herd, and a third of them are photographed.
+  | sinking          // Bigger herds are guessed lower, and a third of them are photographed.
+  | only_large       // Bigger herds are guessed lower, and just those over 100 are photographed.
+  | only_under(F64)  // As for sinking, but no herd with a larger guess is photographed.
 
 const crew = Flight {
   calibration_height: 300,
@@ -41,7 +42,12 @@ fn sight(edit rng: Rng, size: Int, guessing: Guessing) -> Sighting {
   share = if guessing is :steady { 0.7 } else { (F64(size) / 10.0).pow(-0.2) }
   habit = if side is :left { 1.0 } else { 1.5 }
   guess = F64(size) * share * habit * (0.25 * rng.normal()).exp()
-  has_photo = if guessing is :only_large { size > 100 } else { rng.below(3) == 0 }
+  has_photo = match guessing {
+    :steady | :sinking => rng.below(3) == 0
+    :only_large => size > 100
+    :only_under(limit) => guess < limit and rng.below(3) == 0
+  }
+
   photo: Photographed? = if has_photo { size } else { none }
   Sighting { side, time: 0, species: "topi", spoken: guess.to_int_clamped(11, 1_000_000), photo }
 }
@@ -193,4 +199,12 @@ test "where the herds have gathered, until there are strips enough to meet them"
 
 test "where bigger herds are guessed lower, and only the biggest are photographed" {
   expect measure([Ground { flown: 40 }], :only_large).is_near((79, 100, 0))
+}
+
+// With this many herds, the range is narrow enough for a wrong correction to matter. If herds of
+// all sizes are photographed, it misses 7 times in 100.
+test "wherever the photographs stop, at most one range in ten misses with no warning" {
+  set_time_limit(120s)
+  limit = each(30.0, 40.0, 50.0, 60.0, 80.0, 100.0)
+  expect measure([Ground { flown: 40, herds: 20.0 }], :only_under(limit)).missed_unwarned <= 10
 }
