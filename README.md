@@ -123,24 +123,26 @@ herds are photographed. The figures are in every 100 surveys, give or take 1 to 
 | Ground | Strips | The range held the truth | The species got a warning | It missed, with no warning |
 |-|-|-|-|-|
 | **It holds, or nearly** | | | | |
-| Even | 5, 10, 40 | 94, 96, 97 | 89, 43, 1 | 0, 2, 3 |
-| Strips of 2 to 30 km | 5, 10, 40 | 95, 97, 96 | 63, 14, 1 | 2, 3, 4 |
-| 40 herds a strip, but fog hid 95% of all but one or two strips | 5 | 100, 100 | 31, 6 | 0, 0 |
-| Three zones of unlike density | 5 + 10 + 15 | 98 | 4 | 2 |
-| Four zones, with strips of 2 to 30 km | 5 in each | 98 | 2 | 2 |
-| Bigger herds guessed lower | 40 | 95 | 0 | 5 |
+| Even | 5, 10, 40 | 94, 96, 97 | 95, 74, 13 | 0, 1, 3 |
+| Strips of 2 to 30 km | 5, 10, 40 | 95, 97, 96 | 83, 54, 4 | 1, 2, 4 |
+| 40 herds a strip, but fog hid 95% of all but one or two strips | 5 | 100, 100 | 68, 35 | 0, 0 |
+| Three zones of unlike density | 5 + 10 + 15 | 98 | 27 | 2 |
+| Four zones, with strips of 2 to 30 km | 5 in each | 98 | 22 | 2 |
+| Bigger herds guessed lower | 40 | 95 | 5 | 5 |
 | **It doesn't hold** | | | | |
 | About ten sightings | 10 | 90 | 100 | 0 |
-| Some big herds (sigma 1.5) | 20 | 92 | 70 | 5 |
-| A few huge herds (sigma 2) | 20 | 84 | 97 | 2 |
-| 20 herds a strip, four fifths of them on a tenth of the strips | 10, 20, 30 | 63, 86, 94 | 11, 1, 0 | 26, 13, 6 |
+| Some big herds (sigma 1.5) | 20 | 92 | 85 | 3 |
+| A few huge herds (sigma 2) | 20 | 84 | 99 | 1 |
+| 20 herds a strip, four fifths of them on a tenth of the strips | 10, 20, 30 | 63, 86, 94 | 28, 6, 2 | 13, 9, 5 |
 | Bigger herds guessed lower, and only those over 100 photographed | 40 | 79 | 100 | 0 |
+| 20 herds a strip, bigger ones guessed lower, and only guesses under 50 photographed | 40 | 81 | 100 | 0 |
 
 The report warns about a species, and leaves its range as it is, if:
 - it has fewer than 20 sightings;
 - the largest tenth of its herds hold more than half of its animals;
-- an observer has too few photographs for a correction; or
-- most of an observer's guesses are smaller than every herd that they photographed, or larger.
+- an observer has too few photographs for a correction;
+- most of an observer's guesses are smaller than every herd that they photographed; or
+- most of the animals that an observer guessed are in herds larger than any that they photographed.
 
 A gathering that every strip missed leaves no sign, so the ranges come with a caution whenever a zone
 has under 30 strips. The table doesn't count that as a warning. Even 30 can miss a gathering on less

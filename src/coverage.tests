@@ -153,17 +153,17 @@ fn Outcome.is_near(self, figures: (Int, Int, Int)) -> Bool {
 // ## Where the 95 holds
 
 test "on even ground" {
-  (flown, figures) = each((5, (94, 89, 0)), (10, (96, 43, 2)), (40, (97, 1, 3)))
+  (flown, figures) = each((5, (94, 95, 0)), (10, (96, 74, 1)), (40, (97, 13, 3)))
   expect measure([Ground { flown }]).is_near(figures)
 }
 
 test "on unequal strips" {
-  (flown, figures) = each((5, (95, 63, 2)), (10, (97, 14, 3)), (40, (96, 1, 4)))
+  (flown, figures) = each((5, (95, 83, 1)), (10, (97, 54, 2)), (40, (96, 4, 4)))
   expect measure([Ground { flown, has_equal_strips: false }]).is_near(figures)
 }
 
 test "where fog hid nearly all of every strip but one or two" {
-  (foggy, figures) = each((4, (100, 31, 0)), (3, (100, 6, 0)))
+  (foggy, figures) = each((4, (100, 68, 0)), (3, (100, 35, 0)))
   expect measure([Ground { flown: 5, herds: 40.0, foggy }]).is_near(figures)
 }
 
@@ -173,12 +173,12 @@ test "in several zones" {
     Ground { flown: 10, has_equal_strips: false },
     Ground { flown: 15, herds: 0.5 },
   ]
-  expect measure(unlike).is_near((98, 4, 2))
-  expect measure(List.filled(4, Ground { flown: 5, has_equal_strips: false })).is_near((98, 2, 2))
+  expect measure(unlike).is_near((98, 27, 2))
+  expect measure(List.filled(4, Ground { flown: 5, has_equal_strips: false })).is_near((98, 22, 2))
 }
 
 test "where bigger herds are guessed lower, and herds of all sizes are photographed" {
-  expect measure([Ground { flown: 40 }], :sinking).is_near((95, 0, 5))
+  expect measure([Ground { flown: 40 }], :sinking).is_near((95, 5, 5))
 }
 
 // ## Where it doesn't
@@ -188,17 +188,21 @@ test "with few sightings" {
 }
 
 test "with a few huge herds" {
-  (sigma, figures) = each((1.5, (92, 70, 5)), (2.0, (84, 97, 2)))
+  (sigma, figures) = each((1.5, (92, 85, 3)), (2.0, (84, 99, 1)))
   expect measure([Ground { flown: 20, sigma }]).is_near(figures)
 }
 
 test "where the herds have gathered, until there are strips enough to meet them" {
-  (flown, figures) = each((10, (63, 11, 26)), (20, (86, 1, 13)), (30, (94, 0, 6)))
+  (flown, figures) = each((10, (63, 28, 13)), (20, (86, 6, 9)), (30, (94, 2, 5)))
   expect measure([Ground { flown, herds: 20.0, is_patchy: true }]).is_near(figures)
 }
 
 test "where bigger herds are guessed lower, and only the biggest are photographed" {
   expect measure([Ground { flown: 40 }], :only_large).is_near((79, 100, 0))
+}
+
+test "where bigger herds are guessed lower, and only the smaller ones are photographed" {
+  expect measure([Ground { flown: 40, herds: 20.0 }], :only_under(50.0)).is_near((81, 100, 0))
 }
 
 // With this many herds, the range is narrow enough for a wrong correction to matter. If herds of

@@ -172,6 +172,8 @@ test "there's a warning if most guesses are smaller than every photographed herd
   (guesses, ending) = each(
     ([49, 49, 60], ", but mostly smaller than any of those, and no range covers that error"),
     ([71, 71, 60], ", but mostly larger than any of those, and no range covers that error"),
+    ([50, 50, 101], ", but mostly larger than any of those, and no range covers that error"),
+    ([50, 50, 100], ""),
     ([50, 50, 49], ""),
     ([70, 70, 71], ""),
     ([49, 60, 71], ""),

@@ -42,6 +42,8 @@ pub fn mismatch(guesser: Guesser) -> Mismatch? {
   (smallest, largest) = (try photographed.min(), try photographed.max())
   guesses = guesser.unphotographed
   if 2 * guesses.count(guess => guess < smallest) > guesses.size { return :smaller }
-  if 2 * guesses.count(guess => guess > largest) > guesses.size { return :larger }
+
+  // These go by their animals, since a few large herds can outweigh any number of small ones.
+  if 2 * guesses.filter(guess => guess > largest).sum() > guesses.sum() { return :larger }
   none
 }

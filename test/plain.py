@@ -99,9 +99,10 @@ def correct(observer, placed):
     words += f" multiplied by {fixed(factor, 2)}, from {len(pairs)} photographs"
     smaller = [guess for guess in guesses if all(guess < herd.spoken for herd in pairs)]
     larger = [guess for guess in guesses if all(guess > herd.spoken for herd in pairs)]
-    for word, unlike in [("smaller", smaller), ("larger", larger)]:
-        if len(unlike) > len(guesses) / 2:
-            words += f", but mostly {word} than any of those, and no range covers that error"
+    if len(smaller) > len(guesses) / 2:
+        words += ", but mostly smaller than any of those, and no range covers that error"
+    elif sum(larger) > sum(guesses) / 2:
+        words += ", but mostly larger than any of those, and no range covers that error"
     return Record(factor=factor, parts=[(variance, len(pairs) - 1)], lines=[words] if guesses else [])
 
 
