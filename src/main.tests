@@ -109,6 +109,26 @@ test "two observers can enter their sides of one strip at once" {
   })
 }
 
+test "a caller whose strip was dropped can't add to a new one of that name, or finish it" {
+  with_server(() => {
+    call("asha", [
+      "new mara",
+      "zone plains 800",
+      "zone woods 10",
+      "flight am 300 asha 200 juma 200",
+    ])
+    send_all("asha", ["strip 1", "plains am 10 3:20", "300", "done"])
+    call("neema", ["use mara", "drop strip 1", "strip 1", "woods am 5 2:00", "300"])
+
+    expect send("asha", "left 0:10 zebra 9\n").starts_with("ERR missing ")
+    expect send("asha", "done\n").starts_with("ERR missing ")
+    expect send("neema", "show\n").starts_with("OK Here is strip 1: zone woods, unfinished.")
+    send_all("neema", ["done"])
+    expect send("neema", "done\n").contains(" 0 sightings.")
+    send_all("asha", ["leave", "fix strip 1", "done", "done", "done", "left 0:10 zebra 9", "done"])
+  })
+}
+
 test "a sighting that races a close is either in the block or refused" {
   with_server(() => {
     call("chief", ["new mara", "zone plains 800", "flight am 300 asha 200 juma 200"])
