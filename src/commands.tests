@@ -384,6 +384,52 @@ test "two callers can't get the server into a state that it can't show or report
   for (name, _) in caller.state.strips_of("seronera") { caller.enter(["show {name}"]) }
 }
 
+// Takes the caller, from the block, to one of the questions about strip 1. It begins that strip if
+// there's none.
+fn go_into_strip(edit caller: Caller, questions_answered: Int) {
+  is_new = caller.refusal("strip 1") is none
+  if not is_new { caller.enter(["fix strip 1"]) }
+  answers = ["plains am 10 3:20", "300", "done"]
+  caller.enter(answers[..max(questions_answered, if is_new { 1 } else { 0 })])
+}
+
+// An answer that the question takes, and that changes the strip.
+table answer_to(question: Str) -> Str {
+  "track"   => "plains am 11 3:20"
+  "heights" => "310"
+  "blind"   => "right 1:00 2:00"
+  else      => "left 0:10 topi 1"
+}
+
+test "an answer changes only the strip that its caller went into, whatever others do" (seed: u64) {
+  var rng = random.new(seed), caller = in_block()
+  in_the_block = copy caller.place
+  var places = List.filled(3, in_the_block), has_strip = [false; 3]
+  for _ in 0..100 {
+    who = rng.below(3)
+    caller.place = in_the_block
+    if rng.below(5) == 0 {
+      _ = caller.send("drop strip 1")
+      has_strip = [false; 3]
+    } else if places[who] == in_the_block or rng.below(5) == 0 {
+      go_into_strip(edit caller, rng.below(4))
+      places[who] = caller.place
+      has_strip[who] = true
+    } else {
+      before = caller.send("show 1")
+      caller.place = places[who]
+      if rng.below(3) == 0 {
+        _ = caller.send("done")
+      } else {
+        expect (caller.refusal(answer_to(caller.question())) is none) == has_strip[who]
+      }
+
+      places[who] = replace(edit caller.place, in_the_block)
+      expect has_strip[who] or caller.send("show 1") == before
+    }
+  }
+}
+
 test "no line makes the server panic" (words: List<Text>) {
   var caller = in_block()
   for next in ["strip 1", "plains am 10 3:20", "300", "done", "done"] {
