@@ -36,7 +36,10 @@ SPEC.md is a brief, so these were decided here. The owner may want them otherwis
 - A blind period includes its first second and not its end. A sighting at the strip's very end is in
   its last second. Whichever of a clashing sighting and blind period comes second is refused.
 - Any change to a strip but a photograph makes it unfinished, until `done` after its sightings.
-- A sighting's number is never used again on its strip.
+- A sighting's number is never used again on its strip. A strip that's dropped and entered again is a
+  new one, whose sightings count from 1.
+- If a strip is dropped while someone is entering it, their answers are refused until they `leave`,
+  even if another strip has taken its name.
 - A zone that has strips can't be dropped, and a block with no zones can't be closed.
 - A strip with both sides blind throughout doesn't count toward its zone's five.
 - A zone with no searched ground is left out of the estimates, and the report says so.

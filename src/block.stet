@@ -16,6 +16,7 @@ pub data Block {
   zones: Map<Name, Area> = Map(),
   flights: Map<Name, Flight> = Map(),
   species: Set<Name> = Set(),  // Every name that has been entered, even if it was then removed.
+  strips_begun: Int = 0,       // It counts those that were dropped too.
 }
 
 // Replacing something takes a different command from adding it. Otherwise a name that's used again

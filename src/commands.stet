@@ -2,16 +2,21 @@
 import ./dialogue { Reply, Step }
 import ./listing
 import ./protocol { Answer, BlockCommand, Command }
-import ./state { State, StripKey }
-import ./strip { Sighting, Strip }
+import ./state { State, StripId, StripKey }
+import ./strip { Sighting }
 import ./values { Name, show_area }
 
 pub fn run(edit state: State, command: Command) -> Reply {
   // A sighting that's accepted is added to its strip once, as it was given.
-  claim if succeeds and command is :answer(key, _, :sighting(sighting)) {
-    (old state).saved_strip(key) is some(was)
-      and state.saved_strip(key) is some(now)
+  claim if succeeds and command is :answer(id, _, :sighting(sighting)) {
+    (old state).saved_strip(id.key) is some(was)
+      and state.saved_strip(id.key) is some(now)
       and now.sightings.values() == was.sightings.values() + [sighting]
+  }
+
+  // An answer is accepted only for the strip that its question was about.
+  claim if succeeds and command is :answer(id, _, _) {
+    (old state).saved_strip(id.key) is some(was) and was.serial == id.serial
   }
 
   // A photograph goes to the sighting that it names, and leaves the rest of the strip as it was.
@@ -32,7 +37,8 @@ pub fn run(edit state: State, command: Command) -> Reply {
     if is_in_turn(command) and state.saved_strip(key) is some(now) and now.is_finished {
       (old state).saved_strip(key) is some(was)
         and strip.differs_only_in_photos(was, now)
-        and (was.is_finished or command == :answer(key, :sightings, :done))
+        and (was.is_finished
+          or command == :answer(StripId { key, serial: was.serial }, :sightings, :done))
     }
   }
 
@@ -47,7 +53,17 @@ pub fn run(edit state: State, command: Command) -> Reply {
       Reply { summary: "Started block {name}.", next: :block(name) }
     }
     :in_block(block, block_command) => run_in_block(edit state, block, block_command)
-    :answer(key, step, answer) => take_answer(edit state, key, step, answer)
+    :new_strip(key, track) => {
+      state.add_strip(key, track)
+      Reply {
+        summary: "Noted {listing.track(state.strip(key))}.",
+        next: :strip(state.strip_id(key), :heights),
+      }
+    }
+    :answer(id, step, answer) => {
+      state.check_not_dropped(id)
+      take_answer(edit state, id.key, step, answer)
+    }
   }
 }
 
@@ -57,7 +73,8 @@ spec fn is_in_turn(command: Command) -> Bool {
 
 spec fn strip_named(command: Command) -> StripKey? {
   match command {
-    :answer(key, _, _) => key
+    :new_strip(key, _) => key
+    :answer(id, _, _) => id.key
     :in_block(block, :drop_strip(name)) | :in_block(block, :photo(name, _, _)) => (block, name)
     else => none
   }
@@ -96,10 +113,6 @@ fn run_in_block(edit state: State, block: Name, command: BlockCommand) -> Reply 
 
 fn take_answer(edit state: State, key: StripKey, step: Step, answer: Answer) -> Reply {
   match answer {
-    :new_track(track) => {
-      state.add_strip(key, Strip(track))
-      move_on(edit state, key, step, "Noted {listing.track(state.strip(key))}.")
-    }
     :track(track) => {
       state.edit_strip(key, strip => strip.set_track(track))
       move_on(edit state, key, step, "Noted {listing.track(state.strip(key))}.")
@@ -144,7 +157,9 @@ fn add_sighting(edit state: State, key: StripKey, sighting: Sighting) -> Reply {
 
 // Goes to the next question, or finishes the strip if that was the last.
 fn move_on(edit state: State, key: StripKey, step: Step, summary: Str) -> Reply {
-  if dialogue.step_after(step) is some(next) { return Reply { summary, next: :strip(key, next) } }
+  if dialogue.step_after(step) is some(next) {
+    return Reply { summary, next: :strip(state.strip_id(key), next) }
+  }
 
   state.edit_strip(key, strip => strip.finish())
   Reply {

@@ -81,7 +81,7 @@ fn World.add_zone(edit self, edit rng: Rng, ground: Ground, guessing: Guessing) 
     @population += sizes.sum()
     if i >= ground.flown { continue }
 
-    var strip = Strip(Track { zone, flight: "am", length, duration: 20 })
+    var strip = Strip(Track { zone, flight: "am", length, duration: 20 }, serial: @strips.size + 1)
     strip.set_heights([crew.calibration_height])
     if i < ground.foggy {
       for side in Side.all {

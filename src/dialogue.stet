@@ -2,20 +2,21 @@
 // else, so a caller who is cut off loses no answer that was confirmed.
 import ./block { Block }
 import ./protocol
-import ./state { State, StripKey }
+import ./state { State, StripId, StripKey }
 import ./values { Name }
 
-pub type Place = lobby | block(Name) | strip(StripKey, Step)
+// At `new_strip`, the caller has named a strip, which isn't saved until it has a track.
+pub type Place = lobby | block(Name) | new_strip(StripKey) | strip(StripId, Step)
 
-// The questions about a strip. `new_track` is for one that isn't saved yet.
-pub type Step = new_track | track | heights | blind | sightings
+// The questions about a saved strip.
+pub type Step = track | heights | blind | sightings
 
 // Returns none after the last question.
 pub table step_after(step: Step) -> Step? {
-  :new_track or :track => :heights
-  :heights             => :blind
-  :blind               => :sightings
-  :sightings           => none
+  :track     => :heights
+  :heights   => :blind
+  :blind     => :sightings
+  :sightings => none
 }
 
 // What the server says to a line that it accepts, and where the caller goes if they move on.
@@ -37,13 +38,13 @@ pub fn prompt(state: State, place: Place) -> Text {
     :lobby => "? start Which block? (new NAME, use NAME, blocks, help)\n"
     :block(name) =>
       "? {block_question(name, state.blocks.get(name) else panic("blocks aren't removed"))}\n"
-    :strip(key, step) => "? {strip_question(key.1, step, state.has_heights(key))}\n"
+    :new_strip(key) => "? track Where was strip {key.1} flown? ({protocol.track_form})\n"
+    :strip(id, step) => "? {strip_question(id.key.1, step, state.has_heights(id.key))}\n"
   }
 }
 
 fn strip_question(name: Name, step: Step, has_heights: Bool) -> Text {
   match step {
-    :new_track => "track Where was strip {name} flown? ({protocol.track_form})"
     :track => "track Where was strip {name} flown? ({protocol.track_form}, or done to keep it)"
     :heights if has_heights =>
       "heights What did the altimeter read? (FEET FEET ..., or done to keep them)"

@@ -3,7 +3,7 @@ import ./block { Flight, Intent, Seat }
 import ./dialogue { Place, Step }
 import ./ground { BlindPeriod }
 import ./refusal { Refusal }
-import ./state { StripKey }
+import ./state { StripId, StripKey }
 import ./strip { Sighting, Track }
 import ./values { Area, Feet, Name, Photographed, read_name, read_time }
 
@@ -22,7 +22,8 @@ pub type Query =
 pub type Command =
   | new_block(Name)
   | in_block(block: Name, BlockCommand)
-  | answer(StripKey, Step, Answer)
+  | new_strip(StripKey, Track)
+  | answer(StripId, Step, Answer)
 
 pub type BlockCommand =
   | zone(Intent, name: Name, area: Area)
@@ -33,7 +34,6 @@ pub type BlockCommand =
   | reopen
 
 pub type Answer =
-  | new_track(Track)
   | track(Track)
   | heights(List<Feet>)
   | blind(BlindPeriod)
@@ -45,12 +45,11 @@ pub type Answer =
 // The answer is one that its question takes.
 pub spec fn is_in_turn(step: Step, answer: Answer) -> Bool {
   match answer {
-    :new_track(_) => step is :new_track
     :track(_) => step is :track
     :heights(_) => step is :heights
     :blind(_) | :remove_blind(_) => step is :blind
     :sighting(_) | :remove_sighting(_) => step is :sightings
-    :done => step is not :new_track
+    :done => true
   }
 }
 
@@ -82,8 +81,8 @@ pub const help = """
 
 // Capitals and extra spaces make no difference.
 pub fn parse(place: Place, line: [u8]) -> Request {
-  claim if succeeds and result is :command(:answer(key, step, answer)) {
-    place == :strip(key, step) and is_in_turn(step, answer)
+  claim if succeeds and result is :command(:answer(id, step, answer)) {
+    place == :strip(id, step) and is_in_turn(step, answer)
   }
 
   text = line.utf8_lossy().lower_ascii()
@@ -92,9 +91,12 @@ pub fn parse(place: Place, line: [u8]) -> Request {
     (_, ["quit"]) => :quit
     (_, ["help"]) => :query(:help)
     (_, ["blocks"]) => :query(:blocks)
-    (:strip(key, _), ["show"]) => :query(:show_strip(key))
-    (:strip(key, _), ["leave"]) => :query(:use_block(key.0))
-    (:strip(key, step), _) => :command(:answer(key, step, parse_answer(step, words)))
+    (:new_strip(key), ["show"]) => :query(:show_strip(key))
+    (:new_strip(key), ["leave"]) => :query(:use_block(key.0))
+    (:new_strip(key), _) => :command(:new_strip(key, parse_track(words)))
+    (:strip(id, _), ["show"]) => :query(:show_strip(id.key))
+    (:strip(id, _), ["leave"]) => :query(:use_block(id.key.0))
+    (:strip(id, step), _) => :command(:answer(id, step, parse_answer(step, words)))
     (_, ["new", name]) => :command(:new_block(read_name(name)))
     (_, ["use", name]) => :query(:use_block(read_name(name)))
     (:lobby, _) => fail unknown_command()
@@ -144,7 +146,6 @@ fn parse_photo(words: [Str]) -> BlockCommand {
 
 fn parse_answer(step: Step, words: [Str]) -> Answer {
   match (step, words) {
-    (:new_track, _) => :new_track(parse_track(words))
     (_, ["done"]) => :done
     (:track, _) => :track(parse_track(words))
     (:heights, _) => :heights(words.map(word => values.read_feet(word)))

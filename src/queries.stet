@@ -25,11 +25,11 @@ pub fn run(state: State, query: Query) -> Reply {
     :show_strip(key) => show_strip(state, key)
     :begin_strip(key) => {
       state.check_can_add_strip(key)
-      Reply { summary: "Starting strip {key.1}.", next: :strip(key, :new_track) }
+      Reply { summary: "Starting strip {key.1}.", next: :new_strip(key) }
     }
     :fix_strip(key) => {
       _ = state.open_block(key.0)
-      Reply { ..show_strip(state, key), next: :strip(key, :track) }
+      Reply { ..show_strip(state, key), next: :strip(state.strip_id(key), :track) }
     }
     :report(name) => report_on(state, name)
     :use_block(name) => Reply {

@@ -3,7 +3,7 @@ import server/saved_state
 import server/store
 import ./block { Block }
 import ./refusal { Refusal }
-import ./strip { Strip }
+import ./strip { Strip, Track }
 import ./values { Name }
 
 const max_blocks = 10_000
@@ -11,6 +11,9 @@ const max_strips_per_block = 1_000
 
 // A block's name, and then a strip's.
 pub type StripKey = (Name, Name)
+
+// A name can pass to a new strip while a caller is still answering questions about the old one.
+pub data StripId { key: StripKey, serial: Int }
 
 data StripIndexes { zone: store.Index<(Name, Name)>, unfinished: store.Index<Name> }
 
@@ -164,6 +167,16 @@ pub fn State.strip(self, key: StripKey) -> Strip {
   @strips.get(key) else fail Refusal(:missing, "There's no strip {key.1}.")
 }
 
+pub fn State.strip_id(self, key: StripKey) -> StripId {
+  StripId { key, serial: @strip(key).serial }
+}
+
+pub fn State.check_not_dropped(self, id: StripId) {
+  if @strips.get(id.key)?.serial != some(id.serial) {
+    fail Refusal(:missing, "The strip {id.key.1} that you were entering was dropped. Send: leave")
+  }
+}
+
 pub fn State.has_heights(self, key: StripKey) -> Bool {
   @strips.get(key) is some(strip) and not strip.pass.heights.is_empty()
 }
@@ -201,9 +214,10 @@ pub fn State.check_can_add_strip(self, key: StripKey) {
   }
 }
 
-pub fn State.add_strip(edit self, key: StripKey, strip: Strip) {
+pub fn State.add_strip(edit self, key: StripKey, track: Track) {
   @check_can_add_strip(key)
-  @put_strip(key, strip)
+  @edit_block(key.0, block => { block.strips_begun += 1 })
+  @put_strip(key, Strip(track, serial: @block(key.0).strips_begun))
 }
 
 pub fn State.edit_strip(edit self, key: StripKey, make_edit: fn(edit Strip) fails Refusal) {

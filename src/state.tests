@@ -28,12 +28,12 @@ test "a closed block's strips and zones can't change" {
 
 test "a block can't be closed over an unfinished strip" {
   var before = in_block().state
-  before.add_strip(("seronera", "1"), Strip(Track {
+  before.add_strip(("seronera", "1"), Track {
     zone: "plains",
     flight: "am",
     length: 1,
     duration: 1,
-  }))
+  })
 
   var after = copy before, tx = saved_state.fake_tx("", Moment.epoch())
   _ = after.blocks.update("seronera", block => { block.is_closed = true })
@@ -53,7 +53,7 @@ test "a strip can't be parted from its zone, its flight or its block" {
   )
 
   (zone, flight) = (each("plains", "hills"), each("am", "pm"))
-  strip = Strip(Track { zone, flight, length: 1, duration: 1 })
+  strip = Strip(Track { zone, flight, length: 1, duration: 1 }, serial: 2)
   expect is_allowed(false, state => state.strips.put(("seronera", "2"), strip))
     == (zone == "plains" and flight == "am")
 }

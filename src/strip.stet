@@ -21,6 +21,8 @@ pub type Strip {
   last_number: Int = 0,
   // The caller has said that there's no more to enter. Any edit but a photograph takes this back.
   pub readonly is_finished: Bool = false,
+  // Tells it from any other strip that has had its name in the block.
+  pub readonly serial: Int = 0,
 }
   claim if @is_finished { not @pass.heights.is_empty() }
   // No animals are counted from ground that wasn't searched.
@@ -32,6 +34,7 @@ pub type Strip {
       (old self).is_finished and differs_only_in_photos(old self, self)
     }
   }
+  claim every method { @serial == (old self).serial }
   // A number never passes to another herd, even after its sighting is removed.
   claim every method {
     @last_number >= (old self).last_number and every number, sighting in @sightings {
@@ -67,13 +70,14 @@ fn could_see(pass: Pass, sighting: Sighting) -> Bool {
     )
 }
 
-pub fn Strip.new(track: Track) -> Strip {
+pub fn Strip.new(track: Track, serial: Int) -> Strip {
   claim not result.is_finished and result.sightings.is_empty()
 
   Strip {
     zone: track.zone,
     flight: track.flight,
     pass: Pass { length: track.length, duration: track.duration, heights: [], blind: [] },
+    serial,
   }
 }
 
