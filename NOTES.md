@@ -3,16 +3,26 @@
 ## Open questions
 SPEC.md is a brief, so these were decided here. The owner may want them otherwise.
 - **How few strips are too few?** Fewer than five with searched ground, in any zone of the block.
+  A strip counts however little it searched, so one clear strip and four in fog get a range, though
+  a very wide one. The alternative is a least share of the ground for each of the five.
 - **What is a large herd?** More than ten animals, the usual limit of what an observer can count
   exactly from a plane.
 - **Whose photographs correct a guess?** The same observer's, of the same species, in the same
   block. With fewer than three, the guess stands and the report says so.
 - **What is "where" for another flight?** One of the zones that the caller divides the block into.
 - **Should a range be widened where it's known to fall short?** With a few huge herds, herds that have
-  gathered, or photographs of only the largest, it holds the truth 63 to 86 times in 100 (README.md).
+  gathered, or photographs of only the largest or the smallest, it holds the truth 63 to 86 times in 100 (README.md).
   The strips don't say by how much to widen it, so the report keeps the range and warns.
-- **Who says that a strip is finished?** Any caller, by `done` after its sightings. If two observers
-  enter one strip at once and the block is closed between them, the later lines are refused.
+- **Who says that a strip is finished?** Any caller, by `done` after its sightings. So if one of two
+  observers is cut off partway and the other says `done`, the missing sightings count as empty
+  ground, and nobody is told. The alternative is a `done` for each side.
+- **Should a refused line stop the lines that were pasted after it?** It doesn't. A mistyped sighting
+  followed by `done` finishes the strip without it, and after a refused `new` or `use`, the lines go
+  to the earlier block. The alternative is to hang up when a refused line has others behind it.
+- **Should a herd that was photographed as 0 correct other guesses?** It does. If all three of an
+  observer's photographs show 0, their other large herds are "multiplied by 0.00", and twenty herds of
+  40 can give "about 0, 95% range 0 to 120". The alternative is to leave such photographs out of the
+  correction, which would count too many where herds often lie outside the markers.
 - **Who may call?** Anyone who can reach the port. The brief has no accounts.
 
 ## What must always hold
@@ -23,7 +33,7 @@ SPEC.md is a brief, so these were decided here. The owner may want them otherwis
 5. An error range doesn't claim more certainty than the strips and photographs give. Where it's
    likely to be too narrow, the report says so.
 6. A half-entered strip never gets into an estimate, and a closed block stays as it is until
-   someone reopens it.
+   someone reopens it. (The open questions have two ways for `done` to come too soon.)
 7. Nothing that the server has confirmed is lost.
 
 ## Other rules that a caller would notice
@@ -46,5 +56,5 @@ SPEC.md is a brief, so these were decided here. The owner may want them otherwis
 - A zone may have more ground searched than it has, as when it's flown again. The report points it out.
 - Among zones with too few strips, the next flight goes to the one with the least share of its ground
   searched, and then to the largest. So it does among all zones if nothing was seen.
-- The server hangs up if a call begins with something that isn't a command, on a line of over 4,096
-  bytes, after 30 minutes of silence, and when it can't save a line.
+- The server hangs up on something that isn't a command if it hasn't yet accepted a line of that
+  call, on a line of over 4,096 bytes, after 30 minutes of silence, and when it can't save a line.

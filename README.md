@@ -83,10 +83,14 @@ with `BYE` ends the call. `OK` means that any change is on disk, and `ERR` that 
 If you're cut off, call again and send `use BLOCK` and `fix strip NAME`. Check the listing before you
 repeat a sighting, since one that's sent twice is two herds.
 
+Read each reply before you send the next line, since a refused line doesn't stop those behind it. If
+two of you enter one strip, say `done` after its sightings only when you've both finished.
+
 ## How it estimates
 - **Ground.** For each second in which an observer could see: the distance flown, times their width,
   times the height over the calibration height. The speed is taken as steady, and each height
-  reading stands for an equal share of the time.
+  reading stands for an equal share of the time. A second takes the reading that it begins in, so
+  with more readings than seconds, some aren't used.
 - **Herds.** A photographed count replaces what was spoken. Any other herd of more than 10 is
   multiplied by k = Σ photographed / Σ guessed, over that observer's photographed large herds of that
   species in the block, if there are at least three.
@@ -170,13 +174,14 @@ That stops at the estimate. The ends of a range, the rest of the reason for havi
 the report's other lines are only tested, and so is sending it to the caller.
 
 **Entering a strip.** These start from a line that has been parsed. Reading its words and numbers is
-only tested.
+only tested, and so is saving a track, heights or a blind period as they were given.
 - No strip ever holds a sighting from a time when that side was blind.
 - A sighting that's accepted is added to its strip once, and its number never passes to another herd.
 - A photograph goes to the sighting that it names. The rest of the strip stays as it was, finished or
   not.
 - Any other change to a strip makes it unfinished, and only `done` after its sightings finishes it.
-- No command changes a strip that it doesn't name.
+- No command changes a strip that it doesn't name, and an answer is accepted only by a strip with
+  the serial of the one that was asked about. That no two get the same serial is only tested.
 - A command that writes is answered with `OK` only after the store has said that it's saved. That the
   store then keeps it is only tested.
 
@@ -185,8 +190,8 @@ only tested.
 - A strip's zone and flight are in its block, and stay there, so no report can miss the strip.
 
 ## What's checked as it runs
-- Working out the ground of an unfinished strip panics, which ends that call. So a half-entered strip
-  can't get into an estimate even from data that broke the rules above.
+- Working out the ground of an unfinished strip panics, which ends that call. So a strip that nobody
+  finished can't get into an estimate even from data that broke the rules above.
 - Each number and name is checked against its limits as it's read.
 
 ## What's only tested
@@ -198,5 +203,5 @@ only tested.
 - The dialogue, and that a refused line changes nothing.
 - That confirmed lines survive crashes, power failures and a full disk, and that callers can work on
   one block at once.
-- The quotas on a block (test/largest.py). Measured by hand, one with 900,000 sightings closed in
-  0.5 s, and the server then held 390 MB.
+- The quotas on a block (test/largest.py). Measured by hand, one with the full million sightings
+  closed in 0.5 s. With 900,000, the server held 390 MB.
