@@ -81,9 +81,12 @@ pub const help = """
 
 // Capitals and extra spaces make no difference.
 pub fn parse(place: Place, line: [u8]) -> Request {
+  // An answer goes to the strip that was asked about, even if it's a new strip's first.
   claim if succeeds and result is :command(:answer(id, step, answer)) {
     place == :strip(id, step) and is_in_turn(step, answer)
   }
+
+  claim if succeeds and result is :command(:new_strip(key, _)) { place == :new_strip(key) }
 
   text = line.utf8_lossy().lower_ascii()
   words = text.words().list()
