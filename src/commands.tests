@@ -1,5 +1,5 @@
 import random
-import ./helpers { Caller, in_block }
+import ./helpers { Caller, in_block, lines_to_sightings }
 
 // ## Zones and flights
 
@@ -252,6 +252,24 @@ test "a sighting of one species too many is refused whole" {
   for i in 0..200 { caller.enter(["left 0:10 bird-{i} 1"]) }
   expect caller.refusal("left 0:10 dodo 1") == "full"
   expect caller.send("left 0:10 bird-0 1").starts_with("OK Noted sighting 201:")
+}
+
+// ## Signing off
+
+const lines_to_fix_sightings: List<Text> = ["fix strip 1", "done", "done", "done"]
+
+test "a sighting undoes its own side's sign-off, and a photograph doesn't" {
+  var caller = Caller {}
+  caller.enter(lines_to_sightings + ["left 1:00 gnu 5", "done", "photo 1 1 6"])
+  expect caller.send("show").ends_with("strip 1: zone plains, 7.2 km2 searched, 1 sighting")
+
+  caller.enter(lines_to_fix_sightings + ["right 1:00 gnu 3", "leave"])
+  awaiting = "strip 1: zone plains, unfinished, awaiting the right side (juma)"
+  expect caller.send("show").ends_with(awaiting)
+  expect caller.send("show 1").starts_with("OK Here is {awaiting}.\n")
+
+  caller.enter(lines_to_fix_sightings + ["done right"])
+  expect caller.send("close").contains("gnu: about 1000, no error range")
 }
 
 // ## Closing

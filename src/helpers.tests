@@ -56,6 +56,17 @@ pub fn in_block() -> Caller {
   caller
 }
 
+// Takes a caller from the start of a call to the sightings of strip 1, which searches 7.2 km2.
+pub const lines_to_sightings: List<Text> = [
+  "new mara",
+  "zone plains 800",
+  "flight am 300 asha 150 juma 150",
+  "strip 1",
+  "plains am 24 8:00",
+  "300",
+  "done",
+]
+
 // Enters a strip of 10 km at 300 ft. On flight am, it searches 4 km2 unless an observer was blind.
 pub fn Caller.fly(edit self, zone: Str, sightings: [Str], blind: [Str] = []) {
   @strips_flown += 1

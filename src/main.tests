@@ -1,8 +1,9 @@
 // These tests run the real main on a simulated network, disk and clock.
 import tasks
 import server/scenarios {
-  checkpoint, power_loss, send_sigterm, set_disk_fault, start, wait, write_bytes,
+  checkpoint, close, power_loss, send_sigterm, set_disk_fault, start, wait, write_bytes,
 }
+import ./helpers { lines_to_sightings }
 
 with scenarios
 
@@ -154,6 +155,49 @@ test "a close that races a reopen still gets its report" {
     )
     expect closing.starts_with("OK Block mara is closed.\n  zone plains: 0 strips ")
     expect reopening.starts_with("OK Block mara is open.\n")
+  })
+}
+
+// ## Signing off
+
+const lines_to_rejoin: List<Text> = ["use mara", "fix strip 1", "done", "done", "done"]
+
+// Asha and Juma are at the sightings of one strip, and each has entered one.
+fn call_as_observers() {
+  call("asha", lines_to_sightings + ["left 1:00 gnu 5"])
+  call("juma", lines_to_rejoin + ["right 1:00 gnu 8"])
+}
+
+test "an observer who is cut off is waited for, even after a restart" {
+  with_server(() => {
+    call_as_observers()
+    close("juma")
+    expect send("asha", "done\n").starts_with(
+      "ERR conflict Another call has changed the right side (juma), which isn't signed off."
+        + " To sign off just the left: done left\n? sighting "
+    )
+    expect send("asha", "done left\n")
+      .starts_with("OK Signed off. Strip 1 is awaiting the right side (juma).\n? block ")
+    refusal = "ERR conflict Finish or drop these strips first: 1 (awaiting the right side)\n"
+    expect send("asha", "close\n").starts_with(refusal)
+
+    power_loss()
+    start([])
+    call("later", ["use mara"])
+    expect send("later", "close\n").starts_with(refusal)
+    send_all("later", lines_to_rejoin + ["right 2:00 gnu 5"])
+    expect send("later", "done right\n").starts_with("OK Finished strip 1: ")
+    expect send("later", "close\n").contains("gnu: about 2000, no error range\n")
+  })
+}
+
+test "plain done finishes a strip whose other side is signed off" {
+  with_server(() => {
+    call_as_observers()
+    expect send("asha", "done\n").starts_with("ERR conflict ")
+    send_all("asha", ["done left"])
+    expect send("juma", "done\n").starts_with("OK Finished strip 1: ")
+    expect send("juma", "close\n").contains("gnu: about 1444, no error range\n")
   })
 }
 
