@@ -13,9 +13,6 @@ SPEC.md is a brief, so these were decided here. The owner may want them otherwis
 - **Should a range be widened where it's known to fall short?** With a few huge herds, herds that have
   gathered, or photographs of only the largest or the smallest, it holds the truth 63 to 86 times in 100 (README.md).
   The strips don't say by how much to widen it, so the report keeps the range and warns.
-- **Who says that a strip is finished?** Any caller, by `done` after its sightings. So if one of two
-  observers is cut off partway and the other says `done`, the missing sightings count as empty
-  ground, and nobody is told. The alternative is a `done` for each side.
 - **Should a refused line stop the lines that were pasted after it?** It doesn't. A mistyped sighting
   followed by `done` finishes the strip without it, and after a refused `new` or `use`, the lines go
   to the earlier block. The alternative is to hang up when a refused line has others behind it.
@@ -33,8 +30,9 @@ SPEC.md is a brief, so these were decided here. The owner may want them otherwis
 5. An error range doesn't claim more certainty than the strips and photographs give. Where it's
    likely to be too narrow, the report says so.
 6. A half-entered strip never gets into an estimate, and a closed block stays as it is until
-   someone reopens it. (The open questions have two ways for `done` to come too soon.)
+   someone reopens it. (The open questions have a way for `done` to come too soon.)
 7. Nothing that the server has confirmed is lost.
+8. A strip gets into an estimate only when both sides have been signed off since they last changed.
 
 ## Other rules that a caller would notice
 - Capitals and extra spaces make no difference. A name is 1 to 40 of a-z, 0-9, `-`, `_` and `.`.
@@ -45,7 +43,9 @@ SPEC.md is a brief, so these were decided here. The owner may want them otherwis
   periods and 1,000 sightings.
 - A blind period includes its first second and not its end. A sighting at the strip's very end is in
   its last second. Whichever of a clashing sighting and blind period comes second is refused.
-- Any change to a strip but a photograph makes it unfinished, until `done` after its sightings.
+- A track or heights undo both sign-offs even if they're typed as they were, though `done` keeps
+  them. A blind period that's already there undoes nothing, and nor does fixing a zone or a flight.
+- A strip that was saved before sides were signed off has both if it was finished, or else neither.
 - A sighting's number is never used again on its strip. A strip that's dropped and entered again is a
   new one, whose sightings count from 1.
 - If a strip is dropped while someone is entering it, their answers are refused until they `leave`,

@@ -76,9 +76,14 @@ with `BYE` ends the call. `OK` means that any change is on disk, and `ERR` that 
 | | `photo STRIP SIGHTING COUNT` | Gives a photograph's count later. `none` takes it back |
 | | `show`, `show STRIP` | Lists what has been entered |
 | | `close`, `report`, `reopen` | Closes the block and reports, reports again, or opens it again |
-| In a strip | `done` | Moves on, keeping what's there. After the sightings, finishes the strip |
+| In a strip | `done` | Moves on, keeping what's there. After the sightings, signs off both sides |
+| | `done left`, `done right` | After the sightings, signs off that side and goes back to the block |
 | | `remove SIDE M:SS M:SS`, `remove SIGHTING` | Takes back a blind period or a sighting, at that question |
 | | `show`, `leave` | Lists the strip, or goes back to the block |
+
+A strip is finished when both sides are signed off, and until then its block can't be closed. Adding
+or removing a sighting or a blind period undoes its own side's sign-off. Changing the track or heights
+undoes both, and a photograph neither. If one side is awaited, `show` and `close` say which.
 
 If you're cut off, call again and send `use BLOCK` and `fix strip NAME`. Check the listing before you
 repeat a sighting, since one that's sent twice is two herds.

@@ -4,7 +4,7 @@ import ./listing
 import ./protocol { Answer, BlockCommand, Command }
 import ./state { State, StripId, StripKey }
 import ./strip { Sighting }
-import ./values { Name, show_area }
+import ./values { Name, Side, show_area }
 
 pub fn run(edit state: State, command: Command) -> Reply {
   // A sighting that's accepted is added to its strip once, as it was given.
@@ -24,21 +24,32 @@ pub fn run(edit state: State, command: Command) -> Reply {
     (old state).saved_strip((block, name)) is some(was)
       and state.saved_strip((block, name)) is some(now)
       and strip.differs_only_in_photos(was, now)
-      and now.is_finished == was.is_finished
+      and now.is_signed_off == was.is_signed_off
       and every other, sighting in now.sightings {
         sighting.photo == if other == number { count } else { was.sightings.get(other)?.photo }
       }
   }
 
-  // A strip that's finished afterward has changed only in its photographs, and if it wasn't
-  // finished before, the caller said `done` after its sightings. `parse` claims that every answer
-  // is in turn.
+  // A side that's signed off afterward has changed only in its photographs, and if it wasn't signed
+  // off before, the caller did that after its sightings. `parse` claims that every answer is in
+  // turn.
   claim every key: StripKey {
-    if is_in_turn(command) and state.saved_strip(key) is some(now) and now.is_finished {
-      (old state).saved_strip(key) is some(was)
-        and strip.differs_only_in_photos(was, now)
-        and (was.is_finished
-          or command == :answer(StripId { key, serial: was.serial }, :sightings, :done))
+    every side: Side {
+      if is_in_turn(command)
+          and state.saved_strip(key) is some(now)
+          and now.is_signed_off.on(side) {
+        (old state).saved_strip(key) is some(was)
+          and strip.is_side_unchanged(was, now, side)
+          and (was.is_signed_off.on(side)
+            or signs_off(command, StripId { key, serial: was.serial }, side))
+      }
+    }
+  }
+
+  // A strip that's finished afterward has changed only in its photographs.
+  claim every key: StripKey {
+    if state.saved_strip(key) is some(now) and now.is_finished() {
+      (old state).saved_strip(key) is some(was) and strip.differs_only_in_photos(was, now)
     }
   }
 
@@ -69,6 +80,10 @@ pub fn run(edit state: State, command: Command) -> Reply {
 
 spec fn is_in_turn(command: Command) -> Bool {
   if command is :answer(_, step, answer) { protocol.is_in_turn(step, answer) } else { true }
+}
+
+spec fn signs_off(command: Command, id: StripId, side: Side) -> Bool {
+  command == :answer(id, :sightings, :done) or command == :answer(id, :sightings, :sign_off(side))
 }
 
 spec fn strip_named(command: Command) -> StripKey? {
@@ -135,6 +150,7 @@ fn take_answer(edit state: State, key: StripKey, step: Step, answer: Answer) -> 
       state.edit_strip(key, strip => strip.remove_sighting(number))
       Reply { summary: "Removed {listing.sighting(number, sighting)}." }
     }
+    :sign_off(side) => sign_off(edit state, key, [side])
     :done => {
       if step is :heights { state.strip(key).check_has_heights() }
       move_on(edit state, key, step, "Next question.")
@@ -155,15 +171,26 @@ fn add_sighting(edit state: State, key: StripKey, sighting: Sighting) -> Reply {
   Reply { summary: "Noted {listing.sighting(number, sighting)}.", details }
 }
 
-// Goes to the next question, or finishes the strip if that was the last.
+// Goes to the next question, or signs off both sides if that was the last.
 fn move_on(edit state: State, key: StripKey, step: Step, summary: Str) -> Reply {
   if dialogue.step_after(step) is some(next) {
     return Reply { summary, next: :strip(state.strip_id(key), next) }
   }
 
-  state.edit_strip(key, strip => strip.finish())
-  Reply {
-    summary: "Finished {listing.strip_summary(key.1, state.strip(key), state.block(key.0))}.",
-    next: :block(key.0),
+  sign_off(edit state, key, Side.all)
+}
+
+fn sign_off(edit state: State, key: StripKey, sides: [Side]) -> Reply {
+  state.edit_strip(key, strip => {
+    for side in sides { strip.sign_off(side) }
+  })
+
+  (strip, block) = (state.strip(key), state.block(key.0))
+  summary = if strip.awaited_side() is some(side) {
+    "Signed off. Strip {key.1} is awaiting {listing.side(side, block.flight(strip.flight))}."
+  } else {
+    "Finished {listing.strip_summary(key.1, strip, block)}."
   }
+
+  Reply { summary, next: :block(key.0) }
 }

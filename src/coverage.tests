@@ -92,7 +92,7 @@ fn World.add_zone(edit self, edit rng: Rng, ground: Ground, guessing: Guessing) 
     }
 
     for size in sizes { _ = strip.add_sighting(sight(edit rng, size, guessing)) }
-    strip.finish()
+    for side in Side.all { strip.sign_off(side) }
     @strips.push(strip)
   }
 

@@ -1,8 +1,8 @@
 // Describes what has been entered, so that a caller can check it against their notes.
-import ./block { Block }
+import ./block { Block, Flight }
 import ./ground { BlindPeriod }
 import ./strip { Sighting, Strip }
-import ./values { Name, show_area, show_length, show_time }
+import ./values { Name, Side, show_area, show_length, show_time }
 
 // The speed is there to expose a slip in the length or the time.
 pub fn track(strip: Strip) -> Text {
@@ -26,10 +26,19 @@ pub fn sighting(number: Int, seen: Sighting) -> Text {
   "sighting {number}: {seen.side.name} at {show_time(seen.time)}, {count}"
 }
 
+pub fn side(which: Side, flight: Flight) -> Text {
+  "the {which.name} side ({flight.seat(which).observer})"
+}
+
 pub fn strip_summary(name: Name, strip: Strip, block: Block) -> Text {
-  if not strip.is_finished { return "strip {name}: zone {strip.zone}, unfinished" }
-  searched = strip.searched(block.flight(strip.flight))
-  "strip {name}: zone {strip.zone}, {show_area(searched)} searched, "
+  heading = "strip {name}: zone {strip.zone}"
+  flight = block.flight(strip.flight)
+  if strip.awaited_side() is some(awaited) {
+    return "{heading}, unfinished, awaiting {side(awaited, flight)}"
+  }
+
+  if not strip.is_finished() { return "{heading}, unfinished" }
+  "{heading}, {show_area(strip.searched(flight))} searched, "
     + strip.sightings.size.with_noun("sighting", "sightings")
 }
 

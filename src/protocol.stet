@@ -5,7 +5,7 @@ import ./ground { BlindPeriod }
 import ./refusal { Refusal }
 import ./state { StripId, StripKey }
 import ./strip { Sighting, Track }
-import ./values { Area, Feet, Name, Photographed, read_name, read_time }
+import ./values { Area, Feet, Name, Photographed, Side, read_name, read_time }
 
 pub type Request = quit | query(Query) | command(Command) | close(Name)
 
@@ -40,6 +40,7 @@ pub type Answer =
   | remove_blind(BlindPeriod)
   | sighting(Sighting)
   | remove_sighting(Int)
+  | sign_off(Side)
   | done
 
 // The answer is one that its question takes.
@@ -48,7 +49,7 @@ pub spec fn is_in_turn(step: Step, answer: Answer) -> Bool {
     :track(_) => step is :track
     :heights(_) => step is :heights
     :blind(_) | :remove_blind(_) => step is :blind
-    :sighting(_) | :remove_sighting(_) => step is :sightings
+    :sighting(_) | :remove_sighting(_) | :sign_off(_) => step is :sightings
     :done => true
   }
 }
@@ -67,6 +68,7 @@ pub const help = """
                                 add a crew, and the width that each sees from that height
   strip NAME                    go through a new strip, a question at a time
     done, leave                 move to the next question, or back to the block
+    done left, done right       after the sightings, sign off just that side
     remove SIDE M:SS M:SS       take back a blind period
     remove SIGHTING             take back a sighting, by its number
   {photo_form}    give a herd's count from a photograph, or none to take it back
@@ -155,6 +157,7 @@ fn parse_answer(step: Step, words: [Str]) -> Answer {
     (:blind, ["remove", ..]) => :remove_blind(parse_blind_period(words[1..]))
     (:blind, _) => :blind(parse_blind_period(words))
     (:sightings, ["remove", number]) => :remove_sighting(read_sighting_number(number))
+    (:sightings, ["done", side]) => :sign_off(values.read_side(side))
     (:sightings, _) => :sighting(parse_sighting(words))
   }
 }

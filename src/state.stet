@@ -20,7 +20,7 @@ data StripIndexes { zone: store.Index<(Name, Name)>, unfinished: store.Index<Nam
 StripIndexes is store.Indexes<StripKey, Strip> {
   fn add_keys(edit self, key: StripKey, strip: Strip) {
     @zone.add((key.0, strip.zone))
-    if not strip.is_finished { @unfinished.add(key.0) }
+    if not strip.is_finished() { @unfinished.add(key.0) }
   }
 }
 
@@ -141,7 +141,11 @@ pub fn State.close_block(edit self, name: Name) {
 
   // An unfinished strip would pass for an empty one.
   if @strips.count_by(it => it.unfinished, name) > 0 {
-    unfinished = @strips.all_with_key(it => it.unfinished, name).keys().map(key => key.1)
+    unfinished = @strips.all_with_key(it => it.unfinished, name).to_list().map(((key, strip)) => {
+      side = strip.awaited_side() else return "{key.1}"
+      "{key.1} (awaiting the {side.name} side)"
+    })
+
     fail Refusal(:conflict, "Finish or drop these strips first: {unfinished.join(" ")}")
   }
 

@@ -3,7 +3,7 @@ import server/store
 import ./block { Flight }
 import ./ground { BlindPeriod, Pass }
 import ./refusal { Refusal }
-import ./values { Feet, Length, Name, Photographed, Side, Spoken, Time, show_time }
+import ./values { BySide, Feet, Length, Name, Photographed, Side, Spoken, Time, show_time }
 
 const max_blind_periods = 100
 const max_sightings = 1_000
@@ -12,6 +12,8 @@ pub data Track { zone: Name, flight: Name, length: Length, duration: Time } wher
 
 pub data Sighting { side: Side, time: Time, species: Name, spoken: Spoken, photo: Photographed? }
 
+const neither_side = BySide { left: false, right: false }
+
 pub type Strip {
   pub readonly zone: Name,
   pub readonly flight: Name,
@@ -19,20 +21,25 @@ pub type Strip {
   // By number. A number isn't used again, so a photograph can't be put on the wrong herd.
   pub readonly sightings: Map<Int, Sighting> = Map(),
   last_number: Int = 0,
-  // The caller has said that there's no more to enter. Any edit but a photograph takes this back.
-  pub readonly is_finished: Bool = false,
+  // A caller has said that there's no more to enter on that side.
+  pub readonly is_signed_off: BySide<Bool> = neither_side,
   // Tells it from any other strip that has had its name in the block.
   pub readonly serial: Int = 0,
 }
-  claim if @is_finished { not @pass.heights.is_empty() }
+  claim if @is_signed_off.left or @is_signed_off.right { not @pass.heights.is_empty() }
   // No animals are counted from ground that wasn't searched.
   claim every _, sighting in @sightings { could_see(@pass, sighting) }
   claim every number, _ in @sightings { number <= @last_number }
-  // Any change but a photograph makes it unfinished, and only `finish` finishes it.
-  claim every method except [finish] {
-    if @is_finished {
-      (old self).is_finished and differs_only_in_photos(old self, self)
+  // Any change to a side but a photograph undoes its sign-off, and only `sign_off` gives one.
+  claim every method except [sign_off] {
+    every side: Side {
+      if @is_signed_off.on(side) {
+        (old self).is_signed_off.on(side) and is_side_unchanged(old self, self, side)
+      }
     }
+  }
+  claim every method except [sign_off] {
+    if @is_finished() { differs_only_in_photos(old self, self) }
   }
   claim every method { @serial == (old self).serial }
   // A number never passes to another herd, even after its sighting is removed.
@@ -43,7 +50,37 @@ pub type Strip {
     }
   }
 
-pub Strip is store.Row
+pub Strip is store.Row {
+  version = 2
+
+  fn upgrade(take old: StripV1) -> Strip {
+    Strip {
+      zone: old.zone,
+      flight: old.flight,
+      pass: old.pass,
+      sightings: old.sightings,
+      last_number: old.last_number,
+      is_signed_off: BySide { left: old.is_finished, right: old.is_finished },
+      serial: old.serial,
+    }
+  }
+}
+
+// A strip as it was saved before each side had its own sign-off.
+type StripV1 {
+  zone: Name,
+  flight: Name,
+  pass: Pass,
+  sightings: Map<Int, Sighting> = Map(),
+  last_number: Int = 0,
+  is_finished: Bool = false,
+  serial: Int = 0,
+}
+  claim if @is_finished { not @pass.heights.is_empty() }
+  claim every _, sighting in @sightings { could_see(@pass, sighting) }
+  claim every number, _ in @sightings { number <= @last_number }
+
+pub StripV1 is store.Row
 
 spec fn is_same_herd(a: Sighting, b: Sighting) -> Bool { Sighting { ..a, photo: b.photo } == b }
 
@@ -54,6 +91,23 @@ pub spec fn differs_only_in_photos(before: Strip, after: Strip) -> Bool {
     and after.sightings.keys() == before.sightings.keys()
     and every number, was in before.sightings {
       after.sightings.get(number) is some(now) and is_same_herd(was, now)
+    }
+}
+
+// The track and heights are the same, and so are that side's blind periods and herds.
+pub spec fn is_side_unchanged(before: Strip, after: Strip, side: Side) -> Bool {
+  after.zone == before.zone
+    and after.flight == before.flight
+    and Pass { ..after.pass, blind: [] } == Pass { ..before.pass, blind: [] }
+    and has_side_of(after, before, side)
+    and has_side_of(before, after, side)
+}
+
+// It has each of the other's blind periods and herds on that side.
+spec fn has_side_of(strip: Strip, other: Strip, side: Side) -> Bool {
+  (every period in other.pass.blind { period.side != side or strip.pass.blind.has(period) })
+    and every number, seen in other.sightings {
+      seen.side != side or (strip.sightings.get(number) is some(own) and is_same_herd(seen, own))
     }
 }
 
@@ -71,7 +125,7 @@ fn could_see(pass: Pass, sighting: Sighting) -> Bool {
 }
 
 pub fn Strip.new(track: Track, serial: Int) -> Strip {
-  claim not result.is_finished and result.sightings.is_empty()
+  claim result.is_signed_off == neither_side and result.sightings.is_empty()
 
   Strip {
     zone: track.zone,
@@ -104,7 +158,7 @@ pub fn Strip.set_heights(edit self, heights: List<Feet>) {
   claim succeeds and identical(self, Strip {
     ..old self,
     pass: Pass { ..old @pass, heights },
-    is_finished: false,
+    is_signed_off: neither_side,
   })
 
   @set_pass(Pass { ..@pass, heights })
@@ -114,8 +168,16 @@ fn Strip.set_pass(edit self, pass: Pass) {
   claim succeeds == every _, sighting in old @sightings { could_see(pass, sighting) }
   claim identical(
     self,
-    if succeeds { Strip { ..old self, pass, is_finished: false } } else { old self },
+    if succeeds { Strip { ..old self, pass, is_signed_off: neither_side } } else { old self },
   )
+
+  @check_sightings_fit(pass)
+  @is_signed_off = neither_side
+  @pass = pass
+}
+
+fn Strip.check_sightings_fit(self, pass: Pass) {
+  claim succeeds == every _, sighting in @sightings { could_see(pass, sighting) }
 
   for number, sighting in @sightings {
     if not could_see(pass, sighting) {
@@ -125,9 +187,6 @@ fn Strip.set_pass(edit self, pass: Pass) {
       )
     }
   }
-
-  @is_finished = false
-  @pass = pass
 }
 
 pub fn Strip.check_has_heights(self) {
@@ -136,17 +195,9 @@ pub fn Strip.check_has_heights(self) {
   }
 }
 
-pub fn Strip.finish(edit self) {
-  claim succeeds == not (old @pass).heights.is_empty()
-  claim identical(self, Strip { ..old self, is_finished: succeeds })
-
-  @check_has_heights()
-  @is_finished = true
-}
-
 // The ground searched on both sides, in square meters.
 pub fn Strip.searched(self, flight: Flight) -> Int {
-  require @is_finished
+  require @is_finished()
 
   ground.searched(@pass, flight, :left) + ground.searched(@pass, flight, :right)
 }
@@ -156,6 +207,33 @@ fn Strip.check_time(self, time: Time) {
     fail Refusal(:conflict, "The strip ends at {show_time(@pass.duration)}.")
   }
 }
+
+// ## Signing off
+
+pub fn Strip.is_finished(self) -> Bool { @is_signed_off.left and @is_signed_off.right }
+
+// Returns none unless just one side is signed off.
+pub fn Strip.awaited_side(self) -> Side? {
+  match (@is_signed_off.left, @is_signed_off.right) {
+    (false, true) => :left
+    (true, false) => :right
+    else => none
+  }
+}
+
+pub fn Strip.sign_off(edit self, side: Side) {
+  claim succeeds == not (old @pass).heights.is_empty()
+  claim identical(self, Strip { ..old self, is_signed_off: @is_signed_off })
+  claim every each: Side {
+    @is_signed_off.on(each) == ((succeeds and each == side) or (old @is_signed_off).on(each))
+  }
+
+  @check_has_heights()
+  @is_signed_off.on(side) = true
+}
+
+// Call it for any change to a side's sightings or blind periods.
+fn Strip.note_change(edit self, side: Side) { @is_signed_off.on(side) = false }
 
 // ## Blind periods
 
@@ -174,7 +252,10 @@ pub fn Strip.add_blind_period(edit self, period: BlindPeriod) {
   }
 
   // allow(slow-guard): it checks at most 100 periods.
-  @set_pass(Pass { ..@pass, blind: @pass.blind + [period] })
+  pass = Pass { ..@pass, blind: @pass.blind + [period] }
+  @check_sightings_fit(pass)
+  @note_change(period.side)
+  @pass = pass
 }
 
 pub fn Strip.remove_blind_period(edit self, period: BlindPeriod) {
@@ -187,7 +268,8 @@ pub fn Strip.remove_blind_period(edit self, period: BlindPeriod) {
 
   if not @pass.blind.has(period) { fail Refusal(:missing, "There's no such blind period.") }
 
-  @set_pass(Pass { ..@pass, blind: @pass.blind.filter(other => other != period) })
+  @note_change(period.side)
+  @pass = Pass { ..@pass, blind: @pass.blind.filter(other => other != period) }
 }
 
 // ## Sightings
@@ -218,7 +300,7 @@ pub fn Strip.add_sighting(edit self, sighting: Sighting) -> Int {
     fail Refusal(:full, "A strip holds {max_sightings} sightings.")
   }
 
-  @is_finished = false
+  @note_change(sighting.side)
   @last_number += 1
   @sightings[@last_number] = sighting
   @last_number
@@ -235,8 +317,7 @@ pub fn Strip.remove_sighting(edit self, number: Int) {
     other == number or @sightings.get(other) == (old @sightings).get(other)
   }
 
-  _ = @sighting(number)
-  @is_finished = false
+  @note_change(@sighting(number).side)
   @sightings.retain((other, _) => other != number)
 }
 
@@ -247,8 +328,8 @@ pub fn Strip.set_photo(edit self, number: Int, photo: Photographed?) {
     @sightings.get(number) is some(sighting) and sighting.photo == photo
   }
 
-  // Nothing else changes: not the guess, another herd's photograph, or whether it's finished.
-  claim differs_only_in_photos(old self, self) and @is_finished == old @is_finished
+  // Nothing else changes: not the guess, another herd's photograph, or a sign-off.
+  claim differs_only_in_photos(old self, self) and @is_signed_off == old @is_signed_off
   claim every other: Int {
     other == number or @sightings.get(other) == (old @sightings).get(other)
   }

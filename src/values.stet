@@ -13,6 +13,13 @@ pub type Photographed = Int where 0 <= it <= 1_000_000  // 0 if all were outside
 
 pub type Side = left | right
 
+// A value for each side of the plane.
+pub data BySide<T> { left: T, right: T }
+
+pub fn BySide.on(self, side: Side) -> edit T {
+  if side is :left { @left } else { @right }
+}
+
 // Kilometers and square kilometers are entered and shown to three places.
 type Thousandths = Decimal(3)
 
