@@ -85,11 +85,15 @@ A strip is finished when both sides are signed off, and until then its block can
 or removing a sighting or a blind period undoes its own side's sign-off. Changing the track or heights
 undoes both, and a photograph neither. If one side is awaited, `show` and `close` say which.
 
+Two observers can enter one strip on two calls, and each sign off their own side. Plain `done` is
+refused if a side isn't signed off and another call has changed its sightings or blind periods since
+you last went in by `strip` or `fix strip`. So an observer who has entered nothing can't be waited
+for, and nor can one whose entries were all there when you went in. To be safe, name your side.
+
 If you're cut off, call again and send `use BLOCK` and `fix strip NAME`. Check the listing before you
 repeat a sighting, since one that's sent twice is two herds.
 
-Read each reply before you send the next line, since a refused line doesn't stop those behind it. If
-two of you enter one strip, say `done` after its sightings only when you've both finished.
+Read each reply before you send the next line, since a refused line doesn't stop those behind it.
 
 ## How it estimates
 - **Ground.** For each second in which an observer could see: the distance flown, times their width,
@@ -182,9 +186,13 @@ the report's other lines are only tested, and so is sending it to the caller.
 only tested, and so is saving a track, heights or a blind period as they were given.
 - No strip ever holds a sighting from a time when that side was blind.
 - A sighting that's accepted is added to its strip once, and its number never passes to another herd.
-- A photograph goes to the sighting that it names. The rest of the strip stays as it was, finished or
-  not.
-- Any other change to a strip makes it unfinished, and only `done` after its sightings finishes it.
+- A photograph goes to the sighting that it names. The rest of the strip stays as it was, and so do
+  its sign-offs.
+- Any other change to a side, or to the track or heights, undoes that side's sign-off. That the other
+  side keeps its own is only tested.
+- A side is signed off only after the sightings: by name, or by a plain `done` from a caller who has
+  made all of its changes since the count that they went in with. Taking that count at `strip` or
+  `fix strip` is only tested, and so is accepting a sign-off that's in order.
 - No command changes a strip that it doesn't name, and an answer is accepted only by a strip with
   the serial of the one that was asked about. That no two get the same serial is only tested.
 - A command that writes is answered with `OK` only after the store has said that it's saved. That the

@@ -1,22 +1,35 @@
 // The requests that write. Each edits a draft of the State, which is discarded if it's refused.
-import ./dialogue { Reply, Step }
+import ./block { Flight }
+import ./dialogue { Place, Reply, Step, Visit }
 import ./listing
 import ./protocol { Answer, BlockCommand, Command }
-import ./state { State, StripId, StripKey }
-import ./strip { Sighting }
-import ./values { Name, Side, show_area }
+import ./refusal { Refusal }
+import ./state { State, StripKey }
+import ./strip { Sighting, Strip }
+import ./values { Name, Side, other_side, show_area }
 
 pub fn run(edit state: State, command: Command) -> Reply {
   // A sighting that's accepted is added to its strip once, as it was given.
-  claim if succeeds and command is :answer(id, _, :sighting(sighting)) {
-    (old state).saved_strip(id.key) is some(was)
-      and state.saved_strip(id.key) is some(now)
+  claim if succeeds and command is :answer(visit, _, :sighting(sighting)) {
+    (old state).saved_strip(visit.id.key) is some(was)
+      and state.saved_strip(visit.id.key) is some(now)
       and now.sightings.values() == was.sightings.values() + [sighting]
   }
 
   // An answer is accepted only for the strip that its question was about.
-  claim if succeeds and command is :answer(id, _, _) {
-    (old state).saved_strip(id.key) is some(was) and was.serial == id.serial
+  claim if succeeds and command is :answer(visit, _, _) {
+    (old state).saved_strip(visit.id.key) is some(was) and was.serial == visit.id.serial
+  }
+
+  // A caller stays in the same strip, and their own answers neither hide nor add to the changes
+  // that other calls have made to it.
+  claim if succeeds and command is :answer(visit, _, _) and result.next is some(:strip(next, _)) {
+    next.id == visit.id
+      and (old state).saved_strip(visit.id.key) is some(was)
+      and state.saved_strip(visit.id.key) is some(now)
+      and every side: Side {
+        others_changes(next, now, side) == others_changes(visit, was, side)
+      }
   }
 
   // A photograph goes to the sighting that it names, and leaves the rest of the strip as it was.
@@ -40,15 +53,14 @@ pub fn run(edit state: State, command: Command) -> Reply {
           and now.is_signed_off.on(side) {
         (old state).saved_strip(key) is some(was)
           and strip.is_side_unchanged(was, now, side)
-          and (was.is_signed_off.on(side)
-            or signs_off(command, StripId { key, serial: was.serial }, side))
+          and (was.is_signed_off.on(side) or signs_off(command, key, was, side))
       }
     }
   }
 
   // A strip that's finished afterward has changed only in its photographs.
   claim every key: StripKey {
-    if state.saved_strip(key) is some(now) and now.is_finished() {
+    if is_in_turn(command) and state.saved_strip(key) is some(now) and now.is_finished() {
       (old state).saved_strip(key) is some(was) and strip.differs_only_in_photos(was, now)
     }
   }
@@ -68,12 +80,15 @@ pub fn run(edit state: State, command: Command) -> Reply {
       state.add_strip(key, track)
       Reply {
         summary: "Noted {listing.track(state.strip(key))}.",
-        next: :strip(state.strip_id(key), :heights),
+        next: :strip(Visit(state, key), :heights),
       }
     }
-    :answer(id, step, answer) => {
-      state.check_not_dropped(id)
-      take_answer(edit state, id.key, step, answer)
+    :answer(visit, step, answer) => {
+      state.check_not_dropped(visit.id)
+      before = state.changes_to(visit.id.key)
+      reply = take_answer(edit state, visit, step, answer)
+      same_question = Place.strip(visit.after_answer(before, state.changes_to(visit.id.key)), step)
+      Reply { ..reply, next: reply.next else same_question }
     }
   }
 }
@@ -82,14 +97,22 @@ spec fn is_in_turn(command: Command) -> Bool {
   if command is :answer(_, step, answer) { protocol.is_in_turn(step, answer) } else { true }
 }
 
-spec fn signs_off(command: Command, id: StripId, side: Side) -> Bool {
-  command == :answer(id, :sightings, :done) or command == :answer(id, :sightings, :sign_off(side))
+spec fn others_changes(visit: Visit, strip: Strip, side: Side) -> Int {
+  strip.changes.on(side) - visit.known_changes.on(side)
+}
+
+// It names that side, or it's a plain `done` and no other call has changed that side.
+spec fn signs_off(command: Command, key: StripKey, strip: Strip, side: Side) -> Bool {
+  command is :answer(visit, :sightings, answer)
+    and visit.id.key == key
+    and visit.id.serial == strip.serial
+    and (answer == :sign_off(side) or (answer is :done and others_changes(visit, strip, side) == 0))
 }
 
 spec fn strip_named(command: Command) -> StripKey? {
   match command {
     :new_strip(key, _) => key
-    :answer(id, _, _) => id.key
+    :answer(visit, _, _) => visit.id.key
     :in_block(block, :drop_strip(name)) | :in_block(block, :photo(name, _, _)) => (block, name)
     else => none
   }
@@ -126,15 +149,16 @@ fn run_in_block(edit state: State, block: Name, command: BlockCommand) -> Reply 
   }
 }
 
-fn take_answer(edit state: State, key: StripKey, step: Step, answer: Answer) -> Reply {
+fn take_answer(edit state: State, visit: Visit, step: Step, answer: Answer) -> Reply {
+  key = visit.id.key
   match answer {
     :track(track) => {
       state.edit_strip(key, strip => strip.set_track(track))
-      move_on(edit state, key, step, "Noted {listing.track(state.strip(key))}.")
+      move_on(edit state, visit, step, "Noted {listing.track(state.strip(key))}.")
     }
     :heights(heights) => {
       state.edit_strip(key, strip => strip.set_heights(heights))
-      move_on(edit state, key, step, "Noted {heights.size.with_noun("height", "heights")}.")
+      move_on(edit state, visit, step, "Noted {heights.size.with_noun("height", "heights")}.")
     }
     :blind(period) => {
       state.edit_strip(key, strip => strip.add_blind_period(period))
@@ -153,7 +177,7 @@ fn take_answer(edit state: State, key: StripKey, step: Step, answer: Answer) -> 
     :sign_off(side) => sign_off(edit state, key, [side])
     :done => {
       if step is :heights { state.strip(key).check_has_heights() }
-      move_on(edit state, key, step, "Next question.")
+      move_on(edit state, visit, step, "Next question.")
     }
   }
 }
@@ -172,12 +196,32 @@ fn add_sighting(edit state: State, key: StripKey, sighting: Sighting) -> Reply {
 }
 
 // Goes to the next question, or signs off both sides if that was the last.
-fn move_on(edit state: State, key: StripKey, step: Step, summary: Str) -> Reply {
-  if dialogue.step_after(step) is some(next) {
-    return Reply { summary, next: :strip(state.strip_id(key), next) }
+fn move_on(edit state: State, visit: Visit, step: Step, summary: Str) -> Reply {
+  if dialogue.step_after(step) is some(next) { return Reply { summary, next: :strip(visit, next) } }
+
+  check_can_sign_off_both(state, visit)
+  sign_off(edit state, visit.id.key, Side.all)
+}
+
+fn check_can_sign_off_both(state: State, visit: Visit) {
+  strip = state.strip(visit.id.key)
+  flight = state.block(visit.id.key.0).flight(strip.flight)
+  explanation = match (visit.is_in_doubt(strip, :left), visit.is_in_doubt(strip, :right)) {
+    (false, false) => return
+    (true, false) => one_side_in_doubt(:left, flight)
+    (false, true) => one_side_in_doubt(:right, flight)
+    (true, true) =>
+      "Another call has changed {listing.side(:left, flight)} and {listing.side(:right, flight)},"
+        + " which aren't signed off. To sign off just one: done left, or done right"
   }
 
-  sign_off(edit state, key, Side.all)
+  fail Refusal(:conflict, explanation)
+}
+
+fn one_side_in_doubt(side: Side, flight: Flight) -> Text {
+  other = other_side(side).name
+  "Another call has changed {listing.side(side, flight)}, which isn't signed off."
+    + " To sign off just the {other}: done {other}"
 }
 
 fn sign_off(edit state: State, key: StripKey, sides: [Side]) -> Reply {

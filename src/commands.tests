@@ -272,6 +272,41 @@ test "a sighting undoes its own side's sign-off, and a photograph doesn't" {
   expect caller.send("close").contains("gnu: about 1000, no error range")
 }
 
+test "plain done names each side that another call has changed, and how to sign off one" {
+  var caller = Caller {}
+  caller.enter(lines_to_sightings)
+  (changes, refusal) = each(
+    (
+      ["left 1:00 gnu 5"][..],
+      "the left side (asha), which isn't signed off. To sign off just the right: done right",
+    ),
+    (
+      ["left 1:00 gnu 5", "right 1:00 gnu 5"][..],
+      "the left side (asha) and the right side (juma), which aren't signed off."
+        + " To sign off just one: done left, or done right",
+    ),
+  )
+  first_call = copy caller.place
+  caller.enter(changes)
+  caller.place = first_call
+  expect caller.send("done") == "ERR conflict Another call has changed {refusal}"
+
+  caller.enter(["leave"] + lines_to_fix_sightings)
+  expect caller.send("done").starts_with("OK Finished strip 1: ")
+}
+
+test "a side is signed off only at the sightings" {
+  var caller = in_block()
+  caller.enter(["strip 1"])
+  for answer in ["plains am 10 3:20", "300", "done"] {
+    expect caller.refusal("done left") == "invalid"
+    caller.enter([answer])
+  }
+
+  expect caller.refusal("done port") == "invalid"
+  expect caller.send("done right") == "OK Signed off. Strip 1 is awaiting the left side (asha)."
+}
+
 // ## Closing
 
 test "a block can't be closed while a strip is half entered" {

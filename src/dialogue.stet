@@ -3,10 +3,34 @@
 import ./block { Block }
 import ./protocol
 import ./state { State, StripId, StripKey }
-import ./values { Name }
+import ./strip { Strip }
+import ./values { BySide, Name, Side }
 
 // At `new_strip`, the caller has named a strip, which isn't saved until it has a track.
-pub type Place = lobby | block(Name) | new_strip(StripKey) | strip(StripId, Step)
+pub type Place = lobby | block(Name) | new_strip(StripKey) | strip(Visit, Step)
+
+// One caller's stay in a strip. They know of the changes that it had when they went in, and of
+// their own since. If it has had more, then another call made them.
+pub data Visit { id: StripId, known_changes: BySide<Int> }
+
+pub fn Visit.new(state: State, key: StripKey) -> Visit {
+  Visit { id: state.strip_id(key), known_changes: state.changes_to(key) }
+}
+
+// Another call has changed that side, and its observer may have more to enter.
+pub fn Visit.is_in_doubt(self, strip: Strip, side: Side) -> Bool {
+  not strip.is_signed_off.on(side) and strip.changes.on(side) != @known_changes.on(side)
+}
+
+// Takes the strip's changes before and after one of the caller's own answers.
+pub fn Visit.after_answer(self, before: BySide<Int>, after: BySide<Int>) -> Visit {
+  known_changes = BySide {
+    left: @known_changes.left + (after.left - before.left),
+    right: @known_changes.right + (after.right - before.right),
+  }
+
+  Visit { id: @id, known_changes }
+}
 
 // The questions about a saved strip.
 pub type Step = track | heights | blind | sightings
@@ -39,7 +63,8 @@ pub fn prompt(state: State, place: Place) -> Text {
     :block(name) =>
       "? {block_question(name, state.blocks.get(name) else panic("blocks aren't removed"))}\n"
     :new_strip(key) => "? track Where was strip {key.1} flown? ({protocol.track_form})\n"
-    :strip(id, step) => "? {strip_question(id.key.1, step, state.has_heights(id.key))}\n"
+    :strip(Visit { id, .. }, step) =>
+      "? {strip_question(id.key.1, step, state.has_heights(id.key))}\n"
   }
 }
 

@@ -106,7 +106,11 @@ test "two observers can enter their sides of one strip at once" {
     )
     expect replies.count(reply => reply.starts_with("OK Noted sighting 1: ")) == 1
     expect replies.count(reply => reply.starts_with("OK Noted sighting 2: ")) == 1
-    expect send("left", "done\n").contains(" 2 sightings.")
+
+    sign_offs =
+      simulate(only: [], () => tasks.map(["left", "right"], side => send(side, "done {side}\n")))
+    expect sign_offs.count(reply => reply.starts_with("OK Signed off. ")) == 1
+    expect sign_offs.count(reply => reply.contains(" 2 sightings.")) == 1
   })
 }
 
@@ -198,6 +202,24 @@ test "plain done finishes a strip whose other side is signed off" {
     send_all("asha", ["done left"])
     expect send("juma", "done\n").starts_with("OK Finished strip 1: ")
     expect send("juma", "close\n").contains("gnu: about 1444, no error range\n")
+  })
+}
+
+test "a sighting that races the other observer's plain done leaves its side awaited" {
+  with_server(() => {
+    call("asha", lines_to_sightings)
+    call("juma", lines_to_rejoin)
+    (done, sighting) = simulate(
+      only: [],
+      () => tasks.all(() => send("asha", "done\n"), () => send("juma", "right 1:00 gnu 8\n")),
+    )
+    expect sighting.starts_with("OK ")
+    if not done.starts_with("OK Finished ") {
+      expect done.starts_with("ERR conflict ")
+      send_all("asha", ["done left"])
+    }
+
+    expect send("asha", "close\n").contains("first: 1 (awaiting the right side)\n")
   })
 }
 

@@ -1,9 +1,9 @@
 // Parses a line into a request. What a line may be depends on where the caller is in the dialogue.
 import ./block { Flight, Intent, Seat }
-import ./dialogue { Place, Step }
+import ./dialogue { Place, Step, Visit }
 import ./ground { BlindPeriod }
 import ./refusal { Refusal }
-import ./state { StripId, StripKey }
+import ./state { StripKey }
 import ./strip { Sighting, Track }
 import ./values { Area, Feet, Name, Photographed, Side, read_name, read_time }
 
@@ -23,7 +23,7 @@ pub type Command =
   | new_block(Name)
   | in_block(block: Name, BlockCommand)
   | new_strip(StripKey, Track)
-  | answer(StripId, Step, Answer)
+  | answer(Visit, Step, Answer)
 
 pub type BlockCommand =
   | zone(Intent, name: Name, area: Area)
@@ -84,8 +84,8 @@ pub const help = """
 // Capitals and extra spaces make no difference.
 pub fn parse(place: Place, line: [u8]) -> Request {
   // An answer goes to the strip that was asked about, even if it's a new strip's first.
-  claim if succeeds and result is :command(:answer(id, step, answer)) {
-    place == :strip(id, step) and is_in_turn(step, answer)
+  claim if succeeds and result is :command(:answer(visit, step, answer)) {
+    place == :strip(visit, step) and is_in_turn(step, answer)
   }
 
   claim if succeeds and result is :command(:new_strip(key, _)) { place == :new_strip(key) }
@@ -99,9 +99,9 @@ pub fn parse(place: Place, line: [u8]) -> Request {
     (:new_strip(key), ["show"]) => :query(:show_strip(key))
     (:new_strip(key), ["leave"]) => :query(:use_block(key.0))
     (:new_strip(key), _) => :command(:new_strip(key, parse_track(words)))
-    (:strip(id, _), ["show"]) => :query(:show_strip(id.key))
-    (:strip(id, _), ["leave"]) => :query(:use_block(id.key.0))
-    (:strip(id, step), _) => :command(:answer(id, step, parse_answer(step, words)))
+    (:strip(visit, _), ["show"]) => :query(:show_strip(visit.id.key))
+    (:strip(visit, _), ["leave"]) => :query(:use_block(visit.id.key.0))
+    (:strip(visit, step), _) => :command(:answer(visit, step, parse_answer(step, words)))
     (_, ["new", name]) => :command(:new_block(read_name(name)))
     (_, ["use", name]) => :query(:use_block(read_name(name)))
     (:lobby, _) => fail unknown_command()

@@ -1,5 +1,5 @@
 // The requests that only read.
-import ./dialogue { Reply }
+import ./dialogue { Reply, Visit }
 import ./listing
 import ./protocol { Query }
 import ./refusal { Refusal }
@@ -29,7 +29,7 @@ pub fn run(state: State, query: Query) -> Reply {
     }
     :fix_strip(key) => {
       _ = state.open_block(key.0)
-      Reply { ..show_strip(state, key), next: :strip(state.strip_id(key), :track) }
+      Reply { ..show_strip(state, key), next: :strip(Visit(state, key), :track) }
     }
     :report(name) => report_on(state, name)
     :use_block(name) => Reply {

@@ -4,7 +4,7 @@ import server/store
 import ./block { Block }
 import ./refusal { Refusal }
 import ./strip { Strip, Track }
-import ./values { Name }
+import ./values { BySide, Name }
 
 const max_blocks = 10_000
 const max_strips_per_block = 1_000
@@ -179,6 +179,10 @@ pub fn State.check_not_dropped(self, id: StripId) {
   if @strips.get(id.key)?.serial != some(id.serial) {
     fail Refusal(:missing, "The strip {id.key.1} that you were entering was dropped. Send: leave")
   }
+}
+
+pub fn State.changes_to(self, key: StripKey) -> BySide<Int> {
+  @strips.get(key)?.changes else panic("the strip has just been looked up")
 }
 
 pub fn State.has_heights(self, key: StripKey) -> Bool {

@@ -23,6 +23,8 @@ pub type Strip {
   last_number: Int = 0,
   // A caller has said that there's no more to enter on that side.
   pub readonly is_signed_off: BySide<Bool> = neither_side,
+  // How often each side's sightings or blind periods have been added to or removed.
+  pub readonly changes: BySide<Int> = BySide { left: 0, right: 0 },
   // Tells it from any other strip that has had its name in the block.
   pub readonly serial: Int = 0,
 }
@@ -40,6 +42,15 @@ pub type Strip {
   }
   claim every method except [sign_off] {
     if @is_finished() { differs_only_in_photos(old self, self) }
+  }
+  // No change to a side's herds or blind periods goes uncounted.
+  claim every method {
+    every side: Side {
+      @changes.on(side) > (old self).changes.on(side)
+        or (@changes.on(side) == (old self).changes.on(side)
+          and has_side_of(self, old self, side)
+          and has_side_of(old self, self, side))
+    }
   }
   claim every method { @serial == (old self).serial }
   // A number never passes to another herd, even after its sighting is removed.
@@ -149,7 +160,10 @@ pub fn Strip.set_track(edit self, track: Track) {
     fail Refusal(:conflict, "The strip would end before one of its blind periods.")
   }
 
-  @set_pass(Pass { ..@pass, length: track.length, duration: track.duration })
+  pass = Pass { ..@pass, length: track.length, duration: track.duration }
+  @check_sightings_fit(pass)
+  @is_signed_off = neither_side
+  @pass = pass
   @zone = track.zone
   @flight = track.flight
 }
@@ -161,19 +175,8 @@ pub fn Strip.set_heights(edit self, heights: List<Feet>) {
     is_signed_off: neither_side,
   })
 
-  @set_pass(Pass { ..@pass, heights })
-}
-
-fn Strip.set_pass(edit self, pass: Pass) {
-  claim succeeds == every _, sighting in old @sightings { could_see(pass, sighting) }
-  claim identical(
-    self,
-    if succeeds { Strip { ..old self, pass, is_signed_off: neither_side } } else { old self },
-  )
-
-  @check_sightings_fit(pass)
   @is_signed_off = neither_side
-  @pass = pass
+  @pass = Pass { ..@pass, heights }
 }
 
 fn Strip.check_sightings_fit(self, pass: Pass) {
@@ -233,7 +236,10 @@ pub fn Strip.sign_off(edit self, side: Side) {
 }
 
 // Call it for any change to a side's sightings or blind periods.
-fn Strip.note_change(edit self, side: Side) { @is_signed_off.on(side) = false }
+fn Strip.note_change(edit self, side: Side) {
+  @is_signed_off.on(side) = false
+  @changes.on(side) += 1
+}
 
 // ## Blind periods
 

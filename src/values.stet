@@ -13,6 +13,11 @@ pub type Photographed = Int where 0 <= it <= 1_000_000  // 0 if all were outside
 
 pub type Side = left | right
 
+pub table other_side(side: Side) -> Side {
+  :left  => :right
+  :right => :left
+}
+
 // A value for each side of the plane.
 pub data BySide<T> { left: T, right: T }
 
