@@ -223,6 +223,51 @@ test "a sighting that races the other observer's plain done leaves its side awai
   })
 }
 
+// ## Pasted lines
+
+const lines_with_a_slip: List<Text> = ["left 1:00 gnu 5", "left 2:0o gnu 400", "done", "close"]
+
+fn goodbye_after(line_number: Int) -> Text {
+  "BYE Line {line_number} was refused, and nothing after it was taken.\n"
+}
+
+test "a mistyped sighting stops the lines that were pasted behind it" {
+  pasted = lines_to_sightings + lines_with_a_slip + List.filled(each(0, 5_000), "drop strip 1")
+  with_server(() => {
+    call("asha", [])
+    reply = write_bytes("asha", pasted.join("\n") + "\n", 10s)
+    expect reply.bytes().ends_with(
+      "\nERR invalid A time is minutes:seconds, from 0:00 to 360:00.\n" + goodbye_after(9)
+    )
+    expect reply.is_closed()
+
+    call("later", [])
+    expect send("later", "use mara\n").starts_with("OK Block mara is open.\n")
+    listing = send("later", "show 1\n")
+    expect listing.contains("unfinished") and listing.count("gnu") == 1
+  })
+}
+
+test "a caller who waits for each reply can retype a sighting" {
+  with_server(() => {
+    call("asha", lines_to_sightings + ["left 1:00 gnu 5"])
+    expect send("asha", "left 2:0o gnu 400\n").lines()[1].starts_with("? sighting ")
+    send_all("asha", ["left 2:00 gnu 400", "done"])
+    expect send("asha", "close\n").contains("gnu: about 45000, no error range\n")
+  })
+}
+
+test "the lines behind a refused new don't go to the earlier block" {
+  with_server(() => {
+    call("asha", ["new a", "new b"])
+    expect send("asha", "new a\nzone hills 20\n")
+      == "ERR conflict Block a exists. Send: use a\n" + goodbye_after(3)
+
+    call("later", [])
+    expect not send("later", "use a\nshow\nuse b\nshow\n").contains("hills")
+  })
+}
+
 // ## Failures
 
 // Takes a caller as far as the sightings of a new block's first strip.
