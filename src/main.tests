@@ -268,6 +268,46 @@ test "the lines behind a refused new don't go to the earlier block" {
   })
 }
 
+test "whatever is refused, the call ends exactly if more than blank space is behind it" {
+  (refused, kind) = each(
+    ("blokcs", "unknown"),
+    ("zone hills", "invalid"),
+    ("use c", "missing"),
+    ("close", "missing"),
+    ("new b", "conflict"),
+    ("report", "open"),
+  )
+  blanks = each("", "\n", " \t\r\n\n ")
+  behind = each("", "zone hills 20\n", "z")
+  with_server(() => {
+    call("asha", ["new b"])
+    reply = write_bytes("asha", "\n \r\n{refused}\r\n{blanks}{behind}", 10s)
+    lines = reply.bytes().utf8_lossy().lines()[2..].join("\n") + "\n"
+    (refusal, rest) = lines.cut('\n')
+    expect refusal.starts_with("ERR {kind} ")
+    expect reply.is_closed() != behind.is_empty()
+    question = "? zone What zones make up b? (zone NAME KM2)\n"
+    expect rest
+      == if behind.is_empty() { question.repeat(1 + blanks.count("\n")) } else { goodbye_after(4) }
+
+    call("later", ["use b"])
+    expect not send("later", "show\n").contains("hills")
+  })
+}
+
+test "a line is stopped even if it came in a later write, while the server was busy" {
+  blanks = "\n".repeat(each(0, 30_000))
+  with_server(() => {
+    call("asha", [])
+    set_disk_fault(:slow(1s))
+    expect write_bytes("asha", "new b\nnew b\n", 100ms).bytes().is_empty()
+    expect send("asha", "{blanks}zone hills 20\n").ends_with(goodbye_after(2))
+
+    call("later", ["use b"])
+    expect not send("later", "show\n").contains("hills")
+  })
+}
+
 // ## Failures
 
 // Takes a caller as far as the sightings of a new block's first strip.
