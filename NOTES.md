@@ -13,9 +13,6 @@ SPEC.md is a brief, so these were decided here. The owner may want them otherwis
 - **Should a range be widened where it's known to fall short?** With a few huge herds, herds that have
   gathered, or photographs of only the largest or the smallest, it holds the truth 63 to 86 times in 100 (README.md).
   The strips don't say by how much to widen it, so the report keeps the range and warns.
-- **Should a refused line stop the lines that were pasted after it?** It doesn't. A mistyped sighting
-  followed by `done` finishes the strip without it, and after a refused `new` or `use`, the lines go
-  to the earlier block. The alternative is to hang up when a refused line has others behind it.
 - **Should a herd that was photographed as 0 correct other guesses?** It does. If all three of an
   observer's photographs show 0, their other large herds are "multiplied by 0.00", and twenty herds of
   40 can give "about 0, 95% range 0 to 120". The alternative is to leave such photographs out of the
@@ -30,9 +27,10 @@ SPEC.md is a brief, so these were decided here. The owner may want them otherwis
 5. An error range doesn't claim more certainty than the strips and photographs give. Where it's
    likely to be too narrow, the report says so.
 6. A half-entered strip never gets into an estimate, and a closed block stays as it is until
-   someone reopens it. (The open questions have a way for `done` to come too soon.)
+   someone reopens it.
 7. Nothing that the server has confirmed is lost.
 8. A strip gets into an estimate only when both sides have been signed off since they last changed.
+9. No line that was waiting behind a refused one changes anything.
 
 ## Other rules that a caller would notice
 - Capitals and extra spaces make no difference. A name is 1 to 40 of a-z, 0-9, `-`, `_` and `.`.
@@ -60,3 +58,4 @@ SPEC.md is a brief, so these were decided here. The owner may want them otherwis
   searched, and then to the largest. So it does among all zones if nothing was seen.
 - The server hangs up on something that isn't a command if it hasn't yet accepted a line of that
   call, on a line of over 4,096 bytes, after 30 minutes of silence, and when it can't save a line.
+  Each of those has its own `BYE` and no `ERR`, whether or not other lines are waiting.

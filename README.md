@@ -93,7 +93,10 @@ for, and nor can one whose entries were all there when you went in. To be safe, 
 If you're cut off, call again and send `use BLOCK` and `fix strip NAME`. Check the listing before you
 repeat a sighting, since one that's sent twice is two herds.
 
-Read each reply before you send the next line, since a refused line doesn't stop those behind it.
+You can paste many lines at once. If one is refused and anything but blank space has arrived behind
+it, you get the `ERR` and then `BYE Line 9 was refused, and nothing after it was taken.` Blank lines
+count toward that number. A line that arrives after the refusal can't be stopped, as when a terminal
+or a slow link sends a paste a line at a time. So it's safest to read each reply before you go on.
 
 ## How it estimates
 - **Ground.** For each second in which an observer could see: the distance flown, times their width,
@@ -213,7 +216,7 @@ only tested, and so is saving a track, heights or a blind period as they were gi
 - **The rest of the report,** including its warnings and the next flight. test/reference.py compares
   every line with the plain version's, in 100 random blocks, before and after corrections. They
   include zones with too few strips or none, blind strips, and blocks where nothing was seen.
-- The dialogue, and that a refused line changes nothing.
+- The dialogue, that a refused line changes nothing, and that nor do those waiting behind it.
 - That confirmed lines survive crashes, power failures and a full disk, and that callers can work on
   one block at once.
 - The quotas on a block (test/largest.py). Measured by hand, one with the full million sightings

@@ -22,12 +22,13 @@ pub const options: listener.Options = listener.Options {
 }
 
 pub fn handle_connection(edit connection: listener.Connection) {
-  var place = Place.lobby, has_sent_command = false
+  var place = Place.lobby, has_sent_command = false, line_number = 0
   connection.send("OK Wildlife flight count debrief.\n")
   loop {
     connection.send(dialogue.prompt(database.state(), place))
     connection.mark_idle()  // A shutdown doesn't wait for a connection that is between requests.
     line = connection.read_line(max_line_size)
+    line_number += 1
     if line.trim().is_empty() { continue }
 
     reply = (respond(place, line) else return connection.send("BYE Safe flying.\n")) catch e {
@@ -35,7 +36,16 @@ pub fn handle_connection(edit connection: listener.Connection) {
         // A stranger may be speaking another protocol, so its later lines mustn't run as commands.
         Refusal(refused) if refused.kind is :unknown and not has_sent_command =>
           return connection.send("BYE Begin with new NAME, use NAME, blocks or help.\n")
-        Refusal(refused) => connection.send("ERR {refused.kind.name} {refused.explanation}\n")
+        Refusal(refused) => {
+          // Look first, or a quick answer to the refusal could pass for a pasted line.
+          was_pasted = has_more_waiting(edit connection)
+          connection.send("ERR {refused.kind.name} {refused.explanation}\n")
+          if was_pasted {
+            return connection.send(
+              "BYE Line {line_number} was refused, and nothing after it was taken.\n"
+            )
+          }
+        }
         // Lines that were sent ahead mustn't run as if this one had been saved.
         error.Error(failure) => {
           Log.line("can't save a change: {failure}")
@@ -51,6 +61,19 @@ pub fn handle_connection(edit connection: listener.Connection) {
     connection.send(reply.lines())
     if reply.next is some(next) { place = next }
   }
+}
+
+// Whether anything but blank space has arrived, even if it's still in the socket. It consumes
+// nothing, and doesn't wait for more.
+fn has_more_waiting(edit connection: listener.Connection) -> Bool {
+  var blanks = 0
+  while connection.buffered()[blanks..].trim().is_empty() {
+    if Net.peek(connection.socket) is :quiet { return false }
+    blanks = connection.buffered_size()
+    connection.fill_buffer() catch :closed { return false }
+  }
+
+  true
 }
 
 // Returns none if the caller has quit.
