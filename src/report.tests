@@ -47,6 +47,39 @@ test "photographs replace their guesses, and correct that observer's others of t
     """)
 }
 
+// Enters a strip of 24 km and 8:00, in a block from `in_narrow_block`. If clear, it's 7.2 km2.
+fn fly_long(edit caller: Caller, sightings: [Str], blind: [Str] = []) {
+  caller.strips_flown += 1
+  caller.enter(["strip {caller.strips_flown}", "plains am 24 8:00", "300"])
+  for answers in [blind, sightings] {
+    caller.enter(answers)
+    caller.enter(["done"])
+  }
+}
+
+fn in_narrow_block() -> Caller {
+  var caller = in_block()
+  caller.enter(["fix flight am 300 asha 150 juma 150"])
+  caller
+}
+
+test "photographs of 0 correct other guesses only along with three that show animals" {
+  var caller = in_narrow_block()
+  guesses = List.filled(4, "left 1:00 gnu 40")
+  fly_long(edit caller, guesses + List.filled(3, "left 1:00 gnu 40 photo 0"))
+  for _ in 0..4 { fly_long(edit caller, guesses) }
+  expect report(caller).contains("gnu: about 17778, ")
+  expect report(caller).contains("from 800 on the strips")
+  expect report(caller).contains(
+    "asha: 20 large guesses uncorrected (0 of 3 photographs), and no range covers that error\n"
+  )
+
+  caller.enter(["fix strip 1", "done", "done", "done"])
+  caller.enter(List.filled(3, "left 1:00 gnu 40 photo 60") + ["done"])
+  expect report(caller).contains("gnu: about 17333, 95% range 5549 to 54141\n")
+  expect report(caller).contains("asha: 20 large guesses multiplied by 0.75, from 6 photographs\n")
+}
+
 test "a correction follows its observer to the other seat" {
   var caller = in_block()
   caller.fly("plains", List.filled(3, "left 0:10 zebra 20 photo 40"))
