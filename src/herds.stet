@@ -88,6 +88,14 @@ pub spec fn are_guessers_of(known: Map<Name, Guesser>, herds: [Herd]) -> Bool {
 pub fn guessers(herds: [Herd]) -> Map<Name, Guesser> {
   claim are_guessers_of(result, herds)
 
+  // Photographs of nothing can't by themselves correct a guess, and no correction multiplies by 0.
+  claim every observer, guesser in result {
+    if guesser.correction is some(by) {
+      by.photographed > 0
+        and herds.count(herd => herd.observer == observer and (herd.photo else 0) > 0) >= 3
+    }
+  }
+
   var found = Map<Name, Guesser>()
   for at, herd in herds {
     invariant every earlier in herds[..at] { found.has(earlier.observer) }
