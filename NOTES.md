@@ -8,15 +8,11 @@ SPEC.md is a brief, so these were decided here. The owner may want them otherwis
 - **What is a large herd?** More than ten animals, the usual limit of what an observer can count
   exactly from a plane.
 - **Whose photographs correct a guess?** The same observer's, of the same species, in the same
-  block. With fewer than three, the guess stands and the report says so.
+  block. With fewer than three that show an animal, the guess stands and the report says so.
 - **What is "where" for another flight?** One of the zones that the caller divides the block into.
 - **Should a range be widened where it's known to fall short?** With a few huge herds, herds that have
   gathered, or photographs of only the largest or the smallest, it holds the truth 63 to 86 times in 100 (README.md).
   The strips don't say by how much to widen it, so the report keeps the range and warns.
-- **Should a herd that was photographed as 0 correct other guesses?** It does. If all three of an
-  observer's photographs show 0, their other large herds are "multiplied by 0.00", and twenty herds of
-  40 can give "about 0, 95% range 0 to 120". The alternative is to leave such photographs out of the
-  correction, which would count too many where herds often lie outside the markers.
 - **Who may call?** Anyone who can reach the port. The brief has no accounts.
 
 ## What must always hold
@@ -31,6 +27,7 @@ SPEC.md is a brief, so these were decided here. The owner may want them otherwis
 7. Nothing that the server has confirmed is lost.
 8. A strip gets into an estimate only when both sides have been signed off since they last changed.
 9. No line that was waiting behind a refused one changes anything.
+10. Photographs of nothing can't by themselves correct a guess.
 
 ## Other rules that a caller would notice
 - Capitals and extra spaces make no difference. A name is 1 to 40 of a-z, 0-9, `-`, `_` and `.`.

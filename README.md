@@ -105,7 +105,7 @@ or a slow link sends a paste a line at a time. So it's safest to read each reply
   with more readings than seconds, some aren't used.
 - **Herds.** A photographed count replaces what was spoken. Any other herd of more than 10 is
   multiplied by k = Σ photographed / Σ guessed, over that observer's photographed large herds of that
-  species in the block, if there are at least three.
+  species in the block, if at least three of those photographs show an animal.
 - **Population.** Jolly's ratio method. In each zone, the animals on its n strips (Σy) are multiplied
   by e = area / Σz, where z is a strip's ground. The zones add up to Y.
 - **A zone's variance** is e² × max(Σ((y − h Σy)² / (1 − h)), Σy), where h = z / Σz. Its degrees of
@@ -177,7 +177,8 @@ written plainly over the strips as they were entered.
 - Every strip is one sample of its own zone, empty or not. Every sighting is one herd, with its own
   photograph and its side's observer, and is added once.
 - A photographed herd counts as exactly its photograph. A small group is never corrected, and a large
-  guess is scaled only by the same observer's photographed large herds of that species.
+  guess is scaled only by the same observer's photographed large herds of that species. It takes
+  three photographs that show an animal, so those of nothing can't by themselves correct a guess.
 - A species' line has a range exactly when every zone has five strips with searched ground. If one
   hasn't, the report has a line that begins `No error ranges:`.
 - If a zone has too few strips, such a zone is chosen for the next flight.

@@ -5,7 +5,7 @@ import ./method
 import ./values { Name, Photographed, Spoken }
 
 pub const largest_counted_group = 10
-pub const min_photos = 3  // With fewer, one odd photograph would rescale every herd.
+pub const min_photos = 3  // That show animals. With fewer, one odd one would rescale every herd.
 
 pub data Herd { observer: Name, spoken: Spoken, photo: Photographed? }
 
@@ -52,16 +52,22 @@ pub fn Herd.animals(self, correction: Correction?) -> Int {
 }
 
 pub spec fn is_correction_from(correction: Correction?, comparisons: [Comparison]) -> Bool {
-  by = correction else return comparisons.size < 3
-  comparisons.size >= 3
+  with_animals = comparisons.count(herd => herd.photographed >= 1)
+  by = correction else return with_animals < 3
+  with_animals >= 3
     and by.spoken == comparisons.sum(herd => herd.spoken)
     and by.photographed == comparisons.sum(herd => herd.photographed)
+}
+
+// Only these count toward `min_photos`, though a photograph of 0 then goes into the correction too.
+pub fn photos_with_animals(comparisons: [Comparison]) -> Int {
+  comparisons.count(herd => herd.photographed > 0)
 }
 
 fn correction_from(comparisons: [Comparison]) -> Correction? {
   claim is_correction_from(result, comparisons)
 
-  if comparisons.size < min_photos { return none }
+  if photos_with_animals(comparisons) < min_photos { return none }
   Correction {
     spoken: comparisons.sum(herd => herd.spoken),
     photographed: comparisons.sum(herd => herd.photographed),
@@ -120,5 +126,18 @@ pub fn guessers(herds: [Herd]) -> Map<Name, Guesser> {
   }
 
   for _, edit guesser in found { guesser.correction = correction_from(guesser.comparisons) }
+
+  prove every observer, guesser in found {
+    guesser.comparisons.count(herd => herd.photographed >= 1)
+      <= herds.count(herd => herd.observer == observer and (herd.photo else 0) > 0)
+  } by {
+    comparisons_are_photos(herds, observer)
+  }
+
   found
+}
+
+proof fn comparisons_are_photos(herds: [Herd], observer: Name) {
+  claim method.comparisons(herds, observer).count(herd => herd.photographed >= 1)
+    <= herds.count(herd => herd.observer == observer and (herd.photo else 0) > 0)
 }

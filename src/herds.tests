@@ -32,5 +32,11 @@ test "a small group's photograph replaces its count, but says nothing about gues
 }
 
 test "guesses that were too high come down" {
-  expect sizes([asha(50, 0), asha(50, 30), asha(50, 45), asha(100)]) == [0, 30, 45, 50]
+  expect sizes([asha(50, 0), asha(50, 25), asha(50, 30), asha(50, 45), asha(100)])
+    == [0, 25, 30, 45, 50]
+}
+
+test "a photograph of 0 replaces its guess, but isn't one of the three" {
+  expect sizes([asha(50, 0), asha(50, 30), asha(50, 45), asha(100)]) == [0, 30, 45, 100]
+  expect sizes([asha(50, 1), asha(50, 29), asha(50, 45), asha(100)]) == [1, 29, 45, 50]
 }

@@ -54,7 +54,7 @@ pub spec fn nearest(top: Int, bottom: Int) -> Int {
 pub spec fn animals(herd: Herd, all: [Herd]) -> Int {
   if herd.photo is some(count) { return count }
   known = comparisons(all, herd.observer)
-  if herd.spoken <= 10 or known.size < 3 { return herd.spoken }
+  if herd.spoken <= 10 or known.count(other => other.photographed >= 1) < 3 { return herd.spoken }
   nearest(herd.spoken * known.sum(other => other.photographed), known.sum(other => other.spoken))
 }
 

@@ -171,10 +171,11 @@ fn species_lines(survey: Survey, estimate: Estimate, assessed: Uncertainty?) -> 
 
 fn guesses(observer: Name, guesser: Guesser) -> Text {
   subject = "{observer}: {guesser.unphotographed.size.with_noun("large guess", "large guesses")}"
-  photos = guesser.comparisons.size
+  usable = herds.photos_with_animals(guesser.comparisons)
   correction = guesser.correction
-    else return "{subject} uncorrected ({photos} of {herds.min_photos} photographs), and no range covers that error"
+    else return "{subject} uncorrected ({usable} of {herds.min_photos} photographs), and no range covers that error"
   factor = F64(correction.photographed) / F64(correction.spoken)
+  photos = guesser.comparisons.size
   corrected = "{subject} multiplied by {factor.to_fixed(2)}, from {photos} photographs"
   mismatch = warnings.mismatch(guesser) else return corrected
   "{corrected}, but mostly {mismatch.name} than any of those, and no range covers that error"

@@ -85,8 +85,9 @@ def correct(observer, placed):
     pairs = [herd for herd, _ in own if herd.photo is not None and herd.spoken > 10]
     guesses = [herd.spoken for herd, _ in own if is_guess(herd)]
     words = f"  {observer}: {counted(len(guesses), 'large guess', 'large guesses')}"
-    if len(pairs) < 3:
-        words += f" uncorrected ({len(pairs)} of 3 photographs), and no range covers that error"
+    with_animals = [herd for herd in pairs if herd.photo >= 1]
+    if len(with_animals) < 3:
+        words += f" uncorrected ({len(with_animals)} of 3 photographs), and no range covers that error"
         return Record(factor=1, parts=[], lines=[words] if guesses else [])
 
     spoken = sum(herd.spoken for herd in pairs)

@@ -39,6 +39,8 @@ def sight(rng, caller, strip, species):
     if seconds := plain.seconds_seeing(strip, side):
         spoken = rng.choice([1, 4, 10, 11, 30, 200] * 4 + [3000])
         photo = round(spoken * rng.uniform(0.8, 1.8)) if rng.random() < 0.4 else None
+        if rng.random() < 0.05:
+            photo = 0
         line = f"{side} {clock(rng.choice(seconds))} {species} {spoken}"
         reply = caller.enter(line if photo is None else f"{line} photo {photo}")
         number = int(re.match(r"OK Noted sighting (\d+):", reply[0])[1])
