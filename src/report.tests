@@ -141,6 +141,27 @@ test "the fifth strip with searched ground brings an error range" {
   expect report(caller).contains("and woods has 1.\ntopi: about 800, no error range")
 }
 
+test "a strip counts toward the five only if a tenth of its time was clear" {
+  var caller = in_narrow_block()
+  fly_long(edit caller, List.filled(25, "left 1:00 gnu 9"))
+  var clearer = copy caller
+  for _ in 0..4 {
+    fly_long(edit caller, [], blind: ["left 1:35 8:00", "right 0:00 8:00"])
+    fly_long(edit clearer, [], blind: ["left 1:36 8:00", "right 0:00 8:00"])
+  }
+
+  expect report(caller) == """
+    zone plains: 5 strips searched 10.05 km2 of 800 km2 (1.3%)
+    In plains, 4 strips were too blind to count toward the five.
+    No error ranges: it takes 5 strips in every zone to judge how much counts vary, and plains has 1.
+    gnu: about 17910, no error range
+      plains: about 17910, from 225 on the strips
+    Next flight: plains, which needs 4 more strips.
+    """
+  expect report(clearer).contains("gnu: about 17857, 95% range 1922 to 165855\n")
+  expect not report(clearer).contains("too blind")
+}
+
 // By chance alone, a count of 40 herds is give or take 30%, however evenly they're spread.
 test "four strips that were blind but for a second don't make the fifth one's count precise" {
   var caller = in_block()
