@@ -18,6 +18,12 @@ pub spec fn is_blind(periods: [BlindPeriod], side: Side, second: Int) -> Bool {
   any period in periods { period.side == side and period.from <= second < period.to }
 }
 
+pub spec fn seconds_seeing(pass: Pass, side: Side) -> Int {
+  opaque
+
+  range_list(0, pass.duration).count(second => not is_blind(pass.blind, side, second))
+}
+
 // The height during one second, or 0 if the observer was blind then.
 spec fn height_if_seeing(pass: Pass, side: Side, second: Int) -> Int {
   if is_blind(pass.blind, side, second) { return 0 }

@@ -79,10 +79,15 @@ pub spec fn ground_in(zone: Name, block: Block, strips: [Strip]) -> Int {
   strips_in(zone, strips).sum(strip => ground_of(strip, block))
 }
 
-// Every zone has five strips with some searched ground.
+// Both sides' clear seconds, added together, are at least a tenth of twice its duration.
+pub spec fn counts_toward_five(strip: Strip) -> Bool {
+  clear = ground.seconds_seeing(strip.pass, :left) + ground.seconds_seeing(strip.pass, :right)
+  10 * clear >= 2 * strip.pass.duration
+}
+
 pub spec fn has_enough_strips(block: Block, strips: [Strip]) -> Bool {
   every zone, _ in block.zones {
-    strips_in(zone, strips).count(strip => ground_of(strip, block) > 0) >= 5
+    strips_in(zone, strips).count(strip => counts_toward_five(strip)) >= 5
   }
 }
 

@@ -1,4 +1,6 @@
+import random
 import ./helpers { Caller, in_block }
+import ./values { show_time }
 
 fn report(caller: Caller) -> Text {
   block = caller.state.block("seronera")
@@ -160,6 +162,33 @@ test "a strip counts toward the five only if a tenth of its time was clear" {
     """
   expect report(clearer).contains("gnu: about 17857, 95% range 1922 to 165855\n")
   expect not report(clearer).contains("too blind")
+}
+
+// The periods may overlap, and leave each side from none to a quarter of its time.
+test "however the fog falls, there's a range exactly when five strips were clear enough" (
+  seed: u64,
+) {
+  var rng = random.new(seed), caller = in_narrow_block(), counted = 1, too_blind = 0
+  fly_long(edit caller, ["left 1:00 gnu 9"])
+  for _ in 0..8 {
+    var blind = List<Text>(), clear = 0
+    for side in ["left", "right"] {
+      seconds = if rng.below(4) == 0 { 0 } else { rng.between(1, 120) }
+      clear += seconds
+      blind.push("{side} {show_time(seconds)} 8:00")
+      blind.push("{side} {show_time(rng.between(seconds, 479))} 8:00")
+    }
+
+    fly_long(edit caller, [], blind.map(period => period[..]))
+    if clear >= 96 { counted += 1 } else if clear > 0 { too_blind += 1 }
+
+    text = report(caller)
+    expect text.contains("95% range") == (counted >= 5)
+    expect text.contains("and plains has {counted}.\n") == (counted < 5)
+    expect text.contains("which needs {5 - counted} more ") == (counted < 5)
+    expect text.contains("In plains, {too_blind} strip") == (too_blind > 0)
+    expect text.starts_with("zone plains: {counted + too_blind} strip")
+  }
 }
 
 // By chance alone, a count of 40 herds is give or take 30%, however evenly they're spread.
