@@ -2,9 +2,12 @@
 
 ## Open questions
 SPEC.md is a brief, so these were decided here. The owner may want them otherwise.
-- **How few strips are too few?** Fewer than five with searched ground, in any zone of the block.
-  A strip counts however little it searched, so one clear strip and four in fog get a range, though
-  a very wide one. The alternative is a least share of the ground for each of the five.
+- **How few strips are too few?** Fewer than five that were clear for a tenth of their time, in any
+  zone of the block. A clear strip counts however short it is, so one long strip and four of a second
+  each get a range, though a very wide one.
+- **Do strips that are too blind for the five count toward the thirty?** They do, if they searched any
+  ground. So five clear strips and 25 in fog get no caution about a missed gathering. The alternative
+  is to count the thirty as the five are counted.
 - **What is a large herd?** More than ten animals, the usual limit of what an observer can count
   exactly from a plane.
 - **Whose photographs correct a guess?** The same observer's, of the same species, in the same
@@ -48,7 +51,8 @@ SPEC.md is a brief, so these were decided here. The owner may want them otherwis
 - If a strip is dropped while someone is entering it, their answers are refused until they `leave`,
   even if another strip has taken its name.
 - A zone that has strips can't be dropped, and a block with no zones can't be closed.
-- A strip with both sides blind throughout doesn't count toward its zone's five.
+- A strip with both sides blind throughout is reported as left out. It's in neither its zone's first
+  line nor the number that were "too blind to count toward the five".
 - A zone with no searched ground is left out of the estimates, and the report says so.
 - A zone may have more ground searched than it has, as when it's flown again. The report points it out.
 - Among zones with too few strips, the next flight goes to the one with the least share of its ground

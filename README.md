@@ -57,7 +57,7 @@ zone, and its times count from its start. Here the caller's lines are marked wit
       Next flight: plains, which needs 4 more strips.
     ? closed What next in seronera? (report, reopen, show, help)
 
-Once every zone has five strips, each species gets a line such as
+Once every zone has five strips that were clear enough, each species gets a line such as
 `zebra: about 6242, 95% range 2098 to 18566`.
 
 ## The protocol
@@ -108,6 +108,9 @@ or a slow link sends a paste a line at a time. So it's safest to read each reply
   species in the block, if at least three of those photographs show an animal.
 - **Population.** Jolly's ratio method. In each zone, the animals on its n strips (Σy) are multiplied
   by e = area / Σz, where z is a strip's ground. The zones add up to Y.
+- **Enough strips.** There are ranges only if every zone has five strips that were clear enough: both
+  sides' clear seconds, added together, are at least a tenth of twice the strip's duration. A blinder
+  strip's ground and animals still go into the estimate, and into any range.
 - **A zone's variance** is e² × max(Σ((y − h Σy)² / (1 − h)), Σy), where h = z / Σz. Its degrees of
   freedom are 1 / (Σh² + (Σw)² − Σw²), rounded, where w = h² / (1 − h). For equal strips, that's
   Jolly's variance with n − 1 degrees. If one or two strips have most of the ground, the range is
@@ -141,7 +144,7 @@ herds are photographed. The figures are in every 100 surveys, give or take 1 to 
 | **It holds, or nearly** | | | | |
 | Even | 5, 10, 40 | 94, 96, 97 | 95, 74, 13 | 0, 1, 3 |
 | Strips of 2 to 30 km | 5, 10, 40 | 95, 97, 96 | 83, 54, 4 | 1, 2, 4 |
-| 40 herds a strip, but fog hid 95% of all but one or two strips | 5 | 100, 100 | 68, 35 | 0, 0 |
+| 40 herds a strip, but fog hid 90% of all but one or two strips | 5 | 98, 98 | 57, 37 | 1, 2 |
 | Three zones of unlike density | 5 + 10 + 15 | 98 | 27 | 2 |
 | Four zones, with strips of 2 to 30 km | 5 in each | 98 | 22 | 2 |
 | Bigger herds guessed lower | 40 | 95 | 5 | 5 |
@@ -179,7 +182,7 @@ written plainly over the strips as they were entered.
 - A photographed herd counts as exactly its photograph. A small group is never corrected, and a large
   guess is scaled only by the same observer's photographed large herds of that species. It takes
   three photographs that show an animal, so those of nothing can't by themselves correct a guess.
-- A species' line has a range exactly when every zone has five strips with searched ground. If one
+- A species' line has a range exactly when every zone has five strips that were clear enough. If one
   hasn't, the report has a line that begins `No error ranges:`.
 - If a zone has too few strips, such a zone is chosen for the next flight.
 

@@ -17,7 +17,7 @@ data Ground {
   sigma: F64 = 1.0,               // Herd sizes are log-normal around 20.
   has_equal_strips: Bool = true,  // Each is 10 km, or else 2 to 30.
   is_patchy: Bool = false,        // Four fifths of the herds are on a tenth of the strips.
-  foggy: Int = 0,                 // This many of those flown are blind but for a twentieth.
+  foggy: Int = 0,                 // This many of those flown are blind but for a tenth.
 }
 
 // A large herd's guess is give or take a quarter, and juma's are half as high again as asha's.
@@ -85,10 +85,10 @@ fn World.add_zone(edit self, edit rng: Rng, ground: Ground, guessing: Guessing) 
     strip.set_heights([crew.calibration_height])
     if i < ground.foggy {
       for side in Side.all {
-        strip.add_blind_period(BlindPeriod { side, from: 1, to: 20 })
+        strip.add_blind_period(BlindPeriod { side, from: 2, to: 20 })
       }
 
-      sizes.retain(_ => rng.below(20) == 0)
+      sizes.retain(_ => rng.below(10) == 0)
     }
 
     for size in sizes { _ = strip.add_sighting(sight(edit rng, size, guessing)) }
@@ -163,7 +163,7 @@ test "on unequal strips" {
 }
 
 test "where fog hid nearly all of every strip but one or two" {
-  (foggy, figures) = each((4, (100, 68, 0)), (3, (100, 35, 0)))
+  (foggy, figures) = each((4, (98, 57, 1)), (3, (98, 37, 2)))
   expect measure([Ground { flown: 5, herds: 40.0, foggy }]).is_near(figures)
 }
 

@@ -69,6 +69,12 @@ fn sum_heights(pass: Pass, side: Side) -> Int {
   total
 }
 
+pub fn clear_seconds(pass: Pass, side: Side) -> Int {
+  claim result == seconds_seeing(pass, side)
+
+  blind_seconds(pass, side).count(was_blind => not was_blind)
+}
+
 // Marks each second, so that periods which overlap take no ground away twice.
 fn blind_seconds(pass: Pass, side: Side) -> List<Bool> {
   claim result.size == pass.duration

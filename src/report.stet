@@ -88,6 +88,13 @@ fn cautions(zone: Zone) -> List<Text> {
     )
   }
 
+  too_blind = zone.strip_count() - zone.clear_strip_count()
+  if too_blind > 0 {
+    found.push(
+      "In {zone.name}, {too_blind.with_noun("strip was", "strips were")} too blind to count toward the five."
+    )
+  }
+
   if zone.searched() == 0 {
     found.push(
       "No ground was searched in {zone.name}, so its animals are missing from the estimates."
@@ -105,11 +112,11 @@ fn cautions(zone: Zone) -> List<Text> {
 
 fn why_no_ranges(survey: Survey) -> Text? {
   claim (result is none)
-    == every zone in survey.zones { zone.samples.count(sample => sample.searched > 0) >= 5 }
+    == every zone in survey.zones { zone.samples.count(sample => sample.is_clear_enough) >= 5 }
   claim if result is some(reason) { reason.starts_with("No error ranges: ") }
 
   short = survey.zones.filter_map(zone => {
-    if has_too_few_strips(zone) { "{zone.name} has {zone.strip_count()}" } else { none }
+    if has_too_few_strips(zone) { "{zone.name} has {zone.clear_strip_count()}" } else { none }
   })
 
   if short.is_empty() { return none }
@@ -184,7 +191,7 @@ fn guesses(observer: Name, guesser: Guesser) -> Text {
 fn advice_text(survey: Survey, suggestion: Advice) -> Text {
   match suggestion {
     :fill_in(at) => {
-      needed = min_strips - survey.zones[at].strip_count()
+      needed = min_strips - survey.zones[at].clear_strip_count()
       "{survey.zones[at].name}, which needs {needed.with_noun("more strip", "more strips")}."
     }
     :explore(at) => "{survey.zones[at].name}, which has had the least of its ground searched."

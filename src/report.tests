@@ -192,11 +192,11 @@ test "however the fog falls, there's a range exactly when five strips were clear
 }
 
 // By chance alone, a count of 40 herds is give or take 30%, however evenly they're spread.
-test "four strips that were blind but for a second don't make the fifth one's count precise" {
+test "four strips that took a second each don't make the fifth one's count precise" {
   var caller = in_block()
   caller.fly("plains", List.filled(40, "left 0:10 topi 10"))
-  for _ in 0..4 {
-    caller.fly("plains", [], blind: ["left 0:01 3:20", "right 0:01 3:20"])
+  for name in 2..=5 {
+    caller.enter(["strip {name}", "plains am 0.05 0:01", "300", "done", "done"])
   }
 
   text = report(caller)

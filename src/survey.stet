@@ -1,12 +1,17 @@
 // A block's strips, reduced to what an estimate needs and sorted into their zones.
 import ./block { Block, Flight }
+import ./ground { Pass }
 import ./herds { Herd }
 import ./method
 import ./strip { Strip }
 import ./values { Area, Name }
 
-// One strip: the ground searched in square meters, and the herds of each species on it.
-pub data Sample { searched: Size, herds: Map<Name, List<Herd>> }
+// One strip.
+pub data Sample {
+  searched: Size,         // In square meters.
+  is_clear_enough: Bool,  // To count toward the five strips that a range needs.
+  herds: Map<Name, List<Herd>>,
+}
 
 pub data Zone { name: Name, area: Area, samples: List<Sample> }
 
@@ -17,9 +22,11 @@ pub data Survey {
 }
 
 pub spec fn is_sample_of(sample: Sample, strip: Strip, block: Block) -> Bool {
-  sample.searched == method.ground_of(strip, block) and every species: Name {
-    sample.herds_of(species) == method.herds_on(strip, block, species)
-  }
+  sample.searched == method.ground_of(strip, block)
+    and sample.is_clear_enough == method.counts_toward_five(strip)
+    and every species: Name {
+      sample.herds_of(species) == method.herds_on(strip, block, species)
+    }
 }
 
 // Each strip is one sample, in the same order, however little was seen on it.
@@ -107,7 +114,16 @@ fn sample(strip: Strip, block: Block) -> Sample {
       .push(Herd { observer, spoken: seen.spoken, photo: seen.photo })
   }
 
-  Sample { searched: strip.searched(flight), herds: by_species }
+  Sample {
+    searched: strip.searched(flight),
+    is_clear_enough: is_clear_enough(strip.pass),
+    herds: by_species,
+  }
+}
+
+// The observers could see for at least a tenth of their time, taken together.
+fn is_clear_enough(pass: Pass) -> Bool {
+  10 * (ground.clear_seconds(pass, :left) + ground.clear_seconds(pass, :right)) >= 2 * pass.duration
 }
 
 pub fn Sample.herds_of(self, species: Name) -> [Herd] {
@@ -119,13 +135,16 @@ pub fn Zone.searched(self) -> Int { @samples.sum(each => each.searched) }
 // A strip that was blind throughout says nothing about the zone, so it isn't counted.
 pub fn Zone.strip_count(self) -> Int { @samples.count(each => each.searched > 0) }
 
+// The others are still in the estimate, but they say too little about how much counts vary.
+pub fn Zone.clear_strip_count(self) -> Int { @samples.count(each => each.is_clear_enough) }
+
 pub proof fn same_strip_counts(survey: Survey, block: Block, strips: [Strip]) {
   require is_survey_of(survey, block, strips)
   claim method.has_enough_strips(block, strips)
-    == every zone in survey.zones { zone.samples.count(sample => sample.searched > 0) >= 5 }
+    == every zone in survey.zones { zone.samples.count(sample => sample.is_clear_enough) >= 5 }
 
   prove every zone in survey.zones {
-    zone.samples.count(sample => sample.searched > 0)
-      == method.strips_in(zone.name, strips).count(strip => method.ground_of(strip, block) > 0)
+    zone.samples.count(sample => sample.is_clear_enough)
+      == method.strips_in(zone.name, strips).count(strip => method.counts_toward_five(strip))
   }
 }

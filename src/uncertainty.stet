@@ -34,12 +34,12 @@ pub fn Range.rounded_around(self, estimate: F64) -> Range {
   Range { low: min(@low.floor(), estimate), high: max(@high.ceil(), estimate) }
 }
 
-pub fn has_too_few_strips(zone: Zone) -> Bool { zone.strip_count() < min_strips }
+pub fn has_too_few_strips(zone: Zone) -> Bool { zone.clear_strip_count() < min_strips }
 
 pub fn assess(survey: Survey, estimate: Estimate) -> Uncertainty? {
-  // There's a range exactly when every zone has five strips with some searched ground.
+  // There's a range exactly when every zone has five strips that were clear enough.
   claim (result is not none)
-    == every zone in survey.zones { zone.samples.count(sample => sample.searched > 0) >= 5 }
+    == every zone in survey.zones { zone.samples.count(sample => sample.is_clear_enough) >= 5 }
 
   if survey.zones.any(zone => has_too_few_strips(zone)) { return none }
 

@@ -12,8 +12,12 @@ fn herd(spoken: Spoken, photo: Photographed? = none) -> Herd {
 
 // A zone whose strips are each 4 km2.
 fn zone_of(area_km2: Int, strips: [List<Herd>]) -> Zone {
-  samples =
-    strips.map(found => Sample { searched: 4 * km2, herds: Map.of_pairs([("topi", found)]) })
+  samples = strips.map(found => Sample {
+    searched: 4 * km2,
+    is_clear_enough: true,
+    herds: Map.of_pairs([("topi", found)]),
+  })
+
   Zone { name: "plains", area: area_km2 * km2, samples }
 }
 
@@ -60,6 +64,7 @@ test "whatever was seen, the range has some width and holds its estimate" (
 ) {
   samples = strips.map(strip => Sample {
     searched: strip.searched,
+    is_clear_enough: true,
     herds: Map.of_pairs([("topi", strip.found.map(((spoken, photo)) => herd(spoken, photo)))]),
   })
 
@@ -127,7 +132,7 @@ fn zone_with_ground(edit rng: random.Rng, ground: [Searched]) -> Zone {
   samples = ground.map(searched => {
     found =
       List.filled_by(poisson(edit rng, F64(searched) / F64(km2)), _ => herd(rng.between(1, 10)))
-    Sample { searched, herds: Map.of_pairs([("topi", found)]) }
+    Sample { searched, is_clear_enough: true, herds: Map.of_pairs([("topi", found)]) }
   })
 
   Zone { name: "plains", area: 800 * km2, samples }

@@ -62,13 +62,16 @@ def zone_of(block, name):
                 Record(**vars(seen), observer=flight.seats[seen.side][0])
                 for seen in strip.sightings.values()
             ]
-            strips.append(Record(ground=ground(strip, flight), herds=herds))
+            clear = sum(len(seconds_seeing(strip, side)) for side in flight.seats)
+            counts = clear >= Fraction(2 * strip.seconds, 10)
+            strips.append(Record(ground=ground(strip, flight), herds=herds, counts=counts))
 
     searched = [strip for strip in strips if strip.ground > 0]
     total, area = sum(strip.ground for strip in strips), block.zones[name]
     return Record(
         name=name, area=area, strips=searched, blind=len(strips) - len(searched), ground=total,
         scale=Fraction(area, total) if total else None,
+        toward_five=sum(strip.counts for strip in strips),
     )
 
 
@@ -180,6 +183,8 @@ def ground_lines(zones):
     for zone in zones:
         if zone.blind:
             lines.append(f"Left out of {zone.name}: {counted(zone.blind, 'strip')} with both sides blind throughout.")
+        if too_blind := sum(not strip.counts for strip in zone.strips):
+            lines.append(f"In {zone.name}, {counted(too_blind, 'strip was', 'strips were')} too blind to count toward the five.")
         if not zone.strips:
             lines.append(f"No ground was searched in {zone.name}, so its animals are missing from the estimates.")
         if zone.ground > zone.area:
@@ -194,13 +199,13 @@ def least_searched(zones):
 def report(block):
     """Returns the report's lines. One that depends on Student's t is a record of its figures."""
     zones = [zone_of(block, name) for name in block.zones]
-    short = [zone for zone in zones if len(zone.strips) < 5]
+    short = [zone for zone in zones if zone.toward_five < 5]
     seen = {each.species for strip in block.strips.values() for each in strip.sightings.values()}
     estimates = {species: estimate(zones, species) for species in sorted(seen)}
 
     lines = ground_lines(zones)
     if short:
-        have = ", ".join(f"{zone.name} has {len(zone.strips)}" for zone in short)
+        have = ", ".join(f"{zone.name} has {zone.toward_five}" for zone in short)
         lines.append(f"No error ranges: it takes 5 strips in every zone to judge how much counts vary, and {have}.")
     if not seen:
         lines.append("No animals were seen. That doesn't show that there are none.")
@@ -216,7 +221,7 @@ def report(block):
 
     if short:
         zone = least_searched(short)
-        return lines + [f"Next flight: {zone.name}, which needs {counted(5 - len(zone.strips), 'more strip')}."]
+        return lines + [f"Next flight: {zone.name}, which needs {counted(5 - zone.toward_five, 'more strip')}."]
     if not seen:
         return lines + [f"Next flight: {least_searched(zones).name}, which has had the least of its ground searched."]
 

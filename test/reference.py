@@ -24,7 +24,7 @@ PHRASES = [
     "both sides blind", "No ground was searched", "More ground was searched", "No error ranges",
     "No animals were seen", "95% range", " sightings, so there may", "held most of the animals",
     "uncorrected", "photographs\n", "mostly smaller", "mostly larger", "a gathering",
-    "which needs", "has had the least", "narrow the ranges by about",
+    "which needs", "has had the least", "narrow the ranges by about", "was too blind", "were too blind",
 ]
 
 
@@ -61,6 +61,8 @@ def fly(rng, caller, name, zone, species_here):
         start = rng.randrange(strip.seconds - 30)
         strip.blind.append((rng.choice(SIDES), start, start + rng.randint(1, 30)))
     strip.blind += [(side, 0, strip.seconds) for side in rng.choice([[]] * 18 + [["left"], SIDES])]
+    if rng.random() < 0.1:  # Fog leaves about a tenth of the time.
+        strip.blind += [(side, rng.randrange(strip.seconds // 5), strip.seconds) for side in SIDES]
     caller.enter(*(f"{side} {clock(start)} {clock(end)}" for side, start, end in strip.blind), "done")
 
     for _ in range(rng.choice([0, 2, 6, 12]) if species_here else 0):
