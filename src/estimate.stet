@@ -48,16 +48,23 @@ pub spec fn is_estimate_of(estimate: Estimate, survey: Survey, species: Name) ->
 pub fn Estimate.new(survey: Survey, species: Name) -> Estimate {
   claim is_estimate_of(result, survey, species)
 
-  var all_herds = List<Herd>()
-  for zone in survey.zones {
-    for sample in zone.samples { all_herds.extend(sample.herds_of(species)) }
-  }
-
+  all_herds = gather_herds(survey.zones, species)
   guessers = herds.guessers(all_herds)
   zones = survey.zones.map(
     zone => estimate_zone(zone, zone.samples.map(sample => count(sample, species, guessers)))
   )
   Estimate { species, sightings: all_herds.size, guessers, zones }
+}
+
+fn gather_herds(zones: [Zone], species: Name) -> List<Herd> {
+  claim result == herds_in(zones, species)
+
+  var found = List<Herd>()
+  for zone in zones {
+    for sample in zone.samples { found.extend(sample.herds_of(species)) }
+  }
+
+  found
 }
 
 fn count(sample: Sample, species: Name, guessers: Map<Name, Guesser>) -> Int {
