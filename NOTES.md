@@ -44,7 +44,7 @@ SPEC.md is a brief, so these were decided here. The owner may want them otherwis
 - A track or heights undo both sign-offs even if they're typed as they were, though `done` keeps
   them. A blind period that's already there undoes nothing, and nor does fixing a zone or a flight.
 - Any caller may sign off either side by naming it. Another call's photograph, track or heights don't
-  get a plain `done` refused. If both sides do, the refusal names both.
+  get a plain `done` refused. If other calls have changed both sides, the refusal names both.
 - A strip that was saved before sides were signed off has both if it was finished, or else neither.
 - A sighting's number is never used again on its strip. A strip that's dropped and entered again is a
   new one, whose sightings count from 1.

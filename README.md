@@ -195,11 +195,11 @@ only tested, and so is saving a track, heights or a blind period as they were gi
 - A sighting that's accepted is added to its strip once, and its number never passes to another herd.
 - A photograph goes to the sighting that it names. The rest of the strip stays as it was, and so do
   its sign-offs.
-- Any other change to a side, or to the track or heights, undoes that side's sign-off. That the other
-  side keeps its own is only tested.
-- A side is signed off only after the sightings: by name, or by a plain `done` from a caller who has
-  made all of its changes since the count that they went in with. Taking that count at `strip` or
-  `fix strip` is only tested, and so is accepting a sign-off that's in order.
+- Any other change to a side undoes its sign-off, and a change to the track or heights undoes both.
+  That a side keeps its sign-off when only the other changes is only tested.
+- A side is signed off only after the sightings: by name, or by a plain `done` if no other call has
+  changed it since the caller went in. Noting how the strip stood when they went in is only tested,
+  and so is accepting a sign-off that's in order.
 - No command changes a strip that it doesn't name, and an answer is accepted only by a strip with
   the serial of the one that was asked about. That no two get the same serial is only tested.
 - A command that writes is answered with `OK` only after the store has said that it's saved. That the
@@ -221,6 +221,8 @@ only tested, and so is saving a track, heights or a blind period as they were gi
   every line with the plain version's, in 100 random blocks, before and after corrections. They
   include zones with too few strips or none, blind strips, and blocks where nothing was seen.
 - The dialogue, that a refused line changes nothing, and that nor do those waiting behind it.
+- That strips saved before there were sign-offs are read rightly. Once this version has opened a data
+  folder, going back to an earlier one takes a backup.
 - That confirmed lines survive crashes, power failures and a full disk, and that callers can work on
   one block at once.
 - The quotas on a block (test/largest.py). Measured by hand, one with the full million sightings
