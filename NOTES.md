@@ -5,9 +5,10 @@ SPEC.md is a brief, so these were decided here. The owner may want them otherwis
 - **How few strips are too few?** Fewer than five that were clear for a tenth of their time, in any
   zone of the block. A clear strip counts however short it is, so one long strip and four of a second
   each get a range, though a very wide one.
-- **Do strips that are too blind for the five count toward the thirty?** They do, if they searched any
-  ground. So five clear strips and 25 in fog get no caution about a missed gathering. The alternative
-  is to count the thirty as the five are counted.
+- **Does a block where nothing was seen get the caution about a gathering in a total?** It does if the
+  total has ranges, by rule 5, though its own report has no range and so no such caution.
+- **Which blocks does `uncorrected guesses in` name?** All that have any of that species, in both
+  censuses, even if only one census is over its fifth.
 - **What is a large herd?** More than ten animals, the usual limit of what an observer can count
   exactly from a plane.
 - **Whose photographs correct a guess?** The same observer's, of the same species, in the same
@@ -31,6 +32,8 @@ SPEC.md is a brief, so these were decided here. The owner may want them otherwis
 8. A strip gets into an estimate only when both sides have been signed off since they last changed.
 9. No line that was waiting behind a refused one changes anything.
 10. Photographs of nothing can't by themselves correct a guess.
+11. A total counts each of its blocks exactly once, and never disagrees with their own reports.
+12. A rise or fall is declared only when its printed range excludes 0%.
 
 ## Other rules that a caller would notice
 - Capitals and extra spaces make no difference. A name is 1 to 40 of a-z, 0-9, `-`, `_` and `.`.
@@ -57,6 +60,13 @@ SPEC.md is a brief, so these were decided here. The owner may want them otherwis
 - A zone may have more ground searched than it has, as when it's flown again. The report points it out.
 - Among zones with too few strips, the next flight goes to the one with the least share of its ground
   searched, and then to the largest. So it does among all zones if nothing was seen.
+- Only the strips that count toward a zone's five count toward the thirty that lift the caution about
+  a gathering.
+- A census keeps its blocks in the order given, and replies name them in that order, the old census's
+  first. A list of more than 50 is `invalid`, and the 1,001st census is `full`.
+- A total leaves out a report's line on an observer's correction unless it's a warning.
+- A change of exactly -12.5% prints as -12%, and a density's halves are rounded up too.
+- Uncorrected guesses are scaled up without rounding, and compared with their own census's printed total.
 - The server hangs up on something that isn't a command if it hasn't yet accepted a line of that
   call, on a line of over 4,096 bytes, after 30 minutes of silence, and when it can't save a line.
   Each of those has its own `BYE` and no `ERR`, whether or not other lines are waiting.
