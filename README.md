@@ -164,8 +164,9 @@ The report warns about a species, and leaves its range as it is, if:
 - most of the animals that an observer guessed are in herds larger than any that they photographed.
 
 A gathering that every strip missed leaves no sign, so the ranges come with a caution whenever a zone
-has under 30 strips. The table doesn't count that as a warning. Even 30 can miss a gathering on less
-than a tenth of the strips. If you know where the herds are, make that ground a zone of its own.
+has under 30 strips that were clear enough. The table doesn't count that as a warning. Even 30 can
+miss a gathering on less than a tenth of the strips. If you know where the herds are, make that
+ground a zone of its own.
 
 ## What's proved
 The proofs are about calls that return, so they don't rule out a panic. Those about saved data rely

@@ -289,6 +289,20 @@ test "ranges come with a caution about gatherings, until every zone has thirty s
   expect not report(caller).contains("gathering")
 }
 
+test "a strip that's too blind for the five doesn't count toward the thirty" {
+  var caller = in_narrow_block()
+  for count in [4, 5, 6, 5, 5] {
+    fly_long(edit caller, List.filled(count, "left 1:00 gnu 10"))
+  }
+
+  (fog_from, has_caution) = each(("1:35", true), ("1:36", false))
+  for _ in 0..25 {
+    fly_long(edit caller, [], blind: ["left {fog_from} 8:00", "right 0:00 8:00"])
+  }
+
+  expect report(caller).contains("with under 30 strips, as in plains.\n") == has_caution
+}
+
 // ## The next flight
 
 // Flies a strip for each count.

@@ -9,7 +9,7 @@ import ./values { Area, Name }
 // One strip.
 pub data Sample {
   searched: Size,         // In square meters.
-  is_clear_enough: Bool,  // To count toward the five strips that a range needs.
+  is_clear_enough: Bool,  // To count toward a zone's five strips, and its thirty.
   herds: Map<Name, List<Herd>>,
 }
 

@@ -14,7 +14,7 @@ pub const ample_strips = 30
 pub fn is_scarce(estimate: Estimate) -> Bool { estimate.sightings < ample_sightings }
 
 // Nothing on the strips shows that this has happened, so it depends only on how many there are.
-pub fn could_miss_a_gathering(zone: Zone) -> Bool { zone.strip_count() < ample_strips }
+pub fn could_miss_a_gathering(zone: Zone) -> Bool { zone.clear_strip_count() < ample_strips }
 
 // The number of herds in the largest tenth, if they hold most of the animals. Where sizes are that
 // uneven, much of the population is in herds that are too rare to have been met.

@@ -225,7 +225,7 @@ def report(block):
     if not seen:
         return lines + [f"Next flight: {least_searched(zones).name}, which has had the least of its ground searched."]
 
-    if thin := ", ".join(zone.name for zone in zones if len(zone.strips) < 30):
+    if thin := ", ".join(zone.name for zone in zones if zone.toward_five < 30):
         lines.append(
             "No range covers a gathering that every strip missed."
             f" That's a real risk with under 30 strips, as in {thin}."
