@@ -90,6 +90,14 @@ pub fn run(edit state: State, command: Command) -> Reply {
       same_question = Place.strip(visit.after_answer(before, state.changes_to(visit.id.key)), step)
       Reply { ..reply, next: reply.next else same_question }
     }
+    :census(intent, name, census) => {
+      state.set_census(intent, name, census)
+      Reply { summary: "Census {name}: {census.describe()}." }
+    }
+    :drop_census(name) => {
+      state.remove_census(name)
+      Reply { summary: "Dropped census {name}." }
+    }
   }
 }
 

@@ -162,6 +162,19 @@ test "a close that races a reopen still gets its report" {
   })
 }
 
+test "of a census and a block that take the same name at once, one is refused" {
+  with_server(() => {
+    call("chief", ["new mara"])
+    call("asha", [])
+    (census, block) = simulate(
+      only: [],
+      () => tasks.all(() => send("asha", "census wet mara\n"), () => send("chief", "new wet\n")),
+    )
+    expect [census, block].count(reply => reply.starts_with("OK ")) == 1
+    expect [census, block].count(reply => reply.starts_with("ERR conflict ")) == 1
+  })
+}
+
 // ## Signing off
 
 const lines_to_rejoin: List<Text> = ["use mara", "fix strip 1", "done", "done", "done"]
@@ -388,5 +401,24 @@ test "whatever fails, a confirmed correction or close is kept, and any other is 
     call("juma", ["use mara"])
     found = send("juma", "{query}\n")
     expect found.contains(after) or (found.contains(before) and not reply.starts_with("OK "))
+  })
+}
+
+test "whatever fails, a confirmed change to a census is kept, and any other is whole or absent" {
+  (line, after) = each(
+    ("census dry b a", "OK 2 censuses.\n  dry: b a\n  wet: a\n"),
+    ("fix census wet b a", "OK 1 census.\n  wet: b a\n"),
+    ("drop census wet", "OK 0 censuses.\n"),
+  )
+  with_server(() => {
+    call("asha", ["new a", "new b", "census wet a"])
+    reply = simulate(() => send("asha", "{line}\n"))
+    power_loss()
+    start([])
+
+    call("juma", [])
+    found = send("juma", "censuses\n")
+    is_unchanged = found.starts_with("OK 1 census.\n  wet: a\n")
+    expect found.starts_with(after) or (is_unchanged and not reply.starts_with("OK "))
   })
 }

@@ -1,5 +1,6 @@
 // Parses a line into a request. What a line may be depends on where the caller is in the dialogue.
 import ./block { Flight, Intent, Seat }
+import ./census { Census }
 import ./dialogue { Place, Step, Visit }
 import ./ground { BlindPeriod }
 import ./refusal { Refusal }
@@ -12,6 +13,7 @@ pub type Request = quit | query(Query) | command(Command) | close(Name)
 pub type Query =
   | help
   | blocks
+  | censuses
   | use_block(Name)
   | show_block(Name)
   | show_strip(StripKey)
@@ -24,6 +26,8 @@ pub type Command =
   | in_block(block: Name, BlockCommand)
   | new_strip(StripKey, Track)
   | answer(Visit, Step, Answer)
+  | census(Intent, name: Name, census: Census)
+  | drop_census(Name)
 
 pub type BlockCommand =
   | zone(Intent, name: Name, area: Area)
@@ -60,6 +64,7 @@ pub const sighting_form = "left|right M:SS SPECIES COUNT [photo COUNT]"
 const photo_form = "photo STRIP SIGHTING COUNT"
 pub const zone_form = "zone NAME KM2"
 pub const flight_form = "flight NAME FEET LEFT-OBSERVER METERS RIGHT-OBSERVER METERS"
+const census_form = "census NAME BLOCK BLOCK ..."
 
 pub const help = """
   new BLOCK, use BLOCK, blocks  start a survey block, go on with one, or list them
@@ -78,6 +83,9 @@ pub const help = """
   show, show STRIP              list what has been entered
   close, report                 close the block and get its report, or see that again
   reopen                        add a flight to a closed block, or correct it
+  {census_form}   save a list of blocks that are counted together
+  fix census NAME BLOCK ...     replace its list
+  drop census NAME, censuses    remove a census but not its blocks, or list them all
   help, quit
   """
 
@@ -104,6 +112,11 @@ pub fn parse(place: Place, line: [u8]) -> Request {
     (:strip(visit, step), _) => :command(:answer(visit, step, parse_answer(step, words)))
     (_, ["new", name]) => :command(:new_block(read_name(name)))
     (_, ["use", name]) => :query(:use_block(read_name(name)))
+    (_, ["censuses"]) => :query(:censuses)
+    (_, ["census", ..]) => :command(parse_census(:add, words[1..]))
+    (_, ["fix", "census", ..]) => :command(parse_census(:fix, words[2..]))
+    (_, ["drop", "census", name]) => :command(:drop_census(read_name(name)))
+    (_, ["drop", "census", ..]) => fail expected("drop census NAME")
     (:lobby, _) => fail unknown_command()
     (:block(block), ["show"]) => :query(:show_block(block))
     (:block(block), ["show", name]) => :query(:show_strip((block, read_name(name))))
@@ -113,6 +126,11 @@ pub fn parse(place: Place, line: [u8]) -> Request {
     (:block(block), ["report"]) => :query(:report(block))
     (:block(block), _) => :command(:in_block(block, parse_block_command(words)))
   }
+}
+
+fn parse_census(intent: Intent, words: [Str]) -> Command {
+  [name, ..] = words else fail expected(census_form)
+  :census(intent, read_name(name), Census(words[1..].map(word => read_name(word))))
 }
 
 fn parse_block_command(words: [Str]) -> BlockCommand {

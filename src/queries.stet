@@ -21,6 +21,7 @@ pub fn run(state: State, query: Query) -> Reply {
   match query {
     :help => Reply { summary: "Commands:", details: protocol.help.lines().map(line => "{line}") }
     :blocks => list_blocks(state)
+    :censuses => list_censuses(state)
     :show_block(name) => show_block(state, name)
     :show_strip(key) => show_strip(state, key)
     :begin_strip(key) => {
@@ -43,6 +44,12 @@ fn list_blocks(state: State) -> Reply {
   var details = List<Text>()
   for row in state.blocks.all() { details.push("{row.key()} {row.value().status()}") }
   Reply { summary: "{details.size.with_noun("block", "blocks")}.", details }
+}
+
+fn list_censuses(state: State) -> Reply {
+  var details = List<Text>()
+  for row in state.censuses.all() { details.push("{row.key()}: {row.value().describe()}") }
+  Reply { summary: "{details.size.with_noun("census", "censuses")}.", details }
 }
 
 fn show_block(state: State, name: Name) -> Reply {

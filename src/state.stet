@@ -1,13 +1,15 @@
 // The stored data, and the rules that every change to it has to follow.
 import server/saved_state
 import server/store
-import ./block { Block }
+import ./block { Block, Intent }
+import ./census { Census }
 import ./refusal { Refusal }
 import ./strip { Strip, Track }
 import ./values { BySide, Name }
 
 const max_blocks = 10_000
 const max_strips_per_block = 1_000
+const max_censuses = 1_000
 
 // A block's name, and then a strip's.
 pub type StripKey = (Name, Name)
@@ -27,6 +29,7 @@ StripIndexes is store.Indexes<StripKey, Strip> {
 pub type State {
   pub readonly blocks: store.Table<Name, Block> = store.Table(),
   strips: store.Table<StripKey, Strip, store.InMemory, StripIndexes> = store.Table(),
+  pub readonly censuses: store.Table<Name, Census> = store.Table(),
 }
 
 pub State is store.Tables
@@ -88,6 +91,26 @@ pub State is saved_state.Stored {
     kept_places_stay =
       tx.keeps_rule("a block, a flight and a zone with strips are never removed", places_stay)
     proved require kept_places_stay
+
+    blocks_exist = after.censuses.all_changes(before.censuses, (_, _, later) => {
+      census = later else return true
+      census.blocks.all(name => after.blocks.has(name))
+    })
+
+    kept_blocks_exist = tx.keeps_rule("a census lists only blocks that exist", blocks_exist)
+    proved require kept_blocks_exist
+
+    names_differ = after.censuses.all_changes(
+      before.censuses,
+      (name, _, later) => later is none or not after.blocks.has(name),
+    )
+      and after.blocks.all_changes(
+        before.blocks,
+        (name, earlier, _) => earlier is not none or not after.censuses.has(name),
+      )
+
+    kept_names_differ = tx.keeps_rule("a census and a block can't share a name", names_differ)
+    proved require kept_names_differ
   }
 }
 
@@ -117,6 +140,10 @@ pub fn State.open_block(self, name: Name) -> Block {
 pub fn State.add_block(edit self, name: Name) {
   if @blocks.has(name) {
     fail Refusal(:conflict, "Block {name} exists. Send: use {name}")
+  }
+
+  if @censuses.has(name) {
+    fail Refusal(:conflict, "There's a census {name}, so a block can't have that name.")
   }
 
   if @blocks.size() >= max_blocks { fail Refusal(:full, "The server holds {max_blocks} blocks.") }
@@ -245,4 +272,36 @@ pub fn State.remove_strip(edit self, key: StripKey) {
   _ = @open_block(key.0)
   _ = @strip(key)
   @strips.remove(key)
+}
+
+// ## Censuses
+
+fn State.census(self, name: Name) -> Census {
+  @censuses.get(name) else fail Refusal(:missing, "There's no census {name}.")
+}
+
+pub fn State.set_census(edit self, intent: Intent, name: Name, census: Census) {
+  if intent is :fix { _ = @census(name) }
+  if @blocks.has(name) {
+    fail Refusal(:conflict, "There's a block {name}, so a census can't have that name.")
+  }
+
+  if intent is :add { @check_can_add_census(name) }
+  for block in census.blocks { _ = @block(block) }
+  @censuses.put(name, census)
+}
+
+fn State.check_can_add_census(self, name: Name) {
+  if @censuses.has(name) {
+    fail Refusal(:conflict, "There's a census {name} already. To change it: fix census {name}")
+  }
+
+  if @censuses.size() >= max_censuses {
+    fail Refusal(:full, "The server holds {max_censuses} censuses.")
+  }
+}
+
+pub fn State.remove_census(edit self, name: Name) {
+  _ = @census(name)
+  @censuses.remove(name)
 }
