@@ -12,14 +12,16 @@ const groups_missed = 3.0
 
 data Variance { size: F64, freedom: F64 }
 
-// What a zone's strips leave in doubt. `missed` is for a zone where none of the species was seen,
-// and is the number that it could hold all the same.
-data ZoneDoubt { sampling: Variance, missed: F64 }
+// What a zone's strips leave in doubt. A zone where none of the species was seen could hold some
+// all the same, so `unseen_expansion` is its expansion. For any other zone it's 0.
+data ZoneDoubt { sampling: Variance, unseen_expansion: F64 }
 
-// The fields are private, so the only way to a range is through `assess`.
+// The fields are private, so the only way to a range is through zones that have enough strips.
 pub type Uncertainty {
   population: F64,
   certain: F64,  // The animals that were counted or photographed, and not guessed.
+  animals: Int,  // Those on the strips, after correction.
+  sightings: Int,
   zones: List<ZoneDoubt>,
   corrections: List<Variance>,
 }
@@ -43,27 +45,58 @@ pub fn assess(survey: Survey, estimate: Estimate) -> Uncertainty? {
 
   if survey.zones.any(zone => has_too_few_strips(zone)) { return none }
 
-  group_size = mean_group_size(estimate)
   var population = 0.0, certain = 0.0, zones = List<ZoneDoubt>()
   for i, zone in survey.zones {
     counts = estimate.zones[i].counts
     population += F64(counts.sum()) * expansion(zone)
     certain += certain_animals(zone, estimate.species)
-    missed = if counts.sum() == 0 { groups_missed * group_size * expansion(zone) } else { 0.0 }
-    zones.push(ZoneDoubt { sampling: sampling_variance(zone, counts), missed })
+    zones.push(zone_doubt(zone, counts))
   }
 
-  Uncertainty { population, certain, zones, corrections: correction_variances(survey, estimate) }
+  Uncertainty {
+    population,
+    certain,
+    animals: estimate.zones.sum(zone => zone.counts.sum()),
+    sightings: estimate.sightings,
+    zones,
+    corrections: correction_variances(survey, estimate),
+  }
+}
+
+// What `assess` gives for any species that the survey didn't see.
+pub fn assess_unseen(survey: Survey) -> Uncertainty? {
+  claim (result is not none)
+    == every zone in survey.zones { zone.samples.count(sample => sample.is_clear_enough) >= 5 }
+
+  if survey.zones.any(zone => has_too_few_strips(zone)) { return none }
+
+  zones = survey.zones.map(zone => zone_doubt(zone, List.filled(zone.samples.size, 0)))
+  Uncertainty { population: 0.0, certain: 0.0, animals: 0, sightings: 0, zones, corrections: [] }
+}
+
+// Takes in another block, as if its zones and corrections were this one's.
+pub fn Uncertainty.add(edit self, other: Uncertainty) {
+  @population += other.population
+  @certain += other.certain
+  @animals += other.animals
+  @sightings += other.sightings
+  @zones.extend(other.zones)
+  @corrections.extend(other.corrections)
+}
+
+fn zone_doubt(zone: Zone, counts: [Int]) -> ZoneDoubt {
+  ZoneDoubt {
+    sampling: sampling_variance(zone, counts),
+    unseen_expansion: if counts.sum() == 0 { expansion(zone) } else { 0.0 },
+  }
 }
 
 // How many of the zone's animals each one on its strips stands for.
 fn expansion(zone: Zone) -> F64 { F64(zone.area) / F64(zone.searched()) }
 
-fn mean_group_size(estimate: Estimate) -> F64 {
-  animals = estimate.zones.sum(zone => zone.counts.sum())
-
+fn Uncertainty.mean_group_size(self) -> F64 {
   // Photographs can bring a group down to nothing, but one that was missed has an animal in it.
-  if animals <= estimate.sightings { 1.0 } else { F64(animals) / F64(estimate.sightings) }
+  if @animals <= @sightings { 1.0 } else { F64(@animals) / F64(@sightings) }
 }
 
 fn certain_animals(zone: Zone, species: Name) -> F64 {
@@ -157,7 +190,8 @@ pub fn Uncertainty.range(self) -> Range {
     weighted += part.size * t95(part.freedom).powi(2)
   }
 
-  for zone in @zones { missed_squares += zone.missed.powi(2) }
+  missed = groups_missed * @mean_group_size()
+  for zone in @zones { missed_squares += (missed * zone.unseen_expansion).powi(2) }
 
   stretch = if variance == 0.0 {
     1.0
@@ -171,14 +205,14 @@ pub fn Uncertainty.range(self) -> Range {
 
 // What to expect if one zone had `growth` times as many strips, and they were like those so far.
 pub fn Uncertainty.with_more_ground(self, zone: Size, growth: F64) -> Uncertainty {
-  ZoneDoubt { sampling, missed } = @zones[zone]
+  ZoneDoubt { sampling, unseen_expansion } = @zones[zone]
   var after = copy self
   after.zones[zone] = ZoneDoubt {
     sampling: Variance {
       size: sampling.size / growth,
       freedom: (sampling.freedom + 1.0) * growth - 1.0,
     },
-    missed: missed / growth,
+    unseen_expansion: unseen_expansion / growth,
   }
 
   after

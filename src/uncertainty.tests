@@ -21,10 +21,12 @@ fn zone_of(area_km2: Int, strips: [List<Herd>]) -> Zone {
   Zone { name: "plains", area: area_km2 * km2, samples }
 }
 
-fn range_of(zones: List<Zone>) -> Range {
+fn uncertainty_of(zones: List<Zone>) -> Uncertainty {
   survey = Survey { zones, species: ["topi"], flights: 1 }
-  (assess(survey, Estimate(survey, "topi")) else panic("there are enough strips")).range()
+  assess(survey, Estimate(survey, "topi")) else panic("there are enough strips")
 }
+
+fn range_of(zones: List<Zone>) -> Range { uncertainty_of(zones).range() }
 
 test "strips that agree by luck don't give an exact answer" {
   range = range_of([zone_of(800, List.filled(5, [herd(1)]))])
@@ -73,6 +75,28 @@ test "whatever was seen, the range has some width and holds its estimate" (
   range = range_of(survey.zones)
   expect 0.0 <= range.low < range.high < F64.infinity()
   expect range.low.floor() <= population <= range.high.ceil()
+}
+
+// ## Several blocks
+
+type Group = Int where 1 <= it <= 10
+
+test "two blocks with no guesses have the range that one block with both zones would" (
+  first: [List<Group>; 5],
+  second: [List<Group>; 6],
+) {
+  plains = zone_of(800, first.map(groups => groups.map(size => herd(size))))
+  woods = zone_of(10, second.map(groups => groups.map(size => herd(size))))
+  var both = uncertainty_of([plains])
+  both.add(uncertainty_of([woods]))
+  expect both.range() == range_of([plains, woods])
+}
+
+test "a species that wasn't seen is assessed as any other would be" {
+  strips = each(4, 5)
+  zones: List<Zone> = [zone_of(800, List.filled(strips, [herd(9)])), zone_of(5, List.filled(7, []))]
+  survey = Survey { zones, species: ["topi"], flights: 1 }
+  expect assess_unseen(survey) == assess(survey, Estimate(survey, "dodo"))
 }
 
 // ## Surveys of a known population
