@@ -23,4 +23,4 @@ pub fn Census.new(blocks: [Name]) -> Census {
   Census { blocks }
 }
 
-pub fn Census.describe(self) -> Text { @blocks.map(block => "{block}").join(" ") }
+pub fn Census.describe(self) -> Text { @blocks.join(" ") }

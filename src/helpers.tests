@@ -77,6 +77,38 @@ pub fn Caller.fly(edit self, zone: Str, sightings: [Str], blind: [Str] = []) {
   @enter(["done"])
 }
 
+// Enters and closes a block of 720 km2, with a strip of 7.2 km2 for each count. It has that many
+// sightings of 10 gnu, and the first strip has the extra ones too.
+pub fn block_lines(name: Str, counts: [Int], extra: [Str] = []) -> List<Text> {
+  var lines: List<Text> = ["new {name}", "zone plains 720", "flight am 300 asha 150 juma 150"]
+  for i, count in counts {
+    lines.extend(["strip {i + 1}", "plains am 24 8:00", "300", "done"])
+    lines.grow_by(count, "left 1:00 gnu 10")
+    if i == 0 { lines.append(extra.map(line => "{line}")) }
+    lines.push("done")
+  }
+
+  lines + ["close"]
+}
+
+pub fn Caller.count_block(edit self, name: Str, counts: [Int], extra: [Str] = []) {
+  @enter(block_lines(name, counts, extra))
+}
+
+// A caller at the first question, on a server with two years' censuses and some odd blocks.
+pub fn with_censuses() -> Caller {
+  var caller = Caller {}
+  caller.count_block("n25", [8, 10, 12, 9, 11], ["left 1:00 eland 6"])
+  caller.count_block("s25", [4, 6, 5, 7, 3])
+  caller.count_block("n26", [4, 5, 6, 5, 5])
+  caller.count_block("s26", [2, 4, 3, 3, 3])
+  caller.count_block("thin", [5, 5, 5, 5])
+  caller.count_block("p", [4, 4, 4, 4, 4], List.filled(3, "left 1:00 gnu 40 photo 60"))
+  caller.count_block("u", [4, 4, 4, 4, 4], ["left 1:00 gnu 50"])
+  caller.enter(["census y25 n25 s25", "census y26 n26 s26"])
+  Caller { state: caller.state }
+}
+
 // How many herds happen to be on ground that has this many on average.
 pub fn poisson(edit rng: Rng, mean: F64) -> Int {
   var count = 0, left = mean + (1.0 - rng.float()).ln()

@@ -3,7 +3,7 @@ import tasks
 import server/scenarios {
   checkpoint, close, power_loss, send_sigterm, set_disk_fault, start, wait, write_bytes,
 }
-import ./helpers { lines_to_sightings }
+import ./helpers { block_lines, lines_to_sightings }
 
 with scenarios
 
@@ -162,6 +162,8 @@ test "a close that races a reopen still gets its report" {
   })
 }
 
+// ## Censuses
+
 test "of a census and a block that take the same name at once, one is refused" {
   with_server(() => {
     call("chief", ["new mara"])
@@ -172,6 +174,41 @@ test "of a census and a block that take the same name at once, one is refused" {
     )
     expect [census, block].count(reply => reply.starts_with("OK ")) == 1
     expect [census, block].count(reply => reply.starts_with("ERR conflict ")) == 1
+  })
+}
+
+test "a call may begin with a census, whose total is the same after a power failure" {
+  with_server(() => {
+    call("chief", block_lines("n26", [4, 5, 6, 5, 5]) + block_lines("s26", [4, 4, 3, 3, 3]))
+    call("asha", [])
+    expect send("asha", "census y26 n26 s26\n").starts_with("OK Census y26: n26 s26.\n? start ")
+    total = send("asha", "total y26\n")
+    expect total.contains("gnu: about 8400, ")
+
+    power_loss()
+    start([])
+    call("later", [])
+    expect send("later", "total y26\n") == total
+  })
+}
+
+// Once the changes begin, the two blocks are never closed at the same time.
+test "a total that races changes to its blocks has them as they stood at one moment" {
+  with_server(() => {
+    call("asha", block_lines("a", [1]) + block_lines("b", [1]) + ["census both a b"])
+    for name in ["juma", "neema"] { call(name, []) }
+    changes = "use a\nreopen\nfix zone plains 72\nuse b\nreopen\nuse a\nclose\n"
+    (_, first, second) = simulate(
+      only: [],
+      () => tasks.all(
+        () => send("asha", changes),
+        () => send("juma", "total both\n"),
+        () => send("neema", "total both\n"),
+      ),
+    )
+    for reply in [first, second] {
+      expect reply.starts_with("ERR open ") or reply.contains("gnu: about 2000, ")
+    }
   })
 }
 

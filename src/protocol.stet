@@ -20,6 +20,7 @@ pub type Query =
   | begin_strip(StripKey)
   | fix_strip(StripKey)
   | report(Name)
+  | total(Name)
 
 pub type Command =
   | new_block(Name)
@@ -86,6 +87,7 @@ pub const help = """
   {census_form}   save a list of blocks that are counted together
   fix census NAME BLOCK ...     replace its list
   drop census NAME, censuses    remove a census but not its blocks, or list them all
+  total NAME                    add up a census's closed blocks, or take one block alone
   help, quit
   """
 
@@ -117,6 +119,8 @@ pub fn parse(place: Place, line: [u8]) -> Request {
     (_, ["fix", "census", ..]) => :command(parse_census(:fix, words[2..]))
     (_, ["drop", "census", name]) => :command(:drop_census(read_name(name)))
     (_, ["drop", "census", ..]) => fail expected("drop census NAME")
+    (_, ["total", name]) => :query(:total(read_name(name)))
+    (_, ["total", ..]) => fail expected("total NAME")
     (:lobby, _) => fail unknown_command()
     (:block(block), ["show"]) => :query(:show_block(block))
     (:block(block), ["show", name]) => :query(:show_strip((block, read_name(name))))

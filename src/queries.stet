@@ -1,10 +1,12 @@
 // The requests that only read.
 import ./dialogue { Reply, Visit }
+import ./findings { Findings }
 import ./listing
 import ./protocol { Query }
 import ./refusal { Refusal }
 import ./report
 import ./state { State, StripKey }
+import ./total
 import ./values { Name, show_area }
 
 pub fn run(state: State, query: Query) -> Reply {
@@ -33,6 +35,7 @@ pub fn run(state: State, query: Query) -> Reply {
       Reply { ..show_strip(state, key), next: :strip(Visit(state, key), :track) }
     }
     :report(name) => report_on(state, name)
+    :total(name) => total_of(state, name)
     :use_block(name) => Reply {
       summary: "Block {name} is {state.block(name).status()}.",
       next: :block(name),
@@ -83,4 +86,28 @@ fn report_on(state: State, name: Name) -> Reply {
 
   strips = state.strips_of(name).map(((_, strip)) => strip)
   Reply { summary: "Block {name} is closed.", details: report.lines(block, strips) }
+}
+
+fn total_of(state: State, name: Name) -> Reply {
+  names = state.blocks_in(name)
+  check_closed(state, names)
+  blocks = findings_of(state, names)
+  Reply {
+    summary: "Total of {name}: {blocks.size.with_noun("block", "blocks")},"
+      + " covering {show_area(total.area_covered(blocks))}.",
+    details: total.lines(blocks),
+  }
+}
+
+fn check_closed(state: State, names: [Name]) {
+  open = names.filter(name => not state.block(name).is_closed)
+  if not open.is_empty() {
+    fail Refusal(:open, "Close these blocks first: {open.join(" ")}")
+  }
+}
+
+fn findings_of(state: State, names: [Name]) -> List<Findings> {
+  names.map(
+    name => Findings(name, state.block(name), state.strips_of(name).map(((_, strip)) => strip))
+  )
 }

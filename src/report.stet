@@ -6,9 +6,11 @@ import ./herds { Guesser }
 import ./method
 import ./strip { Strip }
 import ./survey { Survey, Zone, same_strip_counts }
-import ./uncertainty { Uncertainty, has_too_few_strips, min_strips }
+import ./uncertainty { Range, Uncertainty, has_too_few_strips, min_strips }
 import ./values { Name, show_area }
 import ./warnings
+
+pub const nothing_seen = "No animals were seen. That doesn't show that there are none."
 
 // A species' first line, such as "zebra: about 6242, 95% range 2098 to 18566".
 spec fn is_headline(line: [u8], species: Name, population: Int, has_range: Bool) -> Bool {
@@ -45,9 +47,7 @@ pub fn lines(block: Block, strips: [Strip]) -> List<Text> {
   for zone in survey.zones { report.append(cautions(zone)) }
   if why_no_ranges(survey) is some(reason) { report.push(reason) }
 
-  if survey.species.is_empty() {
-    report.push("No animals were seen. That doesn't show that there are none.")
-  }
+  if survey.species.is_empty() { report.push(nothing_seen) }
 
   var uncertainties = List<Uncertainty>()
   for at, species in survey.species {
@@ -134,10 +134,13 @@ fn gathering_caution(survey: Survey) -> Text? {
   "No range covers a gathering that every strip missed. That's a real risk with under {warnings.ample_strips} strips, as in {thin.join(", ")}."
 }
 
-fn range_text(estimate: Estimate, assessed: Uncertainty?) -> Text {
-  exact = (assessed else return "no error range").range()
-  range = exact.rounded_around(F64(estimate.population()))
-  "95% range {range.low.to_fixed(0)} to {range.high.to_fixed(0)}"
+pub fn headline(species: Name, population: i128, range: Range?) -> Text {
+  "{species}: about {population}, {range_text(range)}"
+}
+
+fn range_text(range: Range?) -> Text {
+  Range { low, high } = range else return "no error range"
+  "95% range {low.to_fixed(0)} to {high.to_fixed(0)}"
 }
 
 fn species_lines(survey: Survey, estimate: Estimate, assessed: Uncertainty?) -> List<Text> {
@@ -149,9 +152,8 @@ fn species_lines(survey: Survey, estimate: Estimate, assessed: Uncertainty?) -> 
       assessed is not none,
     )
 
-  var found: List<Text> = [
-    "{estimate.species}: about {estimate.population()}, {range_text(estimate, assessed)}",
-  ]
+  range = assessed.map(doubt => doubt.range().rounded_around(F64(estimate.population())))
+  var found: List<Text> = [headline(estimate.species, estimate.population(), range)]
   for i, zone in estimate.zones {
     if zone.population is some(population) {
       found.push(

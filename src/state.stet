@@ -280,6 +280,12 @@ fn State.census(self, name: Name) -> Census {
   @censuses.get(name) else fail Refusal(:missing, "There's no census {name}.")
 }
 
+// A block stands for a census of one.
+pub fn State.blocks_in(self, name: Name) -> List<Name> {
+  if @blocks.has(name) { return [name] }
+  @censuses.get(name)?.blocks else fail Refusal(:missing, "There's no census or block {name}.")
+}
+
 pub fn State.set_census(edit self, intent: Intent, name: Name, census: Census) {
   if intent is :fix { _ = @census(name) }
   if @blocks.has(name) {

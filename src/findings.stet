@@ -1,0 +1,42 @@
+// What a closed block's report says, in a form that can be added up. It keeps none of the
+// sightings, so a census needs only one block's at a time.
+import ./block { Block }
+import ./estimate { Estimate }
+import ./strip { Strip }
+import ./survey { Survey }
+import ./uncertainty { Uncertainty }
+import ./values { Name }
+
+// One species in one block.
+pub data Finding { population: i128, uncertainty: Uncertainty? }
+
+pub data Findings {
+  block: Name,
+  area_covered: Int,            // That of the zones with searched ground.
+  species: Map<Name, Finding>,  // Those that were seen.
+  unseen: Uncertainty?,         // That of any other species.
+}
+
+pub fn Findings.new(name: Name, block: Block, strips: [Strip]) -> Findings {
+  survey = Survey(block, strips)
+  var species = Map<Name, Finding>()
+  for seen in survey.species { species[seen] = Finding(survey, seen) }
+
+  Findings {
+    block: name,
+    area_covered: survey.zones.sum(zone => if zone.searched() > 0 { zone.area } else { 0 }),
+    species,
+    unseen: uncertainty.assess_unseen(survey),
+  }
+}
+
+fn Finding.new(survey: Survey, species: Name) -> Finding {
+  estimate = Estimate(survey, species)
+  Finding { population: estimate.population(), uncertainty: uncertainty.assess(survey, estimate) }
+}
+
+pub fn Findings.population(self, species: Name) -> i128 { @species.get(species)?.population else 0 }
+
+pub fn Findings.uncertainty(self, species: Name) -> Uncertainty? {
+  if @species.get(species) is some(found) { found.uncertainty } else { @unseen }
+}

@@ -1,0 +1,58 @@
+// A census's total over its blocks.
+import ./findings { Findings }
+import ./report
+import ./uncertainty { Range }
+import ./values { Name }
+
+// One species' figure and range, as they're printed.
+pub data Total { population: i128, range: Range? }
+
+pub fn Total.new(blocks: [Findings], species: Name) -> Total {
+  population = blocks.sum(block => block.population(species))
+  Total { population, range: exact_range(blocks, species)?.rounded_around(F64(population)) }
+}
+
+// Returns none if any block has too few strips.
+fn exact_range(blocks: [Findings], species: Name) -> Range? {
+  var all = try blocks[0].uncertainty(species)
+  for block in blocks[1..] { all.add(try block.uncertainty(species)) }
+  all.range()
+}
+
+pub fn area_covered(blocks: [Findings]) -> Int { blocks.sum(block => block.area_covered) }
+
+// In alphabetical order.
+pub fn species_seen(blocks: [Findings]) -> List<Name> {
+  var seen = Set<Name>()
+  for block in blocks { seen.extend(block.species.keys()) }
+  seen.keys().sorted()
+}
+
+pub fn lines(blocks: [Findings]) -> List<Text> {
+  var found = List<Text>()
+  seen = species_seen(blocks)
+  if seen.is_empty() { found.push(report.nothing_seen) }
+  for species in seen { found.append(species_lines(blocks, species)) }
+  found
+}
+
+fn species_lines(blocks: [Findings], species: Name) -> List<Text> {
+  Total { population, range } = Total(blocks, species)
+  per_km2 = density(population, area_covered(blocks))
+  var found: List<Text> = ["{report.headline(species, population, range)}, {per_km2} per km2"]
+  for block in blocks { found.append(block_lines(block, species)) }
+  found
+}
+
+fn block_lines(block: Findings, species: Name) -> List<Text> {
+  finding = block.species.get(species) else return ["  {block.block}: none seen"]
+  ["  {block.block}: about {finding.population}"]
+}
+
+fn density(population: i128, square_meters: Int) -> Text {
+  thousandths = population.mul_div(1_000_000_000, square_meters, :half_up)
+    else panic("animals are seen only on searched ground")
+  "{thousandths / 1_000}.{Int(thousandths % 1_000).zero_pad(3)}"
+}
+
+expect density(1, 16_000_000) == "0.063" and density(15_000, 1_000) == "15000000.000"
