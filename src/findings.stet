@@ -2,19 +2,24 @@
 // sightings, so a census needs only one block's at a time.
 import ./block { Block }
 import ./estimate { Estimate }
+import ./report
 import ./strip { Strip }
 import ./survey { Survey }
 import ./uncertainty { Uncertainty }
 import ./values { Name }
+import ./warnings
 
 // One species in one block.
-pub data Finding { population: i128, uncertainty: Uncertainty? }
+pub data Finding { population: i128, uncertainty: Uncertainty?, warnings: List<Text> }
 
 pub data Findings {
   block: Name,
   area_covered: Int,            // That of the zones with searched ground.
   species: Map<Name, Finding>,  // Those that were seen.
   unseen: Uncertainty?,         // That of any other species.
+  cautions: List<Text>,
+  shortfalls: List<Text>,  // The zones with too few strips for a range, and how many they have.
+  thin_zones: List<Text>,  // Those that could have missed a gathering.
 }
 
 pub fn Findings.new(name: Name, block: Block, strips: [Strip]) -> Findings {
@@ -22,17 +27,32 @@ pub fn Findings.new(name: Name, block: Block, strips: [Strip]) -> Findings {
   var species = Map<Name, Finding>()
   for seen in survey.species { species[seen] = Finding(survey, seen) }
 
+  var cautions = List<Text>(), shortfalls = List<Text>(), thin_zones = List<Text>()
+  for zone in survey.zones {
+    label = "{zone.name} of {name}"
+    cautions.append(report.cautions(zone, label))
+    if report.shortfall(zone, label) is some(shortfall) { shortfalls.push(shortfall) }
+    if warnings.could_miss_a_gathering(zone) { thin_zones.push(label) }
+  }
+
   Findings {
     block: name,
     area_covered: survey.zones.sum(zone => if zone.searched() > 0 { zone.area } else { 0 }),
     species,
     unseen: uncertainty.assess_unseen(survey),
+    cautions,
+    shortfalls,
+    thin_zones,
   }
 }
 
 fn Finding.new(survey: Survey, species: Name) -> Finding {
   estimate = Estimate(survey, species)
-  Finding { population: estimate.population(), uncertainty: uncertainty.assess(survey, estimate) }
+  Finding {
+    population: estimate.population(),
+    uncertainty: uncertainty.assess(survey, estimate),
+    warnings: report.species_warnings(survey, estimate),
+  }
 }
 
 pub fn Findings.population(self, species: Name) -> i128 { @species.get(species)?.population else 0 }
@@ -40,3 +60,5 @@ pub fn Findings.population(self, species: Name) -> i128 { @species.get(species)?
 pub fn Findings.uncertainty(self, species: Name) -> Uncertainty? {
   if @species.get(species) is some(found) { found.uncertainty } else { @unseen }
 }
+
+pub fn Findings.has_ranges(self) -> Bool { @unseen is not none }

@@ -44,7 +44,7 @@ pub fn lines(block: Block, strips: [Strip]) -> List<Text> {
   spec has_ranges = method.has_enough_strips(block, strips)
   proof same_strip_counts(survey, block, strips)
   var report = survey.zones.map(zone => coverage(zone))
-  for zone in survey.zones { report.append(cautions(zone)) }
+  for zone in survey.zones { report.append(cautions(zone, zone.name)) }
   if why_no_ranges(survey) is some(reason) { report.push(reason) }
 
   if survey.species.is_empty() { report.push(nothing_seen) }
@@ -65,7 +65,7 @@ pub fn lines(block: Block, strips: [Strip]) -> List<Text> {
     if assessed is some(found) { uncertainties.push(found) }
   }
 
-  if not uncertainties.is_empty() and gathering_caution(survey) is some(caution) {
+  if not uncertainties.is_empty() and gathering_caution(thin_zones(survey)) is some(caution) {
     report.push(caution)
   }
 
@@ -79,31 +79,30 @@ fn coverage(zone: Zone) -> Text {
     + " {show_area(zone.searched())} of {show_area(zone.area)} ({percent.to_fixed(1)}%)"
 }
 
-fn cautions(zone: Zone) -> List<Text> {
+// `label` is what to call the zone, since a total has to name its block too.
+pub fn cautions(zone: Zone, label: Str) -> List<Text> {
   var found = List<Text>()
   blind = zone.samples.size - zone.strip_count()
   if blind > 0 {
     found.push(
-      "Left out of {zone.name}: {blind.with_noun("strip", "strips")} with both sides blind throughout."
+      "Left out of {label}: {blind.with_noun("strip", "strips")} with both sides blind throughout."
     )
   }
 
   too_blind = zone.strip_count() - zone.clear_strip_count()
   if too_blind > 0 {
     found.push(
-      "In {zone.name}, {too_blind.with_noun("strip was", "strips were")} too blind to count toward the five."
+      "In {label}, {too_blind.with_noun("strip was", "strips were")} too blind to count toward the five."
     )
   }
 
   if zone.searched() == 0 {
-    found.push(
-      "No ground was searched in {zone.name}, so its animals are missing from the estimates."
-    )
+    found.push("No ground was searched in {label}, so its animals are missing from the estimates.")
   }
 
   if zone.searched() > zone.area {
     found.push(
-      "More ground was searched than {zone.name} has. Unless it was flown again, check its area."
+      "More ground was searched than {label} has. Unless it was flown again, check its area."
     )
   }
 
@@ -115,21 +114,27 @@ fn why_no_ranges(survey: Survey) -> Text? {
     == every zone in survey.zones { zone.samples.count(sample => sample.is_clear_enough) >= 5 }
   claim if result is some(reason) { reason.starts_with("No error ranges: ") }
 
-  short = survey.zones.filter_map(zone => {
-    if has_too_few_strips(zone) { "{zone.name} has {zone.clear_strip_count()}" } else { none }
-  })
-
-  if short.is_empty() { return none }
-  "No error ranges: it takes {min_strips} strips in every zone to judge how much counts vary, and {short.join(", ")}."
+  no_ranges_reason(survey.zones.filter_map(zone => shortfall(zone, zone.name)))
 }
 
-fn gathering_caution(survey: Survey) -> Text? {
-  thin = survey.zones.filter_map(zone => if warnings.could_miss_a_gathering(zone) {
-    zone.name
+pub fn shortfall(zone: Zone, label: Str) -> Text? {
+  if has_too_few_strips(zone) { "{label} has {zone.clear_strip_count()}" } else { none }
+}
+
+pub fn no_ranges_reason(shortfalls: [Text]) -> Text? {
+  if shortfalls.is_empty() { return none }
+  "No error ranges: it takes {min_strips} strips in every zone to judge how much counts vary, and {shortfalls.join(", ")}."
+}
+
+fn thin_zones(survey: Survey) -> List<Text> {
+  survey.zones.filter_map(zone => if warnings.could_miss_a_gathering(zone) {
+    "{zone.name}"
   } else {
     none
   })
+}
 
+pub fn gathering_caution(thin: [Text]) -> Text? {
   if thin.is_empty() { return none }
   "No range covers a gathering that every strip missed. That's a real risk with under {warnings.ample_strips} strips, as in {thin.join(", ")}."
 }
@@ -162,20 +167,33 @@ fn species_lines(survey: Survey, estimate: Estimate, assessed: Uncertainty?) -> 
     }
   }
 
-  if warnings.is_scarce(estimate) {
-    sightings = estimate.sightings.with_noun("sighting", "sightings")
-    found.push("  only {sightings}, so there may be more than these figures show")
-  } else if warnings.dominant_herds(survey, estimate) is some(few) {
-    found.push(
-      "  {few} of {estimate.sightings} herds held most of the animals, so there may be more than these figures show"
-    )
-  }
-
+  if herds_warning(survey, estimate) is some(warning) { found.push("  {warning}") }
   for observer, guesser in estimate.guessers {
     if not guesser.unphotographed.is_empty() { found.push("  {guesses(observer, guesser)}") }
   }
 
   found
+}
+
+// The lines under a species that say that the truth may be outside its range.
+pub fn species_warnings(survey: Survey, estimate: Estimate) -> List<Text> {
+  var found = List<Text>()
+  if herds_warning(survey, estimate) is some(warning) { found.push(warning) }
+  for observer, guesser in estimate.guessers {
+    if warnings.has_doubtful_guesses(guesser) { found.push(guesses(observer, guesser)) }
+  }
+
+  found
+}
+
+fn herds_warning(survey: Survey, estimate: Estimate) -> Text? {
+  if warnings.is_scarce(estimate) {
+    sightings = estimate.sightings.with_noun("sighting", "sightings")
+    return "only {sightings}, so there may be more than these figures show"
+  }
+
+  few = try warnings.dominant_herds(survey, estimate)
+  "{few} of {estimate.sightings} herds held most of the animals, so there may be more than these figures show"
 }
 
 fn guesses(observer: Name, guesser: Guesser) -> Text {

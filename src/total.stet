@@ -29,10 +29,30 @@ pub fn species_seen(blocks: [Findings]) -> List<Name> {
 }
 
 pub fn lines(blocks: [Findings]) -> List<Text> {
-  var found = List<Text>()
+  var found = blocks.flat_map(block => block.cautions)
+  if report.no_ranges_reason(blocks.flat_map(block => block.shortfalls)) is some(reason) {
+    found.push(reason)
+  }
+
+  if report.gathering_caution(thin_zones(blocks)) is some(caution) { found.push(caution) }
   seen = species_seen(blocks)
   if seen.is_empty() { found.push(report.nothing_seen) }
   for species in seen { found.append(species_lines(blocks, species)) }
+  found
+}
+
+// A block's caution about gatherings comes with ranges, whether they're its own or its census's. So
+// a block where nothing was seen can get one here that its report doesn't have.
+pub fn thin_zones(blocks: [Findings]) -> List<Text> {
+  prints_ranges =
+    blocks.all(block => block.has_ranges()) and blocks.any(block => not block.species.is_empty())
+  var found = List<Text>()
+  for block in blocks {
+    if prints_ranges or (block.has_ranges() and not block.species.is_empty()) {
+      found.extend(block.thin_zones)
+    }
+  }
+
   found
 }
 
@@ -46,7 +66,9 @@ fn species_lines(blocks: [Findings], species: Name) -> List<Text> {
 
 fn block_lines(block: Findings, species: Name) -> List<Text> {
   finding = block.species.get(species) else return ["  {block.block}: none seen"]
-  ["  {block.block}: about {finding.population}"]
+  var found: List<Text> = ["  {block.block}: about {finding.population}"]
+  for warning in finding.warnings { found.push("    {warning}") }
+  found
 }
 
 fn density(population: i128, square_meters: Int) -> Text {

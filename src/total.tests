@@ -8,8 +8,10 @@ test "a total adds up its blocks' figures, and has a range of its own" {
   var caller = with_censuses()
   expect caller.send("total y25") == """
     OK Total of y25: 2 blocks, covering 1440 km2.
+      No range covers a gathering that every strip missed. That's a real risk with under 30 strips, as in plains of n25, plains of s25.
       eland: about 120, 95% range 11 to 1269, 0.083 per km2
         n25: about 120
+          only 1 sighting, so there may be more than these figures show
         s25: none seen
       gnu: about 15000, 95% range 12468 to 18046, 10.417 per km2
         n25: about 10000
@@ -41,6 +43,9 @@ test "one block's photographs don't correct another's guess" {
   caller.enter(["census pu p u"])
   expect headlines(caller.send("total pu"))
     == ["gnu: about 12600, 95% range 5628 to 28208, 8.750 per km2"]
+  expect caller.send("total pu").ends_with(
+    "\n    p: about 7600\n    u: about 5000\n      asha: 1 large guess uncorrected (0 of 3 photographs), and no range covers that error"
+  )
 }
 
 test "a block with too few strips leaves every species with no range" {
@@ -50,6 +55,9 @@ test "a block with too few strips leaves every species with no range" {
     "eland: about 120, no error range, 0.083 per km2",
     "gnu: about 15000, no error range, 10.417 per km2",
   ]
+
+  expect caller.send("total part").contains("counts vary, and plains of thin has 4.\n")
+  expect caller.send("total part").contains("under 30 strips, as in plains of n25.\n")
 
   caller.enter(["fix census part s25 thin"])
   expect caller.send("total part").contains("gnu: about 10000, ")
@@ -62,6 +70,7 @@ test "a zone that wasn't searched isn't in the area covered" {
   reply = caller.send("total gap")
   expect reply.starts_with("OK Total of gap: 1 block, covering 720 km2.\n")
   expect headlines(reply) == ["gnu: about 5000, no error range, 6.944 per km2"]
+  expect reply.contains("No ground was searched in hills of gap, so its animals are missing ")
 }
 
 test "a total of no ground at all says that nothing was seen" {
@@ -90,4 +99,39 @@ test "a total takes one name, which has to exist" {
   var caller = with_censuses()
   expect caller.send("total nowhere") == "ERR missing There's no census or block nowhere."
   expect caller.refusal(each("total", "total n25 s25")) == "invalid"
+}
+
+// ## Warnings and cautions
+
+test "a block's line on a correction is kept only if it's a warning" {
+  var caller = Caller {}
+  (guess, is_warning) = each((40, false), (39, true))
+  photos = List.filled(3, "left 1:00 gnu 40 photo 60")
+  caller.count_block("a", [4, 4, 4, 4, 4], photos + ["left 1:00 gnu {guess}"[..]])
+  expect caller.send("report").contains("multiplied by 1.50")
+  expect caller.send("total a").contains("multiplied by 1.50") == is_warning
+}
+
+test "strips in fog lift the caution about a gathering only if they were clear enough" {
+  var caller = Caller {}
+  caller.count_block("fog", [4, 5, 6, 5, 5])
+  (fog_from, is_too_blind) = each(("1:35", true), ("1:36", false))
+  caller.enter(["reopen"])
+  for i in 6..=30 {
+    caller.enter(["strip {i}", "plains am 24 8:00", "300"])
+    caller.enter(["left {fog_from} 8:00", "right 0:00 8:00", "done", "done"])
+  }
+
+  expect caller.send("close").contains("a gathering") == is_too_blind
+  reply = caller.send("total fog")
+  expect reply.contains("under 30 strips, as in plains of fog.\n") == is_too_blind
+  expect reply.contains("In plains of fog, 25 strips were too blind ") == is_too_blind
+}
+
+test "a block where nothing was seen could have missed a gathering that a total's range leaves out" {
+  var caller = with_censuses()
+  caller.count_block("empty", [0, 0, 0, 0, 0])
+  expect not caller.send("total empty").contains("gathering")
+  caller.enter(["census both empty n26"])
+  expect caller.send("total both").contains("as in plains of empty, plains of n26.\n")
 }

@@ -33,6 +33,11 @@ pub fn dominant_herds(survey: Survey, estimate: Estimate) -> Int? {
   if 2 * largest.sum() > sizes.sum() { largest.size } else { none }
 }
 
+pub fn has_doubtful_guesses(guesser: Guesser) -> Bool {
+  not guesser.unphotographed.is_empty()
+    and (guesser.correction is none or mismatch(guesser) is not none)
+}
+
 pub type Mismatch = smaller | larger
 
 // How most of the guesses compare with every photographed herd, going by what was spoken. A
