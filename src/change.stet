@@ -1,0 +1,42 @@
+// The change from one total to another, in whole percent. README.md gives the formulas.
+import big { Integer }
+import ./uncertainty { Range }
+
+// Nothing limits how many times larger one total is than another.
+pub data Change { bottom: Integer, middle: Integer, top: Integer }
+
+// Takes the totals and ranges as they're printed.
+pub fn Change.new(before: i128, before_range: Range, after: i128, after_range: Range) -> Change {
+  require before > 0 and after > 0
+
+  (a, b) = (F64(before), F64(after))
+  Change {
+    bottom: as_change(percent_at_end(a, before_range.high, b, after_range.low, -1.0).floor()),
+    middle: Integer.from_i128((200 * after + before) / (2 * before) - 100),
+    top: as_change(percent_at_end(a, before_range.low, b, after_range.high, 1.0).ceil()),
+  }
+}
+
+// One end of the range of b / a, in percent. `direction` is -1 for the bottom, and 1 for the top.
+fn percent_at_end(a: F64, a_end: F64, b: F64, b_end: F64, direction: F64) -> F64 {
+  // A range can end at its own total, as when the whole zone was searched. The formula then comes
+  // to this, which may be a whole percent that ln and exp would leave on the wrong side.
+  if a_end == a or b_end == b { return 100.0 * b_end / a_end }
+  100.0 * b / a * (direction * (b_end / b).ln().hypot((a_end / a).ln())).exp()
+}
+
+fn as_change(percent: F64) -> Integer {
+  (Integer.from_float(percent) else panic("no range that's compared reaches 0")).sub_int(100)
+}
+
+pub fn Change.describe(self) -> Text {
+  "{signed(@middle)}%, 95% range {signed(@bottom)}% to {signed(@top)}%: {@verdict()}"
+}
+
+fn Change.verdict(self) -> Str {
+  if @bottom.sign() > 0 { "rose" } else if @top.sign() < 0 { "fell" } else { "no clear change" }
+}
+
+fn signed(percent: Integer) -> Text {
+  if percent.sign() > 0 { "+{percent.decimal()}" } else { percent.decimal() }
+}
