@@ -66,9 +66,13 @@ test "a census holds 50 blocks, and the server 1,000 censuses, which can still b
 
 test "census commands work anywhere outside a strip, and leave the caller there" {
   var caller = with_blocks()
+  caller.enter(["new d", "zone plains 720", "close"])
+  caller.place = :lobby
   caller.enter([each("help", "use a", "use c")])
   place = copy caller.place
-  for line in ["census wet a", "fix census wet b", "censuses", "drop census wet"] {
+  for line in [
+    "census wet a", "fix census wet c", "censuses", "total wet", "compare wet d", "drop census wet",
+  ] {
     caller.enter([line])
     expect caller.place == place
   }
@@ -79,4 +83,10 @@ test "in a strip, census is just a word" {
   caller.enter(["zone census 5", "strip 1", "census am 10 3:20"])
   expect caller.refusal("census wet seronera") == "invalid"
   expect caller.refusal("censuses") == "invalid"
+}
+
+test "help lists the census commands" {
+  var caller = Caller {}
+  form = each("census NAME", "fix census", "drop census", "censuses", "total NAME", "compare OLD")
+  expect caller.send("help").contains(form)
 }

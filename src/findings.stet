@@ -2,6 +2,7 @@
 // sightings, so a census needs only one block's at a time.
 import ./block { Block }
 import ./estimate { Estimate }
+import ./fraction { Fraction }
 import ./report
 import ./strip { Strip }
 import ./survey { Survey }
@@ -10,7 +11,12 @@ import ./values { Name }
 import ./warnings
 
 // One species in one block.
-pub data Finding { population: i128, uncertainty: Uncertainty?, warnings: List<Text> }
+pub data Finding {
+  population: i128,
+  uncertainty: Uncertainty?,
+  warnings: List<Text>,
+  uncorrected: Fraction,  // The guesses that no photographs correct, scaled up by their zones.
+}
 
 pub data Findings {
   block: Name,
@@ -52,7 +58,24 @@ fn Finding.new(survey: Survey, species: Name) -> Finding {
     population: estimate.population(),
     uncertainty: uncertainty.assess(survey, estimate),
     warnings: report.species_warnings(survey, estimate),
+    uncorrected: uncorrected_guesses(survey, estimate),
   }
+}
+
+fn uncorrected_guesses(survey: Survey, estimate: Estimate) -> Fraction {
+  var scaled = Fraction(0)
+  for zone in survey.zones {
+    guessed = zone.samples.sum(sample => sample.herds_of(estimate.species).sum(herd => {
+      is_corrected = estimate.guessers.get(herd.observer)?.correction is not none
+      if herd.is_guess() and not is_corrected { herd.spoken } else { 0 }
+    }))
+
+    if guessed > 0 {
+      scaled.add(Fraction(i128(guessed) * zone.area, zone.searched()))
+    }
+  }
+
+  scaled
 }
 
 pub fn Findings.population(self, species: Name) -> i128 { @species.get(species)?.population else 0 }
@@ -62,3 +85,11 @@ pub fn Findings.uncertainty(self, species: Name) -> Uncertainty? {
 }
 
 pub fn Findings.has_ranges(self) -> Bool { @unseen is not none }
+
+pub fn Findings.warns_about(self, species: Name) -> Bool {
+  @species.get(species) is some(found) and not found.warnings.is_empty()
+}
+
+pub fn Findings.has_uncorrected_guesses(self, species: Name) -> Bool {
+  @species.get(species) is some(found) and not found.uncorrected.is_zero()
+}

@@ -21,6 +21,7 @@ pub type Query =
   | fix_strip(StripKey)
   | report(Name)
   | total(Name)
+  | compare(earlier: Name, later: Name)
 
 pub type Command =
   | new_block(Name)
@@ -88,6 +89,7 @@ pub const help = """
   fix census NAME BLOCK ...     replace its list
   drop census NAME, censuses    remove a census but not its blocks, or list them all
   total NAME                    add up a census's closed blocks, or take one block alone
+  compare OLD NEW               say whether numbers have changed between two of those
   help, quit
   """
 
@@ -121,6 +123,8 @@ pub fn parse(place: Place, line: [u8]) -> Request {
     (_, ["drop", "census", ..]) => fail expected("drop census NAME")
     (_, ["total", name]) => :query(:total(read_name(name)))
     (_, ["total", ..]) => fail expected("total NAME")
+    (_, ["compare", earlier, later]) => :query(:compare(read_name(earlier), read_name(later)))
+    (_, ["compare", ..]) => fail expected("compare OLD NEW")
     (:lobby, _) => fail unknown_command()
     (:block(block), ["show"]) => :query(:show_block(block))
     (:block(block), ["show", name]) => :query(:show_strip((block, read_name(name))))

@@ -1,4 +1,5 @@
 // The requests that only read.
+import ./comparison
 import ./dialogue { Reply, Visit }
 import ./findings { Findings }
 import ./listing
@@ -36,6 +37,7 @@ pub fn run(state: State, query: Query) -> Reply {
     }
     :report(name) => report_on(state, name)
     :total(name) => total_of(state, name)
+    :compare(earlier, later) => compare(state, earlier, later)
     :use_block(name) => Reply {
       summary: "Block {name} is {state.block(name).status()}.",
       next: :block(name),
@@ -96,6 +98,30 @@ fn total_of(state: State, name: Name) -> Reply {
     summary: "Total of {name}: {blocks.size.with_noun("block", "blocks")},"
       + " covering {show_area(total.area_covered(blocks))}.",
     details: total.lines(blocks),
+  }
+}
+
+fn compare(state: State, earlier: Name, later: Name) -> Reply {
+  (earlier_names, later_names) = (state.blocks_in(earlier), state.blocks_in(later))
+  check_closed(state, Set.of(earlier_names + later_names).keys())
+  in_both = earlier_names.filter(name => later_names.has(name))
+  if not in_both.is_empty() {
+    fail Refusal(:conflict, "These blocks are in both: {in_both.join(" ")}")
+  }
+
+  (before, after) = (findings_of(state, earlier_names), findings_of(state, later_names))
+  (area_before, area_after) = (total.area_covered(before), total.area_covered(after))
+  (was, now) = (show_area(area_before), show_area(area_after))
+  if not comparison.are_areas_alike(area_before, area_after) {
+    fail Refusal(
+      :conflict,
+      "{earlier} covers {was} and {later} covers {now}, which differ by more than 2%.",
+    )
+  }
+
+  Reply {
+    summary: "From {earlier}, covering {was}, to {later}, covering {now}.",
+    details: comparison.lines(before, after),
   }
 }
 

@@ -6,7 +6,7 @@ pub type Kind =
   | missing   // The line names something that isn't there.
   | conflict  // The line contradicts what has been entered.
   | closed    // The block is closed, so it can't be changed.
-  | open      // The block is open, so it has no report.
+  | open      // The block is open, so it has no report and is in no total.
   | full      // A quota has been reached.
 
 pub data Refusal { kind: Kind, explanation: Text }

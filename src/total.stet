@@ -29,15 +29,20 @@ pub fn species_seen(blocks: [Findings]) -> List<Name> {
 }
 
 pub fn lines(blocks: [Findings]) -> List<Text> {
+  var found = cautions(blocks, thin_zones(blocks))
+  seen = species_seen(blocks)
+  if seen.is_empty() { found.push(report.nothing_seen) }
+  for species in seen { found.append(species_lines(blocks, species)) }
+  found
+}
+
+pub fn cautions(blocks: [Findings], thin: [Text]) -> List<Text> {
   var found = blocks.flat_map(block => block.cautions)
   if report.no_ranges_reason(blocks.flat_map(block => block.shortfalls)) is some(reason) {
     found.push(reason)
   }
 
-  if report.gathering_caution(thin_zones(blocks)) is some(caution) { found.push(caution) }
-  seen = species_seen(blocks)
-  if seen.is_empty() { found.push(report.nothing_seen) }
-  for species in seen { found.append(species_lines(blocks, species)) }
+  if report.gathering_caution(thin) is some(caution) { found.push(caution) }
   found
 }
 

@@ -1,0 +1,65 @@
+// Whether numbers have changed from one census to another.
+import ./change { Change }
+import ./findings { Findings }
+import ./fraction { Fraction }
+import ./report
+import ./total { Total }
+import ./values { Name }
+
+// They may differ by 2% of the larger.
+pub fn are_areas_alike(a: Int, b: Int) -> Bool { 50 * (a - b).abs() <= max(a, b) }
+
+pub fn lines(earlier: [Findings], later: [Findings]) -> List<Text> {
+  both = earlier + later
+  var found = total.cautions(both, total.thin_zones(earlier) + total.thin_zones(later))
+  seen = total.species_seen(both)
+  if seen.is_empty() { found.push(report.nothing_seen) }
+  for species in seen {
+    found.push(headline(earlier, later, species))
+    warning = names_in(earlier, later, block => block.warns_about(species))
+    if not warning.is_empty() { found.push("  see the warnings in {warning}") }
+  }
+
+  found
+}
+
+fn headline(earlier: [Findings], later: [Findings], species: Name) -> Text {
+  (before, after) = (Total(earlier, species), Total(later, species))
+  figures = "{species}: {before.population} to {after.population}"
+  (some(before_range), some(after_range)) = (before.range, after.range) else {
+    short = names_in(earlier, later, block => not block.has_ranges())
+    return "{figures}, can't be judged: too few strips in {short}"
+  }
+
+  if before_range.low == 0.0 or after_range.low == 0.0 {
+    return "{figures}, can't be judged: too few seen"
+  }
+
+  if rests_on_guesses(earlier, species, before) or rests_on_guesses(later, species, after) {
+    guessed = names_in(earlier, later, block => block.has_uncorrected_guesses(species))
+    return "{figures}, can't be judged: uncorrected guesses in {guessed}"
+  }
+
+  "{figures}, {Change(before.population, before_range, after.population, after_range).describe()}"
+}
+
+// Observers mostly guess low, so more photographs in one census would look like more animals.
+fn rests_on_guesses(blocks: [Findings], species: Name, whole: Total) -> Bool {
+  var uncorrected = Fraction(0)
+  for block in blocks {
+    if block.species.get(species) is some(found) { uncorrected.add(found.uncorrected) }
+  }
+
+  uncorrected.exceeds(Fraction(whole.population, 5))
+}
+
+fn names_in(earlier: [Findings], later: [Findings], is_named: fn(Findings) -> Bool) -> Text {
+  var names = List<Name>()
+  for blocks in [earlier, later] {
+    for block in blocks {
+      if is_named(block) { names.push(block.block) }
+    }
+  }
+
+  names.join(", ")
+}

@@ -1,0 +1,115 @@
+import ./helpers { Caller, with_censuses }
+
+fn gnu_line(edit caller: Caller, names: Str) -> Text {
+  reply = caller.send("compare {names}")
+  reply.lines().filter_map(line => line.strip_prefix("  gnu: ")).first() else panic("{reply}")
+}
+
+test "a comparison gives both areas, each species' change, and the blocks that warn about it" {
+  var caller = with_censuses()
+  expect caller.send("compare y25 y26") == """
+    OK From y25, covering 1440 km2, to y26, covering 1440 km2.
+      No range covers a gathering that every strip missed. That's a real risk with under 30 strips, as in plains of n25, plains of s25, plains of n26, plains of s26.
+      eland: 120 to 0, can't be judged: too few seen
+        see the warnings in n25
+      gnu: 15000 to 8000, -47%, 95% range -59% to -32%: fell
+        see the warnings in s26
+    """
+  expect caller.question() == "start"
+  expect caller.send("compare y26 y25").contains("eland: 0 to 120, can't be judged: too few seen\n")
+}
+
+test "the verdict goes by the range of the change, and not by whether two ranges overlap" {
+  var caller = with_censuses()
+  (names, line) = each(
+    ("y26 y25", "8000 to 15000, +88%, 95% range +47% to +139%: rose"),
+    ("s25 s26", "5000 to 3000, -40%, 95% range -64% to -2%: fell"),
+    ("s25 n26", "5000 to 5000, 0%, 95% range -35% to +54%: no clear change"),
+  )
+  expect gnu_line(edit caller, names) == line
+}
+
+// ## What can't be judged
+
+test "too few strips comes before any other reason, and names each block that has too few" {
+  var caller = with_censuses()
+  expect gnu_line(edit caller, "n25 thin")
+    == "10000 to 5000, can't be judged: too few strips in thin"
+  reply = caller.send("compare n25 thin")
+  expect reply.contains("eland: 120 to 0, can't be judged: too few strips in thin\n")
+  expect reply.contains("and plains of thin has 4.\n")
+
+  caller.count_block("guessed", [0], ["left 1:00 gnu 50"])
+  expect gnu_line(edit caller, "thin guessed")
+    == "5000 to 5000, can't be judged: too few strips in thin, guessed"
+}
+
+test "a range that reaches 0 can't be judged, even if the species was seen, or only guessed" {
+  var caller = with_censuses()
+  caller.count_block("outside", [0, 0, 0, 0, 0], ["left 1:00 gnu 20 photo 0"])
+  caller.count_block("guessed", [0, 0, 0, 0, 0], ["left 1:00 gnu 50"])
+  expect gnu_line(edit caller, "guessed outside") == "1000 to 0, can't be judged: too few seen"
+}
+
+test "uncorrected guesses may be a fifth of a total, and no more" {
+  var caller = with_censuses()
+  fell = "10000 to 5000, -50%, 95% range -73% to -10%: fell"
+  expect gnu_line(edit caller, "n25 u") == fell
+  expect caller.send("compare n25 u").ends_with("fell\n    see the warnings in u")
+
+  caller.count_block("v", [4, 4, 4, 4, 4], ["left 1:00 gnu 51"])
+  reason = "can't be judged: uncorrected guesses in"
+  expect gnu_line(edit caller, "n25 v") == "10000 to 5020, {reason} v"
+  expect gnu_line(edit caller, "v n25") == "5020 to 10000, {reason} v"
+  expect gnu_line(edit caller, "u v") == "5000 to 5020, {reason} u, v"
+
+  // They're weighed against their whole census.
+  caller.enter(["census vp v p"])
+  expect gnu_line(edit caller, "y25 vp").ends_with(": no clear change")
+
+  caller.enter(["reopen", "photo 1 5 50", "close"])
+  expect gnu_line(edit caller, "n25 v") == fell
+}
+
+test "a guess is scaled up by its own zone, and doesn't count once it's corrected" {
+  var caller = with_censuses()
+  photos = List.filled(3, "left 1:00 gnu 40 photo 60")
+  (side, km2, is_judged) = each(("left", 720, true), ("right", 720, false), ("right", 72, true))
+  caller.count_block("guessed", [4, 4, 4, 4, 4], photos + ["{side} 1:00 gnu 400"[..]])
+  caller.enter(["reopen", "fix zone plains {km2}", "close"])
+  caller.enter(["use n26", "reopen", "fix zone plains {1440 - km2}", "close"])
+  caller.enter(["census later guessed n26"])
+  expect gnu_line(edit caller, "y25 later").contains("95% range") == is_judged
+}
+
+// ## Refusals
+
+test "open blocks are named first, and then shared ones" {
+  var caller = with_censuses()
+  caller.enter(["census part n25 thin"])
+  expect caller.send("compare y25 part") == "ERR conflict These blocks are in both: n25"
+  expect caller.send("compare n25 n25") == "ERR conflict These blocks are in both: n25"
+  expect caller.send("compare y25 s25") == "ERR conflict These blocks are in both: s25"
+
+  caller.enter(["use s26", "reopen"])
+  expect caller.send("compare y25 y26") == "ERR open Close these blocks first: s26"
+  caller.enter(["use n25", "reopen"])
+  expect caller.send("compare y25 y26") == "ERR open Close these blocks first: n25 s26"
+  expect caller.send("compare y25 part") == "ERR open Close these blocks first: n25"
+  expect caller.refusal(each("compare y25 nowhere", "compare nowhere y25")) == "missing"
+  expect caller.refusal(each("compare y25", "compare y25 y26 u")) == "invalid"
+}
+
+test "the areas covered may differ by 2% of the larger" {
+  var caller = with_censuses()
+  expect caller.send("compare y25 n26")
+    == "ERR conflict y25 covers 1440 km2 and n26 covers 720 km2, which differ by more than 2%."
+
+  caller.enter(["use n26", "reopen", "fix zone plains 735", "close"])
+  expect caller.refusal(each("compare n25 n26", "compare n26 n25")) == "conflict"
+  caller.enter(["reopen", "fix zone plains 734", "close"])
+  expect gnu_line(edit caller, "n25 n26") == "10000 to 5097, -49%, 95% range -61% to -33%: fell"
+
+  expect are_areas_alike(100, 98) and are_areas_alike(98, 100) and are_areas_alike(0, 0)
+  expect not are_areas_alike(100_000, 97_999)
+}
