@@ -216,7 +216,7 @@ def report(block):
             lines.append(start + "no error range")
         else:
             low, high = found.ends()
-            lines.append(Record(start=start, low=min(low, found.figure), high=max(high, found.figure)))
+            lines.append(Record(start=start, low=min(low, found.figure), high=max(high, found.figure), end=""))
         lines += found.lines
 
     if short:

@@ -1,7 +1,8 @@
 #!/usr/bin/env python3
 """Enters random surveys into the built server, and compares every line of each report with the
 plain version in plain.py. Each is then reopened, corrected and compared again. Last, it kills the
-server, and checks that the reports are the same."""
+server, checks that the reports are the same, and compares random censuses of those blocks with
+plain_census.py."""
 import random
 import re
 import sys
@@ -9,6 +10,7 @@ from types import SimpleNamespace as Record
 
 sys.dont_write_bytecode = True
 import plain
+import plain_census
 from caller import Caller, clock, server
 
 SURVEYS = int(sys.argv[1]) if len(sys.argv) > 1 else 100
@@ -25,6 +27,12 @@ PHRASES = [
     "No animals were seen", "95% range", " sightings, so there may", "held most of the animals",
     "uncorrected", "photographs\n", "mostly smaller", "mostly larger", "a gathering",
     "which needs", "has had the least", "narrow the ranges by about", "was too blind", "were too blind",
+]
+CENSUS_PHRASES = [
+    "both sides blind", "No ground was searched", "More ground was searched", "No error ranges",
+    "No animals were seen", "too blind", "a gathering", "none seen", " sightings, so there may",
+    "held most of the animals", "uncorrected (", "mostly smaller", "mostly larger", "see the warnings",
+    "too few strips", "too few seen", "uncorrected guesses", "rose", "fell", "no clear change", "ERR conflict",
 ]
 
 
@@ -141,9 +149,10 @@ def agrees(line, want):
         return line == want
 
     # The server's t has three decimals, and it rounds the ends to whole animals.
-    if found := re.fullmatch(r"(.*)95% range (\d+) to (\d+)", line):
+    if found := re.fullmatch(r"(.*)95% range (\d+) to (\d+)(.*)", line):
         ends = [(int(found[2]), want.low), (int(found[3]), want.high)]
-        return found[1] == want.start and all(abs(got - end) <= 1 + end * 0.002 for got, end in ends)
+        is_same_text = (found[1], found[4]) == (want.start, want.end)
+        return is_same_text and all(abs(got - end) <= 1 + end * 0.002 for got, end in ends)
 
     found = re.fullmatch(
         r"Next flight: (\w+), where searching another (.*) should narrow the ranges"
@@ -157,26 +166,68 @@ def agrees(line, want):
     return is_right_gain and percent >= best - 0.1
 
 
-def close_and_compare(caller, block, seed):
-    report = caller.enter("close")
-    lines, wanted = [line.removeprefix("  ") for line in report[1:]], plain.report(block)
+def check_details(reply, wanted):
+    lines = [line.removeprefix("  ") for line in reply[1:]]
     for line, want in zip(lines, wanted):
-        assert agrees(line, want), f"survey {seed} has\n{line}\nin place of\n{want}"
-    assert len(lines) == len(wanted), (seed, lines, wanted)
-    return report
+        assert agrees(line, want), f"{reply[0]} It has\n{line}\nin place of\n{want}"
+    assert len(lines) == len(wanted), (reply, wanted)
+    return reply
 
 
-def check_survey(caller, seed):
+def close_and_compare(caller, block):
+    return check_details(caller.enter("close"), plain.report(block))
+
+
+def check_survey(caller, blocks, seed):
     rng = random.Random(seed)
-    block = enter_block(rng, caller, seed)
-    first = close_and_compare(caller, block, seed)
+    block = blocks[f"block-{seed}"] = enter_block(rng, caller, seed)
+    first = close_and_compare(caller, block)
     make_corrections(rng, caller, block)
-    return first, close_and_compare(caller, block, seed)
+    return first, close_and_compare(caller, block)
+
+
+def check_total(caller, name, blocks):
+    caller.enter(f"census {name} {' '.join(blocks)}")
+    census = plain_census.read(blocks)
+    census.reply = check_details(caller.enter(f"total {name}"), plain_census.total(census))
+    assert census.reply[0].endswith(f" covering {plain.km2(census.area)}.")
+    figures = re.findall(r"^  (\w+): about (\d+), (?:95% range (\d+) to (\d+))?", "\n".join(census.reply), re.M)
+    census.printed = {
+        species: Record(figure=int(figure), low=low and int(low), high=high and int(high))
+        for species, figure, low, high in figures
+    }
+    return census
+
+
+def match_areas(rng, caller, censuses):
+    """Enlarges a zone of the smaller census, until it's within about 2% of the larger."""
+    smaller, larger = sorted(censuses, key=lambda census: plain_census.read(census).area)
+    gap = plain_census.read(larger).area * rng.uniform(0.978, 1.022) - plain_census.read(smaller).area
+    name, block = rng.choice(list(smaller.items()))
+    block.zones["z0"] += max(round(gap / 10**6), 0) * 10**6
+    caller.enter(f"use {name}", "reopen", f"fix zone z0 {block.zones['z0'] // 10**6}", "close")
+
+
+def check_censuses(caller, blocks, choices, seed):
+    rng = random.Random(seed)
+    names = rng.sample(choices, rng.randint(2, 5))
+    cut = rng.randrange(1, len(names))
+    censuses = [{name: blocks[name] for name in part} for part in (names[:cut], names[cut:])]
+    match_areas(rng, caller, censuses)
+    old, new = check_total(caller, f"old-{seed}", censuses[0]), check_total(caller, f"new-{seed}", censuses[1])
+
+    reply = caller.send(f"compare old-{seed} new-{seed}")
+    if abs(old.area - new.area) * 100 > 2 * max(old.area, new.area):
+        assert reply[0].startswith("ERR conflict "), reply
+    else:
+        assert reply[0].startswith("OK "), reply
+        check_details(reply, plain_census.comparison(old, new))
+    return old.reply + new.reply + reply
 
 
 with server():
-    caller = Caller()
-    reports = [check_survey(caller, seed) for seed in range(SURVEYS)]
+    caller, blocks = Caller(), {}
+    reports = [check_survey(caller, blocks, seed) for seed in range(SURVEYS)]
 
 printed = "\n".join(line for pair in reports for report in pair for line in report)
 for phrase in PHRASES:
@@ -186,5 +237,13 @@ with server() as process:
     caller = Caller()
     for seed, (_, report) in enumerate(reports):
         assert caller.enter(f"use block-{seed}", "report") == report
+
+    # Most censuses are of blocks that have ranges, or few would get a verdict.
+    ranged = [name for name in blocks if plain_census.has_ranges(plain_census.zones_of(name, blocks[name]))]
+    replies = [check_censuses(caller, blocks, ranged if seed % 4 else list(blocks), seed) for seed in range(SURVEYS)]
+    printed = "\n".join(sum(replies, []))
+    for phrase in CENSUS_PHRASES:
+        assert phrase in printed, f"no total or comparison has {phrase!r}"
+
     process.terminate()
     assert process.wait(timeout=20) == 0, "the server didn't stop cleanly"
