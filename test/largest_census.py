@@ -1,0 +1,54 @@
+#!/usr/bin/env python3
+"""Totals and compares two censuses of 50 blocks through the built server. Each block has 200 species
+that no other block of its census has, which makes the longest replies.
+
+A block has one zone, with one sighting of each species. An argument asks for more such zones."""
+import sys
+import time
+from concurrent.futures import ThreadPoolExecutor
+
+sys.dont_write_bytecode = True
+from caller import Caller, server
+
+ZONES = int(sys.argv[1]) if len(sys.argv) > 1 else 1
+
+
+def block_name(i):
+    return f"{i:040}"
+
+
+def count_block(i):
+    caller = Caller()
+    caller.enter(f"new {block_name(i)}", "flight am 300 asha 150 juma 150")
+    for zone in range(ZONES):
+        caller.enter(f"zone z{zone} 1000000")
+        for strip in range(5):
+            caller.enter(f"strip {zone}-{strip}", f"z{zone} am 0.{101 + zone} 1:00", "300", "done")
+            caller.enter(*(f"left 0:00 s{i % 50}-{strip}-{n} 1000000" for n in range(40)), "done")
+    caller.enter("close")
+
+
+def timed(caller, line):
+    start = time.monotonic()
+    reply = caller.enter(line)
+    print(f"{line}: {len(reply)} lines in {time.monotonic() - start:.2f} s")
+    return reply
+
+
+with server() as process:
+    with ThreadPoolExecutor(50) as pool:
+        list(pool.map(count_block, range(100)))
+
+    chief = Caller()
+    for name, first in [("old", 0), ("new", 50)]:
+        chief.enter(f"census {name} " + " ".join(map(block_name, range(first, first + 50))))
+
+    total = timed(chief, "total old")
+    assert sum("95% range" in line for line in total) == 10_000
+    assert sum(line.endswith(": none seen") for line in total) == 10_000 * 49
+    comparison = timed(chief, "compare old new")
+    assert sum("uncorrected guesses in" in line for line in comparison) == 10_000
+
+    for n in range(998):
+        chief.enter(f"census c{n} " + " ".join(map(block_name, range(50))))
+    assert len(timed(chief, "censuses")) == 1 + 1000
