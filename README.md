@@ -1,7 +1,8 @@
 # Wildlife flight count debrief
 A TCP dialogue that takes aerial observers through their survey strips. It works out the ground that
 they searched, corrects their herd guesses from photographs, and estimates each species with a 95%
-range. It also says where another flight would help most.
+range. It also says where another flight would help most, totals a census over its blocks, and says
+whether numbers have changed.
 
     stet build
     tmp/main --listen 127.0.0.1:7070 --data data
@@ -60,6 +61,38 @@ zone, and its times count from its start. Here the caller's lines are marked wit
 Once every zone has five strips that were clear enough, each species gets a line such as
 `zebra: about 6242, 95% range 2098 to 18566`.
 
+## Censuses
+A *census* is a list of blocks that are counted together. The server holds 1,000. A block may be in
+several, and a census and a block can't share a name.
+
+    > census y25 n25 s25
+    OK Census y25: n25 s25.
+    > total y25
+    OK Total of y25: 2 blocks, covering 1440 km2.
+      No range covers a gathering that every strip missed. That's a real risk with under 30 strips, as in plains of n25, plains of s25.
+      eland: about 120, 95% range 11 to 1269, 0.083 per km2
+        n25: about 120
+          only 1 sighting, so there may be more than these figures show
+        s25: none seen
+      gnu: about 15000, 95% range 12468 to 18046, 10.417 per km2
+        n25: about 10000
+        s25: about 5000
+    > compare y25 y26
+    OK From y25, covering 1440 km2, to y26, covering 1440 km2.
+      No range covers a gathering that every strip missed. That's a real risk with under 30 strips, as in plains of n25, plains of s25, plains of n26, plains of s26.
+      eland: 120 to 0, can't be judged: too few seen
+        see the warnings in n25
+      gnu: 15000 to 8000, -47%, 95% range -59% to -32%: fell
+        see the warnings in s26
+
+Both use the blocks as they all stand at one moment, and are refused while any is open. The area
+covered is that of the zones with searched ground. `compare` is also refused if the two share a
+block, or if their areas differ by more than 2% of the larger.
+
+**The server doesn't know where or when a block was flown.** So it can't detect blocks that overlap,
+whose animals a total counts twice. Nor can it detect that two censuses are of different ground or
+different seasons, when animals that have only moved look like a rise or a fall.
+
 ## The protocol
 A reply is a line that begins with `OK`, or with `ERR` and a kind (src/refusal.stet), then any
 indented details, and then the next question, which begins with `?` and its name. A line that begins
@@ -69,6 +102,9 @@ with `BYE` ends the call. `OK` means that any change is on disk, and `ERR` that 
 |-|-|-|
 | Anywhere | `help`, `blocks`, `quit` | |
 | Outside a strip | `new BLOCK`, `use BLOCK` | Starts a block, or goes on with one |
+| | `census NAME BLOCK …`, `fix census …` | Saves a list of 1 to 50 blocks, or replaces it |
+| | `drop census NAME`, `censuses` | Removes a census but not its blocks, or lists them all |
+| | `total NAME`, `compare OLD NEW` | Adds up a census, or compares two. A block is a census of one |
 | In a block | `zone …`, `flight …`, `strip NAME` | Adds one |
 | | `fix zone …`, `fix flight …` | Corrects one, for all of its strips |
 | | `fix strip NAME` | Shows a strip and asks its questions again, to correct or finish it |
@@ -126,6 +162,16 @@ or a slow link sends a paste a line at a time. So it's safest to read each reply
   average flight's ground would narrow the ranges most, with each species having an equal say.
   With r times the ground, a zone's variance and its allowance for an unseen species are divided by
   r, and its d degrees of freedom become r (d + 1) − 1.
+- **A total** is the sum of its blocks' printed figures, and corrections stay within their own block.
+  Its range is worked out as if all their zones and corrections were one block's, with the census's
+  mean group size. If any block has too few strips, there's none.
+- **A change** from a printed total A to B has a range from B/A ÷ exp(√(ln²(B / B's bottom) +
+  ln²(A's top / A))) to B/A × exp(√(ln²(B's top / B) + ln²(A / A's bottom))), using the printed ends.
+  In whole percent, the bottom is rounded down, the top up and the middle to the nearest. The verdict
+  is `rose` if the printed bottom is above 0, `fell` if the printed top is below 0, and otherwise
+  `no clear change`, which doesn't show that there was none.
+- **A change can't be judged** if a block has too few strips, or else if either range's bottom is 0,
+  or else if uncorrected guesses, scaled up by their zones, are more than a fifth of either total.
 
 A range doesn't cover animals that observers overlooked, guesses that couldn't be corrected, or strips
 that weren't placed fairly across their zone.
@@ -167,6 +213,22 @@ A gathering that every strip missed leaves no sign, so the ranges come with a ca
 has under 30 strips that were clear enough. The table doesn't count that as a warning. Even 30 can
 miss a gathering on less than a tenth of the strips. If you know where the herds are, make that
 ground a zone of its own.
+
+The range of a total of four blocks, each with 10 strips on even ground, held the truth 97 times in 100.
+
+### How often an unchanged population gets `rose` or `fell`
+Each row is 1,000 made-up populations, each flown twice on different strips. The rest of the 1,000
+couldn't be judged. Each species is judged by itself, so among many, expect some false verdicts.
+
+| Ground | Strips in each census | Got a verdict | Got `rose` or `fell` |
+|-|-|-|-|
+| Even | 5, 10, 40 | 143, 605, 1,000 | 2, 15, 32 |
+| Four even blocks | 10 in each | 830 | 21 |
+| A few huge herds (sigma 2) | 20 | 968 | 99 |
+| 20 herds a strip, four fifths of them on a tenth of the strips | 10, 30 | 894, 1,000 | 230, 79 |
+
+So on even ground it's 1 to 3 verdicts in 100. With huge herds it's 10, and with a gathering and few
+strips it's about 26, so heed the warnings and the caution.
 
 ## What's proved
 The proofs are about calls that return, so they don't rule out a panic. Those about saved data rely
@@ -221,10 +283,15 @@ only tested, and so is saving a track, heights or a blind period as they were gi
 - **The rest of the report,** including its warnings and the next flight. test/reference.py compares
   every line with the plain version's, in 100 random blocks, before and after corrections. They
   include zones with too few strips or none, blind strips, and blocks where nothing was seen.
+  It does the same for 200 totals and 100 comparisons of those blocks (test/plain_census.py).
 - The dialogue, that a refused line changes nothing, and that nor do those waiting behind it.
 - That strips saved before there were sign-offs are read rightly. Once this version has opened a data
-  folder, going back to an earlier one takes a backup.
+  folder, going back to an earlier one takes a backup. So does going back to before censuses, once one
+  has been saved.
 - That confirmed lines survive crashes, power failures and a full disk, and that callers can work on
   one block at once.
 - The quotas on a block (test/largest.py). Measured by hand, one with the full million sightings
   closed in 0.5 s. With 900,000, the server held 390 MB.
+- The quotas on censuses (test/largest_census.py). By hand, with 50 zones and 10,000 sightings in
+  each of 100 blocks, a total of 520,000 lines took 0.7 s and a comparison 0.9 s, and the server held
+  270 MB. Both work out each block's report afresh.

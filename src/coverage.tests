@@ -1,11 +1,15 @@
-// Measures how often the printed range holds the truth, in made-up surveys of known populations.
-// README.md gives these figures, so change the two together.
+// Measures how often the printed range holds the truth, and how often a change is declared where
+// there's none, in made-up surveys of known populations. README.md gives these figures, so change
+// the two together.
 import random { Rng }
 import ./block { Block, Flight, Seat }
+import ./comparison
+import ./findings { Findings }
 import ./ground { BlindPeriod }
 import ./helpers { poisson }
 import ./report
 import ./strip { Sighting, Strip, Track }
+import ./total
 import ./values { Name, Photographed, Side }
 
 const surveys = 1_000
@@ -102,7 +106,8 @@ fn World.add_zone(edit self, edit rng: Rng, ground: Ground, guessing: Guessing) 
 // A report that saw no topi has no range for them, which counts as a miss.
 fn holds(lines: [Text], population: Int) -> Bool {
   headline = lines.first_where(line => line.starts_with("topi: ")) else return false
-  [.., "range", low, "to", high] = headline.words().list()[..] else panic("no range: {headline}")
+  [.., "range", low, "to", high] =
+    headline.split(',').list()[1].words().list()[..] else panic("no range: {headline}")
   (low.to_int() else panic("a number")) <= population <= (high.to_int() else panic("a number"))
 }
 
@@ -211,4 +216,57 @@ test "wherever the photographs stop, at most one range in ten misses with no war
   set_time_limit(120s)
   limit = each(30.0, 40.0, 50.0, 60.0, 80.0, 100.0)
   expect measure([Ground { flown: 40, herds: 20.0 }], :only_under(limit)).missed_unwarned <= 10
+}
+
+// ## Censuses
+
+fn new_world(edit rng: Rng, ground: Ground, guessing: Guessing) -> World {
+  var world = World { block: Block { flights: Map.of_pairs([("am", crew)]) } }
+  world.add_zone(edit rng, ground, guessing)
+  world
+}
+
+test "the range of a total of four blocks holds the truth as often as one block's" {
+  var rng = random.new(1), held = 0
+  for _ in 0..surveys {
+    worlds = List.filled_by(4, _ => new_world(edit rng, Ground { flown: 10 }, :steady))
+    blocks = worlds.map(world => Findings("block", world.block, world.strips))
+    if holds(total.lines(blocks), worlds.sum(world => world.population)) { held += 1 }
+  }
+
+  expect (percent(held) - 97).abs() <= 1
+}
+
+// Flies the same animals twice, on different strips. Returns how many comparisons in 1,000 got any
+// verdict, and how many of those said that numbers rose or fell.
+fn false_changes(blocks: Int, ground: Ground) -> (Int, Int) {
+  var rng = random.new(1), judged = 0, changed = 0
+  for _ in 0..surveys {
+    var earlier = List<Findings>(), later = List<Findings>()
+    for _ in 0..blocks {
+      world = new_world(edit rng, Ground { ..ground, flown: 2 * ground.flown }, :steady)
+      earlier.push(Findings("earlier", world.block, world.strips[..ground.flown]))
+      later.push(Findings("later", world.block, world.strips[ground.flown..]))
+    }
+
+    lines = comparison.lines(earlier, later)
+    if lines.any(line => line.contains("95% range")) { judged += 1 }
+    if lines.any(line => line.ends_with(": rose") or line.ends_with(": fell")) { changed += 1 }
+  }
+
+  (judged, changed)
+}
+
+test "where nothing has changed" {
+  (blocks, ground, figures) = each(
+    (1, Ground { flown: 5 }, (143, 2)),
+    (1, Ground { flown: 10 }, (605, 15)),
+    (1, Ground { flown: 40 }, (1000, 32)),
+    (4, Ground { flown: 10 }, (830, 21)),
+    (1, Ground { flown: 20, sigma: 2.0 }, (968, 99)),
+    (1, Ground { flown: 10, herds: 20.0, is_patchy: true }, (894, 230)),
+    (1, Ground { flown: 30, herds: 20.0, is_patchy: true }, (1000, 79)),
+  )
+  (judged, changed) = false_changes(blocks, ground)
+  expect (judged - figures.0).abs() <= 10 and (changed - figures.1).abs() <= 5
 }
