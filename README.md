@@ -252,6 +252,17 @@ written plainly over the strips as they were entered.
 That stops at the estimate. The ends of a range, the rest of the reason for having none, and all of
 the report's other lines are only tested, and so is sending it to the caller.
 
+**Totals and comparisons.**
+- Each species that was seen in any of a census's blocks gets a line in its total. The figure is the
+  sum of the figures in those blocks' own reports, with each block counted once, and it has a range
+  exactly when every block has enough strips.
+- Only closed blocks are totaled or compared, and no block is on both sides of a comparison.
+- A change is worded `rose` if its printed bottom is above 0, `fell` if its printed range is below 0,
+  and `no clear change` if that range includes 0.
+
+The ends of those ranges, the areas and densities, and all of a total's other lines are only tested.
+So are which totals a comparison takes, when it can't be judged, and that what's in order is accepted.
+
 **Entering a strip.** These start from a line that has been parsed. Reading its words and numbers is
 only tested, and so is saving a track, heights or a blind period as they were given.
 - No strip ever holds a sighting from a time when that side was blind.
@@ -271,11 +282,13 @@ only tested, and so is saving a track, heights or a blind period as they were gi
 **Saved data.** No command can break these rules, and they're also checked at every change.
 - A closed block has no unfinished strip, and nothing in it changes until it's reopened.
 - A strip's zone and flight are in its block, and stay there, so no report can miss the strip.
+- A census lists only blocks that exist, and has no block's name.
 
 ## What's checked as it runs
 - Working out the ground of an unfinished strip panics, which ends that call. So a strip that nobody
   finished can't get into an estimate even from data that broke the rules above.
-- Each number and name is checked against its limits as it's read.
+- Each number and name is checked against its limits as it's read, and a census for a block that's
+  listed twice.
 
 ## What's only tested
 - **The ranges.** Their arithmetic is compared with a separate plain version (test/plain.py). How

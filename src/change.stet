@@ -29,7 +29,24 @@ fn as_change(percent: F64) -> Integer {
   (Integer.from_float(percent) else panic("no range that's compared reaches 0")).sub_int(100)
 }
 
+spec fn percent_text(percent: Int) -> [u8] {
+  if percent > 0 { "+".bytes + signed_decimal(percent) } else { signed_decimal(percent) }
+}
+
 pub fn Change.describe(self) -> Text {
+  // It says that numbers rose or fell exactly when the range that it prints excludes 0%.
+  spec bottom = @bottom.value()
+  spec top = @top.value()
+  spec figures = percent_text(@middle.value())
+    + "%, 95% range ".bytes
+    + percent_text(bottom)
+    + "% to ".bytes
+    + percent_text(top)
+    + "%: ".bytes
+  claim if bottom <= 0 <= top { result.bytes == figures + "no clear change".bytes }
+  claim if 0 < bottom { result.bytes == figures + "rose".bytes }
+  claim if bottom <= top < 0 { result.bytes == figures + "fell".bytes }
+
   "{signed(@middle)}%, 95% range {signed(@bottom)}% to {signed(@top)}%: {@verdict()}"
 }
 
@@ -38,5 +55,7 @@ fn Change.verdict(self) -> Str {
 }
 
 fn signed(percent: Integer) -> Text {
+  claim result.bytes == percent_text(percent.value())
+
   if percent.sign() > 0 { "+{percent.decimal()}" } else { percent.decimal() }
 }

@@ -1,11 +1,12 @@
 // What a closed block's report says, in a form that can be added up. It keeps none of the
 // sightings, so a census needs only one block's at a time.
 import ./block { Block }
-import ./estimate { Estimate }
+import ./estimate { Estimate, follows_method }
 import ./fraction { Fraction }
+import ./method
 import ./report
 import ./strip { Strip }
-import ./survey { Survey }
+import ./survey { Survey, same_strip_counts }
 import ./uncertainty { Uncertainty }
 import ./values { Name }
 import ./warnings
@@ -28,10 +29,38 @@ pub data Findings {
   thin_zones: List<Text>,  // Those that could have missed a gathering.
 }
 
+spec fn is_finding_of(finding: Finding, block: Block, strips: [Strip], species: Name) -> Bool {
+  finding.population == method.population(block, strips, species)
+    and (finding.uncertainty is not none) == method.has_enough_strips(block, strips)
+}
+
+// They have the species, the figures and the ranges that the block's report is claimed to have.
+pub spec fn are_findings_of(found: Findings, block: Block, strips: [Strip]) -> Bool {
+  (found.unseen is not none) == method.has_enough_strips(block, strips)
+    and (every species: Name {
+      found.species.has(species) == method.was_seen(species, strips)
+    })
+    and every species, finding in found.species { is_finding_of(finding, block, strips, species) }
+}
+
 pub fn Findings.new(name: Name, block: Block, strips: [Strip]) -> Findings {
+  claim if succeeds {
+    result.block == name and are_findings_of(result, block, strips)
+  }
+
+  claim if every strip in strips { block.flights.has(strip.flight) } { succeeds }
+
   survey = Survey(block, strips)
+  proof same_strip_counts(survey, block, strips)
   var species = Map<Name, Finding>()
-  for seen in survey.species { species[seen] = Finding(survey, seen) }
+  for at, seen in survey.species {
+    invariant every other: Name { species.has(other) == survey.species[..at].has(other) }
+    invariant every other, finding in species { is_finding_of(finding, block, strips, other) }
+
+    estimate = Estimate(survey, seen)
+    proof follows_method(estimate, survey, block, strips)
+    species[seen] = Finding(survey, estimate)
+  }
 
   var cautions = List<Text>(), shortfalls = List<Text>(), thin_zones = List<Text>()
   for zone in survey.zones {
@@ -52,8 +81,11 @@ pub fn Findings.new(name: Name, block: Block, strips: [Strip]) -> Findings {
   }
 }
 
-fn Finding.new(survey: Survey, species: Name) -> Finding {
-  estimate = Estimate(survey, species)
+fn Finding.new(survey: Survey, estimate: Estimate) -> Finding {
+  claim result.population == estimate.zones.sum(zone => zone.population else 0)
+  claim (result.uncertainty is not none)
+    == every zone in survey.zones { zone.samples.count(sample => sample.is_clear_enough) >= 5 }
+
   Finding {
     population: estimate.population(),
     uncertainty: uncertainty.assess(survey, estimate),

@@ -1,12 +1,14 @@
 // The requests that only read.
 import ./comparison
 import ./dialogue { Reply, Visit }
-import ./findings { Findings }
+import ./findings { Findings, are_findings_of }
 import ./listing
+import ./method
 import ./protocol { Query }
 import ./refusal { Refusal }
 import ./report
 import ./state { State, StripKey }
+import ./strip { Strip }
 import ./total
 import ./values { Name, show_area }
 
@@ -19,6 +21,20 @@ pub fn run(state: State, query: Query) -> Reply {
         state.block(name),
         state.strips_of(name).map(((_, strip)) => strip),
       )
+  }
+
+  // Only closed blocks get a total, which adds up the figures in their own reports, once each.
+  claim if succeeds and query is :total(name) {
+    state.blocks_in(name) returns names
+      and are_closed(state, names)
+      and is_total_of(result.details, state, names)
+  }
+
+  // Only closed blocks are compared, and never with themselves.
+  claim if succeeds and query is :compare(earlier, later) {
+    state.blocks_in(earlier) returns before
+      and state.blocks_in(later) returns after
+      and are_comparable(state, before, after)
   }
 
   match query {
@@ -91,19 +107,36 @@ fn report_on(state: State, name: Name) -> Reply {
 }
 
 fn total_of(state: State, name: Name) -> Reply {
+  claim if succeeds {
+    state.blocks_in(name) returns names
+      and are_closed(state, names)
+      and is_total_of(result.details, state, names)
+  }
+
   names = state.blocks_in(name)
   check_closed(state, names)
   blocks = findings_of(state, names)
+  details = total.lines(blocks)
+  prove every species: Name { are_same_sums(blocks, state, names, species) } by {
+    same_sums(blocks, state, names, species)
+  }
+
   Reply {
     summary: "Total of {name}: {blocks.size.with_noun("block", "blocks")},"
       + " covering {show_area(total.area_covered(blocks))}.",
-    details: total.lines(blocks),
+    details,
   }
 }
 
 fn compare(state: State, earlier: Name, later: Name) -> Reply {
+  claim if succeeds {
+    state.blocks_in(earlier) returns first
+      and state.blocks_in(later) returns second
+      and are_comparable(state, first, second)
+  }
+
   (earlier_names, later_names) = (state.blocks_in(earlier), state.blocks_in(later))
-  check_closed(state, Set.of(earlier_names + later_names).keys())
+  check_closed(state, earlier_names + later_names.filter(name => not earlier_names.has(name)))
   in_both = earlier_names.filter(name => later_names.has(name))
   if not in_both.is_empty() {
     fail Refusal(:conflict, "These blocks are in both: {in_both.join(" ")}")
@@ -126,6 +159,8 @@ fn compare(state: State, earlier: Name, later: Name) -> Reply {
 }
 
 fn check_closed(state: State, names: [Name]) {
+  claim succeeds == are_closed(state, names)
+
   open = names.filter(name => not state.block(name).is_closed)
   if not open.is_empty() {
     fail Refusal(:open, "Close these blocks first: {open.join(" ")}")
@@ -133,7 +168,79 @@ fn check_closed(state: State, names: [Name]) {
 }
 
 fn findings_of(state: State, names: [Name]) -> List<Findings> {
+  claim if succeeds { are_findings_for(result, state, names) }
+
   names.map(
     name => Findings(name, state.block(name), state.strips_of(name).map(((_, strip)) => strip))
   )
+}
+
+// ## What's claimed of totals and comparisons
+
+spec fn are_closed(state: State, names: [Name]) -> Bool {
+  every name in names { state.blocks.row(name) is some(block) and block.is_closed }
+}
+
+spec fn are_comparable(state: State, earlier: [Name], later: [Name]) -> Bool {
+  are_closed(state, earlier)
+    and are_closed(state, later)
+    and every name in earlier { not later.has(name) }
+}
+
+spec fn strips_in(state: State, name: Name) -> [Strip] {
+  state.strips_of(name).map(((_, strip)) => strip)
+}
+
+// The block's report has no line for a species that wasn't seen.
+spec fn reported(state: State, name: Name, species: Name) -> Int {
+  block = state.blocks.row(name) else return 0
+  strips = strips_in(state, name)
+  if method.was_seen(species, strips) { method.population(block, strips, species) } else { 0 }
+}
+
+spec fn has_ranges(state: State, name: Name) -> Bool {
+  state.blocks.row(name) is some(block) and method.has_enough_strips(block, strips_in(state, name))
+}
+
+spec fn is_total_of(lines: [Text], state: State, names: [Name]) -> Bool {
+  every species: Name {
+    if any name in names { method.was_seen(species, strips_in(state, name)) } {
+      any line in lines {
+        total.is_headline(
+          line.bytes,
+          species,
+          names.sum(name => reported(state, name, species)),
+          every name in names { has_ranges(state, name) },
+        )
+      }
+    }
+  }
+}
+
+spec fn are_findings_for(blocks: [Findings], state: State, names: [Name]) -> Bool {
+  blocks.size == names.size and every i, name in names {
+    blocks[i].block == name
+      and state.blocks.row(name) is some(block)
+      and are_findings_of(blocks[i], block, strips_in(state, name))
+  }
+}
+
+spec fn are_same_sums(blocks: [Findings], state: State, names: [Name], species: Name) -> Bool {
+  blocks.sum(block => total.figure_in(block, species))
+      == names.sum(name => reported(state, name, species))
+    and (every block in blocks { total.has_range_in(block, species) })
+      == (every name in names { has_ranges(state, name) })
+    and (any block in blocks { block.species.has(species) })
+      == (any name in names { method.was_seen(species, strips_in(state, name)) })
+}
+
+proof fn same_sums(blocks: [Findings], state: State, names: [Name], species: Name) {
+  require are_findings_for(blocks, state, names)
+  claim are_same_sums(blocks, state, names, species)
+
+  prove every i, name in names {
+    total.figure_in(blocks[i], species) == reported(state, name, species)
+      and total.has_range_in(blocks[i], species) == has_ranges(state, name)
+      and blocks[i].species.has(species) == method.was_seen(species, strips_in(state, name))
+  }
 }

@@ -282,6 +282,18 @@ fn State.census(self, name: Name) -> Census {
 
 // A block stands for a census of one.
 pub fn State.blocks_in(self, name: Name) -> List<Name> {
+  claim succeeds == (@blocks.has(name) or @censuses.has(name))
+  claim if succeeds {
+    result == if @blocks.has(name) { [name] } else { @censuses.row(name)?.blocks else [] }
+  }
+
+  // No block is there twice.
+  claim if succeeds {
+    every j in 0..result.size {
+      every i in 0..j { result[i] != result[j] }
+    }
+  }
+
   if @blocks.has(name) { return [name] }
   @censuses.get(name)?.blocks else fail Refusal(:missing, "There's no census or block {name}.")
 }

@@ -7,13 +7,42 @@ import ./values { Name }
 // One species' figure and range, as they're printed.
 pub data Total { population: i128, range: Range? }
 
+pub spec fn figure_in(block: Findings, species: Name) -> Int {
+  if block.species.get(species) is some(found) { found.population } else { 0 }
+}
+
+pub spec fn has_range_in(block: Findings, species: Name) -> Bool {
+  if block.species.get(species) is some(found) {
+    found.uncertainty is not none
+  } else {
+    block.unseen is not none
+  }
+}
+
+// A species' first line, such as "gnu: about 15000, 95% range 12468 to 18046, 10.417 per km2".
+pub spec fn is_headline(line: [u8], species: Name, population: Int, has_range: Bool) -> Bool {
+  figure = species.bytes + ": about ".bytes + signed_decimal(population)
+  line.starts_with(figure + if has_range { ", 95% range ".bytes } else { ", no error range".bytes })
+}
+
+pub spec fn is_headline_of(line: [u8], blocks: [Findings], species: Name) -> Bool {
+  is_headline(line, species, blocks.sum(block => figure_in(block, species)), every block in blocks {
+    has_range_in(block, species)
+  })
+}
+
 pub fn Total.new(blocks: [Findings], species: Name) -> Total {
+  claim result.population == blocks.sum(block => figure_in(block, species))
+  claim (result.range is not none) == every block in blocks { has_range_in(block, species) }
+
   population = blocks.sum(block => block.population(species))
   Total { population, range: exact_range(blocks, species)?.rounded_around(F64(population)) }
 }
 
 // Returns none if any block has too few strips.
 fn exact_range(blocks: [Findings], species: Name) -> Range? {
+  claim (result is not none) == every block in blocks { has_range_in(block, species) }
+
   var all = try blocks[0].uncertainty(species)
   for block in blocks[1..] { all.add(try block.uncertainty(species)) }
   all.range()
@@ -23,16 +52,33 @@ pub fn area_covered(blocks: [Findings]) -> Int { blocks.sum(block => block.area_
 
 // In alphabetical order.
 pub fn species_seen(blocks: [Findings]) -> List<Name> {
+  claim every species: Name {
+    result.has(species) == any block in blocks { block.species.has(species) }
+  }
+
   var seen = Set<Name>()
   for block in blocks { seen.extend(block.species.keys()) }
   seen.keys().sorted()
 }
 
 pub fn lines(blocks: [Findings]) -> List<Text> {
+  claim every species: Name {
+    if any block in blocks { block.species.has(species) } {
+      any line in result { is_headline_of(line.bytes, blocks, species) }
+    }
+  }
+
   var found = cautions(blocks, thin_zones(blocks))
   seen = species_seen(blocks)
   if seen.is_empty() { found.push(report.nothing_seen) }
-  for species in seen { found.append(species_lines(blocks, species)) }
+  for at, species in seen {
+    invariant every done in seen[..at] {
+      any line in found { is_headline_of(line.bytes, blocks, done) }
+    }
+
+    found.append(species_lines(blocks, species))
+  }
+
   found
 }
 
@@ -62,6 +108,8 @@ pub fn thin_zones(blocks: [Findings]) -> List<Text> {
 }
 
 fn species_lines(blocks: [Findings], species: Name) -> List<Text> {
+  claim result.size > 0 and is_headline_of(result[0].bytes, blocks, species)
+
   Total { population, range } = Total(blocks, species)
   per_km2 = density(population, area_covered(blocks))
   var found: List<Text> = ["{report.headline(species, population, range)}, {per_km2} per km2"]
