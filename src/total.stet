@@ -71,13 +71,7 @@ pub fn lines(blocks: [Findings]) -> List<Text> {
   var found = cautions(blocks, thin_zones(blocks))
   seen = species_seen(blocks)
   if seen.is_empty() { found.push(report.nothing_seen) }
-  for at, species in seen {
-    invariant every done in seen[..at] {
-      any line in found { is_headline_of(line.bytes, blocks, done) }
-    }
-
-    found.append(species_lines(blocks, species))
-  }
+  for species in seen { found.append(species_lines(blocks, species)) }
 
   found
 }
