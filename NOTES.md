@@ -2,13 +2,13 @@
 
 ## Open questions
 SPEC.md is a brief, so these were decided here. The owner may want them otherwise.
+- **What if two of a whole's names share a block?** Adding up their figures would count it twice,
+  against rule 11, and counting it once wouldn't give their sum. So the line gets `ERR conflict`,
+  naming the block and the whole, even if it's a `fix census` of a part. To move a block between two
+  parts of one whole, take it out of the first before you add it to the second.
 - **How few strips are too few?** Fewer than five that were clear for a tenth of their time, in any
   zone of the block. A clear strip counts however short it is, so one long strip and four of a second
   each get a range, though a very wide one.
-- **Does a block where nothing was seen get the caution about a gathering in a total?** It does if the
-  total has ranges, by rule 5, though its own report has no range and so no such caution.
-- **Which blocks does `uncorrected guesses in` name?** All that have any of that species, in both
-  censuses, even if only one census is over its fifth.
 - **What is a large herd?** More than ten animals, the usual limit of what an observer can count
   exactly from a plane.
 - **Whose photographs correct a guess?** The same observer's, of the same species, in the same
@@ -34,6 +34,8 @@ SPEC.md is a brief, so these were decided here. The owner may want them otherwis
 10. Photographs of nothing can't by themselves correct a guess.
 11. A total counts each of its blocks exactly once, and never disagrees with their own reports.
 12. A rise or fall is declared only when its printed range excludes 0%.
+13. A whole always follows its parts' current lists.
+14. A census never lists a name that doesn't exist.
 
 ## Other rules that a caller would notice
 - Capitals and extra spaces make no difference. A name is 1 to 40 of a-z, 0-9, `-`, `_` and `.`.
@@ -63,7 +65,16 @@ SPEC.md is a brief, so these were decided here. The owner may want them otherwis
 - Only the strips that count toward a zone's five count toward the thirty that lift the caution about
   a gathering.
 - A census keeps its blocks in the order given, and replies name them in that order, the old census's
-  first. A list of more than 50 is `invalid`, and the 1,001st census is `full`.
+  first. The 1,001st census is `full`.
+- A list is refused for the first of these: more than 50 names, a name that's typed twice, a name that
+  doesn't exist, a second level, more than 50 blocks with any repeats counted, and a shared block.
+  The last three name every census at fault, alphabetically.
+- `fix census` can't make a census list itself, since it would be both a part and a whole. A new
+  census that lists itself is `missing`.
+- A block where nothing was seen gets the caution about a gathering in a total that has ranges, though
+  its own report has no range and so no such caution.
+- `uncorrected guesses in` names every block that has any of that species, in both censuses, even if
+  only one census is over its fifth.
 - A total leaves out a report's line on an observer's correction unless it's a warning.
 - A change of exactly -12.5% prints as -12%, and a density's halves are rounded up too.
 - Uncorrected guesses are scaled up without rounding, and compared with their own census's printed total.
