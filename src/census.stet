@@ -1,26 +1,31 @@
-// A list of blocks that are counted together.
+// A list of names whose blocks are counted together.
+import server/store
 import ./refusal { Refusal }
 import ./values { Name }
 
-const max_blocks = 50
+const max_names = 50
 
-pub data Census { blocks: List<Name> }
-  where 1 <= blocks.size <= max_blocks
-    // A block that was listed twice would be counted twice.
-    and every j in 0..blocks.size {
-      every i in 0..j { blocks[i] != blocks[j] }
+pub data Census { names: List<Name> }
+  where 1 <= names.size <= max_names
+    // A name that was listed twice would be counted twice.
+    and every j in 0..names.size {
+      every i in 0..j { names[i] != names[j] }
     }
 
-pub fn Census.new(blocks: [Name]) -> Census {
-  if not 1 <= blocks.size <= max_blocks {
-    fail Refusal(:invalid, "A census has 1 to {max_blocks} blocks.")
+pub Census is store.Row { names as "blocks" }
+
+pub fn Census.new(name: Name, names: [Name]) -> Census {
+  if not 1 <= names.size <= max_names {
+    fail Refusal(:invalid, "Census {name} has to list 1 to {max_names} names.")
   }
 
-  for at, block in blocks {
-    if blocks[..at].has(block) { fail Refusal(:conflict, "Block {block} is listed twice.") }
+  for at, listed in names {
+    if names[..at].has(listed) {
+      fail Refusal(:conflict, "Census {name} lists {listed} twice.")
+    }
   }
 
-  Census { blocks }
+  Census { names }
 }
 
-pub fn Census.describe(self) -> Text { @blocks.join(" ") }
+pub fn Census.describe(self) -> Text { @names.join(" ") }

@@ -56,7 +56,8 @@ test "a census holds 50 blocks, and the server 1,000 censuses, which can still b
   var caller = with_blocks()
   names = List.filled_by(50, i => "b{i}")
   for name in names { caller.enter(["new {name}"]) }
-  expect caller.refusal("census big a {names.join(" ")}") == "invalid"
+  expect caller.send("census big a {names.join(" ")}")
+    == "ERR invalid Census big has to list 1 to 50 names."
   caller.enter(["census big {names.join(" ")}"])
 
   for i in 1..1_000 { caller.enter(["census c{i} a"]) }

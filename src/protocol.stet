@@ -137,8 +137,9 @@ pub fn parse(place: Place, line: [u8]) -> Request {
 }
 
 fn parse_census(intent: Intent, words: [Str]) -> Command {
-  [name, ..] = words else fail expected(census_form)
-  :census(intent, read_name(name), Census(words[1..].map(word => read_name(word))))
+  [first, ..] = words else fail expected(census_form)
+  name = read_name(first)
+  :census(intent, name, Census(name, words[1..].map(word => read_name(word))))
 }
 
 fn parse_block_command(words: [Str]) -> BlockCommand {

@@ -94,7 +94,7 @@ pub State is saved_state.Stored {
 
     blocks_exist = after.censuses.all_changes(before.censuses, (_, _, later) => {
       census = later else return true
-      census.blocks.all(name => after.blocks.has(name))
+      census.names.all(name => after.blocks.has(name))
     })
 
     kept_blocks_exist = tx.keeps_rule("a census lists only blocks that exist", blocks_exist)
@@ -284,7 +284,7 @@ fn State.census(self, name: Name) -> Census {
 pub fn State.blocks_in(self, name: Name) -> List<Name> {
   claim succeeds == (@blocks.has(name) or @censuses.has(name))
   claim if succeeds {
-    result == if @blocks.has(name) { [name] } else { @censuses.row(name)?.blocks else [] }
+    result == if @blocks.has(name) { [name] } else { @censuses.row(name)?.names else [] }
   }
 
   // No block is there twice.
@@ -295,7 +295,7 @@ pub fn State.blocks_in(self, name: Name) -> List<Name> {
   }
 
   if @blocks.has(name) { return [name] }
-  @censuses.get(name)?.blocks else fail Refusal(:missing, "There's no census or block {name}.")
+  @censuses.get(name)?.names else fail Refusal(:missing, "There's no census or block {name}.")
 }
 
 pub fn State.set_census(edit self, intent: Intent, name: Name, census: Census) {
@@ -305,7 +305,7 @@ pub fn State.set_census(edit self, intent: Intent, name: Name, census: Census) {
   }
 
   if intent is :add { @check_can_add_census(name) }
-  for block in census.blocks { _ = @block(block) }
+  for block in census.names { _ = @block(block) }
   @censuses.put(name, census)
 }
 

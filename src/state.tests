@@ -67,11 +67,11 @@ test "a zone can go with its last strip" {
 
 test "a census can't list a block that isn't there, or share a name with one" {
   (name, block) = (each("wet", "seronera"), each("seronera", "mara"))
-  expect is_allowed(true, state => state.censuses.put(name, Census([block])))
+  expect is_allowed(true, state => state.censuses.put(name, Census(name, [block])))
     == (name == "wet" and block == "seronera")
 
   var before = in_block().state
-  before.set_census(:add, "wet", Census(["seronera"]))
+  before.set_census(:add, "wet", Census("wet", ["seronera"]))
   var after = copy before, tx = saved_state.fake_tx("", Moment.epoch())
   after.blocks.put("wet", Block {})
   saved_state.run_rules(before, after, edit tx)
