@@ -1,4 +1,5 @@
-// A list of names whose blocks are counted together.
+// A list of blocks and other censuses that are counted together. A census that's listed is a part,
+// and one that lists it is a whole.
 import server/store
 import ./refusal { Refusal }
 import ./values { Name }

@@ -35,7 +35,10 @@ test "a bad census is refused" {
     ("census a b", "conflict"),
     ("new wet", "conflict"),
     ("census x a nowhere", "missing"),
-    ("census x wet", "missing"),
+    ("census x x", "missing"),
+    ("census x wet nowhere", "missing"),
+    ("census x wet wet", "conflict"),
+    ("fix census wet wet", "conflict"),
     ("fix census wet nowhere", "missing"),
     ("fix census x a", "missing"),
     ("fix census a b", "missing"),
@@ -88,6 +91,123 @@ test "in a strip, census is just a word" {
 
 test "help lists the census commands" {
   var caller = Caller {}
-  form = each("census NAME", "fix census", "drop census", "censuses", "total NAME", "compare OLD")
+  form = each(
+    "  census NAME BLOCK|CENSUS ...",
+    "fix census NAME BLOCK|CENSUS ...",
+    "drop census",
+    "censuses",
+    "total NAME",
+    "compare OLD",
+  )
   expect caller.send("help").contains(form)
+}
+
+// ## Parts and wholes
+
+fn with_ecosystems() -> Caller {
+  var caller = Caller {}
+  caller.count_block("n1", [8, 10, 12, 9, 11])
+  for name in ["s1", "m2"] { caller.count_block(name, [4, 6, 5, 7, 3]) }
+  for name in ["m1", "n2"] { caller.count_block(name, [4, 5, 6, 5, 5]) }
+  for name in ["k1", "s2"] { caller.count_block(name, [2, 4, 3, 3, 3]) }
+  caller.enter(["census park n1 s1", "census reserve m1", "census mixed k1 park"])
+  expect caller.send("census eco park reserve") == "OK Census eco: park reserve."
+  caller.enter(["census park2 n2 s2", "census eco2 park2 m2"])
+  caller
+}
+
+// Sends a line that has to change nothing, and returns the reply.
+fn Caller.send_in_vain(edit self, line: Str) -> Text {
+  before = @send("censuses")
+  reply = @send(line)
+  expect @send("censuses") == before
+  reply
+}
+
+const park_total = "gnu: about 15000, 95% range 12468 to 18046, 10.417 per km2\n"
+
+test "a whole is listed as it was typed, and totaled over the blocks of each name in turn" {
+  var caller = with_ecosystems()
+  expect caller.send("censuses").contains("\n  eco: park reserve\n")
+  expect caller.send("total eco") == """
+    OK Total of eco: 3 blocks, covering 2160 km2.
+      No range covers a gathering that every strip missed. That's a real risk with under 30 strips, as in plains of n1, plains of s1, plains of m1.
+      gnu: about 20000, 95% range 17292 to 23132, 9.259 per km2
+        n1: about 10000
+        s1: about 5000
+        m1: about 5000
+    """
+  expect caller.send("total park").contains(park_total)
+  expect caller.send("total mixed").ends_with("""
+      gnu: about 18000, 95% range 15313 to 21158, 8.333 per km2
+        k1: about 3000
+          only 15 sightings, so there may be more than these figures show
+        n1: about 10000
+        s1: about 5000
+    """)
+}
+
+test "fixing a part shows at once in each of its wholes" {
+  var caller = with_ecosystems()
+  eco = caller.send("total eco")
+  caller.enter(["fix census reserve m1 k1"])
+  reply = caller.send("total eco")
+  expect reply.starts_with("OK Total of eco: 4 blocks, covering 2880 km2.\n")
+  expect reply.contains("gnu: about 23000, 95% range 20153 to 26250, 7.986 per km2\n")
+  caller.enter(["fix census reserve m1"])
+  expect caller.send("total eco") == eco
+
+  caller.enter(["fix census park n1"])
+  expect caller.send("total eco").contains("gnu: about 15000, ")
+  expect caller.send("total mixed").contains("gnu: about 13000, ")
+}
+
+test "wholes are compared by their blocks, and wait for those that are open" {
+  var caller = with_ecosystems()
+  expect caller.send("compare eco eco2").ends_with(
+    "gnu: 20000 to 13000, -35%, 95% range -49% to -18%: fell\n    see the warnings in s2"
+  )
+  expect caller.send("compare eco {each("mixed", "park")}")
+    == "ERR conflict These blocks are in both: n1 s1"
+
+  reserve = caller.send("total reserve")
+  caller.enter(["use s1", "reopen"])
+  expect caller.send("total eco") == "ERR open Close these blocks first: s1"
+  expect caller.send("compare eco eco2") == "ERR open Close these blocks first: s1"
+  expect caller.send("total reserve") == reserve
+  caller.enter(["close", "total eco", "compare eco eco2"])
+}
+
+test "no census can be both a part and a whole" {
+  var caller = with_ecosystems()
+  (line, named) = each(
+    ("census top eco2", "eco2"),
+    ("fix census park2 n2 reserve", "park2"),
+    ("census top mixed n2 eco", "eco mixed"),
+    ("fix census eco2 n2 eco", "eco"),
+    ("fix census eco n1 eco", "eco"),
+    ("fix census park eco", "eco park"),
+  )
+  expect caller.send_in_vain(line)
+    == "ERR conflict These censuses would be both a part and a whole: {named}"
+  expect caller.send_in_vain("census x park nowhere")
+    == "ERR missing There's no census or block nowhere."
+}
+
+test "a whole that stops listing censuses can be a part, and they can be wholes" {
+  var caller = with_ecosystems()
+  caller.enter(["fix census eco2 n2 s2 m2", "census top eco2", "fix census park2 n2 reserve"])
+  expect caller.send("total top").contains("gnu: about 13000, ")
+}
+
+test "a part can't be dropped until no whole lists it, and outlasts its wholes" {
+  var caller = with_ecosystems()
+  expect caller.send_in_vain("drop census park")
+    == "ERR conflict Census park is a part of these: eco mixed"
+  caller.enter(["drop census mixed"])
+  expect caller.send("total park").contains(park_total)
+  expect caller.refusal("drop census park") == "conflict"
+  caller.enter(["fix census eco n1 reserve", "drop census park"])
+  expect caller.send("total eco")
+    .contains("gnu: about 15000, 95% range 12997 to 17311, 10.417 per km2\n")
 }

@@ -66,7 +66,7 @@ pub const sighting_form = "left|right M:SS SPECIES COUNT [photo COUNT]"
 const photo_form = "photo STRIP SIGHTING COUNT"
 pub const zone_form = "zone NAME KM2"
 pub const flight_form = "flight NAME FEET LEFT-OBSERVER METERS RIGHT-OBSERVER METERS"
-const census_form = "census NAME BLOCK BLOCK ..."
+const census_form = "census NAME BLOCK|CENSUS ..."
 
 pub const help = """
   new BLOCK, use BLOCK, blocks  start a survey block, go on with one, or list them
@@ -85,9 +85,10 @@ pub const help = """
   show, show STRIP              list what has been entered
   close, report                 close the block and get its report, or see that again
   reopen                        add a flight to a closed block, or correct it
-  {census_form}   save a list of blocks that are counted together
-  fix census NAME BLOCK ...     replace its list
-  drop census NAME, censuses    remove a census but not its blocks, or list them all
+  {census_form}  count blocks together, with any censuses that list only blocks
+  fix census NAME BLOCK|CENSUS ...
+                                replace its list, which shows in every census that lists it
+  drop census NAME, censuses    remove a census but not what it lists, or list them all
   total NAME                    add up a census's closed blocks, or take one block alone
   compare OLD NEW               say whether numbers have changed between two of those
   help, quit

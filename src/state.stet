@@ -26,10 +26,18 @@ StripIndexes is store.Indexes<StripKey, Strip> {
   }
 }
 
+data CensusIndexes { listed: store.Index<Name> }
+
+CensusIndexes is store.Indexes<Name, Census> {
+  fn add_keys(edit self, _name: Name, census: Census) {
+    for listed in census.names { @listed.add(listed) }
+  }
+}
+
 pub type State {
   pub readonly blocks: store.Table<Name, Block> = store.Table(),
   strips: store.Table<StripKey, Strip, store.InMemory, StripIndexes> = store.Table(),
-  pub readonly censuses: store.Table<Name, Census> = store.Table(),
+  pub readonly censuses: store.Table<Name, Census, store.InMemory, CensusIndexes> = store.Table(),
 }
 
 pub State is store.Tables
@@ -92,13 +100,21 @@ pub State is saved_state.Stored {
       tx.keeps_rule("a block, a flight and a zone with strips are never removed", places_stay)
     proved require kept_places_stay
 
-    blocks_exist = after.censuses.all_changes(before.censuses, (_, _, later) => {
-      census = later else return true
-      census.names.all(name => after.blocks.has(name))
+    names_exist = after.censuses.all_changes(before.censuses, (name, _, later) => {
+      census = later else return not after.is_part(name)
+      census.names.all(listed => after.has_name(listed))
     })
 
-    kept_blocks_exist = tx.keeps_rule("a census lists only blocks that exist", blocks_exist)
-    proved require kept_blocks_exist
+    kept_names_exist = tx.keeps_rule("a census lists only names that exist", names_exist)
+    proved require kept_names_exist
+
+    has_one_level = after.censuses.all_changes(before.censuses, (name, _, later) => {
+      census = later else return true
+      not after.is_part_and_whole(name) and not census.names.any(listed => after.is_whole(listed))
+    })
+
+    kept_one_level = tx.keeps_rule("no census is both a part and a whole", has_one_level)
+    proved require kept_one_level
 
     names_differ = after.censuses.all_changes(
       before.censuses,
@@ -280,11 +296,30 @@ fn State.census(self, name: Name) -> Census {
   @censuses.get(name) else fail Refusal(:missing, "There's no census {name}.")
 }
 
+fn State.has_name(self, name: Name) -> Bool { @blocks.has(name) or @censuses.has(name) }
+
+fn State.check_has_name(self, name: Name) {
+  if not @has_name(name) { fail Refusal(:missing, "There's no census or block {name}.") }
+}
+
+// In alphabetical order.
+fn State.wholes_of(self, part: Name) -> List<Name> {
+  @censuses.all_with_key(it => it.listed, part).keys()
+}
+
+fn State.is_part(self, census: Name) -> Bool { not @wholes_of(census).is_empty() }
+
+fn State.is_whole(self, name: Name) -> Bool {
+  @censuses.get(name) is some(census) and census.names.any(listed => @censuses.has(listed))
+}
+
+fn State.is_part_and_whole(self, name: Name) -> Bool { @is_whole(name) and @is_part(name) }
+
 // A block stands for a census of one.
 pub fn State.blocks_in(self, name: Name) -> List<Name> {
   claim succeeds == (@blocks.has(name) or @censuses.has(name))
   claim if succeeds {
-    result == if @blocks.has(name) { [name] } else { @censuses.row(name)?.names else [] }
+    result == @names_in(name).flat_map(listed => @names_in(listed))
   }
 
   // No block is there twice.
@@ -294,9 +329,16 @@ pub fn State.blocks_in(self, name: Name) -> List<Name> {
     }
   }
 
-  if @blocks.has(name) { return [name] }
-  @censuses.get(name)?.names else fail Refusal(:missing, "There's no census or block {name}.")
+  @check_has_name(name)
+  @blocks_under(name)
 }
+
+// A whole saves only its parts' names, so it has no copy of their lists that could go out of date.
+fn State.blocks_under(self, name: Name) -> List<Name> {
+  @names_in(name).flat_map(listed => @names_in(listed))
+}
+
+fn State.names_in(self, name: Name) -> List<Name> { @censuses.get(name)?.names else [name] }
 
 pub fn State.set_census(edit self, intent: Intent, name: Name, census: Census) {
   if intent is :fix { _ = @census(name) }
@@ -305,8 +347,18 @@ pub fn State.set_census(edit self, intent: Intent, name: Name, census: Census) {
   }
 
   if intent is :add { @check_can_add_census(name) }
-  for block in census.names { _ = @block(block) }
+  for listed in census.names { @check_has_name(listed) }
   @censuses.put(name, census)
+  @check_one_level(name, census)
+}
+
+fn State.check_one_level(self, name: Name, census: Census) {
+  var at_fault = census.names.filter(listed => @is_whole(listed))
+  if @is_part_and_whole(name) { at_fault.push_unique(name) }
+  if not at_fault.is_empty() {
+    names = at_fault.sorted().join(" ")
+    fail Refusal(:conflict, "These censuses would be both a part and a whole: {names}")
+  }
 }
 
 fn State.check_can_add_census(self, name: Name) {
@@ -321,5 +373,9 @@ fn State.check_can_add_census(self, name: Name) {
 
 pub fn State.remove_census(edit self, name: Name) {
   _ = @census(name)
+  if @is_part(name) {
+    fail Refusal(:conflict, "Census {name} is a part of these: {@wholes_of(name).join(" ")}")
+  }
+
   @censuses.remove(name)
 }

@@ -77,3 +77,31 @@ test "a census can't list a block that isn't there, or share a name with one" {
   saved_state.run_rules(before, after, edit tx)
   expect tx.broken_rule is not none
 }
+
+// Returns whether the rules allow this edit where eco lists park and c, park lists a, and other b.
+fn is_allowed_of_censuses(make_edit: fn(edit State) fails Refusal) -> Bool {
+  var caller = in_block()
+  caller.enter(["new a", "new b", "new c", "census park a", "census eco park c", "census other b"])
+
+  var after = copy caller.state, tx = saved_state.fake_tx("", Moment.epoch())
+  make_edit(edit after)
+  saved_state.run_rules(caller.state, after, edit tx)
+  tx.broken_rule is none
+}
+
+test "a part can't be removed from under its whole" {
+  name = each("park", "eco", "other")
+  expect is_allowed_of_censuses(state => state.censuses.remove(name)) == (name != "park")
+}
+
+test "a second level can't be added above a whole or below a part" {
+  (name, listed, is_fine) = each(
+    ("top", "eco", false),
+    ("park", "other", false),
+    ("other", "other", false),
+    ("top", "park", true),
+    ("other", "park", true),
+  )
+  expect is_allowed_of_censuses(state => state.censuses.put(name, Census(name, [listed])))
+    == is_fine
+}
