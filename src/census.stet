@@ -20,13 +20,23 @@ pub fn Census.new(name: Name, names: [Name]) -> Census {
     fail Refusal(:invalid, "Census {name} has to list 1 to {max_names} names.")
   }
 
-  for at, listed in names {
-    if names[..at].has(listed) {
-      fail Refusal(:conflict, "Census {name} lists {listed} twice.")
-    }
+  if first_repeat(names) is some(listed) {
+    fail Refusal(:conflict, "Census {name} lists {listed} twice.")
   }
 
   Census { names }
 }
 
 pub fn Census.describe(self) -> Text { @names.join(" ") }
+
+pub fn first_repeat(names: [Name]) -> Name? {
+  claim (result is none) == every j in 0..names.size {
+    every i in 0..j { names[i] != names[j] }
+  }
+
+  for at, name in names {
+    if names[..at].has(name) { return name }
+  }
+
+  none
+}

@@ -211,3 +211,42 @@ test "a part can't be dropped until no whole lists it, and outlasts its wholes" 
   expect caller.send("total eco")
     .contains("gnu: about 15000, 95% range 12997 to 17311, 10.417 per km2\n")
 }
+
+test "no line can bring a whole to more than 50 blocks, even by fixing its part" {
+  var caller = Caller {}
+  for i in 1..=51 { caller.enter(["new b{i}"]) }
+  first_48 = List.filled_by(48, i => "b{i + 1}").join(" ")
+  caller.enter(["census big {first_48}", "census all big b49 b50", "census also big b49"])
+
+  too_large = "ERR invalid These censuses would have more than 50 blocks:"
+  expect caller.send_in_vain("fix census all big b49 b50 b51") == "{too_large} all"
+  expect caller.send_in_vain("fix census big {first_48} b51") == "{too_large} all"
+  expect caller.send_in_vain("census more big b49 b50 b51") == "{too_large} more"
+  expect caller.send_in_vain("fix census big {first_48} b50 b51") == "{too_large} all also"
+  expect caller.send("censuses").ends_with("\n  big: {first_48}")
+
+  caller.enter(["fix census all big b49", "fix census big {first_48} b51"])
+}
+
+test "no line can put a block in a whole twice, even by fixing its part" {
+  var caller = with_ecosystems()
+  (line, repeats) = each(
+    ("census x park s1", "s1 in x"),
+    ("census x s1 park", "s1 in x"),
+    ("fix census eco park reserve m1", "m1 in eco"),
+    ("fix census reserve m1 s1", "s1 in eco"),
+    ("fix census park n1 k1", "k1 in mixed"),
+    ("fix census park k1 m1", "m1 in eco, k1 in mixed"),
+  )
+  expect caller.send_in_vain(line) == "ERR conflict These blocks would be counted twice: {repeats}"
+}
+
+test "parts may share a block if no whole lists both, and a block can move between two" {
+  var caller = with_ecosystems()
+  caller.enter(["census north n1 k1", "census upland north reserve"])
+  expect caller.refusal("census x north park") == "conflict"
+
+  eco = caller.send("total eco")
+  caller.enter(["fix census park n1", "fix census reserve s1 m1"])
+  expect caller.send("total eco") == eco
+}

@@ -2,7 +2,7 @@
 import server/saved_state
 import server/store
 import ./block { Block, Intent }
-import ./census { Census }
+import ./census { Census, first_repeat }
 import ./refusal { Refusal }
 import ./strip { Strip, Track }
 import ./values { BySide, Name }
@@ -10,6 +10,7 @@ import ./values { BySide, Name }
 const max_blocks = 10_000
 const max_strips_per_block = 1_000
 const max_censuses = 1_000
+const max_blocks_per_census = 50
 
 // A block's name, and then a strip's.
 pub type StripKey = (Name, Name)
@@ -115,6 +116,18 @@ pub State is saved_state.Stored {
 
     kept_one_level = tx.keeps_rule("no census is both a part and a whole", has_one_level)
     proved require kept_one_level
+
+    // A change to a part is a change to its wholes' blocks too.
+    can_be_totaled = after.censuses.all_changes(
+      before.censuses,
+      (name, _, later) => later is none or after.with_wholes(name).all(census => {
+        blocks = after.blocks_under(census)
+        blocks.size <= max_blocks_per_census and first_repeat(blocks) is none
+      }),
+    )
+
+    kept_can_be_totaled = tx.keeps_rule("a census has up to 50 blocks, once each", can_be_totaled)
+    proved require kept_can_be_totaled
 
     names_differ = after.censuses.all_changes(
       before.censuses,
@@ -307,6 +320,8 @@ fn State.wholes_of(self, part: Name) -> List<Name> {
   @censuses.all_with_key(it => it.listed, part).keys()
 }
 
+fn State.with_wholes(self, name: Name) -> List<Name> { @wholes_of(name) + [name] }
+
 fn State.is_part(self, census: Name) -> Bool { not @wholes_of(census).is_empty() }
 
 fn State.is_whole(self, name: Name) -> Bool {
@@ -330,7 +345,9 @@ pub fn State.blocks_in(self, name: Name) -> List<Name> {
   }
 
   @check_has_name(name)
-  @blocks_under(name)
+  blocks = @blocks_under(name)
+  if first_repeat(blocks) is not none { panic("no census is saved with a block twice") }
+  blocks
 }
 
 // A whole saves only its parts' names, so it has no copy of their lists that could go out of date.
@@ -350,6 +367,10 @@ pub fn State.set_census(edit self, intent: Intent, name: Name, census: Census) {
   for listed in census.names { @check_has_name(listed) }
   @censuses.put(name, census)
   @check_one_level(name, census)
+
+  changed = @with_wholes(name).sorted()
+  @check_sizes(changed)
+  @check_no_repeats(changed)
 }
 
 fn State.check_one_level(self, name: Name, census: Census) {
@@ -358,6 +379,24 @@ fn State.check_one_level(self, name: Name, census: Census) {
   if not at_fault.is_empty() {
     names = at_fault.sorted().join(" ")
     fail Refusal(:conflict, "These censuses would be both a part and a whole: {names}")
+  }
+}
+
+fn State.check_sizes(self, censuses: [Name]) {
+  too_large = censuses.filter(census => @blocks_under(census).size > max_blocks_per_census)
+  if not too_large.is_empty() {
+    fail Refusal(
+      :invalid,
+      "These censuses would have more than {max_blocks_per_census} blocks: {too_large.join(" ")}",
+    )
+  }
+}
+
+// If two of a whole's names shared a block, the sum of their figures would count it twice.
+fn State.check_no_repeats(self, censuses: [Name]) {
+  repeats = censuses.filter_map(census => "{try first_repeat(@blocks_under(census))} in {census}")
+  if not repeats.is_empty() {
+    fail Refusal(:conflict, "These blocks would be counted twice: {repeats.join(", ")}")
   }
 }
 

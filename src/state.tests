@@ -105,3 +105,18 @@ test "a second level can't be added above a whole or below a part" {
   expect is_allowed_of_censuses(state => state.censuses.put(name, Census(name, [listed])))
     == is_fine
 }
+
+test "a whole can't be given a block twice, by its own list or by its part's" {
+  (name, first, is_fine) = each(("eco", "park", false), ("park", "c", false), ("park", "b", true))
+  census = Census(name, [first, "a"])
+  expect is_allowed_of_censuses(state => state.censuses.put(name, census)) == is_fine
+}
+
+test "a part can't grow until its whole has more than 50 blocks" {
+  size = each(49, 50)
+  names: List<Name> = List.filled_by(size, i => "b{i}")
+  expect is_allowed_of_censuses(state => {
+    for name in names { state.add_block(name) }
+    state.censuses.put("park", Census("park", names))
+  }) == (size == 49)
+}
