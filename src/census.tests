@@ -1,3 +1,4 @@
+import random
 import ./helpers { Caller, in_block }
 
 // A caller who is still at the first question, on a server with the blocks a, b and c.
@@ -249,4 +250,71 @@ test "parts may share a block if no whole lists both, and a block can move betwe
   eco = caller.send("total eco")
   caller.enter(["fix census park n1", "fix census reserve s1 m1"])
   expect caller.send("total eco") == eco
+}
+
+// ## A plain model
+// It knows nothing of which line was sent, and judges all the lists afresh after each. Each block's
+// figure is a different power of two, so a total shows which blocks are in it.
+
+const model_blocks: List<Text> = ["a", "b", "c", "d", "e"]
+const model_censuses: List<Text> = ["p", "q", "r", "s"]
+
+data Model { lists: Map<Text, List<Text>> = Map() }
+
+fn Model.blocks(self, name: Str) -> List<Text> {
+  list = @lists.get(name) else return [name]
+  list.flat_map(listed => @blocks(listed))
+}
+
+fn Model.figure(self, name: Str) -> Int {
+  if model_blocks.find(name) is some(at) { return 1_000 << at }
+  list = @lists.get(name) else panic("{name} doesn't exist")
+  list.sum(listed => @figure(listed))
+}
+
+fn Model.is_sound(self) -> Bool {
+  listed = @lists.values().flat_map(list => list)
+  listed.all(name => model_blocks.has(name) or @lists.has(name))
+    and not @lists.any((name, list) => listed.has(name) and list.any(other => @lists.has(other)))
+    and @lists.all((name, _) => Set.of(@blocks(name)).size == @blocks(name).size)
+}
+
+fn Caller.expect_same_as(edit self, model: Model) {
+  names = model.lists.keys().sorted()
+  expect @send("censuses").lines()[1..].join("\n")
+    == names.map(name => "  {name}: {(model.lists.get(name) else []).join(" ")}").join("\n")
+  for name in names {
+    reply = @send("total {name}")
+    expect reply.contains("\n  gnu: about {model.figure(name)}, ")
+    blocks = reply.lines().filter(line => line.starts_with("    ") and line.contains(": about "))
+    expect blocks.map(line => "{line.trim().cut(':').0}") == model.blocks(name)
+  }
+}
+
+test "random lines are accepted just when the lists stay sound, and wholes follow their parts" {
+  var rng = random.new(each(0..10)), caller = Caller {}, model = Model {}, steps_with_wholes = 0
+  for at, name in model_blocks { caller.count_block(name, [1 << at]) }
+  names = model_blocks + model_censuses
+
+  for _ in 0..300 {
+    name = model_censuses[rng.below(model_censuses.size)]
+    list = List.filled_by(1 + rng.below(3), _ => names[rng.below(names.size)])
+    var next = copy model
+    line = if model.lists.has(name) and rng.below(5) == 0 {
+      next.lists.swap_remove(name)
+      "drop census {name}"
+    } else {
+      next.lists[name] = list
+      "{if model.lists.has(name) { "fix " } else { "" }}census {name} {list.join(" ")}"
+    }
+
+    expect (line, caller.refusal(line) is none) == (line, next.is_sound())
+    if next.is_sound() { model = next }
+    caller.expect_same_as(model)
+    if model.lists.any((_, all) => all.any(other => model.lists.has(other))) {
+      steps_with_wholes += 1
+    }
+  }
+
+  expect steps_with_wholes >= 50
 }
