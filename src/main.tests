@@ -212,6 +212,58 @@ test "a total that races changes to its blocks has them as they stood at one mom
   })
 }
 
+test "a whole still follows its fixed part after a power failure, and keeps it from being dropped" {
+  with_server(() => {
+    call("chief", block_lines("n1", [8, 10, 12, 9, 11]) + block_lines("s1", [4, 6, 5, 7, 3]))
+    send_all("chief", block_lines("m1", [4, 5, 6, 5, 5]) + block_lines("k1", [2, 4, 3, 3, 3]))
+    call("asha", ["census park n1 s1", "census reserve m1", "census eco park reserve"])
+    send_all("chief", ["fix census reserve m1 k1"])
+    total = send("asha", "total eco\n")
+    expect total.starts_with("OK Total of eco: 4 blocks, covering 2880 km2.\n")
+    expect total.contains("gnu: about 23000, 95% range 20153 to 26250, 7.986 per km2\n")
+
+    power_loss()
+    start([])
+    call("later", [])
+    expect send("later", "total eco\n") == total
+    expect send("later", "drop census reserve\n").starts_with("ERR conflict ")
+    send_all("later", ["fix census reserve m1"])
+    expect send("later", "total eco\n").contains("gnu: about 20000, 95% range 17292 to 23132, ")
+  })
+}
+
+test "of two changes to censuses that are sent at once and can't both stand, one is refused" {
+  lines: List<Text> = each(
+    ["drop census other", "census top other"],
+    ["fix census other park", "census top other"],
+    ["fix census park a c", "fix census reserve b c"],
+  )
+  with_server(() => {
+    call("chief", ["new a", "new b", "new c", "census other c"])
+    send_all("chief", ["census park a", "census reserve b", "census eco park reserve"])
+    for i in 0..2 { call("caller-{i}", []) }
+    replies = simulate(only: [], () => tasks.map_index(2, i => send("caller-{i}", "{lines[i]}\n")))
+    expect replies.count(reply => reply.starts_with("OK ")) == 1
+    expect replies.count(reply => reply.starts_with("ERR ")) == 1
+  })
+}
+
+test "a total that races a block's move between two parts never has it twice" {
+  with_server(() => {
+    call("asha", block_lines("a", [1]) + block_lines("b", [2]) + block_lines("c", [4]))
+    send_all("asha", ["census park a c", "census reserve b", "census eco park reserve"])
+    call("juma", [])
+    (_, total) = simulate(
+      only: [],
+      () => tasks.all(
+        () => send("asha", "fix census park a\nfix census reserve b c\n"),
+        () => send("juma", "total eco\n"),
+      ),
+    )
+    expect total.contains("gnu: about 7000, ") or total.contains("gnu: about 3000, ")
+  })
+}
+
 // ## Signing off
 
 const lines_to_rejoin: List<Text> = ["use mara", "fix strip 1", "done", "done", "done"]
@@ -444,6 +496,7 @@ test "whatever fails, a confirmed correction or close is kept, and any other is 
 test "whatever fails, a confirmed change to a census is kept, and any other is whole or absent" {
   (line, after) = each(
     ("census dry b a", "OK 2 censuses.\n  dry: b a\n  wet: a\n"),
+    ("census all b wet", "OK 2 censuses.\n  all: b wet\n  wet: a\n"),
     ("fix census wet b a", "OK 1 census.\n  wet: b a\n"),
     ("drop census wet", "OK 0 censuses.\n"),
   )

@@ -1,6 +1,7 @@
 #!/usr/bin/env python3
 """Totals and compares two censuses of 50 blocks through the built server. Each block has 200 species
-that no other block of its census has, which makes the longest replies.
+that no other block of its census has, which makes the longest replies. It does the same for wholes
+of 50 parts, and fixes a part that's in as many wholes as the server holds.
 
 A block has one zone, with one sighting of each species. An argument asks for more such zones."""
 import sys
@@ -52,3 +53,23 @@ with server() as process:
     for n in range(998):
         chief.enter(f"census c{n} " + " ".join(map(block_name, range(50))))
     assert len(timed(chief, "censuses")) == 1 + 1000
+
+    # Each census cN becomes a part of one block, or a whole of the first 50 of those.
+    parts = [f"c{n}" for n in range(100)]
+    chief.enter(*(f"fix census {part} {block_name(n)}" for n, part in enumerate(parts)))
+    chief.enter("fix census old " + " ".join(parts[:50]), "fix census new " + " ".join(parts[50:]))
+    assert timed(chief, "total old") == total
+    assert timed(chief, "compare old new") == comparison
+
+    chief.enter("fix census new " + block_name(50))
+    wholes = sorted(["old", "new", *(f"c{n}" for n in range(50, 998))])
+    chief.enter(*(f"fix census {whole} " + " ".join(parts[:50]) for whole in wholes))
+    for line, kind in [
+        (f"fix census c0 {block_name(0)} {block_name(50)}", "invalid"), ("drop census c0", "conflict"),
+    ]:
+        [refusal] = chief.send(line)
+        assert refusal.startswith(f"ERR {kind} ") and refusal.endswith(": " + " ".join(wholes)), refusal
+    [refusal] = chief.send(f"fix census c0 {block_name(1)}")
+    assert refusal.startswith("ERR conflict ") and refusal.count(block_name(1)) == len(wholes), refusal
+    timed(chief, f"fix census c0 {block_name(50)}")
+    assert f"    {block_name(50)}: none seen" in chief.enter("total c997")

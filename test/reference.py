@@ -2,7 +2,7 @@
 """Enters random surveys into the built server, and compares every line of each report with the
 plain version in plain.py. Each is then reopened, corrected and compared again. Last, it kills the
 server, checks that the reports are the same, and compares random censuses of those blocks with
-plain_census.py."""
+plain_census.py. Each is also entered as a whole, which has to read the same."""
 import random
 import re
 import sys
@@ -186,6 +186,27 @@ def check_survey(caller, blocks, seed):
     return first, close_and_compare(caller, block)
 
 
+def enter_whole(rng, caller, name, blocks):
+    """Enters a census of these blocks, with some runs of them as parts. Each part gets most of its
+    list only after the whole is saved."""
+    names, parts = [], {}
+    while blocks:
+        size = rng.randint(1, len(blocks))
+        run, blocks = blocks[:size], blocks[size:]
+        if parts and rng.random() < 0.5:
+            names += run
+        else:
+            names.append(f"{name}-{len(parts)}")
+            parts[names[-1]] = run
+    caller.enter(*(f"census {part} {run[-1]}" for part, run in parts.items()), f"census {name} {' '.join(names)}")
+    caller.enter(*(f"fix census {part} {' '.join(run)}" for part, run in parts.items()))
+
+
+def ask_of_wholes(caller, line):
+    first, *details = caller.send(line)
+    return [first.replace("whole-", ""), *details]
+
+
 def check_total(caller, name, blocks):
     caller.enter(f"census {name} {' '.join(blocks)}")
     census = plain_census.read(blocks)
@@ -222,6 +243,11 @@ def check_censuses(caller, blocks, choices, seed):
     else:
         assert reply[0].startswith("OK "), reply
         check_details(reply, plain_census.comparison(old, new))
+
+    for name, listed, census in zip(["old", "new"], censuses, [old, new]):
+        enter_whole(rng, caller, f"whole-{name}-{seed}", list(listed))
+        assert ask_of_wholes(caller, f"total whole-{name}-{seed}") == census.reply
+    assert ask_of_wholes(caller, f"compare whole-old-{seed} whole-new-{seed}") == reply
     return old.reply + new.reply + reply
 
 
