@@ -70,6 +70,18 @@ pub fn run(edit state: State, command: Command) -> Reply {
     strip_named(command) == key or identical(state.saved_strip(key), (old state).saved_strip(key))
   }
 
+  // A list that's accepted is saved as it was given, and no command touches a census that it
+  // doesn't name.
+  claim every name: Name {
+    if succeeds {
+      state.censuses.row(name) == match command {
+        :census(_, named, census) if named == name => some(census)
+        :drop_census(named) if named == name => none
+        else => (old state).censuses.row(name)
+      }
+    }
+  }
+
   match command {
     :new_block(name) => {
       state.add_block(name)

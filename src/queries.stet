@@ -1,4 +1,5 @@
 // The requests that only read.
+import ./census { current_blocks, current_list }
 import ./comparison
 import ./dialogue { Reply, Visit }
 import ./findings { Findings, are_findings_of }
@@ -243,4 +244,24 @@ proof fn same_sums(blocks: [Findings], state: State, names: [Name], species: Nam
       and total.has_range_in(blocks[i], species) == has_ranges(state, name)
       and blocks[i].species.has(species) == method.was_seen(species, strips_in(state, name))
   }
+}
+
+spec fn figure_of(state: State, blocks: [Name], species: Name) -> Int {
+  blocks.sum(block => reported(state, block, species))
+}
+
+// A whole's figure for a species is the sum of its names' figures.
+pub proof fn whole_adds_up(state: State, whole: Name, species: Name) {
+  claim figure_of(state, current_blocks(state.lists(), whole), species)
+    == current_list(state.lists(), whole)
+      .sum(name => figure_of(state, current_list(state.lists(), name), species))
+
+  names_add_up(state, current_list(state.lists(), whole), species)
+}
+
+proof fn names_add_up(state: State, names: [Name], species: Name) {
+  claim figure_of(state, names.flat_map(name => current_list(state.lists(), name)), species)
+    == names.sum(name => figure_of(state, current_list(state.lists(), name), species))
+
+  if names.size > 0 { names_add_up(state, names[..names.size - 1], species) }
 }

@@ -2,7 +2,7 @@
 import server/saved_state
 import server/store
 import ./block { Block, Intent }
-import ./census { Census, first_repeat }
+import ./census { Census, are_sound, current_blocks, first_repeat, sound_after_change }
 import ./refusal { Refusal }
 import ./strip { Strip, Track }
 import ./values { BySide, Name }
@@ -31,6 +31,10 @@ data CensusIndexes { listed: store.Index<Name> }
 
 CensusIndexes is store.Indexes<Name, Census> {
   fn add_keys(edit self, _name: Name, census: Census) {
+    claim every name: Name {
+      @listed.has(name) == ((old @listed).has(name) or census.names.has(name))
+    }
+
     for listed in census.names { @listed.add(listed) }
   }
 }
@@ -140,6 +144,11 @@ pub State is saved_state.Stored {
 
     kept_names_differ = tx.keeps_rule("a census and a block can't share a name", names_differ)
     proved require kept_names_differ
+
+    // The rules above look only at what changed. This says that they're enough for every census.
+    if not tx.skips_proof {
+      proved require if before.has_sound_censuses() { after.has_sound_censuses() }
+    }
   }
 }
 
@@ -317,6 +326,10 @@ fn State.check_has_name(self, name: Name) {
 
 // In alphabetical order.
 fn State.wholes_of(self, part: Name) -> List<Name> {
+  claim every whole: Name {
+    result.has(whole) == (@censuses.row(whole) is some(census) and census.names.has(part))
+  }
+
   @censuses.all_with_key(it => it.listed, part).keys()
 }
 
@@ -333,16 +346,10 @@ fn State.is_part_and_whole(self, name: Name) -> Bool { @is_whole(name) and @is_p
 // A block stands for a census of one.
 pub fn State.blocks_in(self, name: Name) -> List<Name> {
   claim succeeds == (@blocks.has(name) or @censuses.has(name))
-  claim if succeeds {
-    result == @names_in(name).flat_map(listed => @names_in(listed))
-  }
+  claim if succeeds { result == current_blocks(@lists(), name) }
 
   // No block is there twice.
-  claim if succeeds {
-    every j in 0..result.size {
-      every i in 0..j { result[i] != result[j] }
-    }
-  }
+  claim if succeeds { result.all_distinct(block => block) }
 
   @check_has_name(name)
   blocks = @blocks_under(name)
@@ -352,12 +359,16 @@ pub fn State.blocks_in(self, name: Name) -> List<Name> {
 
 // A whole saves only its parts' names, so it has no copy of their lists that could go out of date.
 fn State.blocks_under(self, name: Name) -> List<Name> {
+  claim result == current_blocks(@lists(), name)
+
   @names_in(name).flat_map(listed => @names_in(listed))
 }
 
 fn State.names_in(self, name: Name) -> List<Name> { @censuses.get(name)?.names else [name] }
 
 pub fn State.set_census(edit self, intent: Intent, name: Name, census: Census) {
+  claim if succeeds and (old self).has_sound_censuses() { @has_sound_censuses() }
+
   if intent is :fix { _ = @census(name) }
   if @blocks.has(name) {
     fail Refusal(:conflict, "There's a block {name}, so a census can't have that name.")
@@ -371,6 +382,9 @@ pub fn State.set_census(edit self, intent: Intent, name: Name, census: Census) {
   changed = @with_wholes(name).sorted()
   @check_sizes(changed)
   @check_no_repeats(changed)
+  prove if (old self).has_sound_censuses() { are_sound(@lists()) } by {
+    sound_after_change((old self).lists(), @lists(), name)
+  }
 }
 
 fn State.check_one_level(self, name: Name, census: Census) {
@@ -411,10 +425,33 @@ fn State.check_can_add_census(self, name: Name) {
 }
 
 pub fn State.remove_census(edit self, name: Name) {
+  claim if succeeds and (old self).has_sound_censuses() { @has_sound_censuses() }
+
   _ = @census(name)
   if @is_part(name) {
     fail Refusal(:conflict, "Census {name} is a part of these: {@wholes_of(name).join(" ")}")
   }
 
   @censuses.remove(name)
+  prove if (old self).has_sound_censuses() { are_sound(@lists()) } by {
+    sound_after_change((old self).lists(), @lists(), name)
+  }
 }
+
+// ## What's claimed of censuses
+
+pub spec fn State.lists(self) -> SpecMap<Name, Census> { @censuses.contents() }
+
+spec fn State.lists_only_what_exists(self) -> Bool {
+  every name: Name {
+    if @censuses.row(name) is some(census) {
+      every listed in census.names {
+        @blocks.row(listed) is not none or @censuses.row(listed) is not none
+      }
+    }
+  }
+}
+
+spec fn State.has_sound_censuses(self) -> Bool { @lists_only_what_exists() and are_sound(@lists()) }
+
+pub proof fn new_state_is_sound() { claim State {}.has_sound_censuses() }
