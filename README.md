@@ -93,6 +93,25 @@ block, or if their areas differ by more than 2% of the larger.
 whose animals a total counts twice. Nor can it detect that two censuses are of different ground or
 different seasons, when animals that have only moved look like a rise or a fall.
 
+### A census of censuses
+A list may name censuses as well as blocks, in any mix. A census that's listed is a *part*, and one
+that lists it is a *whole*.
+
+    > census eco park reserve
+    OK Census eco: park reserve.
+    > fix census reserve m1 k1
+    OK Census reserve: m1 k1.
+    > drop census reserve
+    ERR conflict Census reserve is a part of these: eco
+
+A part stands for the blocks that it lists now, so eco has k1 at once. It may be in several wholes,
+and stays when they're dropped. `total` and `compare` treat a whole as a census of each name's blocks
+in turn, with no lines for parts. A `census` or `fix census`, even of a part, is refused if:
+- a census would be both a part and a whole (`conflict`);
+- any census would have more than 50 blocks (`invalid`); or
+- a whole would have the same block twice (`conflict`). So to move a block between two of its parts,
+  take it out of one before you add it to the other.
+
 ## The protocol
 A reply is a line that begins with `OK`, or with `ERR` and a kind (src/refusal.stet), then any
 indented details, and then the next question, which begins with `?` and its name. A line that begins
@@ -102,8 +121,8 @@ with `BYE` ends the call. `OK` means that any change is on disk, and `ERR` that 
 |-|-|-|
 | Anywhere | `help`, `blocks`, `quit` | |
 | Outside a strip | `new BLOCK`, `use BLOCK` | Starts a block, or goes on with one |
-| | `census NAME BLOCK …`, `fix census …` | Saves a list of 1 to 50 blocks, or replaces it |
-| | `drop census NAME`, `censuses` | Removes a census but not its blocks, or lists them all |
+| | `census NAME BLOCK\|CENSUS …`, `fix census …` | Saves a list of 1 to 50 blocks and censuses, or replaces it |
+| | `drop census NAME`, `censuses` | Removes a census but not what it lists, or lists them all |
 | | `total NAME`, `compare OLD NEW` | Adds up a census, or compares two. A block is a census of one |
 | In a block | `zone …`, `flight …`, `strip NAME` | Adds one |
 | | `fix zone …`, `fix flight …` | Corrects one, for all of its strips |
@@ -256,6 +275,8 @@ the report's other lines are only tested, and so is sending it to the caller.
 - Each species that was seen in any of a census's blocks gets a line in its total. The figure is the
   sum of the figures in those blocks' own reports, with each block counted once, and it has a range
   exactly when every block has enough strips.
+- A whole's blocks are those that each of its names stands for at that moment, so its figure is the
+  sum of those names' figures.
 - Only closed blocks are totaled or compared, and no block is on both sides of a comparison.
 - A change is worded `rose` if its printed bottom is above 0, `fell` if its printed range is below 0,
   and `no clear change` if that range includes 0.
@@ -282,13 +303,19 @@ only tested, and so is saving a track, heights or a blind period as they were gi
 **Saved data.** No command can break these rules, and they're also checked at every change.
 - A closed block has no unfinished strip, and nothing in it changes until it's reopened.
 - A strip's zone and flight are in its block, and stay there, so no report can miss the strip.
-- A census lists only blocks that exist, and has no block's name.
+- A census lists only names that exist, and has no block's name.
+- No census is both a part and a whole, and none has more than 50 blocks or any block twice.
+
+An accepted list is saved as it was parsed, and no command changes a census that it doesn't name.
+Which refusal a bad list gets, what that names, and that a good list is accepted are only tested.
 
 ## What's checked as it runs
 - Working out the ground of an unfinished strip panics, which ends that call. So a strip that nobody
   finished can't get into an estimate even from data that broke the rules above.
-- Each number and name is checked against its limits as it's read, and a census for a block that's
-  listed twice.
+- Each number and name is checked against its limits as it's read, and a list for a name that's
+  there twice.
+- A total or a comparison panics if a census has a block twice. So even data that broke the rules
+  above can't get one counted twice.
 
 ## What's only tested
 - **The ranges.** Their arithmetic is compared with a separate plain version (test/plain.py). How
@@ -296,15 +323,18 @@ only tested, and so is saving a track, heights or a blind period as they were gi
 - **The rest of the report,** including its warnings and the next flight. test/reference.py compares
   every line with the plain version's, in 100 random blocks, before and after corrections. They
   include zones with too few strips or none, blind strips, and blocks where nothing was seen.
-  It does the same for 200 totals and 100 comparisons of those blocks (test/plain_census.py).
+  It does the same for 200 totals and 100 comparisons of those blocks (test/plain_census.py), and
+  each has to read the same when it's asked of wholes.
 - The dialogue, that a refused line changes nothing, and that nor do those waiting behind it.
 - That strips saved before there were sign-offs are read rightly. Once this version has opened a data
   folder, going back to an earlier one takes a backup. So does going back to before censuses, once one
-  has been saved.
+  has been saved. A version from before wholes starts, but can't total them and lets their parts be
+  dropped, so drop the wholes before going back to it.
 - That confirmed lines survive crashes, power failures and a full disk, and that callers can work on
   one block at once.
 - The quotas on a block (test/largest.py). Measured by hand, one with the full million sightings
   closed in 0.5 s. With 900,000, the server held 390 MB.
 - The quotas on censuses (test/largest_census.py). By hand, with 50 zones and 10,000 sightings in
   each of 100 blocks, a total of 520,000 lines took 0.7 s and a comparison 0.9 s, and the server held
-  270 MB. Both work out each block's report afresh.
+  270 MB. Both work out each block's report afresh. Fixing a part of 949 wholes, each of 50 parts,
+  took 45 ms.
