@@ -250,26 +250,28 @@ So on even ground it's 1 to 3 verdicts in 100. With huge herds it's 10, and with
 strips it's about 26, so heed the warnings and the caution.
 
 ## What's proved
-The proofs are about calls that return, so they don't rule out a panic. Those about saved data rely
-on the store's own claims.
+The proofs start from a line that has been understood, and end at the reply that's worked out for it.
+Reading the line's words and numbers, handing its change to the store and sending the reply are only
+tested. The proofs don't rule out a panic, and those about saved data rely on the store's own claims.
 
 **From the strips to the figure.** src/method.stet has the formulas for ground, herds and population,
-written plainly over the strips as they were entered.
+written plainly over the strips as they were saved.
 - Each species that was seen gets a line in the report, whose estimate is exactly what those formulas
   give for all of that block's strips. Only a closed block gets a report.
 - A side's ground is the formula above, rounded up to a square meter. Blind seconds add none, even
   where periods overlap, and sightings make no difference to it.
-- Every strip is one sample of its own zone, empty or not. Every sighting is one herd, with its own
+- Every strip counts once in its own zone, empty or not. Every sighting is one herd, with its own
   photograph and its side's observer, and is added once.
 - A photographed herd counts as exactly its photograph. A small group is never corrected, and a large
   guess is scaled only by the same observer's photographed large herds of that species. It takes
   three photographs that show an animal, so those of nothing can't by themselves correct a guess.
 - A species' line has a range exactly when every zone has five strips that were clear enough. If one
   hasn't, the report has a line that begins `No error ranges:`.
-- If a zone has too few strips, such a zone is chosen for the next flight.
+- If a zone has too few strips, such a zone is chosen for the next flight. That the report names the
+  chosen zone is only tested.
 
-That stops at the estimate. The ends of a range, the rest of the reason for having none, and all of
-the report's other lines are only tested, and so is sending it to the caller.
+The ends of a range, the rest of the reason for having none, and all of the report's other lines are
+only tested.
 
 **Totals and comparisons.**
 - Each species that was seen in any of a census's blocks gets a line in its total. The figure is the
@@ -278,36 +280,42 @@ the report's other lines are only tested, and so is sending it to the caller.
 - A whole's blocks are those that each of its names stands for at that moment, so its figure is the
   sum of those names' figures.
 - Only closed blocks are totaled or compared, and no block is on both sides of a comparison.
-- A change is worded `rose` if its printed bottom is above 0, `fell` if its printed range is below 0,
-  and `no clear change` if that range includes 0.
+- A change is worded `rose` if its range is above 0%, `fell` if it's below, and `no clear change` if
+  it includes 0%. That a comparison prints those words, and for the right two totals, is only tested.
 
-The ends of those ranges, the areas and densities, and all of a total's other lines are only tested.
-So are which totals a comparison takes, when it can't be judged, and that what's in order is accepted.
+The ends of those ranges, the areas and densities, a total's other lines, and when a change can't be
+judged are only tested. So is that a good `total` or `compare` is accepted.
 
-**Entering a strip.** These start from a line that has been parsed. Reading its words and numbers is
-only tested, and so is saving a track, heights or a blind period as they were given.
+**Entering a strip.**
 - No strip ever holds a sighting from a time when that side was blind.
-- A sighting that's accepted is added to its strip once, and its number never passes to another herd.
+- A sighting that's accepted is added to its strip once. Its number never passes to another herd,
+  unless the strip is dropped and entered again.
 - A photograph goes to the sighting that it names. The rest of the strip stays as it was, and so do
   its sign-offs.
 - Any other change to a side undoes its sign-off, and a change to the track or heights undoes both.
   That a side keeps its sign-off when only the other changes is only tested.
-- A side is signed off only after the sightings: by name, or by a plain `done` if no other call has
-  changed it since the caller went in. Noting how the strip stood when they went in is only tested,
-  and so is accepting a sign-off that's in order.
-- No command changes a strip that it doesn't name, and an answer is accepted only by a strip with
-  the serial of the one that was asked about. That no two get the same serial is only tested.
-- A command that writes is answered with `OK` only after the store has said that it's saved. That the
-  store then keeps it is only tested.
+- A side is signed off only after the sightings, by name or by a plain `done`. A plain `done` can't
+  sign off a side whose sightings or blind periods another call has changed since you went in.
+- No command changes a strip that it doesn't name, and your answers go only to the strip that you
+  went into. That a strip is told apart from a dropped one of the same name is only tested.
 
-**Saved data.** No command can break these rules, and they're also checked at every change.
-- A closed block has no unfinished strip, and nothing in it changes until it's reopened.
-- A strip's zone and flight are in its block, and stay there, so no report can miss the strip.
+That a zone, a flight, a track, heights or a blind period is saved as you gave it is only tested, and
+so is that `remove` takes back the right thing. So are remembering how a strip stood when you went in,
+and accepting a good sign-off.
+
+**Saved data.** These rules are proved of every command, and are also checked at every change.
+- Nothing in a closed block changes until it's reopened.
+- A block can't be closed while an unfinished strip is found in it. Finding those is only tested.
+- A strip is saved only with a zone and a flight that its block has. A flight is never removed, and
+  nor is a zone in which a strip is found. Finding a zone's strips is only tested.
 - A census lists only names that exist, and has no block's name.
 - No census is both a part and a whole, and none has more than 50 blocks or any block twice.
 
-An accepted list is saved as it was parsed, and no command changes a census that it doesn't name.
-Which refusal a bad list gets, what that names, and that a good list is accepted are only tested.
+It's also proved that an accepted list is saved as you gave it, and that no command changes a census
+that it doesn't name. That a good list is accepted, and which refusal a bad one gets, are only tested.
+
+A command that writes succeeds only after the store has reported a save. That the save holds the
+command's change, and that the store then keeps it, are only tested.
 
 ## What's checked as it runs
 - Working out the ground of an unfinished strip panics, which ends that call. So a strip that nobody
