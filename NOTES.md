@@ -1,23 +1,7 @@
 # Notes
 
 ## Open questions
-SPEC.md is a brief, so these were decided here. The owner may want them otherwise.
-- **What if two of a whole's names share a block?** Adding up their figures would count it twice,
-  against rule 11, and counting it once wouldn't give their sum. So the line gets `ERR conflict`,
-  naming the block and the whole, even if it's a `fix census` of a part. To move a block between two
-  parts of one whole, take it out of the first before you add it to the second.
-- **How few strips are too few?** Fewer than five that were clear for a tenth of their time, in any
-  zone of the block. A clear strip counts however short it is, so one long strip and four of a second
-  each get a range, though a very wide one.
-- **What is a large herd?** More than ten animals, the usual limit of what an observer can count
-  exactly from a plane.
-- **Whose photographs correct a guess?** The same observer's, of the same species, in the same
-  block. With fewer than three that show an animal, the guess stands and the report says so.
-- **What is "where" for another flight?** One of the zones that the caller divides the block into.
-- **Should a range be widened where it's known to fall short?** With a few huge herds, herds that have
-  gathered, or photographs of only the largest or the smallest, it holds the truth 63 to 86 times in 100 (README.md).
-  The strips don't say by how much to widen it, so the report keeps the range and warns.
-- **Who may call?** Anyone who can reach the port. The brief has no accounts.
+None.
 
 ## What must always hold
 1. A strip where we saw nothing still counts as ground that we searched.
@@ -58,6 +42,8 @@ SPEC.md is a brief, so these were decided here. The owner may want them otherwis
 - A zone that has strips can't be dropped, and a block with no zones can't be closed.
 - A strip with both sides blind throughout is reported as left out. It's in neither its zone's first
   line nor the number that were "too blind to count toward the five".
+- A strip that's clear enough counts toward the five however short it is, so one long strip and four
+  of a second each get a range, though a very wide one.
 - A zone with no searched ground is left out of the estimates, and the report says so.
 - A zone may have more ground searched than it has, as when it's flown again. The report points it out.
 - Among zones with too few strips, the next flight goes to the one with the least share of its ground
@@ -68,7 +54,7 @@ SPEC.md is a brief, so these were decided here. The owner may want them otherwis
   first. The 1,001st census is `full`.
 - A list is refused for the first of these: more than 50 names, a name that's typed twice, a name that
   doesn't exist, a second level, more than 50 blocks with any repeats counted, and a shared block.
-  The last three name every census at fault, alphabetically.
+  The last three name every census at fault, alphabetically, and the last names the block too.
 - `fix census` can't make a census list itself, since it would be both a part and a whole. A new
   census that lists itself is `missing`.
 - A block where nothing was seen gets the caution about a gathering in a total that has ranges, though
