@@ -95,6 +95,21 @@ pub fn Caller.count_block(edit self, name: Str, counts: [Int], extra: [Str] = []
   @enter(block_lines(name, counts, extra))
 }
 
+// Starts a block like those of `block_lines`, with no strips yet.
+pub fn Caller.start_block(edit self, name: Str) {
+  @enter(["new {name}", "zone plains 720", "flight am 300 asha 150 juma 150"])
+}
+
+// Enters several strips with the same sightings. In such a block, 24 km searches 7.2 km2.
+pub fn Caller.fly_alike(edit self, count: Int, zone: Str, sightings: [Str], km: Str = "24") {
+  for _ in 0..count {
+    @strips_flown += 1
+    @enter(["strip s{@strips_flown}", "{zone} am {km} 8:00", "300", "done"])
+    @enter(sightings)
+    @enter(["done"])
+  }
+}
+
 // A caller at the first question, on a server with two years' censuses and some odd blocks.
 pub fn with_censuses() -> Caller {
   var caller = Caller {}

@@ -1,0 +1,80 @@
+import ./helpers { Caller }
+
+const more = "so there may be more than these figures show"
+
+// ## A zone with few sightings
+
+// Enters and closes a block with a busy plains, and a woods thirty times its size.
+fn count_woods(edit caller: Caller, name: Str, sightings: Int) {
+  caller.start_block(name)
+  caller.enter(["zone woods 21600"])
+  caller.fly_alike(30, "plains", List.filled(4, "left 1:00 gnu 30 photo 30"))
+  caller.fly_alike(sightings, "woods", ["left 1:00 gnu 1"])
+  caller.fly_alike(30 - sightings, "woods", [])
+  caller.enter(["close"])
+}
+
+test "a large zone is allowed its missed herds until it has twenty sightings" {
+  var caller = Caller {}
+  (sightings, figures, warning) = each(
+    (0, "12000, 95% range 11597 to 21010", ""),
+    (1, "12100, 95% range 11651 to 21041", "    only 1 sighting in woods, {more}\n"),
+    (19, "13900, 95% range 12953 to 21777", "    only 19 sightings in woods, {more}\n"),
+    (20, "14000, 95% range 13033 to 15039", ""),
+  )
+  count_woods(edit caller, "a", sightings)
+  expect caller.send("report").contains("  gnu: about {figures}\n")
+  expect caller.send("report").contains("from {sightings} on the strips\n{warning}  Next flight: ")
+}
+
+test "one animal in a large zone leaves its doubt in the next flight, a total and a comparison" {
+  var caller = Caller {}
+  count_woods(edit caller, "empty", 0)
+  count_woods(edit caller, "one", 1)
+  expect caller.send("report").contains("Next flight: woods, ")
+  expect caller.send("total one").ends_with("""
+    gnu: about 12100, 95% range 11651 to 21041, 0.542 per km2
+        one: about 12100
+          only 1 sighting in woods, {more}
+    """)
+  expect caller.send("compare one empty").ends_with("\n    see the warnings in one")
+}
+
+test "a zone gets a warning only if its allowance is more than a fifth of the figure" {
+  var caller = Caller {}
+  count_woods(edit caller, "a", 1)
+  (km2, top, has_warning) = each((5810, 14465, false), (5820, 14469, true))
+  caller.enter(["reopen", "fix zone woods {km2}"])
+  reply = caller.send("close")
+  expect reply.contains("gnu: about 12027, 95% range 11621 to {top}\n")
+  expect reply.contains("only 1 sighting in woods, {more}\n") == has_warning
+}
+
+// The expansions are 50 and 100, so the figure is 4500 and the allowance for woods is 3 × 100 × 3.
+test "an allowance of exactly a fifth gets no warning, and one just over does, with no range" {
+  var caller = Caller {}
+  (km2, has_warning) = each(("720", false), ("720.001", true))
+  caller.start_block("a")
+  caller.enter(["fix zone plains 360", "zone woods {km2}"])
+  caller.fly_alike(1, "plains", List.filled(28, "left 1:00 gnu 3"))
+  caller.fly_alike(1, "woods", ["left 1:00 gnu 3"])
+  reply = caller.send("close")
+  expect reply.contains("gnu: about 4500, no error range\n")
+  expect reply.contains("only 1 sighting in woods, ") == has_warning
+}
+
+test "zones' warnings come in their order, after the block's and before the observers'" {
+  var caller = Caller {}
+  caller.start_block("a")
+  caller.enter(["zone woods 21600", "zone hills 21600"])
+  caller.fly_alike(1, "hills", ["left 1:00 gnu 1", "left 1:00 gnu 1"])
+  caller.fly_alike(1, "woods", ["left 1:00 gnu 1"])
+  caller.fly_alike(1, "plains", List.filled(19, "left 1:00 gnu 1") + ["left 1:00 gnu 900"])
+  expect caller.send("close").contains("""
+    hills: about 6000, from 2 on the strips
+        2 of 23 herds held most of the animals, {more}
+        only 1 sighting in woods, {more}
+        only 2 sightings in hills, {more}
+        asha: 1 large guess uncorrected
+    """)
+}
