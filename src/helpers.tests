@@ -124,6 +124,14 @@ pub fn with_censuses() -> Caller {
   Caller { state: caller.state }
 }
 
+// The figure, the bottom and the top on the line for gnu in a report or a total.
+pub fn gnu_range(reply: Str) -> (Int, Int, Int) {
+  line = reply.lines().first_where(line => line.starts_with("  gnu: ")) else panic("{reply}")
+  [figure, low, high, ..] = line.words().filter_map(word => word.trim_suffix(",").to_int())[..]
+    else panic("no range: {line}")
+  (figure, low, high)
+}
+
 // How many herds happen to be on ground that has this many on average.
 pub fn poisson(edit rng: Rng, mean: F64) -> Int {
   var count = 0, left = mean + (1.0 - rng.float()).ln()

@@ -1,4 +1,5 @@
-import ./helpers { Caller }
+import random
+import ./helpers { Caller, gnu_range }
 
 const more = "so there may be more than these figures show"
 
@@ -77,4 +78,31 @@ test "zones' warnings come in their order, after the block's and before the obse
         only 2 sightings in hills, {more}
         asha: 1 large guess uncorrected
     """)
+}
+
+// Sampling error alone reaches at least as far up as down, and the allowances come on top of it.
+// Each zone is searched over 36 km2, so that its expansion is a whole number.
+test "a range has room for three more groups in each zone with few sightings" (seed: u64) {
+  var rng = random.new(seed), caller = Caller {}, sizes = List<Int>(), squares = 0
+  caller.start_block("a")
+  caller.enter(["drop zone plains"])
+  for zone in 0..rng.between(1, 3) {
+    expansion = rng.between(1, 30).pow(2)
+    count = if zone == 0 { rng.between(1, 60) } else { rng.between(0, 21) }
+    groups = List.filled_by(count, _ => rng.between(8, 10))
+    lines = groups.map(size => "left 1:00 gnu {size}")
+    caller.enter(["zone z{zone} {36 * expansion}"])
+    for strip in 0..20 {
+      caller.fly_alike(1, "z{zone}", lines[count * strip / 20..count * (strip + 1) / 20], km: "6")
+    }
+
+    sizes.extend(groups)
+    if count < 20 { squares += expansion.pow(2) }
+  }
+
+  missed = 3.0 * F64(sizes.sum()) / F64(sizes.size) * F64(squares).sqrt()
+  for line in ["close", "total a"] {
+    (figure, bottom, top) = gnu_range(caller.send(line))
+    expect F64(top - figure) >= F64(figure - (bottom + 1)).hypot(missed)
+  }
 }

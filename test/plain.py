@@ -140,12 +140,21 @@ def estimate(zones, species):
     ]
 
     sizes = sorted((animals(herd) for herd, _ in placed), reverse=True)
+    sightings = {zone.name: sum(len(herds_on(strip)) for strip in zone.strips) for zone in zones}
+    figure = sum(map(nearest, totals.values()))
+
+    def allowance(zone):
+        return 3 * zone.scale * max(1, Fraction(sum(sizes), len(sizes)))
+
     tenth = len(sizes) // 10
     more = "so there may be more than these figures show"
     if len(sizes) < 20:
         lines.append(f"  only {counted(len(sizes), 'sighting')}, {more}")
     elif sum(sizes[:tenth]) > sum(sizes[tenth:]):
         lines.append(f"  {tenth} of {len(sizes)} herds held most of the animals, {more}")
+    for zone in zones:
+        if len(sizes) >= 20 and 1 <= sightings[zone.name] <= 19 and allowance(zone) > Fraction(figure, 5):
+            lines.append(f"  only {counted(sightings[zone.name], 'sighting')} in {zone.name}, {more}")
     for observer in dict.fromkeys(herd.observer for herd, _ in placed):
         lines += corrections[observer].lines
 
@@ -158,8 +167,8 @@ def estimate(zones, species):
             spread = sum((a - h * sum(y)) ** 2 / (1 - h) for a, h in zip(y, shares))
             freedom = math.floor((freedom_of(shares) + 1) * growth) - 1
             parts.append((zone.scale**2 * max(spread, sum(y)) / growth, freedom))
-            if sum(y) == 0:
-                missed += (3 * max(1, sum(sizes) / len(sizes)) * zone.scale / growth) ** 2
+            if sum(y) == 0 or sightings[zone.name] < 20:
+                missed += (allowance(zone) / growth) ** 2
 
         total, variance, stretch = sum(totals.values()), sum(size for size, _ in parts), 1
         if variance > 0:
@@ -168,7 +177,7 @@ def estimate(zones, species):
         certain = sum(animals(herd) * min(scale, 1) for herd, scale in placed if not is_guess(herd))
         return max(total / stretch, certain), total + math.sqrt((total * stretch - total) ** 2 + missed)
 
-    return Record(figure=sum(map(nearest, totals.values())), lines=lines, ends=ends)
+    return Record(figure=figure, lines=lines, ends=ends)
 
 
 # ## The report

@@ -62,7 +62,8 @@ def cautions(zones, thin):
 
 def warnings(name, zones, species):
     lines = plain.estimate(zones, species).lines if herds(zones, species) else []
-    return [line.replace(f"{name}/", "") for line in lines if "may be more" in line or "no range covers" in line]
+    lines = [line.replace(f"{name}/", "").replace(f" of {name},", ",") for line in lines]
+    return [line for line in lines if "may be more" in line or "no range covers" in line]
 
 
 def total(census):
