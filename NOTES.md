@@ -20,6 +20,7 @@ None.
 12. A rise or fall is declared only when its printed range excludes 0%.
 13. A whole always follows its parts' current lists.
 14. A census never lists a name that doesn't exist.
+15. A range always allows for herds missed in a zone with few sightings.
 
 ## Other rules that a caller would notice
 - Capitals and extra spaces make no difference. A name is 1 to 40 of a-z, 0-9, `-`, `_` and `.`.
@@ -46,6 +47,8 @@ None.
   of a second each get a range, though a very wide one.
 - A zone with no searched ground is left out of the estimates, and the report says so.
 - A zone may have more ground searched than it has, as when it's flown again. The report points it out.
+- Warnings about zones with few sightings come in zone order, after the one on the largest herds and
+  before the observers' lines, with or without a range. The allowance isn't rounded for them.
 - Among zones with too few strips, the next flight goes to the one with the least share of its ground
   searched, and then to the largest. So it does among all zones if nothing was seen.
 - Only the strips that count toward a zone's five count toward the thirty that lift the caution about

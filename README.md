@@ -70,7 +70,7 @@ several, and a census and a block can't share a name.
     > total y25
     OK Total of y25: 2 blocks, covering 1440 km2.
       No range covers a gathering that every strip missed. That's a real risk with under 30 strips, as in plains of n25, plains of s25.
-      eland: about 120, 95% range 11 to 1269, 0.083 per km2
+      eland: about 120, 95% range 11 to 1324, 0.083 per km2
         n25: about 120
           only 1 sighting, so there may be more than these figures show
         s25: none seen
@@ -82,7 +82,7 @@ several, and a census and a block can't share a name.
       No range covers a gathering that every strip missed. That's a real risk with under 30 strips, as in plains of n25, plains of s25, plains of n26, plains of s26.
       eland: 120 to 0, can't be judged: too few seen
         see the warnings in n25
-      gnu: 15000 to 8000, -47%, 95% range -59% to -32%: fell
+      gnu: 15000 to 8000, -47%, 95% range -59% to -31%: fell
         see the warnings in s26
 
 Both use the blocks as they all stand at one moment, and are refused while any is open. The area
@@ -174,13 +174,14 @@ or a slow link sends a paste a line at a time. So it's safest to read each reply
   c × ((Σeu)² Σg² / (Σg)² + Σ(eu)²), where c = Σ(p / g − k)² / (m − 1), with m − 1 degrees of freedom.
 - **The range** is Y / C to Y × C, where C = exp(t √ln(1 + V / Y²)). V is the sum of those variances,
   and t² is the mean of their Student's t², weighted by variance. The bottom is at least the animals
-  that were counted or photographed (times e, if that's under 1). Each zone where the species wasn't
-  seen raises the top by 3 × e × the mean group size, added in quadrature. Each zone's
-  estimate is rounded, and if their sum then falls outside the range, the range is widened to it.
+  that were counted or photographed (times e, if that's under 1). Each zone with under 20 sightings of
+  the species, or none of its animals, has an *allowance* for missed herds of 3 × e × the block's mean
+  group size (at least 1). These raise the top, added in quadrature. Each zone's estimate is rounded,
+  and if their sum then falls outside the range, the range is widened to it.
 - **The next flight** goes to a zone with too few strips, if there is one. Otherwise it goes where an
   average flight's ground would narrow the ranges most, with each species having an equal say.
-  With r times the ground, a zone's variance and its allowance for an unseen species are divided by
-  r, and its d degrees of freedom become r (d + 1) − 1.
+  With r times the ground, a zone's variance and any allowance are divided by r, and its
+  d degrees of freedom become r (d + 1) − 1.
 - **A total** is the sum of its blocks' printed figures, and corrections stay within their own block.
   Its range is worked out as if all their zones and corrections were one block's, with the census's
   mean group size. If any block has too few strips, there's none.
@@ -224,6 +225,7 @@ herds are photographed. The figures are in every 100 surveys, give or take 1 to 
 The report warns about a species, and leaves its range as it is, if:
 - it has fewer than 20 sightings;
 - the largest tenth of its herds hold more than half of its animals;
+- it has 20 sightings or more, but a zone has 1 to 19 and an allowance of over a fifth of its figure;
 - an observer has too few photographs for a correction;
 - most of an observer's guesses are smaller than every herd that they photographed; or
 - most of the animals that an observer guessed are in herds larger than any that they photographed.

@@ -140,7 +140,7 @@ test "a whole is listed as it was typed, and totaled over the blocks of each nam
     """
   expect caller.send("total park").contains(park_total)
   expect caller.send("total mixed").ends_with("""
-      gnu: about 18000, 95% range 15313 to 21158, 8.333 per km2
+      gnu: about 18000, 95% range 15313 to 21214, 8.333 per km2
         k1: about 3000
           only 15 sightings, so there may be more than these figures show
         n1: about 10000
@@ -154,7 +154,7 @@ test "fixing a part shows at once in each of its wholes" {
   caller.enter(["fix census reserve m1 k1"])
   reply = caller.send("total eco")
   expect reply.starts_with("OK Total of eco: 4 blocks, covering 2880 km2.\n")
-  expect reply.contains("gnu: about 23000, 95% range 20153 to 26250, 7.986 per km2\n")
+  expect reply.contains("gnu: about 23000, 95% range 20153 to 26305, 7.986 per km2\n")
   caller.enter(["fix census reserve m1"])
   expect caller.send("total eco") == eco
 
@@ -166,7 +166,7 @@ test "fixing a part shows at once in each of its wholes" {
 test "wholes are compared by their blocks, and wait for those that are open" {
   var caller = with_ecosystems()
   expect caller.send("compare eco eco2").ends_with(
-    "gnu: 20000 to 13000, -35%, 95% range -49% to -18%: fell\n    see the warnings in s2"
+    "gnu: 20000 to 13000, -35%, 95% range -49% to -17%: fell\n    see the warnings in s2"
   )
   expect caller.send("compare eco {each("mixed", "park")}")
     == "ERR conflict These blocks are in both: n1 s1"

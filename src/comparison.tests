@@ -12,7 +12,7 @@ test "a comparison gives both areas, each species' change, and the blocks that w
       No range covers a gathering that every strip missed. That's a real risk with under 30 strips, as in plains of n25, plains of s25, plains of n26, plains of s26.
       eland: 120 to 0, can't be judged: too few seen
         see the warnings in n25
-      gnu: 15000 to 8000, -47%, 95% range -59% to -32%: fell
+      gnu: 15000 to 8000, -47%, 95% range -59% to -31%: fell
         see the warnings in s26
     """
   expect caller.question() == "start"
@@ -22,8 +22,9 @@ test "a comparison gives both areas, each species' change, and the blocks that w
 test "the verdict goes by the range of the change, and not by whether two ranges overlap" {
   var caller = with_censuses()
   (names, line) = each(
-    ("y26 y25", "8000 to 15000, +88%, 95% range +47% to +139%: rose"),
-    ("s25 s26", "5000 to 3000, -40%, 95% range -64% to -2%: fell"),
+    ("y26 y25", "8000 to 15000, +88%, 95% range +45% to +139%: rose"),
+    ("s25 s26", "5000 to 3000, -40%, 95% range -64% to +1%: no clear change"),
+    ("n25 u", "10000 to 5000, -50%, 95% range -73% to -10%: fell"),
     ("s25 n26", "5000 to 5000, 0%, 95% range -35% to +54%: no clear change"),
   )
   expect gnu_line(edit caller, names) == line

@@ -9,6 +9,7 @@ import ./values { Name }
 
 pub data ZoneEstimate {
   counts: List<Int>,  // The animals on each of the zone's strips, after correction.
+  sightings: Int,
   population: i128?,  // None if no ground was searched.
 }
 
@@ -32,6 +33,7 @@ spec fn is_zone_estimate(estimate: ZoneEstimate, zone: Zone, species: Name, all:
   ground = zone.samples.sum(sample => sample.searched)
   estimate.counts.size == zone.samples.size
     and (every i, sample in zone.samples { estimate.counts[i] == animals_on(sample, species, all) })
+    and estimate.sightings == zone.samples.sum(sample => sample.herds_of(species).size)
     and (estimate.population is none) == (ground == 0)
     and (estimate.population else 0) == method.nearest(estimate.counts.sum() * zone.area, ground)
 }
@@ -51,8 +53,13 @@ pub fn Estimate.new(survey: Survey, species: Name) -> Estimate {
   all_herds = gather_herds(survey.zones, species)
   guessers = herds.guessers(all_herds)
   zones = survey.zones.map(
-    zone => estimate_zone(zone, zone.samples.map(sample => count(sample, species, guessers)))
+    zone => estimate_zone(
+      zone,
+      zone.samples.map(sample => count(sample, species, guessers)),
+      zone.samples.sum(sample => sample.herds_of(species).size),
+    )
   )
+
   Estimate { species, sightings: all_herds.size, guessers, zones }
 }
 
@@ -75,14 +82,14 @@ fn count(sample: Sample, species: Name, guessers: Map<Name, Guesser>) -> Int {
   sample.herds_of(species).sum(herd => herd.animals(guessers.get(herd.observer)?.correction))
 }
 
-fn estimate_zone(zone: Zone, counts: List<Int>) -> ZoneEstimate {
+fn estimate_zone(zone: Zone, counts: List<Int>, sightings: Int) -> ZoneEstimate {
   require every animals in counts { animals >= 0 }
 
   // All of the zone's strips are in the ground, including those with none of the animals.
   spec ground = zone.samples.sum(sample => sample.searched)
   spec seen = counts.sum()
 
-  claim result.counts == counts
+  claim result.counts == counts and result.sightings == sightings
   claim (result.population else 0) == method.nearest(seen * zone.area, ground)
   claim (result.population is none) == (ground == 0)
   claim if result.population is some(population) {
@@ -93,13 +100,16 @@ fn estimate_zone(zone: Zone, counts: List<Int>) -> ZoneEstimate {
   claim if result.population is some(population) and ground <= zone.area { population >= seen }
 
   searched = i128(zone.searched())
-  if searched == 0 { return ZoneEstimate { counts, population: none } }
+  if searched == 0 { return ZoneEstimate { counts, sightings, population: none } }
   population = (2 * i128(counts.sum()) * zone.area + searched) / (2 * searched)
-  ZoneEstimate { counts, population }
+  ZoneEstimate { counts, sightings, population }
 }
 
 // The animals in the zones that were searched.
 pub fn Estimate.population(self) -> i128 { @zones.sum(zone => zone.population else 0) }
+
+// Those on the strips, after correction.
+pub fn Estimate.animals(self) -> Int { @zones.sum(zone => zone.counts.sum()) }
 
 // ## From the strips to the figure
 

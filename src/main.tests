@@ -220,7 +220,7 @@ test "a whole still follows its fixed part after a power failure, and keeps it f
     send_all("chief", ["fix census reserve m1 k1"])
     total = send("asha", "total eco\n")
     expect total.starts_with("OK Total of eco: 4 blocks, covering 2880 km2.\n")
-    expect total.contains("gnu: about 23000, 95% range 20153 to 26250, 7.986 per km2\n")
+    expect total.contains("gnu: about 23000, 95% range 20153 to 26305, 7.986 per km2\n")
 
     power_loss()
     start([])

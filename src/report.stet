@@ -167,7 +167,7 @@ fn species_lines(survey: Survey, estimate: Estimate, assessed: Uncertainty?) -> 
     }
   }
 
-  if herds_warning(survey, estimate) is some(warning) { found.push("  {warning}") }
+  for warning in herds_warnings(survey, estimate) { found.push("  {warning}") }
   for observer, guesser in estimate.guessers {
     if not guesser.unphotographed.is_empty() { found.push("  {guesses(observer, guesser)}") }
   }
@@ -177,8 +177,7 @@ fn species_lines(survey: Survey, estimate: Estimate, assessed: Uncertainty?) -> 
 
 // The lines under a species that say that the truth may be outside its range.
 pub fn species_warnings(survey: Survey, estimate: Estimate) -> List<Text> {
-  var found = List<Text>()
-  if herds_warning(survey, estimate) is some(warning) { found.push(warning) }
+  var found = herds_warnings(survey, estimate)
   for observer, guesser in estimate.guessers {
     if warnings.has_doubtful_guesses(guesser) { found.push(guesses(observer, guesser)) }
   }
@@ -186,15 +185,23 @@ pub fn species_warnings(survey: Survey, estimate: Estimate) -> List<Text> {
   found
 }
 
-fn herds_warning(survey: Survey, estimate: Estimate) -> Text? {
-  if warnings.is_scarce(estimate) {
-    sightings = estimate.sightings.with_noun("sighting", "sightings")
-    return "only {sightings}, so there may be more than these figures show"
+fn herds_warnings(survey: Survey, estimate: Estimate) -> List<Text> {
+  more = "so there may be more than these figures show"
+  if warnings.is_scarce(estimate) { return ["{only(estimate.sightings)}, {more}"] }
+
+  var found = List<Text>()
+  if warnings.dominant_herds(survey, estimate) is some(few) {
+    found.push("{few} of {estimate.sightings} herds held most of the animals, {more}")
   }
 
-  few = try warnings.dominant_herds(survey, estimate)
-  "{few} of {estimate.sightings} herds held most of the animals, so there may be more than these figures show"
+  for at in warnings.scarce_zones(survey, estimate) {
+    found.push("{only(estimate.zones[at].sightings)} in {survey.zones[at].name}, {more}")
+  }
+
+  found
 }
+
+fn only(sightings: Int) -> Text { "only {sightings.with_noun("sighting", "sightings")}" }
 
 fn guesses(observer: Name, guesser: Guesser) -> Text {
   subject = "{observer}: {guesser.unphotographed.size.with_noun("large guess", "large guesses")}"

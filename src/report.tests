@@ -133,9 +133,9 @@ test "the fifth strip with searched ground brings an error range" {
     """)
 
   // The counts' variance is 10, so the estimate's is 40² × 5 × 10, and the stretch is
-  // exp(2.776 × sqrt(ln 1.125)) = 2.5927.
+  // exp(2.776 × sqrt(ln 1.125)) = 2.5927. The allowance for missed herds is 3 × 40 × 5.
   caller.fly("plains", [])
-  expect report(caller).contains("topi: about 800, 95% range 308 to 2075")
+  expect report(caller).contains("topi: about 800, 95% range 308 to 2209")
   expect not report(caller).contains("No error ranges")
 
   caller.enter(["zone woods 1"])
@@ -210,7 +210,7 @@ test "four strips that took a second each don't make the fifth one's count preci
 test "a range holds its estimate, even where every zone's figure is rounded the same way" {
   (zones, km2, headline) = each(
     (3, 8, "topi: about 0, 95% range 0 to 6\n"),
-    (20, 10, "topi: about 20, 95% range 10 to 20\n"),
+    (50, 10, "topi: about 50, 95% range 25 to 50\n"),
   )
   var caller = in_block()
   caller.enter(["drop zone plains"])
@@ -335,19 +335,27 @@ test "a numerous species has no more say than any other" {
   var caller = in_block()
   caller.enter(["zone woods 800"])
   fly_counts(edit caller, "plains", "wildebeest", [90_000, 100, 500, 40_000, 20])
-  fly_counts(edit caller, "woods", "elephant", [9, 1, 5, 4, 2])
-  fly_counts(edit caller, "woods", "giraffe", [9, 1, 5, 4, 2])
-  fly_counts(edit caller, "woods", "buffalo", [9, 1, 5, 4, 2])
-  caller.fly("plains", ["left 0:10 elephant 1", "left 0:10 giraffe 1", "left 0:10 buffalo 1"])
+  for species in ["elephant", "giraffe", "buffalo"] {
+    fly_counts(edit caller, "woods", species, [90, 10, 50, 40, 20])
+    caller.fly("plains", List.filled(20, "left 0:10 {species} 1"))
+  }
+
   expect report(caller).contains("Next flight: woods, ")
+}
+
+// Five strips with twenty sightings in all, so that there's no allowance for missed herds.
+fn fly_twenty_herds(edit caller: Caller) {
+  for size in [25, 35, 20, 30, 15] {
+    caller.fly("plains", List.filled(4, "left 0:10 topi {size} photo {size}"))
+  }
 }
 
 test "the promised gain is about what flying the same strips again brings" {
   var caller = in_block()
-  fly_counts(edit caller, "plains", "topi", [100, 140, 80, 120, 60])
+  fly_twenty_herds(edit caller)
   expect report(caller).contains("95% range 13532 to 29559")
   expect report(caller).ends_with("another 20 km2 should narrow the ranges by about 43%.")
-  fly_counts(edit caller, "plains", "topi", [100, 140, 80, 120, 60])
+  fly_twenty_herds(edit caller)
   expect report(caller).contains("95% range 16166 to 24743")  // That's 46% narrower.
 }
 

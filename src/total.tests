@@ -9,7 +9,7 @@ test "a total adds up its blocks' figures, and has a range of its own" {
   expect caller.send("total y25") == """
     OK Total of y25: 2 blocks, covering 1440 km2.
       No range covers a gathering that every strip missed. That's a real risk with under 30 strips, as in plains of n25, plains of s25.
-      eland: about 120, 95% range 11 to 1269, 0.083 per km2
+      eland: about 120, 95% range 11 to 1324, 0.083 per km2
         n25: about 120
           only 1 sighting, so there may be more than these figures show
         s25: none seen
@@ -19,7 +19,7 @@ test "a total adds up its blocks' figures, and has a range of its own" {
     """
   expect caller.question() == "start"
   expect headlines(caller.send("total y26"))
-    == ["gnu: about 8000, 95% range 6850 to 9342, 5.556 per km2"]
+    == ["gnu: about 8000, 95% range 6850 to 9470, 5.556 per km2"]
 }
 
 test "a block is a census of one, whose total is what its report says" {
@@ -28,7 +28,7 @@ test "a block is a census of one, whose total is what its report says" {
     ("n25", "about 10000, 95% range 8219 to 12166", "13.889"),
     ("s25", "about 5000, 95% range 3383 to 7390", "6.944"),
     ("n26", "about 5000, 95% range 4195 to 5959", "6.944"),
-    ("s26", "about 3000, 95% range 2240 to 4017", "4.167"),
+    ("s26", "about 3000, 95% range 2240 to 4181", "4.167"),
     ("thin", "about 5000, no error range", "6.944"),
     ("p", "about 7600, 95% range 2179 to 26500", "10.556"),
     ("u", "about 5000, 95% range 2885 to 8665", "6.944"),

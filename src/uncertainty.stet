@@ -7,13 +7,18 @@ import ./values { Name }
 
 pub const min_strips = 5  // In each zone.
 
-// If none were seen, up to this many groups could have been expected (the rule of three).
-const groups_missed = 3.0
+// With fewer sightings of a species, its largest herds are often all missed, and made-up surveys
+// put the truth above the range about one time in ten.
+pub const ample_sightings = 20
+
+// If none were seen, up to this many groups could have been expected (the rule of three). A few
+// sightings say little more, so a zone is allowed these until it has ample.
+pub const groups_missed = 3
 
 data Variance { size: F64, freedom: F64 }
 
-// What a zone's strips leave in doubt. A zone where none of the species was seen could hold some
-// all the same, so `unseen_expansion` is its expansion. For any other zone it's 0.
+// What a zone's strips leave in doubt. A zone where little or none of the species was seen could
+// hold herds that they missed, so `unseen_expansion` is its expansion. For any other zone it's 0.
 data ZoneDoubt { sampling: Variance, unseen_expansion: F64 }
 
 // The fields are private, so the only way to a range is through zones that have enough strips.
@@ -50,13 +55,13 @@ pub fn assess(survey: Survey, estimate: Estimate) -> Uncertainty? {
     counts = estimate.zones[i].counts
     population += F64(counts.sum()) * expansion(zone)
     certain += certain_animals(zone, estimate.species)
-    zones.push(zone_doubt(zone, counts))
+    zones.push(zone_doubt(zone, counts, estimate.zones[i].sightings))
   }
 
   Uncertainty {
     population,
     certain,
-    animals: estimate.zones.sum(zone => zone.counts.sum()),
+    animals: estimate.animals(),
     sightings: estimate.sightings,
     zones,
     corrections: correction_variances(survey, estimate),
@@ -70,7 +75,8 @@ pub fn assess_unseen(survey: Survey) -> Uncertainty? {
 
   if survey.zones.any(zone => has_too_few_strips(zone)) { return none }
 
-  zones = survey.zones.map(zone => zone_doubt(zone, List.filled(zone.samples.size, 0)))
+  zones =
+    survey.zones.map(zone => zone_doubt(zone, List.filled(zone.samples.size, 0), sightings: 0))
   Uncertainty { population: 0.0, certain: 0.0, animals: 0, sightings: 0, zones, corrections: [] }
 }
 
@@ -84,10 +90,12 @@ pub fn Uncertainty.add(edit self, other: Uncertainty) {
   @corrections.extend(other.corrections)
 }
 
-fn zone_doubt(zone: Zone, counts: [Int]) -> ZoneDoubt {
+fn zone_doubt(zone: Zone, counts: [Int], sightings: Int) -> ZoneDoubt {
+  // A correction can bring any number of guesses down to no animals.
+  is_little_seen = sightings < ample_sightings or counts.sum() == 0
   ZoneDoubt {
     sampling: sampling_variance(zone, counts),
-    unseen_expansion: if counts.sum() == 0 { expansion(zone) } else { 0.0 },
+    unseen_expansion: if is_little_seen { expansion(zone) } else { 0.0 },
   }
 }
 
@@ -190,7 +198,7 @@ pub fn Uncertainty.range(self) -> Range {
     weighted += part.size * t95(part.freedom).powi(2)
   }
 
-  missed = groups_missed * @mean_group_size()
+  missed = F64(groups_missed) * @mean_group_size()
   for zone in @zones { missed_squares += (missed * zone.unseen_expansion).powi(2) }
 
   stretch = if variance == 0.0 {

@@ -44,13 +44,19 @@ test "a zone where none were seen raises the top of the range, by three groups" 
   expect alone.high < 100.0 and 3_050.0 < beside_empty.high < 3_051.0
 }
 
+test "twenty guesses that are corrected to nothing still leave room for three groups" {
+  photographed = zone_of(20, List.filled(5, [herd(1_000, 1)]))
+  guessed = zone_of(2_000, List.filled(5, List.filled(4, herd(11))))
+  expect range_of([photographed, guessed]).high > 300.0
+}
+
 test "herds that photographs put outside the markers still leave room for some" {
   range = range_of([zone_of(800, [[herd(20, 0)], [], [], [], []])])
   expect range == Range { low: 0.0, high: 120.0 }
 }
 
 test "photographs that disagree about the correction widen the range" {
-  guessed: List<List<Herd>> = List.filled(4, [herd(150)])
+  guessed: List<List<Herd>> = List.filled(4, List.filled(5, herd(30)))
   steady = range_of([zone_of(800, guessed + [[herd(50, 100), herd(50, 100), herd(50, 100)]])])
   erratic = range_of([zone_of(800, guessed + [[herd(50, 50), herd(50, 100), herd(50, 150)]])])
   expect 55_000.0 < steady.low and steady.high < 65_000.0

@@ -3,15 +3,31 @@
 import ./estimate { Estimate }
 import ./herds { Guesser }
 import ./survey { Survey, Zone }
-
-// With fewer sightings of a species, its largest herds are often all missed, and made-up surveys
-// put the truth above the range about one time in ten.
-const ample_sightings = 20
+import ./uncertainty { ample_sightings, groups_missed }
 
 // This many strips miss a given tenth of a zone less than one time in twenty.
 pub const ample_strips = 30
 
 pub fn is_scarce(estimate: Estimate) -> Bool { estimate.sightings < ample_sightings }
+
+// The positions of the zones with only a few sightings, whose allowance for missed herds is more
+// than a fifth of the figure.
+pub fn scarce_zones(survey: Survey, estimate: Estimate) -> List<Int> {
+  // The mean group size is animals / sightings. It's all in whole numbers, to be exact at a fifth.
+  animals = i128(max(estimate.animals(), estimate.sightings))
+  figure = estimate.population()
+  var found = List<Int>()
+  for at, zone in survey.zones {
+    if not 1 <= estimate.zones[at].sightings < ample_sightings { continue }
+    five_allowances = (5 * groups_missed * animals * zone.area).div_round(
+      i128(zone.searched()) * estimate.sightings,
+      :ceiling,
+    ) else panic("animals are seen only on searched ground")
+    if five_allowances > figure { found.push(at) }
+  }
+
+  found
+}
 
 // Nothing on the strips shows that this has happened, so it depends only on how many there are.
 pub fn could_miss_a_gathering(zone: Zone) -> Bool { zone.clear_strip_count() < ample_strips }
