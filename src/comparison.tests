@@ -1,4 +1,4 @@
-import ./helpers { Caller, with_censuses }
+import ./helpers { Caller, block_lines, with_censuses }
 
 fn gnu_line(edit caller: Caller, names: Str) -> Text {
   reply = caller.send("compare {names}")
@@ -28,6 +28,31 @@ test "the verdict goes by the range of the change, and not by whether two ranges
     ("s25 n26", "5000 to 5000, 0%, 95% range -35% to +54%: no clear change"),
   )
   expect gnu_line(edit caller, names) == line
+}
+
+// ## A species under two names
+
+fn count_as(edit caller: Caller, block: Str, species: Str) {
+  for line in block_lines(block, [8, 10, 12, 9, 11]) {
+    caller.enter([line.replace("gnu", species)])
+  }
+}
+
+test "a rise or a fall names a block that calls the species something else" {
+  var caller = Caller {}
+  for block in ["a", "b", "c"] { count_as(edit caller, block, "gnu") }
+  count_as(edit caller, "d", "wildebeest")
+  caller.enter(["census old a b", "census later c d"])
+  expect caller.send("compare old later").ends_with("""
+    gnu: 20000 to 10000, -50%, 95% range -61% to -36%: fell
+        none seen in d, so check the species' names there
+      wildebeest: 0 to 10000, can't be judged: too few seen
+    """)
+  expect caller.send("compare later old").ends_with("""
+    gnu: 10000 to 20000, +100%, 95% range +56% to +155%: rose
+        none seen in d, so check the species' names there
+      wildebeest: 10000 to 0, can't be judged: too few seen
+    """)
 }
 
 // ## What can't be judged
