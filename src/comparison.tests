@@ -55,6 +55,35 @@ test "a rise or a fall names a block that calls the species something else" {
     """)
 }
 
+type Counted = many | few | renamed | empty
+
+test "a rise or a fall ends by naming each block with none seen, and nothing else does" (
+  blocks: [Counted; 4],
+) {
+  var caller = Caller {}, unseen = List<Str>()
+  for at, name in ["w", "z", "y", "x"] {
+    match blocks[at] {
+      :many => count_as(edit caller, name, "gnu")
+      :few => caller.count_block(name, [2, 4, 3, 3, 3])
+      :renamed => count_as(edit caller, name, "wildebeest")
+      :empty => caller.count_block(name, [0, 0, 0, 0, 0])
+    }
+
+    if blocks[at] is :renamed | :empty { unseen.push(name) }
+  }
+
+  caller.enter(["census old w z", "census later y x"])
+  reply = caller.send("compare old later")
+  gnu = reply.cut_text("  wildebeest: ").0.trim_end()
+  if (gnu.contains(": rose") or gnu.contains(": fell")) and not unseen.is_empty() {
+    expect gnu.ends_with(
+      "\n    none seen in {unseen.join(", ")}, so check the species' names there"
+    )
+  } else {
+    expect not gnu.contains("none seen")
+  }
+}
+
 // ## What can't be judged
 
 test "too few strips comes before any other reason, and names each block that has too few" {

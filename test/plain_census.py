@@ -127,4 +127,7 @@ def comparison(old, new):
         lines.append(f"{species}: {a.figure} to {b.figure}, {verdict}")
         if warning := [name for name in blocks if warnings(name, blocks[name], species)]:
             lines.append(f"  see the warnings in {', '.join(warning)}")
+        unseen = [name for name in blocks if not herds(blocks[name], species)]
+        if unseen and verdict.endswith((": rose", ": fell")):
+            lines.append(f"  none seen in {', '.join(unseen)}, so check the species' names there")
     return lines

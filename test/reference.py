@@ -34,7 +34,7 @@ CENSUS_PHRASES = [
     "No animals were seen", "too blind", "a gathering", "none seen", " sightings, so there may",
     "held most of the animals", "uncorrected (", "mostly smaller", "mostly larger", "see the warnings",
     "too few strips", "too few seen", "uncorrected guesses", "rose", "fell", "no clear change", "ERR conflict",
-    " sightings in z",
+    " sightings in z", "so check the species' names",
 ]
 
 
@@ -86,6 +86,8 @@ def enter_block(rng, caller, seed):
     caller.enter(f"new block-{seed}", *(flight_line(*entry) for entry in FLIGHTS.items()))
     strip_counts = rng.choice([range(5, 16), range(5, 16), [0, 0, 1, 3, 4, 5, 6], [6, 29, 30, 33]])
     species = [] if rng.random() < 0.1 else SPECIES
+    if seed % 4 == 3:  # This crew has another name for one.
+        species = [name.replace("zebra", "punda") for name in species]
     for z in range(1 + seed % 3):
         km2 = rng.randint(1, 50) if rng.random() < 0.15 else rng.randint(500, 3000)
         caller.enter(f"zone z{z} {km2}")
