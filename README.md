@@ -93,6 +93,10 @@ block, or if their areas differ by more than 2% of the larger.
 whose animals a total counts twice. Nor can it detect that two censuses are of different ground or
 different seasons, when animals that have only moved look like a rise or a fall.
 
+**Nor can it detect that one species has two names,** such as gnu and wildebeest. So if a species gets
+`rose` or `fell`, and some blocks have `none seen` for it, its last line names them:
+`none seen in d, so check the species' names there`. The verdict stays.
+
 ### A census of censuses
 A list may name censuses as well as blocks, in any mix. A census that's listed is a *part*, and one
 that lists it is a *whole*.

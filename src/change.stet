@@ -50,8 +50,11 @@ pub fn Change.describe(self) -> Text {
   "{signed(@middle)}%, 95% range {signed(@bottom)}% to {signed(@top)}%: {@verdict()}"
 }
 
+// Its range excludes 0%.
+pub fn Change.is_clear(self) -> Bool { @bottom.sign() > 0 or @top.sign() < 0 }
+
 fn Change.verdict(self) -> Str {
-  if @bottom.sign() > 0 { "rose" } else if @top.sign() < 0 { "fell" } else { "no clear change" }
+  if not @is_clear() { "no clear change" } else if @bottom.sign() > 0 { "rose" } else { "fell" }
 }
 
 fn signed(percent: Integer) -> Text {

@@ -14,33 +14,59 @@ pub fn lines(earlier: [Findings], later: [Findings]) -> List<Text> {
   var found = total.cautions(both, total.thin_zones(earlier) + total.thin_zones(later))
   seen = total.species_seen(both)
   if seen.is_empty() { found.push(report.nothing_seen) }
-  for species in seen {
-    found.push(headline(earlier, later, species))
-    warning = names_in(earlier, later, block => block.warns_about(species))
-    if not warning.is_empty() { found.push("  see the warnings in {warning}") }
+  for species in seen { found.append(species_lines(earlier, later, species)) }
+  found
+}
+
+fn species_lines(earlier: [Findings], later: [Findings], species: Name) -> List<Text> {
+  (before, after) = (Total(earlier, species), Total(later, species))
+  outcome = judge(earlier, later, species, before, after)
+  var found: List<Text> = [
+    "{species}: {before.population} to {after.population}, {outcome.describe()}",
+  ]
+
+  warning = names_in(earlier, later, block => block.warns_about(species))
+  if not warning.is_empty() { found.push("  see the warnings in {warning}") }
+
+  // A block that calls the species something else looks like one that has none.
+  if outcome is :judged(change) and change.is_clear() {
+    unseen = names_in(earlier, later, block => not block.species.has(species))
+    if not unseen.is_empty() {
+      found.push("  none seen in {unseen}, so check the species' names there")
+    }
   }
 
   found
 }
 
-fn headline(earlier: [Findings], later: [Findings], species: Name) -> Text {
-  (before, after) = (Total(earlier, species), Total(later, species))
-  figures = "{species}: {before.population} to {after.population}"
+type Outcome = judged(Change) | unjudged(reason: Text)
+
+fn Outcome.describe(self) -> Text {
+  match self {
+    :judged(change) => change.describe()
+    :unjudged(reason) => "can't be judged: {reason}"
+  }
+}
+
+fn judge(
+  earlier: [Findings],
+  later: [Findings],
+  species: Name,
+  before: Total,
+  after: Total,
+) -> Outcome {
   (some(before_range), some(after_range)) = (before.range, after.range) else {
     short = names_in(earlier, later, block => not block.has_ranges())
-    return "{figures}, can't be judged: too few strips in {short}"
+    return :unjudged("too few strips in {short}")
   }
 
-  if before_range.low == 0.0 or after_range.low == 0.0 {
-    return "{figures}, can't be judged: too few seen"
-  }
-
+  if before_range.low == 0.0 or after_range.low == 0.0 { return :unjudged("too few seen") }
   if rests_on_guesses(earlier, species, before) or rests_on_guesses(later, species, after) {
     guessed = names_in(earlier, later, block => block.has_uncorrected_guesses(species))
-    return "{figures}, can't be judged: uncorrected guesses in {guessed}"
+    return :unjudged("uncorrected guesses in {guessed}")
   }
 
-  "{figures}, {Change(before.population, before_range, after.population, after_range).describe()}"
+  :judged(Change(before.population, before_range, after.population, after_range))
 }
 
 // Observers mostly guess low, so more photographs in one census would look like more animals.
