@@ -106,3 +106,43 @@ test "a range has room for three more groups in each zone with few sightings" (s
     expect F64(top - figure) >= F64(figure - (bottom + 1)).hypot(missed)
   }
 }
+
+// ## Photographs of 0
+
+const outside = "left 1:00 gnu 5 photo 0"
+
+test "herds that were photographed as 0 don't count as sightings" {
+  var caller = Caller {}
+  caller.start_block("a")
+  caller.fly_alike(5, "plains", List.filled(each(0, 3), outside) + ["left 1:00 gnu 10"])
+  expect caller.send("close").contains("""
+    gnu: about 1000, 95% range 676 to 1768
+        plains: about 1000, from 50 on the strips
+        only 5 sightings, {more}
+    """)
+}
+
+test "a species that was only photographed as 0 is still listed" {
+  var caller = Caller {}
+  caller.start_block("a")
+  caller.fly_alike(5, "plains", [outside])
+  expect caller.send("close").contains("""
+    gnu: about 0, 95% range 0 to 60
+        plains: about 0, from 0 on the strips
+        only 0 sightings, {more}
+    """)
+  expect caller.send("total a").ends_with("\n    a: about 0\n      only 0 sightings, {more}")
+}
+
+test "a herd that was photographed as 0 goes into a correction, but isn't a photographed size" {
+  var caller = Caller {}
+  herds: List<Str> = List.filled(5, "left 1:00 gnu 200") + ["left 1:00 gnu 20 photo 20"]
+  caller.start_block("a")
+  caller.fly_alike(1, "plains", herds + ["left 1:00 gnu 500 photo 0"])
+  caller.fly_alike(29, "plains", herds)
+  reply = caller.send("close")
+  expect reply.contains("gnu: about 56500, 95% range 26243 to 121642\n")
+  expect reply.contains(
+    "asha: 150 large guesses multiplied by 0.55, from 31 photographs, but mostly larger than any of those, and no range covers that error\n"
+  )
+}
