@@ -33,7 +33,7 @@ spec fn is_zone_estimate(estimate: ZoneEstimate, zone: Zone, species: Name, all:
   ground = zone.samples.sum(sample => sample.searched)
   estimate.counts.size == zone.samples.size
     and (every i, sample in zone.samples { estimate.counts[i] == animals_on(sample, species, all) })
-    and estimate.sightings == zone.samples.sum(sample => sample.herds_of(species).size)
+    and estimate.sightings == zone.samples.sum(sample => method.sightings(sample.herds_of(species)))
     and (estimate.population is none) == (ground == 0)
     and (estimate.population else 0) == method.nearest(estimate.counts.sum() * zone.area, ground)
 }
@@ -41,7 +41,7 @@ spec fn is_zone_estimate(estimate: ZoneEstimate, zone: Zone, species: Name, all:
 pub spec fn is_estimate_of(estimate: Estimate, survey: Survey, species: Name) -> Bool {
   all = herds_in(survey.zones, species)
   estimate.species == species
-    and estimate.sightings == all.size
+    and estimate.sightings == method.sightings(all)
     and herds.are_guessers_of(estimate.guessers, all)
     and estimate.zones.size == survey.zones.size
     and every i, zone in survey.zones { is_zone_estimate(estimate.zones[i], zone, species, all) }

@@ -36,6 +36,11 @@ pub spec fn as_herds(sightings: [Sighting], flight: Flight, species: Name) -> [H
   })
 }
 
+// A photograph of nothing never counts as a herd seen.
+pub spec fn sightings(herds: [Herd]) -> Int {
+  herds.count(herd => (herd.photo else herd.spoken) >= 1)
+}
+
 // ## Corrections
 
 // The observer's large herds that were both guessed and photographed.

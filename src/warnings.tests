@@ -1,5 +1,7 @@
 import random
 import ./helpers { Caller, gnu_range }
+import ./herds { Comparison }
+import ./values { Spoken }
 
 const more = "so there may be more than these figures show"
 
@@ -145,4 +147,37 @@ test "a herd that was photographed as 0 goes into a correction, but isn't a phot
   expect reply.contains(
     "asha: 150 large guesses multiplied by 0.55, from 31 photographs, but mostly larger than any of those, and no range covers that error\n"
   )
+}
+
+// They're small groups, since a large herd's photograph goes into its observer's correction.
+test "groups that were photographed as 0 change nothing in a report or a total" (seed: u64) {
+  var rng = random.new(seed), without = Caller {}
+  without.start_block("a")
+  without.enter(["zone woods 7200"])
+  var with_zeros = copy without
+  for zone in ["plains", "woods"] {
+    most = rng.between(1, 8)
+    for _ in 0..rng.between(4, 7) {
+      herds = List.filled_by(rng.between(1, most), _ => {
+        size = (3.0 + 1.5 * rng.normal()).exp().to_int_clamped(1, 100_000)
+        if rng.below(2) == 0 { "left 1:00 gnu {size}" } else { "left 1:00 gnu {size} photo {size}" }
+      })
+
+      zeros = List.filled_by(rng.below(5), _ => "left 1:00 gnu {rng.between(1, 10)} photo 0")
+      without.fly_alike(1, zone, herds)
+      with_zeros.fly_alike(1, zone, zeros + herds)
+    }
+  }
+
+  for line in ["close", "total a"] { expect with_zeros.send(line) == without.send(line) }
+}
+
+test "photographs of 0 don't change whether guesses are called smaller or larger" (
+  photos: List<Comparison>,
+  zeros: List<Spoken>,
+  guesses: List<Spoken>,
+) {
+  without = Guesser { comparisons: photos, correction: none, unphotographed: guesses }
+  comparisons = photos + zeros.map(spoken => Comparison { spoken, photographed: 0 })
+  expect mismatch(Guesser { ..without, comparisons }) == mismatch(without)
 }

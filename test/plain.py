@@ -101,8 +101,8 @@ def correct(observer, placed):
     variance = of_factor * sum(scaled) ** 2 + scatter * sum(guess**2 for guess in scaled)
 
     words += f" multiplied by {fixed(factor, 2)}, from {len(pairs)} photographs"
-    smaller = [guess for guess in guesses if all(guess < herd.spoken for herd in pairs)]
-    larger = [guess for guess in guesses if all(guess > herd.spoken for herd in pairs)]
+    smaller = [guess for guess in guesses if all(guess < herd.spoken for herd in with_animals)]
+    larger = [guess for guess in guesses if all(guess > herd.spoken for herd in with_animals)]
     if len(smaller) > len(guesses) / 2:
         words += ", but mostly smaller than any of those, and no range covers that error"
     elif sum(larger) > sum(guesses) / 2:
@@ -139,12 +139,14 @@ def estimate(zones, species):
         for name, total in totals.items()
     ]
 
-    sizes = sorted((animals(herd) for herd, _ in placed), reverse=True)
-    sightings = {zone.name: sum(len(herds_on(strip)) for strip in zone.strips) for zone in zones}
+    sizes = sorted((animals(herd) for herd, _ in placed if herd.photo != 0), reverse=True)
+    sightings = {
+        zone.name: sum(herd.photo != 0 for strip in zone.strips for herd in herds_on(strip)) for zone in zones
+    }
     figure = sum(map(nearest, totals.values()))
 
     def allowance(zone):
-        return 3 * zone.scale * max(1, Fraction(sum(sizes), len(sizes)))
+        return 3 * zone.scale * max(1, Fraction(sum(sizes), len(sizes)) if sizes else 0)
 
     tenth = len(sizes) // 10
     more = "so there may be more than these figures show"
