@@ -1,7 +1,9 @@
 # Notes
 
 ## Open questions
-None.
+- **Should `compare` ask about the names in a block whose only herds of a species were photographed
+  as 0?** It doesn't. That block did use the name, so a total gives it `about 0` and not `none seen`.
+  It's named in `see the warnings in`, since it has `only 0 sightings`.
 
 ## What must always hold
 1. A strip where we saw nothing still counts as ground that we searched.
@@ -21,6 +23,7 @@ None.
 13. A whole always follows its parts' current lists.
 14. A census never lists a name that doesn't exist.
 15. A range always allows for herds missed in a zone with few sightings.
+16. A photograph of nothing never counts as a herd seen.
 
 ## Other rules that a caller would notice
 - Capitals and extra spaces make no difference. A name is 1 to 40 of a-z, 0-9, `-`, `_` and `.`.
@@ -49,6 +52,8 @@ None.
 - A zone may have more ground searched than it has, as when it's flown again. The report points it out.
 - Warnings about zones with few sightings come in zone order, after the one on the largest herds and
   before the observers' lines, with or without a range. The allowance isn't rounded for them.
+- A strip's own lines number and count all of its sightings, even those photographed as 0. A guess
+  that a correction brings down to no animals is still a sighting everywhere.
 - Among zones with too few strips, the next flight goes to the one with the least share of its ground
   searched, and then to the largest. So it does among all zones if nothing was seen.
 - Only the strips that count toward a zone's five count toward the thirty that lift the caution about

@@ -164,7 +164,9 @@ or a slow link sends a paste a line at a time. So it's safest to read each reply
   with more readings than seconds, some aren't used.
 - **Herds.** A photographed count replaces what was spoken. Any other herd of more than 10 is
   multiplied by k = Σ photographed / Σ guessed, over that observer's photographed large herds of that
-  species in the block, if at least three of those photographs show an animal.
+  species in the block, if at least three of those photographs show an animal. A herd that was
+  photographed as 0 goes into k, and its species is listed. But no range or warning counts it as a
+  sighting, a group or a photographed size.
 - **Population.** Jolly's ratio method. In each zone, the animals on its n strips (Σy) are multiplied
   by e = area / Σz, where z is a strip's ground. The zones add up to Y.
 - **Enough strips.** There are ranges only if every zone has five strips that were clear enough: both

@@ -15,7 +15,7 @@ pub data ZoneEstimate {
 
 pub data Estimate {
   species: Name,
-  sightings: Int,
+  sightings: Int,  // Here and in a zone, these leave out herds that were photographed as 0.
   guessers: Map<Name, Guesser>,
   zones: List<ZoneEstimate>,  // In the order of the survey's zones.
 }
@@ -56,11 +56,11 @@ pub fn Estimate.new(survey: Survey, species: Name) -> Estimate {
     zone => estimate_zone(
       zone,
       zone.samples.map(sample => count(sample, species, guessers)),
-      zone.samples.sum(sample => sample.herds_of(species).size),
+      zone.samples.sum(sample => sample.herds_of(species).count(herd => herd.is_seen())),
     )
   )
 
-  Estimate { species, sightings: all_herds.size, guessers, zones }
+  Estimate { species, sightings: all_herds.count(herd => herd.is_seen()), guessers, zones }
 }
 
 fn gather_herds(zones: [Zone], species: Name) -> List<Herd> {

@@ -25,6 +25,9 @@ pub data Guesser {
 // Its size is known only from a guess.
 pub fn Herd.is_guess(self) -> Bool { @photo is none and @spoken > largest_counted_group }
 
+// A herd that its photograph put outside the markers isn't a sighting.
+pub fn Herd.is_seen(self) -> Bool { @photo is not some(0) }
+
 pub fn Herd.animals(self, correction: Correction?) -> Int {
   // A photographed count is the whole answer, whatever was guessed.
   claim if @photo is some(count) { result == count }

@@ -103,7 +103,7 @@ fn zone_doubt(zone: Zone, counts: [Int], sightings: Int) -> ZoneDoubt {
 fn expansion(zone: Zone) -> F64 { F64(zone.area) / F64(zone.searched()) }
 
 fn Uncertainty.mean_group_size(self) -> F64 {
-  // Photographs can bring a group down to nothing, but one that was missed has an animal in it.
+  // A correction can bring a group down to nothing, but one that was missed has an animal in it.
   if @animals <= @sightings { 1.0 } else { F64(@animals) / F64(@sightings) }
 }
 

@@ -39,6 +39,7 @@ pub fn dominant_herds(survey: Survey, estimate: Estimate) -> Int? {
   for zone in survey.zones {
     for sample in zone.samples {
       for herd in sample.herds_of(estimate.species) {
+        if not herd.is_seen() { continue }
         sizes.push(herd.animals(estimate.guessers.get(herd.observer)?.correction))
       }
     }
@@ -56,10 +57,10 @@ pub fn has_doubtful_guesses(guesser: Guesser) -> Bool {
 
 pub type Mismatch = smaller | larger
 
-// How most of the guesses compare with every photographed herd, going by what was spoken. A
-// correction says little about herds of other sizes, since observers misjudge those differently.
+// How most of the guesses compare with every herd whose photograph shows an animal, going by what
+// was spoken. A correction says little about other sizes, which observers misjudge differently.
 pub fn mismatch(guesser: Guesser) -> Mismatch? {
-  photographed = guesser.comparisons.map(herd => herd.spoken)
+  photographed = guesser.comparisons.filter(herd => herd.photographed > 0).map(herd => herd.spoken)
   (smallest, largest) = (try photographed.min(), try photographed.max())
   guesses = guesser.unphotographed
   if 2 * guesses.count(guess => guess < smallest) > guesses.size { return :smaller }
