@@ -1,12 +1,12 @@
 // The change from one total to another, in whole percent. README.md gives the formulas.
 import big { Integer }
-import ./uncertainty { Range }
+import ./uncertainty { Ends }
 
 // Nothing limits how many times larger one total is than another.
 pub data Change { bottom: Integer, middle: Integer, top: Integer }
 
 // Takes the totals and ranges as they're printed.
-pub fn Change.new(before: i128, before_range: Range, after: i128, after_range: Range) -> Change {
+pub fn Change.new(before: i128, before_range: Ends, after: i128, after_range: Ends) -> Change {
   require before > 0 and after > 0
 
   (a, b) = (F64(before), F64(after))
@@ -18,7 +18,10 @@ pub fn Change.new(before: i128, before_range: Range, after: i128, after_range: R
 }
 
 // One end of the range of b / a, in percent. `direction` is -1 for the bottom, and 1 for the top.
-fn percent_at_end(a: F64, a_end: F64, b: F64, b_end: F64, direction: F64) -> F64 {
+fn percent_at_end(a: F64, a_printed: Integer, b: F64, b_printed: Integer, direction: F64) -> F64 {
+  (some(a_end), some(b_end)) =
+    (a_printed.to_float(), b_printed.to_float()) else panic("a range is worked out in floats")
+
   // A range can end at its own total, as when the whole zone was searched. The formula then comes
   // to this, which may be a whole percent that ln and exp would leave on the wrong side.
   if a_end == a or b_end == b { return 100.0 * b_end / a_end }

@@ -5,7 +5,9 @@ fn change(before: Printed, after: Printed) -> Change {
   Change(before.1, range(before), after.1, range(after))
 }
 
-fn range(printed: Printed) -> Range { Range { low: F64(printed.0), high: F64(printed.2) } }
+fn range(printed: Printed) -> Ends {
+  Ends { low: Integer.from_int(printed.0), high: Integer.from_int(printed.2) }
+}
 
 fn described(before: Printed, after: Printed) -> Text { change(before, after).describe() }
 
@@ -48,7 +50,8 @@ test "a change lies in its range, and no total has clearly changed from itself" 
 
 test "the largest total that the limits allow can be compared with the smallest" {
   most = i128(300_000_000_000_000) * 1_000_000_000_000_000
-  (few, many) = (Range { low: 1.0, high: 2.0 }, Range { low: 1.0e20, high: 1.0e40 })
+  ten = Integer.from_int(10)
+  (few, many) = (range((1, 1, 2)), Ends { low: ten.pow(20), high: ten.pow(40) })
   expect Change(1, few, most, many).verdict() == "rose"
   expect Change(most, many, 1, few).describe() == "-100%, 95% range -100% to -99%: fell"
 }

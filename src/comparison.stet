@@ -60,7 +60,7 @@ fn judge(
     return :unjudged("too few strips in {short}")
   }
 
-  if before_range.low == 0.0 or after_range.low == 0.0 { return :unjudged("too few seen") }
+  if before_range.low.is_zero() or after_range.low.is_zero() { return :unjudged("too few seen") }
   if rests_on_guesses(earlier, species, before) or rests_on_guesses(later, species, after) {
     guessed = names_in(earlier, later, block => block.has_uncorrected_guesses(species))
     return :unjudged("uncorrected guesses in {guessed}")

@@ -7,7 +7,7 @@ import ./method
 import ./report
 import ./strip { Strip }
 import ./survey { Survey, same_strip_counts }
-import ./uncertainty { Uncertainty }
+import ./uncertainty { Ends, Uncertainty }
 import ./values { Name }
 import ./warnings
 
@@ -15,6 +15,7 @@ import ./warnings
 pub data Finding {
   population: i128,
   uncertainty: Uncertainty?,
+  range: Ends?,  // As the block's own report prints it.
   warnings: List<Text>,
   uncorrected: Fraction,  // The guesses that no photographs correct, scaled up by their zones.
 }
@@ -86,9 +87,11 @@ fn Finding.new(survey: Survey, estimate: Estimate) -> Finding {
   claim (result.uncertainty is not none)
     == every zone in survey.zones { zone.samples.count(sample => sample.is_clear_enough) >= 5 }
 
+  (population, assessed) = (estimate.population(), uncertainty.assess(survey, estimate))
   Finding {
-    population: estimate.population(),
-    uncertainty: uncertainty.assess(survey, estimate),
+    population,
+    range: assessed.map(doubt => doubt.range().rounded_around(population)),
+    uncertainty: assessed,
     warnings: report.species_warnings(survey, estimate),
     uncorrected: uncorrected_guesses(survey, estimate),
   }

@@ -6,7 +6,7 @@ import ./herds { Guesser }
 import ./method
 import ./strip { Strip }
 import ./survey { Survey, Zone, same_strip_counts }
-import ./uncertainty { Range, Uncertainty, has_too_few_strips, min_strips }
+import ./uncertainty { Ends, Uncertainty, has_too_few_strips, min_strips }
 import ./values { Name, show_area }
 import ./warnings
 
@@ -139,13 +139,13 @@ pub fn gathering_caution(thin: [Text]) -> Text? {
   "No range covers a gathering that every strip missed. That's a real risk with under {warnings.ample_strips} strips, as in {thin.join(", ")}."
 }
 
-pub fn headline(species: Name, population: i128, range: Range?) -> Text {
+pub fn headline(species: Name, population: i128, range: Ends?) -> Text {
   "{species}: about {population}, {range_text(range)}"
 }
 
-fn range_text(range: Range?) -> Text {
-  Range { low, high } = range else return "no error range"
-  "95% range {low.to_fixed(0)} to {high.to_fixed(0)}"
+fn range_text(range: Ends?) -> Text {
+  Ends { low, high } = range else return "no error range"
+  "95% range {low.decimal()} to {high.decimal()}"
 }
 
 fn species_lines(survey: Survey, estimate: Estimate, assessed: Uncertainty?) -> List<Text> {
@@ -157,7 +157,7 @@ fn species_lines(survey: Survey, estimate: Estimate, assessed: Uncertainty?) -> 
       assessed is not none,
     )
 
-  range = assessed.map(doubt => doubt.range().rounded_around(F64(estimate.population())))
+  range = assessed.map(doubt => doubt.range().rounded_around(estimate.population()))
   var found: List<Text> = [headline(estimate.species, estimate.population(), range)]
   for i, zone in estimate.zones {
     if zone.population is some(population) {

@@ -1,11 +1,11 @@
 // A census's total over its blocks.
 import ./findings { Findings }
 import ./report
-import ./uncertainty { Range }
+import ./uncertainty { Ends, Range }
 import ./values { Name }
 
 // One species' figure and range, as they're printed.
-pub data Total { population: i128, range: Range? }
+pub data Total { population: i128, range: Ends? }
 
 pub spec fn figure_in(block: Findings, species: Name) -> Int {
   if block.species.get(species) is some(found) { found.population } else { 0 }
@@ -36,7 +36,7 @@ pub fn Total.new(blocks: [Findings], species: Name) -> Total {
   claim (result.range is not none) == every block in blocks { has_range_in(block, species) }
 
   population = blocks.sum(block => block.population(species))
-  Total { population, range: exact_range(blocks, species)?.rounded_around(F64(population)) }
+  Total { population, range: exact_range(blocks, species)?.rounded_around(population) }
 }
 
 // Returns none if any block has too few strips.

@@ -1,4 +1,5 @@
 // The 95% range around an estimate. README.md gives the formulas.
+import big { Integer }
 import ./estimate { Estimate }
 import ./herds { Guesser }
 import ./student { t95 }
@@ -35,11 +36,20 @@ pub data Range { low: F64, high: F64 }
 
 pub fn Range.width(self) -> F64 { @high - @low }
 
-// The range to print, in whole animals. The printed estimate is a sum of rounded figures, one for
-// each zone, so with only a few animals it can fall outside the exact range.
-pub fn Range.rounded_around(self, estimate: F64) -> Range {
-  Range { low: min(@low.floor(), estimate), high: max(@high.ceil(), estimate) }
+// A range as it's printed, in whole animals. Its top can be too large for an i128.
+pub data Ends { low: Integer, high: Integer } where low.sign() >= 0
+
+// The printed estimate is a sum of rounded figures, one for each zone, so with only a few animals
+// it can fall outside the exact range.
+pub fn Range.rounded_around(self, estimate: i128) -> Ends {
+  (low, high, figure) = (whole(@low.floor()), whole(@high.ceil()), Integer.from_i128(estimate))
+  Ends {
+    low: if low.compare(figure) < 0 { low } else { figure },
+    high: if high.compare(figure) > 0 { high } else { figure },
+  }
 }
+
+fn whole(end: F64) -> Integer { Integer.from_float(end) else panic("a range is finite") }
 
 pub fn has_too_few_strips(zone: Zone) -> Bool { zone.clear_strip_count() < min_strips }
 
