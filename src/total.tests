@@ -101,6 +101,25 @@ test "a total takes one name, which has to exist" {
   expect caller.refusal(each("total", "total n25 s25")) == "invalid"
 }
 
+// ## A total's range and its blocks' own
+
+test "a total's range reaches its blocks' bottoms together, and each one's top" {
+  var caller = Caller {}
+  caller.count_block("t1", [0, 0, 0, 0, 0], ["left 1:00 gnu 1000 photo 1000"])
+  expect caller.send("report").contains("gnu: about 20000, 95% range 1982 to 211374\n")
+  caller.count_block("t2", [100, 101, 99, 100, 100])
+  expect caller.send("report").contains("gnu: about 100000, 95% range 96150 to 104004\n")
+  caller.enter(["census both {each("t1 t2", "t2 t1")}"])
+  expect headlines(caller.send("total both"))
+    == ["gnu: about 120000, 95% range 98132 to 311374, 83.333 per km2"]
+
+  // With the bottom of 75706 that the formula alone gives, this would be no clear change.
+  caller.count_block("later", [40, 40, 40, 40, 40])
+  caller.enter(["reopen", "fix zone plains 1440", "close"])
+  expect caller.send("compare both later")
+    .contains("gnu: 120000 to 80000, -33%, 95% range -75% to -17%: fell\n")
+}
+
 // ## Warnings and cautions
 
 test "a block's line on a correction is kept only if it's a warning" {
