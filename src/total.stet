@@ -35,6 +35,15 @@ pub fn Total.new(blocks: [Findings], species: Name) -> Total {
   claim result.population == blocks.sum(block => figure_in(block, species))
   claim (result.range is not none) == every block in blocks { has_range_in(block, species) }
 
+  // Neither end is below that end of any block's own range.
+  claim if result.range is some(range) {
+    every block in blocks {
+      if block.species.get(species) is some(found) and found.range is some(own) {
+        own.low.value() <= range.low.value() and own.high.value() <= range.high.value()
+      }
+    }
+  }
+
   population = blocks.sum(block => block.population(species))
   Total { population, range: exact_range(blocks, species)?.rounded_around(population) }
 }

@@ -66,6 +66,11 @@ def warnings(name, zones, species):
     return [line for line in lines if "may be more" in line or "no range covers" in line]
 
 
+def printed_ends(found):
+    low, high = found.ends()
+    return min(math.floor(low), found.figure), max(math.ceil(high), found.figure)
+
+
 def total(census):
     """Returns the lines of a total. One with a range is a record of its figures."""
     lines = cautions(census.zones, census.thin)
@@ -74,8 +79,11 @@ def total(census):
         thousandths = plain.nearest(Fraction(found.figure * 10**9, census.area))
         start, end = f"{species}: about {found.figure}, ", f", {thousandths // 1000}.{thousandths % 1000:03} per km2"
         if has_ranges(census.zones):
-            low, high = found.ends()
-            lines.append(Record(start=start, low=min(low, found.figure), high=max(high, found.figure), end=end))
+            low, high = printed_ends(found)
+            own = [plain.estimate(zones, species) for zones in census.blocks.values() if herds(zones, species)]
+            low = max(low, sum(printed_ends(block)[0] for block in own))
+            high = max(high, *(printed_ends(block)[1] + found.figure - block.figure for block in own))
+            lines.append(Record(start=start, low=low, high=high, end=end))
         else:
             lines.append(start + "no error range" + end)
 
