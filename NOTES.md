@@ -24,6 +24,7 @@
 14. A census never lists a name that doesn't exist.
 15. A range always allows for herds missed in a zone with few sightings.
 16. A photograph of nothing never counts as a herd seen.
+17. Neither end of a total's range is below that end of any of its blocks' own.
 
 ## Other rules that a caller would notice
 - Capitals and extra spaces make no difference. A name is 1 to 40 of a-z, 0-9, `-`, `_` and `.`.

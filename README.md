@@ -190,7 +190,9 @@ or a slow link sends a paste a line at a time. So it's safest to read each reply
   d degrees of freedom become r (d + 1) − 1.
 - **A total** is the sum of its blocks' printed figures, and corrections stay within their own block.
   Its range is worked out as if all their zones and corrections were one block's, with the census's
-  mean group size. If any block has too few strips, there's none.
+  mean group size. Its bottom is then raised, if need be, to the sum of its blocks' printed bottoms,
+  and its top to the most that one block's printed top and the others' figures add up to. A block
+  with `none seen` counts as 0 in those. If any block has too few strips, there's no range.
 - **A change** from a printed total A to B has a range from B/A ÷ exp(√(ln²(B / B's bottom) +
   ln²(A's top / A))) to B/A × exp(√(ln²(B's top / B) + ln²(A / A's bottom))), using the printed ends.
   In whole percent, the bottom is rounded down, the top up and the middle to the nearest. The verdict

@@ -1,7 +1,8 @@
 // A census's total over its blocks.
+import big { Integer }
 import ./findings { Findings }
 import ./report
-import ./uncertainty { Ends, Range }
+import ./uncertainty { Ends, Range, higher }
 import ./values { Name }
 
 // One species' figure and range, as they're printed.
@@ -45,7 +46,25 @@ pub fn Total.new(blocks: [Findings], species: Name) -> Total {
   }
 
   population = blocks.sum(block => block.population(species))
-  Total { population, range: exact_range(blocks, species)?.rounded_around(population) }
+  pooled = exact_range(blocks, species)?.rounded_around(population)
+  Total {
+    population,
+    range: pooled.map(ends => ends.raised_to(least_ends(blocks, species, population))),
+  }
+}
+
+// The sum of the blocks' bottoms, and the most that one's top and the others' figures add up to. A
+// block with none seen has no range of its own, and counts as 0.
+fn least_ends(blocks: [Findings], species: Name, population: i128) -> Ends {
+  var low = Integer.from_int(0), high = Integer.from_int(0)
+  for block in blocks {
+    found = block.species.get(species) else continue
+    own = found.range else continue
+    low = low.add(own.low)
+    high = higher(high, own.high.add(Integer.from_i128(population - found.population)))
+  }
+
+  Ends { low, high }
 }
 
 // Returns none if any block has too few strips.

@@ -43,7 +43,7 @@ test "one block's photographs don't correct another's guess" {
   var caller = with_censuses()
   caller.enter(["census pu p u"])
   expect headlines(caller.send("total pu"))
-    == ["gnu: about 12600, 95% range 5628 to 28208, 8.750 per km2"]
+    == ["gnu: about 12600, 95% range 5628 to 31500, 8.750 per km2"]
   expect caller.send("total pu").ends_with(
     "\n    p: about 7600\n    u: about 5000\n      asha: 1 large guess uncorrected (0 of 3 photographs), and no range covers that error"
   )

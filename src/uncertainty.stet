@@ -43,10 +43,15 @@ pub data Ends { low: Integer, high: Integer } where low.sign() >= 0
 // it can fall outside the exact range.
 pub fn Range.rounded_around(self, estimate: i128) -> Ends {
   (low, high, figure) = (whole(@low.floor()), whole(@high.ceil()), Integer.from_i128(estimate))
-  Ends {
-    low: if low.compare(figure) < 0 { low } else { figure },
-    high: if high.compare(figure) > 0 { high } else { figure },
-  }
+  Ends { low: if low.compare(figure) < 0 { low } else { figure }, high: higher(high, figure) }
+}
+
+pub fn Ends.raised_to(self, least: Ends) -> Ends {
+  Ends { low: higher(@low, least.low), high: higher(@high, least.high) }
+}
+
+pub fn higher(a: Integer, b: Integer) -> Integer {
+  if a.compare(b) > 0 { a } else { b }
 }
 
 fn whole(end: F64) -> Integer { Integer.from_float(end) else panic("a range is finite") }
