@@ -181,3 +181,44 @@ test "photographs of 0 don't change whether guesses are called smaller or larger
   comparisons = photos + zeros.map(spoken => Comparison { spoken, photographed: 0 })
   expect mismatch(Guesser { ..without, comparisons }) == mismatch(without)
 }
+
+// ## Small strips
+
+test "a strip counts toward the thirty only with a tenth of the ground of its zone's largest" {
+  var caller = Caller {}
+  (km, figures, is_too_small) = each(
+    ("2.39", "6676, 95% range 4426 to 10069", true),
+    ("2.4", "6667, 95% range 4416 to 10065", false),
+  )
+  caller.count_block("a", [8, 10, 12, 9, 11])
+  caller.count_block("b", [8, 10, 12, 9, 11])
+  caller.enter(["use a", "reopen"])
+  caller.fly_alike(25, "plains", [], km)
+  expect caller.send("close").contains("gnu: about {figures}\n")
+  for (line, zone) in [
+    ("report", "plains"),
+    ("total a", "plains of a"),
+    ("compare b a", "plains of a"),
+  ] {
+    reply = caller.send(line)
+    expect reply.contains("In {zone}, 25 strips were too small to count toward the thirty.\n")
+      == is_too_small
+    expect reply.contains(" {zone}.\n") == is_too_small  // It ends the caution about a gathering.
+  }
+}
+
+test "the line on small strips follows a zone's other cautions, and small strips make a five" {
+  var caller = Caller {}
+  caller.start_block("a")
+  caller.enter(["fix zone plains 1", "zone woods 720"])
+  caller.fly_alike(29, "plains", [])
+  caller.fly_alike(1, "plains", [], km: "0.05")
+  caller.fly_alike(1, "woods", [])
+  caller.fly_alike(29, "woods", [], km: "0.05")
+  expect caller.send("close").contains("""
+    Unless it was flown again, check its area.
+      In plains, 1 strip was too small to count toward the thirty.
+      In woods, 29 strips were too small to count toward the thirty.
+      No animals were seen.
+    """)
+}
