@@ -30,7 +30,17 @@ pub fn scarce_zones(survey: Survey, estimate: Estimate) -> List<Int> {
 }
 
 // Nothing on the strips shows that this has happened, so it depends only on how many there are.
-pub fn could_miss_a_gathering(zone: Zone) -> Bool { zone.clear_strip_count() < ample_strips }
+pub fn could_miss_a_gathering(zone: Zone) -> Bool {
+  // It takes thirty clear strips, none of them dwarfed by any other.
+  spec real_strips = zone.samples.count(sample => {
+    sample.is_clear_enough
+      and every other in zone.samples { other.searched <= 10 * sample.searched }
+  })
+
+  claim result == (real_strips < 30)
+
+  zone.clear_strip_count() < ample_strips
+}
 
 // The number of herds in the largest tenth, if they hold most of the animals. Where sizes are that
 // uneven, much of the population is in herds that are too rare to have been met.

@@ -68,10 +68,12 @@ def zone_of(block, name):
 
     searched = [strip for strip in strips if strip.ground > 0]
     total, area = sum(strip.ground for strip in strips), block.zones[name]
+    largest = max((strip.ground for strip in strips), default=0)
     return Record(
         name=name, area=area, strips=searched, blind=len(strips) - len(searched), ground=total,
         scale=Fraction(area, total) if total else None,
         toward_five=sum(strip.counts for strip in strips),
+        toward_thirty=sum(strip.counts and strip.ground >= Fraction(largest, 10) for strip in strips),
     )
 
 
@@ -200,6 +202,9 @@ def ground_lines(zones):
             lines.append(f"No ground was searched in {zone.name}, so its animals are missing from the estimates.")
         if zone.ground > zone.area:
             lines.append(f"More ground was searched than {zone.name} has. Unless it was flown again, check its area.")
+        if zone.toward_thirty < 30 <= zone.toward_five:
+            too_small = counted(zone.toward_five - zone.toward_thirty, "strip was", "strips were")
+            lines.append(f"In {zone.name}, {too_small} too small to count toward the thirty.")
     return lines
 
 
@@ -236,7 +241,7 @@ def report(block):
     if not seen:
         return lines + [f"Next flight: {least_searched(zones).name}, which has had the least of its ground searched."]
 
-    if thin := ", ".join(zone.name for zone in zones if zone.toward_five < 30):
+    if thin := ", ".join(zone.name for zone in zones if zone.toward_thirty < 30):
         lines.append(
             "No range covers a gathering that every strip missed."
             f" That's a real risk with under 30 strips, as in {thin}."

@@ -41,7 +41,7 @@ def read(census):
     prints_ranges = [each for each in [zones, *blocks.values()] if has_ranges(each) and herds(each)]
     thin = [
         zone.name for zone in zones
-        if zone.toward_five < 30 and any(zone in each for each in prints_ranges)
+        if zone.toward_thirty < 30 and any(zone in each for each in prints_ranges)
     ]
     return Record(blocks=blocks, zones=zones, thin=thin, area=sum(zone.area for zone in zones if zone.strips))
 

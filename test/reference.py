@@ -27,14 +27,14 @@ PHRASES = [
     "No animals were seen", "95% range", " sightings, so there may", "held most of the animals",
     "uncorrected", "photographs\n", "mostly smaller", "mostly larger", "a gathering",
     "which needs", "has had the least", "narrow the ranges by about", "was too blind", "were too blind",
-    " sightings in z",
+    " sightings in z", "too small",
 ]
 CENSUS_PHRASES = [
     "both sides blind", "No ground was searched", "More ground was searched", "No error ranges",
     "No animals were seen", "too blind", "a gathering", "none seen", " sightings, so there may",
     "held most of the animals", "uncorrected (", "mostly smaller", "mostly larger", "see the warnings",
     "too few strips", "too few seen", "uncorrected guesses", "rose", "fell", "no clear change", "ERR conflict",
-    " sightings in z", "so check the species' names",
+    " sightings in z", "too small", "so check the species' names",
 ]
 
 
