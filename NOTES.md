@@ -57,8 +57,9 @@
   that a correction brings down to no animals is still a sighting everywhere.
 - Among zones with too few strips, the next flight goes to the one with the least share of its ground
   searched, and then to the largest. So it does among all zones if nothing was seen.
-- Only the strips that count toward a zone's five count toward the thirty that lift the caution about
-  a gathering.
+- For the thirty, a zone's largest strip is the one that searched most ground, even if it was too
+  blind to count. The line on strips that were too small counts only clear ones. It's the last of its
+  zone's cautions, and is there with or without ranges, in totals and comparisons too.
 - A census keeps its blocks in the order given, and replies name them in that order, the old census's
   first. The 1,001st census is `full`.
 - A list is refused for the first of these: more than 50 names, a name that's typed twice, a name that

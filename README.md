@@ -239,9 +239,10 @@ The report warns about a species, and leaves its range as it is, if:
 - most of the animals that an observer guessed are in herds larger than any that they photographed.
 
 A gathering that every strip missed leaves no sign, so the ranges come with a caution whenever a zone
-has under 30 strips that were clear enough. The table doesn't count that as a warning. Even 30 can
-miss a gathering on less than a tenth of the strips. If you know where the herds are, make that
-ground a zone of its own.
+has under 30 strips that were clear enough and searched at least a tenth as much ground as its
+largest. If it falls short only because some were too small, the report says how many. The table
+doesn't count the caution as a warning. Even 30 can miss a gathering on less than a tenth of the
+strips. If you know where the herds are, make that ground a zone of its own.
 
 The range of a total of four blocks, each with 10 strips on even ground, held the truth 97 times in 100.
 

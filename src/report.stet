@@ -106,6 +106,12 @@ pub fn cautions(zone: Zone, label: Str) -> List<Text> {
     )
   }
 
+  if warnings.too_small_strips(zone) is some(small) {
+    found.push(
+      "In {label}, {small.with_noun("strip was", "strips were")} too small to count toward the thirty."
+    )
+  }
+
   found
 }
 

@@ -9,7 +9,7 @@ import ./values { Area, Name }
 // One strip.
 pub data Sample {
   searched: Size,         // In square meters.
-  is_clear_enough: Bool,  // To count toward a zone's five strips, and its thirty.
+  is_clear_enough: Bool,  // To count toward a zone's five strips. Its thirty need this too.
   herds: Map<Name, List<Herd>>,
 }
 
@@ -137,6 +137,12 @@ pub fn Zone.strip_count(self) -> Int { @samples.count(each => each.searched > 0)
 
 // The others are still in the estimate, but they say too little about how much counts vary.
 pub fn Zone.clear_strip_count(self) -> Int { @samples.count(each => each.is_clear_enough) }
+
+// The clear strips that searched at least a tenth as much ground as the zone's largest.
+pub fn Zone.full_strip_count(self) -> Int {
+  largest = @samples.max_by(each => each.searched) else return 0
+  @samples.count(each => each.is_clear_enough and 10 * each.searched >= largest.searched)
+}
 
 pub proof fn same_strip_counts(survey: Survey, block: Block, strips: [Strip]) {
   require is_survey_of(survey, block, strips)

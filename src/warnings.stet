@@ -39,7 +39,13 @@ pub fn could_miss_a_gathering(zone: Zone) -> Bool {
 
   claim result == (real_strips < 30)
 
-  zone.clear_strip_count() < ample_strips
+  zone.full_strip_count() < ample_strips
+}
+
+// The number of clear strips that were too small to count, if the zone falls short only for that.
+pub fn too_small_strips(zone: Zone) -> Int? {
+  (clear, full) = (zone.clear_strip_count(), zone.full_strip_count())
+  if full < ample_strips <= clear { clear - full } else { none }
 }
 
 // The number of herds in the largest tenth, if they hold most of the animals. Where sizes are that
