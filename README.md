@@ -205,8 +205,9 @@ A range doesn't cover animals that observers overlooked, guesses that couldn't b
 that weren't placed fairly across their zone.
 
 ## Where the 95 holds
-It holds where there are enough sightings, the herds are spread over their zone, none is huge, and
-the photographed ones are like the guessed ones. Otherwise it can fall far short.
+It holds where there are enough sightings in the zones that matter to the figure, the herds are spread
+over their zone, none is huge, and the photographed ones are like the guessed ones. Otherwise it can
+fall far short.
 
 Each row is 1,000 made-up surveys of a known population (src/coverage.tests), with two observers and
 400 possible strips in a zone. Unless the row says otherwise, there's one zone of equal strips with
@@ -224,6 +225,7 @@ herds are photographed. The figures are in every 100 surveys, give or take 1 to 
 | Bigger herds guessed lower | 40 | 95 | 5 | 5 |
 | **It doesn't hold** | | | | |
 | About ten sightings | 10 | 90 | 100 | 0 |
+| About five sightings in a zone of 3,000 possible strips, beside a busy one of 100 | 30 in each | 91 | 96 | 2 |
 | Some big herds (sigma 1.5) | 20 | 92 | 85 | 3 |
 | A few huge herds (sigma 2) | 20 | 84 | 99 | 1 |
 | 20 herds a strip, four fifths of them on a tenth of the strips | 10, 20, 30 | 63, 86, 94 | 28, 6, 2 | 13, 9, 5 |
@@ -252,13 +254,14 @@ couldn't be judged. Each species is judged by itself, so among many, expect some
 
 | Ground | Strips in each census | Got a verdict | Got `rose` or `fell` |
 |-|-|-|-|
-| Even | 5, 10, 40 | 143, 605, 1,000 | 2, 15, 32 |
+| Even | 5, 10, 40 | 143, 605, 1,000 | 1, 15, 32 |
 | Four even blocks | 10 in each | 830 | 21 |
+| About five sightings in a large zone, beside a busy one | 30 in each | 1,000 | 65 |
 | A few huge herds (sigma 2) | 20 | 968 | 99 |
 | 20 herds a strip, four fifths of them on a tenth of the strips | 10, 30 | 894, 1,000 | 230, 79 |
 
-So on even ground it's 1 to 3 verdicts in 100. With huge herds it's 10, and with a gathering and few
-strips it's about 26, so heed the warnings and the caution.
+So on even ground it's 1 to 3 verdicts in 100. With few sightings in a large zone it's 6 or 7, with
+huge herds 10, and with a gathering and few strips about 26, so heed the warnings and the caution.
 
 ## What's proved
 The proofs start from a line that has been understood, and end at the reply that's worked out for it.

@@ -13,10 +13,10 @@ import ./total
 import ./values { Name, Photographed, Side }
 
 const surveys = 1_000
-const possible_strips = 400  // In each zone. Those that are flown are a fair sample of them.
 
 data Ground {
   flown: Int,
+  possible: Int = 400,            // The strips that are flown are a fair sample of these.
   herds: F64 = 4.0,               // On an average 10 km of strip.
   sigma: F64 = 1.0,               // Herd sizes are log-normal around 20.
   has_equal_strips: Bool = true,  // Each is 10 km, or else 2 to 30.
@@ -61,10 +61,10 @@ data World { block: Block, strips: List<Strip> = [], population: Int = 0 }
 
 fn World.add_zone(edit self, edit rng: Rng, ground: Ground, guessing: Guessing) {
   zone: Name = "z{@block.zones.size}"
-  var crowding = List.filled_by(possible_strips, i => {
+  var crowding = List.filled_by(ground.possible, i => {
     if not ground.is_patchy {
       1.0
-    } else if i < possible_strips / 10 {
+    } else if i < ground.possible / 10 {
       0.8 / 0.1
     } else {
       0.2 / 0.9
@@ -103,6 +103,12 @@ fn World.add_zone(edit self, edit rng: Rng, ground: Ground, guessing: Guessing) 
   @block.set_zone(:add, zone, area)
 }
 
+fn new_world(edit rng: Rng, zones: [Ground], guessing: Guessing) -> World {
+  var world = World { block: Block { flights: Map.of_pairs([("am", crew)]) } }
+  for ground in zones { world.add_zone(edit rng, ground, guessing) }
+  world
+}
+
 // A report that saw no topi has no range for them, which counts as a miss.
 fn holds(lines: [Text], population: Int) -> Bool {
   headline = lines.first_where(line => line.starts_with("topi: ")) else return false
@@ -127,8 +133,7 @@ data Outcome { held: Int, warned: Int, missed_unwarned: Int }
 fn measure(zones: [Ground], guessing: Guessing = :steady) -> Outcome {
   var rng = random.new(1), held = 0, warned = 0, missed_unwarned = 0
   for _ in 0..surveys {
-    var world = World { block: Block { flights: Map.of_pairs([("am", crew)]) } }
-    for ground in zones { world.add_zone(edit rng, ground, guessing) }
+    world = new_world(edit rng, zones, guessing)
     lines = report.lines(world.block, world.strips)
     if holds(lines, world.population) {
       held += 1
@@ -192,6 +197,16 @@ test "with few sightings" {
   expect measure([Ground { flown: 10, herds: 1.0 }]).is_near((90, 100, 0))
 }
 
+// The large zone has over half of the animals, and four or five sightings.
+const sparse_beside_busy: List<Ground> = [
+  Ground { flown: 30, possible: 100 },
+  Ground { flown: 30, possible: 3_000, herds: 0.15 },
+]
+
+test "in a large zone with few sightings, beside a busy one" {
+  expect measure(sparse_beside_busy).is_near((91, 96, 2))
+}
+
 test "with a few huge herds" {
   (sigma, figures) = each((1.5, (92, 85, 3)), (2.0, (84, 99, 1)))
   expect measure([Ground { flown: 20, sigma }]).is_near(figures)
@@ -220,16 +235,10 @@ test "wherever the photographs stop, at most one range in ten misses with no war
 
 // ## Censuses
 
-fn new_world(edit rng: Rng, ground: Ground, guessing: Guessing) -> World {
-  var world = World { block: Block { flights: Map.of_pairs([("am", crew)]) } }
-  world.add_zone(edit rng, ground, guessing)
-  world
-}
-
 test "the range of a total of four blocks holds the truth as often as one block's" {
   var rng = random.new(1), held = 0
   for _ in 0..surveys {
-    worlds = List.filled_by(4, _ => new_world(edit rng, Ground { flown: 10 }, :steady))
+    worlds = List.filled_by(4, _ => new_world(edit rng, [Ground { flown: 10 }], :steady))
     blocks = worlds.map(world => Findings("block", world.block, world.strips))
     if holds(total.lines(blocks), worlds.sum(world => world.population)) { held += 1 }
   }
@@ -239,14 +248,21 @@ test "the range of a total of four blocks holds the truth as often as one block'
 
 // Flies the same animals twice, on different strips. Returns how many comparisons in 1,000 got any
 // verdict, and how many of those said that numbers rose or fell.
-fn false_changes(blocks: Int, ground: Ground) -> (Int, Int) {
+fn false_changes(blocks: Int, zones: [Ground]) -> (Int, Int) {
+  doubled = zones.map(ground => Ground { ..ground, flown: 2 * ground.flown })
   var rng = random.new(1), judged = 0, changed = 0
   for _ in 0..surveys {
     var earlier = List<Findings>(), later = List<Findings>()
     for _ in 0..blocks {
-      world = new_world(edit rng, Ground { ..ground, flown: 2 * ground.flown }, :steady)
-      earlier.push(Findings("earlier", world.block, world.strips[..ground.flown]))
-      later.push(Findings("later", world.block, world.strips[ground.flown..]))
+      world = new_world(edit rng, doubled, :steady)
+      var first = List<Strip>(), second = List<Strip>()
+      for strips in world.strips.chunks_by(strip => strip.zone) {
+        first.extend(strips[..strips.size / 2])
+        second.extend(strips[strips.size / 2..])
+      }
+
+      earlier.push(Findings("earlier", world.block, first))
+      later.push(Findings("later", world.block, second))
     }
 
     lines = comparison.lines(earlier, later)
@@ -259,7 +275,7 @@ fn false_changes(blocks: Int, ground: Ground) -> (Int, Int) {
 
 test "where nothing has changed" {
   (blocks, ground, figures) = each(
-    (1, Ground { flown: 5 }, (143, 2)),
+    (1, Ground { flown: 5 }, (143, 1)),
     (1, Ground { flown: 10 }, (605, 15)),
     (1, Ground { flown: 40 }, (1000, 32)),
     (4, Ground { flown: 10 }, (830, 21)),
@@ -267,6 +283,11 @@ test "where nothing has changed" {
     (1, Ground { flown: 10, herds: 20.0, is_patchy: true }, (894, 230)),
     (1, Ground { flown: 30, herds: 20.0, is_patchy: true }, (1000, 79)),
   )
-  (judged, changed) = false_changes(blocks, ground)
+  (judged, changed) = false_changes(blocks, [ground])
   expect (judged - figures.0).abs() <= 10 and (changed - figures.1).abs() <= 5
+}
+
+test "where nothing has changed in a large zone with few sightings, beside a busy one" {
+  (judged, changed) = false_changes(1, sparse_beside_busy)
+  expect (judged - 1000).abs() <= 10 and (changed - 65).abs() <= 5
 }
