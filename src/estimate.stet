@@ -56,11 +56,11 @@ pub fn Estimate.new(survey: Survey, species: Name) -> Estimate {
     zone => estimate_zone(
       zone,
       zone.samples.map(sample => count(sample, species, guessers)),
-      zone.samples.sum(sample => sample.herds_of(species).count(herd => herd.is_seen())),
+      zone.samples.sum(sample => count_sightings(sample.herds_of(species))),
     )
   )
 
-  Estimate { species, sightings: all_herds.count(herd => herd.is_seen()), guessers, zones }
+  Estimate { species, sightings: count_sightings(all_herds), guessers, zones }
 }
 
 fn gather_herds(zones: [Zone], species: Name) -> List<Herd> {
@@ -80,6 +80,12 @@ fn count(sample: Sample, species: Name, guessers: Map<Name, Guesser>) -> Int {
   }
 
   sample.herds_of(species).sum(herd => herd.animals(guessers.get(herd.observer)?.correction))
+}
+
+fn count_sightings(found: [Herd]) -> Int {
+  claim result == method.sightings(found)
+
+  found.count(herd => herd.is_seen())
 }
 
 fn estimate_zone(zone: Zone, counts: List<Int>, sightings: Int) -> ZoneEstimate {

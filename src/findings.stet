@@ -18,7 +18,7 @@ pub data Finding {
   range: Ends?,  // As the block's own report prints it.
   warnings: List<Text>,
   uncorrected: Fraction,  // The guesses that no photographs correct, scaled up by their zones.
-}
+} where population >= 0
 
 pub data Findings {
   block: Name,

@@ -32,32 +32,36 @@ pub spec fn is_headline_of(line: [u8], blocks: [Findings], species: Name) -> Boo
   })
 }
 
+// Neither end is below that end of any block's own range.
+spec fn reaches_own_ends(low: Integer, high: Integer, blocks: [Findings], species: Name) -> Bool {
+  every block in blocks {
+    if block.species.get(species) is some(found) and found.range is some(own) {
+      own.low.value() <= low.value() and own.high.value() <= high.value()
+    }
+  }
+}
+
 pub fn Total.new(blocks: [Findings], species: Name) -> Total {
   claim result.population == blocks.sum(block => figure_in(block, species))
   claim (result.range is not none) == every block in blocks { has_range_in(block, species) }
-
-  // Neither end is below that end of any block's own range.
-  claim if result.range is some(range) {
-    every block in blocks {
-      if block.species.get(species) is some(found) and found.range is some(own) {
-        own.low.value() <= range.low.value() and own.high.value() <= range.high.value()
-      }
-    }
-  }
+  claim if result.range is some(range) { reaches_own_ends(range.low, range.high, blocks, species) }
 
   population = blocks.sum(block => block.population(species))
-  pooled = exact_range(blocks, species)?.rounded_around(population)
-  Total {
-    population,
-    range: pooled.map(ends => ends.raised_to(least_ends(blocks, species, population))),
-  }
+  exact = exact_range(blocks, species) else return Total { population, range: none }
+  least = least_ends(blocks, species, population)
+  Total { population, range: exact.rounded_around(population).raised_to(least) }
 }
 
 // The sum of the blocks' bottoms, and the most that one's top and the others' figures add up to. A
 // block with none seen has no range of its own, and counts as 0.
 fn least_ends(blocks: [Findings], species: Name, population: i128) -> Ends {
+  proved require every block in blocks { figure_in(block, species) <= population }
+  claim reaches_own_ends(result.low, result.high, blocks, species)
+
   var low = Integer.from_int(0), high = Integer.from_int(0)
-  for block in blocks {
+  for at, block in blocks {
+    invariant low.value() >= 0 and reaches_own_ends(low, high, blocks[..at], species)
+
     found = block.species.get(species) else continue
     own = found.range else continue
     low = low.add(own.low)
