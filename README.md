@@ -165,8 +165,8 @@ or a slow link sends a paste a line at a time. So it's safest to read each reply
 - **Herds.** A photographed count replaces what was spoken. Any other herd of more than 10 is
   multiplied by k = Σ photographed / Σ guessed, over that observer's photographed large herds of that
   species in the block, if at least three of those photographs show an animal. A herd that was
-  photographed as 0 goes into k, and its species is listed. But no range or warning counts it as a
-  sighting, a group or a photographed size.
+  photographed as 0 goes into the correction and its number of photographs, and its species is
+  listed. But no range or warning counts it as a sighting, a group or a photographed size.
 - **Population.** Jolly's ratio method. In each zone, the animals on its n strips (Σy) are multiplied
   by e = area / Σz, where z is a strip's ground. The zones add up to Y.
 - **Enough strips.** There are ranges only if every zone has five strips that were clear enough: both
@@ -279,26 +279,34 @@ written plainly over the strips as they were saved.
 - A photographed herd counts as exactly its photograph. A small group is never corrected, and a large
   guess is scaled only by the same observer's photographed large herds of that species. It takes
   three photographs that show an animal, so those of nothing can't by themselves correct a guess.
+- The sightings that are counted for a block, and for each zone, are its herds that weren't
+  photographed as 0. That ranges and warnings go by those counts is only tested, and so is leaving
+  such herds out of the largest tenth and the photographed sizes.
 - A species' line has a range exactly when every zone has five strips that were clear enough. If one
   hasn't, the report has a line that begins `No error ranges:`.
 - If a zone has too few strips, such a zone is chosen for the next flight. That the report names the
   chosen zone is only tested.
+- A zone is found to risk missing a gathering exactly when under 30 of its strips were clear enough
+  and searched a tenth as much as its largest. That the caution then names it is only tested.
 
-The ends of a range, the rest of the reason for having none, and all of the report's other lines are
-only tested.
+The ends of a range with its allowances, the rest of the reason for having none, and all of the
+report's other lines are only tested.
 
 **Totals and comparisons.**
 - Each species that was seen in any of a census's blocks gets a line in its total. The figure is the
   sum of the figures in those blocks' own reports, with each block counted once, and it has a range
   exactly when every block has enough strips.
+- Neither end of a total's range is below that end of the range that's found for any of its blocks.
+  That these are the ends that the total and the blocks' reports print is only tested.
 - A whole's blocks are those that each of its names stands for at that moment, so its figure is the
   sum of those names' figures.
 - Only closed blocks are totaled or compared, and no block is on both sides of a comparison.
 - A change is worded `rose` if its range is above 0%, `fell` if it's below, and `no clear change` if
   it includes 0%. That a comparison prints those words, and for the right two totals, is only tested.
 
-The ends of those ranges, the areas and densities, a total's other lines, and when a change can't be
-judged are only tested. So is that a good `total` or `compare` is accepted.
+All else about the ends of those ranges is only tested. So are the areas and densities, the other
+lines of a total or a comparison, when a change can't be judged, and that a good `total` or `compare`
+is accepted.
 
 **Entering a strip.**
 - No strip ever holds a sighting from a time when that side was blind.
@@ -357,6 +365,6 @@ command's change, and that the store then keeps it, are only tested.
 - The quotas on a block (test/largest.py). Measured by hand, one with the full million sightings
   closed in 0.5 s. With 900,000, the server held 390 MB.
 - The quotas on censuses (test/largest_census.py). By hand, with 50 zones and 10,000 sightings in
-  each of 100 blocks, a total of 520,000 lines took 0.7 s and a comparison 0.9 s, and the server held
+  each of 100 blocks, a total of 520,000 lines took 0.7 s and a comparison 1.0 s, and the server held
   270 MB. Both work out each block's report afresh. Fixing a part of 949 wholes, each of 50 parts,
   took 45 ms.
