@@ -195,6 +195,17 @@ test "no census can be both a part and a whole" {
     == "ERR missing There's no census or block nowhere."
 }
 
+test "a list with two faults is refused for the earlier" {
+  var caller = with_blocks()
+  caller.enter(["census old a b", "census eco old c"])
+  (list, refusal) = each(
+    ("nowhere nowhere", "conflict Census x lists nowhere twice."),
+    ("eco nowhere", "missing There's no census or block nowhere."),
+    ("eco a", "conflict These censuses would be both a part and a whole: eco"),
+  )
+  expect caller.send_in_vain("census x {list}") == "ERR {refusal}"
+}
+
 test "a whole that stops listing censuses can be a part, and they can be wholes" {
   var caller = with_ecosystems()
   caller.enter(["fix census eco2 n2 s2 m2", "census top eco2", "fix census park2 n2 reserve"])

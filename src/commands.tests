@@ -272,6 +272,19 @@ test "a sighting undoes its own side's sign-off, and a photograph doesn't" {
   expect caller.send("close").contains("gnu: about 1000, no error range")
 }
 
+test "a track undoes the sign-offs even as it was, but a repeated blind period or a flight doesn't" {
+  var caller = Caller {}
+  caller.start_block("a")
+  caller.enter(["strip 1", "plains am 24 8:00", "300", "left 2:00 3:00", "done", "done"])
+  caller.enter(["fix strip 1", "done", "done", "left 2:00 3:00", "leave"])
+  caller.enter(["fix flight am 300 asha 100 juma 150"])
+  expect caller.send("show").ends_with("strip 1: zone plains, 5.7 km2 searched, 0 sightings")
+
+  caller.enter(["fix strip 1", "plains am 24 8:00", "leave"])
+  expect caller.send("show").ends_with("strip 1: zone plains, unfinished")
+  expect caller.send("close") == "ERR conflict Finish or drop these strips first: 1"
+}
+
 test "plain done names each side that another call has changed, and how to sign off one" {
   var caller = Caller {}
   caller.enter(lines_to_sightings)

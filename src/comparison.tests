@@ -55,6 +55,25 @@ test "a rise or a fall names a block that calls the species something else" {
     """)
 }
 
+test "a block whose only herd was photographed as 0 is named for its warning, and not its names" {
+  var caller = Caller {}
+  for block in ["a", "b", "c"] { caller.count_block(block, [8, 10, 12, 9, 11]) }
+  caller.count_block("d", [0, 0, 0, 0, 0], ["left 1:00 gnu 5 photo 0"])
+  caller.count_block("e", [0, 0, 0, 0, 0])
+  caller.enter(["census old a b", "census later c d", "census last c e"])
+
+  fell = "  gnu: 20000 to 10000, -50%, 95% range -61% to -36%: fell"
+  expect caller.send("compare old later").ends_with("\n{fell}\n    see the warnings in d")
+  expect caller.send("compare old last").ends_with(
+    " as in plains of a, plains of b, plains of c, plains of e.\n{fell}\n"
+      + "    none seen in e, so check the species' names there"
+  )
+
+  // Block e has no range of its own and is in no total that has one, so it gets no caution.
+  expect caller.send("compare e a")
+    .ends_with(" as in plains of a.\n  gnu: 0 to 10000, can't be judged: too few seen")
+}
+
 type Counted = many | few | renamed | empty
 
 test "a rise or a fall ends by naming each block with none seen, and nothing else does" (

@@ -84,6 +84,20 @@ test "a caller who is silent for 30 minutes is told so, and loses nothing" {
   })
 }
 
+test "a line with no ending isn't taken, and ends the call after five minutes" {
+  with_server(() => {
+    call("asha", [])
+    expect send("asha", "new z") == ""
+    wait(4m, jumps: 10)
+    expect send("asha", "") == ""
+    wait(1m, jumps: 10)
+    expect send("asha", "") == "BYE You've been silent for too long. What was confirmed is saved.\n"
+
+    call("later", [])
+    expect send("later", "use z\n").starts_with("ERR missing There's no block z.\n")
+  })
+}
+
 test "of two callers who begin the same strip at once, one is refused" {
   with_server(() => {
     call("chief", ["new mara", "zone plains 800", "flight am 300 asha 200 juma 200"])

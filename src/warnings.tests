@@ -207,6 +207,26 @@ test "a strip counts toward the thirty only with a tenth of the ground of its zo
   }
 }
 
+test "a zone's largest strip may be one that was too blind to count" {
+  var caller = Caller {}
+  too_small = "  In plains, 30 strips were too small to count toward the thirty.\n"
+  (km, figures, is_too_small) = each(
+    ("24", "15000, 95% range 8036 to 27997", false),
+    ("24.1", "14984, 95% range 8010 to 28029", true),
+  )
+  caller.start_block("a")
+  caller.fly_alike(30, "plains", ["left 1:00 gnu 1"], km: "0.12")
+  caller.enter(["strip fog", "plains am {km} 8:00", "300", "left 0:48 8:00", "right 0:00 8:00"])
+  caller.enter(["done", "done"])
+  reply = caller.send("close")
+  expect reply.contains(
+    "  In plains, 1 strip was too blind to count toward the five.\n"
+      + "{if is_too_small { too_small } else { "" }}  gnu: about {figures}\n"
+  )
+  expect reply.contains("gathering") == is_too_small
+  expect reply.contains("under 30 strips, as in plains.\n") == is_too_small
+}
+
 test "the line on small strips follows a zone's other cautions, and small strips make a five" {
   var caller = Caller {}
   caller.start_block("a")

@@ -8,8 +8,8 @@ PORT = int(os.environ["PORT"])
 
 
 @contextlib.contextmanager
-def server():
-    command = [os.environ["PROGRAM"], "--listen", f"127.0.0.1:{PORT}", "--data", "data"]
+def server(data="data"):
+    command = [os.environ["PROGRAM"], "--listen", f"127.0.0.1:{PORT}", "--data", data]
     process = subprocess.Popen(command, stdout=subprocess.PIPE)
     try:
         assert process.stdout.readline().startswith(b"listening on "), "the server didn't start"
