@@ -10,14 +10,14 @@ pub const min_photos = 3  // That show animals. With fewer, one odd one would re
 pub data Herd { observer: Name, spoken: Spoken, photo: Photographed? }
 
 // A large herd that was both guessed and photographed.
-pub data Comparison { spoken: Spoken, photographed: Photographed }
+pub data PhotographedGuess { spoken: Spoken, photographed: Photographed }
 
-// Totals over an observer's comparisons. Guesses are scaled by photographed / spoken.
+// Totals over an observer's photographed guesses. Guesses are scaled by photographed / spoken.
 pub data Correction { spoken: Int, photographed: Int } where spoken > 0 and photographed >= 0
 
 // What is known about one observer's guesses of one species.
 pub data Guesser {
-  comparisons: List<Comparison>,
+  photos: List<PhotographedGuess>,
   correction: Correction?,
   unphotographed: List<Spoken>,  // The large herds that have only a guess.
 }
@@ -54,32 +54,32 @@ pub fn Herd.animals(self, correction: Correction?) -> Int {
   @spoken
 }
 
-pub spec fn is_correction_from(correction: Correction?, comparisons: [Comparison]) -> Bool {
-  with_animals = comparisons.count(herd => herd.photographed >= 1)
+pub spec fn is_correction_from(correction: Correction?, photos: [PhotographedGuess]) -> Bool {
+  with_animals = photos.count(herd => herd.photographed >= 1)
   by = correction else return with_animals < 3
   with_animals >= 3
-    and by.spoken == comparisons.sum(herd => herd.spoken)
-    and by.photographed == comparisons.sum(herd => herd.photographed)
+    and by.spoken == photos.sum(herd => herd.spoken)
+    and by.photographed == photos.sum(herd => herd.photographed)
 }
 
 // Only these count toward `min_photos`, though a photograph of 0 then goes into the correction too.
-pub fn photos_with_animals(comparisons: [Comparison]) -> Int {
-  comparisons.count(herd => herd.photographed > 0)
+pub fn photos_with_animals(photos: [PhotographedGuess]) -> Int {
+  photos.count(herd => herd.photographed > 0)
 }
 
-fn correction_from(comparisons: [Comparison]) -> Correction? {
-  claim is_correction_from(result, comparisons)
+fn correction_from(photos: [PhotographedGuess]) -> Correction? {
+  claim is_correction_from(result, photos)
 
-  if photos_with_animals(comparisons) < min_photos { return none }
+  if photos_with_animals(photos) < min_photos { return none }
   Correction {
-    spoken: comparisons.sum(herd => herd.spoken),
-    photographed: comparisons.sum(herd => herd.photographed),
+    spoken: photos.sum(herd => herd.spoken),
+    photographed: photos.sum(herd => herd.photographed),
   }
 }
 
 // The guesser has what these herds show about that observer, and nothing of anyone else's.
 pub spec fn is_tally_of(guesser: Guesser, herds: [Herd], observer: Name) -> Bool {
-  guesser.comparisons == method.comparisons(herds, observer)
+  guesser.photos == method.photographed_guesses(herds, observer)
     and guesser.unphotographed
       == herds
         .filter(herd => herd.observer == observer and herd.spoken > 10 and herd.photo is none)
@@ -88,8 +88,7 @@ pub spec fn is_tally_of(guesser: Guesser, herds: [Herd], observer: Name) -> Bool
 
 pub spec fn are_guessers_of(known: Map<Name, Guesser>, herds: [Herd]) -> Bool {
   (every herd in herds { known.has(herd.observer) }) and every observer, guesser in known {
-    is_tally_of(guesser, herds, observer)
-      and is_correction_from(guesser.correction, guesser.comparisons)
+    is_tally_of(guesser, herds, observer) and is_correction_from(guesser.correction, guesser.photos)
   }
 }
 
@@ -110,37 +109,37 @@ pub fn guessers(herds: [Herd]) -> Map<Name, Guesser> {
     invariant every earlier in herds[..at] { found.has(earlier.observer) }
     invariant every observer: Name {
       is_tally_of(
-        found.get(observer) else Guesser { comparisons: [], correction: none, unphotographed: [] },
+        found.get(observer) else Guesser { photos: [], correction: none, unphotographed: [] },
         herds[..at],
         observer,
       )
     }
 
     edit guesser = found.get_or_insert(herd.observer, Guesser {
-      comparisons: [],
+      photos: [],
       correction: none,
       unphotographed: [],
     })
 
     if herd.is_guess() { guesser.unphotographed.push(herd.spoken) }
     if herd.spoken > largest_counted_group and herd.photo is some(photographed) {
-      guesser.comparisons.push(Comparison { spoken: herd.spoken, photographed })
+      guesser.photos.push(PhotographedGuess { spoken: herd.spoken, photographed })
     }
   }
 
-  for _, edit guesser in found { guesser.correction = correction_from(guesser.comparisons) }
+  for _, edit guesser in found { guesser.correction = correction_from(guesser.photos) }
 
   prove every observer, guesser in found {
-    guesser.comparisons.count(herd => herd.photographed >= 1)
+    guesser.photos.count(herd => herd.photographed >= 1)
       <= herds.count(herd => herd.observer == observer and (herd.photo else 0) > 0)
   } by {
-    comparisons_are_photos(herds, observer)
+    photographed_guesses_have_photos(herds, observer)
   }
 
   found
 }
 
-proof fn comparisons_are_photos(herds: [Herd], observer: Name) {
-  claim method.comparisons(herds, observer).count(herd => herd.photographed >= 1)
+proof fn photographed_guesses_have_photos(herds: [Herd], observer: Name) {
+  claim method.photographed_guesses(herds, observer).count(herd => herd.photographed >= 1)
     <= herds.count(herd => herd.observer == observer and (herd.photo else 0) > 0)
 }

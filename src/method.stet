@@ -2,7 +2,7 @@
 // these. They share no code with what they check, so that one slip can't change both.
 import ./block { Block, Flight }
 import ./ground
-import ./herds { Comparison, Herd }
+import ./herds { PhotographedGuess, Herd }
 import ./strip { Sighting, Strip }
 import ./values { Area, Name }
 
@@ -44,10 +44,10 @@ pub spec fn sightings(herds: [Herd]) -> Int {
 // ## Corrections
 
 // The observer's large herds that were both guessed and photographed.
-pub spec fn comparisons(herds: [Herd], observer: Name) -> [Comparison] {
+pub spec fn photographed_guesses(herds: [Herd], observer: Name) -> [PhotographedGuess] {
   herds
     .filter(herd => herd.observer == observer and herd.spoken > 10 and herd.photo is not none)
-    .map(herd => Comparison { spoken: herd.spoken, photographed: herd.photo else 0 })
+    .map(herd => PhotographedGuess { spoken: herd.spoken, photographed: herd.photo else 0 })
 }
 
 // Halves are rounded up.
@@ -58,7 +58,7 @@ pub spec fn nearest(top: Int, bottom: Int) -> Int {
 // What a herd counts as, where `all` is the block's herds of its species.
 pub spec fn animals(herd: Herd, all: [Herd]) -> Int {
   if herd.photo is some(count) { return count }
-  known = comparisons(all, herd.observer)
+  known = photographed_guesses(all, herd.observer)
   if herd.spoken <= 10 or known.count(other => other.photographed >= 1) < 3 { return herd.spoken }
   nearest(herd.spoken * known.sum(other => other.photographed), known.sum(other => other.spoken))
 }

@@ -75,21 +75,21 @@ pub fn lines(block: Block, strips: [Strip]) -> List<Text> {
 
 fn coverage(zone: Zone) -> Text {
   percent = 100.0 * F64(zone.searched()) / F64(zone.area)
-  "zone {zone.name}: {zone.strip_count().with_noun("strip", "strips")} searched"
+  "zone {zone.name}: {zone.strips_with_ground().with_noun("strip", "strips")} searched"
     + " {show_area(zone.searched())} of {show_area(zone.area)} ({percent.to_fixed(1)}%)"
 }
 
 // `label` is what to call the zone, since a total has to name its block too.
 pub fn cautions(zone: Zone, label: Str) -> List<Text> {
   var found = List<Text>()
-  blind = zone.samples.size - zone.strip_count()
+  blind = zone.samples.size - zone.strips_with_ground()
   if blind > 0 {
     found.push(
       "Left out of {label}: {blind.with_noun("strip", "strips")} with both sides blind throughout."
     )
   }
 
-  too_blind = zone.strip_count() - zone.clear_strip_count()
+  too_blind = zone.strips_with_ground() - zone.strips_toward_five()
   if too_blind > 0 {
     found.push(
       "In {label}, {too_blind.with_noun("strip was", "strips were")} too blind to count toward the five."
@@ -124,7 +124,7 @@ fn why_no_ranges(survey: Survey) -> Text? {
 }
 
 pub fn shortfall(zone: Zone, label: Str) -> Text? {
-  if has_too_few_strips(zone) { "{label} has {zone.clear_strip_count()}" } else { none }
+  if has_too_few_strips(zone) { "{label} has {zone.strips_toward_five()}" } else { none }
 }
 
 pub fn no_ranges_reason(shortfalls: [Text]) -> Text? {
@@ -211,11 +211,11 @@ fn only(sightings: Int) -> Text { "only {sightings.with_noun("sighting", "sighti
 
 fn guesses(observer: Name, guesser: Guesser) -> Text {
   subject = "{observer}: {guesser.unphotographed.size.with_noun("large guess", "large guesses")}"
-  usable = herds.photos_with_animals(guesser.comparisons)
+  usable = herds.photos_with_animals(guesser.photos)
   correction = guesser.correction
     else return "{subject} uncorrected ({usable} of {herds.min_photos} photographs), and no range covers that error"
   factor = F64(correction.photographed) / F64(correction.spoken)
-  photos = guesser.comparisons.size
+  photos = guesser.photos.size
   corrected = "{subject} multiplied by {factor.to_fixed(2)}, from {photos} photographs"
   mismatch = warnings.mismatch(guesser) else return corrected
   "{corrected}, but mostly {mismatch.name} than any of those, and no range covers that error"
@@ -224,7 +224,7 @@ fn guesses(observer: Name, guesser: Guesser) -> Text {
 fn advice_text(survey: Survey, suggestion: Advice) -> Text {
   match suggestion {
     :fill_in(at) => {
-      needed = min_strips - survey.zones[at].clear_strip_count()
+      needed = min_strips - survey.zones[at].strips_toward_five()
       "{survey.zones[at].name}, which needs {needed.with_noun("more strip", "more strips")}."
     }
     :explore(at) => "{survey.zones[at].name}, which has had the least of its ground searched."

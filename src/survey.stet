@@ -133,13 +133,14 @@ pub fn Sample.herds_of(self, species: Name) -> [Herd] {
 pub fn Zone.searched(self) -> Int { @samples.sum(each => each.searched) }
 
 // A strip that was blind throughout says nothing about the zone, so it isn't counted.
-pub fn Zone.strip_count(self) -> Int { @samples.count(each => each.searched > 0) }
+pub fn Zone.strips_with_ground(self) -> Int { @samples.count(each => each.searched > 0) }
 
-// The others are still in the estimate, but they say too little about how much counts vary.
-pub fn Zone.clear_strip_count(self) -> Int { @samples.count(each => each.is_clear_enough) }
+// Those that were clear enough. The others are still in the estimate, but they say too little
+// about how much counts vary.
+pub fn Zone.strips_toward_five(self) -> Int { @samples.count(each => each.is_clear_enough) }
 
 // The clear strips that searched at least a tenth as much ground as the zone's largest.
-pub fn Zone.full_strip_count(self) -> Int {
+pub fn Zone.strips_toward_thirty(self) -> Int {
   largest = @samples.max_by(each => each.searched) else return 0
   @samples.count(each => each.is_clear_enough and 10 * each.searched >= largest.searched)
 }

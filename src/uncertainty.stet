@@ -56,7 +56,7 @@ pub fn higher(a: Integer, b: Integer) -> Integer {
 
 fn whole(end: F64) -> Integer { Integer.from_float(end) else panic("a range is finite") }
 
-pub fn has_too_few_strips(zone: Zone) -> Bool { zone.clear_strip_count() < min_strips }
+pub fn has_too_few_strips(zone: Zone) -> Bool { zone.strips_toward_five() < min_strips }
 
 pub fn assess(survey: Survey, estimate: Estimate) -> Uncertainty? {
   // There's a range exactly when every zone has five strips that were clear enough.
@@ -193,9 +193,9 @@ fn correction_variances(survey: Survey, estimate: Estimate) -> List<Variance> {
 fn correction_variance(guesser: Guesser, exposure: Exposure) -> Variance? {
   correction = try guesser.correction
   factor = F64(correction.photographed) / F64(correction.spoken)
-  freedom = F64(guesser.comparisons.size - 1)
+  freedom = F64(guesser.photos.size - 1)
   var scatter = 0.0, concentration = 0.0
-  for herd in guesser.comparisons {
+  for herd in guesser.photos {
     scatter += (F64(herd.photographed) / F64(herd.spoken) - factor).powi(2) / freedom
     concentration += (F64(herd.spoken) / F64(correction.spoken)).powi(2)
   }

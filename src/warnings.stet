@@ -39,12 +39,12 @@ pub fn could_miss_a_gathering(zone: Zone) -> Bool {
 
   claim result == (real_strips < 30)
 
-  zone.full_strip_count() < ample_strips
+  zone.strips_toward_thirty() < ample_strips
 }
 
 // The number of clear strips that were too small to count, if the zone falls short only for that.
 pub fn too_small_strips(zone: Zone) -> Int? {
-  (clear, full) = (zone.clear_strip_count(), zone.full_strip_count())
+  (clear, full) = (zone.strips_toward_five(), zone.strips_toward_thirty())
   if full < ample_strips <= clear { clear - full } else { none }
 }
 
@@ -76,7 +76,7 @@ pub type Mismatch = smaller | larger
 // How most of the guesses compare with every herd whose photograph shows an animal, going by what
 // was spoken. A correction says little about other sizes, which observers misjudge differently.
 pub fn mismatch(guesser: Guesser) -> Mismatch? {
-  photographed = guesser.comparisons.filter(herd => herd.photographed > 0).map(herd => herd.spoken)
+  photographed = guesser.photos.filter(herd => herd.photographed > 0).map(herd => herd.spoken)
   (smallest, largest) = (try photographed.min(), try photographed.max())
   guesses = guesser.unphotographed
   if 2 * guesses.count(guess => guess < smallest) > guesses.size { return :smaller }

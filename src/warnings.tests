@@ -1,6 +1,6 @@
 import random
 import ./helpers { Caller, gnu_range }
-import ./herds { Comparison }
+import ./herds { PhotographedGuess }
 import ./values { Spoken }
 
 const more = "so there may be more than these figures show"
@@ -173,13 +173,13 @@ test "groups that were photographed as 0 change nothing in a report or a total" 
 }
 
 test "photographs of 0 don't change whether guesses are called smaller or larger" (
-  photos: List<Comparison>,
+  photos: List<PhotographedGuess>,
   zeros: List<Spoken>,
   guesses: List<Spoken>,
 ) {
-  without = Guesser { comparisons: photos, correction: none, unphotographed: guesses }
-  comparisons = photos + zeros.map(spoken => Comparison { spoken, photographed: 0 })
-  expect mismatch(Guesser { ..without, comparisons }) == mismatch(without)
+  without = Guesser { photos: photos, correction: none, unphotographed: guesses }
+  with_zeros = photos + zeros.map(spoken => PhotographedGuess { spoken, photographed: 0 })
+  expect mismatch(Guesser { ..without, photos: with_zeros }) == mismatch(without)
 }
 
 // ## Small strips
