@@ -84,8 +84,7 @@ pub fn Findings.new(name: Name, block: Block, strips: [Strip]) -> Findings {
 
 fn Finding.new(survey: Survey, estimate: Estimate) -> Finding {
   claim result.population == estimate.zones.sum(zone => zone.population else 0)
-  claim (result.uncertainty is not none)
-    == every zone in survey.zones { zone.samples.count(sample => sample.is_clear_enough) >= 5 }
+  claim (result.uncertainty is not none) == survey.has_enough_strips()
 
   (population, assessed) = (estimate.population(), uncertainty.assess(survey, estimate))
   Finding {

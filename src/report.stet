@@ -116,8 +116,7 @@ pub fn cautions(zone: Zone, label: Str) -> List<Text> {
 }
 
 fn why_no_ranges(survey: Survey) -> Text? {
-  claim (result is none)
-    == every zone in survey.zones { zone.samples.count(sample => sample.is_clear_enough) >= 5 }
+  claim (result is none) == survey.has_enough_strips()
   claim if result is some(reason) { reason.starts_with("No error ranges: ") }
 
   no_ranges_reason(survey.zones.filter_map(zone => shortfall(zone, zone.name)))

@@ -44,6 +44,11 @@ pub spec fn is_survey_of(survey: Survey, block: Block, strips: [Strip]) -> Bool 
   }
 }
 
+// Every zone has five strips that were clear enough.
+pub spec fn Survey.has_enough_strips(self) -> Bool {
+  every zone in @zones { zone.samples.count(sample => sample.is_clear_enough) >= 5 }
+}
+
 // Every strip has to be finished.
 pub fn Survey.new(block: Block, strips: [Strip]) -> Survey {
   claim if every strip in strips { block.flights.has(strip.flight) } { succeeds }
@@ -147,8 +152,7 @@ pub fn Zone.strips_toward_thirty(self) -> Int {
 
 pub proof fn same_strip_counts(survey: Survey, block: Block, strips: [Strip]) {
   require is_survey_of(survey, block, strips)
-  claim method.has_enough_strips(block, strips)
-    == every zone in survey.zones { zone.samples.count(sample => sample.is_clear_enough) >= 5 }
+  claim method.has_enough_strips(block, strips) == survey.has_enough_strips()
 
   prove every zone in survey.zones {
     zone.samples.count(sample => sample.is_clear_enough)

@@ -59,9 +59,7 @@ fn whole(end: F64) -> Integer { Integer.from_float(end) else panic("a range is f
 pub fn has_too_few_strips(zone: Zone) -> Bool { zone.strips_toward_five() < min_strips }
 
 pub fn assess(survey: Survey, estimate: Estimate) -> Uncertainty? {
-  // There's a range exactly when every zone has five strips that were clear enough.
-  claim (result is not none)
-    == every zone in survey.zones { zone.samples.count(sample => sample.is_clear_enough) >= 5 }
+  claim (result is not none) == survey.has_enough_strips()
 
   if survey.zones.any(zone => has_too_few_strips(zone)) { return none }
 
@@ -85,8 +83,7 @@ pub fn assess(survey: Survey, estimate: Estimate) -> Uncertainty? {
 
 // What `assess` gives for any species that the survey didn't see.
 pub fn assess_unseen(survey: Survey) -> Uncertainty? {
-  claim (result is not none)
-    == every zone in survey.zones { zone.samples.count(sample => sample.is_clear_enough) >= 5 }
+  claim (result is not none) == survey.has_enough_strips()
 
   if survey.zones.any(zone => has_too_few_strips(zone)) { return none }
 
