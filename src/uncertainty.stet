@@ -1,5 +1,6 @@
 // The 95% range around an estimate. README.md gives the formulas.
 import big { Integer }
+import ./allowance { Allowance, Groups, no_groups }
 import ./estimate { Estimate }
 import ./herds { Guesser }
 import ./student { t95 }
@@ -8,27 +9,15 @@ import ./values { Name }
 
 pub const min_strips = 5  // In each zone.
 
-// With fewer sightings of a species, its largest herds are often all missed, and made-up surveys
-// put the truth above the range about one time in ten.
-pub const ample_sightings = 20
-
-// If none were seen, up to this many groups could have been expected (the rule of three). A few
-// sightings say little more, so a zone is allowed these until it has ample.
-pub const groups_missed = 3
-
 data Variance { size: F64, freedom: F64 }
-
-// What a zone's strips leave in doubt. A zone where little or none of the species was seen could
-// hold herds that they missed, so `unseen_expansion` is its expansion. For any other zone it's 0.
-data ZoneDoubt { sampling: Variance, unseen_expansion: F64 }
 
 // The fields are private, so the only way to a range is through zones that have enough strips.
 pub type Uncertainty {
   population: F64,
   certain: F64,  // The animals that were counted or photographed, and not guessed.
-  animals: Int,  // Those on the strips, after correction.
-  sightings: Int,
-  zones: List<ZoneDoubt>,
+  groups: Groups,
+  sampling: List<Variance>,      // One for each zone.
+  allowances: List<Allowance?>,  // The same.
   corrections: List<Variance>,
 }
 
@@ -63,21 +52,29 @@ pub fn assess(survey: Survey, estimate: Estimate) -> Uncertainty? {
 
   if survey.zones.any(zone => has_too_few_strips(zone)) { return none }
 
-  var population = 0.0, certain = 0.0, zones = List<ZoneDoubt>()
+  var found = nothing_known(Groups(estimate))
   for i, zone in survey.zones {
-    counts = estimate.zones[i].counts
-    population += F64(counts.sum()) * expansion(zone)
-    certain += certain_animals(zone, estimate.species)
-    zones.push(zone_doubt(zone, counts, estimate.zones[i].sightings))
+    here = estimate.zones[i]
+    found.population += F64(here.counts.sum()) * expansion(zone)
+    found.certain += certain_animals(zone, estimate.species)
+    found.sampling.push(sampling_variance(zone, here.counts))
+    found.allowances.push(
+      if allowance.is_due(here) { Allowance(zone.area, zone.searched()) } else { none }
+    )
   }
 
+  found.corrections = correction_variances(survey, estimate)
+  found
+}
+
+fn nothing_known(groups: Groups) -> Uncertainty {
   Uncertainty {
-    population,
-    certain,
-    animals: estimate.animals(),
-    sightings: estimate.sightings,
-    zones,
-    corrections: correction_variances(survey, estimate),
+    population: 0.0,
+    certain: 0.0,
+    groups,
+    sampling: [],
+    allowances: [],
+    corrections: [],
   }
 }
 
@@ -87,37 +84,25 @@ pub fn assess_unseen(survey: Survey) -> Uncertainty? {
 
   if survey.zones.any(zone => has_too_few_strips(zone)) { return none }
 
-  zones =
-    survey.zones.map(zone => zone_doubt(zone, List.filled(zone.samples.size, 0), sightings: 0))
-  Uncertainty { population: 0.0, certain: 0.0, animals: 0, sightings: 0, zones, corrections: [] }
+  Uncertainty {
+    ..nothing_known(no_groups),
+    sampling: survey.zones.map(zone => sampling_variance(zone, List.filled(zone.samples.size, 0))),
+    allowances: survey.zones.map(zone => some(Allowance(zone.area, zone.searched()))),
+  }
 }
 
 // Takes in another block, as if its zones and corrections were this one's.
 pub fn Uncertainty.add(edit self, other: Uncertainty) {
   @population += other.population
   @certain += other.certain
-  @animals += other.animals
-  @sightings += other.sightings
-  @zones.extend(other.zones)
+  @groups.add(other.groups)
+  @sampling.extend(other.sampling)
+  @allowances.extend(other.allowances)
   @corrections.extend(other.corrections)
-}
-
-fn zone_doubt(zone: Zone, counts: [Int], sightings: Int) -> ZoneDoubt {
-  // A correction can bring any number of guesses down to no animals.
-  is_little_seen = sightings < ample_sightings or counts.sum() == 0
-  ZoneDoubt {
-    sampling: sampling_variance(zone, counts),
-    unseen_expansion: if is_little_seen { expansion(zone) } else { 0.0 },
-  }
 }
 
 // How many of the zone's animals each one on its strips stands for.
 fn expansion(zone: Zone) -> F64 { F64(zone.area) / F64(zone.searched()) }
-
-fn Uncertainty.mean_group_size(self) -> F64 {
-  // A correction can bring a group down to nothing, but one that was missed has an animal in it.
-  if @animals <= @sightings { 1.0 } else { F64(@animals) / F64(@sightings) }
-}
 
 fn certain_animals(zone: Zone, species: Name) -> F64 {
   seen = zone.samples.sum(sample => {
@@ -204,14 +189,11 @@ fn correction_variance(guesser: Guesser, exposure: Exposure) -> Variance? {
 // is log-normal, and reaches further up than down.
 pub fn Uncertainty.range(self) -> Range {
   // Each part has its own t (Banerjee's method), so a poorly known one isn't hidden by the others.
-  var variance = 0.0, weighted = 0.0, missed_squares = 0.0
-  for part in @zones.map(zone => zone.sampling) + @corrections {
+  var variance = 0.0, weighted = 0.0
+  for part in @sampling + @corrections {
     variance += part.size
     weighted += part.size * t95(part.freedom).powi(2)
   }
-
-  missed = F64(groups_missed) * @mean_group_size()
-  for zone in @zones { missed_squares += (missed * zone.unseen_expansion).powi(2) }
 
   stretch = if variance == 0.0 {
     1.0
@@ -219,21 +201,16 @@ pub fn Uncertainty.range(self) -> Range {
     (weighted / variance * (1.0 + variance / @population.powi(2)).ln()).sqrt().exp()
   }
 
+  missed_squares = allowance.sum_of_squares(@allowances, @groups)
   above = ((@population * (stretch - 1.0)).powi(2) + missed_squares).sqrt()
   Range { low: max(@population / stretch, @certain), high: @population + above }
 }
 
 // What to expect if one zone had `growth` times as many strips, and they were like those so far.
 pub fn Uncertainty.with_more_ground(self, zone: Size, growth: F64) -> Uncertainty {
-  ZoneDoubt { sampling, unseen_expansion } = @zones[zone]
+  Variance { size, freedom } = @sampling[zone]
   var after = copy self
-  after.zones[zone] = ZoneDoubt {
-    sampling: Variance {
-      size: sampling.size / growth,
-      freedom: (sampling.freedom + 1.0) * growth - 1.0,
-    },
-    unseen_expansion: unseen_expansion / growth,
-  }
-
+  after.sampling[zone] = Variance { size: size / growth, freedom: (freedom + 1.0) * growth - 1.0 }
+  after.allowances[zone] = @allowances[zone].map(now => now.with_more_ground(growth))
   after
 }

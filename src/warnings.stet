@@ -1,9 +1,9 @@
 // The signs that a range is too narrow. The formulas can only judge from what was seen, and
 // README.md says how far that falls short in each of these cases.
+import ./allowance { Groups, ample_sightings }
 import ./estimate { Estimate }
 import ./herds { Guesser }
 import ./survey { Survey, Zone }
-import ./uncertainty { ample_sightings, groups_missed }
 
 // This many strips miss a given tenth of a zone less than one time in twenty.
 pub const ample_strips = 30
@@ -13,17 +13,11 @@ pub fn is_scarce(estimate: Estimate) -> Bool { estimate.sightings < ample_sighti
 // The positions of the zones with only a few sightings, whose allowance for missed herds is more
 // than a fifth of the figure.
 pub fn scarce_zones(survey: Survey, estimate: Estimate) -> List<Int> {
-  // The mean group size is animals / sightings. It's all in whole numbers, to be exact at a fifth.
-  animals = i128(max(estimate.animals(), estimate.sightings))
-  figure = estimate.population()
+  (groups, figure) = (Groups(estimate), estimate.population())
   var found = List<Int>()
   for at, zone in survey.zones {
-    if not 1 <= estimate.zones[at].sightings < ample_sightings { continue }
-    five_allowances = (5 * groups_missed * animals * zone.area).div_round(
-      i128(zone.searched()) * estimate.sightings,
-      :ceiling,
-    ) else panic("animals are seen only on searched ground")
-    if five_allowances > figure { found.push(at) }
+    has_few = 1 <= estimate.zones[at].sightings < ample_sightings
+    if has_few and allowance.exceeds_a_fifth(zone, groups, figure) { found.push(at) }
   }
 
   found
