@@ -1,46 +1,46 @@
 // Where another flight would help most.
-import ./survey { Survey, Zone }
-import ./uncertainty { Uncertainty, has_too_few_strips }
+import ./effort { Effort }
+import ./uncertainty { Uncertainty }
 
-// A zone is given by its position in the survey.
+// A zone is given by its position in the block.
 pub type Advice =
-  | fill_in(zone: Size)            // It has too few strips for there to be any range.
-  | explore(zone: Size)            // Nothing was seen, and it's the least searched.
-  | narrow(zone: Size, gain: F64)  // The share by which the ranges would shrink, on average.
+  | fill_in(zone: Size)  // It has too few strips for there to be any range.
+  | explore(zone: Size)  // Nothing was seen, and it's the least searched.
+  // With this much more ground, the ranges would shrink by this share, on average.
+  | narrow(zone: Size, ground: Int, gain: F64)
 
-// Takes the uncertainty of each species that has a range.
-pub fn for_survey(survey: Survey, species: [Uncertainty]) -> Advice {
-  require not survey.zones.is_empty()
+// Takes the number of flights that have strips, and the uncertainty of each species with a range.
+pub fn for_block(zones: [Effort], flights: Int, species: [Uncertainty]) -> Advice {
+  require not zones.is_empty()
 
   // A zone that keeps the block from having ranges always comes first.
-  claim if survey.zones.any(zone => has_too_few_strips(zone)) {
-    result is :fill_in(at) and has_too_few_strips(survey.zones[at])
+  claim if zones.any(zone => zone.has_too_few_strips()) {
+    result is :fill_in(at) and zones[at].has_too_few_strips()
   }
 
-  neediest = survey.zones.find_min_by(zone => priority(zone)) else panic("there's a zone")
-  if has_too_few_strips(survey.zones[neediest]) { return :fill_in(neediest) }
+  neediest = zones.find_min_by(zone => priority(zone)) else panic("there's a zone")
+  if zones[neediest].has_too_few_strips() { return :fill_in(neediest) }
   if species.is_empty() { return :explore(neediest) }
 
-  gains = List.filled_by(survey.zones.size, at => mean_gain(survey, species, at))
+  // Another flight is taken to search as much ground as the others have on average.
+  ground = zones.sum(zone => zone.searched) / flights
+  gains = List.filled_by(
+    zones.size,
+    at => mean_gain(species, at, 1.0 + F64(ground) / F64(zones[at].searched)),
+  )
   best = gains.find_max_by(gain => gain) else panic("there's a zone")
-  :narrow(best, gains[best])
+  :narrow(best, ground, gains[best])
 }
 
 // Zones with too few strips sort first, then those with the least of their ground searched, and
 // then the largest.
-fn priority(zone: Zone) -> (Bool, i128, Int) {
-  parts_per_billion = i128(zone.searched()) * 1_000_000_000 / zone.area
-  (not has_too_few_strips(zone), parts_per_billion, -zone.area)
-}
-
-// The ground that a flight has searched on average, which is what another is taken to add.
-pub fn flight_ground(survey: Survey) -> Int {
-  survey.zones.sum(zone => zone.searched()) / survey.flights
+fn priority(zone: Effort) -> (Bool, i128, Int) {
+  parts_per_billion = i128(zone.searched) * 1_000_000_000 / zone.area
+  (not zone.has_too_few_strips(), parts_per_billion, -zone.area)
 }
 
 // Each species has an equal say, so that a million wildebeest don't drown out the elephants.
-fn mean_gain(survey: Survey, species: [Uncertainty], at: Size) -> F64 {
-  growth = 1.0 + F64(flight_ground(survey)) / F64(survey.zones[at].searched())
+fn mean_gain(species: [Uncertainty], at: Size, growth: F64) -> F64 {
   var total = 0.0
   for now in species {
     total += 1.0 - now.with_more_ground(at, growth).range().width() / now.range().width()

@@ -2,18 +2,18 @@
 import ./change { Change }
 import ./findings { Findings }
 import ./fraction { Fraction }
-import ./report
 import ./total { Total }
 import ./values { Name }
+import ./wording
 
 // They may differ by 2% of the larger.
 pub fn are_areas_alike(a: Int, b: Int) -> Bool { 50 * (a - b).abs() <= max(a, b) }
 
 pub fn lines(earlier: [Findings], later: [Findings]) -> List<Text> {
-  both = earlier + later
-  var found = total.cautions(both, total.thin_zones(earlier) + total.thin_zones(later))
-  seen = total.species_seen(both)
-  if seen.is_empty() { found.push(report.nothing_seen) }
+  var found = total.cautions([earlier, later])
+  var seen = (total.species_seen(earlier) + total.species_seen(later)).sorted()
+  seen.dedup()
+  if seen.is_empty() { found.push(wording.nothing_seen) }
   for species in seen { found.append(species_lines(earlier, later, species)) }
   found
 }

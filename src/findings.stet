@@ -1,6 +1,7 @@
 // What a closed block's report says, in a form that can be added up. It keeps none of the
 // sightings, so a census needs only one block's at a time.
 import ./block { Block }
+import ./effort { Effort }
 import ./estimate { Estimate, follows_method }
 import ./fraction { Fraction }
 import ./method
@@ -9,7 +10,6 @@ import ./strip { Strip }
 import ./survey { Survey, same_strip_counts }
 import ./uncertainty { Ends, Uncertainty }
 import ./values { Name }
-import ./warnings
 
 // One species in one block.
 pub data Finding {
@@ -22,12 +22,8 @@ pub data Finding {
 
 pub data Findings {
   block: Name,
-  area_covered: Int,            // That of the zones with searched ground.
+  zones: List<Effort>,
   species: Map<Name, Finding>,  // Those that were seen.
-  unseen: Uncertainty?,         // That of any other species.
-  cautions: List<Text>,
-  shortfalls: List<Text>,  // The zones with too few strips for a range, and how many they have.
-  thin_zones: List<Text>,  // Those that could have missed a gathering.
 }
 
 spec fn is_finding_of(finding: Finding, block: Block, strips: [Strip], species: Name) -> Bool {
@@ -37,7 +33,7 @@ spec fn is_finding_of(finding: Finding, block: Block, strips: [Strip], species: 
 
 // They have the species, the figures and the ranges that the block's report is claimed to have.
 pub spec fn are_findings_of(found: Findings, block: Block, strips: [Strip]) -> Bool {
-  (found.unseen is not none) == method.has_enough_strips(block, strips)
+  found.has_ranges() == method.has_enough_strips(block, strips)
     and (every species: Name {
       found.species.has(species) == method.was_seen(species, strips)
     })
@@ -53,6 +49,8 @@ pub fn Findings.new(name: Name, block: Block, strips: [Strip]) -> Findings {
 
   survey = Survey(block, strips)
   proof same_strip_counts(survey, block, strips)
+  zones = effort.in_each_zone(survey)
+  has_ranges = effort.allows_ranges(zones)
   var species = Map<Name, Finding>()
   for at, seen in survey.species {
     invariant every other: Name { species.has(other) == survey.species[..at].has(other) }
@@ -60,33 +58,19 @@ pub fn Findings.new(name: Name, block: Block, strips: [Strip]) -> Findings {
 
     estimate = Estimate(survey, seen)
     proof follows_method(estimate, survey, block, strips)
-    species[seen] = Finding(survey, estimate)
+    species[seen] = Finding(survey, estimate, has_ranges)
   }
 
-  var cautions = List<Text>(), shortfalls = List<Text>(), thin_zones = List<Text>()
-  for zone in survey.zones {
-    label = "{zone.name} of {name}"
-    cautions.append(report.cautions(zone, label))
-    if report.shortfall(zone, label) is some(shortfall) { shortfalls.push(shortfall) }
-    if warnings.could_miss_a_gathering(zone) { thin_zones.push(label) }
-  }
-
-  Findings {
-    block: name,
-    area_covered: survey.zones.sum(zone => if zone.searched() > 0 { zone.area } else { 0 }),
-    species,
-    unseen: uncertainty.assess_unseen(survey),
-    cautions,
-    shortfalls,
-    thin_zones,
-  }
+  Findings { block: name, zones, species }
 }
 
-fn Finding.new(survey: Survey, estimate: Estimate) -> Finding {
+fn Finding.new(survey: Survey, estimate: Estimate, has_ranges: Bool) -> Finding {
+  proved require has_ranges == survey.has_enough_strips()
   claim result.population == estimate.zones.sum(zone => zone.population else 0)
   claim (result.uncertainty is not none) == survey.has_enough_strips()
 
-  (population, assessed) = (estimate.population(), uncertainty.assess(survey, estimate))
+  population = estimate.population()
+  assessed: Uncertainty? = if has_ranges { uncertainty.assess(survey, estimate) } else { none }
   Finding {
     population,
     range: assessed.map(doubt => doubt.range().rounded_around(population)),
@@ -114,11 +98,15 @@ fn uncorrected_guesses(survey: Survey, estimate: Estimate) -> Fraction {
 
 pub fn Findings.population(self, species: Name) -> i128 { @species.get(species)?.population else 0 }
 
-pub fn Findings.uncertainty(self, species: Name) -> Uncertainty? {
-  if @species.get(species) is some(found) { found.uncertainty } else { @unseen }
-}
+// Every zone has enough strips, so any species has a range, even one that wasn't seen.
+pub fn Findings.has_ranges(self) -> Bool { effort.allows_ranges(@zones) }
 
-pub fn Findings.has_ranges(self) -> Bool { @unseen is not none }
+pub fn Findings.prints_ranges(self) -> Bool { @has_ranges() and not @species.is_empty() }
+
+// That of the zones with searched ground.
+pub fn Findings.area_covered(self) -> Int {
+  @zones.sum(zone => if zone.searched > 0 { zone.area } else { 0 })
+}
 
 pub fn Findings.warns_about(self, species: Name) -> Bool {
   @species.get(species) is some(found) and not found.warnings.is_empty()

@@ -12,6 +12,7 @@ import ./state { State, StripKey }
 import ./strip { Strip }
 import ./total
 import ./values { Name, show_area }
+import ./wording { headline_start }
 
 pub fn run(state: State, query: Query) -> Reply {
   // Only a closed block gets a report, and it's worked out from all of that block's strips.
@@ -207,11 +208,12 @@ spec fn is_total_of(lines: [Text], state: State, names: [Name]) -> Bool {
   every species: Name {
     if any name in names { method.was_seen(species, strips_in(state, name)) } {
       any line in lines {
-        total.is_headline(
-          line.bytes,
-          species,
-          names.sum(name => reported(state, name, species)),
-          every name in names { has_ranges(state, name) },
+        line.bytes.starts_with(
+          headline_start(
+            species,
+            names.sum(name => reported(state, name, species)),
+            every name in names { has_ranges(state, name) },
+          )
         )
       }
     }

@@ -1,25 +1,21 @@
 // The report on a closed block.
 import ./advice { Advice }
 import ./block { Block }
+import ./effort { Effort, min_strips }
 import ./estimate { Estimate, follows_method }
 import ./herds { Guesser }
 import ./method
 import ./strip { Strip }
-import ./survey { Survey, Zone, same_strip_counts }
-import ./uncertainty { Ends, Uncertainty, has_too_few_strips, min_strips }
+import ./survey { Survey, same_strip_counts }
+import ./uncertainty { Uncertainty }
 import ./values { Name, show_area }
 import ./warnings
+import ./wording { headline, headline_start }
 
-pub const nothing_seen = "No animals were seen. That doesn't show that there are none."
-
-// A species' first line, such as "zebra: about 6242, 95% range 2098 to 18566".
+// A range's ends are all that may follow.
 spec fn is_headline(line: [u8], species: Name, population: Int, has_range: Bool) -> Bool {
-  figure = species.bytes + ": about ".bytes + signed_decimal(population)
-  if has_range {
-    line.starts_with(figure + ", 95% range ".bytes)
-  } else {
-    line == figure + ", no error range".bytes
-  }
+  start = headline_start(species, population, has_range)
+  if has_range { line.starts_with(start) } else { line == start }
 }
 
 pub spec fn is_report_on(report: [Text], block: Block, strips: [Strip]) -> Bool {
@@ -43,11 +39,9 @@ pub fn lines(block: Block, strips: [Strip]) -> List<Text> {
   survey = Survey(block, strips)
   spec has_ranges = method.has_enough_strips(block, strips)
   proof same_strip_counts(survey, block, strips)
-  var report = survey.zones.map(zone => coverage(zone))
-  for zone in survey.zones { report.append(cautions(zone, zone.name)) }
-  if why_no_ranges(survey) is some(reason) { report.push(reason) }
-
-  if survey.species.is_empty() { report.push(nothing_seen) }
+  zones = effort.in_each_zone(survey)
+  var report = zones.map(zone => coverage(zone)) + wording.cautions(zones)
+  if survey.species.is_empty() { report.push(wording.nothing_seen) }
 
   var uncertainties = List<Uncertainty>()
   for at, species in survey.species {
@@ -60,97 +54,30 @@ pub fn lines(block: Block, strips: [Strip]) -> List<Text> {
 
     estimate = Estimate(survey, species)
     proof follows_method(estimate, survey, block, strips)
-    assessed = uncertainty.assess(survey, estimate)
+    assessed: Uncertainty? = if effort.allows_ranges(zones) {
+      uncertainty.assess(survey, estimate)
+    } else {
+      none
+    }
+
     report.append(species_lines(survey, estimate, assessed))
     if assessed is some(found) { uncertainties.push(found) }
   }
 
-  if not uncertainties.is_empty() and gathering_caution(thin_zones(survey)) is some(caution) {
+  if not uncertainties.is_empty() and wording.gathering_caution(zones) is some(caution) {
     report.push(caution)
   }
 
-  report.push("Next flight: {advice_text(survey, advice.for_survey(survey, uncertainties))}")
+  report.push(
+    "Next flight: {advice_text(zones, advice.for_block(zones, survey.flights, uncertainties))}"
+  )
   report
 }
 
-fn coverage(zone: Zone) -> Text {
-  percent = 100.0 * F64(zone.searched()) / F64(zone.area)
-  "zone {zone.name}: {zone.strips_with_ground().with_noun("strip", "strips")} searched"
-    + " {show_area(zone.searched())} of {show_area(zone.area)} ({percent.to_fixed(1)}%)"
-}
-
-// `label` is what to call the zone, since a total has to name its block too.
-pub fn cautions(zone: Zone, label: Str) -> List<Text> {
-  var found = List<Text>()
-  blind = zone.samples.size - zone.strips_with_ground()
-  if blind > 0 {
-    found.push(
-      "Left out of {label}: {blind.with_noun("strip", "strips")} with both sides blind throughout."
-    )
-  }
-
-  too_blind = zone.strips_with_ground() - zone.strips_toward_five()
-  if too_blind > 0 {
-    found.push(
-      "In {label}, {too_blind.with_noun("strip was", "strips were")} too blind to count toward the five."
-    )
-  }
-
-  if zone.searched() == 0 {
-    found.push("No ground was searched in {label}, so its animals are missing from the estimates.")
-  }
-
-  if zone.searched() > zone.area {
-    found.push(
-      "More ground was searched than {label} has. Unless it was flown again, check its area."
-    )
-  }
-
-  if warnings.too_small_strips(zone) is some(small) {
-    found.push(
-      "In {label}, {small.with_noun("strip was", "strips were")} too small to count toward the thirty."
-    )
-  }
-
-  found
-}
-
-fn why_no_ranges(survey: Survey) -> Text? {
-  claim (result is none) == survey.has_enough_strips()
-  claim if result is some(reason) { reason.starts_with("No error ranges: ") }
-
-  no_ranges_reason(survey.zones.filter_map(zone => shortfall(zone, zone.name)))
-}
-
-pub fn shortfall(zone: Zone, label: Str) -> Text? {
-  if has_too_few_strips(zone) { "{label} has {zone.strips_toward_five()}" } else { none }
-}
-
-pub fn no_ranges_reason(shortfalls: [Text]) -> Text? {
-  if shortfalls.is_empty() { return none }
-  "No error ranges: it takes {min_strips} strips in every zone to judge how much counts vary, and {shortfalls.join(", ")}."
-}
-
-fn thin_zones(survey: Survey) -> List<Text> {
-  survey.zones.filter_map(zone => if warnings.could_miss_a_gathering(zone) {
-    "{zone.name}"
-  } else {
-    none
-  })
-}
-
-pub fn gathering_caution(thin: [Text]) -> Text? {
-  if thin.is_empty() { return none }
-  "No range covers a gathering that every strip missed. That's a real risk with under {warnings.ample_strips} strips, as in {thin.join(", ")}."
-}
-
-pub fn headline(species: Name, population: i128, range: Ends?) -> Text {
-  "{species}: about {population}, {range_text(range)}"
-}
-
-fn range_text(range: Ends?) -> Text {
-  Ends { low, high } = range else return "no error range"
-  "95% range {low.decimal()} to {high.decimal()}"
+fn coverage(here: Effort) -> Text {
+  percent = 100.0 * F64(here.searched) / F64(here.area)
+  "zone {here.zone}: {here.strips_with_ground.with_noun("strip", "strips")} searched"
+    + " {show_area(here.searched)} of {show_area(here.area)} ({percent.to_fixed(1)}%)"
 }
 
 fn species_lines(survey: Survey, estimate: Estimate, assessed: Uncertainty?) -> List<Text> {
@@ -220,21 +147,21 @@ fn guesses(observer: Name, guesser: Guesser) -> Text {
   "{corrected}, but mostly {mismatch.name} than any of those, and no range covers that error"
 }
 
-fn advice_text(survey: Survey, suggestion: Advice) -> Text {
+fn advice_text(zones: [Effort], suggestion: Advice) -> Text {
   match suggestion {
     :fill_in(at) => {
-      needed = min_strips - survey.zones[at].strips_toward_five()
-      "{survey.zones[at].name}, which needs {needed.with_noun("more strip", "more strips")}."
+      needed = min_strips - zones[at].strips_toward_five
+      "{zones[at].zone}, which needs {needed.with_noun("more strip", "more strips")}."
     }
-    :explore(at) => "{survey.zones[at].name}, which has had the least of its ground searched."
-    :narrow(at, gain) => {
+    :explore(at) => "{zones[at].zone}, which has had the least of its ground searched."
+    :narrow(at, ground, gain) => {
       amount: Text = if gain < 0.01 {
         "less than 1%"
       } else {
         "about {(100.0 * gain).to_fixed(0)}%"
       }
 
-      "{survey.zones[at].name}, where searching another {show_area(advice.flight_ground(survey))}"
+      "{zones[at].zone}, where searching another {show_area(ground)}"
         + " should narrow the ranges by {amount}."
     }
   }

@@ -44,9 +44,13 @@ pub spec fn is_survey_of(survey: Survey, block: Block, strips: [Strip]) -> Bool 
   }
 }
 
-// Every zone has five strips that were clear enough.
+// It has five strips that were clear enough.
+pub spec fn Zone.has_enough_strips(self) -> Bool {
+  @samples.count(sample => sample.is_clear_enough) >= 5
+}
+
 pub spec fn Survey.has_enough_strips(self) -> Bool {
-  every zone in @zones { zone.samples.count(sample => sample.is_clear_enough) >= 5 }
+  every zone in @zones { zone.has_enough_strips() }
 }
 
 // Every strip has to be finished.
@@ -136,19 +140,6 @@ pub fn Sample.herds_of(self, species: Name) -> [Herd] {
 }
 
 pub fn Zone.searched(self) -> Int { @samples.sum(each => each.searched) }
-
-// A strip that was blind throughout says nothing about the zone, so it isn't counted.
-pub fn Zone.strips_with_ground(self) -> Int { @samples.count(each => each.searched > 0) }
-
-// Those that were clear enough. The others are still in the estimate, but they say too little
-// about how much counts vary.
-pub fn Zone.strips_toward_five(self) -> Int { @samples.count(each => each.is_clear_enough) }
-
-// The clear strips that searched at least a tenth as much ground as the zone's largest.
-pub fn Zone.strips_toward_thirty(self) -> Int {
-  largest = @samples.max_by(each => each.searched) else return 0
-  @samples.count(each => each.is_clear_enough and 10 * each.searched >= largest.searched)
-}
 
 pub proof fn same_strip_counts(survey: Survey, block: Block, strips: [Strip]) {
   require is_survey_of(survey, block, strips)

@@ -1,9 +1,10 @@
 // A census's total over its blocks.
 import big { Integer }
+import ./effort { Effort }
 import ./findings { Findings }
-import ./report
-import ./uncertainty { Ends, Range, higher }
+import ./uncertainty { Ends, Range, Uncertainty, higher }
 import ./values { Name }
+import ./wording { headline_start }
 
 // One species' figure and range, as they're printed.
 pub data Total { population: i128, range: Ends? }
@@ -16,20 +17,16 @@ pub spec fn has_range_in(block: Findings, species: Name) -> Bool {
   if block.species.get(species) is some(found) {
     found.uncertainty is not none
   } else {
-    block.unseen is not none
+    block.has_ranges()
   }
 }
 
 // A species' first line, such as "gnu: about 15000, 95% range 12468 to 18046, 10.417 per km2".
-pub spec fn is_headline(line: [u8], species: Name, population: Int, has_range: Bool) -> Bool {
-  figure = species.bytes + ": about ".bytes + signed_decimal(population)
-  line.starts_with(figure + if has_range { ", 95% range ".bytes } else { ", no error range".bytes })
-}
-
 pub spec fn is_headline_of(line: [u8], blocks: [Findings], species: Name) -> Bool {
-  is_headline(line, species, blocks.sum(block => figure_in(block, species)), every block in blocks {
-    has_range_in(block, species)
-  })
+  has_range = every block in blocks { has_range_in(block, species) }
+  line.starts_with(
+    headline_start(species, blocks.sum(block => figure_in(block, species)), has_range)
+  )
 }
 
 // Neither end is below that end of any block's own range.
@@ -75,12 +72,20 @@ fn least_ends(blocks: [Findings], species: Name, population: i128) -> Ends {
 fn exact_range(blocks: [Findings], species: Name) -> Range? {
   claim (result is not none) == every block in blocks { has_range_in(block, species) }
 
-  var all = try blocks[0].uncertainty(species)
-  for block in blocks[1..] { all.add(try block.uncertainty(species)) }
+  var all = Uncertainty()
+  for block in blocks {
+    if block.species.get(species) is some(found) {
+      all.add(try found.uncertainty)
+    } else {
+      if not block.has_ranges() { return none }
+      all.add_unseen(block.zones)
+    }
+  }
+
   all.range()
 }
 
-pub fn area_covered(blocks: [Findings]) -> Int { blocks.sum(block => block.area_covered) }
+pub fn area_covered(blocks: [Findings]) -> Int { blocks.sum(block => block.area_covered()) }
 
 // In alphabetical order.
 pub fn species_seen(blocks: [Findings]) -> List<Name> {
@@ -100,45 +105,41 @@ pub fn lines(blocks: [Findings]) -> List<Text> {
     }
   }
 
-  var found = cautions(blocks, thin_zones(blocks))
-  seen = species_seen(blocks)
-  if seen.is_empty() { found.push(report.nothing_seen) }
-  for species in seen { found.append(species_lines(blocks, species)) }
+  var found = cautions([blocks])
+  (seen, area) = (species_seen(blocks), area_covered(blocks))
+  if seen.is_empty() { found.push(wording.nothing_seen) }
+  for species in seen { found.append(species_lines(blocks, species, area)) }
 
   found
 }
 
-pub fn cautions(blocks: [Findings], thin: [Text]) -> List<Text> {
-  var found = blocks.flat_map(block => block.cautions)
-  if report.no_ranges_reason(blocks.flat_map(block => block.shortfalls)) is some(reason) {
-    found.push(reason)
-  }
+// The lines on the zones of one census, or of two that are compared.
+pub fn cautions(censuses: [[Findings]]) -> List<Text> {
+  var zones = List<Effort>(), under_ranges = List<Effort>()
+  for blocks in censuses {
+    prints_ranges =
+      blocks.all(block => block.has_ranges()) and blocks.any(block => block.prints_ranges())
+    for block in blocks {
+      named = block.zones.map(here => Effort { ..here, zone: "{here.zone} of {block.block}" })
 
-  if report.gathering_caution(thin) is some(caution) { found.push(caution) }
-  found
-}
-
-// A block's caution about gatherings comes with ranges, whether they're its own or its census's. So
-// a block where nothing was seen can get one here that its report doesn't have.
-pub fn thin_zones(blocks: [Findings]) -> List<Text> {
-  prints_ranges =
-    blocks.all(block => block.has_ranges()) and blocks.any(block => not block.species.is_empty())
-  var found = List<Text>()
-  for block in blocks {
-    if prints_ranges or (block.has_ranges() and not block.species.is_empty()) {
-      found.extend(block.thin_zones)
+      // A block's caution about gatherings comes with ranges, whether they're its own or its
+      // census's. So a block where nothing was seen can get one here that its report doesn't have.
+      if prints_ranges or block.prints_ranges() { under_ranges.extend(named) }
+      zones.append(named)
     }
   }
 
+  var found = wording.cautions(zones)
+  if wording.gathering_caution(under_ranges) is some(caution) { found.push(caution) }
   found
 }
 
-fn species_lines(blocks: [Findings], species: Name) -> List<Text> {
+fn species_lines(blocks: [Findings], species: Name, area: Int) -> List<Text> {
   claim result.size > 0 and is_headline_of(result[0].bytes, blocks, species)
 
   Total { population, range } = Total(blocks, species)
-  per_km2 = density(population, area_covered(blocks))
-  var found: List<Text> = ["{report.headline(species, population, range)}, {per_km2} per km2"]
+  per_km2 = density(population, area)
+  var found: List<Text> = ["{wording.headline(species, population, range)}, {per_km2} per km2"]
   for block in blocks { found.append(block_lines(block, species)) }
   found
 }

@@ -1,13 +1,12 @@
 // The 95% range around an estimate. README.md gives the formulas.
 import big { Integer }
 import ./allowance { Allowance, Groups, no_groups }
+import ./effort { Effort }
 import ./estimate { Estimate }
 import ./herds { Guesser }
 import ./student { t95 }
 import ./survey { Survey, Zone }
 import ./values { Name }
-
-pub const min_strips = 5  // In each zone.
 
 data Variance { size: F64, freedom: F64 }
 
@@ -16,8 +15,8 @@ pub type Uncertainty {
   population: F64,
   certain: F64,  // The animals that were counted or photographed, and not guessed.
   groups: Groups,
-  sampling: List<Variance>,      // One for each zone.
-  allowances: List<Allowance?>,  // The same.
+  sampling: List<Variance>,      // One for each zone, but for those of a block with none seen.
+  allowances: List<Allowance?>,  // One for each zone.
   corrections: List<Variance>,
 }
 
@@ -45,14 +44,22 @@ pub fn higher(a: Integer, b: Integer) -> Integer {
 
 fn whole(end: F64) -> Integer { Integer.from_float(end) else panic("a range is finite") }
 
-pub fn has_too_few_strips(zone: Zone) -> Bool { zone.strips_toward_five() < min_strips }
+// It rests on no zones, and is for adding blocks to.
+pub fn Uncertainty.new() -> Uncertainty {
+  Uncertainty {
+    population: 0.0,
+    certain: 0.0,
+    groups: no_groups,
+    sampling: [],
+    allowances: [],
+    corrections: [],
+  }
+}
 
-pub fn assess(survey: Survey, estimate: Estimate) -> Uncertainty? {
-  claim (result is not none) == survey.has_enough_strips()
+pub fn assess(survey: Survey, estimate: Estimate) -> Uncertainty {
+  proved require survey.has_enough_strips()
 
-  if survey.zones.any(zone => has_too_few_strips(zone)) { return none }
-
-  var found = nothing_known(Groups(estimate))
+  var found = Uncertainty { ..Uncertainty(), groups: Groups(estimate) }
   for i, zone in survey.zones {
     here = estimate.zones[i]
     found.population += F64(here.counts.sum()) * expansion(zone)
@@ -67,30 +74,6 @@ pub fn assess(survey: Survey, estimate: Estimate) -> Uncertainty? {
   found
 }
 
-fn nothing_known(groups: Groups) -> Uncertainty {
-  Uncertainty {
-    population: 0.0,
-    certain: 0.0,
-    groups,
-    sampling: [],
-    allowances: [],
-    corrections: [],
-  }
-}
-
-// What `assess` gives for any species that the survey didn't see.
-pub fn assess_unseen(survey: Survey) -> Uncertainty? {
-  claim (result is not none) == survey.has_enough_strips()
-
-  if survey.zones.any(zone => has_too_few_strips(zone)) { return none }
-
-  Uncertainty {
-    ..nothing_known(no_groups),
-    sampling: survey.zones.map(zone => sampling_variance(zone, List.filled(zone.samples.size, 0))),
-    allowances: survey.zones.map(zone => some(Allowance(zone.area, zone.searched()))),
-  }
-}
-
 // Takes in another block, as if its zones and corrections were this one's.
 pub fn Uncertainty.add(edit self, other: Uncertainty) {
   @population += other.population
@@ -99,6 +82,14 @@ pub fn Uncertainty.add(edit self, other: Uncertainty) {
   @sampling.extend(other.sampling)
   @allowances.extend(other.allowances)
   @corrections.extend(other.corrections)
+}
+
+// Takes in a block that didn't see the species. It adds no animals and no variance, but each of its
+// zones has its allowance.
+pub fn Uncertainty.add_unseen(edit self, zones: [Effort]) {
+  proved require effort.allows_ranges(zones)
+
+  for zone in zones { @allowances.push(Allowance(zone.area, zone.searched)) }
 }
 
 // How many of the zone's animals each one on its strips stands for.
@@ -206,7 +197,8 @@ pub fn Uncertainty.range(self) -> Range {
   Range { low: max(@population / stretch, @certain), high: @population + above }
 }
 
-// What to expect if one zone had `growth` times as many strips, and they were like those so far.
+// What to expect if one of a block's zones had `growth` times as many strips, and they were like
+// those so far.
 pub fn Uncertainty.with_more_ground(self, zone: Size, growth: F64) -> Uncertainty {
   Variance { size, freedom } = @sampling[zone]
   var after = copy self

@@ -23,7 +23,7 @@ fn zone_of(area_km2: Int, strips: [List<Herd>]) -> Zone {
 
 fn uncertainty_of(zones: List<Zone>) -> Uncertainty {
   survey = Survey { zones, species: ["topi"], flights: 1 }
-  assess(survey, Estimate(survey, "topi")) else panic("there are enough strips")
+  assess(survey, Estimate(survey, "topi"))
 }
 
 fn range_of(zones: List<Zone>) -> Range { uncertainty_of(zones).range() }
@@ -98,11 +98,16 @@ test "two blocks with no guesses have the range that one block with both zones w
   expect both.range() == range_of([plains, woods])
 }
 
-test "a species that wasn't seen is assessed as any other would be" {
-  strips = each(4, 5)
-  zones: List<Zone> = [zone_of(800, List.filled(strips, [herd(9)])), zone_of(5, List.filled(7, []))]
+test "a block that didn't see a species adds to its range what any other empty zones would" {
+  zones: List<Zone> = [zone_of(800, List.filled(5, [herd(9)])), zone_of(5, List.filled(7, []))]
   survey = Survey { zones, species: ["topi"], flights: 1 }
-  expect assess_unseen(survey) == assess(survey, Estimate(survey, "dodo"))
+  var unseen = Uncertainty()
+  if each(true, false) { unseen.add(uncertainty_of(zones)) }
+  var assessed = copy unseen
+  unseen.add_unseen(effort.in_each_zone(survey))
+  assessed.add(assess(survey, Estimate(survey, "dodo")))
+  expect unseen.range() == assessed.range()
+  expect unseen == Uncertainty { ..assessed, sampling: unseen.sampling }
 }
 
 // ## Surveys of a known population

@@ -3,10 +3,7 @@
 import ./allowance { Groups, ample_sightings }
 import ./estimate { Estimate }
 import ./herds { Guesser }
-import ./survey { Survey, Zone }
-
-// This many strips miss a given tenth of a zone less than one time in twenty.
-pub const ample_strips = 30
+import ./survey { Survey }
 
 pub fn is_scarce(estimate: Estimate) -> Bool { estimate.sightings < ample_sightings }
 
@@ -21,25 +18,6 @@ pub fn scarce_zones(survey: Survey, estimate: Estimate) -> List<Int> {
   }
 
   found
-}
-
-// Nothing on the strips shows that this has happened, so it depends only on how many there are.
-pub fn could_miss_a_gathering(zone: Zone) -> Bool {
-  // It takes thirty clear strips, none of them dwarfed by any other.
-  spec real_strips = zone.samples.count(sample => {
-    sample.is_clear_enough
-      and every other in zone.samples { other.searched <= 10 * sample.searched }
-  })
-
-  claim result == (real_strips < 30)
-
-  zone.strips_toward_thirty() < ample_strips
-}
-
-// The number of clear strips that were too small to count, if the zone falls short only for that.
-pub fn too_small_strips(zone: Zone) -> Int? {
-  (clear, full) = (zone.strips_toward_five(), zone.strips_toward_thirty())
-  if full < ample_strips <= clear { clear - full } else { none }
 }
 
 // The number of herds in the largest tenth, if they hold most of the animals. Where sizes are that
