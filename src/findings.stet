@@ -5,18 +5,18 @@ import ./effort { Effort }
 import ./estimate { Estimate, follows_method }
 import ./fraction { Fraction }
 import ./method
-import ./report
 import ./strip { Strip }
 import ./survey { Survey, same_strip_counts }
 import ./uncertainty { Ends, Uncertainty }
 import ./values { Name }
+import ./warnings { Remark }
 
 // One species in one block.
 pub data Finding {
   population: i128,
   uncertainty: Uncertainty?,
   range: Ends?,  // As the block's own report prints it.
-  warnings: List<Text>,
+  remarks: List<Remark>,
   uncorrected: Fraction,  // The guesses that no photographs correct, scaled up by their zones.
 } where population >= 0
 
@@ -75,7 +75,7 @@ fn Finding.new(survey: Survey, estimate: Estimate, has_ranges: Bool) -> Finding 
     population,
     range: assessed.map(doubt => doubt.range().rounded_around(population)),
     uncertainty: assessed,
-    warnings: report.species_warnings(survey, estimate),
+    remarks: warnings.remarks(survey, estimate),
     uncorrected: uncorrected_guesses(survey, estimate),
   }
 }
@@ -109,7 +109,7 @@ pub fn Findings.area_covered(self) -> Int {
 }
 
 pub fn Findings.warns_about(self, species: Name) -> Bool {
-  @species.get(species) is some(found) and not found.warnings.is_empty()
+  @species.get(species) is some(found) and found.remarks.any(remark => remark.is_warning())
 }
 
 pub fn Findings.has_uncorrected_guesses(self, species: Name) -> Bool {

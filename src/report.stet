@@ -3,7 +3,6 @@ import ./advice { Advice }
 import ./block { Block }
 import ./effort { Effort, min_strips }
 import ./estimate { Estimate, follows_method }
-import ./herds { Guesser }
 import ./method
 import ./strip { Strip }
 import ./survey { Survey, same_strip_counts }
@@ -99,52 +98,8 @@ fn species_lines(survey: Survey, estimate: Estimate, assessed: Uncertainty?) -> 
     }
   }
 
-  for warning in herds_warnings(survey, estimate) { found.push("  {warning}") }
-  for observer, guesser in estimate.guessers {
-    if not guesser.unphotographed.is_empty() { found.push("  {guesses(observer, guesser)}") }
-  }
-
+  for remark in warnings.remarks(survey, estimate) { found.push("  {wording.remark(remark)}") }
   found
-}
-
-// The lines under a species that say that the truth may be outside its range.
-pub fn species_warnings(survey: Survey, estimate: Estimate) -> List<Text> {
-  var found = herds_warnings(survey, estimate)
-  for observer, guesser in estimate.guessers {
-    if warnings.has_doubtful_guesses(guesser) { found.push(guesses(observer, guesser)) }
-  }
-
-  found
-}
-
-fn herds_warnings(survey: Survey, estimate: Estimate) -> List<Text> {
-  more = "so there may be more than these figures show"
-  if warnings.is_scarce(estimate) { return ["{only(estimate.sightings)}, {more}"] }
-
-  var found = List<Text>()
-  if warnings.dominant_herds(survey, estimate) is some(few) {
-    found.push("{few} of {estimate.sightings} herds held most of the animals, {more}")
-  }
-
-  for at in warnings.scarce_zones(survey, estimate) {
-    found.push("{only(estimate.zones[at].sightings)} in {survey.zones[at].name}, {more}")
-  }
-
-  found
-}
-
-fn only(sightings: Int) -> Text { "only {sightings.with_noun("sighting", "sightings")}" }
-
-fn guesses(observer: Name, guesser: Guesser) -> Text {
-  subject = "{observer}: {guesser.unphotographed.size.with_noun("large guess", "large guesses")}"
-  usable = herds.photos_with_animals(guesser.photos)
-  correction = guesser.correction
-    else return "{subject} uncorrected ({usable} of {herds.min_photos} photographs), and no range covers that error"
-  factor = F64(correction.photographed) / F64(correction.spoken)
-  photos = guesser.photos.size
-  corrected = "{subject} multiplied by {factor.to_fixed(2)}, from {photos} photographs"
-  mismatch = warnings.mismatch(guesser) else return corrected
-  "{corrected}, but mostly {mismatch.name} than any of those, and no range covers that error"
 }
 
 fn advice_text(zones: [Effort], suggestion: Advice) -> Text {

@@ -147,7 +147,10 @@ fn species_lines(blocks: [Findings], species: Name, area: Int) -> List<Text> {
 fn block_lines(block: Findings, species: Name) -> List<Text> {
   finding = block.species.get(species) else return ["  {block.block}: none seen"]
   var found: List<Text> = ["  {block.block}: about {finding.population}"]
-  for warning in finding.warnings { found.push("    {warning}") }
+  for remark in finding.remarks {
+    if remark.is_warning() { found.push("    {wording.remark(remark)}") }
+  }
+
   found
 }
 

@@ -2,19 +2,55 @@
 // README.md says how far that falls short in each of these cases.
 import ./allowance { Groups, ample_sightings }
 import ./estimate { Estimate }
-import ./herds { Guesser }
+import ./herds { Correction, Guesser }
 import ./survey { Survey }
+import ./values { Name }
 
-pub fn is_scarce(estimate: Estimate) -> Bool { estimate.sightings < ample_sightings }
+// A line under a species. They're all warnings, but for a correction with no mismatch.
+pub type Remark =
+  | few_sightings(sightings: Int)
+  | dominant_herds(few: Int, sightings: Int)
+  | scarce_zone(zone: Name, sightings: Int)
+  | uncorrected(observer: Name, guesses: Int, usable_photos: Int)
+  | corrected(observer: Name, guesses: Int, by: Correction, photos: Int, mismatch: Mismatch?)
 
-// The positions of the zones with only a few sightings, whose allowance for missed herds is more
-// than a fifth of the figure.
-pub fn scarce_zones(survey: Survey, estimate: Estimate) -> List<Int> {
+// It says that the truth may be outside the range.
+pub fn Remark.is_warning(self) -> Bool { self is not :corrected(_, _, _, _, none) }
+
+// In the order that they're printed.
+pub fn remarks(survey: Survey, estimate: Estimate) -> List<Remark> {
+  on_herds(survey, estimate)
+    + estimate.guessers.filter_map((observer, guesser) => on_guesses(observer, guesser))
+}
+
+fn on_herds(survey: Survey, estimate: Estimate) -> List<Remark> {
+  if estimate.sightings < ample_sightings { return [:few_sightings(estimate.sightings)] }
+
+  var found = List<Remark>()
+  if dominant_herds(survey, estimate) is some(few) {
+    found.push(:dominant_herds(few, estimate.sightings))
+  }
+
+  found + scarce_zones(survey, estimate)
+}
+
+fn on_guesses(observer: Name, guesser: Guesser) -> Remark? {
+  guesses = guesser.unphotographed.size
+  if guesses == 0 { return none }
+  by = guesser.correction
+    else return :uncorrected(observer, guesses, herds.photos_with_animals(guesser.photos))
+  :corrected(observer, guesses, by, guesser.photos.size, mismatch(guesser))
+}
+
+// The zones with only a few sightings, whose allowance is more than a fifth of the figure.
+fn scarce_zones(survey: Survey, estimate: Estimate) -> List<Remark> {
   (groups, figure) = (Groups(estimate), estimate.population())
-  var found = List<Int>()
+  var found = List<Remark>()
   for at, zone in survey.zones {
-    has_few = 1 <= estimate.zones[at].sightings < ample_sightings
-    if has_few and allowance.exceeds_a_fifth(zone, groups, figure) { found.push(at) }
+    sightings = estimate.zones[at].sightings
+    if 1 <= sightings < ample_sightings and allowance.exceeds_a_fifth(zone, groups, figure) {
+      found.push(:scarce_zone(zone.name, sightings))
+    }
   }
 
   found
@@ -22,7 +58,7 @@ pub fn scarce_zones(survey: Survey, estimate: Estimate) -> List<Int> {
 
 // The number of herds in the largest tenth, if they hold most of the animals. Where sizes are that
 // uneven, much of the population is in herds that are too rare to have been met.
-pub fn dominant_herds(survey: Survey, estimate: Estimate) -> Int? {
+fn dominant_herds(survey: Survey, estimate: Estimate) -> Int? {
   var sizes = List<Int>()
   for zone in survey.zones {
     for sample in zone.samples {
@@ -38,16 +74,11 @@ pub fn dominant_herds(survey: Survey, estimate: Estimate) -> Int? {
   if 2 * largest.sum() > sizes.sum() { largest.size } else { none }
 }
 
-pub fn has_doubtful_guesses(guesser: Guesser) -> Bool {
-  not guesser.unphotographed.is_empty()
-    and (guesser.correction is none or mismatch(guesser) is not none)
-}
-
 pub type Mismatch = smaller | larger
 
 // How most of the guesses compare with every herd whose photograph shows an animal, going by what
 // was spoken. A correction says little about other sizes, which observers misjudge differently.
-pub fn mismatch(guesser: Guesser) -> Mismatch? {
+fn mismatch(guesser: Guesser) -> Mismatch? {
   photographed = guesser.photos.filter(herd => herd.photographed > 0).map(herd => herd.spoken)
   (smallest, largest) = (try photographed.min(), try photographed.max())
   guesses = guesser.unphotographed

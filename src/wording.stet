@@ -1,7 +1,9 @@
 // The lines that reports, totals and comparisons have in common.
 import ./effort { Effort, ample_strips, min_strips }
+import ./herds { min_photos }
 import ./uncertainty { Ends }
 import ./values { Name }
+import ./warnings { Remark }
 
 pub const nothing_seen = "No animals were seen. That doesn't show that there are none."
 
@@ -81,4 +83,29 @@ pub fn headline(species: Name, population: i128, range: Ends?) -> Text {
 fn range_text(range: Ends?) -> Text {
   Ends { low, high } = range else return "no error range"
   "95% range {low.decimal()} to {high.decimal()}"
+}
+
+const may_be_more = "so there may be more than these figures show"
+const not_covered = "and no range covers that error"
+
+pub fn remark(on_species: Remark) -> Text {
+  match on_species {
+    :few_sightings(sightings) => "{only(sightings)}, {may_be_more}"
+    :dominant_herds(few, sightings) =>
+      "{few} of {sightings} herds held most of the animals, {may_be_more}"
+    :scarce_zone(zone, sightings) => "{only(sightings)} in {zone}, {may_be_more}"
+    :uncorrected(observer, guesses, photos) => "{guessed(observer, guesses)} uncorrected ({photos} of {min_photos} photographs), {not_covered}"
+    :corrected(observer, guesses, by, photos, mismatch) => {
+      factor = (F64(by.photographed) / F64(by.spoken)).to_fixed(2)
+      corrected = "{guessed(observer, guesses)} multiplied by {factor}, from {photos} photographs"
+      unlike = mismatch else return corrected
+      "{corrected}, but mostly {unlike.name} than any of those, {not_covered}"
+    }
+  }
+}
+
+fn only(sightings: Int) -> Text { "only {sightings.with_noun("sighting", "sightings")}" }
+
+fn guessed(observer: Name, guesses: Int) -> Text {
+  "{observer}: {guesses.with_noun("large guess", "large guesses")}"
 }
