@@ -24,10 +24,11 @@ pub fn for_block(zones: [Effort], flights: Int, species: [Uncertainty]) -> Advic
 
   // Another flight is taken to search as much ground as the others have on average.
   ground = zones.sum(zone => zone.searched) / flights
-  gains = List.filled_by(
-    zones.size,
-    at => mean_gain(species, at, 1.0 + F64(ground) / F64(zones[at].searched)),
-  )
+  widths = species.map(now => now.range().width())
+  gains = List.filled_by(zones.size, at => {
+    mean_gain(species, widths, at, growth: 1.0 + F64(ground) / F64(zones[at].searched))
+  })
+
   best = gains.find_max_by(gain => gain) else panic("there's a zone")
   :narrow(best, ground, gains[best])
 }
@@ -40,10 +41,10 @@ fn priority(zone: Effort) -> (Bool, i128, Int) {
 }
 
 // Each species has an equal say, so that a million wildebeest don't drown out the elephants.
-fn mean_gain(species: [Uncertainty], at: Size, growth: F64) -> F64 {
+fn mean_gain(species: [Uncertainty], widths: [F64], at: Size, growth: F64) -> F64 {
   var total = 0.0
-  for now in species {
-    total += 1.0 - now.with_more_ground(at, growth).range().width() / now.range().width()
+  for i, now in species {
+    total += 1.0 - now.with_more_ground(at, growth).range().width() / widths[i]
   }
 
   total / F64(species.size)

@@ -134,7 +134,7 @@ fn measure(zones: [Ground], guessing: Guessing = :steady) -> Outcome {
   var rng = random.new(1), held = 0, warned = 0, missed_unwarned = 0
   for _ in 0..surveys {
     world = new_world(edit rng, zones, guessing)
-    lines = report.lines(world.block, world.strips)
+    lines = report.lines(Findings("block", world.block, world.strips))
     if holds(lines, world.population) {
       held += 1
     } else if not has_warning(lines) {

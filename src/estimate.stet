@@ -15,6 +15,7 @@ pub data ZoneEstimate {
 
 pub data Estimate {
   species: Name,
+  herds: List<Herd>,
   sightings: Int,  // Here and in a zone, these leave out herds that were photographed as 0.
   guessers: Map<Name, Guesser>,
   zones: List<ZoneEstimate>,  // In the order of the survey's zones.
@@ -60,7 +61,7 @@ pub fn Estimate.new(survey: Survey, species: Name) -> Estimate {
     )
   )
 
-  Estimate { species, sightings: count_sightings(all_herds), guessers, zones }
+  Estimate { species, sightings: count_sightings(all_herds), herds: all_herds, guessers, zones }
 }
 
 fn gather_herds(zones: [Zone], species: Name) -> List<Herd> {

@@ -1,5 +1,5 @@
-// What a closed block's report says, in a form that can be added up. It keeps none of the
-// sightings, so a census needs only one block's at a time.
+// All that's worked out from a closed block's strips. Its report, a total and a comparison are each
+// worded from this. It keeps none of the sightings, so a census needs only one block's at a time.
 import ./block { Block }
 import ./effort { Effort }
 import ./estimate { Estimate, follows_method }
@@ -11,19 +11,24 @@ import ./uncertainty { Ends, Uncertainty }
 import ./values { Name }
 import ./warnings { Remark }
 
+// One species in one zone. Both are 0 if no ground was searched.
+pub data ZoneFigure { population: i128, on_strips: Int }
+
 // One species in one block.
 pub data Finding {
   population: i128,
-  uncertainty: Uncertainty?,
-  range: Ends?,  // As the block's own report prints it.
+  zones: List<ZoneFigure>,    // In the order of the block's.
+  uncertainty: Uncertainty?,  // None if the block has too few strips.
+  range: Ends?,               // That uncertainty, as the block's report prints it.
   remarks: List<Remark>,
   uncorrected: Fraction,  // The guesses that no photographs correct, scaled up by their zones.
-} where population >= 0
+} where population >= 0 and (range is none) == (uncertainty is none)
 
 pub data Findings {
   block: Name,
   zones: List<Effort>,
-  species: Map<Name, Finding>,  // Those that were seen.
+  flights: Int,                 // The number that have strips.
+  species: Map<Name, Finding>,  // Those that were seen, in alphabetical order.
 }
 
 spec fn is_finding_of(finding: Finding, block: Block, strips: [Strip], species: Name) -> Bool {
@@ -31,7 +36,8 @@ spec fn is_finding_of(finding: Finding, block: Block, strips: [Strip], species: 
     and (finding.uncertainty is not none) == method.has_enough_strips(block, strips)
 }
 
-// They have the species, the figures and the ranges that the block's report is claimed to have.
+// Each species that was seen has the method's figure, and a range exactly when the block has enough
+// strips.
 pub spec fn are_findings_of(found: Findings, block: Block, strips: [Strip]) -> Bool {
   found.has_ranges() == method.has_enough_strips(block, strips)
     and (every species: Name {
@@ -61,7 +67,7 @@ pub fn Findings.new(name: Name, block: Block, strips: [Strip]) -> Findings {
     species[seen] = Finding(survey, estimate, has_ranges)
   }
 
-  Findings { block: name, zones, species }
+  Findings { block: name, zones, flights: survey.flights, species }
 }
 
 fn Finding.new(survey: Survey, estimate: Estimate, has_ranges: Bool) -> Finding {
@@ -73,6 +79,10 @@ fn Finding.new(survey: Survey, estimate: Estimate, has_ranges: Bool) -> Finding 
   assessed: Uncertainty? = if has_ranges { uncertainty.assess(survey, estimate) } else { none }
   Finding {
     population,
+    zones: estimate.zones.map(zone => ZoneFigure {
+      population: zone.population else 0,
+      on_strips: zone.counts.sum(),
+    }),
     range: assessed.map(doubt => doubt.range().rounded_around(population)),
     uncertainty: assessed,
     remarks: warnings.remarks(survey, estimate),
@@ -82,6 +92,8 @@ fn Finding.new(survey: Survey, estimate: Estimate, has_ranges: Bool) -> Finding 
 
 fn uncorrected_guesses(survey: Survey, estimate: Estimate) -> Fraction {
   var scaled = Fraction(0)
+  if not estimate.guessers.any((_, guesser) => guesser.has_uncorrected_guesses()) { return scaled }
+
   for zone in survey.zones {
     guessed = zone.samples.sum(sample => sample.herds_of(estimate.species).sum(herd => {
       is_corrected = estimate.guessers.get(herd.observer)?.correction is not none

@@ -22,6 +22,10 @@ pub data Guesser {
   unphotographed: List<Spoken>,  // The large herds that have only a guess.
 }
 
+pub fn Guesser.has_uncorrected_guesses(self) -> Bool {
+  @correction is none and not @unphotographed.is_empty()
+}
+
 // Its size is known only from a guess.
 pub fn Herd.is_guess(self) -> Bool { @photo is none and @spoken > largest_counted_group }
 

@@ -1,4 +1,5 @@
 // The requests that only read.
+import ./block { Block }
 import ./census { current_blocks, current_list }
 import ./comparison
 import ./dialogue { Reply, Visit }
@@ -18,11 +19,7 @@ pub fn run(state: State, query: Query) -> Reply {
   // Only a closed block gets a report, and it's worked out from all of that block's strips.
   claim if succeeds and query is :report(name) {
     state.block(name).is_closed
-      and report.is_report_on(
-        result.details,
-        state.block(name),
-        state.strips_of(name).map(((_, strip)) => strip),
-      )
+      and is_report_on(result.details, state.block(name), strips_in(state, name))
   }
 
   // Only closed blocks get a total, which adds up the figures in their own reports, once each.
@@ -99,13 +96,11 @@ fn show_strip(state: State, key: StripKey) -> Reply {
 }
 
 fn report_on(state: State, name: Name) -> Reply {
-  block = state.block(name)
-  if not block.is_closed {
+  if not state.block(name).is_closed {
     fail Refusal(:open, "Block {name} is open. For its report: close")
   }
 
-  strips = state.strips_of(name).map(((_, strip)) => strip)
-  Reply { summary: "Block {name} is closed.", details: report.lines(block, strips) }
+  Reply { summary: "Block {name} is closed.", details: report.lines(findings_in(state, name)) }
 }
 
 fn total_of(state: State, name: Name) -> Reply {
@@ -172,12 +167,36 @@ fn check_closed(state: State, names: [Name]) {
 fn findings_of(state: State, names: [Name]) -> List<Findings> {
   claim if succeeds { are_findings_for(result, state, names) }
 
-  names.map(
-    name => Findings(name, state.block(name), state.strips_of(name).map(((_, strip)) => strip))
-  )
+  names.map(name => findings_in(state, name))
 }
 
-// ## What's claimed of totals and comparisons
+fn findings_in(state: State, name: Name) -> Findings {
+  // A `map` would copy every sighting.
+  var strips = List<Strip>()
+  for (_, strip) in take state.strips_of(name) { strips.push(strip) }
+  Findings(name, state.block(name), strips)
+}
+
+// ## What's claimed of reports, totals and comparisons
+
+// Each species that was seen gets the method's figure. It has a range exactly when the block has
+// enough strips, and otherwise the report says why not.
+spec fn is_report_on(lines: [Text], block: Block, strips: [Strip]) -> Bool {
+  is_enough = method.has_enough_strips(block, strips)
+  (is_enough or any line in lines { line.starts_with("No error ranges: ") })
+    and every species: Name {
+      if method.was_seen(species, strips) {
+        any line in lines {
+          report.is_headline(
+            line.bytes,
+            species,
+            method.population(block, strips, species),
+            is_enough,
+          )
+        }
+      }
+    }
+}
 
 spec fn are_closed(state: State, names: [Name]) -> Bool {
   every name in names { state.blocks.row(name) is some(block) and block.is_closed }

@@ -1,75 +1,38 @@
-// The report on a closed block.
+// The report on a closed block. It only puts the block's findings into words, and picks the next
+// flight from them.
 import ./advice { Advice }
-import ./block { Block }
 import ./effort { Effort, min_strips }
-import ./estimate { Estimate, follows_method }
-import ./method
-import ./strip { Strip }
-import ./survey { Survey, same_strip_counts }
-import ./uncertainty { Uncertainty }
+import ./findings { Finding, Findings }
 import ./values { Name, show_area }
-import ./warnings
 import ./wording { headline, headline_start }
 
-// A range's ends are all that may follow.
-spec fn is_headline(line: [u8], species: Name, population: Int, has_range: Bool) -> Bool {
+// It's the whole line, unless a range's ends follow.
+pub spec fn is_headline(line: [u8], species: Name, population: Int, has_range: Bool) -> Bool {
   start = headline_start(species, population, has_range)
   if has_range { line.starts_with(start) } else { line == start }
 }
 
-pub spec fn is_report_on(report: [Text], block: Block, strips: [Strip]) -> Bool {
-  has_ranges = method.has_enough_strips(block, strips)
-  (has_ranges or any line in report { line.starts_with("No error ranges: ") })
-    and every species: Name {
-      if method.was_seen(species, strips) {
-        any line in report {
-          is_headline(line.bytes, species, method.population(block, strips, species), has_ranges)
-        }
-      }
+pub fn lines(block: Findings) -> List<Text> {
+  claim block.has_ranges() or any line in result { line.starts_with("No error ranges: ") }
+  claim every species, finding in block.species {
+    any line in result {
+      is_headline(line.bytes, species, finding.population, finding.range is not none)
     }
-}
-
-pub fn lines(block: Block, strips: [Strip]) -> List<Text> {
-  // Each species that was seen gets the method's figure. It has a range exactly when the block has
-  // enough strips, and otherwise the report says why not.
-  claim if succeeds { is_report_on(result, block, strips) }
-  claim if every strip in strips { block.flights.has(strip.flight) } { succeeds }
-
-  survey = Survey(block, strips)
-  spec has_ranges = method.has_enough_strips(block, strips)
-  proof same_strip_counts(survey, block, strips)
-  zones = effort.in_each_zone(survey)
-  var report = zones.map(zone => coverage(zone)) + wording.cautions(zones)
-  if survey.species.is_empty() { report.push(wording.nothing_seen) }
-
-  var uncertainties = List<Uncertainty>()
-  for at, species in survey.species {
-    invariant has_ranges or any line in report { line.starts_with("No error ranges: ") }
-    invariant every done in survey.species[..at] {
-      any line in report {
-        is_headline(line.bytes, done, method.population(block, strips, done), has_ranges)
-      }
-    }
-
-    estimate = Estimate(survey, species)
-    proof follows_method(estimate, survey, block, strips)
-    assessed: Uncertainty? = if effort.allows_ranges(zones) {
-      uncertainty.assess(survey, estimate)
-    } else {
-      none
-    }
-
-    report.append(species_lines(survey, estimate, assessed))
-    if assessed is some(found) { uncertainties.push(found) }
   }
 
-  if not uncertainties.is_empty() and wording.gathering_caution(zones) is some(caution) {
+  var report = block.zones.map(zone => coverage(zone)) + wording.cautions(block.zones)
+  if block.species.is_empty() { report.push(wording.nothing_seen) }
+  for species, finding in block.species {
+    report.append(species_lines(block.zones, species, finding))
+  }
+
+  if block.prints_ranges() and wording.gathering_caution(block.zones) is some(caution) {
     report.push(caution)
   }
 
-  report.push(
-    "Next flight: {advice_text(zones, advice.for_block(zones, survey.flights, uncertainties))}"
-  )
+  uncertainties = block.species.filter_map((_, finding) => finding.uncertainty)
+  suggestion = advice.for_block(block.zones, block.flights, uncertainties)
+  report.push("Next flight: {advice_text(block.zones, suggestion)}")
   report
 }
 
@@ -79,26 +42,17 @@ fn coverage(here: Effort) -> Text {
     + " {show_area(here.searched)} of {show_area(here.area)} ({percent.to_fixed(1)}%)"
 }
 
-fn species_lines(survey: Survey, estimate: Estimate, assessed: Uncertainty?) -> List<Text> {
+fn species_lines(zones: [Effort], species: Name, finding: Finding) -> List<Text> {
   claim result.size > 0
-    and is_headline(
-      result[0].bytes,
-      estimate.species,
-      estimate.zones.sum(zone => zone.population else 0),
-      assessed is not none,
-    )
+    and is_headline(result[0].bytes, species, finding.population, finding.range is not none)
 
-  range = assessed.map(doubt => doubt.range().rounded_around(estimate.population()))
-  var found: List<Text> = [headline(estimate.species, estimate.population(), range)]
-  for i, zone in estimate.zones {
-    if zone.population is some(population) {
-      found.push(
-        "  {survey.zones[i].name}: about {population}, from {zone.counts.sum()} on the strips"
-      )
-    }
+  var found: List<Text> = [headline(species, finding.population, finding.range)]
+  for at, here in finding.zones {
+    if zones[at].searched == 0 { continue }
+    found.push("  {zones[at].zone}: about {here.population}, from {here.on_strips} on the strips")
   }
 
-  for remark in warnings.remarks(survey, estimate) { found.push("  {wording.remark(remark)}") }
+  for remark in finding.remarks { found.push("  {wording.remark(remark)}") }
   found
 }
 

@@ -5,7 +5,7 @@ import ./values { show_time }
 fn report(caller: Caller) -> Text {
   block = caller.state.block("seronera")
   strips = caller.state.strips_of("seronera").map(((_, strip)) => strip)
-  lines(block, strips).join("\n")
+  lines(Findings("seronera", block, strips)).join("\n")
 }
 
 test "an empty strip counts as ground, and a blind period doesn't" {

@@ -27,9 +27,7 @@ fn on_herds(survey: Survey, estimate: Estimate) -> List<Remark> {
   if estimate.sightings < ample_sightings { return [:few_sightings(estimate.sightings)] }
 
   var found = List<Remark>()
-  if dominant_herds(survey, estimate) is some(few) {
-    found.push(:dominant_herds(few, estimate.sightings))
-  }
+  if dominant_herds(estimate) is some(few) { found.push(:dominant_herds(few, estimate.sightings)) }
 
   found + scarce_zones(survey, estimate)
 }
@@ -58,14 +56,11 @@ fn scarce_zones(survey: Survey, estimate: Estimate) -> List<Remark> {
 
 // The number of herds in the largest tenth, if they hold most of the animals. Where sizes are that
 // uneven, much of the population is in herds that are too rare to have been met.
-fn dominant_herds(survey: Survey, estimate: Estimate) -> Int? {
+fn dominant_herds(estimate: Estimate) -> Int? {
   var sizes = List<Int>()
-  for zone in survey.zones {
-    for sample in zone.samples {
-      for herd in sample.herds_of(estimate.species) {
-        if not herd.is_seen() { continue }
-        sizes.push(herd.animals(estimate.guessers.get(herd.observer)?.correction))
-      }
+  for herd in estimate.herds {
+    if herd.is_seen() {
+      sizes.push(herd.animals(estimate.guessers.get(herd.observer)?.correction))
     }
   }
 
