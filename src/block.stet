@@ -1,5 +1,5 @@
 // A survey block, apart from its strips: the zones that it's divided into, and the flights over it.
-import ./refusal { Refusal }
+import ./refusal { Refusal, no_such }
 import ./values { Area, Feet, Name, Side, Width }
 
 const max_zones = 50
@@ -27,32 +27,36 @@ pub fn Block.status(self) -> Str {
   if @is_closed { "closed" } else { "open" }
 }
 
-pub fn Block.zone_area(self, name: Name) -> Area {
-  @zones.get(name) else fail Refusal(:missing, "There's no zone {name}.")
+pub fn Block.flight(self, name: Name) -> Flight {
+  @flights.get(name) else fail no_such("flight", name)
 }
 
-pub fn Block.flight(self, name: Name) -> Flight {
-  @flights.get(name) else fail Refusal(:missing, "There's no flight {name}.")
+pub fn Block.check_has_zone(self, name: Name) {
+  if not @zones.has(name) { fail no_such("zone", name) }
+}
+
+pub fn Block.check_has_flight(self, name: Name) {
+  if not @flights.has(name) { fail no_such("flight", name) }
 }
 
 pub fn Block.set_zone(edit self, intent: Intent, name: Name, area: Area) {
   match intent {
     :add => check_addition("zone", name, @zones.has(name), @zones.size, max_zones)
-    :fix => _ = @zone_area(name)
+    :fix => @check_has_zone(name)
   }
 
   @zones[name] = area
 }
 
 pub fn Block.remove_zone(edit self, name: Name) {
-  _ = @zone_area(name)
+  @check_has_zone(name)
   @zones.retain((zone, _) => zone != name)
 }
 
 pub fn Block.set_flight(edit self, intent: Intent, name: Name, flight: Flight) {
   match intent {
     :add => check_addition("flight", name, @flights.has(name), @flights.size, max_flights)
-    :fix => _ = @flight(name)
+    :fix => @check_has_flight(name)
   }
 
   @flights[name] = flight

@@ -13,6 +13,8 @@ pub data Census { names: List<Name> }
       every i in 0..j { names[i] != names[j] }
     }
 
+// The field was called `blocks` until a census could list other censuses. It keeps that name on
+// disk, so that what was saved before then still opens.
 pub Census is store.Row { names as "blocks" }
 
 pub fn Census.new(name: Name, names: [Name]) -> Census {

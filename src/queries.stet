@@ -47,7 +47,7 @@ pub fn run(state: State, query: Query) -> Reply {
       Reply { summary: "Starting strip {key.1}.", next: :new_strip(key) }
     }
     :fix_strip(key) => {
-      _ = state.open_block(key.0)
+      state.check_is_open(key.0)
       Reply { ..show_strip(state, key), next: :strip(Visit(state, key), :track) }
     }
     :report(name) => report_on(state, name)

@@ -12,3 +12,5 @@ pub type Kind =
 pub data Refusal { kind: Kind, explanation: Text }
 
 pub fn Refusal.new(kind: Kind, explanation: Str) -> Refusal { Refusal { kind, explanation } }
+
+pub fn no_such(noun: Str, name: Str) -> Refusal { Refusal(:missing, "There's no {noun} {name}.") }

@@ -3,7 +3,7 @@ import server/saved_state
 import server/store
 import ./block { Block, Intent }
 import ./census { Census, are_sound, current_blocks, first_repeat, sound_after_change }
-import ./refusal { Refusal }
+import ./refusal { Refusal, no_such }
 import ./strip { Strip, Track }
 import ./values { BySide, Name }
 
@@ -162,17 +162,17 @@ fn State.is_open(self, name: Name) -> Bool {
 
 // ## Blocks
 
-pub fn State.block(self, name: Name) -> Block {
-  @blocks.get(name) else fail Refusal(:missing, "There's no block {name}.")
-}
+pub fn State.block(self, name: Name) -> Block { @blocks.get(name) else fail no_such("block", name) }
 
-pub fn State.open_block(self, name: Name) -> Block {
-  block = @block(name)
-  if block.is_closed {
+pub fn State.check_is_open(self, name: Name) {
+  if @block(name).is_closed {
     fail Refusal(:closed, "Block {name} is closed. To change it: reopen")
   }
+}
 
-  block
+fn State.open_block(self, name: Name) -> Block {
+  @check_is_open(name)
+  @block(name)
 }
 
 pub fn State.add_block(edit self, name: Name) {
@@ -233,7 +233,7 @@ pub fn State.remove_zone(edit self, block: Name, zone: Name) {
 pub spec fn State.saved_strip(self, key: StripKey) -> Strip? { @strips.row(key) }
 
 pub fn State.strip(self, key: StripKey) -> Strip {
-  @strips.get(key) else fail Refusal(:missing, "There's no strip {key.1}.")
+  @strips.get(key) else fail no_such("strip", key.1)
 }
 
 pub fn State.strip_id(self, key: StripKey) -> StripId {
@@ -301,27 +301,27 @@ pub fn State.edit_strip(edit self, key: StripKey, make_edit: fn(edit Strip) fail
 
 fn State.put_strip(edit self, key: StripKey, strip: Strip) {
   block = @open_block(key.0)
-  _ = block.zone_area(strip.zone)
-  _ = block.flight(strip.flight)
+  block.check_has_zone(strip.zone)
+  block.check_has_flight(strip.flight)
   @strips.put(key, strip)
 }
 
 pub fn State.remove_strip(edit self, key: StripKey) {
-  _ = @open_block(key.0)
-  _ = @strip(key)
+  @check_is_open(key.0)
+  if not @strips.has(key) { fail no_such("strip", key.1) }
   @strips.remove(key)
 }
 
 // ## Censuses
 
-fn State.census(self, name: Name) -> Census {
-  @censuses.get(name) else fail Refusal(:missing, "There's no census {name}.")
+fn State.check_has_census(self, name: Name) {
+  if not @censuses.has(name) { fail no_such("census", name) }
 }
 
 fn State.has_name(self, name: Name) -> Bool { @blocks.has(name) or @censuses.has(name) }
 
 fn State.check_has_name(self, name: Name) {
-  if not @has_name(name) { fail Refusal(:missing, "There's no census or block {name}.") }
+  if not @has_name(name) { fail no_such("census or block", name) }
 }
 
 // In alphabetical order.
@@ -369,7 +369,7 @@ fn State.names_in(self, name: Name) -> List<Name> { @censuses.get(name)?.names e
 pub fn State.set_census(edit self, intent: Intent, name: Name, census: Census) {
   claim if succeeds and (old self).has_sound_censuses() { @has_sound_censuses() }
 
-  if intent is :fix { _ = @census(name) }
+  if intent is :fix { @check_has_census(name) }
   if @blocks.has(name) {
     fail Refusal(:conflict, "There's a block {name}, so a census can't have that name.")
   }
@@ -427,7 +427,7 @@ fn State.check_can_add_census(self, name: Name) {
 pub fn State.remove_census(edit self, name: Name) {
   claim if succeeds and (old self).has_sound_censuses() { @has_sound_censuses() }
 
-  _ = @census(name)
+  @check_has_census(name)
   if @is_part(name) {
     fail Refusal(:conflict, "Census {name} is a part of these: {@wholes_of(name).join(" ")}")
   }
