@@ -1,10 +1,13 @@
-// A list of blocks and other censuses that are counted together. A census that's listed is a part,
-// and one that lists it is a whole.
+// A list of blocks and other censuses that are counted together, and all that makes such a list
+// good. A census that's listed is a part, and one that lists it is a whole.
 import server/store
-import ./refusal { Refusal }
+import ./census_specs { current_blocks }
+import ./refusal { Refusal, no_such }
+import ./state { State }
 import ./values { Name }
 
 const max_names = 50
+pub const max_blocks_per_census = 50
 
 pub data Census { names: List<Name> }
   where 1 <= names.size <= max_names
@@ -16,6 +19,11 @@ pub data Census { names: List<Name> }
 // The field was called `blocks` until a census could list other censuses. It keeps that name on
 // disk, so that what was saved before then still opens.
 pub Census is store.Row { names as "blocks" }
+
+pub fn Census.describe(self) -> Text { @names.join(" ") }
+
+// ## A good list
+// The checks are in the order that they're made, and a list is refused for the first that fails.
 
 pub fn Census.new(name: Name, names: [Name]) -> Census {
   if not 1 <= names.size <= max_names {
@@ -29,7 +37,50 @@ pub fn Census.new(name: Name, names: [Name]) -> Census {
   Census { names }
 }
 
-pub fn Census.describe(self) -> Text { @names.join(" ") }
+// Takes the state without the new list, so a new census can't list itself.
+pub fn check_names_exist(state: State, census: Census) {
+  for listed in census.names { check_has_name(state, listed) }
+}
+
+// Takes the state with the new list in it, since a part's list is in its wholes' blocks too.
+pub fn check_with_others(state: State, name: Name, census: Census) {
+  check_one_level(state, name, census)
+  changed = with_wholes(state, name).sorted()
+  check_sizes(state, changed)
+  check_no_repeats(state, changed)
+}
+
+fn check_has_name(state: State, name: Name) {
+  if not state.has_name(name) { fail no_such("census or block", name) }
+}
+
+fn check_one_level(state: State, name: Name, census: Census) {
+  var at_fault = census.names.filter(listed => is_whole(state, listed))
+  if is_part_and_whole(state, name) { at_fault.push_unique(name) }
+  if not at_fault.is_empty() {
+    names = at_fault.sorted().join(" ")
+    fail Refusal(:conflict, "These censuses would be both a part and a whole: {names}")
+  }
+}
+
+fn check_sizes(state: State, censuses: [Name]) {
+  too_large = censuses.filter(census => blocks_under(state, census).size > max_blocks_per_census)
+  if not too_large.is_empty() {
+    fail Refusal(
+      :invalid,
+      "These censuses would have more than {max_blocks_per_census} blocks: {too_large.join(" ")}",
+    )
+  }
+}
+
+// If two of a whole's names shared a block, the sum of their figures would count it twice.
+fn check_no_repeats(state: State, censuses: [Name]) {
+  repeats =
+    censuses.filter_map(census => "{try first_repeat(blocks_under(state, census))} in {census}")
+  if not repeats.is_empty() {
+    fail Refusal(:conflict, "These blocks would be counted twice: {repeats.join(", ")}")
+  }
+}
 
 pub fn first_repeat(names: [Name]) -> Name? {
   claim (result is none) == every j in 0..names.size {
@@ -43,58 +94,40 @@ pub fn first_repeat(names: [Name]) -> Name? {
   none
 }
 
-// ## What's claimed of all the censuses together
+// ## Parts and wholes
 
-// A block stands for itself.
-pub spec fn current_list(lists: SpecMap<Name, Census>, name: Name) -> [Name] {
-  if lists.get(name) is some(census) { census.names } else { [name] }
+pub fn with_wholes(state: State, name: Name) -> List<Name> { state.wholes_of(name) + [name] }
+
+pub fn is_part(state: State, census: Name) -> Bool { not state.wholes_of(census).is_empty() }
+
+pub fn is_whole(state: State, name: Name) -> Bool {
+  state.censuses.get(name) is some(census)
+    and census.names.any(listed => state.censuses.has(listed))
 }
 
-// The blocks of each name in turn.
-pub spec fn current_blocks(lists: SpecMap<Name, Census>, name: Name) -> [Name] {
-  current_list(lists, name).flat_map(listed => current_list(lists, listed))
+pub fn is_part_and_whole(state: State, name: Name) -> Bool {
+  is_whole(state, name) and is_part(state, name)
 }
 
-spec fn has_one_level(lists: SpecMap<Name, Census>) -> Bool {
-  every name: Name {
-    every listed in current_list(lists, name) {
-      every block in current_list(lists, listed) { not lists.has(block) }
-    }
-  }
+// A block stands for a census of one.
+pub fn blocks_in(state: State, name: Name) -> List<Name> {
+  claim succeeds == (state.blocks.has(name) or state.censuses.has(name))
+  claim if succeeds { result == current_blocks(state.lists(), name) }
+
+  // No block is there twice.
+  claim if succeeds { result.all_distinct(block => block) }
+
+  check_has_name(state, name)
+  blocks = blocks_under(state, name)
+  if first_repeat(blocks) is not none { panic("no census is saved with a block twice") }
+  blocks
 }
 
-spec fn can_be_totaled(blocks: [Name]) -> Bool {
-  blocks.size <= 50 and blocks.all_distinct(block => block)
+// A whole saves only its parts' names, so it has no copy of their lists that could go out of date.
+pub fn blocks_under(state: State, name: Name) -> List<Name> {
+  claim result == current_blocks(state.lists(), name)
+
+  names_in(state, name).flat_map(listed => names_in(state, listed))
 }
 
-pub spec fn are_sound(lists: SpecMap<Name, Census>) -> Bool {
-  has_one_level(lists) and every name: Name {
-    if lists.has(name) { can_be_totaled(current_blocks(lists, name)) }
-  }
-}
-
-// After one census has changed, it's enough to count its blocks and its wholes'.
-pub proof fn sound_after_change(
-  before: SpecMap<Name, Census>,
-  after: SpecMap<Name, Census>,
-  changed: Name,
-) {
-  require are_sound(before), has_one_level(after)
-  require every name: Name {
-    name == changed or identical(after.get(name), before.get(name))
-  }
-
-  require every name: Name {
-    if after.get(name) is some(census) and (name == changed or census.names.has(changed)) {
-      can_be_totaled(current_blocks(after, name))
-    }
-  }
-
-  claim are_sound(after)
-
-  prove every name: Name {
-    if after.get(name) is some(census) and name != changed and not census.names.has(changed) {
-      identical(current_blocks(after, name), current_blocks(before, name))
-    }
-  }
-}
+fn names_in(state: State, name: Name) -> List<Name> { state.censuses.get(name)?.names else [name] }

@@ -1,4 +1,5 @@
 // The requests that only read.
+import ./census { blocks_in }
 import ./comparison
 import ./dialogue { Reply, Visit }
 import ./findings { Findings }
@@ -24,15 +25,15 @@ pub fn run(state: State, query: Query) -> Reply {
 
   // Only closed blocks get a total, which adds up the figures in their own reports, once each.
   claim if succeeds and query is :total(name) {
-    state.blocks_in(name) returns names
+    blocks_in(state, name) returns names
       and are_closed(state, names)
       and is_total_of(result.details, state, names)
   }
 
   // Only closed blocks are compared, and never with themselves.
   claim if succeeds and query is :compare(earlier, later) {
-    state.blocks_in(earlier) returns before
-      and state.blocks_in(later) returns after
+    blocks_in(state, earlier) returns before
+      and blocks_in(state, later) returns after
       and are_comparable(state, before, after)
   }
 
@@ -105,12 +106,12 @@ fn report_on(state: State, name: Name) -> Reply {
 
 fn total_of(state: State, name: Name) -> Reply {
   claim if succeeds {
-    state.blocks_in(name) returns names
+    blocks_in(state, name) returns names
       and are_closed(state, names)
       and is_total_of(result.details, state, names)
   }
 
-  names = state.blocks_in(name)
+  names = blocks_in(state, name)
   check_closed(state, names)
   blocks = findings_of(state, names)
   details = total.lines(blocks)
@@ -127,12 +128,12 @@ fn total_of(state: State, name: Name) -> Reply {
 
 fn compare(state: State, earlier: Name, later: Name) -> Reply {
   claim if succeeds {
-    state.blocks_in(earlier) returns first
-      and state.blocks_in(later) returns second
+    blocks_in(state, earlier) returns first
+      and blocks_in(state, later) returns second
       and are_comparable(state, first, second)
   }
 
-  (earlier_names, later_names) = (state.blocks_in(earlier), state.blocks_in(later))
+  (earlier_names, later_names) = (blocks_in(state, earlier), blocks_in(state, later))
   check_closed(state, earlier_names + later_names.filter(name => not earlier_names.has(name)))
   in_both = earlier_names.filter(name => later_names.has(name))
   if not in_both.is_empty() {

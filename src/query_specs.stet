@@ -1,7 +1,7 @@
 // What queries.stet claims of reports, totals and comparisons, in terms of the saved strips, and
 // the lemmas that prove it. None of this runs.
 import ./block { Block }
-import ./census { current_blocks, current_list }
+import ./census_specs { current_blocks, current_list }
 import ./findings { Findings, are_findings_of }
 import ./method
 import ./report

@@ -2,7 +2,11 @@
 import server/saved_state
 import server/store
 import ./block { Block, Intent }
-import ./census { Census, are_sound, current_blocks, first_repeat, sound_after_change }
+import ./census {
+  Census, blocks_under, check_names_exist, check_with_others, first_repeat, is_part,
+  is_part_and_whole, is_whole, max_blocks_per_census, with_wholes,
+}
+import ./census_specs { are_sound, has_sound_censuses, sound_after_change }
 import ./refusal { Refusal, no_such }
 import ./strip { Strip, Track }
 import ./values { BySide, Name }
@@ -10,7 +14,6 @@ import ./values { BySide, Name }
 const max_blocks = 10_000
 const max_strips_per_block = 1_000
 const max_censuses = 1_000
-const max_blocks_per_census = 50
 
 // A block's name, and then a strip's.
 pub type StripKey = (Name, Name)
@@ -106,7 +109,7 @@ pub State is saved_state.Stored {
     proved require kept_places_stay
 
     names_exist = after.censuses.all_changes(before.censuses, (name, _, later) => {
-      census = later else return not after.is_part(name)
+      census = later else return not is_part(after, name)
       census.names.all(listed => after.has_name(listed))
     })
 
@@ -115,7 +118,7 @@ pub State is saved_state.Stored {
 
     has_one_level = after.censuses.all_changes(before.censuses, (name, _, later) => {
       census = later else return true
-      not after.is_part_and_whole(name) and not census.names.any(listed => after.is_whole(listed))
+      not is_part_and_whole(after, name) and not census.names.any(listed => is_whole(after, listed))
     })
 
     kept_one_level = tx.keeps_rule("no census is both a part and a whole", has_one_level)
@@ -124,8 +127,8 @@ pub State is saved_state.Stored {
     // A change to a part is a change to its wholes' blocks too.
     can_be_totaled = after.censuses.all_changes(
       before.censuses,
-      (name, _, later) => later is none or after.with_wholes(name).all(census => {
-        blocks = after.blocks_under(census)
+      (name, _, later) => later is none or with_wholes(after, name).all(census => {
+        blocks = blocks_under(after, census)
         blocks.size <= max_blocks_per_census and first_repeat(blocks) is none
       }),
     )
@@ -147,7 +150,7 @@ pub State is saved_state.Stored {
 
     // The rules above look only at what changed. This says that they're enough for every census.
     if not tx.skips_proof {
-      proved require if before.has_sound_censuses() { after.has_sound_censuses() }
+      proved require if has_sound_censuses(before) { has_sound_censuses(after) }
     }
   }
 }
@@ -318,14 +321,10 @@ fn State.check_has_census(self, name: Name) {
   if not @censuses.has(name) { fail no_such("census", name) }
 }
 
-fn State.has_name(self, name: Name) -> Bool { @blocks.has(name) or @censuses.has(name) }
-
-fn State.check_has_name(self, name: Name) {
-  if not @has_name(name) { fail no_such("census or block", name) }
-}
+pub fn State.has_name(self, name: Name) -> Bool { @blocks.has(name) or @censuses.has(name) }
 
 // In alphabetical order.
-fn State.wholes_of(self, part: Name) -> List<Name> {
+pub fn State.wholes_of(self, part: Name) -> List<Name> {
   claim every whole: Name {
     result.has(whole) == (@censuses.row(whole) is some(census) and census.names.has(part))
   }
@@ -333,41 +332,8 @@ fn State.wholes_of(self, part: Name) -> List<Name> {
   @censuses.all_with_key(it => it.listed, part).keys()
 }
 
-fn State.with_wholes(self, name: Name) -> List<Name> { @wholes_of(name) + [name] }
-
-fn State.is_part(self, census: Name) -> Bool { not @wholes_of(census).is_empty() }
-
-fn State.is_whole(self, name: Name) -> Bool {
-  @censuses.get(name) is some(census) and census.names.any(listed => @censuses.has(listed))
-}
-
-fn State.is_part_and_whole(self, name: Name) -> Bool { @is_whole(name) and @is_part(name) }
-
-// A block stands for a census of one.
-pub fn State.blocks_in(self, name: Name) -> List<Name> {
-  claim succeeds == (@blocks.has(name) or @censuses.has(name))
-  claim if succeeds { result == current_blocks(@lists(), name) }
-
-  // No block is there twice.
-  claim if succeeds { result.all_distinct(block => block) }
-
-  @check_has_name(name)
-  blocks = @blocks_under(name)
-  if first_repeat(blocks) is not none { panic("no census is saved with a block twice") }
-  blocks
-}
-
-// A whole saves only its parts' names, so it has no copy of their lists that could go out of date.
-fn State.blocks_under(self, name: Name) -> List<Name> {
-  claim result == current_blocks(@lists(), name)
-
-  @names_in(name).flat_map(listed => @names_in(listed))
-}
-
-fn State.names_in(self, name: Name) -> List<Name> { @censuses.get(name)?.names else [name] }
-
 pub fn State.set_census(edit self, intent: Intent, name: Name, census: Census) {
-  claim if succeeds and (old self).has_sound_censuses() { @has_sound_censuses() }
+  claim if succeeds and has_sound_censuses(old self) { has_sound_censuses(self) }
 
   if intent is :fix { @check_has_census(name) }
   if @blocks.has(name) {
@@ -375,42 +341,11 @@ pub fn State.set_census(edit self, intent: Intent, name: Name, census: Census) {
   }
 
   if intent is :add { @check_can_add_census(name) }
-  for listed in census.names { @check_has_name(listed) }
+  check_names_exist(self, census)
   @censuses.put(name, census)
-  @check_one_level(name, census)
-
-  changed = @with_wholes(name).sorted()
-  @check_sizes(changed)
-  @check_no_repeats(changed)
-  prove if (old self).has_sound_censuses() { are_sound(@lists()) } by {
+  check_with_others(self, name, census)
+  prove if has_sound_censuses(old self) { are_sound(@lists()) } by {
     sound_after_change((old self).lists(), @lists(), name)
-  }
-}
-
-fn State.check_one_level(self, name: Name, census: Census) {
-  var at_fault = census.names.filter(listed => @is_whole(listed))
-  if @is_part_and_whole(name) { at_fault.push_unique(name) }
-  if not at_fault.is_empty() {
-    names = at_fault.sorted().join(" ")
-    fail Refusal(:conflict, "These censuses would be both a part and a whole: {names}")
-  }
-}
-
-fn State.check_sizes(self, censuses: [Name]) {
-  too_large = censuses.filter(census => @blocks_under(census).size > max_blocks_per_census)
-  if not too_large.is_empty() {
-    fail Refusal(
-      :invalid,
-      "These censuses would have more than {max_blocks_per_census} blocks: {too_large.join(" ")}",
-    )
-  }
-}
-
-// If two of a whole's names shared a block, the sum of their figures would count it twice.
-fn State.check_no_repeats(self, censuses: [Name]) {
-  repeats = censuses.filter_map(census => "{try first_repeat(@blocks_under(census))} in {census}")
-  if not repeats.is_empty() {
-    fail Refusal(:conflict, "These blocks would be counted twice: {repeats.join(", ")}")
   }
 }
 
@@ -425,33 +360,19 @@ fn State.check_can_add_census(self, name: Name) {
 }
 
 pub fn State.remove_census(edit self, name: Name) {
-  claim if succeeds and (old self).has_sound_censuses() { @has_sound_censuses() }
+  claim if succeeds and has_sound_censuses(old self) { has_sound_censuses(self) }
 
   @check_has_census(name)
-  if @is_part(name) {
+  if is_part(self, name) {
     fail Refusal(:conflict, "Census {name} is a part of these: {@wholes_of(name).join(" ")}")
   }
 
   @censuses.remove(name)
-  prove if (old self).has_sound_censuses() { are_sound(@lists()) } by {
+  prove if has_sound_censuses(old self) { are_sound(@lists()) } by {
     sound_after_change((old self).lists(), @lists(), name)
   }
 }
 
-// ## What's claimed of censuses
-
 pub spec fn State.lists(self) -> SpecMap<Name, Census> { @censuses.contents() }
 
-spec fn State.lists_only_what_exists(self) -> Bool {
-  every name: Name {
-    if @censuses.row(name) is some(census) {
-      every listed in census.names {
-        @blocks.row(listed) is not none or @censuses.row(listed) is not none
-      }
-    }
-  }
-}
-
-spec fn State.has_sound_censuses(self) -> Bool { @lists_only_what_exists() and are_sound(@lists()) }
-
-pub proof fn new_state_is_sound() { claim State {}.has_sound_censuses() }
+pub proof fn new_state_is_sound() { claim has_sound_censuses(State {}) }
