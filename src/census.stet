@@ -1,7 +1,7 @@
 // A list of blocks and other censuses that are counted together, and all that makes such a list
 // good. A census that's listed is a part, and one that lists it is a whole.
 import server/store
-import ./census_specs { current_blocks }
+import ./census_specs { can_be_totaled, current_blocks, is_on_one_level }
 import ./refusal { Refusal, no_such }
 import ./state { State }
 import ./values { Name }
@@ -44,6 +44,13 @@ pub fn check_names_exist(state: State, census: Census) {
 
 // Takes the state with the new list in it, since a part's list is in its wholes' blocks too.
 pub fn check_with_others(state: State, name: Name, census: Census) {
+  claim if succeeds { is_on_one_level(state.lists(), name, census) }
+  claim if succeeds {
+    every changed in with_wholes(state, name) {
+      can_be_totaled(current_blocks(state.lists(), changed))
+    }
+  }
+
   check_one_level(state, name, census)
   changed = with_wholes(state, name).sorted()
   check_sizes(state, changed)

@@ -21,7 +21,18 @@ spec fn has_one_level(lists: SpecMap<Name, Census>) -> Bool {
   }
 }
 
-spec fn can_be_totaled(blocks: [Name]) -> Bool {
+spec fn lists_only_blocks(lists: SpecMap<Name, Census>, name: Name) -> Bool {
+  every listed in current_list(lists, name) { not lists.has(listed) }
+}
+
+// It lists no whole, and if it's a part, then it lists no census at all.
+pub spec fn is_on_one_level(lists: SpecMap<Name, Census>, name: Name, census: Census) -> Bool {
+  (every listed in census.names { lists_only_blocks(lists, listed) }) and every whole: Name {
+    if lists.get(whole) is some(other) and other.names.has(name) { lists_only_blocks(lists, name) }
+  }
+}
+
+pub spec fn can_be_totaled(blocks: [Name]) -> Bool {
   blocks.size <= 50 and blocks.all_distinct(block => block)
 }
 

@@ -2,7 +2,7 @@
 import ./census { blocks_in }
 import ./comparison
 import ./dialogue { Reply, Visit }
-import ./findings { Findings }
+import ./findings { Findings, are_findings_of }
 import ./listing
 import ./protocol { Query }
 import ./query_specs {
@@ -97,6 +97,11 @@ fn show_strip(state: State, key: StripKey) -> Reply {
 }
 
 fn report_on(state: State, name: Name) -> Reply {
+  claim if succeeds {
+    state.block(name).is_closed
+      and is_report_on(result.details, state.block(name), strips_in(state, name))
+  }
+
   if not state.block(name).is_closed {
     fail Refusal(:open, "Block {name} is open. For its report: close")
   }
@@ -172,6 +177,12 @@ fn findings_of(state: State, names: [Name]) -> List<Findings> {
 }
 
 fn findings_in(state: State, name: Name) -> Findings {
+  claim if succeeds {
+    result.block == name
+      and state.blocks.row(name) is some(block)
+      and are_findings_of(result, block, strips_in(state, name))
+  }
+
   // A `map` would copy every sighting.
   var strips = List<Strip>()
   for (_, strip) in take state.strips_of(name) { strips.push(strip) }

@@ -1,4 +1,6 @@
-// The stored data, and the rules that every change to it has to follow.
+// The stored data, and the changes that can be made to it.
+part state_rules
+
 import server/saved_state
 import server/store
 import ./block { Block, Intent }
@@ -53,115 +55,6 @@ pub State is store.Tables
 pub const database = saved_state.Database<State>.new()
 
 pub fn State.new() -> State { State {} }
-
-pub State is saved_state.Stored {
-  // This runs after every change, and nothing is saved if a rule is broken.
-  fn rules(before: State, after: State, edit tx: saved_state.Tx) {
-    strips_stay = after.strips.all_changes(
-      before.strips,
-      (key, _, _) => before.is_open(key.0) and after.is_open(key.0),
-    )
-    kept_strips_stay = tx.keeps_rule("only an open block's strips can change", strips_stay)
-    proved require kept_strips_stay
-
-    blocks_stay = after.blocks.all_changes(before.blocks, (_, earlier, later) => {
-      if earlier is some(block) and block.is_closed {
-        later == some(Block { ..block, is_closed: false })
-      } else {
-        true
-      }
-    })
-
-    kept_blocks_stay = tx.keeps_rule("a closed block can only be reopened", blocks_stay)
-    proved require kept_blocks_stay
-
-    all_finished = after.blocks.all_changes(
-      before.blocks,
-      (name, _, _) => after.is_open(name) or after.strips.count_by(it => it.unfinished, name) == 0,
-    )
-    kept_all_finished = tx.keeps_rule("a closed block has no unfinished strip", all_finished)
-    proved require kept_all_finished
-
-    // A report goes through the block's zones, so it would miss a strip that's in none of them.
-    strips_placed = after.strips.all_changes(before.strips, (key, _, later) => {
-      if later is some(strip) {
-        after.blocks.get(key.0) is some(block) and has_place(block, strip)
-      } else {
-        true
-      }
-    })
-
-    kept_strips_placed = tx.keeps_rule("a strip's zone and flight are in its block", strips_placed)
-    proved require kept_strips_placed
-
-    places_stay = after.blocks.all_changes(before.blocks, (name, earlier, later) => {
-      was = earlier else return true
-      now = later else return false
-      was.flights.all((flight, _) => now.flights.has(flight))
-        and was.zones.all(
-          (zone, _) => now.zones.has(zone)
-            or after.strips.count_by(it => it.zone, (name, zone)) == 0
-        )
-    })
-
-    kept_places_stay =
-      tx.keeps_rule("a block, a flight and a zone with strips are never removed", places_stay)
-    proved require kept_places_stay
-
-    names_exist = after.censuses.all_changes(before.censuses, (name, _, later) => {
-      census = later else return not is_part(after, name)
-      census.names.all(listed => after.has_name(listed))
-    })
-
-    kept_names_exist = tx.keeps_rule("a census lists only names that exist", names_exist)
-    proved require kept_names_exist
-
-    has_one_level = after.censuses.all_changes(before.censuses, (name, _, later) => {
-      census = later else return true
-      not is_part_and_whole(after, name) and not census.names.any(listed => is_whole(after, listed))
-    })
-
-    kept_one_level = tx.keeps_rule("no census is both a part and a whole", has_one_level)
-    proved require kept_one_level
-
-    // A change to a part is a change to its wholes' blocks too.
-    can_be_totaled = after.censuses.all_changes(
-      before.censuses,
-      (name, _, later) => later is none or with_wholes(after, name).all(census => {
-        blocks = blocks_under(after, census)
-        blocks.size <= max_blocks_per_census and first_repeat(blocks) is none
-      }),
-    )
-
-    kept_can_be_totaled = tx.keeps_rule("a census has up to 50 blocks, once each", can_be_totaled)
-    proved require kept_can_be_totaled
-
-    names_differ = after.censuses.all_changes(
-      before.censuses,
-      (name, _, later) => later is none or not after.blocks.has(name),
-    )
-      and after.blocks.all_changes(
-        before.blocks,
-        (name, earlier, _) => earlier is not none or not after.censuses.has(name),
-      )
-
-    kept_names_differ = tx.keeps_rule("a census and a block can't share a name", names_differ)
-    proved require kept_names_differ
-
-    // The rules above look only at what changed. This says that they're enough for every census.
-    if not tx.skips_proof {
-      proved require if has_sound_censuses(before) { has_sound_censuses(after) }
-    }
-  }
-}
-
-fn has_place(block: Block, strip: Strip) -> Bool {
-  block.zones.has(strip.zone) and block.flights.has(strip.flight)
-}
-
-fn State.is_open(self, name: Name) -> Bool {
-  @blocks.get(name) is some(block) and not block.is_closed
-}
 
 // ## Blocks
 
