@@ -1,5 +1,5 @@
 import random
-import ./helpers { Caller, in_block }
+import ./helpers { Caller }
 
 // A caller who is still at the first question, on a server with the blocks a, b and c.
 fn with_blocks() -> Caller {
@@ -84,7 +84,8 @@ test "census commands work anywhere outside a strip, and leave the caller there"
 }
 
 test "in a strip, census is just a word" {
-  var caller = in_block()
+  var caller = Caller {}
+  caller.start_block("seronera", :plains_800_strips_4)
   caller.enter(["zone census 5", "strip 1", "census am 10 3:20"])
   expect caller.refusal("census wet seronera") == "invalid"
   expect caller.refusal("censuses") == "invalid"

@@ -1,5 +1,5 @@
 import random
-import ./helpers { Caller, in_block, lines_to_sightings }
+import ./helpers { Caller, lines_to_sightings }
 
 // ## Zones and flights
 
@@ -22,7 +22,8 @@ test "a new block asks for a zone and then a flight" {
 }
 
 test "a zone or a flight is replaced only on purpose" {
-  var caller = in_block()
+  var caller = Caller {}
+  caller.start_block("seronera", :plains_800_strips_4)
   expect caller.refusal("zone plains 5") == "conflict"
   expect caller.refusal("flight am 350 neema 100 juma 100") == "conflict"
   expect caller.refusal("fix zone hills 5") == "missing"
@@ -39,7 +40,8 @@ test "a zone or a flight is replaced only on purpose" {
 }
 
 test "a malformed zone or flight is refused" {
-  var caller = in_block()
+  var caller = Caller {}
+  caller.start_block("seronera", :plains_800_strips_4)
   line = each(
     "zone hills",
     "zone hills 0",
@@ -57,7 +59,8 @@ test "a malformed zone or flight is refused" {
 }
 
 test "a block holds 50 zones and 200 flights, which can still be fixed" {
-  var caller = in_block()
+  var caller = Caller {}
+  caller.start_block("seronera", :plains_800_strips_4)
   for i in 1..50 { caller.enter(["zone z{i} 1"]) }
   for i in 1..200 { caller.enter(["flight f{i} 300 a 1 b 1"]) }
   expect caller.refusal("zone more 1") == "full"
@@ -75,7 +78,8 @@ test "the server holds 10,000 blocks" {
 // ## Tracks and heights
 
 test "a strip is entered a question at a time" {
-  var caller = in_block()
+  var caller = Caller {}
+  caller.start_block("seronera", :plains_800_strips_4)
   caller.enter(["strip 1"])
   expect caller.question() == "track"
   expect caller.send("plains am 24 8:00")
@@ -93,7 +97,8 @@ test "a strip is entered a question at a time" {
 }
 
 test "a bad track is refused, and asked for again" {
-  var caller = in_block()
+  var caller = Caller {}
+  caller.start_block("seronera", :plains_800_strips_4)
   caller.enter(["strip 1"])
   (line, kind) = each(
     ("done", "invalid"),
@@ -113,7 +118,8 @@ test "a bad track is refused, and asked for again" {
 }
 
 test "a strip that was left can be finished, and follows a fix to its flight" {
-  var caller = in_block()
+  var caller = Caller {}
+  caller.start_block("seronera", :plains_800_strips_4)
   caller.enter(["strip 1", "plains am 10 3:20", "leave"])
   expect caller.send("show").ends_with("strip 1: zone plains, unfinished")
 
@@ -133,7 +139,8 @@ test "a strip that was left can be finished, and follows a fix to its flight" {
 }
 
 test "the offer to keep a strip's heights is made only if it has some" {
-  var caller = in_block()
+  var caller = Caller {}
+  caller.start_block("seronera", :plains_800_strips_4)
   caller.enter(["strip 1", "plains am 10 3:20"])
   expect not dialogue.prompt(caller.state, caller.place).contains("done")
   caller.enter(["300", "leave", "fix strip 1", "done"])
@@ -141,7 +148,8 @@ test "the offer to keep a strip's heights is made only if it has some" {
 }
 
 test "a zone can't be dropped while it has strips" {
-  var caller = in_block()
+  var caller = Caller {}
+  caller.start_block("seronera", :plains_800_strips_4)
   caller.enter(["strip 1", "plains am 10 3:20", "leave"])
   expect caller.refusal("drop zone plains") == "conflict"
   caller.enter(["drop strip 1", "drop zone plains"])
@@ -153,7 +161,8 @@ test "a zone can't be dropped while it has strips" {
 
 // A caller who is being asked for the blind periods of a strip of 4 km2, flown in 3:20.
 fn at_blind_periods() -> Caller {
-  var caller = in_block()
+  var caller = Caller {}
+  caller.start_block("seronera", :plains_800_strips_4)
   caller.enter(["strip 1", "plains am 10 3:20", "300"])
   caller
 }
@@ -274,8 +283,8 @@ test "a sighting undoes its own side's sign-off, and a photograph doesn't" {
 
 test "a track undoes the sign-offs even as it was, but a repeated blind period or a flight doesn't" {
   var caller = Caller {}
-  caller.start_block("a")
-  caller.enter(["strip 1", "plains am 24 8:00", "300", "left 2:00 3:00", "done", "done"])
+  caller.start_block("a", :plains_720_strips_7_2)
+  caller.fly("plains", [], blind: ["left 2:00 3:00"])
   caller.enter(["fix strip 1", "done", "done", "left 2:00 3:00", "leave"])
   caller.enter(["fix flight am 300 asha 100 juma 150"])
   expect caller.send("show").ends_with("strip 1: zone plains, 5.7 km2 searched, 0 sightings")
@@ -309,7 +318,8 @@ test "plain done names each side that another call has changed, and how to sign 
 }
 
 test "a side is signed off only at the sightings" {
-  var caller = in_block()
+  var caller = Caller {}
+  caller.start_block("seronera", :plains_800_strips_4)
   caller.enter(["strip 1"])
   for answer in ["plains am 10 3:20", "300", "done"] {
     expect caller.refusal("done left") == "invalid"
@@ -323,7 +333,8 @@ test "a side is signed off only at the sightings" {
 // ## Closing
 
 test "a block can't be closed while a strip is half entered" {
-  var caller = in_block()
+  var caller = Caller {}
+  caller.start_block("seronera", :plains_800_strips_4)
   caller.fly("plains", ["left 0:10 topi 8"])
   caller.enter(["strip 2", "plains am 10 3:20", "300", "done", "leave"])
   caller.enter(["fix strip 1", "done", "310", "leave"])
@@ -336,7 +347,8 @@ test "a block can't be closed while a strip is half entered" {
 }
 
 test "each change to a finished strip but a photograph holds up the close" {
-  var caller = in_block()
+  var caller = Caller {}
+  caller.start_block("seronera", :plains_800_strips_4)
   caller.fly("plains", ["left 0:10 topi 8"], blind: ["right 1:00 2:00"])
   (questions_skipped, change) = each(
     (0, "plains am 11 3:20"),
@@ -353,7 +365,8 @@ test "each change to a finished strip but a photograph holds up the close" {
 }
 
 test "a photograph changes one line of its strip, and doesn't finish it" {
-  var caller = in_block()
+  var caller = Caller {}
+  caller.start_block("seronera", :plains_800_strips_4)
   caller.fly("plains", ["left 0:10 topi 80", "left 0:10 topi 80"], blind: ["right 1:00 2:00"])
   if each(true, false) { caller.enter(["fix strip 1", "done", "310", "leave"]) }
   before = caller.send("show 1")
@@ -367,7 +380,8 @@ test "a photograph changes one line of its strip, and doesn't finish it" {
 }
 
 test "a closed block stays as it is until it's reopened" {
-  var caller = in_block()
+  var caller = Caller {}
+  caller.start_block("seronera", :plains_800_strips_4)
   caller.enter(["zone hills 5"])
   caller.fly("plains", ["left 0:10 topi 80"])
   report = caller.send("close")
@@ -392,7 +406,8 @@ test "a closed block stays as it is until it's reopened" {
 }
 
 test "blocks don't share strips, even if one's name begins another's" {
-  var caller = in_block()
+  var caller = Caller {}
+  caller.start_block("seronera", :plains_800_strips_4)
   caller.fly("plains", ["left 0:10 topi 8"])
   caller.enter(["new sero", "zone plains 800", "flight am 300 asha 200 juma 200"])
   caller.enter(["strip 1", "plains am 10 3:20", "leave", "use seronera"])
@@ -438,7 +453,9 @@ const likely_lines: List<Text> = [
 ]
 
 test "two callers can't get the server into a state that it can't show or report on" (seed: u64) {
-  var rng = random.new(seed), caller = in_block(), other_place = copy caller.place
+  var rng = random.new(seed), caller = Caller {}
+  caller.start_block("seronera", :plains_800_strips_4)
+  var other_place = copy caller.place
   for _ in 0..300 {
     if rng.below(8) == 0 { swap(edit caller.place, edit other_place) }
     _ = caller.send(likely_lines[rng.below(likely_lines.size)])
@@ -468,7 +485,8 @@ table answer_to(question: Str) -> Str {
 }
 
 test "an answer changes only the strip that its caller went into, whatever others do" (seed: u64) {
-  var rng = random.new(seed), caller = in_block()
+  var rng = random.new(seed), caller = Caller {}
+  caller.start_block("seronera", :plains_800_strips_4)
   in_the_block = copy caller.place
   var places = List.filled(3, in_the_block), has_strip = [false; 3]
   for _ in 0..100 {
@@ -497,7 +515,8 @@ test "an answer changes only the strip that its caller went into, whatever other
 }
 
 test "no line makes the server panic" (words: List<Text>) {
-  var caller = in_block()
+  var caller = Caller {}
+  caller.start_block("seronera", :plains_800_strips_4)
   for next in ["strip 1", "plains am 10 3:20", "300", "done", "done"] {
     var trial = copy caller
     _ = trial.send(words.join(" "))

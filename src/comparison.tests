@@ -1,4 +1,4 @@
-import ./helpers { Caller, block_lines, with_censuses }
+import ./helpers { Caller, with_censuses }
 
 fn gnu_line(edit caller: Caller, names: Str) -> Text {
   reply = caller.send("compare {names}")
@@ -32,16 +32,12 @@ test "the verdict goes by the range of the change, and not by whether two ranges
 
 // ## A species under two names
 
-fn count_as(edit caller: Caller, block: Str, species: Str) {
-  for line in block_lines(block, [8, 10, 12, 9, 11]) {
-    caller.enter([line.replace("gnu", species)])
-  }
-}
+const many = [8, 10, 12, 9, 11]
 
 test "a rise or a fall names a block that calls the species something else" {
   var caller = Caller {}
-  for block in ["a", "b", "c"] { count_as(edit caller, block, "gnu") }
-  count_as(edit caller, "d", "wildebeest")
+  for block in ["a", "b", "c"] { caller.count_block(block, many) }
+  caller.count_block("d", many, species: "wildebeest")
   caller.enter(["census old a b", "census later c d"])
   expect caller.send("compare old later").ends_with("""
     gnu: 20000 to 10000, -50%, 95% range -61% to -36%: fell
@@ -57,7 +53,7 @@ test "a rise or a fall names a block that calls the species something else" {
 
 test "a block whose only herd was photographed as 0 is named for its warning, and not its names" {
   var caller = Caller {}
-  for block in ["a", "b", "c"] { caller.count_block(block, [8, 10, 12, 9, 11]) }
+  for block in ["a", "b", "c"] { caller.count_block(block, many) }
   caller.count_block("d", [0, 0, 0, 0, 0], ["left 1:00 gnu 5 photo 0"])
   caller.count_block("e", [0, 0, 0, 0, 0])
   caller.enter(["census old a b", "census later c d", "census last c e"])
@@ -82,9 +78,9 @@ test "a rise or a fall ends by naming each block with none seen, and nothing els
   var caller = Caller {}, unseen = List<Str>()
   for at, name in ["w", "z", "y", "x"] {
     match blocks[at] {
-      :many => count_as(edit caller, name, "gnu")
+      :many => caller.count_block(name, many)
       :few => caller.count_block(name, [2, 4, 3, 3, 3])
-      :renamed => count_as(edit caller, name, "wildebeest")
+      :renamed => caller.count_block(name, many, species: "wildebeest")
       :empty => caller.count_block(name, [0, 0, 0, 0, 0])
     }
 

@@ -7,7 +7,12 @@ import ./protocol
 import ./queries
 import ./state { State }
 
-pub data Caller { state: State = State.new(), place: Place = :lobby, strips_flown: Int = 0 }
+pub data Caller {
+  state: State = State.new(),
+  place: Place = :lobby,
+  ground: Ground = :plains_720_strips_7_2,  // That of the block that it last started.
+  entered: List<Text> = [],                 // The lines that were given to `enter`.
+}
 
 // Returns the reply, without its prompt or its last line ending.
 pub fn Caller.send(edit self, line: Str) -> Text {
@@ -35,6 +40,7 @@ pub fn Caller.enter(edit self, lines: [Str]) {
   for line in lines {
     reply = @send(line)
     if not reply.starts_with("OK ") { panic("{line} got {reply}") }
+    @entered.push(line)
   }
 }
 
@@ -49,11 +55,66 @@ pub fn Caller.question(self) -> Text {
   dialogue.prompt(@state, @place).words().get(1) else panic("every question has a name")
 }
 
-// A caller in a block with one zone and one flight. At 300 ft, each km flown searches 0.4 km2.
-pub fn in_block() -> Caller {
-  var caller = Caller {}
-  caller.enter(["new seronera", "zone plains 800", "flight am 300 asha 200 juma 200"])
-  caller
+// ## Blocks and strips
+
+// Each is named for the km2 of its one zone, and those that a clear strip searches. The first is
+// the ground of the tickets' cases.
+pub table Ground        | plains_km2: Int | meters_a_side: Int | strip_km: Str | strip_time: Str {
+  plains_720_strips_7_2 | 720             | 150                | "24"          | "8:00"
+  plains_800_strips_7_2 | 800             | 150                | "24"          | "8:00"
+  plains_800_strips_4   | 800             | 200                | "10"          | "3:20"
+}
+
+// It has the zone plains and the flight am, with asha on the left and juma on the right.
+pub fn Caller.start_block(edit self, name: Str, ground: Ground) {
+  @ground = ground
+  meters = ground.meters_a_side
+  @enter([
+    "new {name}",
+    "zone plains {ground.plains_km2}",
+    "flight am 300 asha {meters} juma {meters}",
+  ])
+}
+
+// Enters and finishes a strip on the caller's ground, or several that are alike. A block's strips
+// are named 1, 2, 3 and so on. With `km`, they have that length and take the same time.
+pub fn Caller.fly(
+  edit self,
+  zone: Str,
+  sightings: [Str],
+  blind: [Str] = [],
+  km: Str? = none,
+  times: Int = 1,
+) {
+  :block(block) = copy @place else panic("the caller isn't in a block")
+  track = "{zone} am {km else @ground.strip_km} {@ground.strip_time}"
+  for _ in 0..times {
+    @enter(["strip {@state.block(block).strips_begun + 1}", track, "300"])
+    for answers in [blind, sightings] {
+      @enter(answers)
+      @enter(["done"])
+    }
+  }
+}
+
+// Starts, flies and closes a block on the tickets' ground, with a strip for each count. That strip
+// has that many groups of 10, and the first has the extra sightings too.
+pub fn Caller.count_block(
+  edit self,
+  name: Str,
+  counts: [Int],
+  extra: [Str] = [],
+  species: Str = "gnu",
+) {
+  @start_block(name, :plains_720_strips_7_2)
+  group = "left 1:00 {species} 10"
+  for i, count in counts {
+    var sightings = List.filled(count, group[..])
+    if i == 0 { sightings.extend(extra) }
+    @fly("plains", sightings)
+  }
+
+  @enter(["close"])
 }
 
 // Takes a caller from the start of a call to the sightings of strip 1, which searches 7.2 km2.
@@ -66,49 +127,6 @@ pub const lines_to_sightings: List<Text> = [
   "300",
   "done",
 ]
-
-// Enters a strip of 10 km at 300 ft. On flight am, it searches 4 km2 unless an observer was blind.
-pub fn Caller.fly(edit self, zone: Str, sightings: [Str], blind: [Str] = []) {
-  @strips_flown += 1
-  @enter(["strip {@strips_flown}", "{zone} am 10 3:20", "300"])
-  @enter(blind)
-  @enter(["done"])
-  @enter(sightings)
-  @enter(["done"])
-}
-
-// Enters and closes a block of 720 km2, with a strip of 7.2 km2 for each count. It has that many
-// sightings of 10 gnu, and the first strip has the extra ones too.
-pub fn block_lines(name: Str, counts: [Int], extra: [Str] = []) -> List<Text> {
-  var lines: List<Text> = ["new {name}", "zone plains 720", "flight am 300 asha 150 juma 150"]
-  for i, count in counts {
-    lines.extend(["strip {i + 1}", "plains am 24 8:00", "300", "done"])
-    lines.grow_by(count, "left 1:00 gnu 10")
-    if i == 0 { lines.append(extra.map(line => "{line}")) }
-    lines.push("done")
-  }
-
-  lines + ["close"]
-}
-
-pub fn Caller.count_block(edit self, name: Str, counts: [Int], extra: [Str] = []) {
-  @enter(block_lines(name, counts, extra))
-}
-
-// Starts a block like those of `block_lines`, with no strips yet.
-pub fn Caller.start_block(edit self, name: Str) {
-  @enter(["new {name}", "zone plains 720", "flight am 300 asha 150 juma 150"])
-}
-
-// Enters several strips with the same sightings. In such a block, 24 km searches 7.2 km2.
-pub fn Caller.fly_alike(edit self, count: Int, zone: Str, sightings: [Str], km: Str = "24") {
-  for _ in 0..count {
-    @strips_flown += 1
-    @enter(["strip s{@strips_flown}", "{zone} am {km} 8:00", "300", "done"])
-    @enter(sightings)
-    @enter(["done"])
-  }
-}
 
 // A caller at the first question, on a server with two years' censuses and some odd blocks.
 pub fn with_censuses() -> Caller {
@@ -124,6 +142,8 @@ pub fn with_censuses() -> Caller {
   Caller { state: caller.state }
 }
 
+// ## Reports
+
 // The figure, the bottom and the top on the line for gnu in a report or a total.
 pub fn gnu_range(reply: Str) -> (Int, Int, Int) {
   line = reply.lines().first_where(line => line.starts_with("  gnu: ")) else panic("{reply}")
@@ -131,6 +151,8 @@ pub fn gnu_range(reply: Str) -> (Int, Int, Int) {
     else panic("no range: {line}")
   (figure, low, high)
 }
+
+// ## Made-up surveys
 
 // How many herds happen to be on ground that has this many on average.
 pub fn poisson(edit rng: Rng, mean: F64) -> Int {

@@ -3,7 +3,7 @@ import tasks
 import server/scenarios {
   checkpoint, close, power_loss, send_sigterm, set_disk_fault, start, wait, write_bytes,
 }
-import ./helpers { block_lines, lines_to_sightings }
+import ./helpers { Caller, lines_to_sightings }
 
 with scenarios
 
@@ -178,6 +178,13 @@ test "a close that races a reopen still gets its report" {
 
 // ## Censuses
 
+// What `count_block` sends, for a caller on the network.
+fn lines_to_count(block: Str, counts: [Int]) -> List<Text> {
+  var rehearsal = Caller {}
+  rehearsal.count_block(block, counts)
+  rehearsal.entered
+}
+
 test "of a census and a block that take the same name at once, one is refused" {
   with_server(() => {
     call("chief", ["new mara"])
@@ -193,7 +200,7 @@ test "of a census and a block that take the same name at once, one is refused" {
 
 test "a call may begin with a census, whose total is the same after a power failure" {
   with_server(() => {
-    call("chief", block_lines("n26", [4, 5, 6, 5, 5]) + block_lines("s26", [4, 4, 3, 3, 3]))
+    call("chief", lines_to_count("n26", [4, 5, 6, 5, 5]) + lines_to_count("s26", [4, 4, 3, 3, 3]))
     call("asha", [])
     expect send("asha", "census y26 n26 s26\n").starts_with("OK Census y26: n26 s26.\n? start ")
     total = send("asha", "total y26\n")
@@ -209,7 +216,7 @@ test "a call may begin with a census, whose total is the same after a power fail
 // Once the changes begin, the two blocks are never closed at the same time.
 test "a total that races changes to its blocks has them as they stood at one moment" {
   with_server(() => {
-    call("asha", block_lines("a", [1]) + block_lines("b", [1]) + ["census both a b"])
+    call("asha", lines_to_count("a", [1]) + lines_to_count("b", [1]) + ["census both a b"])
     for name in ["juma", "neema"] { call(name, []) }
     changes = "use a\nreopen\nfix zone plains 72\nuse b\nreopen\nuse a\nclose\n"
     (_, first, second) = simulate(
@@ -228,8 +235,8 @@ test "a total that races changes to its blocks has them as they stood at one mom
 
 test "a whole still follows its fixed part after a power failure, and keeps it from being dropped" {
   with_server(() => {
-    call("chief", block_lines("n1", [8, 10, 12, 9, 11]) + block_lines("s1", [4, 6, 5, 7, 3]))
-    send_all("chief", block_lines("m1", [4, 5, 6, 5, 5]) + block_lines("k1", [2, 4, 3, 3, 3]))
+    call("chief", lines_to_count("n1", [8, 10, 12, 9, 11]) + lines_to_count("s1", [4, 6, 5, 7, 3]))
+    send_all("chief", lines_to_count("m1", [4, 5, 6, 5, 5]) + lines_to_count("k1", [2, 4, 3, 3, 3]))
     call("asha", ["census park n1 s1", "census reserve m1", "census eco park reserve"])
     send_all("chief", ["fix census reserve m1 k1"])
     total = send("asha", "total eco\n")
@@ -264,7 +271,7 @@ test "of two changes to censuses that are sent at once and can't both stand, one
 
 test "a total that races a block's move between two parts never has it twice" {
   with_server(() => {
-    call("asha", block_lines("a", [1]) + block_lines("b", [2]) + block_lines("c", [4]))
+    call("asha", lines_to_count("a", [1]) + lines_to_count("b", [2]) + lines_to_count("c", [4]))
     send_all("asha", ["census park a c", "census reserve b", "census eco park reserve"])
     call("juma", [])
     (_, total) = simulate(

@@ -1,5 +1,5 @@
 import random
-import ./helpers { Caller, in_block }
+import ./helpers { Caller }
 import ./values { show_time }
 
 fn report(caller: Caller) -> Text {
@@ -9,7 +9,8 @@ fn report(caller: Caller) -> Text {
 }
 
 test "an empty strip counts as ground, and a blind period doesn't" {
-  var caller = in_block()
+  var caller = Caller {}
+  caller.start_block("seronera", :plains_800_strips_4)
   caller.fly("plains", ["left 0:10 topi 8"])
   expect report(caller).contains("topi: about 1600")
   caller.fly("plains", [])
@@ -23,7 +24,8 @@ test "an empty strip counts as ground, and a blind period doesn't" {
 }
 
 test "photographs replace their guesses, and correct that observer's others of that species" {
-  var caller = in_block()
+  var caller = Caller {}
+  caller.start_block("seronera", :plains_800_strips_4)
   caller.fly("plains", [
     "left 0:10 zebra 20 photo 30",
     "left 0:20 zebra 40 photo 60",
@@ -49,27 +51,12 @@ test "photographs replace their guesses, and correct that observer's others of t
     """)
 }
 
-// Enters a strip of 24 km and 8:00, in a block from `in_narrow_block`. If clear, it's 7.2 km2.
-fn fly_long(edit caller: Caller, sightings: [Str], blind: [Str] = []) {
-  caller.strips_flown += 1
-  caller.enter(["strip {caller.strips_flown}", "plains am 24 8:00", "300"])
-  for answers in [blind, sightings] {
-    caller.enter(answers)
-    caller.enter(["done"])
-  }
-}
-
-fn in_narrow_block() -> Caller {
-  var caller = in_block()
-  caller.enter(["fix flight am 300 asha 150 juma 150"])
-  caller
-}
-
 test "photographs of 0 correct other guesses only along with three that show animals" {
-  var caller = in_narrow_block()
+  var caller = Caller {}
+  caller.start_block("seronera", :plains_800_strips_7_2)
   guesses = List.filled(4, "left 1:00 gnu 40")
-  fly_long(edit caller, guesses + List.filled(3, "left 1:00 gnu 40 photo 0"))
-  for _ in 0..4 { fly_long(edit caller, guesses) }
+  caller.fly("plains", guesses + List.filled(3, "left 1:00 gnu 40 photo 0"))
+  caller.fly("plains", guesses, times: 4)
   expect report(caller).contains("gnu: about 17778, ")
   expect report(caller).contains("from 800 on the strips")
   expect report(caller).contains(
@@ -83,7 +70,8 @@ test "photographs of 0 correct other guesses only along with three that show ani
 }
 
 test "a correction follows its observer to the other seat" {
-  var caller = in_block()
+  var caller = Caller {}
+  caller.start_block("seronera", :plains_800_strips_4)
   caller.fly("plains", List.filled(3, "left 0:10 zebra 20 photo 40"))
   caller.enter(["flight pm 300 juma 200 asha 200", "strip 2", "plains pm 10 3:20", "300", "done"])
   caller.enter(["right 0:10 zebra 100", "left 0:10 zebra 11", "done"])
@@ -91,7 +79,8 @@ test "a correction follows its observer to the other seat" {
 }
 
 test "each zone is scaled by its own ground, and one that wasn't searched is said to be missing" {
-  var caller = in_block()
+  var caller = Caller {}
+  caller.start_block("seronera", :plains_800_strips_4)
   caller.enter(["zone woods 40", "zone hills 100", "zone kopje 1"])
   caller.fly("plains", ["left 0:10 topi 1"])
   caller.fly("woods", ["left 0:10 topi 10"])
@@ -108,7 +97,8 @@ test "each zone is scaled by its own ground, and one that wasn't searched is sai
 }
 
 test "a zone that was searched exactly once over isn't queried" {
-  var caller = in_block()
+  var caller = Caller {}
+  caller.start_block("seronera", :plains_800_strips_4)
   caller.fly("plains", [])
   (km2, is_queried) = each(("4", false), ("3.999", true))
   caller.enter(["fix zone plains {km2}"])
@@ -116,7 +106,8 @@ test "a zone that was searched exactly once over isn't queried" {
 }
 
 test "seeing nothing isn't reported as there being nothing" {
-  var caller = in_block()
+  var caller = Caller {}
+  caller.start_block("seronera", :plains_800_strips_4)
   caller.fly("plains", [])
   expect report(caller).contains("No animals were seen. That doesn't show that there are none.")
 }
@@ -124,7 +115,8 @@ test "seeing nothing isn't reported as there being nothing" {
 // ## Error ranges
 
 test "the fifth strip with searched ground brings an error range" {
-  var caller = in_block()
+  var caller = Caller {}
+  caller.start_block("seronera", :plains_800_strips_4)
   for count in [2, 4, 6, 8] { caller.fly("plains", ["left 0:10 topi {count}"]) }
   caller.fly("plains", [], blind: ["left 0:00 3:20", "right 0:00 3:20"])
   expect report(caller).contains("""
@@ -144,12 +136,13 @@ test "the fifth strip with searched ground brings an error range" {
 }
 
 test "a strip counts toward the five only if a tenth of its time was clear" {
-  var caller = in_narrow_block()
-  fly_long(edit caller, List.filled(25, "left 1:00 gnu 9"))
+  var caller = Caller {}
+  caller.start_block("seronera", :plains_800_strips_7_2)
+  caller.fly("plains", List.filled(25, "left 1:00 gnu 9"))
   var clearer = copy caller
   for _ in 0..4 {
-    fly_long(edit caller, [], blind: ["left 1:35 8:00", "right 0:00 8:00"])
-    fly_long(edit clearer, [], blind: ["left 1:36 8:00", "right 0:00 8:00"])
+    caller.fly("plains", [], blind: ["left 1:35 8:00", "right 0:00 8:00"])
+    clearer.fly("plains", [], blind: ["left 1:36 8:00", "right 0:00 8:00"])
   }
 
   expect report(caller) == """
@@ -168,8 +161,9 @@ test "a strip counts toward the five only if a tenth of its time was clear" {
 test "however the fog falls, there's a range exactly when five strips were clear enough" (
   seed: u64,
 ) {
-  var rng = random.new(seed), caller = in_narrow_block(), counted = 1, too_blind = 0
-  fly_long(edit caller, ["left 1:00 gnu 9"])
+  var rng = random.new(seed), caller = Caller {}, counted = 1, too_blind = 0
+  caller.start_block("seronera", :plains_800_strips_7_2)
+  caller.fly("plains", ["left 1:00 gnu 9"])
   for _ in 0..8 {
     var blind = List<Text>(), clear = 0
     for side in ["left", "right"] {
@@ -179,7 +173,7 @@ test "however the fog falls, there's a range exactly when five strips were clear
       blind.push("{side} {show_time(rng.between(seconds, 479))} 8:00")
     }
 
-    fly_long(edit caller, [], blind.map(period => period[..]))
+    caller.fly("plains", [], blind.map(period => period[..]))
     if clear >= 96 { counted += 1 } else if clear > 0 { too_blind += 1 }
 
     text = report(caller)
@@ -193,7 +187,8 @@ test "however the fog falls, there's a range exactly when five strips were clear
 
 // By chance alone, a count of 40 herds is give or take 30%, however evenly they're spread.
 test "four strips that took a second each don't make the fifth one's count precise" {
-  var caller = in_block()
+  var caller = Caller {}
+  caller.start_block("seronera", :plains_800_strips_4)
   caller.fly("plains", List.filled(40, "left 0:10 topi 10"))
   for name in 2..=5 {
     caller.enter(["strip {name}", "plains am 0.05 0:01", "300", "done", "done"])
@@ -212,12 +207,13 @@ test "a range holds its estimate, even where every zone's figure is rounded the 
     (3, 8, "topi: about 0, 95% range 0 to 6\n"),
     (50, 10, "topi: about 50, 95% range 25 to 50\n"),
   )
-  var caller = in_block()
+  var caller = Caller {}
+  caller.start_block("seronera", :plains_800_strips_4)
   caller.enter(["drop zone plains"])
   for zone in 0..zones {
     caller.enter(["zone z{zone} {km2}"])
     caller.fly("z{zone}", ["left 0:10 topi 1"])
-    for _ in 0..4 { caller.fly("z{zone}", []) }
+    caller.fly("z{zone}", [], times: 4)
   }
 
   expect report(caller).contains(headline)
@@ -226,7 +222,8 @@ test "a range holds its estimate, even where every zone's figure is rounded the 
 // ## Warnings
 
 test "a species is no longer called scarce at twenty sightings" {
-  var caller = in_block()
+  var caller = Caller {}
+  caller.start_block("seronera", :plains_800_strips_4)
   caller.fly("plains", List.filled(19, "left 0:10 topi 1"))
   expect report(caller).contains("only 19 sightings")
   caller.fly("plains", ["left 0:10 topi 1"])
@@ -234,7 +231,8 @@ test "a species is no longer called scarce at twenty sightings" {
 }
 
 test "there's a warning if the largest tenth of the herds hold more than half of the animals" {
-  var caller = in_block()
+  var caller = Caller {}
+  caller.start_block("seronera", :plains_800_strips_4)
   caller.fly(
     "plains",
     List.filled(18, "left 0:10 topi 5") + List.filled(2, "left 0:20 topi 9 photo 45"),
@@ -246,7 +244,8 @@ test "there's a warning if the largest tenth of the herds hold more than half of
 }
 
 test "there's a warning if most guesses are smaller than every photographed herd, or larger" {
-  var caller = in_block()
+  var caller = Caller {}
+  caller.start_block("seronera", :plains_800_strips_4)
   caller.fly("plains", [
     "left 0:10 topi 50 photo 100",
     "left 0:10 topi 60 photo 120",
@@ -266,7 +265,8 @@ test "there's a warning if most guesses are smaller than every photographed herd
 }
 
 test "many small guesses don't hide that the big ones are unlike every photographed herd" {
-  var caller = in_block()
+  var caller = Caller {}
+  caller.start_block("seronera", :plains_800_strips_4)
   for spoken in [12, 15, 19] {
     caller.fly("plains", ["left 0:10 topi {spoken} photo {spoken + 1}"])
   }
@@ -277,11 +277,12 @@ test "many small guesses don't hide that the big ones are unlike every photograp
 }
 
 test "ranges come with a caution about gatherings, until every zone has thirty strips" {
-  var caller = in_block()
+  var caller = Caller {}
+  caller.start_block("seronera", :plains_800_strips_4)
   caller.enter(["zone woods 800"])
-  for _ in 0..29 { caller.fly("plains", ["left 0:10 topi 1"]) }
+  caller.fly("plains", ["left 0:10 topi 1"], times: 29)
   expect not report(caller).contains("gathering")
-  for _ in 0..29 { caller.fly("woods", []) }
+  caller.fly("woods", [], times: 29)
   expect report(caller).contains("with under 30 strips, as in plains, woods.\nNext flight: ")
   caller.fly("plains", [])
   expect report(caller).contains("with under 30 strips, as in woods.\n")
@@ -290,15 +291,12 @@ test "ranges come with a caution about gatherings, until every zone has thirty s
 }
 
 test "a strip that's too blind for the five doesn't count toward the thirty" {
-  var caller = in_narrow_block()
-  for count in [4, 5, 6, 5, 5] {
-    fly_long(edit caller, List.filled(count, "left 1:00 gnu 10"))
-  }
+  var caller = Caller {}
+  caller.start_block("seronera", :plains_800_strips_7_2)
+  for count in [4, 5, 6, 5, 5] { caller.fly("plains", List.filled(count, "left 1:00 gnu 10")) }
 
   (fog_from, has_caution) = each(("1:35", true), ("1:36", false))
-  for _ in 0..25 {
-    fly_long(edit caller, [], blind: ["left {fog_from} 8:00", "right 0:00 8:00"])
-  }
+  caller.fly("plains", [], blind: ["left {fog_from} 8:00", "right 0:00 8:00"], times: 25)
 
   expect report(caller).contains("with under 30 strips, as in plains.\n") == has_caution
 }
@@ -313,7 +311,8 @@ fn fly_counts(edit caller: Caller, zone: Str, species: Str, counts: [Int]) {
 }
 
 test "a zone with too few strips comes first, and the largest of those that weren't searched" {
-  var caller = in_block()
+  var caller = Caller {}
+  caller.start_block("seronera", :plains_800_strips_4)
   caller.enter(["zone kopje 10", "zone woods 50"])
   fly_counts(edit caller, "plains", "topi", [1, 1, 1, 1, 900])
   expect report(caller).ends_with("Next flight: woods, which needs 5 more strips.")
@@ -323,7 +322,8 @@ test "a zone with too few strips comes first, and the largest of those that were
 }
 
 test "the flight goes where counts vary, and not where there are most animals" {
-  var caller = in_block()
+  var caller = Caller {}
+  caller.start_block("seronera", :plains_800_strips_4)
   caller.enter(["zone woods 800"])
   (steady, patchy) = each(("plains", "woods"), ("woods", "plains"))
   fly_counts(edit caller, steady, "topi", [500, 510, 490, 505, 495])
@@ -332,7 +332,8 @@ test "the flight goes where counts vary, and not where there are most animals" {
 }
 
 test "a numerous species has no more say than any other" {
-  var caller = in_block()
+  var caller = Caller {}
+  caller.start_block("seronera", :plains_800_strips_4)
   caller.enter(["zone woods 800"])
   fly_counts(edit caller, "plains", "wildebeest", [90_000, 100, 500, 40_000, 20])
   for species in ["elephant", "giraffe", "buffalo"] {
@@ -351,7 +352,8 @@ fn fly_twenty_herds(edit caller: Caller) {
 }
 
 test "the promised gain is about what flying the same strips again brings" {
-  var caller = in_block()
+  var caller = Caller {}
+  caller.start_block("seronera", :plains_800_strips_4)
   fly_twenty_herds(edit caller)
   expect report(caller).contains("95% range 13532 to 29559")
   expect report(caller).ends_with("another 20 km2 should narrow the ranges by about 43%.")
@@ -360,14 +362,16 @@ test "the promised gain is about what flying the same strips again brings" {
 }
 
 test "a flight with no strips doesn't count toward the average flight" {
-  var caller = in_block()
+  var caller = Caller {}
+  caller.start_block("seronera", :plains_800_strips_4)
   caller.enter(["flight pm 300 asha 200 juma 200"])
   fly_counts(edit caller, "plains", "topi", [100, 140, 80, 120, 60])
   expect report(caller).contains("where searching another 20 km2 should ")
 }
 
 test "more ground promises little when the doubt is in the photographs" {
-  var caller = in_block()
+  var caller = Caller {}
+  caller.start_block("seronera", :plains_800_strips_4)
   for photo in [10, 20, 90, 40, 40] {
     caller.fly("plains", ["left 0:10 topi 20 photo {photo}", "left 0:20 topi 9000"])
   }
@@ -376,7 +380,8 @@ test "more ground promises little when the doubt is in the photographs" {
 }
 
 test "if nothing was seen, the flight goes where least was searched" {
-  var caller = in_block()
+  var caller = Caller {}
+  caller.start_block("seronera", :plains_800_strips_4)
   caller.enter(["zone woods 900"])
   for _ in 0..5 {
     caller.fly("plains", [])

@@ -1,11 +1,12 @@
 // These tests break each rule in `State.rules` on purpose, which the commands never do.
-import ./helpers { in_block }
+import ./helpers { Caller }
 import ./strip { Track }
 
 // Returns whether the rules allow this edit to a block that has one finished strip in plains,
 // and none in woods.
 fn is_allowed(is_closed: Bool, make_edit: fn(edit State) fails Refusal) -> Bool {
-  var caller = in_block()
+  var caller = Caller {}
+  caller.start_block("seronera", :plains_800_strips_4)
   caller.enter(["zone woods 5"])
   caller.fly("plains", [])
   if is_closed { caller.enter(["close"]) }
@@ -27,7 +28,9 @@ test "a closed block's strips and zones can't change" {
 }
 
 test "a block can't be closed over an unfinished strip" {
-  var before = in_block().state
+  var caller = Caller {}
+  caller.start_block("seronera", :plains_800_strips_4)
+  var before = copy caller.state
   before.add_strip(("seronera", "1"), Track {
     zone: "plains",
     flight: "am",
@@ -70,7 +73,9 @@ test "a census can't list a block that isn't there, or share a name with one" {
   expect is_allowed(true, state => state.censuses.put(name, Census(name, [block])))
     == (name == "wet" and block == "seronera")
 
-  var before = in_block().state
+  var caller = Caller {}
+  caller.start_block("seronera", :plains_800_strips_4)
+  var before = copy caller.state
   before.set_census(:add, "wet", Census("wet", ["seronera"]))
   var after = copy before, tx = saved_state.fake_tx("", Moment.epoch())
   after.blocks.put("wet", Block {})
@@ -80,7 +85,8 @@ test "a census can't list a block that isn't there, or share a name with one" {
 
 // Returns whether the rules allow this edit where eco lists park and c, park lists a, and other b.
 fn is_allowed_of_censuses(make_edit: fn(edit State) fails Refusal) -> Bool {
-  var caller = in_block()
+  var caller = Caller {}
+  caller.start_block("seronera", :plains_800_strips_4)
   caller.enter(["new a", "new b", "new c", "census park a", "census eco park c", "census other b"])
 
   var after = copy caller.state, tx = saved_state.fake_tx("", Moment.epoch())

@@ -153,11 +153,7 @@ test "strips in fog lift the caution about a gathering only if they were clear e
   caller.count_block("fog", [4, 5, 6, 5, 5])
   (fog_from, is_too_blind) = each(("1:35", true), ("1:36", false))
   caller.enter(["reopen"])
-  for i in 6..=30 {
-    caller.enter(["strip {i}", "plains am 24 8:00", "300"])
-    caller.enter(["left {fog_from} 8:00", "right 0:00 8:00", "done", "done"])
-  }
-
+  caller.fly("plains", [], blind: ["left {fog_from} 8:00", "right 0:00 8:00"], times: 25)
   expect caller.send("close").contains("a gathering") == is_too_blind
   reply = caller.send("total fog")
   expect reply.contains("under 30 strips, as in plains of fog.\n") == is_too_blind

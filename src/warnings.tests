@@ -9,11 +9,11 @@ const more = "so there may be more than these figures show"
 
 // Enters and closes a block with a busy plains, and a woods thirty times its size.
 fn count_woods(edit caller: Caller, name: Str, sightings: Int) {
-  caller.start_block(name)
+  caller.start_block(name, :plains_720_strips_7_2)
   caller.enter(["zone woods 21600"])
-  caller.fly_alike(30, "plains", List.filled(4, "left 1:00 gnu 30 photo 30"))
-  caller.fly_alike(sightings, "woods", ["left 1:00 gnu 1"])
-  caller.fly_alike(30 - sightings, "woods", [])
+  caller.fly("plains", List.filled(4, "left 1:00 gnu 30 photo 30"), times: 30)
+  caller.fly("woods", ["left 1:00 gnu 1"], times: sightings)
+  caller.fly("woods", [], times: 30 - sightings)
   caller.enter(["close"])
 }
 
@@ -57,10 +57,10 @@ test "a zone gets a warning only if its allowance is more than a fifth of the fi
 test "an allowance of exactly a fifth gets no warning, and one just over does, with no range" {
   var caller = Caller {}
   (km2, has_warning) = each(("720", false), ("720.001", true))
-  caller.start_block("a")
+  caller.start_block("a", :plains_720_strips_7_2)
   caller.enter(["fix zone plains 360", "zone woods {km2}"])
-  caller.fly_alike(1, "plains", List.filled(28, "left 1:00 gnu 3"))
-  caller.fly_alike(1, "woods", ["left 1:00 gnu 3"])
+  caller.fly("plains", List.filled(28, "left 1:00 gnu 3"))
+  caller.fly("woods", ["left 1:00 gnu 3"])
   reply = caller.send("close")
   expect reply.contains("gnu: about 4500, no error range\n")
   expect reply.contains("only 1 sighting in woods, ") == has_warning
@@ -68,11 +68,11 @@ test "an allowance of exactly a fifth gets no warning, and one just over does, w
 
 test "zones' warnings come in their order, after the block's and before the observers'" {
   var caller = Caller {}
-  caller.start_block("a")
+  caller.start_block("a", :plains_720_strips_7_2)
   caller.enter(["zone woods 21600", "zone hills 21600"])
-  caller.fly_alike(1, "hills", ["left 1:00 gnu 1", "left 1:00 gnu 1"])
-  caller.fly_alike(1, "woods", ["left 1:00 gnu 1"])
-  caller.fly_alike(1, "plains", List.filled(19, "left 1:00 gnu 1") + ["left 1:00 gnu 900"])
+  caller.fly("hills", ["left 1:00 gnu 1", "left 1:00 gnu 1"])
+  caller.fly("woods", ["left 1:00 gnu 1"])
+  caller.fly("plains", List.filled(19, "left 1:00 gnu 1") + ["left 1:00 gnu 900"])
   expect caller.send("close").contains("""
     hills: about 6000, from 2 on the strips
         2 of 23 herds held most of the animals, {more}
@@ -86,7 +86,7 @@ test "zones' warnings come in their order, after the block's and before the obse
 // Each zone is searched over 36 km2, so that its expansion is a whole number.
 test "a range has room for three more groups in each zone with few sightings" (seed: u64) {
   var rng = random.new(seed), caller = Caller {}, sizes = List<Int>(), squares = 0
-  caller.start_block("a")
+  caller.start_block("a", :plains_720_strips_7_2)
   caller.enter(["drop zone plains"])
   for zone in 0..rng.between(1, 3) {
     expansion = rng.between(1, 30).pow(2)
@@ -95,7 +95,7 @@ test "a range has room for three more groups in each zone with few sightings" (s
     lines = groups.map(size => "left 1:00 gnu {size}")
     caller.enter(["zone z{zone} {36 * expansion}"])
     for strip in 0..20 {
-      caller.fly_alike(1, "z{zone}", lines[count * strip / 20..count * (strip + 1) / 20], km: "6")
+      caller.fly("z{zone}", lines[count * strip / 20..count * (strip + 1) / 20], km: "6")
     }
 
     sizes.extend(groups)
@@ -115,8 +115,8 @@ const outside = "left 1:00 gnu 5 photo 0"
 
 test "herds that were photographed as 0 don't count as sightings" {
   var caller = Caller {}
-  caller.start_block("a")
-  caller.fly_alike(5, "plains", List.filled(each(0, 3), outside) + ["left 1:00 gnu 10"])
+  caller.start_block("a", :plains_720_strips_7_2)
+  caller.fly("plains", List.filled(each(0, 3), outside) + ["left 1:00 gnu 10"], times: 5)
   expect caller.send("close").contains("""
     gnu: about 1000, 95% range 676 to 1768
         plains: about 1000, from 50 on the strips
@@ -126,8 +126,8 @@ test "herds that were photographed as 0 don't count as sightings" {
 
 test "a species that was only photographed as 0 is still listed" {
   var caller = Caller {}
-  caller.start_block("a")
-  caller.fly_alike(5, "plains", [outside])
+  caller.start_block("a", :plains_720_strips_7_2)
+  caller.fly("plains", [outside], times: 5)
   expect caller.send("close").contains("""
     gnu: about 0, 95% range 0 to 60
         plains: about 0, from 0 on the strips
@@ -139,9 +139,9 @@ test "a species that was only photographed as 0 is still listed" {
 test "a herd that was photographed as 0 goes into a correction, but isn't a photographed size" {
   var caller = Caller {}
   herds: List<Str> = List.filled(5, "left 1:00 gnu 200") + ["left 1:00 gnu 20 photo 20"]
-  caller.start_block("a")
-  caller.fly_alike(1, "plains", herds + ["left 1:00 gnu 500 photo 0"])
-  caller.fly_alike(29, "plains", herds)
+  caller.start_block("a", :plains_720_strips_7_2)
+  caller.fly("plains", herds + ["left 1:00 gnu 500 photo 0"])
+  caller.fly("plains", herds, times: 29)
   reply = caller.send("close")
   expect reply.contains("gnu: about 56500, 95% range 26243 to 121642\n")
   expect reply.contains(
@@ -152,7 +152,7 @@ test "a herd that was photographed as 0 goes into a correction, but isn't a phot
 // They're small groups, since a large herd's photograph goes into its observer's correction.
 test "groups that were photographed as 0 change nothing in a report or a total" (seed: u64) {
   var rng = random.new(seed), without = Caller {}
-  without.start_block("a")
+  without.start_block("a", :plains_720_strips_7_2)
   without.enter(["zone woods 7200"])
   var with_zeros = copy without
   for zone in ["plains", "woods"] {
@@ -164,8 +164,8 @@ test "groups that were photographed as 0 change nothing in a report or a total" 
       })
 
       zeros = List.filled_by(rng.below(5), _ => "left 1:00 gnu {rng.between(1, 10)} photo 0")
-      without.fly_alike(1, zone, herds)
-      with_zeros.fly_alike(1, zone, zeros + herds)
+      without.fly(zone, herds)
+      with_zeros.fly(zone, zeros + herds)
     }
   }
 
@@ -193,7 +193,7 @@ test "a strip counts toward the thirty only with a tenth of the ground of its zo
   caller.count_block("a", [8, 10, 12, 9, 11])
   caller.count_block("b", [8, 10, 12, 9, 11])
   caller.enter(["use a", "reopen"])
-  caller.fly_alike(25, "plains", [], km)
+  caller.fly("plains", [], km: km, times: 25)
   expect caller.send("close").contains("gnu: about {figures}\n")
   for (line, zone) in [
     ("report", "plains"),
@@ -214,10 +214,9 @@ test "a zone's largest strip may be one that was too blind to count" {
     ("24", "15000, 95% range 8036 to 27997", false),
     ("24.1", "14984, 95% range 8010 to 28029", true),
   )
-  caller.start_block("a")
-  caller.fly_alike(30, "plains", ["left 1:00 gnu 1"], km: "0.12")
-  caller.enter(["strip fog", "plains am {km} 8:00", "300", "left 0:48 8:00", "right 0:00 8:00"])
-  caller.enter(["done", "done"])
+  caller.start_block("a", :plains_720_strips_7_2)
+  caller.fly("plains", ["left 1:00 gnu 1"], km: "0.12", times: 30)
+  caller.fly("plains", [], blind: ["left 0:48 8:00", "right 0:00 8:00"], km: km)
   reply = caller.send("close")
   expect reply.contains(
     "  In plains, 1 strip was too blind to count toward the five.\n"
@@ -229,12 +228,12 @@ test "a zone's largest strip may be one that was too blind to count" {
 
 test "the line on small strips follows a zone's other cautions, and small strips make a five" {
   var caller = Caller {}
-  caller.start_block("a")
+  caller.start_block("a", :plains_720_strips_7_2)
   caller.enter(["fix zone plains 1", "zone woods 720"])
-  caller.fly_alike(29, "plains", [])
-  caller.fly_alike(1, "plains", [], km: "0.05")
-  caller.fly_alike(1, "woods", [])
-  caller.fly_alike(29, "woods", [], km: "0.05")
+  caller.fly("plains", [], times: 29)
+  caller.fly("plains", [], km: "0.05")
+  caller.fly("woods", [])
+  caller.fly("woods", [], km: "0.05", times: 29)
   expect caller.send("close").contains("""
     Unless it was flown again, check its area.
       In plains, 1 strip was too small to count toward the thirty.
