@@ -6,7 +6,7 @@ import ./block { Block, Flight, Seat }
 import ./comparison
 import ./findings { Findings }
 import ./ground { BlindPeriod }
-import ./helpers { poisson }
+import ./helpers { poisson, printed_range }
 import ./report
 import ./strip { Sighting, Strip, Track }
 import ./total
@@ -112,9 +112,8 @@ fn new_world(edit rng: Rng, zones: [Ground], guessing: Guessing) -> World {
 // A report that saw no topi has no range for them, which counts as a miss.
 fn holds(lines: [Text], population: Int) -> Bool {
   headline = lines.first_where(line => line.starts_with("topi: ")) else return false
-  [.., "range", low, "to", high] =
-    headline.split(',').list()[1].words().list()[..] else panic("no range: {headline}")
-  (low.to_int() else panic("a number")) <= population <= (high.to_int() else panic("a number"))
+  range = printed_range(headline, "topi")
+  range.bottom <= population <= range.top
 }
 
 // Under a species, a warning says that the truth may be outside its range. The caution about

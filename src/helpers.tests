@@ -144,12 +144,19 @@ pub fn with_censuses() -> Caller {
 
 // ## Reports
 
-// The figure, the bottom and the top on the line for gnu in a report or a total.
-pub fn gnu_range(reply: Str) -> (Int, Int, Int) {
-  line = reply.lines().first_where(line => line.starts_with("  gnu: ")) else panic("{reply}")
-  [figure, low, high, ..] = line.words().filter_map(word => word.trim_suffix(",").to_int())[..]
-    else panic("no range: {line}")
-  (figure, low, high)
+pub data Printed { figure: Int, bottom: Int, top: Int }
+
+// Reads a species' first line in a report or a total, which has to have a range.
+pub fn printed_range(reply: Str, species: Str) -> Printed {
+  line =
+    reply.lines().first_where(line => line.trim().starts_with("{species}: ")) else panic("{reply}")
+  [_, "about", figure, "95%", "range", bottom, "to", top, ..] =
+    line.words().list()[..] else panic("no range: {line}")
+  Printed { figure: number(figure), bottom: number(bottom), top: number(top) }
+}
+
+fn number(word: Str) -> Int {
+  word.trim_suffix(",").to_int() else panic("{word} isn't a number")
 }
 
 // ## Made-up surveys

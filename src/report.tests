@@ -1,5 +1,5 @@
 import random
-import ./helpers { Caller }
+import ./helpers { Caller, Printed, printed_range }
 import ./values { show_time }
 
 fn report(caller: Caller) -> Text {
@@ -194,12 +194,8 @@ test "four strips that took a second each don't make the fifth one's count preci
     caller.enter(["strip {name}", "plains am 0.05 0:01", "300", "done", "done"])
   }
 
-  text = report(caller)
-  headline = text.lines()[1]
-  ["topi:", "about", "78431,", "95%", "range", low, "to", high] =
-    headline.words().list()[..] else panic("no range: {headline}")
-  expect (low.to_int() else panic("a number")) < 55_000
-  expect (high.to_int() else panic("a number")) > 102_000
+  Printed { figure, bottom, top } = printed_range(report(caller).lines()[1], "topi")
+  expect figure == 78_431 and bottom < 55_000 and top > 102_000
 }
 
 test "a range holds its estimate, even where every zone's figure is rounded the same way" {

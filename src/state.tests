@@ -2,102 +2,87 @@
 import ./helpers { Caller }
 import ./strip { Track }
 
-// Returns whether the rules allow this edit to a block that has one finished strip in plains,
-// and none in woods.
-fn is_allowed(is_closed: Bool, make_edit: fn(edit State) fails Refusal) -> Bool {
+fn is_allowed(before: State, make_edit: fn(edit State) fails Refusal) -> Bool {
+  var after = copy before, tx = saved_state.fake_tx("", Moment.epoch())
+  make_edit(edit after)
+  saved_state.run_rules(before, after, edit tx)
+  tx.broken_rule is none
+}
+
+// Block seronera has one finished strip in plains and none in woods, and then gets these lines.
+fn state_after(lines: [Str]) -> State {
   var caller = Caller {}
   caller.start_block("seronera", :plains_800_strips_4)
   caller.enter(["zone woods 5"])
   caller.fly("plains", [])
-  if is_closed { caller.enter(["close"]) }
-
-  var after = copy caller.state, tx = saved_state.fake_tx("", Moment.epoch())
-  make_edit(edit after)
-  saved_state.run_rules(caller.state, after, edit tx)
-  tx.broken_rule is none
+  caller.enter(lines)
+  caller.state
 }
+
+// ## Blocks and their strips
 
 test "a closed block's strips and zones can't change" {
   is_closed = each(true, false)
-  expect is_allowed(is_closed, state => state.strips.remove(("seronera", "1"))) != is_closed
-  expect is_allowed(is_closed, state => {
+  before = if is_closed { state_after(["close"]) } else { state_after([]) }
+  expect is_allowed(before, state => state.strips.remove(("seronera", "1"))) != is_closed
+  expect is_allowed(before, state => {
     _ = state.blocks.update("seronera", block => block.remove_zone("woods"))
   }) != is_closed
 
-  expect is_allowed(is_closed, state => state.reopen_block("seronera"))
+  expect is_allowed(before, state => state.reopen_block("seronera"))
 }
 
 test "a block can't be closed over an unfinished strip" {
-  var caller = Caller {}
-  caller.start_block("seronera", :plains_800_strips_4)
-  var before = copy caller.state
-  before.add_strip(("seronera", "1"), Track {
-    zone: "plains",
-    flight: "am",
-    length: 1,
-    duration: 1,
+  before = state_after(["strip 2", "plains am 0.001 0:01"])
+  expect not is_allowed(before, state => {
+    _ = state.blocks.update("seronera", block => { block.is_closed = true })
   })
-
-  var after = copy before, tx = saved_state.fake_tx("", Moment.epoch())
-  _ = after.blocks.update("seronera", block => { block.is_closed = true })
-  saved_state.run_rules(before, after, edit tx)
-  expect tx.broken_rule is not none
 }
 
 test "a strip can't be parted from its zone, its flight or its block" {
-  expect not is_allowed(false, state => state.blocks.remove("seronera"))
+  before = state_after([])
+  expect not is_allowed(before, state => state.blocks.remove("seronera"))
   expect not is_allowed(
-    false,
+    before,
     state => state.edit_block("seronera", block => block.remove_zone("plains")),
   )
   expect not is_allowed(
-    false,
+    before,
     state => state.edit_block("seronera", block => block.flights.clear()),
   )
 
   (zone, flight) = (each("plains", "hills"), each("am", "pm"))
   strip = Strip(Track { zone, flight, length: 1, duration: 1 }, serial: 2)
-  expect is_allowed(false, state => state.strips.put(("seronera", "2"), strip))
+  expect is_allowed(before, state => state.strips.put(("seronera", "2"), strip))
     == (zone == "plains" and flight == "am")
 }
 
 test "a zone can go with its last strip" {
-  expect is_allowed(false, state => {
+  expect is_allowed(state_after([]), state => {
     state.remove_strip(("seronera", "1"))
     state.remove_zone("seronera", "plains")
   })
 }
 
+// ## Censuses
+
 test "a census can't list a block that isn't there, or share a name with one" {
   (name, block) = (each("wet", "seronera"), each("seronera", "mara"))
-  expect is_allowed(true, state => state.censuses.put(name, Census(name, [block])))
+  closed = state_after(["close"])
+  expect is_allowed(closed, state => state.censuses.put(name, Census(name, [block])))
     == (name == "wet" and block == "seronera")
 
-  var caller = Caller {}
-  caller.start_block("seronera", :plains_800_strips_4)
-  var before = copy caller.state
-  before.set_census(:add, "wet", Census("wet", ["seronera"]))
-  var after = copy before, tx = saved_state.fake_tx("", Moment.epoch())
-  after.blocks.put("wet", Block {})
-  saved_state.run_rules(before, after, edit tx)
-  expect tx.broken_rule is not none
+  before = state_after(["census wet seronera"])
+  expect not is_allowed(before, state => state.blocks.put("wet", Block {}))
 }
 
-// Returns whether the rules allow this edit where eco lists park and c, park lists a, and other b.
-fn is_allowed_of_censuses(make_edit: fn(edit State) fails Refusal) -> Bool {
-  var caller = Caller {}
-  caller.start_block("seronera", :plains_800_strips_4)
-  caller.enter(["new a", "new b", "new c", "census park a", "census eco park c", "census other b"])
-
-  var after = copy caller.state, tx = saved_state.fake_tx("", Moment.epoch())
-  make_edit(edit after)
-  saved_state.run_rules(caller.state, after, edit tx)
-  tx.broken_rule is none
+fn with_a_whole() -> State {
+  state_after(["new a", "new b", "new c", "census park a", "census eco park c", "census other b"])
 }
 
 test "a part can't be removed from under its whole" {
   name = each("park", "eco", "other")
-  expect is_allowed_of_censuses(state => state.censuses.remove(name)) == (name != "park")
+  expect is_allowed(with_a_whole(), state => state.censuses.remove(name)) == (name != "park")
 }
 
 test "a second level can't be added above a whole or below a part" {
@@ -108,20 +93,20 @@ test "a second level can't be added above a whole or below a part" {
     ("top", "park", true),
     ("other", "park", true),
   )
-  expect is_allowed_of_censuses(state => state.censuses.put(name, Census(name, [listed])))
+  expect is_allowed(with_a_whole(), state => state.censuses.put(name, Census(name, [listed])))
     == is_fine
 }
 
 test "a whole can't be given a block twice, by its own list or by its part's" {
   (name, first, is_fine) = each(("eco", "park", false), ("park", "c", false), ("park", "b", true))
   census = Census(name, [first, "a"])
-  expect is_allowed_of_censuses(state => state.censuses.put(name, census)) == is_fine
+  expect is_allowed(with_a_whole(), state => state.censuses.put(name, census)) == is_fine
 }
 
 test "a part can't grow until its whole has more than 50 blocks" {
   size = each(49, 50)
   names: List<Name> = List.filled_by(size, i => "b{i}")
-  expect is_allowed_of_censuses(state => {
+  expect is_allowed(with_a_whole(), state => {
     for name in names { state.add_block(name) }
     state.censuses.put("park", Census("park", names))
   }) == (size == 49)

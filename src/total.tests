@@ -1,5 +1,5 @@
 import random
-import ./helpers { Caller, gnu_range, with_censuses }
+import ./helpers { Caller, Printed, printed_range, with_censuses }
 
 fn headlines(reply: Str) -> List<Str> {
   reply.lines().filter(line => line.contains(" per km2")).map(line => line.trim())
@@ -122,19 +122,19 @@ test "a total's range reaches its blocks' bottoms together, and each one's top" 
 }
 
 test "a total's range has room for all that its blocks' own reports allow" (seed: u64) {
-  var rng = random.new(seed), caller = Caller {}, printed = List<(Int, Int, Int)>()
+  var rng = random.new(seed), caller = Caller {}, printed = List<Printed>()
   caller.count_block("empty", [0, 0, 0, 0, 0])
   names = List.filled_by(rng.between(1, 3), i => "b{i}")
   for name in names {
     (steady, herd) = (rng.below(20), rng.between(1, 30).pow(2))
     caller.count_block(name, List.filled(5, steady), ["left 1:00 gnu {herd} photo {herd}"])
-    printed.push(gnu_range(caller.send("report")))
+    printed.push(printed_range(caller.send("report"), "gnu"))
   }
 
   caller.enter(["census all {names.join(" ")} {each("", "empty")}"])
-  (figure, bottom, top) = gnu_range(caller.send("total all"))
-  expect printed.sum(own => own.1) <= bottom <= figure
-  for (own_figure, _, own_top) in printed { expect top >= own_top + (figure - own_figure) }
+  Printed { figure, bottom, top } = printed_range(caller.send("total all"), "gnu")
+  expect printed.sum(own => own.bottom) <= bottom <= figure
+  for own in printed { expect top >= own.top + (figure - own.figure) }
 }
 
 // ## Warnings and cautions

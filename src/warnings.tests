@@ -1,5 +1,5 @@
 import random
-import ./helpers { Caller, gnu_range }
+import ./helpers { Caller, Printed, printed_range }
 import ./herds { PhotographedGuess }
 import ./values { Spoken }
 
@@ -104,7 +104,7 @@ test "a range has room for three more groups in each zone with few sightings" (s
 
   missed = 3.0 * F64(sizes.sum()) / F64(sizes.size) * F64(squares).sqrt()
   for line in ["close", "total a"] {
-    (figure, bottom, top) = gnu_range(caller.send(line))
+    Printed { figure, bottom, top } = printed_range(caller.send(line), "gnu")
     expect F64(top - figure) >= F64(figure - (bottom + 1)).hypot(missed)
   }
 }

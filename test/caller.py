@@ -3,6 +3,7 @@ import contextlib
 import os
 import socket
 import subprocess
+import time
 
 PORT = int(os.environ["PORT"])
 
@@ -42,6 +43,13 @@ class Caller:
         for line in lines:
             reply = self.send(line)
             assert reply[0].startswith("OK "), f"{line} got {reply}"
+        return reply
+
+    def timed(self, line):
+        """Enters a line, and prints how long its reply took."""
+        start = time.monotonic()
+        reply = self.enter(line)
+        print(f"{line}: {len(reply)} lines in {time.monotonic() - start:.2f} s")
         return reply
 
 

@@ -3,7 +3,6 @@
 
 Only the first strip has the most blind periods and sightings. An argument asks for more of those."""
 import sys
-import time
 from concurrent.futures import ThreadPoolExecutor
 
 sys.dont_write_bytecode = True
@@ -33,13 +32,6 @@ def fly_share(first):
         caller.enter("done")
 
 
-def timed(caller, line):
-    start = time.monotonic()
-    reply = caller.enter(line)
-    print(f"{line}: {len(reply)} lines in {time.monotonic() - start:.2f} s")
-    return reply
-
-
 with server():
     chief = Caller()
     chief.enter("new largest", *(f"zone z{i} 1000000" for i in range(50)))
@@ -48,9 +40,9 @@ with server():
         list(pool.map(fly_share, range(CALLERS)))
 
     assert chief.send("strip more")[0].startswith("ERR full ")
-    assert len(timed(chief, "show")) == 1 + 50 + 200 + 1000
-    assert len(timed(chief, "show 0")) == 1 + 2 + 100 + 1000
-    report = timed(chief, "close")
+    assert len(chief.timed("show")) == 1 + 50 + 200 + 1000
+    assert len(chief.timed("show 0")) == 1 + 2 + 100 + 1000
+    report = chief.timed("close")
     assert sum("95% range" in line for line in report) == 200
     assert report[-1].startswith("  Next flight: ")
 

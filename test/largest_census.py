@@ -5,7 +5,6 @@ of 50 parts, and fixes a part that's in as many wholes as the server holds.
 
 A block has one zone, with one sighting of each species. An argument asks for more such zones."""
 import sys
-import time
 from concurrent.futures import ThreadPoolExecutor
 
 sys.dont_write_bytecode = True
@@ -29,13 +28,6 @@ def count_block(i):
     caller.enter("close")
 
 
-def timed(caller, line):
-    start = time.monotonic()
-    reply = caller.enter(line)
-    print(f"{line}: {len(reply)} lines in {time.monotonic() - start:.2f} s")
-    return reply
-
-
 with server() as process:
     with ThreadPoolExecutor(50) as pool:
         list(pool.map(count_block, range(100)))
@@ -44,22 +36,22 @@ with server() as process:
     for name, first in [("old", 0), ("new", 50)]:
         chief.enter(f"census {name} " + " ".join(map(block_name, range(first, first + 50))))
 
-    total = timed(chief, "total old")
+    total = chief.timed("total old")
     assert sum("95% range" in line for line in total) == 10_000
     assert sum(line.endswith(": none seen") for line in total) == 10_000 * 49
-    comparison = timed(chief, "compare old new")
+    comparison = chief.timed("compare old new")
     assert sum("uncorrected guesses in" in line for line in comparison) == 10_000
 
     for n in range(998):
         chief.enter(f"census c{n} " + " ".join(map(block_name, range(50))))
-    assert len(timed(chief, "censuses")) == 1 + 1000
+    assert len(chief.timed("censuses")) == 1 + 1000
 
     # Each census cN becomes a part of one block, or a whole of the first 50 of those.
     parts = [f"c{n}" for n in range(100)]
     chief.enter(*(f"fix census {part} {block_name(n)}" for n, part in enumerate(parts)))
     chief.enter("fix census old " + " ".join(parts[:50]), "fix census new " + " ".join(parts[50:]))
-    assert timed(chief, "total old") == total
-    assert timed(chief, "compare old new") == comparison
+    assert chief.timed("total old") == total
+    assert chief.timed("compare old new") == comparison
 
     chief.enter("fix census new " + block_name(50))
     wholes = sorted(["old", "new", *(f"c{n}" for n in range(50, 998))])
@@ -71,5 +63,5 @@ with server() as process:
         assert refusal.startswith(f"ERR {kind} ") and refusal.endswith(": " + " ".join(wholes)), refusal
     [refusal] = chief.send(f"fix census c0 {block_name(1)}")
     assert refusal.startswith("ERR conflict ") and refusal.count(block_name(1)) == len(wholes), refusal
-    timed(chief, f"fix census c0 {block_name(50)}")
+    chief.timed(f"fix census c0 {block_name(50)}")
     assert f"    {block_name(50)}: none seen" in chief.enter("total c997")
