@@ -144,6 +144,14 @@ pub fn with_censuses() -> Caller {
 
 // ## Reports
 
+// What the report on the caller's block would say if it were closed now, without its indent.
+pub fn Caller.report(self) -> Text {
+  var closer = Caller { state: copy @state, place: @place }
+  reply = closer.send("close")
+  if not reply.starts_with("OK ") { panic("close got {reply}") }
+  reply.lines()[1..].map(line => line.trim_prefix("  ")).join("\n")
+}
+
 pub data Printed { figure: Int, bottom: Int, top: Int }
 
 // Reads a species' first line in a report or a total, which has to have a range.

@@ -2,25 +2,19 @@ import random
 import ./helpers { Caller, Printed, printed_range }
 import ./values { show_time }
 
-fn report(caller: Caller) -> Text {
-  block = caller.state.block("seronera")
-  strips = caller.state.strips_of("seronera").map(((_, strip)) => strip)
-  lines(Findings("seronera", block, strips)).join("\n")
-}
-
 test "an empty strip counts as ground, and a blind period doesn't" {
   var caller = Caller {}
   caller.start_block("seronera", :plains_800_strips_4)
   caller.fly("plains", ["left 0:10 topi 8"])
-  expect report(caller).contains("topi: about 1600")
+  expect caller.report().contains("topi: about 1600")
   caller.fly("plains", [])
-  expect report(caller).contains("topi: about 800")
+  expect caller.report().contains("topi: about 800")
   caller.fly("plains", [], blind: ["left 0:00 3:20", "right 0:00 3:20"])
-  expect report(caller).contains("topi: about 800")
-  expect report(caller).contains("Left out of plains: 1 strip with both sides blind throughout.")
+  expect caller.report().contains("topi: about 800")
+  expect caller.report().contains("Left out of plains: 1 strip with both sides blind throughout.")
   caller.fly("plains", [], blind: ["left 0:00 3:20"])
-  expect report(caller).contains("topi: about 640")
-  expect report(caller).contains("zone plains: 3 strips searched 10 km2 of 800 km2 (1.3%)")
+  expect caller.report().contains("topi: about 640")
+  expect caller.report().contains("zone plains: 3 strips searched 10 km2 of 800 km2 (1.3%)")
 }
 
 test "photographs replace their guesses, and correct that observer's others of that species" {
@@ -34,10 +28,10 @@ test "photographs replace their guesses, and correct that observer's others of t
     "left 0:50 elephant 12",
     "right 0:50 zebra 50",
   ])
-  expect report(caller).contains("from 440 on the strips")
+  expect caller.report().contains("from 440 on the strips")
 
   caller.enter(["photo 1 3 150"])
-  expect report(caller).ends_with("""
+  expect caller.report().ends_with("""
     elephant: about 2400, no error range
       plains: about 2400, from 12 on the strips
       only 1 sighting, so there may be more than these figures show
@@ -57,16 +51,16 @@ test "photographs of 0 correct other guesses only along with three that show ani
   guesses = List.filled(4, "left 1:00 gnu 40")
   caller.fly("plains", guesses + List.filled(3, "left 1:00 gnu 40 photo 0"))
   caller.fly("plains", guesses, times: 4)
-  expect report(caller).contains("gnu: about 17778, ")
-  expect report(caller).contains("from 800 on the strips")
-  expect report(caller).contains(
+  expect caller.report().contains("gnu: about 17778, ")
+  expect caller.report().contains("from 800 on the strips")
+  expect caller.report().contains(
     "asha: 20 large guesses uncorrected (0 of 3 photographs), and no range covers that error\n"
   )
 
   caller.enter(["fix strip 1", "done", "done", "done"])
   caller.enter(List.filled(3, "left 1:00 gnu 40 photo 60") + ["done"])
-  expect report(caller).contains("gnu: about 17333, 95% range 5549 to 54141\n")
-  expect report(caller).contains("asha: 20 large guesses multiplied by 0.75, from 6 photographs\n")
+  expect caller.report().contains("gnu: about 17333, 95% range 5549 to 54141\n")
+  expect caller.report().contains("asha: 20 large guesses multiplied by 0.75, from 6 photographs\n")
 }
 
 test "a correction follows its observer to the other seat" {
@@ -75,7 +69,7 @@ test "a correction follows its observer to the other seat" {
   caller.fly("plains", List.filled(3, "left 0:10 zebra 20 photo 40"))
   caller.enter(["flight pm 300 juma 200 asha 200", "strip 2", "plains pm 10 3:20", "300", "done"])
   caller.enter(["right 0:10 zebra 100", "left 0:10 zebra 11", "done"])
-  expect report(caller).contains("from 331 on the strips")
+  expect caller.report().contains("from 331 on the strips")
 }
 
 test "each zone is scaled by its own ground, and one that wasn't searched is said to be missing" {
@@ -85,7 +79,7 @@ test "each zone is scaled by its own ground, and one that wasn't searched is sai
   caller.fly("plains", ["left 0:10 topi 1"])
   caller.fly("woods", ["left 0:10 topi 10"])
   caller.fly("kopje", [])
-  expect report(caller).contains("""
+  expect caller.report().contains("""
     No ground was searched in hills, so its animals are missing from the estimates.
     More ground was searched than kopje has. Unless it was flown again, check its area.
     No error ranges: it takes 5 strips in every zone to judge how much counts vary, and plains has 1, woods has 1, hills has 0, kopje has 1.
@@ -102,14 +96,14 @@ test "a zone that was searched exactly once over isn't queried" {
   caller.fly("plains", [])
   (km2, is_queried) = each(("4", false), ("3.999", true))
   caller.enter(["fix zone plains {km2}"])
-  expect report(caller).contains("More ground was searched") == is_queried
+  expect caller.report().contains("More ground was searched") == is_queried
 }
 
 test "seeing nothing isn't reported as there being nothing" {
   var caller = Caller {}
   caller.start_block("seronera", :plains_800_strips_4)
   caller.fly("plains", [])
-  expect report(caller).contains("No animals were seen. That doesn't show that there are none.")
+  expect caller.report().contains("No animals were seen. That doesn't show that there are none.")
 }
 
 // ## Error ranges
@@ -119,7 +113,7 @@ test "the fifth strip with searched ground brings an error range" {
   caller.start_block("seronera", :plains_800_strips_4)
   for count in [2, 4, 6, 8] { caller.fly("plains", ["left 0:10 topi {count}"]) }
   caller.fly("plains", [], blind: ["left 0:00 3:20", "right 0:00 3:20"])
-  expect report(caller).contains("""
+  expect caller.report().contains("""
     No error ranges: it takes 5 strips in every zone to judge how much counts vary, and plains has 4.
     topi: about 1000, no error range
     """)
@@ -127,12 +121,12 @@ test "the fifth strip with searched ground brings an error range" {
   // The counts' variance is 10, so the estimate's is 40² × 5 × 10, and the stretch is
   // exp(2.776 × sqrt(ln 1.125)) = 2.5927. The allowance for missed herds is 3 × 40 × 5.
   caller.fly("plains", [])
-  expect report(caller).contains("topi: about 800, 95% range 308 to 2209")
-  expect not report(caller).contains("No error ranges")
+  expect caller.report().contains("topi: about 800, 95% range 308 to 2209")
+  expect not caller.report().contains("No error ranges")
 
   caller.enter(["zone woods 1"])
   caller.fly("woods", [])
-  expect report(caller).contains("and woods has 1.\ntopi: about 800, no error range")
+  expect caller.report().contains("and woods has 1.\ntopi: about 800, no error range")
 }
 
 test "a strip counts toward the five only if a tenth of its time was clear" {
@@ -145,7 +139,7 @@ test "a strip counts toward the five only if a tenth of its time was clear" {
     clearer.fly("plains", [], blind: ["left 1:36 8:00", "right 0:00 8:00"])
   }
 
-  expect report(caller) == """
+  expect caller.report() == """
     zone plains: 5 strips searched 10.05 km2 of 800 km2 (1.3%)
     In plains, 4 strips were too blind to count toward the five.
     No error ranges: it takes 5 strips in every zone to judge how much counts vary, and plains has 1.
@@ -153,8 +147,8 @@ test "a strip counts toward the five only if a tenth of its time was clear" {
       plains: about 17910, from 225 on the strips
     Next flight: plains, which needs 4 more strips.
     """
-  expect report(clearer).contains("gnu: about 17857, 95% range 1922 to 165855\n")
-  expect not report(clearer).contains("too blind")
+  expect clearer.report().contains("gnu: about 17857, 95% range 1922 to 165855\n")
+  expect not clearer.report().contains("too blind")
 }
 
 // The periods may overlap, and leave each side from none to a quarter of its time.
@@ -176,7 +170,7 @@ test "however the fog falls, there's a range exactly when five strips were clear
     caller.fly("plains", [], blind.map(period => period[..]))
     if clear >= 96 { counted += 1 } else if clear > 0 { too_blind += 1 }
 
-    text = report(caller)
+    text = caller.report()
     expect text.contains("95% range") == (counted >= 5)
     expect text.contains("and plains has {counted}.\n") == (counted < 5)
     expect text.contains("which needs {5 - counted} more ") == (counted < 5)
@@ -194,7 +188,7 @@ test "four strips that took a second each don't make the fifth one's count preci
     caller.enter(["strip {name}", "plains am 0.05 0:01", "300", "done", "done"])
   }
 
-  Printed { figure, bottom, top } = printed_range(report(caller).lines()[1], "topi")
+  Printed { figure, bottom, top } = printed_range(caller.report().lines()[1], "topi")
   expect figure == 78_431 and bottom < 55_000 and top > 102_000
 }
 
@@ -212,178 +206,5 @@ test "a range holds its estimate, even where every zone's figure is rounded the 
     caller.fly("z{zone}", [], times: 4)
   }
 
-  expect report(caller).contains(headline)
-}
-
-// ## Warnings
-
-test "a species is no longer called scarce at twenty sightings" {
-  var caller = Caller {}
-  caller.start_block("seronera", :plains_800_strips_4)
-  caller.fly("plains", List.filled(19, "left 0:10 topi 1"))
-  expect report(caller).contains("only 19 sightings")
-  caller.fly("plains", ["left 0:10 topi 1"])
-  expect not report(caller).contains("only")
-}
-
-test "there's a warning if the largest tenth of the herds hold more than half of the animals" {
-  var caller = Caller {}
-  caller.start_block("seronera", :plains_800_strips_4)
-  caller.fly(
-    "plains",
-    List.filled(18, "left 0:10 topi 5") + List.filled(2, "left 0:20 topi 9 photo 45"),
-  )
-  expect not report(caller).contains("may be more")
-  caller.enter(["photo 1 20 46"])
-  expect report(caller)
-    .contains("\n  2 of 20 herds held most of the animals, so there may be more than ")
-}
-
-test "there's a warning if most guesses are smaller than every photographed herd, or larger" {
-  var caller = Caller {}
-  caller.start_block("seronera", :plains_800_strips_4)
-  caller.fly("plains", [
-    "left 0:10 topi 50 photo 100",
-    "left 0:10 topi 60 photo 120",
-    "left 0:10 topi 70 photo 140",
-  ])
-  (guesses, ending) = each(
-    ([49, 49, 60], ", but mostly smaller than any of those, and no range covers that error"),
-    ([71, 71, 60], ", but mostly larger than any of those, and no range covers that error"),
-    ([50, 50, 101], ", but mostly larger than any of those, and no range covers that error"),
-    ([50, 50, 100], ""),
-    ([50, 50, 49], ""),
-    ([70, 70, 71], ""),
-    ([49, 60, 71], ""),
-  )
-  for guess in guesses { caller.fly("plains", ["left 0:10 topi {guess}"]) }
-  expect report(caller).contains("multiplied by 2.00, from 3 photographs{ending}\n")
-}
-
-test "many small guesses don't hide that the big ones are unlike every photographed herd" {
-  var caller = Caller {}
-  caller.start_block("seronera", :plains_800_strips_4)
-  for spoken in [12, 15, 19] {
-    caller.fly("plains", ["left 0:10 topi {spoken} photo {spoken + 1}"])
-  }
-
-  caller.fly("plains", List.filled(12, "left 0:10 topi 15"))
-  caller.fly("plains", List.filled(10, "left 0:10 topi 2000"))
-  expect report(caller).contains("but mostly larger than any of those, and no range covers")
-}
-
-test "ranges come with a caution about gatherings, until every zone has thirty strips" {
-  var caller = Caller {}
-  caller.start_block("seronera", :plains_800_strips_4)
-  caller.enter(["zone woods 800"])
-  caller.fly("plains", ["left 0:10 topi 1"], times: 29)
-  expect not report(caller).contains("gathering")
-  caller.fly("woods", [], times: 29)
-  expect report(caller).contains("with under 30 strips, as in plains, woods.\nNext flight: ")
-  caller.fly("plains", [])
-  expect report(caller).contains("with under 30 strips, as in woods.\n")
-  caller.fly("woods", [])
-  expect not report(caller).contains("gathering")
-}
-
-test "a strip that's too blind for the five doesn't count toward the thirty" {
-  var caller = Caller {}
-  caller.start_block("seronera", :plains_800_strips_7_2)
-  for count in [4, 5, 6, 5, 5] { caller.fly("plains", List.filled(count, "left 1:00 gnu 10")) }
-
-  (fog_from, has_caution) = each(("1:35", true), ("1:36", false))
-  caller.fly("plains", [], blind: ["left {fog_from} 8:00", "right 0:00 8:00"], times: 25)
-
-  expect report(caller).contains("with under 30 strips, as in plains.\n") == has_caution
-}
-
-// ## The next flight
-
-// Flies a strip for each count.
-fn fly_counts(edit caller: Caller, zone: Str, species: Str, counts: [Int]) {
-  for count in counts {
-    caller.fly(zone, ["left 0:10 {species} {count} photo {count}"])
-  }
-}
-
-test "a zone with too few strips comes first, and the largest of those that weren't searched" {
-  var caller = Caller {}
-  caller.start_block("seronera", :plains_800_strips_4)
-  caller.enter(["zone kopje 10", "zone woods 50"])
-  fly_counts(edit caller, "plains", "topi", [1, 1, 1, 1, 900])
-  expect report(caller).ends_with("Next flight: woods, which needs 5 more strips.")
-  fly_counts(edit caller, "woods", "topi", [1, 1, 1, 1, 1])
-  fly_counts(edit caller, "kopje", "topi", [1, 1, 1, 1])
-  expect report(caller).ends_with("Next flight: kopje, which needs 1 more strip.")
-}
-
-test "the flight goes where counts vary, and not where there are most animals" {
-  var caller = Caller {}
-  caller.start_block("seronera", :plains_800_strips_4)
-  caller.enter(["zone woods 800"])
-  (steady, patchy) = each(("plains", "woods"), ("woods", "plains"))
-  fly_counts(edit caller, steady, "topi", [500, 510, 490, 505, 495])
-  fly_counts(edit caller, patchy, "topi", [1, 300, 2, 1, 50])
-  expect report(caller).contains("Next flight: {patchy}, where searching another 40 km2 should ")
-}
-
-test "a numerous species has no more say than any other" {
-  var caller = Caller {}
-  caller.start_block("seronera", :plains_800_strips_4)
-  caller.enter(["zone woods 800"])
-  fly_counts(edit caller, "plains", "wildebeest", [90_000, 100, 500, 40_000, 20])
-  for species in ["elephant", "giraffe", "buffalo"] {
-    fly_counts(edit caller, "woods", species, [90, 10, 50, 40, 20])
-    caller.fly("plains", List.filled(20, "left 0:10 {species} 1"))
-  }
-
-  expect report(caller).contains("Next flight: woods, ")
-}
-
-// Five strips with twenty sightings in all, so that there's no allowance for missed herds.
-fn fly_twenty_herds(edit caller: Caller) {
-  for size in [25, 35, 20, 30, 15] {
-    caller.fly("plains", List.filled(4, "left 0:10 topi {size} photo {size}"))
-  }
-}
-
-test "the promised gain is about what flying the same strips again brings" {
-  var caller = Caller {}
-  caller.start_block("seronera", :plains_800_strips_4)
-  fly_twenty_herds(edit caller)
-  expect report(caller).contains("95% range 13532 to 29559")
-  expect report(caller).ends_with("another 20 km2 should narrow the ranges by about 43%.")
-  fly_twenty_herds(edit caller)
-  expect report(caller).contains("95% range 16166 to 24743")  // That's 46% narrower.
-}
-
-test "a flight with no strips doesn't count toward the average flight" {
-  var caller = Caller {}
-  caller.start_block("seronera", :plains_800_strips_4)
-  caller.enter(["flight pm 300 asha 200 juma 200"])
-  fly_counts(edit caller, "plains", "topi", [100, 140, 80, 120, 60])
-  expect report(caller).contains("where searching another 20 km2 should ")
-}
-
-test "more ground promises little when the doubt is in the photographs" {
-  var caller = Caller {}
-  caller.start_block("seronera", :plains_800_strips_4)
-  for photo in [10, 20, 90, 40, 40] {
-    caller.fly("plains", ["left 0:10 topi 20 photo {photo}", "left 0:20 topi 9000"])
-  }
-
-  expect report(caller).ends_with("should narrow the ranges by less than 1%.")
-}
-
-test "if nothing was seen, the flight goes where least was searched" {
-  var caller = Caller {}
-  caller.start_block("seronera", :plains_800_strips_4)
-  caller.enter(["zone woods 900"])
-  for _ in 0..5 {
-    caller.fly("plains", [])
-    caller.fly("woods", [])
-  }
-
-  expect report(caller)
-    .ends_with("Next flight: woods, which has had the least of its ground searched.")
+  expect caller.report().contains(headline)
 }

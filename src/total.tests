@@ -136,34 +136,3 @@ test "a total's range has room for all that its blocks' own reports allow" (seed
   expect printed.sum(own => own.bottom) <= bottom <= figure
   for own in printed { expect top >= own.top + (figure - own.figure) }
 }
-
-// ## Warnings and cautions
-
-test "a block's line on a correction is kept only if it's a warning" {
-  var caller = Caller {}
-  (guess, is_warning) = each((40, false), (39, true))
-  photos = List.filled(3, "left 1:00 gnu 40 photo 60")
-  caller.count_block("a", [4, 4, 4, 4, 4], photos + ["left 1:00 gnu {guess}"[..]])
-  expect caller.send("report").contains("multiplied by 1.50")
-  expect caller.send("total a").contains("multiplied by 1.50") == is_warning
-}
-
-test "strips in fog lift the caution about a gathering only if they were clear enough" {
-  var caller = Caller {}
-  caller.count_block("fog", [4, 5, 6, 5, 5])
-  (fog_from, is_too_blind) = each(("1:35", true), ("1:36", false))
-  caller.enter(["reopen"])
-  caller.fly("plains", [], blind: ["left {fog_from} 8:00", "right 0:00 8:00"], times: 25)
-  expect caller.send("close").contains("a gathering") == is_too_blind
-  reply = caller.send("total fog")
-  expect reply.contains("under 30 strips, as in plains of fog.\n") == is_too_blind
-  expect reply.contains("In plains of fog, 25 strips were too blind ") == is_too_blind
-}
-
-test "a block where nothing was seen could have missed a gathering that a total's range leaves out" {
-  var caller = with_censuses()
-  caller.count_block("empty", [0, 0, 0, 0, 0])
-  expect not caller.send("total empty").contains("gathering")
-  caller.enter(["census both empty n26"])
-  expect caller.send("total both").contains("as in plains of empty, plains of n26.\n")
-}

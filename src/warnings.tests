@@ -1,9 +1,75 @@
 import random
-import ./helpers { Caller, Printed, printed_range }
+import ./helpers { Caller, Printed, printed_range, with_censuses }
 import ./herds { PhotographedGuess }
 import ./values { Spoken }
 
 const more = "so there may be more than these figures show"
+
+// ## Herds and guesses
+
+test "a species is no longer called scarce at twenty sightings" {
+  var caller = Caller {}
+  caller.start_block("seronera", :plains_800_strips_4)
+  caller.fly("plains", List.filled(19, "left 0:10 topi 1"))
+  expect caller.report().contains("only 19 sightings")
+  caller.fly("plains", ["left 0:10 topi 1"])
+  expect not caller.report().contains("only")
+}
+
+test "there's a warning if the largest tenth of the herds hold more than half of the animals" {
+  var caller = Caller {}
+  caller.start_block("seronera", :plains_800_strips_4)
+  caller.fly(
+    "plains",
+    List.filled(18, "left 0:10 topi 5") + List.filled(2, "left 0:20 topi 9 photo 45"),
+  )
+  expect not caller.report().contains("may be more")
+  caller.enter(["photo 1 20 46"])
+  expect caller.report()
+    .contains("\n  2 of 20 herds held most of the animals, so there may be more than ")
+}
+
+test "there's a warning if most guesses are smaller than every photographed herd, or larger" {
+  var caller = Caller {}
+  caller.start_block("seronera", :plains_800_strips_4)
+  caller.fly("plains", [
+    "left 0:10 topi 50 photo 100",
+    "left 0:10 topi 60 photo 120",
+    "left 0:10 topi 70 photo 140",
+  ])
+  (guesses, ending) = each(
+    ([49, 49, 60], ", but mostly smaller than any of those, and no range covers that error"),
+    ([71, 71, 60], ", but mostly larger than any of those, and no range covers that error"),
+    ([50, 50, 101], ", but mostly larger than any of those, and no range covers that error"),
+    ([50, 50, 100], ""),
+    ([50, 50, 49], ""),
+    ([70, 70, 71], ""),
+    ([49, 60, 71], ""),
+  )
+  for guess in guesses { caller.fly("plains", ["left 0:10 topi {guess}"]) }
+  expect caller.report().contains("multiplied by 2.00, from 3 photographs{ending}\n")
+}
+
+test "many small guesses don't hide that the big ones are unlike every photographed herd" {
+  var caller = Caller {}
+  caller.start_block("seronera", :plains_800_strips_4)
+  for spoken in [12, 15, 19] {
+    caller.fly("plains", ["left 0:10 topi {spoken} photo {spoken + 1}"])
+  }
+
+  caller.fly("plains", List.filled(12, "left 0:10 topi 15"))
+  caller.fly("plains", List.filled(10, "left 0:10 topi 2000"))
+  expect caller.report().contains("but mostly larger than any of those, and no range covers")
+}
+
+test "a block's line on a correction is kept only if it's a warning" {
+  var caller = Caller {}
+  (guess, is_warning) = each((40, false), (39, true))
+  photos = List.filled(3, "left 1:00 gnu 40 photo 60")
+  caller.count_block("a", [4, 4, 4, 4, 4], photos + ["left 1:00 gnu {guess}"[..]])
+  expect caller.send("report").contains("multiplied by 1.50")
+  expect caller.send("total a").contains("multiplied by 1.50") == is_warning
+}
 
 // ## A zone with few sightings
 
@@ -180,6 +246,53 @@ test "photographs of 0 don't change whether guesses are called smaller or larger
   without = Guesser { photos: photos, correction: none, unphotographed: guesses }
   with_zeros = photos + zeros.map(spoken => PhotographedGuess { spoken, photographed: 0 })
   expect mismatch(Guesser { ..without, photos: with_zeros }) == mismatch(without)
+}
+
+// ## The caution about a gathering
+
+test "ranges come with a caution about gatherings, until every zone has thirty strips" {
+  var caller = Caller {}
+  caller.start_block("seronera", :plains_800_strips_4)
+  caller.enter(["zone woods 800"])
+  caller.fly("plains", ["left 0:10 topi 1"], times: 29)
+  expect not caller.report().contains("gathering")
+  caller.fly("woods", [], times: 29)
+  expect caller.report().contains("with under 30 strips, as in plains, woods.\nNext flight: ")
+  caller.fly("plains", [])
+  expect caller.report().contains("with under 30 strips, as in woods.\n")
+  caller.fly("woods", [])
+  expect not caller.report().contains("gathering")
+}
+
+test "a strip that's too blind for the five doesn't count toward the thirty" {
+  var caller = Caller {}
+  caller.start_block("seronera", :plains_800_strips_7_2)
+  for count in [4, 5, 6, 5, 5] { caller.fly("plains", List.filled(count, "left 1:00 gnu 10")) }
+
+  (fog_from, has_caution) = each(("1:35", true), ("1:36", false))
+  caller.fly("plains", [], blind: ["left {fog_from} 8:00", "right 0:00 8:00"], times: 25)
+
+  expect caller.report().contains("with under 30 strips, as in plains.\n") == has_caution
+}
+
+test "strips in fog lift the caution about a gathering only if they were clear enough" {
+  var caller = Caller {}
+  caller.count_block("fog", [4, 5, 6, 5, 5])
+  (fog_from, is_too_blind) = each(("1:35", true), ("1:36", false))
+  caller.enter(["reopen"])
+  caller.fly("plains", [], blind: ["left {fog_from} 8:00", "right 0:00 8:00"], times: 25)
+  expect caller.send("close").contains("a gathering") == is_too_blind
+  reply = caller.send("total fog")
+  expect reply.contains("under 30 strips, as in plains of fog.\n") == is_too_blind
+  expect reply.contains("In plains of fog, 25 strips were too blind ") == is_too_blind
+}
+
+test "a block where nothing was seen could have missed a gathering that a total's range leaves out" {
+  var caller = with_censuses()
+  caller.count_block("empty", [0, 0, 0, 0, 0])
+  expect not caller.send("total empty").contains("gathering")
+  caller.enter(["census both empty n26"])
+  expect caller.send("total both").contains("as in plains of empty, plains of n26.\n")
 }
 
 // ## Small strips
