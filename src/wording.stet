@@ -14,7 +14,7 @@ pub fn cautions(zones: [Effort]) -> List<Text> {
   claim effort.allows_ranges(zones) or any line in result { line.starts_with("No error ranges: ") }
 
   var found = zones.flat_map(zone => zone_cautions(zone))
-  if not effort.allows_ranges(zones) { found.push(why_no_ranges(zones)) }
+  if why_no_ranges(zones) is some(reason) { found.push(reason) }
   found
 }
 
@@ -54,7 +54,11 @@ fn zone_cautions(here: Effort) -> List<Text> {
   found
 }
 
-fn why_no_ranges(zones: [Effort]) -> Text {
+fn why_no_ranges(zones: [Effort]) -> Text? {
+  claim (result is none) == effort.allows_ranges(zones)
+  claim if result is some(reason) { reason.starts_with("No error ranges: ") }
+
+  if effort.allows_ranges(zones) { return none }
   shortfalls = zones
     .filter(here => here.has_too_few_strips())
     .map(here => "{here.zone} has {here.strips_toward_five}")
