@@ -47,8 +47,7 @@ There are no open questions.
 - Any caller may sign off either side by naming it. Another call's photograph, track or heights don't
   get a plain `done` refused. If other calls have changed both sides, the refusal names both.
 - A strip that was saved before sides were signed off has both if it was finished, or else neither.
-- A sighting's number is never used again on its strip. A strip that's dropped and entered again is a
-  new one, whose sightings count from 1.
+- A strip that's dropped and entered again is a new one, whose sightings count from 1.
 - If a strip is dropped while someone is entering it, their answers are refused until they `leave`,
   even if another strip has taken its name.
 - A zone that has strips can't be dropped, and a block with no zones can't be closed.

@@ -1,114 +1,187 @@
 # Wildlife flight count debrief
-A TCP dialogue that takes aerial observers through their survey strips. It works out the ground that
-they searched, corrects their herd guesses from photographs, and estimates each species with a 95%
-range. It also says where another flight would help most, totals a census over its blocks, and says
-whether numbers have changed.
+Wildlife counters fly straight strips over a survey area, and call out the animals that they see
+between markers on each side of the plane. This server takes them through their strips after they
+land, as a dialogue over TCP. It works out the ground that they searched, corrects their guesses of
+large herds from photographs, and estimates each species with a 95% range. It also says where another
+flight would help most, adds several areas into a census, and says whether numbers have changed.
+
+- To use it, read [Your first report](#your-first-report), [Censuses](#censuses),
+  [Commands](#commands) and [Keeping the data](#keeping-the-data).
+- To judge its figures, read [What it can't know](#what-it-cant-know),
+  [How it estimates](#how-it-estimates) and [Where the 95 holds](#where-the-95-holds).
+- To judge the program, read [What's proved](#whats-proved) and
+  [What's only tested](#whats-only-tested).
+- NOTES.md has the limits and the finer rules, and AGENTS.md is for whoever changes the code.
+
+## Your first report
+Build the server and start it. It makes its data folder if there isn't one.
 
     stet build
     tmp/main --listen 127.0.0.1:7070 --data data
 
-Call it with any line client, such as `nc 127.0.0.1 7070`. There's no sign-in and no encryption, so
-listen only where you trust everyone who can connect.
+There's no sign-in and no encryption, so listen only where you trust everyone who can connect. In
+another terminal, call it with any line client, such as `nc 127.0.0.1 7070`.
 
-## A debrief
-A *block* is divided into *zones*, each with an area. A *flight* names the two observers, and the
-width of ground between each one's markers at a known height. A *strip* is one straight run over a
-zone, and its times count from its start. Here the caller's lines are marked with `>`.
+A *block* is an area that gets one report, and it's divided into *zones*. A *flight* names the two
+observers, and the width of ground between each one's markers at a known height. A *strip* is one
+straight run over a zone, and its times count from its start. Type the lines that are marked with
+`>`, without the mark.
 
-    OK Wildlife flight count debrief.
-    ? start Which block? (new NAME, use NAME, blocks, help)
-    > new seronera
-    OK Started block seronera.
-    ? zone What zones make up seronera? (zone NAME KM2)
-    > zone plains 800
-    OK Zone plains is 800 km2.
-    ? flight Who flew? (flight NAME FEET LEFT-OBSERVER METERS RIGHT-OBSERVER METERS)
-    > flight am 300 asha 150 juma 150
-    OK Flight am: at 300 ft, asha sees 150 m on the left and juma 150 m on the right.
-    ? block What next in seronera? (strip NAME, photo, show, close, help)
-    > strip 1
-    OK Starting strip 1.
-    ? track Where was strip 1 flown? (ZONE FLIGHT KM M:SS)
-    > plains am 24 8:00
-    OK Noted zone plains, flight am, 24 km in 8:00 (180 km/h).
-    ? heights What did the altimeter read, at even intervals? (FEET FEET ...)
-    > 300 320 310 290
-    OK Noted 4 heights.
-    ? blind When couldn't an observer see? (left|right M:SS M:SS, or done)
-    > left 2:00 2:45
-    OK Noted left blind from 2:00 to 2:45.
-    ? blind When couldn't an observer see? (left|right M:SS M:SS, or done)
-    > done
-    OK Next question.
-    ? sighting What was seen? (left|right M:SS SPECIES COUNT [photo COUNT], or done)
-    > left 0:40 zebra 40 photo 52
-    OK Noted sighting 1: left at 0:40, 52 zebra by photograph, in place of 40.
-      That's the first zebra in this block.
-    ? sighting What was seen? (left|right M:SS SPECIES COUNT [photo COUNT], or done)
-    > done
-    OK Finished strip 1: zone plains, 6.96 km2 searched, 1 sighting.
-    ? block What next in seronera? (strip NAME, photo, show, close, help)
-    > close
-    OK Block seronera is closed.
-      zone plains: 1 strip searched 6.96 km2 of 800 km2 (0.9%)
-      No error ranges: it takes 5 strips in every zone to judge how much counts vary, and plains has 1.
-      zebra: about 5977, no error range
-        plains: about 5977, from 52 on the strips
-        only 1 sighting, so there may be more than these figures show
-      Next flight: plains, which needs 4 more strips.
-    ? closed What next in seronera? (report, reopen, show, help)
+```dialogue
+OK Wildlife flight count debrief.
+? start Which block? (new NAME, use NAME, blocks, help)
+> new seronera
+OK Started block seronera.
+? zone What zones make up seronera? (zone NAME KM2)
+> zone plains 800
+OK Zone plains is 800 km2.
+? flight Who flew? (flight NAME FEET LEFT-OBSERVER METERS RIGHT-OBSERVER METERS)
+> flight am 300 asha 150 juma 150
+OK Flight am: at 300 ft, asha sees 150 m on the left and juma 150 m on the right.
+? block What next in seronera? (strip NAME, photo, show, close, help)
+> strip 1
+OK Starting strip 1.
+? track Where was strip 1 flown? (ZONE FLIGHT KM M:SS)
+> plains am 24 8:00
+OK Noted zone plains, flight am, 24 km in 8:00 (180 km/h).
+? heights What did the altimeter read, at even intervals? (FEET FEET ...)
+> 300 320 310 290
+OK Noted 4 heights.
+? blind When couldn't an observer see? (left|right M:SS M:SS, or done)
+> left 2:00 2:45
+OK Noted left blind from 2:00 to 2:45.
+? blind When couldn't an observer see? (left|right M:SS M:SS, or done)
+> done
+OK Next question.
+? sighting What was seen? (left|right M:SS SPECIES COUNT [photo COUNT], or done)
+> left 0:40 zebra 40 photo 52
+OK Noted sighting 1: left at 0:40, 52 zebra by photograph, in place of 40.
+  That's the first zebra in this block.
+? sighting What was seen? (left|right M:SS SPECIES COUNT [photo COUNT], or done)
+> done
+OK Finished strip 1: zone plains, 6.96 km2 searched, 1 sighting.
+? block What next in seronera? (strip NAME, photo, show, close, help)
+```
 
-Once every zone has five strips that were clear enough, each species gets a line such as
-`zebra: about 6242, 95% range 2098 to 18566`.
+It takes five clear strips in every zone to get a range, so paste in four more. Strip 4 is empty, and
+still counts as ground that was searched.
+
+```paste
+strip 2
+plains am 24 8:00
+300
+done
+left 1:10 zebra 8
+right 5:30 zebra 30 photo 36
+done
+strip 3
+plains am 24 8:00
+310
+done
+left 3:05 zebra 25 photo 31
+left 6:20 zebra 40
+done
+strip 4
+plains am 24 8:00
+290
+done
+done
+strip 5
+plains am 24 8:00
+300
+done
+right 2:15 zebra 9
+done
+```
+
+Now close the block to get its report.
+
+```dialogue
+> close
+OK Block seronera is closed.
+  zone plains: 5 strips searched 35.76 km2 of 800 km2 (4.5%)
+  zebra: about 3937, 95% range 1446 to 11001
+    plains: about 3937, from 176 on the strips
+    only 6 sightings, so there may be more than these figures show
+    asha: 1 large guess uncorrected (2 of 3 photographs), and no range covers that error
+  No range covers a gathering that every strip missed. That's a real risk with under 30 strips, as in plains.
+  Next flight: plains, where searching another 35.76 km2 should narrow the ranges by about 47%.
+? closed What next in seronera? (report, reopen, show, help)
+```
+
+The range is wide, since it rests on six sightings. The lines under a species say what its range may
+not cover. Here asha's guess of 40 stands as it was spoken, since it takes three of an observer's
+photographed herds to correct the others.
 
 ## Censuses
-A *census* is a list of blocks that are counted together. The server holds 1,000. A block may be in
-several, and a census and a block can't share a name.
+A *census* is a list of blocks that are counted together. A block may be in several, and a census and
+a block can't share a name. To have some to work with, run this in a shell. It enters and closes four
+more blocks, each with five strips that have the given numbers of groups of ten zebra.
 
-    > census y25 n25 s25
-    OK Census y25: n25 s25.
-    > total y25
-    OK Total of y25: 2 blocks, covering 1440 km2.
-      No range covers a gathering that every strip missed. That's a real risk with under 30 strips, as in plains of n25, plains of s25.
-      eland: about 120, 95% range 11 to 1324, 0.083 per km2
-        n25: about 120
-          only 1 sighting, so there may be more than these figures show
-        s25: none seen
-      gnu: about 15000, 95% range 12468 to 18046, 10.417 per km2
-        n25: about 10000
-        s25: about 5000
-    > compare y25 y26
-    OK From y25, covering 1440 km2, to y26, covering 1440 km2.
-      No range covers a gathering that every strip missed. That's a real risk with under 30 strips, as in plains of n25, plains of s25, plains of n26, plains of s26.
-      eland: 120 to 0, can't be judged: too few seen
-        see the warnings in n25
-      gnu: 15000 to 8000, -47%, 95% range -59% to -31%: fell
-        see the warnings in s26
+```sh
+count() {
+  printf '%s\n' "new $1" "zone plains 800" "flight am 300 asha 150 juma 150"
+  shift
+  strip=0
+  for groups in "$@"; do
+    strip=$((strip + 1))
+    printf '%s\n' "strip $strip" "plains am 24 8:00" 300 done
+    yes "left 1:00 zebra 10" | head -n "$groups"
+    echo done
+  done
+  echo close
+}
 
-Both use the blocks as they all stand at one moment, and are refused while any is open. The area
-covered is that of the zones with searched ground. `compare` is also refused if the two share a
-block, or if their areas differ by more than 2% of the larger.
+{
+  count ndutu 8 10 12 9 11
+  count maswa 4 6 5 7 3
+  count seronera-26 2 4 3 3 3
+  count ndutu-26 4 5 6 5 5
+  echo quit
+} | nc 127.0.0.1 7070
+```
 
-**The server doesn't know where or when a block was flown.** So it can't detect blocks that overlap,
-whose animals a total counts twice. Nor can it detect that two censuses are of different ground or
-different seasons, when animals that have only moved look like a rise or a fall.
+Then go back to your call, add up the first year, and compare it with the second. From here on, the
+examples leave out the question that ends each reply.
 
-**Nor can it detect that one species has two names,** such as gnu and wildebeest. So if a species gets
-`rose` or `fell`, and some blocks have `none seen` for it, its last line names them:
-`none seen in d, so check the species' names there`. The verdict stays.
+```dialogue
+> census y25 seronera ndutu
+OK Census y25: seronera ndutu.
+> total y25
+OK Total of y25: 2 blocks, covering 1600 km2.
+  No range covers a gathering that every strip missed. That's a real risk with under 30 strips, as in plains of seronera, plains of ndutu.
+  zebra: about 15048, 95% range 11078 to 22112, 9.405 per km2
+    seronera: about 3937
+      only 6 sightings, so there may be more than these figures show
+      asha: 1 large guess uncorrected (2 of 3 photographs), and no range covers that error
+    ndutu: about 11111
+> census y26 seronera-26 ndutu-26
+OK Census y26: seronera-26 ndutu-26.
+> compare y25 y26
+OK From y25, covering 1600 km2, to y26, covering 1600 km2.
+  No range covers a gathering that every strip missed. That's a real risk with under 30 strips, as in plains of seronera, plains of ndutu, plains of seronera-26, plains of ndutu-26.
+  zebra: 15048 to 8889, -41%, 95% range -61% to -16%: fell
+    see the warnings in seronera, seronera-26
+```
+
+`total` and `compare` use the blocks as they all stand at one moment, and are refused while any is
+open. The area covered is that of the zones with searched ground. `compare` is also refused if the two
+share a block, or if their areas differ by more than 2% of the larger.
 
 ### A census of censuses
 A list may name censuses as well as blocks, in any mix. A census that's listed is a *part*, and one
 that lists it is a *whole*.
 
-    > census eco park reserve
-    OK Census eco: park reserve.
-    > fix census reserve m1 k1
-    OK Census reserve: m1 k1.
-    > drop census reserve
-    ERR conflict Census reserve is a part of these: eco
+```dialogue
+> census eco y25
+OK Census eco: y25.
+> fix census y25 seronera ndutu maswa
+OK Census y25: seronera ndutu maswa.
+> drop census y25
+ERR conflict Census y25 is a part of these: eco
+```
 
-A part stands for the blocks that it lists now, so eco has k1 at once. It may be in several wholes,
+A part stands for the blocks that it lists now, so eco has maswa at once. It may be in several wholes,
 and stays when they're dropped. `total` and `compare` treat a whole as a census of each name's blocks
 in turn, with no lines for parts. A `census` or `fix census`, even of a part, is refused if:
 - a census would be both a part and a whole (`conflict`);
@@ -116,17 +189,17 @@ in turn, with no lines for parts. A `census` or `fix census`, even of a part, is
 - a whole would have the same block twice (`conflict`). So to move a block between two of its parts,
   take it out of one before you add it to the other.
 
-## The protocol
+## Commands
 A reply is a line that begins with `OK`, or with `ERR` and a kind (src/refusal.stet), then any
 indented details, and then the next question, which begins with `?` and its name. A line that begins
 with `BYE` ends the call. `OK` means that any change is on disk, and `ERR` that nothing was changed.
 
 | Where | Line | What it does |
 |-|-|-|
-| Anywhere | `help`, `blocks`, `quit` | |
+| Anywhere | `help`, `blocks`, `quit` | Lists the commands, lists the blocks, or ends the call |
 | Outside a strip | `new BLOCK`, `use BLOCK` | Starts a block, or goes on with one |
 | | `census NAME BLOCK\|CENSUS …`, `fix census …` | Saves a list of 1 to 50 blocks and censuses, or replaces it |
-| | `drop census NAME`, `censuses` | Removes a census but not what it lists, or lists them all |
+| | `drop census NAME`, `censuses` | Removes a census but not what it lists, or lists them all (up to 1,000) |
 | | `total NAME`, `compare OLD NEW` | Adds up a census, or compares two. A block is a census of one |
 | In a block | `zone …`, `flight …`, `strip NAME` | Adds one |
 | | `fix zone …`, `fix flight …` | Corrects one, for all of its strips |
@@ -157,6 +230,47 @@ it, you get the `ERR` and then `BYE Line 9 was refused, and nothing after it was
 count toward that number. A line that arrives after the refusal can't be stopped, as when a terminal
 or a slow link sends a paste a line at a time. So it's safest to read each reply before you go on.
 
+## Keeping the data
+Everything is in the data folder, and only one server can use a folder at a time. Don't move or
+replace it while the server runs, or it will refuse every change.
+
+**To take a backup,** stop the server with SIGTERM, wait for it to exit, and copy the whole folder, as
+in `cp -a data data-backup`. Then start it again. To restore a backup, stop the server, and start it
+on a copy of that folder.
+
+**A data folder that has lost its end after a crash may open with blocks missing.** A crash or a power
+failure alone loses nothing that was confirmed. But if the folder's files are then cut short, as by a
+bad disk or an unfinished copy, the server can take that for a line that it was still writing. It
+starts with what's left, and says so only in its log. So after a crash, check `blocks` and your latest
+entries, and restore a backup if any are gone. After a clean stop, the same damage keeps it from
+starting.
+
+**Take a backup before you upgrade.** Once this version has opened a data folder, going back to a
+version from before sign-offs takes one. So does going back to before censuses, once one has been
+saved. A version from before wholes starts, but can't total them and lets their parts be dropped, so
+drop the wholes before going back to it. Otherwise a whole can be left listing a name that's gone, and
+will count any new block of that name. `fix census` mends it.
+
+**The server keeps all of its data in memory,** and held 390 MB with 900,000 sightings. A large total or
+comparison needs more while it runs, and twelve of the largest at once took 1.3 GB. When memory is
+full, a new entry ends its call with a `BYE`, and a `close` or `show` of a large block can end its call
+without one. Nothing confirmed is lost, so start the server again with more memory.
+
+## What it can't know
+**A range covers only some kinds of error.** It doesn't cover animals that observers overlooked,
+guesses that couldn't be corrected, or strips that weren't placed fairly across their zone.
+
+**Rare herds among lone animals can be missed with no caution,** as with buffalo. If the strips meet
+only the lone ones, the estimate and its range are both too low, and nothing in the report shows it.
+
+**The server doesn't know where or when a block was flown.** So it can't detect blocks that overlap,
+whose animals a total counts twice. Nor can it detect that two censuses are of different ground or
+different seasons, when animals that have only moved look like a rise or a fall.
+
+**Nor can it detect that one species has two names,** such as gnu and wildebeest. So if a species gets
+`rose` or `fell`, and some blocks have `none seen` for it, its last line names them:
+`none seen in d, so check the species' names there`. The verdict stays.
+
 ## How it estimates
 - **Ground.** For each second in which an observer could see: the distance flown, times their width,
   times the height over the calibration height. The speed is taken as steady, and each height
@@ -170,8 +284,8 @@ or a slow link sends a paste a line at a time. So it's safest to read each reply
 - **Population.** Jolly's ratio method. In each zone, the animals on its n strips (Σy) are multiplied
   by e = area / Σz, where z is a strip's ground. The zones add up to Y.
 - **Enough strips.** There are ranges only if every zone has five strips that were clear enough: both
-  sides' clear seconds, added together, are at least a tenth of twice the strip's duration. A blinder
-  strip's ground and animals still go into the estimate, and into any range.
+  sides' clear seconds, added together, are at least a tenth of twice the strip's duration, however
+  short it is. A blinder strip's ground and animals still go into the estimate, and into any range.
 - **A zone's variance** is e² × max(Σ((y − h Σy)² / (1 − h)), Σy), where h = z / Σz. Its degrees of
   freedom are 1 / (Σh² + (Σw)² − Σw²), rounded, where w = h² / (1 − h). For equal strips, that's
   Jolly's variance with n − 1 degrees. If one or two strips have most of the ground, the range is
@@ -200,9 +314,6 @@ or a slow link sends a paste a line at a time. So it's safest to read each reply
   `no clear change`, which doesn't show that there was none.
 - **A change can't be judged** if a block has too few strips, or else if either range's bottom is 0,
   or else if uncorrected guesses, scaled up by their zones, are more than a fifth of either total.
-
-A range doesn't cover animals that observers overlooked, guesses that couldn't be corrected, or strips
-that weren't placed fairly across their zone.
 
 ## Where the 95 holds
 It holds where there are enough sightings in the zones that matter to the figure, the herds are spread
@@ -246,6 +357,10 @@ largest. If it falls short only because some were too small, the report says how
 doesn't count the caution as a warning. Even 30 can miss a gathering on less than a tenth of the
 strips. If you know where the herds are, make that ground a zone of its own.
 
+Rare herds among lone animals were measured once, by hand. There were 30 strips with one sighting on
+each on average, of which 19 in 20 were of 1 to 4 animals and the rest were herds of about 90. The
+range held the truth 74 times in 100, and missed with no warning or caution 22 times.
+
 The range of a total of four blocks, each with 10 strips on even ground, held the truth 97 times in 100.
 
 ### How often an unchanged population gets `rose` or `fell`
@@ -264,14 +379,16 @@ So on even ground it's 1 to 3 verdicts in 100. With few sightings in a large zon
 huge herds 10, and with a gathering and few strips about 26, so heed the warnings and the caution.
 
 ## What's proved
-The proofs start from a line that has been understood, and end at the reply that's worked out for it.
-Reading the line's words and numbers, handing its change to the store and sending the reply are only
-tested. The proofs don't rule out a panic, and those about saved data rely on the store's own claims.
+`stet prove` shows that everything in this section holds for every input. The proofs start from a line
+that has been understood, and end at the reply that's worked out for it. They don't rule out a panic,
+and those about saved data rely on the store's own claims. [What's only tested](#whats-only-tested)
+has the rest, under the same headings.
 
-**From the strips to the figure.** src/method.stet has the formulas for ground, herds and population,
-written plainly over the strips as they were saved.
-- Each species that was seen gets a line in the report, whose estimate is exactly what those formulas
-  give for all of that block's strips. Only a closed block gets a report.
+**From the strips to the figure**
+- Each species that was seen gets a line in the report. Its estimate is exactly what the formulas for
+  ground, herds and population give for all of that block's strips. src/method.stet has them, written
+  plainly over the strips as they were saved.
+- Only a closed block gets a report.
 - A side's ground is the formula above, rounded up to a square meter. Blind seconds add none, even
   where periods overlap, and sightings make no difference to it.
 - Every strip counts once in its own zone, empty or not. Every sighting is one herd, with its own
@@ -280,66 +397,51 @@ written plainly over the strips as they were saved.
   guess is scaled only by the same observer's photographed large herds of that species. It takes
   three photographs that show an animal, so those of nothing can't by themselves correct a guess.
 - The sightings that are counted for a block, and for each zone, are its herds that weren't
-  photographed as 0. That ranges and warnings go by those counts is only tested, and so is leaving
-  such herds out of the largest tenth and the photographed sizes.
+  photographed as 0.
 - A species' line has a range exactly when every zone has five strips that were clear enough. If one
   hasn't, the report has a line that begins `No error ranges:`.
-- If a zone has too few strips, such a zone is chosen for the next flight. That the report names the
-  chosen zone is only tested.
+- If a zone has too few strips, such a zone is chosen for the next flight.
 - A zone is found to risk missing a gathering exactly when under 30 of its strips were clear enough
-  and searched a tenth as much as its largest. That the caution then names it is only tested.
+  and searched a tenth as much as its largest.
 
-The ends of a range with its allowances, the rest of the reason for having none, and all of the
-report's other lines are only tested.
-
-**Totals and comparisons.**
+**Totals and comparisons**
 - Each species that was seen in any of a census's blocks gets a line in its total. The figure is the
   sum of the figures in those blocks' own reports, with each block counted once, and it has a range
   exactly when every block has enough strips.
-- Neither end of a total's range is below that end of the range that's found for any of its blocks.
-  That these are the ends that the total and the blocks' reports print is only tested.
+- Neither end of the range that's worked out for a total is below that end of the range that's worked
+  out for any of its blocks.
 - A whole's blocks are those that each of its names stands for at that moment, so its figure is the
   sum of those names' figures.
 - Only closed blocks are totaled or compared, and no block is on both sides of a comparison.
 - A change is worded `rose` if its range is above 0%, `fell` if it's below, and `no clear change` if
-  it includes 0%. That a comparison prints those words, and for the right two totals, is only tested.
+  it includes 0%.
 
-All else about the ends of those ranges is only tested. So are the areas and densities, the other
-lines of a total or a comparison, when a change can't be judged, and that a good `total` or `compare`
-is accepted.
-
-**Entering a strip.**
+**Entering a strip**
 - No strip ever holds a sighting from a time when that side was blind.
 - A sighting that's accepted is added to its strip once. Its number never passes to another herd,
   unless the strip is dropped and entered again.
 - A photograph goes to the sighting that it names. The rest of the strip stays as it was, and so do
   its sign-offs.
 - Any other change to a side undoes its sign-off, and a change to the track or heights undoes both.
-  That a side keeps its sign-off when only the other changes is only tested.
 - A side is signed off only after the sightings, by name or by a plain `done`. A plain `done` can't
-  sign off a side whose sightings or blind periods another call has changed since you went in.
-- No command changes a strip that it doesn't name, and your answers go only to the strip that you
-  went into. That a strip is told apart from a dropped one of the same name is only tested.
+  sign off a side whose sightings or blind periods another call has changed, going by your call's
+  record of how the strip stood when you went in.
+- No command changes a strip that it doesn't name, and an answer is accepted only for a strip with
+  the name and the serial number of the one that you went into.
 
-That a zone, a flight, a track, heights or a blind period is saved as you gave it is only tested, and
-so is that `remove` takes back the right thing. So are remembering how a strip stood when you went in,
-and accepting a good sign-off.
-
-**Saved data.** These rules are proved of every command, and are also checked at every change.
+**Saved data**
 - Nothing in a closed block changes until it's reopened.
-- A block can't be closed while an unfinished strip is found in it. Finding those is only tested.
+- A block can't be closed while the store's index lists an unfinished strip in it.
 - A strip is saved only with a zone and a flight that its block has. A flight is never removed, and
-  nor is a zone in which a strip is found. Finding a zone's strips is only tested.
+  nor is a zone in which the store's index lists a strip.
 - A census lists only names that exist, and has no block's name.
 - No census is both a part and a whole, and none has more than 50 blocks or any block twice.
-
-It's also proved that an accepted list is saved as you gave it, and that no command changes a census
-that it doesn't name. That a good list is accepted, and which refusal a bad one gets, are only tested.
-
-A command that writes succeeds only after the store has reported a save. That the save holds the
-command's change, and that the store then keeps it, are only tested.
+- A list that's accepted is saved as you gave it, and no command changes a census that it doesn't name.
+- A command that writes succeeds only after the store has reported a save.
 
 ## What's checked as it runs
+- The first five rules on saved data above are also checked at every change, and nothing is saved if
+  one is broken.
 - Working out the ground of an unfinished strip panics, which ends that call. So a strip that nobody
   finished can't get into an estimate even from data that broke the rules above.
 - Each number and name is checked against its limits as it's read, and a list for a name that's
@@ -348,23 +450,51 @@ command's change, and that the store then keeps it, are only tested.
   above can't get one counted twice.
 
 ## What's only tested
-- **The ranges.** Their arithmetic is compared with a separate plain version (test/plain.py). How
-  often they hold the truth is only measured, as above.
-- **The rest of the report,** including its warnings and the next flight. test/reference.py compares
-  every line with the plain version's, in 100 random blocks, before and after corrections. They
-  include zones with too few strips or none, blind strips, and blocks where nothing was seen.
-  It does the same for 200 totals and 100 comparisons of those blocks (test/plain_census.py), and
-  each has to read the same when it's asked of wholes.
-- The dialogue, that a refused line changes nothing, and that nor do those waiting behind it.
-- That strips saved before there were sign-offs are read rightly. Once this version has opened a data
-  folder, going back to an earlier one takes a backup. So does going back to before censuses, once one
-  has been saved. A version from before wholes starts, but can't total them and lets their parts be
-  dropped, so drop the wholes before going back to it.
-- That confirmed lines survive crashes, power failures and a full disk, and that callers can work on
-  one block at once.
-- The quotas on a block (test/largest.py). Measured by hand, one with the full million sightings
-  closed in 0.5 s. With 900,000, the server held 390 MB.
-- The quotas on censuses (test/largest_census.py). By hand, with 50 zones and 10,000 sightings in
-  each of 100 blocks, a total of 520,000 lines took 0.7 s and a comparison 1.0 s, and the server held
-  270 MB. Both work out each block's report afresh. Fixing a part of 949 wholes, each of 50 parts,
-  took 45 ms.
+Nothing in this section is proved. `stet test --scripts` runs the tests.
+
+**From the strips to the figure**
+- The ends of a range, with its allowances, are compared with a separate plain version (test/plain.py).
+  How often they hold the truth is only measured, as above.
+- Tests cover the rest of a report: its lines on zones, its warnings and cautions, the rest of the
+  reason for having no range, and the next flight. That includes naming the zone that was chosen for
+  the next flight, and those that were found to risk missing a gathering.
+- They show that ranges and warnings go by the counts of sightings, and that herds photographed as 0
+  are left out of the largest tenth and the photographed sizes.
+- test/reference.py compares every line with the plain version's, in 100 random blocks, before and
+  after corrections. They include zones with too few strips or none, blind strips, and blocks where
+  nothing was seen.
+
+**Totals and comparisons**
+- Tests show that a total and its blocks' reports print the ends that were worked out for them. They
+  cover all else about those ends, the areas and densities, and the other lines of either reply.
+- They show that a comparison prints a change's words for the right two totals, when a change can't
+  be judged, and that a good `total` or `compare` is accepted.
+- test/reference.py compares 200 totals and 100 comparisons with test/plain_census.py, and each has to
+  read the same when it's asked of wholes.
+
+**Entering a strip**
+- Tests show that a zone, a flight, a track, heights or a blind period is saved as you gave it, and
+  that `remove` takes back the right thing.
+- They show that a good sign-off is accepted, that a side keeps its sign-off when only the other
+  changes, and that your call records how a strip stood when you went in.
+- They show that a strip gets a different serial number from a dropped one of the same name.
+
+**Saved data**
+- Tests show that the store's indexes list a block's unfinished strips, and a zone's strips.
+- They show that a good list is accepted, and which refusal a bad one gets.
+- They show that a save holds its command's change, and that confirmed lines survive crashes, power
+  failures and a full disk.
+- They show that a backup gives the same replies (test/backup.py), and that strips saved before there
+  were sign-offs are read rightly.
+
+**The dialogue and the limits**
+- Tests cover reading a line's words and numbers, handing its change to the store and sending the
+  reply. They run the examples on this page too (test/readme.py).
+- They show that a refused line changes nothing, that nor do those waiting behind it, and that several
+  callers can work on one block at once.
+- test/largest.py fills a block to its quotas. Measured by hand, one with the full million sightings
+  closed in 0.5 s.
+- test/largest_census.py does the same for censuses. By hand, with 50 zones and 10,000 sightings in
+  each of 100 blocks, a total of 520,000 lines took 0.5 s and a comparison 0.9 s, and the server held
+  300 MB. Both work out each block's findings afresh, so with 1,000 six-hour strips in each block they
+  took 7 s and 13 s. Fixing a part of 949 wholes, each of 50 parts, took 45 ms.

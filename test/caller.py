@@ -26,11 +26,12 @@ class Caller:
         self.read_reply()
 
     def read_reply(self):
-        """Returns a reply's lines, without the question that ends it."""
+        """Returns a reply's lines, and keeps the question that ends it in self.question."""
         lines = []
         while not (line := self.file.readline()).startswith("? "):
             assert line, f"the server hung up after {lines}"
             lines.append(line.rstrip("\n"))
+        self.question = line.rstrip("\n")
         return lines
 
     def send(self, line):
